@@ -1,0 +1,42 @@
+// What the planners supply. Depots, links, trucks and batches refer to each other by position.
+
+// These limits keep a sorter's arithmetic inside 64 bits, and a parcel's number inside 32.
+pub const max_minutes = 1_000_000_000
+pub const max_count = 2_000_000_000
+
+// A length of time, or a time counted from the start of the run.
+pub type Minutes = Int where 0 <= it <= max_minutes
+pub type Count = Int where 1 <= it <= max_count
+
+pub data Depot { name: Text, parcels_per_hour: Count, is_chilled: Bool, group: Text? }
+
+// A pair of depots that trucks run between, in one direction. `travel` is the quickest truck's.
+pub data Link { from: Size, to: Size, travel: Minutes }
+
+// One departure.
+pub data Truck { link: Size, departs: Minutes, travel: Minutes, capacity: Count, is_chilled: Bool }
+
+pub fn Truck.arrives(self) -> Int { @departs + @travel }
+
+// The parcels of one line of the file. Parcels are numbered from 0, in the order of the lines.
+pub data Batch { name: Text, origin: Size, destination: Size, first_parcel: Size, count: Count }
+
+// Some of a batch's parcels, which reach its origin together.
+pub data HandIn { minute: Minutes, batch: Size, first_parcel: Size, count: Count }
+
+// Trucks and hand-ins are in order of time, and then in the order of the file.
+pub data Network {
+  warm_limit: Minutes,
+  depots: List<Depot>,
+  links: List<Link>,
+  trucks: List<Truck>,
+  batches: List<Batch>,
+  hand_ins: List<HandIn>,
+}
+
+// Why a network can't be simulated, in words for the planner.
+pub data Refusal { message: Text }
+
+pub fn Network.parcel_count(self) -> Int {
+  if @batches.last() is some(last) { last.first_parcel + last.count } else { 0 }
+}

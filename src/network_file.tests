@@ -1,0 +1,72 @@
+const sample = """
+  limit 0:30  # A comment.
+
+  depot leeds rate 600 group north
+  depot zürich unchilled rate 60
+  truck leeds zürich at 6:00 travel 45 every 2:00 until 9:59 holds 400
+  truck leeds zürich at 7:00 travel 40 unchilled
+  parcels brie leeds zürich at 20 count 3 every 10 until 30
+  parcels cod zürich leeds at 25
+  """
+
+test "every part of the format is read" {
+  network = parse(sample)
+  expect network.warm_limit == 30
+  expect network.depots == [
+    Depot { name: "leeds", parcels_per_hour: 600, is_chilled: true, group: "north" },
+    Depot { name: "zürich", parcels_per_hour: 60, is_chilled: false, group: none },
+  ]
+  expect network.links == [Link { from: 0, to: 1, travel: 40 }]
+  expect network.trucks == [
+    Truck { link: 0, departs: 360, travel: 45, capacity: 400, is_chilled: true },
+    Truck { link: 0, departs: 420, travel: 40, capacity: max_count, is_chilled: false },
+    Truck { link: 0, departs: 480, travel: 45, capacity: 400, is_chilled: true },
+  ]
+  expect network.batches == [
+    Batch { name: "brie", origin: 0, destination: 1, first_parcel: 0, count: 6 },
+    Batch { name: "cod", origin: 1, destination: 0, first_parcel: 6, count: 1 },
+  ]
+  expect network.hand_ins == [
+    HandIn { minute: 20, batch: 0, first_parcel: 0, count: 3 },
+    HandIn { minute: 25, batch: 1, first_parcel: 6, count: 1 },
+    HandIn { minute: 30, batch: 0, first_parcel: 3, count: 3 },
+  ]
+  expect network.parcel_count() == 7
+}
+
+test "a file that was saved on Windows reads the same" {
+  expect parse("\u{feff}" + sample.replace("\n", "\r\n")) == parse(sample)
+}
+
+fn mistake_in(line: Str) -> Text {
+  _ = parse("limit 5\ndepot a rate 1\nparcels p a a at 0\n{line}") catch refusal {
+    return refusal.message.strip_prefix("line 4: ") else "wrong line"
+  }
+
+  "accepted"
+}
+
+test mistake_in {
+  "limit 6"                                 => "the limit is given twice"
+  "depot a rate 1"                          => "there's already a depot `a`"
+  "depot b"                                 => "`rate` is missing"
+  "depot b rate"                            => "`rate` has no value after it"
+  "depot b rate 0"                          => "`rate` needs a whole number from 1 to 2000000000, not `0`"
+  "depot b rate 1 rate 2"                   => "`rate` is given twice"
+  "depot b rate 1 holds 2"                  => "`holds` doesn't belong on this line"
+  "depot b,c rate 1"                        => "a name has only letters, digits, `-`, `_` and `.`, unlike `b,c`"
+  "truck a b at 0 travel 1"                 => "no earlier line has a depot `b`"
+  "truck a a at 0"                          => "`travel` is missing"
+  "truck a a travel 1"                      => "`at` is missing"
+  "truck a a at 0 travel -1"                => "`-1` isn't a time such as 90 or 1:30, of at most 1000000000 minutes"
+  "truck a a at 0 travel 1 every 5"         => "`every` and `until` go together"
+  "truck a a at 0 travel 1 every 0 until 5" => "`every` needs at least a minute"
+  "truck a a at 6 travel 1 every 1 until 5" => "`until` is earlier than `at`"
+  "parcels p a a at 0"                      => "there are already parcels `p`"
+  "parcels q a a at 0 unchilled"            => "`unchilled` doesn't belong on this line"
+  "parcels q a a at 0 count 1999999999"     => "accepted"
+  "parcels q a a at 0 count 2000000000"     => "there are more than 2000000000 parcels"
+}
+
+expect mistake_in("lorry a a").starts_with("expected `limit MINUTES`")
+expect parse("") fails Refusal { message: "there's no `limit` line" }
