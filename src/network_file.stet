@@ -1,5 +1,6 @@
 // Reads a network file. README.md describes the format.
 import ./fields { Fields, parse_minutes, parse_name }
+import ./loops
 import ./network { Batch, Count, Depot, HandIn, Link, Minutes, Network, Refusal, Truck, max_count }
 
 type Reader {
@@ -28,6 +29,11 @@ pub fn parse(text: Str) -> Network {
   }
 
   warm_limit = reader.warm_limit else fail Refusal { message: "there's no `limit` line" }
+  if loops.find_instant_loop(reader.depots.size, reader.links) is some(stops) {
+    names = stops.map(depot => reader.depots[depot].name).join(" -> ")
+    fail Refusal { message: "the loop {names} has no travel time" }
+  }
+
   reader.trucks.sort_by_int(truck => truck.departs)
   reader.hand_ins.sort_by_int(hand_in => hand_in.minute)
   Reader { depots, links, trucks, batches, hand_ins, .. } = take reader

@@ -70,3 +70,16 @@ test mistake_in {
 
 expect mistake_in("lorry a a").starts_with("expected `limit MINUTES`")
 expect parse("") fails Refusal { message: "there's no `limit` line" }
+
+test "a loop with no travel time is refused, even if its links have slower trucks too" {
+  one_way = "limit 5\ndepot a rate 1\ndepot b rate 1\ntruck a b at 0 travel 0\n"
+  round_trip = one_way + "truck b a at 0 travel 1\n"
+  expect parse(round_trip) succeeds
+  expect parse(round_trip + "truck b a at 9 travel 0") fails Refusal {
+    message: "the loop a -> b -> a has no travel time",
+  }
+
+  expect parse(one_way + "truck b b at 0 travel 0") fails Refusal {
+    message: "the loop b -> b has no travel time",
+  }
+}
