@@ -1,0 +1,145 @@
+// What happens to parcels inside depots: sorting, waiting, loading and getting warm.
+//
+// There's no clock here. The caller gives each depot its events in order, and carries the loads.
+import ./network { Count, HandIn, Network, Truck }
+import ./outcome { Ending, Finish, Outcome, Stop }
+import ./routes { Routes }
+
+// `step` is a position in Routes.
+pub data Parcel { number: u32, step: u32, warm: Int }
+
+// The parcel's warm minutes are counted as far as `sorted`.
+data Waiting { parcel: Parcel, arrived: Int, sorted: Int }
+
+// A sorter handles one parcel at a time. To keep its rate exact, it counts in ticks, with
+// `parcels_per_hour` ticks in a minute. So each parcel takes 60.
+type Sorter { parcels_per_hour: Count, busy_until_tick: Int = 0 }
+
+// Returns the first whole minute at which the parcel has been sorted.
+inline fn Sorter.sort(edit self, arrived: Int) -> Int {
+  // The threads rely on this: what arrives in a minute can't change what leaves in that minute.
+  claim result > arrived
+
+  @busy_until_tick = max(@busy_until_tick, arrived * @parcels_per_hour) + 60
+  @busy_until_tick.ceil_div(@parcels_per_hour)
+}
+
+pub type Depots {
+  network: read Network,
+  routes: read Routes,
+  keeps_histories: Bool,
+  sorters: List<Sorter>,
+  // Each link has a dock. A parcel joins it on arrival, since its sorting time is known by then.
+  docks: List<Deque<Waiting>>,
+  outcome: Outcome,
+}
+
+pub fn Depots.new(network: Network, routes: Routes, keeps_histories: Bool) -> Depots {
+  Depots {
+    network,
+    routes,
+    keeps_histories,
+    sorters: network.depots.map(depot => Sorter { parcels_per_hour: depot.parcels_per_hour }),
+    docks: List.filled_by(network.links.size, _ => Deque<Waiting>()),
+    outcome: Outcome.new(network),
+  }
+}
+
+pub fn Depots.hand_in(edit self, hand_in: HandIn) {
+  depot = @network.batches[hand_in.batch].origin
+  step = u32(@routes.first_step(hand_in.batch))
+  for number in hand_in.first_parcel..hand_in.first_parcel + hand_in.count {
+    @receive(depot, hand_in.minute, Parcel { number: u32(number), step, warm: 0 })
+  }
+}
+
+pub fn Depots.unload(edit self, truck: Truck, parcels: [Parcel]) {
+  depot = @network.links[truck.link].to
+  arrives = truck.arrives()
+  for parcel in parcels { @receive(depot, arrives, parcel) }
+}
+
+inline fn Depots.receive(edit self, depot: Size, arrived: Int, parcel: Parcel) {
+  sorted = @sorters[depot].sort(arrived)
+  @outcome.warm_at_depot[depot] += sorted - arrived
+  warmer = Parcel { ..parcel, warm: parcel.warm + (sorted - arrived) }
+  waiting = Waiting { parcel: warmer, arrived, sorted }
+  if @routes.link_at(parcel.step) is some(link) {
+    @docks[link].push_back(waiting)
+  } else {
+    @finish(depot, waiting, :delivered, sorted)
+  }
+}
+
+// Returns the parcels that leave on the truck, with their warm minutes as of its arrival.
+pub fn Depots.load(edit self, truck: Truck) -> List<Parcel> {
+  depot = @network.links[truck.link].from
+  is_chilled = @network.depots[depot].is_chilled
+  warm_ride = if truck.is_chilled { 0 } else { truck.travel }
+  edit dock = @docks[truck.link]
+
+  var count = 0
+  while count < min(dock.size, truck.capacity) and dock[count].sorted <= truck.departs {
+    count += 1
+  }
+
+  var parcels = List<Parcel>(), warm_waits = 0
+  parcels.reserve(count)
+  for _ in 0..count {
+    waiting = dock.pop_front() else panic("these parcels were just counted")
+    warm_wait = if is_chilled { 0 } else { truck.departs - waiting.sorted }
+    warm = waiting.parcel.warm + warm_wait
+    warm_waits += warm_wait
+    if @keeps_histories {
+      @outcome.stops.push(waiting.stop(depot, :departed, truck.departs, warm))
+    }
+
+    parcels.push(Parcel { ..waiting.parcel, step: waiting.parcel.step + 1, warm: warm + warm_ride })
+  }
+
+  @outcome.warm_at_depot[depot] += warm_waits
+  @outcome.warm_on_trucks += count * warm_ride
+  parcels
+}
+
+// Call this after the last event. Parcels that are still waiting are stranded.
+pub fn Depots.close(take self) -> Outcome {
+  end = @network.end_of_schedule()
+  for link in 0..@docks.size {
+    depot = @network.links[link].from
+    while @docks[link].pop_front() is some(waiting) {
+      @finish(depot, waiting, :stranded, max(end, waiting.sorted))
+    }
+  }
+
+  take @outcome
+}
+
+inline fn Depots.finish(edit self, depot: Size, waiting: Waiting, ending: Ending, minute: Int) {
+  warm_wait = if @network.depots[depot].is_chilled { 0 } else { minute - waiting.sorted }
+  warm = waiting.parcel.warm + warm_wait
+  @outcome.warm_at_depot[depot] += warm_wait
+  @outcome.finishes.push(Finish {
+    parcel: waiting.parcel.number,
+    depot: u32(depot),
+    ending,
+    minute,
+    warm,
+  })
+
+  if @keeps_histories {
+    @outcome.stops.push(waiting.stop(depot, ending, minute, warm))
+  }
+}
+
+fn Waiting.stop(self, depot: Size, ending: Ending, ended: Int, warm: Int) -> Stop {
+  Stop {
+    parcel: @parcel.number,
+    depot: u32(depot),
+    arrived: @arrived,
+    sorted: @sorted,
+    ending,
+    ended,
+    warm,
+  }
+}

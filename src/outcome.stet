@@ -1,0 +1,44 @@
+// What a run found out about the parcels.
+import ./network { Network }
+
+pub type Ending = departed | delivered | stranded
+
+// One parcel's time at one depot. `warm` is its total so far, as of `ended`.
+pub data Stop {
+  parcel: u32,
+  depot: u32,
+  arrived: Int,
+  sorted: Int,
+  ending: Ending,
+  ended: Int,
+  warm: Int,
+}
+
+// Where and when a parcel was delivered or stranded.
+pub data Finish { parcel: u32, depot: u32, ending: Ending, minute: Int, warm: Int }
+
+// The lists are in no particular order. `stops` is empty unless histories were asked for.
+pub data Outcome {
+  finishes: List<Finish>,
+  stops: List<Stop>,
+  warm_at_depot: List<i128>,
+  warm_on_trucks: i128,
+}
+
+pub fn Outcome.new(network: Network) -> Outcome {
+  Outcome {
+    finishes: [],
+    stops: [],
+    warm_at_depot: List.filled(network.depots.size, 0),
+    warm_on_trucks: 0,
+  }
+}
+
+// Puts the parcels in order of number, and each one's stops in order of time.
+pub fn Outcome.sort(edit self) {
+  @finishes.sort_by_int(finish => finish.parcel)
+
+  // Sorting takes at least a minute, so no parcel arrives twice in one. No truck arrives after
+  // 2^31.
+  @stops.sort_by_int(stop => (Int(stop.parcel) << 31) + stop.arrived)
+}

@@ -1,0 +1,50 @@
+import ./network_file
+
+// Returns each stop as "depot arrived sorted ending ended warm".
+fn history_of(text: Str) -> List<Text> {
+  network = network_file.parse("limit 5\n{text}")
+  routes = Routes.plan(network)
+  var outcome = run(network, routes, true)
+  outcome.sort()
+  outcome.stops.map(stop => {
+    depot = network.depots[stop.depot].name
+    "{depot} {stop.arrived} {stop.sorted} {stop.ending} {stop.ended} {stop.warm}"
+  })
+}
+
+test "a sorter keeps its exact rate, and saves up nothing while it's idle" {
+  expect history_of("depot a rate 40\nparcels p a a at 0 count 3\nparcels q a a at 100") == [
+    "a 0 2 delivered 2 2",
+    "a 0 3 delivered 3 3",
+    "a 0 5 delivered 5 5",
+    "a 100 102 delivered 102 2",
+  ]
+}
+
+test "a truck takes what's sorted and fits, and the rest waits or is stranded" {
+  text = """
+    depot a rate 60 unchilled
+    depot b rate 6000
+    truck a b at 1 travel 10
+    truck a b at 5 travel 20 holds 1 unchilled
+    parcels p a b at 0 count 3
+    """
+  expect history_of(text) == [
+    "a 0 1 departed 1 1",
+    "b 11 12 delivered 12 2",
+    "a 0 2 departed 5 5",
+    "b 25 26 delivered 26 26",
+    "a 0 3 stranded 25 25",
+  ]
+}
+
+test "the largest times and rates don't overflow" {
+  text = """
+    depot a rate 1
+    depot b rate 2000000000
+    truck a b at 1000000000 travel 1000000000 unchilled
+    parcels p a b at 0
+    """
+  expect history_of(text)
+    == ["a 0 60 departed 1000000000 60", "b 2000000000 2000000001 delivered 2000000001 1000000061"]
+}
