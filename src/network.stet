@@ -47,3 +47,13 @@ pub fn Network.end_of_schedule(self) -> Int {
   for truck in @trucks { end = max(end, truck.arrives()) }
   end
 }
+
+pub fn Network.batch_of(self, parcel: Int) -> read Batch {
+  @batches[@batches.partition_point(batch => batch.first_parcel + batch.count <= parcel)]
+}
+
+// A parcel that's alone in its batch has the batch's name. Others are brie/1, brie/2 and so on.
+pub fn Batch.add_parcel_name(self, parcel: Int, edit text: Text) {
+  text.add(@name)
+  if @count > 1 { text.add("/{parcel - @first_parcel + 1}") }
+}

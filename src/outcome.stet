@@ -17,6 +17,8 @@ pub data Stop {
 // Where and when a parcel was delivered or stranded.
 pub data Finish { parcel: u32, depot: u32, ending: Ending, minute: Int, warm: Int }
 
+pub fn Finish.is_flagged(self, warm_limit: Int) -> Bool { @warm > warm_limit }
+
 // The lists are in no particular order. `stops` is empty unless histories were asked for.
 pub data Outcome {
   finishes: List<Finish>,

@@ -1,0 +1,63 @@
+// These tests run the real main on a simulated machine.
+import server/scenarios { CommandResult, run_command }
+
+// The three parcels of brie end just under, at and just over the limit.
+const sample = """
+  limit 3
+  depot leeds rate 60
+  depot york rate 6000
+  truck leeds york at 0:10 travel 30
+  parcels brie leeds york at 0 count 3
+  parcels cod leeds york at 0:10
+  """
+
+fn with_tool(scene: fn()) {
+  scenarios.run(main, autostart: false, files: [("sample", sample)], scene)
+}
+
+test "a parcel is flagged only if it's over the limit" with scenarios {
+  expected = """
+    parcel,from,to,status,depot,minute,warm_minutes,flagged
+    brie/1,leeds,york,delivered,york,41,2,no
+    brie/2,leeds,york,delivered,york,41,3,no
+    brie/3,leeds,york,delivered,york,41,4,yes
+    cod,leeds,york,stranded,leeds,40,1,no
+
+    """
+  with_tool(() => {
+    expect run_command("parcels sample") == CommandResult { stdout: expected }
+    expect run_command("parcels -", input: sample) == CommandResult { stdout: expected }
+  })
+}
+
+test "the history lists each parcel's stops in order" with scenarios {
+  expected = """
+    parcel,depot,arrived,sorted,status,minute,warm_minutes
+    brie/1,leeds,0,1,departed,10,1
+    brie/1,york,40,41,delivered,41,2
+    brie/2,leeds,0,2,departed,10,2
+    brie/2,york,40,41,delivered,41,3
+    brie/3,leeds,0,3,departed,10,3
+    brie/3,york,40,41,delivered,41,4
+    cod,leeds,10,11,stranded,40,1
+
+    """
+  with_tool(() => {
+    expect run_command("history sample") == CommandResult { stdout: expected }
+  })
+}
+
+fn refused(message: Str) -> CommandResult {
+  CommandResult { exit_code: 2, stderr: "depots: {message}\n" }
+}
+
+test "bad input is refused with a reason" with scenarios {
+  with_tool(() => {
+    expect run_command("parcels x") == refused("\"x\": no such file or folder")
+    expect run_command("parcels -", input: "\ndepot a") == refused("line 2: `rate` is missing")
+    expect run_command("parcels -", input: "{sample}\ntruck york york at 0 travel 0")
+      == refused("the loop york -> york has no travel time")
+    scenarios.write_file("binary", [u8(255)])
+    expect run_command("parcels binary") == refused("the file isn't UTF-8")
+  })
+}
