@@ -1,5 +1,6 @@
 // These tests run the real main on a simulated machine.
 import server/scenarios { CommandResult, run_command }
+import ./model { World }
 
 // The three parcels of brie end just under, at and just over the limit.
 const sample = """
@@ -59,5 +60,14 @@ test "bad input is refused with a reason" with scenarios {
       == refused("the loop york -> york has no travel time")
     scenarios.write_file("binary", [u8(255)])
     expect run_command("parcels binary") == refused("the file isn't UTF-8")
+  })
+}
+
+test "the output matches a minute-by-minute model" (seed: Int) with scenarios {
+  world = World.random(seed)
+  expected = world.expected()
+  with_tool(() => {
+    expect run_command("parcels -", input: world.file()).stdout == expected.parcels
+    expect run_command("history -", input: world.file()).stdout == expected.history
   })
 }
