@@ -1,0 +1,37 @@
+const parcel = Parcel { number: 0, step: 0, warm: 0 }
+
+fn outbox_for(arrivals: [Arrival]) -> Outbox {
+  Outbox.new(7, List.filled_by(arrivals.size, i => Crossing {
+    truck: i,
+    link: i,
+    arrives: arrivals[i],
+  }))
+}
+
+test "a promise reaches to the next truck's arrival, and the last to the end of time" {
+  var outbox = outbox_for([100, 900])
+  expect outbox.promised() == Promise { minute: 100, link: 0 }
+  expect outbox.take_message() is none
+
+  outbox.depart([])
+  expect outbox.take_message()
+    == Message { sender: 7, loads: [], promise: Promise { minute: 900, link: 1 } }
+  expect outbox.take_message() is none
+
+  outbox.depart([parcel])
+  loads = [Load { truck: 1, arrives: 900, parcels: [parcel] }]
+  expect outbox.take_message() == Message { sender: 7, loads, promise: final_promise }
+}
+
+test "a slow truck's load waits until the truck that overtakes it has left" {
+  var outbox = outbox_for([500, 200, 600])
+  expect outbox.promised() == Promise { minute: 200, link: 1 }
+
+  outbox.depart([parcel])
+  expect outbox.take_message() is none
+
+  outbox.depart([parcel])
+  message = outbox.take_message() else panic("the promise has moved")
+  expect message.loads.map(load => load.arrives) == [500, 200]
+  expect message.promise.minute == 600
+}
