@@ -16,7 +16,17 @@ pub inline fn Routes.link_at(self, step: Size) -> Size? {
   if link == end_of_route { none } else { link }
 }
 
-pub fn Routes.each_link(self, batch: Size, visit: fn(Size)) {
+// How many parcels are routed over each link, whether or not they get that far.
+pub fn Routes.parcels_per_link(self, network: Network) -> List<Int> {
+  var counts = List.filled(network.links.size, 0)
+  for index, batch in network.batches {
+    @each_link(index, link => { counts[link] += batch.count })
+  }
+
+  counts
+}
+
+fn Routes.each_link(self, batch: Size, visit: fn(Size)) {
   var step = @first_step(batch)
   while @link_at(step) is some(link) {
     visit(link)

@@ -1,0 +1,87 @@
+// Decides which depots share a thread. The choice changes a run's speed, and never its results.
+import ./network { Network, Refusal }
+import ./routes { Routes }
+
+// The most threads that the runtime can start.
+pub const max_groups = 256
+
+pub type GroupCount = Int where 1 <= it <= max_groups
+
+// `group_of` has a position in `names` for each depot.
+pub data Grouping { names: List<Text>, group_of: List<Size> }
+
+// Uses the file's groups. Depots that name none form one more.
+pub fn Grouping.from_names(network: Network) -> Grouping {
+  var numbers = Map<Text, Size>(), group_of = List<Size>()
+  for depot in network.depots {
+    group_of.push(numbers.get_or_insert(depot.group else "(others)", numbers.size))
+  }
+
+  if numbers.size > max_groups {
+    fail Refusal { message: "at most {max_groups} groups can have threads, so pass --threads" }
+  }
+
+  Grouping { names: numbers.keys(), group_of }
+}
+
+// Makes at most `count` groups with about equal work. Depots that are close together are kept
+// together, since a promise over a short link can't reach far ahead.
+pub fn Grouping.balanced(network: Network, routes: Routes, count: GroupCount) -> Grouping {
+  traffic = routes.parcels_per_link(network)
+  var clusters = Clusters.new(work_per_depot(network, traffic))
+
+  // The slack keeps a natural region whole when it's only a little over its share.
+  max_work = clusters.work.sum() * 11 / (10 * count)
+  used = List.filled_by(traffic.size, link => link).filter(link => traffic[link] > 0)
+  for link in used.sorted_by(link => network.links[link].travel) {
+    clusters.join(network.links[link].from, network.links[link].to, max_work)
+  }
+
+  // The heaviest cluster goes first, and each goes to the group that has the least work so far.
+  var roots = List<Size>()
+  for depot in 0..network.depots.size { roots.push(clusters.root_of(depot)) }
+  var group_work = List.filled(count, 0), groups = Map<Size, Size>()
+  for root in Set.of(roots).keys().sorted_by(root => -clusters.work[root]) {
+    lightest = group_work.find_min_by(work => work) else panic("there's at least one group")
+    groups[root] = lightest
+    group_work[lightest] += clusters.work[root]
+  }
+
+  Grouping {
+    names: List.filled_by(min(count, groups.size), group => "{group + 1}"),
+    group_of: roots.map(root => groups.get(root) else panic("every cluster has a group")),
+  }
+}
+
+// Counts the parcels that each depot sorts, and one more, so that no cluster weighs nothing.
+fn work_per_depot(network: Network, traffic: [Int]) -> List<Int> {
+  var work = List.filled(network.depots.size, 1)
+  for batch in network.batches { work[batch.origin] += batch.count }
+  for link, parcels in traffic { work[network.links[link].to] += parcels }
+  work
+}
+
+// A union-find forest of depots. A root's `work` is that of its whole cluster.
+type Clusters { parents: List<Size>, work: List<Int> }
+
+fn Clusters.new(take work: List<Int>) -> Clusters {
+  Clusters { parents: List.filled_by(work.size, depot => depot), work }
+}
+
+fn Clusters.root_of(edit self, depot: Size) -> Size {
+  var at = depot
+  while @parents[at] != at {
+    @parents[at] = @parents[@parents[at]]
+    at = @parents[at]
+  }
+
+  at
+}
+
+fn Clusters.join(edit self, a: Size, b: Size, max_work: Int) {
+  first = @root_of(a)
+  second = @root_of(b)
+  if first == second or @work[first] + @work[second] > max_work { return }
+  @parents[second] = first
+  @work[first] += @work[second]
+}
