@@ -2,13 +2,15 @@
 //
 // Simulates a chilled parcel network. README.md describes the file and the commands.
 import cli
+import cores
 import io
 import system
-import ./network { Refusal }
+import ./grouping { GroupCount, Grouping }
+import ./network { Network, Refusal }
 import ./network_file
 import ./routes { Routes }
-import ./single_thread
 import ./tables
+import ./threads
 
 // Simulates a chilled parcel network, to find how long parcels sit outside refrigeration.
 type Command =
@@ -17,14 +19,23 @@ type Command =
 
 data Input {
   file: cli.FileOrDash,  // the network, or - for standard input
+  threads: GroupCount?,  // use at most N threads, and ignore the file's groups
 }
 
 Command is cli.Cli
-Input is cli.Cli { file as "FILE" }
+Input is cli.Cli { file as "FILE", threads as "-j --threads N" }
 
 fn read_text(file: cli.FileOrDash) -> Text {
   bytes = io.reader_or_stdin(file.path()).read_all() catch e { fail Refusal { message: "{e}" } }
   bytes.into_text() else fail Refusal { message: "the file isn't UTF-8" }
+}
+
+fn choose_groups(network: Network, routes: Routes, thread_count: GroupCount?) -> Grouping {
+  if thread_count is none and network.depots.any(depot => depot.group is not none) {
+    return Grouping.from_names(network)
+  }
+
+  Grouping.balanced(network, routes, thread_count else cores.count())
 }
 
 fn run(command: Command) {
@@ -34,11 +45,12 @@ fn run(command: Command) {
 
   network = network_file.parse(read_text(input.file))
   routes = Routes.plan(network)
-  var outcome = single_thread.run(network, routes, command is :history(_))
-  outcome.sort()
+  grouping = choose_groups(network, routes, input.threads)
+  var result = threads.run(network, routes, grouping, command is :history(_))
+  result.outcome.sort()
   io.with_stdout(add => match command {
-    :parcels(_) => tables.write_parcels(network, outcome, add)
-    :history(_) => tables.write_history(network, outcome, add)
+    :parcels(_) => tables.write_parcels(network, result.outcome, add)
+    :history(_) => tables.write_history(network, result.outcome, add)
   })
 }
 

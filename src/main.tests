@@ -63,11 +63,13 @@ test "bad input is refused with a reason" with scenarios {
   })
 }
 
-test "the output matches a minute-by-minute model" (seed: Int) with scenarios {
+type FewThreads = Int where 1 <= it <= 6
+
+test "the output matches a minute-by-minute model" (seed: Int, threads: FewThreads) with scenarios {
   world = World.random(seed)
   expected = world.expected()
   with_tool(() => {
-    expect run_command("parcels -", input: world.file()).stdout == expected.parcels
-    expect run_command("history -", input: world.file()).stdout == expected.history
+    expect run_command("parcels - -j {threads}", input: world.file()).stdout == expected.parcels
+    expect run_command("history - -j {threads}", input: world.file()).stdout == expected.history
   })
 }

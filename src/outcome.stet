@@ -36,6 +36,14 @@ pub fn Outcome.new(network: Network) -> Outcome {
   }
 }
 
+// Adds the outcome of another group of depots.
+pub fn Outcome.merge(edit self, take other: Outcome) {
+  for depot, warm in other.warm_at_depot { @warm_at_depot[depot] += warm }
+  @warm_on_trucks += other.warm_on_trucks
+  @finishes.append(take other.finishes)
+  @stops.append(take other.stops)
+}
+
 // Puts the parcels in order of number, and each one's stops in order of time.
 pub fn Outcome.sort(edit self) {
   @finishes.sort_by_int(finish => finish.parcel)

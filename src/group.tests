@@ -1,0 +1,116 @@
+// These tests carry the messages themselves, so that they can try any timing and watch every one.
+import random
+import ./model { World }
+import ./network_file
+import ./single_thread
+
+// The messages on their way from one group to another, and what has been seen to pass.
+data Channel { in_flight: Deque<Message> = Deque(), promised: Int = 0, message_count: Int = 0 }
+
+fn Channel.carry(edit self, take message: Message) {
+  expect message.loads.all(load => load.arrives >= @promised)
+  expect message.promise.minute > @promised
+  @promised = message.promise.minute
+  @message_count += 1
+  @in_flight.push_back(message)
+}
+
+// Runs the groups in a random order, with random delays to their messages. Returns how many
+// messages each group sent to each, once it has compared the outcome with a single thread's.
+fn run_shuffled(network: Network, grouping: Grouping, seed: Int) -> List<List<Int>> {
+  routes = Routes.plan(network)
+  count = grouping.names.size
+  var rng = random.new(seed)
+  var groups = List<Group>()
+  for number in 0..count {
+    groups.push(Group.new(network, routes, grouping, number, true))
+  }
+
+  var channels = List.filled(count, List.filled(count, Channel {}))
+  var progress = List.filled(count, Progress.working)
+  while progress.any(state => state != :finished) {
+    is_deadlocked = not progress.has(:working)
+      and channels.all(row => row.all(channel => channel.in_flight.is_empty()))
+    expect not is_deadlocked
+
+    number = rng.below(count)
+    edit group = groups[number]
+    if channels[rng.below(count)][number].in_flight.pop_front() is some(message) {
+      expect progress[number] != :finished
+      expect message.loads.all(load => load.arrives >= group.inbox.clock)
+      group.receive(message)
+    }
+
+    progress[number] = group.advance([1, 3, 1000][rng.below(3)])
+    group.send_messages((receiver, take message) => channels[number][receiver].carry(message))
+  }
+
+  var outcome = Outcome.new(network), expected = single_thread.run(network, routes, true)
+  for group in take groups { outcome.merge(group.close()) }
+  outcome.sort()
+  expected.sort()
+  expect outcome == expected
+  channels.map(row => row.map(channel => channel.message_count))
+}
+
+test "any grouping and any timing give a single thread's histories, with few messages" (seed: Int) {
+  network = network_file.parse(World.random(seed).file())
+  var rng = random.stream(seed, 1)
+  count = 1 + rng.below(5)
+  group_of = network.depots.map(_ => Size(rng.below(count)))
+  sent = run_shuffled(network, Grouping { names: List.filled(count, "g"), group_of }, seed)
+  for sender in 0..count {
+    for receiver in 0..count {
+      expect sent[sender][receiver] <= network.trucks.count(truck => {
+        link = network.links[truck.link]
+        group_of[link.from] == sender and group_of[link.to] == receiver
+      })
+    }
+  }
+}
+
+fn run_named(text: Str, seed: Int) -> List<List<Int>> {
+  network = network_file.parse(text)
+  run_shuffled(network, Grouping.from_names(network), seed)
+}
+
+test "groups that reach each other in no time don't deadlock" (seed: Int) {
+  text = """
+    limit 5
+    depot a rate 60 group west
+    depot b rate 60 group east
+    depot c rate 60 group east
+    depot d rate 60 group west
+    truck a b at 0 travel 0 every 1 until 9
+    truck b c at 0 travel 0 every 1 until 9
+    truck c d at 0 travel 0 every 1 until 9
+    parcels p a d at 0 count 5
+    """
+  expect run_named(text, seed)[0][1] <= 10
+}
+
+const two_depots = """
+  limit 5
+  depot a rate 60 group west
+  depot b rate 60 group east
+  parcels p a b at 0 every 1 until 50
+
+  """
+
+// Promises of the clock plus the travel time would need a million messages here.
+test "a long quiet spell costs at most one message for each truck" (seed: Int) {
+  text = two_depots + """
+    parcels q b a at 0
+    truck a b at 10 travel 1 every 1000000 until 1000010
+    truck b a at 10 travel 1 every 1000000 until 1000010
+    """
+
+  // A group that hears from the other first can send off both of its trucks in one message.
+  sent = run_named(text, seed)
+  expect (sent[0][1], sent[1][0]) is (2, 2) | (1, 2) | (2, 1)
+}
+
+test "a link that's on no route costs no messages" (seed: Int) {
+  text = two_depots + "truck a b at 60 travel 1\ntruck b a at 0 travel 1 every 1 until 100"
+  expect run_named(text, seed) == [[0, 1], [0, 0]]
+}

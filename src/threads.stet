@@ -1,0 +1,119 @@
+// Runs each group on a thread of its own, and carries the messages between them.
+import cores
+import tasks
+import ./group { Group }
+import ./grouping { Grouping }
+import ./network { Network }
+import ./outbox { Message, Promise }
+import ./outcome { Outcome }
+import ./routes { Routes }
+
+// How many trucks and parcels a busy thread moves before it stops to exchange messages. Fewer would
+// mean more messages, and more would leave its neighbors waiting.
+const effort_between_messages = 4096
+
+// How often a thread had to wait for a promise about one link, and for how long in all.
+pub data Hold { count: Int = 0, time: Duration = 0s }
+
+// These figures depend on how the threads happened to be timed, unlike an Outcome.
+pub data ThreadStats {
+  messages: Int = 0,
+  null_messages: Int = 0,
+  holds_by_link: Map<Size, Hold> = Map(),
+}
+
+pub data Run { outcome: Outcome, threads: List<ThreadStats> }
+
+// There's a mailbox for each group, with its own lock. The first argument picks one.
+port Mail {
+  post(group: Int, take message: Message)
+  collect(group: Int) -> List<Message>
+  hand_back(group: Int, take outcome: Outcome, take stats: ThreadStats)
+  take_result(group: Int) -> (Outcome, ThreadStats)?
+}
+
+locked type Mailbox {
+  posted: tasks.Notify,
+  messages: List<Message> = [],
+  result: (Outcome, ThreadStats)? = none,
+}
+
+Mailbox is Mail {
+  fn post(edit self, _group: Int, take message: Message) {
+    @messages.push(message)
+    @posted.wake_all()
+  }
+
+  fn collect(edit self, _group: Int) -> List<Message> { replace(edit @messages, []) }
+
+  fn hand_back(edit self, _group: Int, take outcome: Outcome, take stats: ThreadStats) {
+    @result = (outcome, stats)
+  }
+
+  fn take_result(edit self, _group: Int) -> (Outcome, ThreadStats)? { @result.take() }
+}
+
+pub fn run(network: Network, routes: Routes, grouping: Grouping, keeps_histories: Bool) -> Run {
+  var whole = Run { outcome: Outcome.new(network), threads: [] }
+  if grouping.names.is_empty() { return whole }
+
+  notices = grouping.names.map(_ => tasks.Notify.new())
+  var mailboxes = notices.map(posted => Mailbox { posted })
+  with Mail = edit mailboxes {
+    cores.each(notices.size, number => {
+      var group = Group.new(network, routes, grouping, number, keeps_histories)
+      stats = drive(edit group, number, notices[number])
+      Mail.hand_back(number, group.close(), stats)
+    })
+
+    for number in 0..notices.size {
+      (outcome, stats) = Mail.take_result(number) else panic("every thread has ended")
+      whole.outcome.merge(outcome)
+      whole.threads.push(stats)
+    }
+  }
+
+  whole
+}
+
+fn drive(edit group: Group, number: Int, posted: tasks.Notify) -> ThreadStats {
+  var stats = ThreadStats {}
+  loop {
+    for message in take Mail.collect(number) { group.receive(message) }
+    progress = group.advance(effort_between_messages)
+
+    // The promises have to go out before any wait, or two threads could wait for each other.
+    group.send_messages((receiver, take message) => {
+      stats.messages += 1
+      if message.loads.is_empty() { stats.null_messages += 1 }
+      Mail.post(receiver, message)
+    })
+
+    match progress {
+      :working => {}
+      :finished => return stats
+      :held_back(promise) => {
+        start = Clock.monotonic()
+        if wait_past(promise, edit group, number, posted) {
+          link = promise.link else panic("the final promise holds nobody back")
+          edit hold = stats.holds_by_link.get_or_insert(link, Hold {})
+          hold.count += 1
+          hold.time += Clock.monotonic() - start
+        }
+      }
+    }
+  }
+}
+
+// Receives messages until the group's horizon has moved. Returns whether that took a wait.
+fn wait_past(promise: Promise, edit group: Group, number: Int, posted: tasks.Notify) -> Bool {
+  var tries = 0
+  has_moved = posted.wait_until(forever, () => {
+    tries += 1
+    for message in take Mail.collect(number) { group.receive(message) }
+    group.horizon() != promise
+  })
+
+  if not has_moved { panic("nothing cancels a run") }
+  tries > 1
+}

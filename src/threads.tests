@@ -1,0 +1,21 @@
+import ./model { World }
+import ./network_file
+import ./single_thread
+
+test "however the threads take turns, the histories are those of a single thread" {
+  network = network_file.parse(World.random(each(0..6)).file())
+  routes = Routes.plan(network)
+  grouping = Grouping.balanced(network, routes, 3)
+  var threaded = simulate(only: [], () => run(network, routes, grouping, true).outcome)
+  var expected = single_thread.run(network, routes, true)
+  threaded.sort()
+  expected.sort()
+  expect threaded == expected
+}
+
+test "a network with no depots needs no threads" {
+  network = network_file.parse("limit 5")
+  routes = Routes.plan(network)
+  expect run(network, routes, Grouping.balanced(network, routes, 4), true)
+    == Run { outcome: Outcome.new(network), threads: [] }
+}
