@@ -8,21 +8,30 @@ import system
 import ./grouping { GroupCount, Grouping }
 import ./network { Network, Refusal }
 import ./network_file
+import ./report
 import ./routes { Routes }
 import ./tables
 import ./threads
 
 // Simulates a chilled parcel network, to find how long parcels sit outside refrigeration.
 type Command =
-  | parcels(Input)  // list every parcel's warm minutes, as CSV
-  | history(Input)  // list every parcel's stops, as CSV
+  | report(Input, Rows)  // sum up the warm minutes, and the links that held threads back
+  | parcels(Input)       // list every parcel's warm minutes, as CSV
+  | history(Input)       // list every parcel's stops, as CSV
 
 data Input {
   file: cli.FileOrDash,  // the network, or - for standard input
   threads: GroupCount?,  // use at most N threads, and ignore the file's groups
 }
 
+type RowCount = Size where it >= 1
+
+data Rows {
+  top: RowCount = 10,  // show N rows of each ranking
+}
+
 Command is cli.Cli
+Rows is cli.Cli { top as "--top N" }
 Input is cli.Cli { file as "FILE", threads as "-j --threads N" }
 
 fn read_text(file: cli.FileOrDash) -> Text {
@@ -40,15 +49,16 @@ fn choose_groups(network: Network, routes: Routes, thread_count: GroupCount?) ->
 
 fn run(command: Command) {
   input = match command {
-    :parcels(input) | :history(input) => input
+    :report(input, _) | :parcels(input) | :history(input) => input
   }
 
   network = network_file.parse(read_text(input.file))
   routes = Routes.plan(network)
   grouping = choose_groups(network, routes, input.threads)
   var result = threads.run(network, routes, grouping, command is :history(_))
-  result.outcome.sort()
+  if command is not :report(_, _) { result.outcome.sort() }
   io.with_stdout(add => match command {
+    :report(_, rows) => add(report.report(network, grouping, result, rows.top))
     :parcels(_) => tables.write_parcels(network, result.outcome, add)
     :history(_) => tables.write_history(network, result.outcome, add)
   })

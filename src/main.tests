@@ -73,3 +73,18 @@ test "the output matches a minute-by-minute model" (seed: Int, threads: FewThrea
     expect run_command("history - -j {threads}", input: world.file()).stdout == expected.history
   })
 }
+
+test "the file's groups get a thread each, unless --threads is given" with scenarios {
+  grouped = sample.replace("rate 6000", "rate 6000 group east")
+  with_tool(() => {
+    named = run_command("report -", input: grouped).stdout
+    expect named.starts_with("Parcels: 4 (3 delivered, 1 stranded)\nFlagged: 1 (")
+    expect named.contains("  (others)       1                 1         1             0\n")
+    expect named.contains("  east           1                 0         0             0\n")
+
+    single = run_command("report - --threads 1 --top 1", input: grouped).stdout
+    expect not single.contains("east") and not single.contains("brie/2")
+    expect single.ends_with("Links that held threads back: none\n")
+    expect run_command("report sample --threads 0").exit_code == 2
+  })
+}

@@ -1,0 +1,115 @@
+// The report for planners: warm minutes, and then how the threads got on.
+import unicode
+import ./grouping { Grouping }
+import ./network { Network }
+import ./outcome { Outcome }
+import ./summary { Summary, warmest }
+import ./threads { Hold, Run, ThreadStats }
+
+// `top` limits the rows of each ranking.
+pub fn report(network: Network, grouping: Grouping, run: Run, top: Size) -> Text {
+  sections = [
+    overview(network, run.outcome),
+    warmest_parcels(network, run.outcome, top),
+    warmest_places(network, run.outcome, top),
+    promise_traffic(network, grouping, run.threads),
+    holding_links(network, grouping, run.threads, top),
+  ]
+
+  sections.join("\n")
+}
+
+fn overview(network: Network, outcome: Outcome) -> Text {
+  Summary { stranded, flagged, warm_minutes } = Summary.of(outcome.finishes, network.warm_limit)
+  count = outcome.finishes.size
+  var text = "Parcels: {count} ({count - stranded} delivered, {stranded} stranded)\n"
+  text.add(
+    "Flagged: {flagged} (warm for more than {network.warm_limit.with_noun("minute", "minutes")})\n"
+  )
+  text.add("Warm minutes: {warm_minutes}")
+  if count > 0 {
+    text.add(" ({(F64(warm_minutes) / F64(count)).to_fixed(1)} for each parcel)")
+  }
+
+  text + "\n"
+}
+
+fn warmest_parcels(network: Network, outcome: Outcome, top: Size) -> Text {
+  var rows: List<List<Text>> = [["parcel", "warm minutes", "flagged", "from", "to", "status"]]
+  for finish in warmest(outcome.finishes, top) {
+    batch = network.batch_of(finish.parcel)
+    var name = ""
+    batch.add_parcel_name(finish.parcel, edit name)
+    status = if finish.ending is :stranded {
+      "stranded at {network.depots[finish.depot].name}"
+    } else {
+      "delivered at {finish.minute / 60}:{(finish.minute % 60).zero_pad(2)}"
+    }
+
+    flag = if finish.is_flagged(network.warm_limit) { "yes" } else { "no" }
+    from = network.depots[batch.origin].name
+    rows.push([name, "{finish.warm}", flag, from, network.depots[batch.destination].name, status])
+  }
+
+  section("Warmest parcels", rows, [:left, :right])
+}
+
+fn warmest_places(network: Network, outcome: Outcome, top: Size) -> Text {
+  var places = List<(Text, i128)>()
+  for depot, warm in outcome.warm_at_depot { places.push((network.depots[depot].name, warm)) }
+  places.push(("(unchilled trucks)", outcome.warm_on_trucks))
+  places.retain(((_, warm)) => warm > 0)
+  places.sort_with((a, b) => a.1 > b.1)
+
+  var rows: List<List<Text>> = [["place", "warm minutes"]]
+  for (name, warm) in places.first_items(top) { rows.push([name, "{warm}"]) }
+  section("Where parcels were warm", rows, [:left, :right])
+}
+
+fn promise_traffic(network: Network, grouping: Grouping, threads: [ThreadStats]) -> Text {
+  var crossings = List.filled(threads.size, 0)
+  for truck in network.trucks {
+    sender = grouping.group_of[network.links[truck.link].from]
+    if sender != grouping.group_of[network.links[truck.link].to] { crossings[sender] += 1 }
+  }
+
+  var rows: List<List<Text>> = [
+    ["thread", "depots", "trucks to others", "messages", "promise only"],
+  ]
+  for number, stats in threads {
+    depots = grouping.group_of.count(group => group == number)
+    figures = [depots, crossings[number], stats.messages, stats.null_messages]
+    rows.push([grouping.names[number]] + figures.map(figure => "{figure}"))
+  }
+
+  section("Promise traffic", rows, [:left, :right, :right, :right, :right])
+}
+
+fn holding_links(network: Network, grouping: Grouping, threads: [ThreadStats], top: Size) -> Text {
+  var holds = List<(Size, Hold)>()
+  for stats in threads {
+    for link, hold in stats.holds_by_link { holds.push((link, hold)) }
+  }
+
+  holds.sort_with((a, b) => a.1.time > b.1.time)
+  var rows: List<List<Text>> = [["link", "thread held", "waits", "time"]]
+  for (index, hold) in holds.first_items(top) {
+    link = network.links[index]
+    rows.push([
+      "{network.depots[link.from].name} -> {network.depots[link.to].name}",
+      grouping.names[grouping.group_of[link.to]],
+      "{hold.count}",
+      "{(hold.time.float_seconds() * 1000.0).to_fixed(2)} ms",
+    ])
+  }
+
+  section("Links that held threads back", rows, [:left, :left, :right, :right])
+}
+
+// The first row has the headings.
+fn section(title: Str, rows: [List<Text>], alignments: [unicode.Align]) -> Text {
+  if rows.size == 1 { return "{title}: none\n" }
+  var text = "{title}\n"
+  for line in unicode.format_table(rows, alignments).lines() { text.add("  {line}\n") }
+  text
+}
