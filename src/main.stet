@@ -5,11 +5,13 @@ import cli
 import cores
 import io
 import system
+import ./comparison
 import ./grouping { GroupCount, Grouping }
 import ./network { Network, Refusal }
 import ./network_file
 import ./report
 import ./routes { Routes }
+import ./single_thread
 import ./tables
 import ./threads
 
@@ -18,6 +20,7 @@ type Command =
   | report(Input, Rows)  // sum up the warm minutes, and the links that held threads back
   | parcels(Input)       // list every parcel's warm minutes, as CSV
   | history(Input)       // list every parcel's stops, as CSV
+  | verify(Input)        // compare every parcel's history with a single-threaded run
 
 data Input {
   file: cli.FileOrDash,  // the network, or - for standard input
@@ -34,6 +37,8 @@ Command is cli.Cli
 Rows is cli.Cli { top as "--top N" }
 Input is cli.Cli { file as "FILE", threads as "-j --threads N" }
 
+data Mismatch { message: Text }
+
 fn read_text(file: cli.FileOrDash) -> Text {
   bytes = io.reader_or_stdin(file.path()).read_all() catch e { fail Refusal { message: "{e}" } }
   bytes.into_text() else fail Refusal { message: "the file isn't UTF-8" }
@@ -49,25 +54,40 @@ fn choose_groups(network: Network, routes: Routes, thread_count: GroupCount?) ->
 
 fn run(command: Command) {
   input = match command {
-    :report(input, _) | :parcels(input) | :history(input) => input
+    :report(input, _) | :parcels(input) | :history(input) | :verify(input) => input
   }
 
   network = network_file.parse(read_text(input.file))
   routes = Routes.plan(network)
   grouping = choose_groups(network, routes, input.threads)
-  var result = threads.run(network, routes, grouping, command is :history(_))
+  keeps_histories = command is :history(_) | :verify(_)
+  var result = threads.run(network, routes, grouping, keeps_histories)
   if command is not :report(_, _) { result.outcome.sort() }
   io.with_stdout(add => match command {
     :report(_, rows) => add(report.report(network, grouping, result, rows.top))
     :parcels(_) => tables.write_parcels(network, result.outcome, add)
     :history(_) => tables.write_history(network, result.outcome, add)
+    :verify(_) => add(verify(network, routes, result))
   })
+}
+
+fn verify(network: Network, routes: Routes, result: threads.Run) -> Text {
+  var single = single_thread.run(network, routes, true)
+  single.sort()
+  if comparison.difference(network, result.outcome, single) is some(message) {
+    fail Mismatch { message }
+  }
+
+  histories = single.finishes.size.with_noun("history", "histories")
+  thread_count = result.threads.size.with_noun("thread", "threads")
+  "The run on {thread_count} matches a single-threaded run, in {histories}.\n"
 }
 
 fn main() -> u8 {
   command = cli.read<Command>("depots") catch e { return cli.report(e) }
   run(command) catch failure {
     return match failure {
+      Mismatch(mismatch) => io.report(1, "depots: {system.unquoted_line(mismatch.message)}")
       Refusal(refusal) => io.report(2, "depots: {system.unquoted_line(refusal.message)}")
       io.Error(e) => io.report(3, "depots: the output is incomplete: {e}")
     }

@@ -88,3 +88,10 @@ test "the file's groups get a thread each, unless --threads is given" with scena
     expect run_command("report sample --threads 0").exit_code == 2
   })
 }
+
+test "verify compares the threads with a single-threaded run" with scenarios {
+  expected = "The run on 2 threads matches a single-threaded run, in 4 histories.\n"
+  with_tool(() => {
+    expect run_command("verify sample -j 2") == CommandResult { stdout: expected }
+  })
+}
