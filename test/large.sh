@@ -1,0 +1,33 @@
+#!/bin/sh
+# Runs large networks on real threads.
+set -e
+awk -v regions=12 -v days=3 -f "$(dirname "$0")/country.awk" > country.txt
+
+for threads in 2 4 7 64 256; do
+  "$PROGRAM" verify country.txt --threads $threads | grep -q 'matches .* in 1,036,800 histories'
+done
+
+"$PROGRAM" parcels country.txt --threads 1 > one.csv
+"$PROGRAM" parcels country.txt --threads 4 > four.csv
+cmp one.csv four.csv
+awk -F, 'NR > 1 && ($7 > 45) != ($8 == "yes") { exit 1 }' four.csv
+
+"$PROGRAM" report country.txt --threads 4 > report.txt
+grep -q "^Flagged: $(grep -c ',yes$' four.csv) " report.txt
+grep -q '^  hub[0-9]* -> hub' report.txt
+
+# No thread sends more messages than trucks.
+sed -n '/^Promise traffic/,/^$/p' report.txt |
+  awk 'NR > 2 && NF == 5 { rows++; if ($4 > $3) bad = 1 } END { exit bad || rows != 4 }'
+
+# With almost no room to promise ahead, these threads wait for each other thousands of times.
+cat > lockstep.txt <<'END'
+limit 5
+depot a rate 600 group west
+depot b rate 600 group east
+truck a b at 0 travel 0 every 1 until 20000
+truck b a at 0 travel 1 every 1 until 20000
+parcels p a b at 0 every 1 until 19999
+parcels q b a at 0 every 1 until 19999
+END
+"$PROGRAM" verify lockstep.txt | grep -q 'on 2 threads matches .* in 40,000 histories'
