@@ -1,15 +1,13 @@
 // What happens to parcels inside depots: sorting, waiting, loading and getting warm.
 //
 // There's no clock here. The caller gives each depot its events in order, and carries the loads.
+import ./dock { Dock, Waiting }
 import ./network { Count, HandIn, Network, Truck }
 import ./outcome { Ending, Finish, Outcome, Stop }
 import ./routes { Routes }
 
 // `step` is a position in Routes.
 pub data Parcel { number: u32, step: u32, warm: Int }
-
-// The parcel's warm minutes are counted as far as `sorted`.
-data Waiting { parcel: Parcel, arrived: Int, sorted: Int }
 
 // A sorter handles one parcel at a time. To keep its rate exact, it counts in ticks, with
 // `parcels_per_hour` ticks in a minute. So each parcel takes 60.
@@ -30,7 +28,7 @@ pub type Depots {
   keeps_histories: Bool,
   sorters: List<Sorter>,
   // Each link has a dock. A parcel joins it on arrival, since its sorting time is known by then.
-  docks: List<Deque<Waiting>>,
+  docks: List<Dock>,
   outcome: Outcome,
 }
 
@@ -40,7 +38,7 @@ pub fn Depots.new(network: Network, routes: Routes, keeps_histories: Bool) -> De
     routes,
     keeps_histories,
     sorters: network.depots.map(depot => Sorter { parcels_per_hour: depot.parcels_per_hour }),
-    docks: List.filled_by(network.links.size, _ => Deque<Waiting>()),
+    docks: List.filled_by(network.links.size, _ => Dock.new()),
     outcome: Outcome.new(network),
   }
 }
@@ -63,9 +61,9 @@ inline fn Depots.receive(edit self, depot: Size, arrived: Int, parcel: Parcel) {
   sorted = @sorters[depot].sort(arrived)
   @outcome.warm_at_depot[depot] += sorted - arrived
   warmer = Parcel { ..parcel, warm: parcel.warm + (sorted - arrived) }
-  waiting = Waiting { parcel: warmer, arrived, sorted }
+  waiting = Waiting { parcel: warmer, arrived: u32(arrived), sorted }
   if @routes.link_at(parcel.step) is some(link) {
-    @docks[link].push_back(waiting)
+    @docks[link].add(waiting)
   } else {
     @finish(depot, waiting, :delivered, sorted)
   }
@@ -76,29 +74,23 @@ pub fn Depots.load(edit self, truck: Truck) -> List<Parcel> {
   depot = @network.links[truck.link].from
   is_chilled = @network.depots[depot].is_chilled
   warm_ride = if truck.is_chilled { 0 } else { truck.travel }
-  edit dock = @docks[truck.link]
-
-  var count = 0
-  while count < min(dock.size, truck.capacity) and dock[count].sorted <= truck.departs {
-    count += 1
-  }
-
+  ready = @docks[truck.link].ready(truck.departs, truck.capacity)
   var parcels = List<Parcel>(), warm_waits = 0
-  parcels.reserve(count)
-  for _ in 0..count {
-    waiting = dock.pop_front() else panic("these parcels were just counted")
+  parcels.reserve(ready.size)
+  for waiting in ready {
     warm_wait = if is_chilled { 0 } else { truck.departs - waiting.sorted }
     warm = waiting.parcel.warm + warm_wait
     warm_waits += warm_wait
     if @keeps_histories {
-      @outcome.stops.push(waiting.stop(depot, :departed, truck.departs, warm))
+      @outcome.stops.push(stop_of(waiting, depot, :departed, truck.departs, warm))
     }
 
     parcels.push(Parcel { ..waiting.parcel, step: waiting.parcel.step + 1, warm: warm + warm_ride })
   }
 
+  @docks[truck.link].remove_first(parcels.size)
   @outcome.warm_at_depot[depot] += warm_waits
-  @outcome.warm_on_trucks += count * warm_ride
+  @outcome.warm_on_trucks += parcels.size * warm_ride
   parcels
 }
 
@@ -107,9 +99,8 @@ pub fn Depots.close(take self) -> Outcome {
   end = @network.end_of_schedule()
   for link in 0..@docks.size {
     depot = @network.links[link].from
-    while @docks[link].pop_front() is some(waiting) {
-      @finish(depot, waiting, :stranded, max(end, waiting.sorted))
-    }
+    dock = replace(edit @docks[link], Dock.new())
+    for waiting in dock.waiting() { @finish(depot, waiting, :stranded, max(end, waiting.sorted)) }
   }
 
   take @outcome
@@ -128,16 +119,16 @@ inline fn Depots.finish(edit self, depot: Size, waiting: Waiting, ending: Ending
   })
 
   if @keeps_histories {
-    @outcome.stops.push(waiting.stop(depot, ending, minute, warm))
+    @outcome.stops.push(stop_of(waiting, depot, ending, minute, warm))
   }
 }
 
-fn Waiting.stop(self, depot: Size, ending: Ending, ended: Int, warm: Int) -> Stop {
+fn stop_of(waiting: Waiting, depot: Size, ending: Ending, ended: Int, warm: Int) -> Stop {
   Stop {
-    parcel: @parcel.number,
+    parcel: waiting.parcel.number,
     depot: u32(depot),
-    arrived: @arrived,
-    sorted: @sorted,
+    arrived: waiting.arrived,
+    sorted: waiting.sorted,
     ending,
     ended,
     warm,

@@ -7,7 +7,7 @@ pub type Ending = departed | delivered | stranded
 pub data Stop {
   parcel: u32,
   depot: u32,
-  arrived: Int,
+  arrived: u32,
   sorted: Int,
   ending: Ending,
   ended: Int,
