@@ -5,7 +5,7 @@ import ./single_thread
 fn difference_after(damage: fn(edit Outcome)) -> Text? {
   network = network_file.parse("limit 5\ndepot a rate 60\nparcels p a a at 0 count 3")
   routes = Routes.plan(network)
-  single = single_thread.run(network, routes, true)
+  single = single_thread.run(network, routes, :histories)
   var threaded = copy single
   damage(edit threaded)
   difference(network, threaded, single)

@@ -3,7 +3,7 @@
 // There's no clock here. The caller gives each depot its events in order, and carries the loads.
 import ./dock { Dock, Waiting }
 import ./network { Count, HandIn, Network, Truck }
-import ./outcome { Ending, Finish, Outcome, Stop }
+import ./outcome { Detail, Ending, Finish, Outcome, Stop }
 import ./routes { Routes }
 
 // `step` is a position in Routes.
@@ -25,21 +25,21 @@ inline fn Sorter.sort(edit self, arrived: Int) -> Int {
 pub type Depots {
   network: read Network,
   routes: read Routes,
-  keeps_histories: Bool,
+  detail: Detail,
   sorters: List<Sorter>,
   // Each link has a dock. A parcel joins it on arrival, since its sorting time is known by then.
   docks: List<Dock>,
   outcome: Outcome,
 }
 
-pub fn Depots.new(network: Network, routes: Routes, keeps_histories: Bool) -> Depots {
+pub fn Depots.new(network: Network, routes: Routes, detail: Detail) -> Depots {
   Depots {
     network,
     routes,
-    keeps_histories,
+    detail,
     sorters: network.depots.map(depot => Sorter { parcels_per_hour: depot.parcels_per_hour }),
     docks: List.filled_by(network.links.size, _ => Dock.new()),
-    outcome: Outcome.new(network),
+    outcome: Outcome.new(network, detail),
   }
 }
 
@@ -81,7 +81,7 @@ pub fn Depots.load(edit self, truck: Truck) -> List<Parcel> {
     warm_wait = if is_chilled { 0 } else { truck.departs - waiting.sorted }
     warm = waiting.parcel.warm + warm_wait
     warm_waits += warm_wait
-    if @keeps_histories {
+    if @detail is :histories {
       @outcome.stops.push(stop_of(waiting, depot, :departed, truck.departs, warm))
     }
 
@@ -110,15 +110,11 @@ inline fn Depots.finish(edit self, depot: Size, waiting: Waiting, ending: Ending
   warm_wait = if @network.depots[depot].is_chilled { 0 } else { minute - waiting.sorted }
   warm = waiting.parcel.warm + warm_wait
   @outcome.warm_at_depot[depot] += warm_wait
-  @outcome.finishes.push(Finish {
-    parcel: waiting.parcel.number,
-    depot: u32(depot),
-    ending,
-    minute,
-    warm,
-  })
+  finish = Finish { parcel: waiting.parcel.number, depot: u32(depot), ending, minute, warm }
+  @outcome.summary.add(finish)
+  if @detail is not :summary(_) { @outcome.finishes.push(finish) }
 
-  if @keeps_histories {
+  if @detail is :histories {
     @outcome.stops.push(stop_of(waiting, depot, ending, minute, warm))
   }
 }

@@ -5,7 +5,7 @@ import ./grouping { Grouping }
 import ./inbox { Inbox }
 import ./network { Network }
 import ./outbox { Crossing, Load, Message, Outbox, Promise, end_of_time, final_promise }
-import ./outcome { Outcome }
+import ./outcome { Detail, Outcome }
 import ./routes { Routes }
 
 pub type Progress = working | held_back(Promise) | finished
@@ -28,7 +28,7 @@ pub fn Group.new(
   routes: Routes,
   grouping: Grouping,
   number: Size,
-  keeps_histories: Bool,
+  detail: Detail,
 ) -> Group {
   var departures = Deque<Size>(), hand_ins = Deque<Size>()
   var timetables = List.filled(grouping.names.size, List<Crossing>())
@@ -57,7 +57,7 @@ pub fn Group.new(
 
   var outboxes = List<Outbox>()
   for timetable in take timetables { outboxes.push(Outbox.new(number, timetable)) }
-  depots = Depots.new(network, routes, keeps_histories)
+  depots = Depots.new(network, routes, detail)
   Group {
     network,
     grouping,

@@ -23,7 +23,7 @@ fn run_shuffled(network: Network, grouping: Grouping, seed: Int) -> List<List<In
   var rng = random.new(seed)
   var groups = List<Group>()
   for number in 0..count {
-    groups.push(Group.new(network, routes, grouping, number, true))
+    groups.push(Group.new(network, routes, grouping, number, :histories))
   }
 
   var channels = List.filled(count, List.filled(count, Channel {}))
@@ -45,7 +45,8 @@ fn run_shuffled(network: Network, grouping: Grouping, seed: Int) -> List<List<In
     group.send_messages((receiver, take message) => channels[number][receiver].carry(message))
   }
 
-  var outcome = Outcome.new(network), expected = single_thread.run(network, routes, true)
+  var outcome = Outcome.new(network, :histories)
+  var expected = single_thread.run(network, routes, :histories)
   for group in take groups { outcome.merge(group.close()) }
   outcome.sort()
   expected.sort()

@@ -9,6 +9,7 @@ import ./comparison
 import ./grouping { GroupCount, Grouping }
 import ./network { Network, Refusal }
 import ./network_file
+import ./outcome { Detail }
 import ./report
 import ./routes { Routes }
 import ./single_thread
@@ -53,16 +54,17 @@ fn choose_groups(network: Network, routes: Routes, thread_count: GroupCount?) ->
 }
 
 fn run(command: Command) {
-  input = match command {
-    :report(input, _) | :parcels(input) | :history(input) | :verify(input) => input
+  (input, detail) = match command {
+    :report(input, rows) => (input, Detail.summary(rows.top))
+    :parcels(input) => (input, Detail.finishes)
+    :history(input) | :verify(input) => (input, Detail.histories)
   }
 
   network = network_file.parse(read_text(input.file))
   routes = Routes.plan(network)
   grouping = choose_groups(network, routes, input.threads)
-  keeps_histories = command is :history(_) | :verify(_)
-  var result = threads.run(network, routes, grouping, keeps_histories)
-  if command is not :report(_, _) { result.outcome.sort() }
+  var result = threads.run(network, routes, grouping, detail)
+  result.outcome.sort()
   io.with_stdout(add => match command {
     :report(_, rows) => add(report.report(network, grouping, result, rows.top))
     :parcels(_) => tables.write_parcels(network, result.outcome, add)
@@ -72,7 +74,7 @@ fn run(command: Command) {
 }
 
 fn verify(network: Network, routes: Routes, result: threads.Run) -> Text {
-  var single = single_thread.run(network, routes, true)
+  var single = single_thread.run(network, routes, :histories)
   single.sort()
   if comparison.difference(network, result.outcome, single) is some(message) {
     fail Mismatch { message }

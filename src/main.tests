@@ -71,6 +71,14 @@ test "the output matches a minute-by-minute model" (seed: Int, threads: FewThrea
   with_tool(() => {
     expect run_command("parcels - -j {threads}", input: world.file()).stdout == expected.parcels
     expect run_command("history - -j {threads}", input: world.file()).stdout == expected.history
+
+    report = run_command("report - -j {threads}", input: world.file()).stdout
+    rows = expected.parcels.lines()[1..].map(row => row.split(',').list())
+    stranded = rows.count(row => row[3] == "stranded")
+    warm_minutes = rows.sum(row => row[6].to_int() else panic("the model writes a number"))
+    expect report.contains(" ({rows.size - stranded} delivered, {stranded} stranded)\n")
+    expect report.contains("\nFlagged: {rows.count(row => row[7] == "yes")} ")
+    expect report.lines()[2].words().get(2) == "{warm_minutes}"
   })
 }
 

@@ -1,5 +1,9 @@
 // What a run found out about the parcels.
 import ./network { Network }
+import ./summary { Summary }
+
+// How much a run records. Every run has a Summary, but only `summary` ranks parcels in it.
+pub type Detail = summary(top: Size) | finishes | histories
 
 pub type Ending = departed | delivered | stranded
 
@@ -19,16 +23,18 @@ pub data Finish { parcel: u32, depot: u32, ending: Ending, minute: Int, warm: In
 
 pub fn Finish.is_flagged(self, warm_limit: Int) -> Bool { @warm > warm_limit }
 
-// The lists are in no particular order. `stops` is empty unless histories were asked for.
+// The lists are in no particular order. They're empty unless the run's Detail asks for them.
 pub data Outcome {
+  summary: Summary,
   finishes: List<Finish>,
   stops: List<Stop>,
   warm_at_depot: List<i128>,
   warm_on_trucks: i128,
 }
 
-pub fn Outcome.new(network: Network) -> Outcome {
+pub fn Outcome.new(network: Network, detail: Detail) -> Outcome {
   Outcome {
+    summary: Summary.new(network.warm_limit, if detail is :summary(top) { top } else { 0 }),
     finishes: [],
     stops: [],
     warm_at_depot: List.filled(network.depots.size, 0),
@@ -40,6 +46,7 @@ pub fn Outcome.new(network: Network) -> Outcome {
 pub fn Outcome.merge(edit self, take other: Outcome) {
   for depot, warm in other.warm_at_depot { @warm_at_depot[depot] += warm }
   @warm_on_trucks += other.warm_on_trucks
+  @summary.merge(other.summary)
   @finishes.append(take other.finishes)
   @stops.append(take other.stops)
 }

@@ -3,14 +3,14 @@ import unicode
 import ./grouping { Grouping }
 import ./network { Network }
 import ./outcome { Outcome }
-import ./summary { Summary, warmest }
+import ./summary { Summary }
 import ./threads { Hold, Run, ThreadStats }
 
 // `top` limits the rows of each ranking.
 pub fn report(network: Network, grouping: Grouping, run: Run, top: Size) -> Text {
   sections = [
     overview(network, run.outcome),
-    warmest_parcels(network, run.outcome, top),
+    warmest_parcels(network, run.outcome),
     warmest_places(network, run.outcome, top),
     promise_traffic(network, grouping, run.threads),
     holding_links(network, grouping, run.threads, top),
@@ -20,8 +20,7 @@ pub fn report(network: Network, grouping: Grouping, run: Run, top: Size) -> Text
 }
 
 fn overview(network: Network, outcome: Outcome) -> Text {
-  Summary { stranded, flagged, warm_minutes } = Summary.of(outcome.finishes, network.warm_limit)
-  count = outcome.finishes.size
+  Summary { parcels: count, stranded, flagged, warm_minutes, .. } = outcome.summary
   var text = "Parcels: {count} ({count - stranded} delivered, {stranded} stranded)\n"
   text.add(
     "Flagged: {flagged} (warm for more than {network.warm_limit.with_noun("minute", "minutes")})\n"
@@ -34,9 +33,9 @@ fn overview(network: Network, outcome: Outcome) -> Text {
   text + "\n"
 }
 
-fn warmest_parcels(network: Network, outcome: Outcome, top: Size) -> Text {
+fn warmest_parcels(network: Network, outcome: Outcome) -> Text {
   var rows: List<List<Text>> = [["parcel", "warm minutes", "flagged", "from", "to", "status"]]
-  for finish in warmest(outcome.finishes, top) {
+  for finish in outcome.summary.warmest() {
     batch = network.batch_of(finish.parcel)
     var name = ""
     batch.add_parcel_name(finish.parcel, edit name)

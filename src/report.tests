@@ -17,7 +17,7 @@ const sample = """
 fn report_on(text: Str, threads: [ThreadStats], top: Size) -> Text {
   network = network_file.parse(text)
   routes = Routes.plan(network)
-  run = Run { outcome: single_thread.run(network, routes, false), threads }
+  run = Run { outcome: single_thread.run(network, routes, :summary(top)), threads }
   report(network, Grouping.from_names(network), run, top)
 }
 

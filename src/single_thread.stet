@@ -1,7 +1,7 @@
 // The plain way to run a network: one list of all its events, with no threads or promises.
 import ./depots { Depots, Parcel }
 import ./network { Network }
-import ./outcome { Outcome }
+import ./outcome { Detail, Outcome }
 import ./routes { Routes }
 
 // Within a minute, events happen in this order.
@@ -9,7 +9,7 @@ type Kind = departure | arrival | hand_in
 
 data Event { minute: Int, kind: Kind, index: Size }
 
-pub fn run(network: Network, routes: Routes, keeps_histories: Bool) -> Outcome {
+pub fn run(network: Network, routes: Routes, detail: Detail) -> Outcome {
   var events = List<Event>()
   for index, truck in network.trucks {
     events.push(Event { minute: truck.departs, kind: :departure, index })
@@ -22,7 +22,7 @@ pub fn run(network: Network, routes: Routes, keeps_histories: Bool) -> Outcome {
 
   events.sort_by_int(event => event.minute * Kind.all.size + Int(event.kind))
 
-  var depots = Depots.new(network, routes, keeps_histories)
+  var depots = Depots.new(network, routes, detail)
   var loads = List.filled(network.trucks.size, List<Parcel>())
   for Event { kind, index, .. } in events {
     match kind {

@@ -1,10 +1,11 @@
+import ./model { World }
 import ./network_file
 
 // Returns each stop as "depot arrived sorted ending ended warm".
 fn history_of(text: Str) -> List<Text> {
   network = network_file.parse("limit 5\n{text}")
   routes = Routes.plan(network)
-  var outcome = run(network, routes, true)
+  var outcome = run(network, routes, :histories)
   outcome.sort()
   outcome.stops.map(stop => {
     depot = network.depots[stop.depot].name
@@ -47,4 +48,10 @@ test "the largest times and rates don't overflow" {
     """
   expect history_of(text)
     == ["a 0 60 departed 1000000000 60", "b 2000000000 2000000001 delivered 2000000001 1000000061"]
+}
+
+test "the warm minutes of the places add up to those of the parcels" (seed: Int) {
+  network = network_file.parse(World.random(seed).file())
+  outcome = run(network, Routes.plan(network), :summary(0))
+  expect outcome.warm_at_depot.sum() + outcome.warm_on_trucks == outcome.summary.warm_minutes
 }

@@ -8,6 +8,14 @@ test "the warmest parcels are the start of a full sort" (
     Finish { parcel: u32(i), depot: 0, ending: :delivered, minute: 0, warm: warm[i] }
   })
 
-  expect warmest(finishes.reversed(), count)
-    == finishes.sorted_by(finish => -finish.warm).first_items(count)
+  // Two threads each see some of the parcels, latest first.
+  var summary = Summary.new(2, count), other = Summary.new(2, count)
+  for finish in reverse finishes {
+    if finish.parcel % 3 == 0 { summary.add(finish) } else { other.add(finish) }
+  }
+
+  summary.merge(other)
+  expect summary.warmest() == finishes.sorted_by(finish => -finish.warm).first_items(count)
+  expect summary.parcels == warm.size and summary.warm_minutes == warm.sum()
+  expect summary.flagged == warm.count(minutes => minutes > 2)
 }

@@ -5,7 +5,7 @@ import ./group { Group }
 import ./grouping { Grouping }
 import ./network { Network }
 import ./outbox { Message, Promise }
-import ./outcome { Outcome }
+import ./outcome { Detail, Outcome }
 import ./routes { Routes }
 
 // How many trucks and parcels a busy thread moves before it stops to exchange messages. Fewer would
@@ -53,15 +53,15 @@ Mailbox is Mail {
   fn take_result(edit self, _group: Int) -> (Outcome, ThreadStats)? { @result.take() }
 }
 
-pub fn run(network: Network, routes: Routes, grouping: Grouping, keeps_histories: Bool) -> Run {
-  var whole = Run { outcome: Outcome.new(network), threads: [] }
+pub fn run(network: Network, routes: Routes, grouping: Grouping, detail: Detail) -> Run {
+  var whole = Run { outcome: Outcome.new(network, detail), threads: [] }
   if grouping.names.is_empty() { return whole }
 
   notices = grouping.names.map(_ => tasks.Notify.new())
   var mailboxes = notices.map(posted => Mailbox { posted })
   with Mail = edit mailboxes {
     cores.each(notices.size, number => {
-      var group = Group.new(network, routes, grouping, number, keeps_histories)
+      var group = Group.new(network, routes, grouping, number, detail)
       stats = drive(edit group, number, notices[number])
       Mail.hand_back(number, group.close(), stats)
     })

@@ -6,8 +6,8 @@ test "however the threads take turns, the histories are those of a single thread
   network = network_file.parse(World.random(each(0..6)).file())
   routes = Routes.plan(network)
   grouping = Grouping.balanced(network, routes, 3)
-  var threaded = simulate(only: [], () => run(network, routes, grouping, true).outcome)
-  var expected = single_thread.run(network, routes, true)
+  var threaded = simulate(only: [], () => run(network, routes, grouping, :histories).outcome)
+  var expected = single_thread.run(network, routes, :histories)
   threaded.sort()
   expected.sort()
   expect threaded == expected
@@ -16,6 +16,6 @@ test "however the threads take turns, the histories are those of a single thread
 test "a network with no depots needs no threads" {
   network = network_file.parse("limit 5")
   routes = Routes.plan(network)
-  expect run(network, routes, Grouping.balanced(network, routes, 4), true)
-    == Run { outcome: Outcome.new(network), threads: [] }
+  expect run(network, routes, Grouping.balanced(network, routes, 4), :histories)
+    == Run { outcome: Outcome.new(network, :histories), threads: [] }
 }
