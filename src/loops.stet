@@ -3,6 +3,7 @@ import ./network { Link }
 
 // Returns the depots of one such loop, with the first repeated at the end.
 pub fn find_instant_loop(depot_count: Size, links: [Link]) -> List<Size>? {
+  require links.all(link => link.from < depot_count and link.to < depot_count)
   claim if result is some(stops) { is_instant_loop(links, stops) }
   claim if result is none {
     every stops: List<Size> { not is_instant_loop(links, stops) }

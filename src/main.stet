@@ -7,7 +7,7 @@ import io
 import system
 import ./comparison
 import ./grouping { GroupCount, Grouping }
-import ./network { Network, Refusal }
+import ./network { Count, Network, Refusal }
 import ./network_file
 import ./outcome { Detail }
 import ./report
@@ -28,10 +28,8 @@ data Input {
   threads: GroupCount?,  // use at most N threads, and ignore the file's groups
 }
 
-type RowCount = Size where it >= 1
-
 data Rows {
-  top: RowCount = 10,  // show N rows of each ranking
+  top: Count = 10,  // show N rows of each ranking
 }
 
 Command is cli.Cli

@@ -37,10 +37,6 @@ pub data Network {
 // Why a network can't be simulated, in words for the planner.
 pub data Refusal { message: Text }
 
-pub fn Network.parcel_count(self) -> Int {
-  if @batches.last() is some(last) { last.first_parcel + last.count } else { 0 }
-}
-
 // The minute of the last truck's arrival or the last hand-in.
 pub fn Network.end_of_schedule(self) -> Int {
   var end: Int = @hand_ins.last()?.minute else 0

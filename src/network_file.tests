@@ -31,7 +31,6 @@ test "every part of the format is read" {
     HandIn { minute: 25, batch: 1, first_parcel: 6, count: 1 },
     HandIn { minute: 30, batch: 0, first_parcel: 3, count: 3 },
   ]
-  expect network.parcel_count() == 7
 }
 
 test "a file that was saved on Windows reads the same" {

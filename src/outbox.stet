@@ -96,6 +96,7 @@ pub fn Outbox.take_message(edit self) -> Message? {
   }
 
   claim if result is none { identical(self, old self) }
+  claim if result is not none { @message_count == old @message_count + 1 }
   claim if result is some(message) { message.loads == old @loads and @loads.is_empty() }
 
   // The promise goes exactly as far as the trucks that haven't left allow.

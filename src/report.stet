@@ -8,6 +8,8 @@ import ./threads { Hold, Run, ThreadStats }
 
 // `top` limits the rows of each ranking.
 pub fn report(network: Network, grouping: Grouping, run: Run, top: Size) -> Text {
+  require run.threads.size == grouping.names.size
+
   sections = [
     overview(network, run.outcome),
     warmest_parcels(network, run.outcome),

@@ -31,3 +31,11 @@ parcels p a b at 0 every 1 until 19999
 parcels q b a at 0 every 1 until 19999
 END
 "$PROGRAM" verify lockstep.txt | grep -q 'on 2 threads matches .* in 40,000 histories'
+
+# Output that can't be written is an error.
+if [ -w /dev/full ]; then
+  status=0
+  "$PROGRAM" parcels lockstep.txt > /dev/full 2> error.txt || status=$?
+  [ $status = 3 ]
+  grep -q 'the output is incomplete' error.txt
+fi
