@@ -103,3 +103,12 @@ test "verify compares the threads with a single-threaded run" with scenarios {
     expect run_command("verify sample -j 2") == CommandResult { stdout: expected }
   })
 }
+
+const britain: [u8] = embed "../examples/britain.txt"
+
+test "the example runs on its three groups' threads" with scenarios {
+  expected = "The run on 3 threads matches a single-threaded run, in 726 histories.\n"
+  with_tool(() => {
+    expect run_command("verify -", input: britain.utf8_lossy()).stdout == expected
+  })
+}
