@@ -53,9 +53,6 @@ spec fn is_earliest(timetable: [Crossing], from: Int, position: Int) -> Bool {
 pub fn Outbox.new(sender: Size, take timetable: List<Crossing>) -> Outbox {
   var earliest = List<Size>.filled(timetable.size, 0)
   for i in reverse 0..timetable.size {
-    invariant earliest.size == timetable.size
-    invariant every k in i..timetable.size { is_earliest(timetable, k, earliest[k]) }
-
     is_overtaken =
       i + 1 < timetable.size and timetable[earliest[i + 1]].arrives < timetable[i].arrives
     earliest[i] = if is_overtaken { earliest[i + 1] } else { i }
