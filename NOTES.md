@@ -18,3 +18,6 @@
 - Trucks that arrive together are unloaded in the order that they left. Other ties go by the order of the lines in the file.
 - A link's travel time, for routes and for loops, is that of its quickest truck.
 - Of two routes with the same travel time, the one with fewer links wins, and then the one whose next link comes first in the file.
+- If some depots name a group, those that don't share one more thread, called `(others)`.
+- The parcels of a line are called NAME/1, NAME/2 and so on, or just NAME if there's one.
+- A name has letters, digits, `-`, `_` and `.`, and may have printable characters outside ASCII.
