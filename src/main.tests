@@ -1,6 +1,8 @@
 // These tests run the real main on a simulated machine.
 import server/scenarios { CommandResult, run_command }
 import ./model { World }
+import ./plain/simulation as plain
+import ./samples
 
 // The three parcels of brie end just under, at and just over the limit.
 const sample = """
@@ -82,6 +84,22 @@ test "the output matches a minute-by-minute model" (seed: Int, threads: FewThrea
   })
 }
 
+fn expect_plain_output(file: Str, threads: Int) {
+  expected = plain.output(file, 7)
+  with_tool(() => {
+    expect run_command("parcels - -j {threads}", input: file).stdout == expected.parcels
+    expect run_command("history - -j {threads}", input: file).stdout == expected.history
+
+    report = run_command("report - -j {threads} --top 7", input: file).stdout
+    expect report.cut_text("\nPromise traffic").0 == expected.report
+    expect run_command("verify - -j {threads}", input: file).exit_code == 0
+  })
+}
+
+test "the output matches the plain version's" (seed: Int, threads: FewThreads) with scenarios {
+  expect_plain_output(samples.random_file(seed), threads)
+}
+
 test "the file's groups get a thread each, unless --threads is given" with scenarios {
   grouped = sample.replace("rate 6000", "rate 6000 group east")
   with_tool(() => {
@@ -111,4 +129,8 @@ test "the example runs on its three groups' threads" with scenarios {
   with_tool(() => {
     expect run_command("verify -", input: britain.utf8_lossy()).stdout == expected
   })
+}
+
+test "the example gives the plain version's output" with scenarios {
+  expect_plain_output(britain.utf8_lossy(), 3)
 }

@@ -1,6 +1,8 @@
 # Writes a network of regions, each with a hub and 24 towns. Every town hands in 1,200 parcels a day.
 #
 #   awk -v regions=8 -v days=7 -f country.awk
+#
+# With `-v orders=N`, it has that many single orders in place of the standing ones.
 
 # Every awk gives the same numbers from this, unlike from rand().
 function below(n) {
@@ -32,11 +34,17 @@ BEGIN {
         "every 120 until", last_truck, "holds 2000"
     }
 
-    for (t = 0; t < towns; t++) {
+    for (t = 0; t < towns && !orders; t++) {
       for (k = 0; k < 10; k++) {
         print "parcels p" r "." t "." k, "town" r "." t, "town" below(regions) "." below(towns),
           "at", below(240), "count 20 every 240 until", last_hand_in
       }
     }
+  }
+
+  for (k = 0; k < orders; k++) {
+    from = "town" below(regions) "." below(towns)
+    to = "town" below(regions) "." below(towns)
+    print "parcels o" k, from, to, "at", below(days * 1440), "count", 1 + below(5)
   }
 }

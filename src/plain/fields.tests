@@ -1,0 +1,76 @@
+// The words of one line of a network file: names, and then settings such as `travel 45`.
+import ../network { Refusal }
+import ./schedule { Count, Minutes, max_count, max_minutes }
+
+// Each setting is removed as it's read, so any that are left at the end don't belong on the line.
+pub type Fields { values: Map<Text, Text>, is_unchilled: Bool }
+
+pub fn Fields.parse(words: [Str]) -> Fields {
+  var fields = Fields { values: Map(), is_unchilled: false }, at = 0
+  while at < words.size {
+    key = words[at]
+    if key == "unchilled" {
+      fields.is_unchilled = true
+      at += 1
+      continue
+    }
+
+    value = words.get(at + 1) else fail Refusal { message: "`{key}` has no value after it" }
+    if fields.values.has(key) { fail Refusal { message: "`{key}` is given twice" } }
+    fields.values[key] = value
+    at += 2
+  }
+
+  fields
+}
+
+pub fn Fields.take_is_chilled(edit self) -> Bool { not replace(edit @is_unchilled, false) }
+
+pub fn Fields.take_name(edit self, key: Str) -> Text? { parse_name(try @values.swap_remove(key)) }
+
+pub fn Fields.take_minutes(edit self, key: Str) -> Minutes? {
+  parse_minutes(try @values.swap_remove(key))
+}
+
+pub fn Fields.take_count(edit self, key: Str) -> Count? {
+  word = try @values.swap_remove(key)
+  if word.parse_digits(10) is some(number) and Count.of(number) is some(count) { return count }
+  fail Refusal { message: "`{key}` needs a whole number from 1 to {max_count}, not `{word}`" }
+}
+
+pub fn Fields.refuse_leftovers(self) {
+  if @is_unchilled {
+    fail Refusal { message: "`unchilled` doesn't belong on this line" }
+  }
+
+  for key, _ in @values {
+    fail Refusal { message: "`{key}` doesn't belong on this line" }
+  }
+}
+
+// Names are printed as they are, so they can't hold anything that CSV or a terminal would act on.
+pub fn parse_name(word: Str) -> Text {
+  for char in word.chars {
+    is_allowed = char is 'a'..='z' | 'A'..='Z' | '0'..='9' | '-' | '_' | '.'
+      or (Int(char) > 127 and not char.is_unsafe_to_print())
+    if not is_allowed {
+      fail Refusal { message: "a name has only letters, digits, `-`, `_` and `.`, unlike `{word}`" }
+    }
+  }
+
+  word
+}
+
+pub fn parse_minutes(word: Str) -> Minutes {
+  to_minutes(word) else fail Refusal {
+    message: "`{word}` isn't a time such as 90 or 1:30, of at most {max_minutes} minutes",
+  }
+}
+
+fn to_minutes(word: Str) -> Minutes? {
+  (first, rest) = word.cut(':')
+  number = try Minutes.of(try first.parse_digits(10))
+  digits = rest else return number
+  minutes = try digits.parse_digits(10)
+  if digits.size == 2 and minutes < 60 { Minutes.of(number * 60 + Int(minutes)) } else { none }
+}

@@ -1,0 +1,65 @@
+// Random network files with what the model's worlds lack: repeats, large orders, towns that hang
+// off a hub, long names, and very large times and rates.
+import random
+
+pub fn random_file(seed: Int) -> Text {
+  var rng = random.new(seed)
+  unit = pick(edit rng, [1, 1, 1, 7, 300, 2_000_000])
+  hubs = 1 + rng.below(pick(edit rng, [3, 5, 24]))
+  names = List.filled_by(hubs + rng.below(6), i => "{any_prefix(edit rng)}{i}")
+  var text = "limit {rng.below(60)}\n"
+  for name in names {
+    rate = pick(edit rng, [1, 7, 59, 60, 61, 200, 431, 3839, 3841, 9000, 2_000_000_000])
+    text.add("depot {name} rate {rate}{any_mark(edit rng)}\n")
+  }
+
+  // A ring of hubs and a pair of links for each town give every order a route.
+  var roads = List.filled_by(hubs, hub => (hub, (hub + 1) % hubs))
+  for town in hubs..names.size {
+    hub = rng.below(town)
+    roads.extend([(town, hub), (hub, town)])
+  }
+
+  for _ in 0..rng.below(8) { roads.push((rng.below(names.size), rng.below(names.size))) }
+  for _ in 0..rng.below(8) { roads.push(roads[rng.below(roads.size)]) }
+  rng.shuffle(edit roads)
+  for (from, to) in roads {
+    // Only a truck to a later depot may take no time, so no loop does.
+    travel = (pick(edit rng, [0, 0, 1, 2, 3, 9]) + Int(to <= from)) * unit
+    holds = pick(edit rng, [0, 0, 0, 1, 5, 70])
+    text.add(
+      "truck {names[from]} {names[to]} travel {travel} {any_times(edit rng, unit, 0.9, 400)}"
+    )
+    text.add("{if holds > 0 { " holds {holds}" } else { "" }}{any_mark(edit rng)}\n")
+  }
+
+  for i in 0..rng.below(12) {
+    (from, to) = (names[rng.below(names.size)], names[rng.below(names.size)])
+    count = 1 + rng.below(pick(edit rng, [1, 5, 5, 30, 140]))
+    text.add("parcels {any_prefix(edit rng)}{i} {from} {to} {any_times(edit rng, unit, 0.3, 30)}")
+    text.add(if count > 1 { " count {count}\n" } else { "\n" })
+  }
+
+  text
+}
+
+fn pick(edit rng: random.Rng, choices: [Int]) -> Int { choices[rng.below(choices.size)] }
+
+fn any_prefix(edit rng: random.Rng) -> Text {
+  if rng.chance(0.1) {
+    "zürich"
+  } else {
+    "n".repeat(pick(edit rng, [1, 1, 2, 7, 13, 14, 15, 31, 70]))
+  }
+}
+
+fn any_mark(edit rng: random.Rng) -> Str {
+  if rng.chance(0.3) { " unchilled" } else { "" }
+}
+
+fn any_times(edit rng: random.Rng, unit: Int, repeat_chance: F64, longest: Int) -> Text {
+  at = rng.below(20) * unit
+  start = if rng.chance(0.3) { "at {at / 60}:{(at % 60).zero_pad(2)}" } else { "at {at}" }
+  if not rng.chance(repeat_chance) { return start }
+  "{start} every {(3 + rng.below(20)) * unit} until {at + rng.below(longest) * unit}"
+}
