@@ -2,12 +2,12 @@
 //
 // There's no clock here. The caller gives each depot its events in order, and carries the loads.
 import ./dock { Dock, Waiting }
-import ./network { Count, HandIn, Network, Truck }
+import ./network { Batch, Count, HandIn, Network, Truck }
 import ./outcome { Detail, Ending, Finish, Outcome, Stop }
 import ./routes { Routes }
 
 // `step` is a position in Routes.
-pub data Parcel { number: u32, step: u32, warm: Int }
+pub data Parcel { number: u32, step: u32, destination: u32, warm: Int }
 
 // A sorter handles one parcel at a time. To keep its rate exact, it counts in ticks, with
 // `parcels_per_hour` ticks in a minute. So each parcel takes 60.
@@ -44,25 +44,28 @@ pub fn Depots.new(network: Network, routes: Routes, detail: Detail) -> Depots {
 }
 
 pub fn Depots.hand_in(edit self, hand_in: HandIn) {
-  depot = @network.batches[hand_in.batch].origin
-  step = u32(@routes.first_step(hand_in.batch))
+  Batch { origin, destination, .. } = @network.batches[hand_in.batch]
+  (step, link) = @routes.start(origin, destination)
   for number in hand_in.first_parcel..hand_in.first_parcel + hand_in.count {
-    @receive(depot, hand_in.minute, Parcel { number: u32(number), step, warm: 0 })
+    parcel = Parcel { number: u32(number), step, destination: u32(destination), warm: 0 }
+    @receive(origin, hand_in.minute, parcel, link)
   }
 }
 
 pub fn Depots.unload(edit self, truck: Truck, parcels: [Parcel]) {
   depot = @network.links[truck.link].to
   arrives = truck.arrives()
-  for parcel in parcels { @receive(depot, arrives, parcel) }
+  for parcel in parcels {
+    @receive(depot, arrives, parcel, @routes.link_at(parcel.step, parcel.destination))
+  }
 }
 
-inline fn Depots.receive(edit self, depot: Size, arrived: Int, parcel: Parcel) {
+inline fn Depots.receive(edit self, depot: Size, arrived: Int, parcel: Parcel, link: u32) {
   sorted = @sorters[depot].sort(arrived)
   @outcome.warm_at_depot[depot] += sorted - arrived
   warmer = Parcel { ..parcel, warm: parcel.warm + (sorted - arrived) }
   waiting = Waiting { parcel: warmer, arrived: u32(arrived), sorted }
-  if @routes.link_at(parcel.step) is some(link) {
+  if parcel.destination != depot {
     @docks[link].add(waiting)
   } else {
     @finish(depot, waiting, :delivered, sorted)

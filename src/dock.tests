@@ -8,7 +8,7 @@ test "a dock agrees with a plain list" (steps: List<Step>) {
       :add(sorting_time) => {
         now += sorting_time
         waiting = Waiting {
-          parcel: Parcel { number: u32(number), step: 0, warm: 0 },
+          parcel: Parcel { number: u32(number), step: 0, destination: 0, warm: 0 },
           arrived: 0,
           sorted: now,
         }

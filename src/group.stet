@@ -33,7 +33,7 @@ pub fn Group.new(
   var departures = Deque<Size>(), hand_ins = Deque<Size>()
   var timetables = List.filled(grouping.names.size, List<Crossing>())
   var promises = List.filled(grouping.names.size, final_promise)
-  traffic = routes.parcels_per_link(network)
+  traffic = routes.parcels_per_link
   for index, truck in network.trucks {
     // A link that's on no parcel's route carries nothing, so it needn't hold anyone back.
     if traffic[truck.link] == 0 { continue }

@@ -27,8 +27,8 @@ pub fn Grouping.from_names(network: Network) -> Grouping {
 // Makes at most `count` groups with about equal work. Depots that are close together are kept
 // together, since a promise over a short link can't reach far ahead.
 pub fn Grouping.balanced(network: Network, routes: Routes, count: GroupCount) -> Grouping {
-  traffic = routes.parcels_per_link(network)
-  var clusters = Clusters.new(work_per_depot(network, traffic))
+  traffic = routes.parcels_per_link
+  var clusters = Clusters.new(work_per_depot(network, routes))
 
   // The slack keeps a natural region whole when it's only a little over its share.
   max_work = clusters.work.sum() * 11 / (10 * count)
@@ -54,10 +54,9 @@ pub fn Grouping.balanced(network: Network, routes: Routes, count: GroupCount) ->
 }
 
 // Counts the parcels that each depot sorts, and one more, so that no cluster weighs nothing.
-fn work_per_depot(network: Network, traffic: [Int]) -> List<Int> {
-  var work = List.filled(network.depots.size, 1)
-  for batch in network.batches { work[batch.origin] += batch.count }
-  for link, parcels in traffic { work[network.links[link].to] += parcels }
+fn work_per_depot(network: Network, routes: Routes) -> List<Int> {
+  var work = routes.parcels_per_origin.map(parcels => parcels + 1)
+  for link, parcels in routes.parcels_per_link { work[network.links[link].to] += parcels }
   work
 }
 

@@ -1,4 +1,4 @@
-const parcel = Parcel { number: 0, step: 0, warm: 0 }
+const parcel = Parcel { number: 0, step: 0, destination: 0, warm: 0 }
 
 fn outbox_for(arrivals: [Arrival]) -> Outbox {
   Outbox.new(7, List.filled_by(arrivals.size, i => Crossing {

@@ -1,38 +1,55 @@
-// Works out the links that each batch of parcels will take.
+// Works out the links that parcels will take.
+//
+// A depot with only one link out, or only one in, leaves no choice there. So a route is a trunk
+// between two hubs, with at most one such spur at each end, and only the trunks need a search.
 import parallel
+import ./counts { Counts }
 import ./network { Network, Refusal }
 
-const end_of_route = u32.max_value()
+const no_link = u32.max_value()
 
-// All of the routes lie end to end in one list, so a parcel needs only a position in that list, its
-// step. Taking a link adds one to the step.
-pub type Routes { links: List<u32>, first_steps: List<Size> }
+// A depot's spurs, and the hubs at their far ends. Where it has no spur, it's its own hub.
+data Spurs { link_out: u32, hub_out: u32, link_in: u32, hub_in: u32 }
 
-pub fn Routes.first_step(self, batch: Size) -> Size { @first_steps[batch] }
+// `of_depot` refers to a hub by its position in `depots`.
+data Hubs { depots: List<Size>, of_depot: List<Spurs> }
 
-// Returns none if the parcel is at its destination.
-pub inline fn Routes.link_at(self, step: Size) -> Size? {
-  link = @links[step]
-  if link == end_of_route { none } else { link }
+// `depth` counts the steps before this one in its route.
+data Step { link: u32, depth: u32 }
+
+// All of the routes lie end to end in one list, so a parcel needs only its destination and a
+// position in that list, its step. Taking a link adds one to the step. A route has a step for the
+// spur out, one for each link of the trunk, one for the spur in and one for the delivery.
+pub type Routes {
+  hubs: Hubs,
+  steps: List<Step>,
+  first_step_by_trunk: Counts,
+  // How many parcels are routed over each link, whether or not they get that far.
+  pub readonly parcels_per_link: List<Int>,
+  pub readonly parcels_per_origin: List<Int>,
 }
 
-// How many parcels are routed over each link, whether or not they get that far.
-pub fn Routes.parcels_per_link(self, network: Network) -> List<Int> {
-  var counts = List.filled(network.links.size, 0)
-  for index, batch in network.batches {
-    @each_link(index, link => { counts[link] += batch.count })
-  }
+// The list begins with a route that has no trunk, for parcels that need at most a spur in.
+const spur_in_only = 1
 
-  counts
+// Returns a parcel's step at its origin, and the link that it leaves by unless it's to stay there.
+pub inline fn Routes.start(self, origin: Size, destination: Size) -> (u32, u32) {
+  trunk =
+    @hubs.trunk(origin, destination) else return (spur_in_only, @hubs.of_depot[destination].link_in)
+
+  step = u32(@first_step_by_trunk.get(trunk))
+  link_out = @hubs.of_depot[origin].link_out
+  if link_out == no_link { (step + 1, @link_at(step + 1, destination)) } else { (step, link_out) }
 }
 
-fn Routes.each_link(self, batch: Size, visit: fn(Size)) {
-  var step = @first_step(batch)
-  while @link_at(step) is some(link) {
-    visit(link)
-    step += 1
-  }
+// The next link of a parcel that has left its origin, and isn't at its destination.
+pub inline fn Routes.link_at(self, step: u32, destination: Size) -> u32 {
+  (on_trunk, link_in) = (@steps[step].link, @hubs.of_depot[destination].link_in)
+  if on_trunk == no_link { link_in } else { on_trunk }
 }
+
+// This goes up by one at each of a parcel's stops, though it needn't start at 0.
+pub inline fn Routes.depth(self, step: u32) -> u32 { @steps[step].depth }
 
 pub fn Routes.plan(network: Network) -> Routes {
   var links_into = List.filled(network.depots.size, List<Inbound>())
@@ -40,21 +57,151 @@ pub fn Routes.plan(network: Network) -> Routes {
     links_into[link.to].push(Inbound { link: index, from: link.from, travel: link.travel })
   }
 
-  var batches_for = List.filled(network.depots.size, List<Size>())
-  for index, batch in network.batches { batches_for[batch.destination].push(index) }
-  batches_for.retain(batches => not batches.is_empty())
+  hubs = Hubs.find(network)
+  Demand { per_trunk, per_link, per_origin } = Demand.count(network, hubs)
+  entries = per_trunk.entries()
+  by_last_hub = entries.chunks_by(((trunk, _)) => hubs.ends_of(trunk).1)
+  paths = parallel
+    .map(by_last_hub, trunks => {
+      ways = find_ways(links_into, hubs.ends_of(trunks[0].0).1)
+      trunks.map(((trunk, _)) => follow(network, ways, hubs.ends_of(trunk)))
+    })
+    .flatten()
 
-  parts = parallel.map(batches_for, batches => plan_destination(network, links_into, batches))
-  var routes = Routes { links: [], first_steps: List.filled(network.batches.size, 0) }
-  for index, part in parts {
-    for position, batch in batches_for[index] {
-      routes.first_steps[batch] = routes.links.size + part.first_steps[position]
-    }
+  if paths.has(none) {
+    broken = List.filled_by(paths.size, i => i).filter(i => paths[i] is none)
+    fail no_route(network, hubs, Set.of(broken.map(i => entries[i].0)))
+  }
 
-    routes.links.extend(part.links)
+  var routes = Routes {
+    hubs,
+    steps: [],
+    first_step_by_trunk: Counts.new(),
+    parcels_per_link: per_link,
+    parcels_per_origin: per_origin,
+  }
+
+  routes.add_steps([])
+  for index, (trunk, parcels) in entries {
+    links = paths[index] else panic("every trunk has a path")
+    routes.first_step_by_trunk.add(trunk, routes.steps.size)
+    routes.add_steps(links)
+    for link in links { routes.parcels_per_link[link] += parcels }
   }
 
   routes
+}
+
+fn Routes.add_steps(edit self, trunk: [u32]) {
+  for depth, link in [no_link].list() + trunk + [no_link, no_link] {
+    @steps.push(Step { link, depth: u32(depth) })
+  }
+}
+
+fn Hubs.find(network: Network) -> Hubs {
+  var links_out = List.filled(network.depots.size, List<Size>()), links_in = copy links_out
+  for index, link in network.links {
+    if link.from == link.to { continue }
+    links_out[link.from].push(index)
+    links_in[link.to].push(index)
+  }
+
+  var numbers = Map<Size, Size>(), of_depot = List<Spurs>()
+  for depot in 0..network.depots.size {
+    (link_out, next) = if links_out[depot] is [only] {
+      (u32(only), network.links[only].to)
+    } else {
+      (no_link, depot)
+    }
+
+    (link_in, previous) = if links_in[depot] is [only] {
+      (u32(only), network.links[only].from)
+    } else {
+      (no_link, depot)
+    }
+
+    hub_out = u32(numbers.get_or_insert(next, numbers.size))
+    hub_in = u32(numbers.get_or_insert(previous, numbers.size))
+    of_depot.push(Spurs { link_out, hub_out, link_in, hub_in })
+  }
+
+  Hubs { depots: numbers.keys(), of_depot }
+}
+
+// Gives a number to the pair of hubs that a route passes. Returns none if the origin is the
+// destination, or the hub of its spur in.
+inline fn Hubs.trunk(self, origin: Size, destination: Size) -> Size? {
+  last = @of_depot[destination].hub_in
+  if origin == destination or origin == @depots[last] { return none }
+  Int(last) * @depots.size + @of_depot[origin].hub_out
+}
+
+// The depots where a trunk begins and ends.
+fn Hubs.ends_of(self, trunk: Size) -> (Size, Size) {
+  (@depots[trunk % @depots.size], @depots[trunk / @depots.size])
+}
+
+// Counts of parcels. `per_link` only covers the spurs.
+data Demand { per_trunk: Counts, per_link: List<Int>, per_origin: List<Int> }
+
+fn Demand.count(network: Network, hubs: Hubs) -> Demand {
+  nothing = Demand {
+    per_trunk: Counts.new(),
+    per_link: List.filled(network.links.size, 0),
+    per_origin: List.filled(network.depots.size, 0),
+  }
+
+  parallel.fold(
+    network.batches.size,
+    8,
+    nothing,
+    (edit demand, index) => {
+      batch = network.batches[index]
+      demand.add(hubs, batch.origin, batch.destination, batch.count)
+    },
+    (edit demand, take other) => demand.merge(other),
+  )
+}
+
+inline fn Demand.add(edit self, hubs: Hubs, origin: Size, destination: Size, parcels: Int) {
+  @per_origin[origin] += parcels
+  if origin == destination { return }
+  (link_out, link_in) = (hubs.of_depot[origin].link_out, hubs.of_depot[destination].link_in)
+  if link_in != no_link { @per_link[link_in] += parcels }
+  trunk = hubs.trunk(origin, destination) else return
+  if link_out != no_link { @per_link[link_out] += parcels }
+  @per_trunk.add(trunk, parcels)
+}
+
+fn Demand.merge(edit self, other: Demand) {
+  for (trunk, parcels) in other.per_trunk.entries() { @per_trunk.add(trunk, parcels) }
+  for link, parcels in other.per_link { @per_link[link] += parcels }
+  for depot, parcels in other.per_origin { @per_origin[depot] += parcels }
+}
+
+// Names the first line that needs a broken trunk, of those with the first such destination.
+fn no_route(network: Network, hubs: Hubs, broken: Set<Size>) -> Refusal {
+  stuck = network.batches.filter(batch => {
+    hubs.trunk(batch.origin, batch.destination) is some(trunk) and broken.has(trunk)
+  })
+
+  batch = stuck.min_by(batch => batch.destination) else panic("some batch needs each trunk")
+  Refusal {
+    message: "parcels `{batch.name}` have no route from {network.depots[batch.origin].name} "
+      + "to {network.depots[batch.destination].name}",
+  }
+}
+
+// Returns the links from one depot to another, which is the one that `ways` leads to.
+fn follow(network: Network, ways: [Way?], ends: (Size, Size)) -> List<u32>? {
+  var links = List<u32>(), depot = ends.0
+  while depot != ends.1 {
+    link = (try ways[depot]).next_link
+    links.push(u32(link))
+    depot = network.links[link].to
+  }
+
+  links
 }
 
 data Inbound { link: Size, from: Size, travel: Int }
@@ -66,34 +213,9 @@ fn is_better(a: Way, b: Way) -> Bool {
   (a.travel, a.link_count, a.next_link) < (b.travel, b.link_count, b.next_link)
 }
 
-// Returns the routes of batches that share a destination, in their order.
-fn plan_destination(network: Network, links_into: [List<Inbound>], batches: [Size]) -> Routes {
-  destination = network.batches[batches[0]].destination
-  ways = find_ways(links_into, destination)
-  var routes = Routes { links: [], first_steps: [] }
-  for index in batches {
-    batch = network.batches[index]
-    routes.first_steps.push(routes.links.size)
-    var depot = batch.origin
-    while depot != destination {
-      way = ways[depot] else fail Refusal {
-        message: "parcels `{batch.name}` have no route from {network.depots[depot].name} "
-          + "to {network.depots[destination].name}",
-      }
-
-      routes.links.push(u32(way.next_link))
-      depot = network.links[way.next_link].to
-    }
-
-    routes.links.push(end_of_route)
-  }
-
-  routes
-}
-
 // Dijkstra's search, backward from the destination.
 fn find_ways(links_into: [List<Inbound>], destination: Size) -> List<Way?> {
-  start = Way { travel: 0, link_count: 0, next_link: end_of_route, depot: destination }
+  start = Way { travel: 0, link_count: 0, next_link: 0, depot: destination }
   var ways = List<Way?>.filled(links_into.size, none), frontier = Heap<Way>()
   ways[destination] = start
   frontier.push(start, is_better)

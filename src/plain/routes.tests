@@ -26,7 +26,7 @@ pub fn Routes.parcels_per_link(self, network: Network) -> List<Int> {
   counts
 }
 
-fn Routes.each_link(self, batch: Size, visit: fn(Size)) {
+pub fn Routes.each_link(self, batch: Size, visit: fn(Size)) {
   var step = @first_step(batch)
   while @link_at(step) is some(link) {
     visit(link)
