@@ -1,13 +1,16 @@
 // What happens to parcels inside depots: sorting, waiting, loading and getting warm.
 //
-// There's no clock here. The caller gives each depot its events in order, and carries the loads.
-import ./dock { Dock, Waiting }
-import ./network { Batch, Count, HandIn, Network, Truck }
+// There's no clock here. The caller says when to handle each minute, and carries the loads that go
+// to other groups.
+import ./agenda { Agenda, Arrival }
+import ./dock { Dock, Truck }
+import ./lanes { Lanes }
+import ./network { Count, HandIn, Network }
 import ./outcome { Detail, Ending, Finish, Outcome, Stop }
 import ./routes { Routes }
 
-// `step` is a position in Routes.
-pub data Parcel { number: u32, step: u32, destination: u32, warm: Int }
+// `step` is a position in Routes. `warm` is counted as far as `arrives`.
+pub data Parcel { number: u32, step: u32, destination: u32, arrives: u32, warm: Int }
 
 // A sorter handles one parcel at a time. To keep its rate exact, it counts in ticks, with
 // `parcels_per_hour` ticks in a minute. So each parcel takes 60.
@@ -26,110 +29,128 @@ pub type Depots {
   network: read Network,
   routes: read Routes,
   detail: Detail,
+  end_of_schedule: Int,
   sorters: List<Sorter>,
-  // Each link has a dock. A parcel joins it on arrival, since its sorting time is known by then.
+  // One for each link.
   docks: List<Dock>,
+  pub lanes: Lanes,
   outcome: Outcome,
 }
 
-pub fn Depots.new(network: Network, routes: Routes, detail: Detail) -> Depots {
+// Only the depots that `is_own` marks are simulated.
+pub fn Depots.new(network: Network, routes: Routes, is_own: [Bool], detail: Detail) -> Depots {
+  lanes = Lanes.new(network, routes, is_own)
+  var docks = List.filled_by(network.links.size, _ => Dock.new())
+  for lane, number in lanes.services {
+    service = network.services[number]
+    if is_own[network.links[service.link].from] {
+      docks[service.link].add_service(Truck.first_of(service, number, lane))
+    }
+  }
+
   Depots {
     network,
     routes,
     detail,
+    end_of_schedule: network.end_of_schedule(),
     sorters: network.depots.map(depot => Sorter { parcels_per_hour: depot.parcels_per_hour }),
-    docks: List.filled_by(network.links.size, _ => Dock.new()),
+    docks,
+    lanes,
     outcome: Outcome.new(network, detail),
   }
 }
 
-pub fn Depots.hand_in(edit self, hand_in: HandIn) {
-  Batch { origin, destination, .. } = @network.batches[hand_in.batch]
+// Handles the agenda's next minute, and returns how many events it had.
+pub fn Depots.handle_minute(edit self, edit agenda: Agenda) -> Int {
+  var count = 0
+  agenda.take_minute((arrivals, hand_ins) => {
+    for arrival in arrivals { @unload(arrival) }
+    for hand_in in hand_ins { @hand_in(hand_in) }
+    count = arrivals.size + hand_ins.size
+  })
+
+  count
+}
+
+fn Depots.hand_in(edit self, hand_in: HandIn) {
+  HandIn { minute, first_parcel, count, origin, destination } = hand_in
   (step, link) = @routes.start(origin, destination)
-  for number in hand_in.first_parcel..hand_in.first_parcel + hand_in.count {
-    parcel = Parcel { number: u32(number), step, destination: u32(destination), warm: 0 }
-    @receive(origin, hand_in.minute, parcel, link)
+  for number in first_parcel..first_parcel + count {
+    @receive(
+      origin,
+      Parcel { number: u32(number), step, destination, arrives: minute, warm: 0 },
+      link,
+    )
   }
 }
 
-pub fn Depots.unload(edit self, truck: Truck, parcels: [Parcel]) {
-  depot = @network.links[truck.link].to
-  arrives = truck.arrives()
-  for parcel in parcels {
-    @receive(depot, arrives, parcel, @routes.link_at(parcel.step, parcel.destination))
+fn Depots.unload(edit self, arrival: Arrival) {
+  depot = @lanes.all[arrival.lane].to
+  while @lanes.all[arrival.lane].take_due(arrival.minute) is some(parcel) {
+    @receive(depot, parcel, @routes.link_at(parcel.step, parcel.destination))
   }
 }
 
-inline fn Depots.receive(edit self, depot: Size, arrived: Int, parcel: Parcel, link: u32) {
-  sorted = @sorters[depot].sort(arrived)
-  @outcome.warm_at_depot[depot] += sorted - arrived
-  warmer = Parcel { ..parcel, warm: parcel.warm + (sorted - arrived) }
-  waiting = Waiting { parcel: warmer, arrived: u32(arrived), sorted }
-  if parcel.destination != depot {
-    @docks[link].add(waiting)
+inline fn Depots.receive(edit self, depot: Size, parcel: Parcel, link: u32) {
+  sorted = @sorters[depot].sort(parcel.arrives)
+  if parcel.destination == depot {
+    _ = @end_stop(depot, parcel, sorted, :delivered, sorted)
+  } else if @docks[link].find_truck(sorted) {
+    truck = @docks[link].truck
+    warm = @end_stop(depot, parcel, sorted, :departed, truck.departs) + truck.warm_ride
+    arrives = truck.departs + truck.travel
+    @docks[link].fill(1)
+    @outcome.warm_on_trucks += truck.warm_ride
+    @lanes.all[truck.lane].parcels.push_back(Parcel {
+      ..parcel,
+      step: parcel.step + 1,
+      arrives,
+      warm,
+    })
   } else {
-    @finish(depot, waiting, :delivered, sorted)
+    _ = @end_stop(depot, parcel, sorted, :stranded, max(@end_of_schedule, sorted))
   }
 }
 
-// Returns the parcels that leave on the truck, with their warm minutes as of its arrival.
-pub fn Depots.load(edit self, truck: Truck) -> List<Parcel> {
-  depot = @network.links[truck.link].from
-  is_chilled = @network.depots[depot].is_chilled
-  warm_ride = if truck.is_chilled { 0 } else { truck.travel }
-  ready = @docks[truck.link].ready(truck.departs, truck.capacity)
-  var parcels = List<Parcel>(), warm_waits = 0
-  parcels.reserve(ready.size)
-  for waiting in ready {
-    warm_wait = if is_chilled { 0 } else { truck.departs - waiting.sorted }
-    warm = waiting.parcel.warm + warm_wait
-    warm_waits += warm_wait
-    if @detail is :histories {
-      @outcome.stops.push(stop_of(waiting, depot, :departed, truck.departs, warm))
-    }
-
-    parcels.push(Parcel { ..waiting.parcel, step: waiting.parcel.step + 1, warm: warm + warm_ride })
+// Returns the parcel's warm minutes so far.
+inline fn Depots.end_stop(
+  edit self,
+  depot: Size,
+  parcel: Parcel,
+  sorted: Int,
+  ending: Ending,
+  ended: Int,
+) -> Int {
+  warm_here = (if @network.depots[depot].is_chilled { sorted } else { ended }) - parcel.arrives
+  warm = parcel.warm + warm_here
+  @outcome.warm_at_depot[depot] += warm_here
+  if ending is not :departed {
+    finish = Finish { parcel: parcel.number, depot: u32(depot), ending, minute: ended, warm }
+    @outcome.summary.add(finish)
+    if @detail is not :summary(_) { @outcome.finishes.push(finish) }
   }
 
-  @docks[truck.link].remove_first(parcels.size)
-  @outcome.warm_at_depot[depot] += warm_waits
-  @outcome.warm_on_trucks += parcels.size * warm_ride
-  parcels
+  if @detail is :histories {
+    arrived = parcel.arrives
+    @outcome.stops.push(Stop {
+      parcel: parcel.number,
+      depot: u32(depot),
+      arrived,
+      sorted,
+      ending,
+      ended,
+      warm,
+    })
+  }
+
+  warm
 }
 
-// Call this after the last event. Parcels that are still waiting are stranded.
+// Call this after the last event.
 pub fn Depots.close(take self) -> Outcome {
-  end = @network.end_of_schedule()
-  for link in 0..@docks.size {
-    depot = @network.links[link].from
-    dock = replace(edit @docks[link], Dock.new())
-    for waiting in dock.waiting() { @finish(depot, waiting, :stranded, max(end, waiting.sorted)) }
+  if @lanes.all.any(lane => not lane.parcels.is_empty()) {
+    panic("a parcel missed its truck's arrival")
   }
 
   take @outcome
-}
-
-inline fn Depots.finish(edit self, depot: Size, waiting: Waiting, ending: Ending, minute: Int) {
-  warm_wait = if @network.depots[depot].is_chilled { 0 } else { minute - waiting.sorted }
-  warm = waiting.parcel.warm + warm_wait
-  @outcome.warm_at_depot[depot] += warm_wait
-  finish = Finish { parcel: waiting.parcel.number, depot: u32(depot), ending, minute, warm }
-  @outcome.summary.add(finish)
-  if @detail is not :summary(_) { @outcome.finishes.push(finish) }
-
-  if @detail is :histories {
-    @outcome.stops.push(stop_of(waiting, depot, ending, minute, warm))
-  }
-}
-
-fn stop_of(waiting: Waiting, depot: Size, ending: Ending, ended: Int, warm: Int) -> Stop {
-  Stop {
-    parcel: waiting.parcel.number,
-    depot: u32(depot),
-    arrived: waiting.arrived,
-    sorted: waiting.sorted,
-    ending,
-    ended,
-    warm,
-  }
 }

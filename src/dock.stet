@@ -1,35 +1,102 @@
-// The line of parcels that are waiting for one link's trucks.
+// Finds the truck that takes a parcel over one link.
 //
-// This is a plain list and not a ring, so a truck takes one slice, and a dock that keeps being
-// emptied keeps using the same few cache lines.
-import ./depots { Parcel }
+// One sorter feeds a dock, so parcels reach it in order of time, and none goes ahead of an earlier
+// one. So a parcel can be given its truck as soon as it reaches the depot, and departures needn't
+// be events. A truck that takes nothing costs nothing.
+import ./network { Service }
 
-// The parcel's warm minutes are counted as far as `sorted`.
-pub data Waiting { parcel: Parcel, arrived: u32, sorted: Int }
+// One of a service's trucks, with what's needed to find the later ones.
+pub data Truck {
+  departs: u32,
+  interval: u32,
+  last_departs: u32,
+  travel: u32,
+  capacity: u32,
+  warm_ride: u32,
+  service: u32,
+  lane: u32,
+}
 
-// The items before `first` have left. The rest are in order of `sorted`, since one sorter feeds a
-// dock.
-pub type Dock { items: List<Waiting> = [], first: Size = 0 }
+pub fn Truck.first_of(service: Service, number: Size, lane: Size) -> Truck {
+  Truck {
+    departs: service.departures.first,
+    interval: service.departures.interval,
+    last_departs: u32(service.departures.last()),
+    travel: u32(service.travel),
+    capacity: u32(service.capacity),
+    warm_ride: if service.is_chilled { 0 } else { u32(service.travel) },
+    service: u32(number),
+    lane: u32(lane),
+  }
+}
+
+// This stands in for the truck that's being filled, when there isn't one.
+const no_truck = Truck {
+  departs: 0,
+  interval: 1,
+  last_departs: 0,
+  travel: 0,
+  capacity: 0,
+  warm_ride: 0,
+  service: 0,
+  lane: 0,
+}
+
+pub type Dock {
+  // The truck that's being filled.
+  pub readonly truck: Truck = no_truck,
+  pub readonly room: u32 = 0,
+  // Up to this minute, only that truck's service leaves.
+  alone_until: i32 = 0,
+  // The next truck of each other service.
+  others: Heap<Truck> = Heap(),
+}
+
+fn leaves_before(a: Truck, b: Truck) -> Bool { (a.departs, a.service) < (b.departs, b.service) }
 
 pub fn Dock.new() -> Dock { Dock {} }
 
-pub inline fn Dock.add(edit self, waiting: Waiting) { @items.push(waiting) }
+pub fn Dock.add_service(edit self, first: Truck) { @others.push(first, leaves_before) }
 
-pub fn Dock.waiting(self) -> [Waiting] { @items[@first..] }
-
-// The parcels at the front that are sorted by `minute`, up to `capacity`.
-pub fn Dock.ready(self, minute: Int, capacity: Size) -> [Waiting] {
-  front = @waiting().first_items(capacity)
-  if front.last() is some(last) and last.sorted <= minute { return front }
-  front[..front.partition_point(waiting => waiting.sorted <= minute)]
+// Moves on to the first truck with room for a parcel that's sorted at that minute. Returns false if
+// there's none left.
+pub inline fn Dock.find_truck(edit self, sorted: Int) -> Bool {
+  if (@room > 0) & (@truck.departs >= sorted) { return true }
+  if sorted > @alone_until { return @change_service(sorted) }
+  departs = @truck.departure_from(max(u32(sorted), @truck.departs + 1))
+  if departs > @alone_until { return @change_service(sorted) }
+  @truck.departs = departs
+  @room = @truck.capacity
+  true
 }
 
-pub fn Dock.remove_first(edit self, count: Size) {
-  @first += count
+pub inline fn Dock.fill(edit self, count: u32) { @room -= count }
 
-  // This never moves more items than have left since the last time.
-  if @first >= @items.size - @first {
-    @items.remove_range(0, @first)
-    @first = 0
+fn Dock.change_service(edit self, sorted: Int) -> Bool {
+  @requeue(@truck, max(sorted, @truck.departs + 1))
+  while @others.pop(leaves_before) is some(truck) {
+    if truck.departs < sorted {
+      @requeue(truck, sorted)
+      continue
+    }
+
+    @truck = truck
+    @room = truck.capacity
+    next_other: Int = @others.peek()?.departs else u32.max_value()
+    @alone_until = i32(min(truck.last_departs, next_other - 1))
+    return true
   }
+
+  (@truck, @room, @alone_until) = (no_truck, 0, 0)
+  false
+}
+
+// Keeps the service's first truck that leaves at or after `minute`, if it has one.
+fn Dock.requeue(edit self, truck: Truck, minute: Int) {
+  if minute > truck.last_departs { return }
+  @others.push(Truck { ..truck, departs: truck.departure_from(u32(minute)) }, leaves_before)
+}
+
+inline fn Truck.departure_from(self, minute: u32) -> u32 {
+  @departs + (minute - @departs + @interval - 1) / @interval * @interval
 }

@@ -1,29 +1,27 @@
-type Few = Int where 0 <= it <= 4
-type Step = add(sorting_time: Few) | truck(minutes_early: Few, capacity: Few)
+import ./network { Times }
 
-test "a dock agrees with a plain list" (steps: List<Step>) {
-  var dock = Dock.new(), model = List<Waiting>(), now = 0
-  for number, step in steps {
-    match step {
-      :add(sorting_time) => {
-        now += sorting_time
-        waiting = Waiting {
-          parcel: Parcel { number: u32(number), step: 0, destination: 0, warm: 0 },
-          arrived: 0,
-          sorted: now,
-        }
+type Few = Int where 1 <= it <= 4
 
-        dock.add(waiting)
-        model.push(waiting)
-      }
-      :truck(minutes_early, capacity) => {
-        count = min(model.count(waiting => waiting.sorted <= now - minutes_early), capacity)
-        expect dock.ready(now - minutes_early, capacity) == model[..count]
-        dock.remove_first(count)
-        model.remove_range(0, count)
-      }
-    }
+data Line { first: Few, interval: Few, count: Few, capacity: Few }
 
-    expect dock.waiting() == model
+test "a dock agrees with a list of every truck" (lines: List<Line>, gaps: List<Few>) {
+  var dock = Dock.new(), trucks = List<(Int, Int, Int)>()
+  for number, Line { first, interval, count, capacity } in lines {
+    departures = Times { first: u32(first - 1), interval: u32(interval), count: u32(count) }
+    service = Service { link: 0, departures, travel: 1, capacity, is_chilled: true }
+    dock.add_service(Truck.first_of(service, number, 0))
+    for i in 0..count { trucks.push((first - 1 + i * interval, number, capacity)) }
+  }
+
+  trucks.sort()
+  var sorted = 1
+  for gap in gaps {
+    sorted += max(gap - 2, 0)
+    found = trucks.find_where(((departs, _, room)) => departs >= sorted and room > 0)
+    expect dock.find_truck(sorted) == (found is not none)
+    at = found else continue
+    expect (Int(dock.truck.departs), Int(dock.truck.service), Int(dock.room)) == trucks[at]
+    dock.fill(1)
+    trucks[at].2 -= 1
   }
 }

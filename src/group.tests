@@ -62,9 +62,10 @@ test "any grouping and any timing give a single thread's histories, with few mes
   sent = run_shuffled(network, Grouping { names: List.filled(count, "g"), group_of }, seed)
   for sender in 0..count {
     for receiver in 0..count {
-      expect sent[sender][receiver] <= network.trucks.count(truck => {
-        link = network.links[truck.link]
-        group_of[link.from] == sender and group_of[link.to] == receiver
+      expect sent[sender][receiver] <= network.services.sum(service => {
+        link = network.links[service.link]
+        is_between = group_of[link.from] == sender and group_of[link.to] == receiver
+        if is_between { Int(service.departures.count) } else { 0 }
       })
     }
   }

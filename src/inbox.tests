@@ -3,39 +3,37 @@ import tasks
 
 fn promise(minute: Int) -> Promise { Promise { minute, link: minute } }
 
-fn load(truck: Size, arrives: outbox.Arrival) -> Load { Load { truck, arrives, parcels: [] } }
+fn message(arrivals: [outbox.Arrival], promised: Int) -> Message {
+  loads = arrivals.map(arrives => outbox.Load { service: 0, arrives, size: 0 })
+  Message { sender: 0, loads, parcels: [], promise: promise(promised) }
+}
 
 test "the horizon is the earliest promise" {
   var inbox = Inbox.new([promise(10), final_promise, promise(20)])
   expect inbox.horizon == promise(10)
-  inbox.receive(Message { sender: 0, loads: [], promise: promise(30) })
+  inbox.receive(message([], 30))
   expect inbox.horizon == promise(20)
 }
 
-test "loads of one minute come out in the order that their trucks left, whoever sent them" {
+test "the clock stops at the horizon, whose own minute isn't safe" {
   var inbox = Inbox.new([promise(10)])
-  inbox.add_local(load(2, 10))
-  inbox.receive(Message { sender: 0, loads: [load(0, 11), load(1, 10)], promise: promise(12) })
-  inbox.advance_clock(10)
-  expect inbox.take_due()?.truck == 1
-  expect inbox.take_due()?.truck == 2
-  expect inbox.take_due() is none
+  expect inbox.advance_clock(9) and inbox.clock == 9
+  expect not inbox.advance_clock(each(10, 11)) and inbox.clock == 10
 }
 
-type Misdeed = early_load | withdrawn_promise | clock_past_horizon | clock_past_load
+type Misdeed = early_load | withdrawn_promise | event_in_the_past
 
-test "a broken promise or a hasty clock stops the run" {
+test "a broken promise or an event in the past stops the run" {
   misdeed = each(Misdeed.all)
   sim.allow_panics(1)
   expect tasks.isolated(() => {
     var inbox = Inbox.new([promise(10)])
     match misdeed {
-      :early_load => inbox.receive(Message { sender: 0, loads: [load(0, 9)], promise: promise(20) })
-      :withdrawn_promise => inbox.receive(Message { sender: 0, loads: [], promise: promise(9) })
-      :clock_past_horizon => inbox.advance_clock(11)
-      :clock_past_load => {
-        inbox.add_local(load(0, 5))
-        inbox.advance_clock(6)
+      :early_load => inbox.receive(message([9], 20))
+      :withdrawn_promise => inbox.receive(message([], 9))
+      :event_in_the_past => {
+        _ = inbox.advance_clock(6)
+        _ = inbox.advance_clock(5)
       }
     }
   }) fails tasks.StopReport(_)

@@ -1,8 +1,11 @@
-// What the planners supply. Depots, links, trucks and batches refer to each other by position.
+// What the planners supply. Depots, links, services and batches refer to each other by position.
 
 // These limits keep a sorter's arithmetic inside 64 bits, and a parcel's number inside 32.
 pub const max_minutes = 1_000_000_000
 pub const max_count = 2_000_000_000
+
+// Later than any truck's arrival.
+pub const end_of_time = 2 * max_minutes + 1
 
 // A length of time, or a time counted from the start of the run.
 pub type Minutes = Int where 0 <= it <= max_minutes
@@ -13,25 +16,47 @@ pub data Depot { name: Text, parcels_per_hour: Count, is_chilled: Bool, group: T
 // A pair of depots that trucks run between, in one direction. `travel` is the quickest truck's.
 pub data Link { from: Size, to: Size, travel: Minutes }
 
-// One departure.
-pub data Truck { link: Size, departs: Minutes, travel: Minutes, capacity: Count, is_chilled: Bool }
+// The times that `at`, `every` and `until` describe. Without `every`, the interval is 1.
+pub data Times { first: u32, interval: u32, count: u32 }
 
-pub fn Truck.arrives(self) -> Int { @departs + @travel }
+pub fn Times.last(self) -> Int { @first + (Int(@count) - 1) * @interval }
 
-// The parcels of one line of the file. Parcels are numbered from 0, in the order of the lines.
-pub data Batch { name: Text, origin: Size, destination: Size, first_parcel: Size, count: Count }
+// The trucks of one line of the file.
+pub data Service {
+  link: Size,
+  departures: Times,
+  travel: Minutes,
+  capacity: Count,
+  is_chilled: Bool,
+}
 
-// Some of a batch's parcels, which reach its origin together.
-pub data HandIn { minute: Minutes, batch: Size, first_parcel: Size, count: Count }
+pub fn Service.arrivals(self) -> Times {
+  Times { ..@departures, first: @departures.first + u32(@travel) }
+}
 
-// Trucks and hand-ins are in order of time, and then in the order of the file.
+// Parcels that reach their origin together. Parcels are numbered from 0, in the order of the lines.
+pub data HandIn { minute: u32, first_parcel: u32, count: u32, origin: u32, destination: u32 }
+
+// The parcels of one line of the file, which has `count` at each of its times.
+pub data Order { times: Times, first_parcel: u32, count: u32, origin: u32, destination: u32 }
+
+pub inline fn Order.total(self) -> Int { Int(@count) * @times.count }
+
+// `repeat` counts the order's earlier hand-ins.
+pub inline fn Order.hand_in(self, minute: u32, repeat: u32) -> HandIn {
+  first_parcel = @first_parcel + repeat * @count
+  HandIn { minute, first_parcel, count: @count, origin: @origin, destination: @destination }
+}
+
+pub data Batch { name: Text, order: Order }
+
+// The lists are in the order of the file.
 pub data Network {
   warm_limit: Minutes,
   depots: List<Depot>,
   links: List<Link>,
-  trucks: List<Truck>,
+  services: List<Service>,
   batches: List<Batch>,
-  hand_ins: List<HandIn>,
 }
 
 // Why a network can't be simulated, in words for the planner.
@@ -39,17 +64,18 @@ pub data Refusal { message: Text }
 
 // The minute of the last truck's arrival or the last hand-in.
 pub fn Network.end_of_schedule(self) -> Int {
-  var end: Int = @hand_ins.last()?.minute else 0
-  for truck in @trucks { end = max(end, truck.arrives()) }
+  var end = 0
+  for service in @services { end = max(end, service.arrivals().last()) }
+  for batch in @batches { end = max(end, batch.order.times.last()) }
   end
 }
 
 pub fn Network.batch_of(self, parcel: Int) -> read Batch {
-  @batches[@batches.partition_point(batch => batch.first_parcel + batch.count <= parcel)]
+  @batches[@batches.partition_point(batch => batch.order.first_parcel <= parcel) - 1]
 }
 
 // A parcel that's alone in its batch has the batch's name. Others are brie/1, brie/2 and so on.
 pub fn Batch.add_parcel_name(self, parcel: Int, edit text: Text) {
   text.add(@name)
-  if @count > 1 { text.add("/{parcel - @first_parcel + 1}") }
+  if @order.total() > 1 { text.add("/{parcel - @order.first_parcel + 1}") }
 }

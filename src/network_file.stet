@@ -1,23 +1,19 @@
 // Reads a network file. README.md describes the format.
 import ./fields { Fields, parse_minutes, parse_name }
 import ./loops
-import ./network { Batch, Count, Depot, HandIn, Link, Minutes, Network, Refusal, Truck, max_count }
+import ./network { Batch, Depot, Link, Minutes, Network, Order, Refusal, Service, Times, max_count }
 
 type Reader {
   warm_limit: Minutes? = none,
   depots: List<Depot> = [],
   links: List<Link> = [],
-  trucks: List<Truck> = [],
+  services: List<Service> = [],
   batches: List<Batch> = [],
-  hand_ins: List<HandIn> = [],
   parcel_count: Size = 0,
   depot_by_name: Map<Text, Size> = Map(),
   link_by_ends: Map<(Size, Size), Size> = Map(),
   batch_names: Set<Text> = Set(),
 }
-
-// The times that `at`, `every` and `until` describe.
-data Times { first: Minutes, interval: Minutes, count: Count }
 
 pub fn parse(text: Str) -> Network {
   var reader = Reader {}
@@ -34,10 +30,8 @@ pub fn parse(text: Str) -> Network {
     fail Refusal { message: "the loop {names} has no travel time" }
   }
 
-  reader.trucks.sort_by_int(truck => truck.departs)
-  reader.hand_ins.sort_by_int(hand_in => hand_in.minute)
-  Reader { depots, links, trucks, batches, hand_ins, .. } = take reader
-  Network { warm_limit, depots, links, trucks, batches, hand_ins }
+  Reader { depots, links, services, batches, .. } = take reader
+  Network { warm_limit, depots, links, services, batches }
 }
 
 fn Reader.read_line(edit self, words: [Str]) {
@@ -85,9 +79,7 @@ fn Reader.add_trucks(edit self, from_name: Str, to_name: Str, take fields: Field
   link = @link_by_ends.get_or_insert((from, to), @links.size)
   if link == @links.size { @links.push(Link { from, to, travel }) }
   @links[link].travel = min(@links[link].travel, travel)
-  for repeat in 0..times.count {
-    @trucks.push(Truck { link, departs: times.at(repeat), travel, capacity, is_chilled })
-  }
+  @services.push(Service { link, departures: times, travel, capacity, is_chilled })
 }
 
 fn Reader.add_batch(edit self, name: Str, from: Str, to: Str, take fields: Fields) {
@@ -106,14 +98,17 @@ fn Reader.add_batch(edit self, name: Str, from: Str, to: Str, take fields: Field
     fail Refusal { message: "there are more than {max_count} parcels" }
   }
 
-  batch = @batches.size
-  first_parcel = @parcel_count
-  @batches.push(Batch { name: parse_name(name), origin, destination, first_parcel, count: total })
-  @batch_names.add(name)
-  for repeat in 0..times.count {
-    @hand_ins.push(HandIn { minute: times.at(repeat), batch, first_parcel: @parcel_count, count })
-    @parcel_count += count
+  order = Order {
+    times,
+    first_parcel: u32(@parcel_count),
+    count: u32(count),
+    origin: u32(origin),
+    destination: u32(destination),
   }
+
+  @batches.push(Batch { name: parse_name(name), order })
+  @batch_names.add(name)
+  @parcel_count += total
 }
 
 fn Reader.depot_named(self, name: Str) -> Size {
@@ -123,16 +118,18 @@ fn Reader.depot_named(self, name: Str) -> Size {
 fn take_times(edit fields: Fields) -> Times {
   first = fields.take_minutes("at") else fail missing("at")
   match (fields.take_minutes("every"), fields.take_minutes("until")) {
-    (none, none) => Times { first, interval: 0, count: 1 }
+    (none, none) => Times { first: u32(first), interval: 1, count: 1 }
     (some(interval), some(last)) => {
       if interval == 0 { fail Refusal { message: "`every` needs at least a minute" } }
       if last < first { fail Refusal { message: "`until` is earlier than `at`" } }
-      Times { first, interval, count: (last - first) / interval + 1 }
+      Times {
+        first: u32(first),
+        interval: u32(interval),
+        count: u32((last - first) / interval + 1),
+      }
     }
     else => fail Refusal { message: "`every` and `until` go together" }
   }
 }
-
-fn Times.at(self, repeat: Int) -> Minutes { @first + repeat * @interval }
 
 fn missing(key: Str) -> Refusal { Refusal { message: "`{key}` is missing" } }

@@ -17,20 +17,24 @@ test "every part of the format is read" {
     Depot { name: "zürich", parcels_per_hour: 60, is_chilled: false, group: none },
   ]
   expect network.links == [Link { from: 0, to: 1, travel: 40 }]
-  expect network.trucks == [
-    Truck { link: 0, departs: 360, travel: 45, capacity: 400, is_chilled: true },
-    Truck { link: 0, departs: 420, travel: 40, capacity: max_count, is_chilled: false },
-    Truck { link: 0, departs: 480, travel: 45, capacity: 400, is_chilled: true },
+  expect network.services == [
+    Service {
+      link: 0,
+      departures: times(360, 120, 2),
+      travel: 45,
+      capacity: 400,
+      is_chilled: true,
+    },
+    Service { link: 0, departures: times(420), travel: 40, capacity: max_count, is_chilled: false },
   ]
-  expect network.batches == [
-    Batch { name: "brie", origin: 0, destination: 1, first_parcel: 0, count: 6 },
-    Batch { name: "cod", origin: 1, destination: 0, first_parcel: 6, count: 1 },
-  ]
-  expect network.hand_ins == [
-    HandIn { minute: 20, batch: 0, first_parcel: 0, count: 3 },
-    HandIn { minute: 25, batch: 1, first_parcel: 6, count: 1 },
-    HandIn { minute: 30, batch: 0, first_parcel: 3, count: 3 },
-  ]
+
+  brie = Order { times: times(20, 10, 2), first_parcel: 0, count: 3, origin: 0, destination: 1 }
+  cod = Order { times: times(25), first_parcel: 6, count: 1, origin: 1, destination: 0 }
+  expect network.batches == [Batch { name: "brie", order: brie }, Batch { name: "cod", order: cod }]
+}
+
+fn times(first: u32, interval: u32 = 1, count: u32 = 1) -> Times {
+  Times { first, interval, count }
 }
 
 test "a file that was saved on Windows reads the same" {

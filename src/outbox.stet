@@ -3,26 +3,25 @@
 // Parcels only travel on scheduled trucks. So whatever the sender's clock says, it can promise that
 // nothing will arrive before the earliest arrival of the trucks that haven't left.
 import ./depots { Parcel }
-import ./network { max_minutes }
-
-// Later than any truck's arrival. To promise this is to say that nothing more will be sent.
-pub const end_of_time = 2 * max_minutes + 1
+import ./network { end_of_time }
 
 pub type Arrival = Int where 0 <= it < end_of_time
 
 // Nothing will arrive before `minute`. `link` is where something might arrive then.
 pub data Promise { minute: Int, link: Size? }
 
+// To promise this is to say that nothing more will be sent.
 pub const final_promise = Promise { minute: end_of_time, link: none }
 
-pub data Load { truck: Size, arrives: Arrival, parcels: List<Parcel> }
+// `size` is how many of its message's parcels the truck has.
+pub data Load { service: Size, arrives: Arrival, size: Size }
 
 // The promise covers the loads of later messages. Empty trucks have no load, so a message with no
 // loads is Chandy, Misra and Bryant's null message.
-pub data Message { sender: Size, loads: List<Load>, promise: Promise }
+pub data Message { sender: Size, loads: List<Load>, parcels: List<Parcel>, promise: Promise }
 
 // A scheduled truck from the one group to the other.
-pub data Crossing { truck: Size, link: Size, arrives: Arrival }
+pub data Crossing { service: u32, link: u32, departs: u32, arrives: Arrival }
 
 pub type Outbox {
   sender: Size,
@@ -34,6 +33,7 @@ pub type Outbox {
   // How many trucks had left as of the last message.
   announced: Size = 0,
   loads: List<Load> = [],
+  parcels: List<Parcel> = [],
   pub readonly message_count: Size = 0,
 }
   claim @earliest.size == @timetable.size
@@ -67,16 +67,17 @@ pub fn Outbox.promised(self) -> Promise { @promise_after(@announced) }
 fn Outbox.promise_after(self, departed: Size) -> Promise {
   if departed >= @timetable.size { return final_promise }
   first = @timetable[@earliest[departed]]
-  Promise { minute: first.arrives, link: first.link }
+  Promise { minute: first.arrives, link: Size(first.link) }
 }
 
 // Records that the next truck in the timetable has left.
-pub fn Outbox.depart(edit self, take parcels: List<Parcel>) {
+pub fn Outbox.depart(edit self, parcels: [Parcel]) {
   require @departed < @timetable.size
   claim @promised() == (old self).promised()
 
-  Crossing { truck, arrives, .. } = @timetable[@departed]
-  if not parcels.is_empty() { @loads.push(Load { truck, arrives, parcels }) }
+  Crossing { service, arrives, .. } = @timetable[@departed]
+  if not parcels.is_empty() { @loads.push(Load { service, arrives, size: parcels.size }) }
+  @parcels.extend(parcels)
   @departed += 1
 }
 
@@ -105,5 +106,5 @@ pub fn Outbox.take_message(edit self) -> Message? {
   if promise.minute == @promised().minute { return none }
   @announced = @departed
   @message_count += 1
-  Message { sender: @sender, loads: replace(edit @loads, []), promise }
+  Message { sender: @sender, loads: @loads.take(), parcels: @parcels.take(), promise }
 }

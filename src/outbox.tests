@@ -1,9 +1,10 @@
-const parcel = Parcel { number: 0, step: 0, destination: 0, warm: 0 }
+const parcel = Parcel { number: 0, step: 0, destination: 0, arrives: 0, warm: 0 }
 
 fn outbox_for(arrivals: [Arrival]) -> Outbox {
   Outbox.new(7, List.filled_by(arrivals.size, i => Crossing {
-    truck: i,
-    link: i,
+    service: u32(i),
+    link: u32(i),
+    departs: 0,
     arrives: arrivals[i],
   }))
 }
@@ -15,12 +16,13 @@ test "a promise reaches to the next truck's arrival, and the last to the end of 
 
   outbox.depart([])
   expect outbox.take_message()
-    == Message { sender: 7, loads: [], promise: Promise { minute: 900, link: 1 } }
+    == Message { sender: 7, loads: [], parcels: [], promise: Promise { minute: 900, link: 1 } }
   expect outbox.take_message() is none
 
   outbox.depart([parcel])
-  loads = [Load { truck: 1, arrives: 900, parcels: [parcel] }]
-  expect outbox.take_message() == Message { sender: 7, loads, promise: final_promise }
+  loads = [Load { service: 1, arrives: 900, size: 1 }]
+  expect outbox.take_message()
+    == Message { sender: 7, loads, parcels: [parcel], promise: final_promise }
 }
 
 test "a slow truck's load waits until the truck that overtakes it has left" {

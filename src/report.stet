@@ -48,8 +48,15 @@ fn warmest_parcels(network: Network, outcome: Outcome) -> Text {
     }
 
     flag = if finish.is_flagged(network.warm_limit) { "yes" } else { "no" }
-    from = network.depots[batch.origin].name
-    rows.push([name, "{finish.warm}", flag, from, network.depots[batch.destination].name, status])
+    from = network.depots[batch.order.origin].name
+    rows.push([
+      name,
+      "{finish.warm}",
+      flag,
+      from,
+      network.depots[batch.order.destination].name,
+      status,
+    ])
   }
 
   section("Warmest parcels", rows, [:left, :right])
@@ -69,9 +76,10 @@ fn warmest_places(network: Network, outcome: Outcome, top: Size) -> Text {
 
 fn promise_traffic(network: Network, grouping: Grouping, threads: [ThreadStats]) -> Text {
   var crossings = List.filled(threads.size, 0)
-  for truck in network.trucks {
-    sender = grouping.group_of[network.links[truck.link].from]
-    if sender != grouping.group_of[network.links[truck.link].to] { crossings[sender] += 1 }
+  for service in network.services {
+    link = network.links[service.link]
+    sender = grouping.group_of[link.from]
+    if sender != grouping.group_of[link.to] { crossings[sender] += service.departures.count }
   }
 
   var rows: List<List<Text>> = [

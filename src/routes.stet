@@ -156,8 +156,8 @@ fn Demand.count(network: Network, hubs: Hubs) -> Demand {
     8,
     nothing,
     (edit demand, index) => {
-      batch = network.batches[index]
-      demand.add(hubs, batch.origin, batch.destination, batch.count)
+      order = network.batches[index].order
+      demand.add(hubs, order.origin, order.destination, order.total())
     },
     (edit demand, take other) => demand.merge(other),
   )
@@ -182,13 +182,13 @@ fn Demand.merge(edit self, other: Demand) {
 // Names the first line that needs a broken trunk, of those with the first such destination.
 fn no_route(network: Network, hubs: Hubs, broken: Set<Size>) -> Refusal {
   stuck = network.batches.filter(batch => {
-    hubs.trunk(batch.origin, batch.destination) is some(trunk) and broken.has(trunk)
+    hubs.trunk(batch.order.origin, batch.order.destination) is some(trunk) and broken.has(trunk)
   })
 
-  batch = stuck.min_by(batch => batch.destination) else panic("some batch needs each trunk")
+  batch = stuck.min_by(batch => batch.order.destination) else panic("some batch needs each trunk")
   Refusal {
-    message: "parcels `{batch.name}` have no route from {network.depots[batch.origin].name} "
-      + "to {network.depots[batch.destination].name}",
+    message: "parcels `{batch.name}` have no route from {network.depots[batch.order.origin].name} "
+      + "to {network.depots[batch.order.destination].name}",
   }
 }
 

@@ -11,7 +11,9 @@ pub fn write_parcels(network: Network, outcome: Outcome, add: fn([u8]) fails io.
     flag = if finish.is_flagged(network.warm_limit) { "yes" } else { "no" }
     row.clear()
     batch.add_parcel_name(finish.parcel, edit row)
-    row.add(",{network.depots[batch.origin].name},{network.depots[batch.destination].name}")
+    row.add(
+      ",{network.depots[batch.order.origin].name},{network.depots[batch.order.destination].name}"
+    )
     row.add(",{finish.ending.name},{network.depots[finish.depot].name}")
     row.add(",{finish.minute},{finish.warm},{flag}\n")
     add(row)

@@ -8,9 +8,9 @@ import ./outbox { Message, Promise }
 import ./outcome { Detail, Outcome }
 import ./routes { Routes }
 
-// How many trucks and parcels a busy thread moves before it stops to exchange messages. Fewer would
+// How many events a busy thread handles before it stops to exchange messages. Fewer would
 // mean more messages, and more would leave its neighbors waiting.
-const effort_between_messages = 4096
+const effort_between_messages = 512
 
 // How often a thread had to wait for a promise about one link, and for how long in all.
 pub data Hold { count: Int = 0, time: Duration = 0s }
@@ -79,7 +79,7 @@ pub fn run(network: Network, routes: Routes, grouping: Grouping, detail: Detail)
 fn drive(edit group: Group, number: Int, posted: tasks.Notify) -> ThreadStats {
   var stats = ThreadStats {}
   loop {
-    for message in take Mail.collect(number) { group.receive(message) }
+    for message in Mail.collect(number) { group.receive(message) }
     progress = group.advance(effort_between_messages)
 
     // The promises have to go out before any wait, or two threads could wait for each other.
@@ -110,7 +110,7 @@ fn wait_past(promise: Promise, edit group: Group, number: Int, posted: tasks.Not
   var tries = 0
   has_moved = posted.wait_until(forever, () => {
     tries += 1
-    for message in take Mail.collect(number) { group.receive(message) }
+    for message in Mail.collect(number) { group.receive(message) }
     group.horizon() != promise
   })
 
