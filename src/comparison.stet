@@ -8,7 +8,7 @@ pub fn difference(network: Network, threaded: Outcome, single: Outcome) -> Text?
 
   if threaded == single { return none }
   for at in 0..max(threaded.stops.size, single.stops.size) {
-    stops = (threaded.stops.get(at)?.parcel, single.stops.get(at)?.parcel)
+    stops = (threaded.stops.get(at)?.first, single.stops.get(at)?.first)
     if threaded.stops.get(at) == single.stops.get(at) { continue }
 
     // If one run lacks a stop, its list has already moved on to a later parcel, or has ended.

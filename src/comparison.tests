@@ -3,7 +3,7 @@ import ./routes { Routes }
 import ./single_thread
 
 fn difference_after(damage: fn(edit Outcome)) -> Text? {
-  network = network_file.parse("limit 5\ndepot a rate 60\nparcels p a a at 0 count 3")
+  network = network_file.parse("limit 5\ndepot a rate 60\nparcels p a a at 0 every 1 until 2")
   routes = Routes.plan(network)
   single = single_thread.run(network, routes, :histories)
   var threaded = copy single
@@ -13,7 +13,7 @@ fn difference_after(damage: fn(edit Outcome)) -> Text? {
 
 test "the first parcel whose history differs is named" {
   expect difference_after((edit _) => {}) is none
-  expect difference_after((edit outcome) => { outcome.stops[1].sorted += 1 })
+  expect difference_after((edit outcome) => { outcome.stops[1].queued += 1 })
     == "the runs differ in the history of p/2"
   expect difference_after((edit outcome) => { outcome.stops.remove(0) })
     == "the runs differ in the history of p/1"

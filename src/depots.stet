@@ -5,32 +5,20 @@
 import ./agenda { Agenda, Arrival }
 import ./dock { Dock, Truck }
 import ./lanes { Lanes }
-import ./network { Count, HandIn, Network }
-import ./outcome { Detail, Ending, Finish, Outcome, Stop }
+import ./lot { Lot, flat, max_lot }
+import ./network { HandIn, Network }
+import ./outcome { Detail, Ending, FinishedLot, Outcome, Stop }
 import ./routes { Routes }
+import ./sorter { Sorter, Turn }
 
-// `step` is a position in Routes. `warm` is counted as far as `arrives`.
-pub data Parcel { number: u32, step: u32, destination: u32, arrives: u32, warm: Int }
-
-// A sorter handles one parcel at a time. To keep its rate exact, it counts in ticks, with
-// `parcels_per_hour` ticks in a minute. So each parcel takes 60.
-type Sorter { parcels_per_hour: Count, busy_until_tick: Int = 0 }
-
-// Returns the first whole minute at which the parcel has been sorted.
-inline fn Sorter.sort(edit self, arrived: Int) -> Int {
-  // The threads rely on this: what arrives in a minute can't change what leaves in that minute.
-  claim result > arrived
-
-  @busy_until_tick = max(@busy_until_tick, arrived * @parcels_per_hour) + 60
-  @busy_until_tick.ceil_div(@parcels_per_hour)
-}
+data Site { sorter: Sorter, is_chilled: Bool, warm_minutes: i128 = 0 }
 
 pub type Depots {
   network: read Network,
   routes: read Routes,
   detail: Detail,
   end_of_schedule: Int,
-  sorters: List<Sorter>,
+  sites: List<Site>,
   // One for each link.
   docks: List<Dock>,
   pub lanes: Lanes,
@@ -53,7 +41,10 @@ pub fn Depots.new(network: Network, routes: Routes, is_own: [Bool], detail: Deta
     routes,
     detail,
     end_of_schedule: network.end_of_schedule(),
-    sorters: network.depots.map(depot => Sorter { parcels_per_hour: depot.parcels_per_hour }),
+    sites: network.depots.map(depot => Site {
+      sorter: Sorter.new(depot.parcels_per_hour),
+      is_chilled: depot.is_chilled,
+    }),
     docks,
     lanes,
     outcome: Outcome.new(network, detail),
@@ -72,85 +63,142 @@ pub fn Depots.handle_minute(edit self, edit agenda: Agenda) -> Int {
   count
 }
 
-fn Depots.hand_in(edit self, hand_in: HandIn) {
+inline fn Depots.hand_in(edit self, hand_in: HandIn) {
   HandIn { minute, first_parcel, count, origin, destination } = hand_in
   (step, link) = @routes.start(origin, destination)
-  for number in first_parcel..first_parcel + count {
-    @receive(
-      origin,
-      Parcel { number: u32(number), step, destination, arrives: minute, warm: 0 },
-      link,
-    )
+  var done: u32 = 0
+  while done < count {
+    size = min(count - done, max_lot)
+    lot = Lot {
+      first: first_parcel + done,
+      count: size,
+      step,
+      destination,
+      arrives: minute,
+      stairs: flat,
+      warm: 0,
+    }
+
+    if origin == destination { @deliver(lot) } else { @send_on(origin, lot, link, is_origin: true) }
+    done += size
   }
 }
 
-fn Depots.unload(edit self, arrival: Arrival) {
+inline fn Depots.unload(edit self, arrival: Arrival) {
   depot = @lanes.all[arrival.lane].to
-  while @lanes.all[arrival.lane].take_due(arrival.minute) is some(parcel) {
-    @receive(depot, parcel, @routes.link_at(parcel.step, parcel.destination))
+  while @lanes.all[arrival.lane].take_due(arrival.minute) is some(lot) {
+    if lot.destination == depot {
+      @deliver(lot)
+    } else {
+      @send_on(depot, lot, @routes.link_at(lot.step, lot.destination), is_origin: false)
+    }
   }
 }
 
-inline fn Depots.receive(edit self, depot: Size, parcel: Parcel, link: u32) {
-  sorted = @sorters[depot].sort(parcel.arrives)
-  if parcel.destination == depot {
-    _ = @end_stop(depot, parcel, sorted, :delivered, sorted)
-  } else if @docks[link].find_truck(sorted) {
-    truck = @docks[link].truck
-    warm = @end_stop(depot, parcel, sorted, :departed, truck.departs) + truck.warm_ride
-    arrives = truck.departs + truck.travel
-    @docks[link].fill(1)
-    @outcome.warm_on_trucks += truck.warm_ride
-    @lanes.all[truck.lane].parcels.push_back(Parcel {
-      ..parcel,
-      step: parcel.step + 1,
-      arrives,
-      warm,
+// Sorts a lot, and puts it on as many trucks as it needs.
+inline fn Depots.send_on(edit self, depot: u32, whole: Lot, link: u32, is_origin: Bool) {
+  var lot = whole
+  while lot.count > 0 {
+    edit site = @sites[depot]
+    edit dock = @docks[link]
+    turn = site.sorter.next_turn(lot.arrives)
+    sorted = lot.arrives + turn.queued
+    if not dock.find_truck(sorted) { return @strand(depot, lot) }
+
+    // A lot has room for one set of stairs, so after its origin it can't span two minutes.
+    truck = dock.truck
+    docked = truck.departs - sorted
+    sorted_in_time = turn.stairs.count_within(if is_origin { docked } else { 0 })
+    count = u32(min(min(lot.count, dock.room), sorted_in_time))
+    site.sorter.sort(lot.arrives, count)
+    dock.fill(count)
+
+    // At an unchilled depot, they're all warm for just as long.
+    warm_here = turn.queued + if site.is_chilled { 0 } else { docked }
+    stairs = if not is_origin { lot.stairs } else if site.is_chilled { turn.stairs } else { flat }
+    site.warm_minutes += count * warm_here + if is_origin { stairs.total(count) } else { 0 }
+    @outcome.warm_on_trucks += Int(count) * truck.warm_ride
+    @lanes.all[truck.lane].lots.push_back(Lot {
+      ..lot,
+      count,
+      step: lot.step + 1,
+      arrives: truck.departs + truck.travel,
+      stairs,
+      warm: lot.warm + warm_here + truck.warm_ride,
     })
-  } else {
-    _ = @end_stop(depot, parcel, sorted, :stranded, max(@end_of_schedule, sorted))
+
+    @note_stop(Lot { ..lot, count }, turn, :departed(docked, truck.service))
+    lot.drop_first(count)
   }
 }
 
-// Returns the parcel's warm minutes so far.
-inline fn Depots.end_stop(
-  edit self,
-  depot: Size,
-  parcel: Parcel,
-  sorted: Int,
-  ending: Ending,
-  ended: Int,
-) -> Int {
-  warm_here = (if @network.depots[depot].is_chilled { sorted } else { ended }) - parcel.arrives
-  warm = parcel.warm + warm_here
-  @outcome.warm_at_depot[depot] += warm_here
-  if ending is not :departed {
-    finish = Finish { parcel: parcel.number, depot: u32(depot), ending, minute: ended, warm }
-    @outcome.summary.add(finish)
-    if @detail is not :summary(_) { @outcome.finishes.push(finish) }
-  }
+inline fn Depots.deliver(edit self, lot: Lot) {
+  edit site = @sites[lot.destination]
+  turn = site.sorter.next_turn(lot.arrives)
+  site.sorter.sort(lot.arrives, lot.count)
+  site.warm_minutes += lot.count * turn.queued + turn.stairs.total(lot.count)
+  @note_stop(lot, turn, :delivered)
+  @finish(FinishedLot {
+    first: lot.first,
+    count: lot.count,
+    depot: lot.destination,
+    is_stranded: false,
+    minute: lot.arrives + turn.queued,
+    warm: lot.warm + turn.queued,
+    first_stairs: lot.stairs,
+    last_stairs: turn.stairs,
+  })
+}
 
-  if @detail is :histories {
-    arrived = parcel.arrives
-    @outcome.stops.push(Stop {
-      parcel: parcel.number,
-      depot: u32(depot),
-      arrived,
-      sorted,
-      ending,
-      ended,
-      warm,
+// A lot that has no truck left waits for the end of the schedule.
+fn Depots.strand(edit self, depot: u32, whole: Lot) {
+  var lot = whole
+  while lot.count > 0 {
+    edit site = @sites[depot]
+    turn = site.sorter.next_turn(lot.arrives)
+    count = u32(min(lot.count, turn.stairs.count_within(0)))
+    site.sorter.sort(lot.arrives, count)
+
+    minute = max(@end_of_schedule, lot.arrives + turn.queued)
+    warm_here = if site.is_chilled { turn.queued } else { minute - lot.arrives }
+    site.warm_minutes += count * warm_here
+    @note_stop(Lot { ..lot, count }, turn, :stranded)
+    @finish(FinishedLot {
+      first: lot.first,
+      count,
+      depot,
+      is_stranded: true,
+      minute,
+      warm: lot.warm + warm_here,
+      first_stairs: lot.stairs,
+      last_stairs: flat,
     })
-  }
 
-  warm
+    lot.drop_first(count)
+  }
+}
+
+inline fn Depots.note_stop(edit self, lot: Lot, turn: Turn, ending: Ending) {
+  if @detail is not :histories { return }
+  depth = @routes.depth(lot.step)
+  @outcome.stops.push(Stop {
+    first: lot.first,
+    count: lot.count,
+    depth,
+    phase: turn.stairs.phase,
+    queued: turn.queued,
+    ending,
+  })
+}
+
+inline fn Depots.finish(edit self, lot: FinishedLot) {
+  @outcome.summary.add(lot)
+  if @detail is :finishes { @outcome.finishes.push(lot) }
 }
 
 // Call this after the last event.
 pub fn Depots.close(take self) -> Outcome {
-  if @lanes.all.any(lane => not lane.parcels.is_empty()) {
-    panic("a parcel missed its truck's arrival")
-  }
-
+  if @lanes.all.any(lane => not lane.lots.is_empty()) { panic("a lot missed its truck's arrival") }
+  @outcome.warm_at_depot = @sites.map(site => site.warm_minutes)
   take @outcome
 }

@@ -1,9 +1,10 @@
 // A group of depots with a clock of its own. It goes only as far as its neighbors' promises make
 // safe. Nothing here waits: the caller carries the messages.
 import ./agenda { Agenda }
-import ./depots { Depots, Parcel }
+import ./depots { Depots }
 import ./grouping { Grouping }
 import ./inbox { Inbox }
+import ./lot { Lot }
 import ./network { Network, Service, end_of_time }
 import ./outbox { Crossing, Message, Outbox, Promise, final_promise }
 import ./outcome { Detail, Outcome }
@@ -67,7 +68,7 @@ pub fn Group.receive(edit self, message: Message) {
   var start = 0
   for load in message.loads {
     edit lane = @depots.lanes.of_service(load.service)
-    for parcel in message.parcels[start..start + load.size] { lane.parcels.push_back(parcel) }
+    for lot in message.lots[start..start + load.size] { lane.lots.push_back(lot) }
     start += load.size
   }
 }
@@ -87,15 +88,15 @@ pub fn Group.advance(edit self, effort: Int) -> Progress {
 
 // Calls `send` with each neighbor that can be promised more, and the message for it.
 pub fn Group.send_messages(edit self, send: fn(Size, take Message)) {
-  var parcels = List<Parcel>()
+  var lots = List<Lot>()
   for receiver, edit outbox in @outboxes {
     // A truck may leave in the clock's own minute, since nothing that arrives then is sorted in
     // time for it. That's what moves the promises on, even over links with no travel time.
     while outbox.timetable.get(outbox.departed) is some(truck) and truck.departs <= @inbox.clock {
       edit lane = @depots.lanes.of_service(truck.service)
-      parcels.clear()
-      while lane.take_due(u32(truck.arrives)) is some(parcel) { parcels.push(parcel) }
-      outbox.depart(parcels)
+      lots.clear()
+      while lane.take_due(u32(truck.arrives)) is some(lot) { lots.push(lot) }
+      outbox.depart(lots)
     }
 
     if outbox.take_message() is some(message) { send(receiver, message) }

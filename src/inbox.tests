@@ -5,7 +5,7 @@ fn promise(minute: Int) -> Promise { Promise { minute, link: minute } }
 
 fn message(arrivals: [outbox.Arrival], promised: Int) -> Message {
   loads = arrivals.map(arrives => outbox.Load { service: 0, arrives, size: 0 })
-  Message { sender: 0, loads, parcels: [], promise: promise(promised) }
+  Message { sender: 0, loads, lots: [], promise: promise(promised) }
 }
 
 test "the horizon is the earliest promise" {

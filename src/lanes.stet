@@ -1,13 +1,13 @@
-// The parcels that have been given a truck, and have yet to be unloaded.
+// The lots that have been given a truck, and have yet to be unloaded.
 //
 // Each service has a lane. Its trucks all take the same time, so a lane is a queue.
 import ./counts { Counts }
-import ./depots { Parcel }
+import ./lot { Lot }
 import ./network { Network, Times }
 import ./routes { Routes }
 
 // `last_minute` is when the service's last truck arrives.
-pub data Lane { parcels: Deque<Parcel>, to: u32, last_minute: u32 }
+pub data Lane { lots: Deque<Lot>, to: u32, last_minute: u32 }
 
 pub type Lanes {
   // Those that lead to the group's own depots come first, in the order that trucks are unloaded if
@@ -35,7 +35,7 @@ pub fn Lanes.new(network: Network, routes: Routes, is_own: [Bool]) -> Lanes {
   all = services.map(number => {
     service = network.services[number]
     to = u32(network.links[service.link].to)
-    Lane { parcels: Deque(), to, last_minute: u32(service.arrivals().last()) }
+    Lane { lots: Deque(), to, last_minute: u32(service.arrivals().last()) }
   })
 
   arrival_times = inward.map(number => network.services[number].arrivals())
@@ -46,9 +46,9 @@ pub inline fn Lanes.of_service(self, service: Size) -> edit Lane {
   @all[@lane_by_service.get(service)]
 }
 
-// Takes the next parcel of the truck that arrives at that minute.
-pub inline fn Lane.take_due(edit self, minute: u32) -> Parcel? {
-  if @parcels.first() is some(parcel) and parcel.arrives == minute { return @parcels.pop_front() }
+// Takes the next lot of the truck that arrives at that minute.
+pub inline fn Lane.take_due(edit self, minute: u32) -> Lot? {
+  if @lots.first() is some(lot) and lot.arrives == minute { return @lots.pop_front() }
 
   // A timetable that's written out has a lane for every truck, so don't keep their storage.
   if minute == @last_minute { @close() }
@@ -57,6 +57,6 @@ pub inline fn Lane.take_due(edit self, minute: u32) -> Parcel? {
 
 fn Lane.close(edit self) {
   // One that was put here after its truck had been unloaded would hold up all that followed it.
-  if not @parcels.is_empty() { panic("a parcel missed its truck's arrival") }
-  @parcels = Deque()
+  if not @lots.is_empty() { panic("a lot missed its truck's arrival") }
+  @lots = Deque()
 }

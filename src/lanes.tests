@@ -1,5 +1,6 @@
 import sim
 import tasks
+import ./lot { flat }
 import ./network_file
 
 test "trucks of one minute are unloaded in the order that they left, whoever sent them" {
@@ -19,11 +20,20 @@ test "trucks of one minute are unloaded in the order that they left, whoever sen
   expect lanes.services == [2, 1, 3, 0]
 }
 
-test "a parcel that's added after its truck was unloaded stops the run" {
+test "a lot that's added after its truck was unloaded stops the run" {
   sim.allow_panics(1)
   expect tasks.isolated(() => {
-    var lane = Lane { parcels: Deque(), to: 0, last_minute: 6 }
-    lane.parcels.push_back(Parcel { number: 0, step: 0, destination: 0, arrives: 5, warm: 0 })
+    var lane = Lane { lots: Deque(), to: 0, last_minute: 6 }
+    lane.lots.push_back(Lot {
+      first: 0,
+      count: 1,
+      step: 0,
+      destination: 0,
+      arrives: 5,
+      stairs: flat,
+      warm: 0,
+    })
+
     _ = lane.take_due(6)
   }) fails tasks.StopReport(_)
 }

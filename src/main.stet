@@ -78,7 +78,7 @@ fn verify(network: Network, routes: Routes, result: threads.Run) -> Text {
     fail Mismatch { message }
   }
 
-  histories = single.finishes.size.with_noun("history", "histories")
+  histories = single.summary.parcels.with_noun("history", "histories")
   thread_count = result.threads.size.with_noun("thread", "threads")
   "The run on {thread_count} matches a single-threaded run, in {histories}.\n"
 }

@@ -42,6 +42,11 @@ pub data Order { times: Times, first_parcel: u32, count: u32, origin: u32, desti
 
 pub inline fn Order.total(self) -> Int { Int(@count) * @times.count }
 
+// When one of the order's parcels is handed in.
+pub inline fn Order.minute_of(self, parcel: Int) -> Int {
+  @times.first + u32(parcel - @first_parcel) / @count * @times.interval
+}
+
 // `repeat` counts the order's earlier hand-ins.
 pub inline fn Order.hand_in(self, minute: u32, repeat: u32) -> HandIn {
   first_parcel = @first_parcel + repeat * @count

@@ -2,7 +2,7 @@
 //
 // Parcels only travel on scheduled trucks. So whatever the sender's clock says, it can promise that
 // nothing will arrive before the earliest arrival of the trucks that haven't left.
-import ./depots { Parcel }
+import ./lot { Lot }
 import ./network { end_of_time }
 
 pub type Arrival = Int where 0 <= it < end_of_time
@@ -13,12 +13,12 @@ pub data Promise { minute: Int, link: Size? }
 // To promise this is to say that nothing more will be sent.
 pub const final_promise = Promise { minute: end_of_time, link: none }
 
-// `size` is how many of its message's parcels the truck has.
+// `size` is how many of its message's lots the truck has.
 pub data Load { service: Size, arrives: Arrival, size: Size }
 
 // The promise covers the loads of later messages. Empty trucks have no load, so a message with no
 // loads is Chandy, Misra and Bryant's null message.
-pub data Message { sender: Size, loads: List<Load>, parcels: List<Parcel>, promise: Promise }
+pub data Message { sender: Size, loads: List<Load>, lots: List<Lot>, promise: Promise }
 
 // A scheduled truck from the one group to the other.
 pub data Crossing { service: u32, link: u32, departs: u32, arrives: Arrival }
@@ -33,7 +33,7 @@ pub type Outbox {
   // How many trucks had left as of the last message.
   announced: Size = 0,
   loads: List<Load> = [],
-  parcels: List<Parcel> = [],
+  lots: List<Lot> = [],
   pub readonly message_count: Size = 0,
 }
   claim @earliest.size == @timetable.size
@@ -71,13 +71,13 @@ fn Outbox.promise_after(self, departed: Size) -> Promise {
 }
 
 // Records that the next truck in the timetable has left.
-pub fn Outbox.depart(edit self, parcels: [Parcel]) {
+pub fn Outbox.depart(edit self, lots: [Lot]) {
   require @departed < @timetable.size
   claim @promised() == (old self).promised()
 
   Crossing { service, arrives, .. } = @timetable[@departed]
-  if not parcels.is_empty() { @loads.push(Load { service, arrives, size: parcels.size }) }
-  @parcels.extend(parcels)
+  if not lots.is_empty() { @loads.push(Load { service, arrives, size: lots.size }) }
+  @lots.extend(lots)
   @departed += 1
 }
 
@@ -106,5 +106,5 @@ pub fn Outbox.take_message(edit self) -> Message? {
   if promise.minute == @promised().minute { return none }
   @announced = @departed
   @message_count += 1
-  Message { sender: @sender, loads: @loads.take(), parcels: @parcels.take(), promise }
+  Message { sender: @sender, loads: @loads.take(), lots: @lots.take(), promise }
 }

@@ -22,7 +22,8 @@ pub fn report(network: Network, grouping: Grouping, run: Run, top: Size) -> Text
 }
 
 fn overview(network: Network, outcome: Outcome) -> Text {
-  Summary { parcels: count, stranded, flagged, warm_minutes, .. } = outcome.summary
+  Summary { parcels: count, stranded, flagged, .. } = outcome.summary
+  warm_minutes = outcome.warm_minutes()
   var text = "Parcels: {count} ({count - stranded} delivered, {stranded} stranded)\n"
   text.add(
     "Flagged: {flagged} (warm for more than {network.warm_limit.with_noun("minute", "minutes")})\n"
@@ -41,7 +42,7 @@ fn warmest_parcels(network: Network, outcome: Outcome) -> Text {
     batch = network.batch_of(finish.parcel)
     var name = ""
     batch.add_parcel_name(finish.parcel, edit name)
-    status = if finish.ending is :stranded {
+    status = if finish.is_stranded {
       "stranded at {network.depots[finish.depot].name}"
     } else {
       "delivered at {finish.minute / 60}:{(finish.minute % 60).zero_pad(2)}"

@@ -1,5 +1,6 @@
 import ./model { World }
 import ./network_file
+import ./tables
 
 // Returns each stop as "depot arrived sorted ending ended warm".
 fn history_of(text: Str) -> List<Text> {
@@ -7,10 +8,9 @@ fn history_of(text: Str) -> List<Text> {
   routes = Routes.plan(network)
   var outcome = run(network, routes, :histories)
   outcome.sort()
-  outcome.stops.map(stop => {
-    depot = network.depots[stop.depot].name
-    "{depot} {stop.arrived} {stop.sorted} {stop.ending} {stop.ended} {stop.warm}"
-  })
+  var csv = List<u8>()
+  tables.write_history(network, outcome, bytes => csv.extend(bytes))
+  csv.utf8_lossy().lines()[1..].map(row => row.split(',').list()[1..].join(" "))
 }
 
 test "a sorter keeps its exact rate, and saves up nothing while it's idle" {
@@ -52,6 +52,7 @@ test "the largest times and rates don't overflow" {
 
 test "the warm minutes of the places add up to those of the parcels" (seed: Int) {
   network = network_file.parse(World.random(seed).file())
-  outcome = run(network, Routes.plan(network), :summary(0))
-  expect outcome.warm_at_depot.sum() + outcome.warm_on_trucks == outcome.summary.warm_minutes
+  outcome = run(network, Routes.plan(network), :finishes)
+  of_parcels = outcome.finishes.sum(lot => List.filled_by(lot.count, i => lot.warm_of(i)).sum())
+  expect outcome.warm_minutes() == of_parcels
 }

@@ -1,27 +1,39 @@
 // What a report shows of the parcels. It's kept as they finish, so a report needs no list of them.
-import ./outcome { Finish }
+import ./outcome { Finish, FinishedLot }
 
 pub type Summary {
   pub readonly warm_limit: Int,
   pub readonly parcels: Int = 0,
   pub readonly stranded: Int = 0,
   pub readonly flagged: Int = 0,
-  pub readonly warm_minutes: i128 = 0,
   top: Size,
   // These include the `top` warmest parcels so far. Once there are `top`, that many are in order.
   candidates: List<Finish> = [],
+  // A parcel with fewer warm minutes than this can't be among the warmest.
+  cutoff: Int,
 }
 
-pub fn Summary.new(warm_limit: Int, top: Size) -> Summary { Summary { warm_limit, top } }
+pub fn Summary.new(warm_limit: Int, top: Size) -> Summary {
+  Summary { warm_limit, top, cutoff: if top == 0 { Int.max_value() } else { 0 } }
+}
 
-pub inline fn Summary.add(edit self, finish: Finish) {
-  claim @flagged == old @flagged + if finish.warm > @warm_limit { 1 } else { 0 }
+pub inline fn Summary.add(edit self, lot: FinishedLot) {
+  tested claim @flagged
+    == old @flagged + range_list(0, lot.count).count(index => lot.warm_of(index) > @warm_limit)
 
-  @parcels += 1
-  @stranded += Int(finish.ending is :stranded)
-  @flagged += Int(finish.is_flagged(@warm_limit))
-  @warm_minutes += finish.warm
-  @rank(finish)
+  @parcels += lot.count
+  if lot.is_stranded { @stranded += lot.count }
+
+  // No parcel of a lot is warmer than its last.
+  warmest = lot.warm_of(lot.count - 1)
+  if warmest > @warm_limit { @flagged += count_over(lot, @warm_limit) }
+  if warmest >= @cutoff { @rank_lot(lot) }
+}
+
+fn count_over(lot: FinishedLot, limit: Int) -> Int {
+  var index = 0
+  while index < lot.count and lot.warm_of(index) <= limit { index += 1 }
+  lot.count - index
 }
 
 pub fn Summary.merge(edit self, other: Summary) {
@@ -30,7 +42,6 @@ pub fn Summary.merge(edit self, other: Summary) {
   @parcels += other.parcels
   @stranded += other.stranded
   @flagged += other.flagged
-  @warm_minutes += other.warm_minutes
   for finish in other.candidates { @rank(finish) }
 }
 
@@ -41,11 +52,20 @@ pub fn Summary.warmest(self) -> List<Finish> {
   ranked
 }
 
-inline fn Summary.rank(edit self, finish: Finish) {
-  if @top == 0 { return }
+fn Summary.rank_lot(edit self, lot: FinishedLot) {
+  for index in reverse 0..lot.count {
+    if lot.warm_of(index) < @cutoff { return }
+    @rank(lot.parcel(index))
+  }
+}
+
+fn Summary.rank(edit self, finish: Finish) {
   if @candidates.get(@top - 1) is some(last) and rank_key(last) < rank_key(finish) { return }
   @candidates.push(finish)
-  if @candidates.size % @top == 0 { @candidates = @warmest() }
+  if @candidates.size % @top == 0 {
+    @candidates = @warmest()
+    @cutoff = @candidates[@top - 1].warm
+  }
 }
 
 inline fn rank_key(finish: Finish) -> (Int, u32) { (-finish.warm, finish.parcel) }
