@@ -10,6 +10,7 @@ import ./grouping { GroupCount, Grouping }
 import ./network { Count, Network, Refusal }
 import ./network_file
 import ./outcome { Detail }
+import ./pieces { Pieces }
 import ./report
 import ./routes { Routes }
 import ./single_thread
@@ -38,11 +39,6 @@ Input is cli.Cli { file as "FILE", threads as "-j --threads N" }
 
 data Mismatch { message: Text }
 
-fn read_text(file: cli.FileOrDash) -> Text {
-  bytes = io.reader_or_stdin(file.path()).read_all() catch e { fail Refusal { message: "{e}" } }
-  bytes.into_text() else fail Refusal { message: "the file isn't UTF-8" }
-}
-
 fn choose_groups(network: Network, routes: Routes, thread_count: GroupCount?) -> Grouping {
   if thread_count is none and network.depots.any(depot => depot.group is not none) {
     return Grouping.from_names(network)
@@ -58,7 +54,7 @@ fn run(command: Command) {
     :history(input) | :verify(input) => (input, Detail.histories)
   }
 
-  network = network_file.parse(read_text(input.file))
+  network = network_file.read(Pieces.open(input.file.path()))
   routes = Routes.plan(network)
   grouping = choose_groups(network, routes, input.threads)
   var result = threads.run(network, routes, grouping, detail)

@@ -1,4 +1,5 @@
-// What the planners supply. Depots, links, services and batches refer to each other by position.
+// What the planners supply. Depots, links, services and orders refer to each other by position.
+import ./orders { Orders }
 
 // These limits keep a sorter's arithmetic inside 64 bits, and a parcel's number inside 32.
 pub const max_minutes = 1_000_000_000
@@ -53,7 +54,7 @@ pub inline fn Order.hand_in(self, minute: u32, repeat: u32) -> HandIn {
   HandIn { minute, first_parcel, count: @count, origin: @origin, destination: @destination }
 }
 
-pub data Batch { name: Text, order: Order }
+pub data Batch { name: Str, order: Order }
 
 // The lists are in the order of the file.
 pub data Network {
@@ -61,7 +62,8 @@ pub data Network {
   depots: List<Depot>,
   links: List<Link>,
   services: List<Service>,
-  batches: List<Batch>,
+  // One for each piece of the file that has any.
+  orders: List<Orders>,
 }
 
 // Why a network can't be simulated, in words for the planner.
@@ -71,12 +73,18 @@ pub data Refusal { message: Text }
 pub fn Network.end_of_schedule(self) -> Int {
   var end = 0
   for service in @services { end = max(end, service.arrivals().last()) }
-  for batch in @batches { end = max(end, batch.order.times.last()) }
+  for piece in @orders { end = max(end, piece.last_minute()) }
   end
 }
 
-pub fn Network.batch_of(self, parcel: Int) -> read Batch {
-  @batches[@batches.partition_point(batch => batch.order.first_parcel <= parcel) - 1]
+pub fn Network.piece_of(self, parcel: Int) -> Size {
+  @orders.partition_point(piece => piece.first_parcel <= parcel) - 1
+}
+
+pub fn Network.batch_of(self, parcel: Int) -> Batch {
+  piece = @orders[@piece_of(parcel)]
+  line = piece.line_of(parcel)
+  Batch { name: piece.name(line), order: piece.order(line) }
 }
 
 // A parcel that's alone in its batch has the batch's name. Others are brie/1, brie/2 and so on.

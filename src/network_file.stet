@@ -1,46 +1,147 @@
 // Reads a network file. README.md describes the format.
+//
+// Nearly all of a large file is `parcels` lines, so its pieces are read on all cores, in the hope
+// that they have nothing else. If anything is wrong, the file is read again in order, to find the
+// first mistake.
+import cores
 import ./fields { Fields, parse_minutes, parse_name }
+import ./fingerprints { Fingerprints }
 import ./loops
-import ./network { Batch, Depot, Link, Minutes, Network, Order, Refusal, Service, Times, max_count }
+import ./network { Depot, Link, Minutes, Network, Refusal, Service, Times, max_count }
+import ./orders { Draft, Orders }
+import ./pieces { Pieces }
 
 type Reader {
   warm_limit: Minutes? = none,
   depots: List<Depot> = [],
   links: List<Link> = [],
   services: List<Service> = [],
-  batches: List<Batch> = [],
+  orders: List<Orders> = [],
   parcel_count: Size = 0,
+  line_count: Size = 0,
   depot_by_name: Map<Text, Size> = Map(),
   link_by_ends: Map<(Size, Size), Size> = Map(),
-  batch_names: Set<Text> = Set(),
+  // Only a careful reading keeps these.
+  batch_names: Set<Text>? = none,
 }
 
-pub fn parse(text: Str) -> Network {
-  var reader = Reader {}
-  for index, line in text.trim_prefix("\u{feff}").lines() {
-    (content, _) = line.cut('#')
-    reader.read_line(content.words().list()) catch refusal {
-      fail Refusal { message: "line {index + 1}: {refusal.message}" }
-    }
-  }
+pub fn parse(text: Str) -> Network { read(Pieces.of(text.bytes)) }
 
+pub fn read(pieces: Pieces) -> Network {
+  quick = read_quickly(pieces) catch _ { none }
+  reader = quick else read_carefully(pieces)
   warm_limit = reader.warm_limit else fail Refusal { message: "there's no `limit` line" }
   if loops.find_instant_loop(reader.depots.size, reader.links) is some(stops) {
     names = stops.map(depot => reader.depots[depot].name).join(" -> ")
     fail Refusal { message: "the loop {names} has no travel time" }
   }
 
-  Reader { depots, links, services, batches, .. } = take reader
-  Network { warm_limit, depots, links, services, batches }
+  Reader { depots, links, services, orders, .. } = take reader
+  Network { warm_limit, depots, links, services, orders }
 }
 
-fn Reader.read_line(edit self, words: [Str]) {
+// Returns none if a name may have been used twice.
+fn read_quickly(pieces: Pieces) -> Reader? {
+  var reader = Reader {}, prints = List<Fingerprints>(), next_try = 0
+  var ahead = List<(Orders, Fingerprints)?>.filled(pieces.count(), none)
+  for index in 0..pieces.count() {
+    (orders, fingerprints) = ahead[index].take() else {
+      orders = pieces.read(index, lines => reader.read_lines(lines))
+      prints.push(Fingerprints.of(orders))
+      reader.add_orders(orders)
+
+      // More depots may be known now, but don't try the same pieces over and over.
+      if index >= next_try {
+        read_ahead(pieces, reader, index + 1, edit ahead)
+        next_try = 2 * index + 1
+      }
+
+      continue
+    }
+
+    prints.push(fingerprints)
+    reader.add_orders(orders)
+  }
+
+  if fingerprints.may_repeat(prints) { none } else { reader }
+}
+
+// Fills in the pieces from `first` on that have only `parcels` lines, between depots that are
+// known.
+fn read_ahead(pieces: Pieces, reader: Reader, first: Size, edit ahead: [(Orders, Fingerprints)?]) {
+  wanted = List.filled_by(ahead.size - first, i => first + i).filter(index => ahead[index] is none)
+  if wanted.is_empty() { return }
+  results = cores.map(wanted, index => pieces.read(index, lines => reader.read_only_orders(lines)))
+  for at, result in take results { ahead[wanted[at]] = result }
+}
+
+fn Reader.read_only_orders(self, lines: [u8]) -> (Orders, Fingerprints)? {
+  var draft = Draft.new()
+  for line in lines.split('\n') {
+    words = words_of(try line.utf8())
+    if words.is_empty() { continue }
+    ["parcels", name, from, to, ..] = words else return none
+    @add_batch(edit draft, name, from, to, Fields.parse(words[4..])) catch _ { return none }
+  }
+
+  orders = draft.finish()
+  prints = Fingerprints.of(orders)
+  (orders, prints)
+}
+
+fn read_carefully(pieces: Pieces) -> Reader {
+  for index in 0..pieces.count() {
+    pieces.read(index, lines => { _ = as_text(lines) })
+  }
+
+  var reader = Reader { batch_names: Set() }
+  for index in 0..pieces.count() {
+    orders = pieces.read(index, lines => reader.read_lines(lines))
+    reader.add_orders(orders)
+  }
+
+  reader
+}
+
+fn as_text(bytes: [u8]) -> Str {
+  bytes.utf8() else fail Refusal { message: "the file isn't UTF-8" }
+}
+
+fn words_of(line: Str) -> List<Str> { line.cut('#').0.words().list() }
+
+fn Reader.read_lines(edit self, lines: [u8]) -> Orders {
+  var draft = Draft.new()
+  for line in as_text(lines).lines() {
+    @line_count += 1
+    @read_line(words_of(line), edit draft) catch refusal {
+      fail Refusal { message: "line {@line_count}: {refusal.message}" }
+    }
+  }
+
+  draft.finish()
+}
+
+fn Reader.add_orders(edit self, take orders: Orders) {
+  if orders.parcel_count > max_count - @parcel_count { fail too_many_parcels() }
+  orders.first_parcel = u32(@parcel_count)
+  @parcel_count += orders.parcel_count
+  if orders.parcel_count > 0 { @orders.push(orders) }
+}
+
+fn Reader.read_line(edit self, words: [Str], edit draft: Draft) {
   match words {
     [] => {}
     ["limit", minutes] => @set_limit(minutes)
     ["depot", name, ..] => @add_depot(name, Fields.parse(words[2..]))
     ["truck", from, to, ..] => @add_trucks(from, to, Fields.parse(words[3..]))
-    ["parcels", name, from, to, ..] => @add_batch(name, from, to, Fields.parse(words[4..]))
+    ["parcels", name, from, to, ..] => {
+      fields = Fields.parse(words[4..])
+      if edit @batch_names is some(names) and not names.add(name) {
+        fail Refusal { message: "there are already parcels `{name}`" }
+      }
+
+      @add_batch(edit draft, name, from, to, fields)
+    }
     else => fail Refusal {
       message: "expected `limit MINUTES`, `depot NAME ...`, `truck FROM TO ...` "
         + "or `parcels NAME FROM TO ...`",
@@ -82,33 +183,22 @@ fn Reader.add_trucks(edit self, from_name: Str, to_name: Str, take fields: Field
   @services.push(Service { link, departures: times, travel, capacity, is_chilled })
 }
 
-fn Reader.add_batch(edit self, name: Str, from: Str, to: Str, take fields: Fields) {
-  if @batch_names.has(name) {
-    fail Refusal { message: "there are already parcels `{name}`" }
-  }
-
+fn Reader.add_batch(self, edit draft: Draft, name: Str, from: Str, to: Str, take fields: Fields) {
   origin = @depot_named(from)
   destination = @depot_named(to)
   times = take_times(edit fields)
   count = fields.take_count("count") else 1
   fields.refuse_leftovers()
 
-  total = count * times.count
-  if total > max_count - @parcel_count {
-    fail Refusal { message: "there are more than {max_count} parcels" }
+  if count * times.count > max_count - @parcel_count - draft.parcel_count {
+    fail too_many_parcels()
   }
 
-  order = Order {
-    times,
-    first_parcel: u32(@parcel_count),
-    count: u32(count),
-    origin: u32(origin),
-    destination: u32(destination),
-  }
+  draft.add(parse_name(name), u32(origin), u32(destination), times, u32(count))
+}
 
-  @batches.push(Batch { name: parse_name(name), order })
-  @batch_names.add(name)
-  @parcel_count += total
+fn too_many_parcels() -> Refusal {
+  Refusal { message: "there are more than {max_count} parcels" }
 }
 
 fn Reader.depot_named(self, name: Str) -> Size {

@@ -1,3 +1,8 @@
+import random
+import ./network { Batch, Order }
+import ./plain/network_file as plain_file
+import ./samples
+
 const sample = """
   limit 0:30  # A comment.
 
@@ -30,7 +35,9 @@ test "every part of the format is read" {
 
   brie = Order { times: times(20, 10, 2), first_parcel: 0, count: 3, origin: 0, destination: 1 }
   cod = Order { times: times(25), first_parcel: 6, count: 1, origin: 1, destination: 0 }
-  expect network.batches == [Batch { name: "brie", order: brie }, Batch { name: "cod", order: cod }]
+  expect network.batch_of(5) == Batch { name: "brie", order: brie }
+  expect network.batch_of(6) == Batch { name: "cod", order: cod }
+  expect network.orders.map(piece => piece.line_count()) == [2]
 }
 
 fn times(first: u32, interval: u32 = 1, count: u32 = 1) -> Times {
@@ -85,4 +92,73 @@ test "a loop with no travel time is refused, even if its links have slower truck
   expect parse(one_way + "truck b b at 0 travel 0") fails Refusal {
     message: "the loop b -> b has no travel time",
   }
+}
+
+// Describes all that was read, a truck and a hand-in at a time.
+fn contents(file: Str, piece_size: Size) -> Text {
+  network = read(Pieces.of(file.bytes, piece_size)) catch refusal { return refusal.message }
+  trucks = network.services.flat_map(service => {
+    Service { link, departures, travel, capacity, is_chilled } = service
+    List.filled_by(departures.count, i => {
+      (departures.first + i * departures.interval, link, travel, capacity, is_chilled)
+    })
+  })
+
+  var hand_ins = List<(Int, Text, Int, Int, Int, Int)>()
+  for piece in network.orders {
+    for line in 0..piece.line_count() {
+      Order { times, first_parcel, count, origin, destination } = piece.order(line)
+      for i in 0..times.count {
+        minute = times.first + i * times.interval
+        hand_ins.push(
+          (minute, piece.name(line), origin, destination, first_parcel + i * count, count)
+        )
+      }
+    }
+  }
+
+  depots = network.depots.map(d => (d.name, d.parcels_per_hour, d.is_chilled, d.group else ""))
+  "{network.warm_limit} {depots} {network.links} {trucks.sorted_by(truck => truck.0)} "
+    + "{hand_ins.sorted_by(hand_in => hand_in.0)} {network.end_of_schedule()}"
+}
+
+fn plain_contents(file: Str) -> Text {
+  network = plain_file.parse(file) catch refusal { return refusal.message }
+  depots = network.depots.map(d => (d.name, d.parcels_per_hour, d.is_chilled, d.group else ""))
+  trucks = network.trucks.map(t => (t.departs, t.link, t.travel, t.capacity, t.is_chilled))
+  hand_ins = network.hand_ins.map(hand_in => {
+    batch = network.batches[hand_in.batch]
+    (
+      hand_in.minute,
+      batch.name,
+      batch.origin,
+      batch.destination,
+      hand_in.first_parcel,
+      hand_in.count,
+    )
+  })
+
+  "{network.warm_limit} {depots} {network.links} {trucks} {hand_ins} {network.end_of_schedule()}"
+}
+
+test "a damaged file is read or refused as the plain version does, wherever it's cut" (seed: Int) {
+  var rng = random.new(seed)
+  original = samples.random_file(seed)
+  for _ in 0..8 {
+    file = samples.damage(original, edit rng)
+    expect contents(file, [40, 300, 100_000][rng.below(3)]) == plain_contents(file)
+  }
+}
+
+test "too many parcels are refused, even if no piece has too many" {
+  lines = List.filled_by(9, i => "parcels p{i} a a at 0 count 500000000\n")
+  expect contents("limit 5\ndepot a rate 1\n" + lines.join(""), each(30, 100, 1000))
+    == "line 7: there are more than 2000000000 parcels"
+}
+
+test "a file that isn't UTF-8 is refused for that, whatever else is wrong" {
+  start = "{each("limit 5", "lorry")}\ndepot a rate 1\nparcels p a a at 0 #"
+  expect read(
+    Pieces.of(concat([start, [u8(255)], "\n".repeat(99)]), each(20, 1000))
+  ) fails Refusal { message: "the file isn't UTF-8" }
 }

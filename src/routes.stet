@@ -152,12 +152,18 @@ fn Demand.count(network: Network, hubs: Hubs) -> Demand {
   }
 
   parallel.fold(
-    network.batches.size,
-    8,
+    network.orders.size,
+    16,
     nothing,
     (edit demand, index) => {
-      order = network.batches[index].order
-      demand.add(hubs, order.origin, order.destination, order.total())
+      piece = network.orders[index]
+      for single in piece.singles() {
+        demand.add(hubs, single.origin, single.destination, single.count)
+      }
+
+      for order in piece.standing() {
+        demand.add(hubs, order.origin, order.destination, order.total())
+      }
     },
     (edit demand, take other) => demand.merge(other),
   )
@@ -181,11 +187,14 @@ fn Demand.merge(edit self, other: Demand) {
 
 // Names the first line that needs a broken trunk, of those with the first such destination.
 fn no_route(network: Network, hubs: Hubs, broken: Set<Size>) -> Refusal {
-  stuck = network.batches.filter(batch => {
-    hubs.trunk(batch.order.origin, batch.order.destination) is some(trunk) and broken.has(trunk)
+  stuck = network.orders.flat_map(piece => {
+    List.filled_by(piece.line_count(), line => piece.order(line)).filter(order => {
+      hubs.trunk(order.origin, order.destination) is some(trunk) and broken.has(trunk)
+    })
   })
 
-  batch = stuck.min_by(batch => batch.order.destination) else panic("some batch needs each trunk")
+  first = stuck.min_by(order => order.destination) else panic("some order needs each trunk")
+  batch = network.batch_of(first.first_parcel)
   Refusal {
     message: "parcels `{batch.name}` have no route from {network.depots[batch.order.origin].name} "
       + "to {network.depots[batch.order.destination].name}",

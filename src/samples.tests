@@ -43,6 +43,61 @@ pub fn random_file(seed: Int) -> Text {
   text
 }
 
+const scraps: List<Text> = [
+  "",
+  " ",
+  "  ",
+  "\t",
+  "\r",
+  "\n",
+  "\r\n",
+  "#",
+  ":",
+  ":5",
+  ":60",
+  ":07",
+  ",",
+  "/",
+  "0",
+  "é",
+  "\u{0}",
+  "\u{b}",
+  "\u{202e}",
+  " at 3",
+  " count 0",
+  " count 2",
+  " count 2000000000",
+  " count 000000002",
+  " every 0",
+  " every 9",
+  " until 0",
+  " until 9",
+  " unchilled",
+  " holds 2",
+  " group g",
+  "\ndepot late rate 5\n",
+]
+
+// Repeats a line, or changes a character or two. It mostly picks on the `parcels` lines.
+pub fn damage(file: Str, edit rng: random.Rng) -> Text {
+  var lines = file.lines().map(line => copy line)
+  for _ in 0..rng.below(3) {
+    at = lines.size - 1 - rng.below(if rng.chance(0.7) { min(lines.size, 6) } else { lines.size })
+    if rng.chance(0.1) {
+      lines.insert(rng.below(lines.size + 1), copy lines[at])
+      continue
+    }
+
+    chars = lines[at].char_list().map(char => "{char}")
+    cut = if rng.chance(0.4) { chars.size } else { rng.below(chars.size + 1) }
+    rest = chars[min(cut + rng.below(2), chars.size)..]
+    lines[at] = chars[..cut].join("") + scraps[rng.below(scraps.size)] + rest.join("")
+  }
+
+  // The comment keeps the last lines away from the end, where only the general reader goes.
+  lines.join("\n") + if rng.chance(0.8) { "\n#" + " ".repeat(200) } else { "" }
+}
+
 fn pick(edit rng: random.Rng, choices: [Int]) -> Int { choices[rng.below(choices.size)] }
 
 fn any_prefix(edit rng: random.Rng) -> Text {
