@@ -2,10 +2,11 @@
 import ./network { Count, Minutes, Refusal, max_count, max_minutes }
 
 // Each setting is removed as it's read, so any that are left at the end don't belong on the line.
-pub type Fields { values: Map<Text, Text>, is_unchilled: Bool }
+pub type Fields { settings: List<(Str, Str)>, is_unchilled: Bool }
 
 pub fn Fields.parse(words: [Str]) -> Fields {
-  var fields = Fields { values: Map(), is_unchilled: false }, at = 0
+  var fields = Fields { settings: [], is_unchilled: false }, at = 0, keys = Set<Text>()
+  fields.settings.reserve(words.size / 2)
   while at < words.size {
     key = words[at]
     if key == "unchilled" {
@@ -15,24 +16,29 @@ pub fn Fields.parse(words: [Str]) -> Fields {
     }
 
     value = words.get(at + 1) else fail Refusal { message: "`{key}` has no value after it" }
-    if fields.values.has(key) { fail Refusal { message: "`{key}` is given twice" } }
-    fields.values[key] = value
+
+    // A search is quicker than a Set, unless the line is absurdly long.
+    is_repeat = if words.size > 32 { not keys.add(key) } else { fields.find(key) is not none }
+    if is_repeat { fail Refusal { message: "`{key}` is given twice" } }
+    fields.settings.push((key, value))
     at += 2
   }
 
   fields
 }
 
+inline fn Fields.find(self, key: Str) -> Size? { @settings.find_where(setting => setting.0 == key) }
+
+inline fn Fields.take_value(edit self, key: Str) -> Str? { @settings.swap_remove(try @find(key)).1 }
+
 pub fn Fields.take_is_chilled(edit self) -> Bool { not replace(edit @is_unchilled, false) }
 
-pub fn Fields.take_name(edit self, key: Str) -> Text? { parse_name(try @values.swap_remove(key)) }
+pub fn Fields.take_name(edit self, key: Str) -> Text? { parse_name(try @take_value(key)) }
 
-pub fn Fields.take_minutes(edit self, key: Str) -> Minutes? {
-  parse_minutes(try @values.swap_remove(key))
-}
+pub fn Fields.take_minutes(edit self, key: Str) -> Minutes? { parse_minutes(try @take_value(key)) }
 
 pub fn Fields.take_count(edit self, key: Str) -> Count? {
-  word = try @values.swap_remove(key)
+  word = try @take_value(key)
   if word.parse_digits(10) is some(number) and Count.of(number) is some(count) { return count }
   fail Refusal { message: "`{key}` needs a whole number from 1 to {max_count}, not `{word}`" }
 }
@@ -42,7 +48,7 @@ pub fn Fields.refuse_leftovers(self) {
     fail Refusal { message: "`unchilled` doesn't belong on this line" }
   }
 
-  for key, _ in @values {
+  if @settings.first() is some((key, _)) {
     fail Refusal { message: "`{key}` doesn't belong on this line" }
   }
 }

@@ -10,6 +10,7 @@ import ./loops
 import ./network { Depot, Link, Minutes, Network, Refusal, Service, Times, max_count }
 import ./orders { Draft, Orders }
 import ./pieces { Pieces }
+import ./quick_lines { ShortNames }
 
 type Reader {
   warm_limit: Minutes? = none,
@@ -18,11 +19,12 @@ type Reader {
   services: List<Service> = [],
   orders: List<Orders> = [],
   parcel_count: Size = 0,
-  line_count: Size = 0,
   depot_by_name: Map<Text, Size> = Map(),
+  short_names: ShortNames = ShortNames.new(),
   link_by_ends: Map<(Size, Size), Size> = Map(),
-  // Only a careful reading keeps these.
+  // Only a careful reading keeps these up to date.
   batch_names: Set<Text>? = none,
+  line_count: Size = 0,
 }
 
 pub fn parse(text: Str) -> Network { read(Pieces.of(text.bytes)) }
@@ -76,9 +78,10 @@ fn read_ahead(pieces: Pieces, reader: Reader, first: Size, edit ahead: [(Orders,
 }
 
 fn Reader.read_only_orders(self, lines: [u8]) -> (Orders, Fingerprints)? {
-  var draft = Draft.new()
-  for line in lines.split('\n') {
-    words = words_of(try line.utf8())
+  var draft = Draft.new(), at: Size = 0
+  while at < lines.size {
+    at = quick_lines.read(lines, at, @short_names, @depot_by_name, edit draft)
+    words = words_of(try take_line(lines, edit at).utf8())
     if words.is_empty() { continue }
     ["parcels", name, from, to, ..] = words else return none
     @add_batch(edit draft, name, from, to, Fields.parse(words[4..])) catch _ { return none }
@@ -107,13 +110,23 @@ fn as_text(bytes: [u8]) -> Str {
   bytes.utf8() else fail Refusal { message: "the file isn't UTF-8" }
 }
 
+fn take_line(lines: [u8], edit at: Size) -> [u8] {
+  line = lines[at..].cut('\n').0
+  at += line.size + 1
+  line
+}
+
 fn words_of(line: Str) -> List<Str> { line.cut('#').0.words().list() }
 
 fn Reader.read_lines(edit self, lines: [u8]) -> Orders {
-  var draft = Draft.new()
-  for line in as_text(lines).lines() {
+  var draft = Draft.new(), at: Size = 0
+  while at < lines.size {
+    if @batch_names is none {
+      at = quick_lines.read(lines, at, @short_names, @depot_by_name, edit draft)
+    }
+
     @line_count += 1
-    @read_line(words_of(line), edit draft) catch refusal {
+    @read_line(words_of(as_text(take_line(lines, edit at))), edit draft) catch refusal {
       fail Refusal { message: "line {@line_count}: {refusal.message}" }
     }
   }
@@ -165,6 +178,7 @@ fn Reader.add_depot(edit self, name: Str, take fields: Fields) {
 
   fields.refuse_leftovers()
   @depot_by_name[name] = @depots.size
+  @short_names.add(name, u32(@depots.size))
   @depots.push(depot)
 }
 

@@ -78,6 +78,7 @@ test mistake_in {
   "parcels q a a at 0 count 2000000000"     => "there are more than 2000000000 parcels"
 }
 
+expect mistake_in("depot b" + " k 1".repeat(20)) == "`k` is given twice"
 expect mistake_in("lorry a a").starts_with("expected `limit MINUTES`")
 expect parse("") fails Refusal { message: "there's no `limit` line" }
 

@@ -95,7 +95,7 @@ pub fn damage(file: Str, edit rng: random.Rng) -> Text {
   }
 
   // The comment keeps the last lines away from the end, where only the general reader goes.
-  lines.join("\n") + if rng.chance(0.8) { "\n#" + " ".repeat(200) } else { "" }
+  lines.join("\n") + if rng.chance(0.8) { "\n#" + " ".repeat(300) } else { "" }
 }
 
 fn pick(edit rng: random.Rng, choices: [Int]) -> Int { choices[rng.below(choices.size)] }
