@@ -4,8 +4,9 @@
 // to other groups.
 import ./agenda { Agenda, Arrival }
 import ./dock { Dock, Truck }
+import ./journal { Page }
 import ./lanes { Lanes }
-import ./lot { Lot, flat, max_lot }
+import ./lot { Lot, flat, max_lot, shelf_size }
 import ./network { HandIn, Network }
 import ./outcome { Detail, Ending, FinishedLot, Outcome, Stop }
 import ./routes { Routes }
@@ -22,6 +23,8 @@ pub type Depots {
   // One for each link.
   docks: List<Dock>,
   pub lanes: Lanes,
+  page: Page,
+  shelf_count: Size,
   outcome: Outcome,
 }
 
@@ -32,7 +35,7 @@ pub fn Depots.new(network: Network, routes: Routes, is_own: [Bool], detail: Deta
   for lane, number in lanes.services {
     service = network.services[number]
     if is_own[network.links[service.link].from] {
-      docks[service.link].add_service(Truck.first_of(service, number, lane))
+      docks[service.link].add_service(Truck.first_of(service, lane))
     }
   }
 
@@ -47,6 +50,8 @@ pub fn Depots.new(network: Network, routes: Routes, is_own: [Bool], detail: Deta
     }),
     docks,
     lanes,
+    page: Page {},
+    shelf_count: network.shelf_count(),
     outcome: Outcome.new(network, detail),
   }
 }
@@ -60,7 +65,12 @@ pub fn Depots.handle_minute(edit self, edit agenda: Agenda) -> Int {
     count = arrivals.size + hand_ins.size
   })
 
+  if @page.is_full(@shelf_count) { @file_page() }
   count
+}
+
+fn Depots.file_page(edit self) {
+  if not @page.words.is_empty() { @outcome.pages.push(@page.file(@shelf_count)) }
 }
 
 inline fn Depots.hand_in(edit self, hand_in: HandIn) {
@@ -68,7 +78,7 @@ inline fn Depots.hand_in(edit self, hand_in: HandIn) {
   (step, link) = @routes.start(origin, destination)
   var done: u32 = 0
   while done < count {
-    size = min(count - done, max_lot)
+    size = min(min(count - done, max_lot), shelf_size - (first_parcel + done) % shelf_size)
     lot = Lot {
       first: first_parcel + done,
       count: size,
@@ -127,7 +137,7 @@ inline fn Depots.send_on(edit self, depot: u32, whole: Lot, link: u32, is_origin
       warm: lot.warm + warm_here + truck.warm_ride,
     })
 
-    @note_stop(Lot { ..lot, count }, turn, :departed(docked, truck.service))
+    @note_stop(Lot { ..lot, count }, turn, :departed, u32(docked), truck.exit)
     lot.drop_first(count)
   }
 }
@@ -178,27 +188,37 @@ fn Depots.strand(edit self, depot: u32, whole: Lot) {
   }
 }
 
-inline fn Depots.note_stop(edit self, lot: Lot, turn: Turn, ending: Ending) {
+inline fn Depots.note_stop(
+  edit self,
+  lot: Lot,
+  turn: Turn,
+  ending: Ending,
+  docked: u32 = 0,
+  exit: u32 = 0,
+) {
   if @detail is not :histories { return }
   depth = @routes.depth(lot.step)
-  @outcome.stops.push(Stop {
+  @page.add_stop(Stop {
     first: lot.first,
     count: lot.count,
     depth,
     phase: turn.stairs.phase,
     queued: turn.queued,
     ending,
+    docked,
+    exit,
   })
 }
 
 inline fn Depots.finish(edit self, lot: FinishedLot) {
   @outcome.summary.add(lot)
-  if @detail is :finishes { @outcome.finishes.push(lot) }
+  if @detail is :finishes { @page.add_finish(lot) }
 }
 
 // Call this after the last event.
 pub fn Depots.close(take self) -> Outcome {
   if @lanes.all.any(lane => not lane.lots.is_empty()) { panic("a lot missed its truck's arrival") }
+  @file_page()
   @outcome.warm_at_depot = @sites.map(site => site.warm_minutes)
   take @outcome
 }

@@ -13,11 +13,11 @@ pub data Truck {
   travel: u32,
   capacity: u32,
   warm_ride: u32,
-  service: u32,
+  exit: u32,
   lane: u32,
 }
 
-pub fn Truck.first_of(service: Service, number: Size, lane: Size) -> Truck {
+pub fn Truck.first_of(service: Service, lane: Size) -> Truck {
   Truck {
     departs: service.departures.first,
     interval: service.departures.interval,
@@ -25,7 +25,7 @@ pub fn Truck.first_of(service: Service, number: Size, lane: Size) -> Truck {
     travel: u32(service.travel),
     capacity: u32(service.capacity),
     warm_ride: if service.is_chilled { 0 } else { u32(service.travel) },
-    service: u32(number),
+    exit: u32(service.exit),
     lane: u32(lane),
   }
 }
@@ -38,7 +38,7 @@ const no_truck = Truck {
   travel: 0,
   capacity: 0,
   warm_ride: 0,
-  service: 0,
+  exit: 0,
   lane: 0,
 }
 
@@ -52,7 +52,7 @@ pub type Dock {
   others: Heap<Truck> = Heap(),
 }
 
-fn leaves_before(a: Truck, b: Truck) -> Bool { (a.departs, a.service) < (b.departs, b.service) }
+fn leaves_before(a: Truck, b: Truck) -> Bool { (a.departs, a.exit) < (b.departs, b.exit) }
 
 pub fn Dock.new() -> Dock { Dock {} }
 

@@ -46,11 +46,9 @@ fn run_shuffled(network: Network, grouping: Grouping, seed: Int) -> List<List<In
   }
 
   var outcome = Outcome.new(network, :histories)
-  var expected = single_thread.run(network, routes, :histories)
+  expected = single_thread.run(network, routes, :histories)
   for group in take groups { outcome.merge(group.close()) }
-  outcome.sort()
-  expected.sort()
-  expect outcome == expected
+  expect outcome.stops(network) == expected.stops(network) and outcome.has_same_totals(expected)
   channels.map(row => row.map(channel => channel.message_count))
 }
 

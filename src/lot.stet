@@ -3,6 +3,9 @@
 
 pub const max_lot = 64
 
+// Output is put in order this many parcels at a time, and no lot spans two such shelves.
+pub const shelf_size = 4096
+
 pub type LotSize = Int where 1 <= it <= max_lot
 
 // To keep its rate exact, a sorter counts in ticks, with `parcels_per_hour` ticks in a minute.

@@ -57,8 +57,7 @@ fn run(command: Command) {
   network = network_file.read(Pieces.open(input.file.path()))
   routes = Routes.plan(network)
   grouping = choose_groups(network, routes, input.threads)
-  var result = threads.run(network, routes, grouping, detail)
-  result.outcome.sort()
+  result = threads.run(network, routes, grouping, detail)
   io.with_stdout(add => match command {
     :report(_, rows) => add(report.report(network, grouping, result, rows.top))
     :parcels(_) => tables.write_parcels(network, result.outcome, add)
@@ -68,8 +67,7 @@ fn run(command: Command) {
 }
 
 fn verify(network: Network, routes: Routes, result: threads.Run) -> Text {
-  var single = single_thread.run(network, routes, :histories)
-  single.sort()
+  single = single_thread.run(network, routes, :histories)
   if comparison.difference(network, result.outcome, single) is some(message) {
     fail Mismatch { message }
   }

@@ -1,4 +1,5 @@
 // What the planners supply. Depots, links, services and orders refer to each other by position.
+import ./lot { shelf_size }
 import ./orders { Orders }
 
 // These limits keep a sorter's arithmetic inside 64 bits, and a parcel's number inside 32.
@@ -22,9 +23,10 @@ pub data Times { first: u32, interval: u32, count: u32 }
 
 pub fn Times.last(self) -> Int { @first + (Int(@count) - 1) * @interval }
 
-// The trucks of one line of the file.
+// The trucks of one line of the file. `exit` counts the earlier lines from the same depot.
 pub data Service {
   link: Size,
+  exit: Size,
   departures: Times,
   travel: Minutes,
   capacity: Count,
@@ -76,6 +78,10 @@ pub fn Network.end_of_schedule(self) -> Int {
   for piece in @orders { end = max(end, piece.last_minute()) }
   end
 }
+
+pub fn Network.parcel_count(self) -> Size { @orders.sum(piece => piece.parcel_count) }
+
+pub fn Network.shelf_count(self) -> Size { @parcel_count().ceil_div(shelf_size) }
 
 pub fn Network.piece_of(self, parcel: Int) -> Size {
   @orders.partition_point(piece => piece.first_parcel <= parcel) - 1

@@ -17,6 +17,7 @@ type Reader {
   depots: List<Depot> = [],
   links: List<Link> = [],
   services: List<Service> = [],
+  exit_counts: List<Size> = [],
   orders: List<Orders> = [],
   parcel_count: Size = 0,
   depot_by_name: Map<Text, Size> = Map(),
@@ -180,6 +181,7 @@ fn Reader.add_depot(edit self, name: Str, take fields: Fields) {
   @depot_by_name[name] = @depots.size
   @short_names.add(name, u32(@depots.size))
   @depots.push(depot)
+  @exit_counts.push(0)
 }
 
 fn Reader.add_trucks(edit self, from_name: Str, to_name: Str, take fields: Fields) {
@@ -194,7 +196,9 @@ fn Reader.add_trucks(edit self, from_name: Str, to_name: Str, take fields: Field
   link = @link_by_ends.get_or_insert((from, to), @links.size)
   if link == @links.size { @links.push(Link { from, to, travel }) }
   @links[link].travel = min(@links[link].travel, travel)
-  @services.push(Service { link, departures: times, travel, capacity, is_chilled })
+  exit = @exit_counts[from]
+  @exit_counts[from] += 1
+  @services.push(Service { link, exit, departures: times, travel, capacity, is_chilled })
 }
 
 fn Reader.add_batch(self, edit draft: Draft, name: Str, from: Str, to: Str, take fields: Fields) {

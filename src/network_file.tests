@@ -25,12 +25,20 @@ test "every part of the format is read" {
   expect network.services == [
     Service {
       link: 0,
+      exit: 0,
       departures: times(360, 120, 2),
       travel: 45,
       capacity: 400,
       is_chilled: true,
     },
-    Service { link: 0, departures: times(420), travel: 40, capacity: max_count, is_chilled: false },
+    Service {
+      link: 0,
+      exit: 1,
+      departures: times(420),
+      travel: 40,
+      capacity: max_count,
+      is_chilled: false,
+    },
   ]
 
   brie = Order { times: times(20, 10, 2), first_parcel: 0, count: 3, origin: 0, destination: 1 }
@@ -99,7 +107,7 @@ test "a loop with no travel time is refused, even if its links have slower truck
 fn contents(file: Str, piece_size: Size) -> Text {
   network = read(Pieces.of(file.bytes, piece_size)) catch refusal { return refusal.message }
   trucks = network.services.flat_map(service => {
-    Service { link, departures, travel, capacity, is_chilled } = service
+    Service { link, departures, travel, capacity, is_chilled, .. } = service
     List.filled_by(departures.count, i => {
       (departures.first + i * departures.interval, link, travel, capacity, is_chilled)
     })

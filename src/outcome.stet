@@ -1,4 +1,5 @@
 // What a run found out about the parcels.
+import ./journal { FiledPage, Shelf }
 import ./lot { Stairs }
 import ./network { Network }
 import ./summary { Summary }
@@ -6,12 +7,21 @@ import ./summary { Summary }
 // How much a run records. Every run has a Summary, but only `summary` ranks parcels in it.
 pub type Detail = summary(top: Size) | finishes | histories
 
-// `docked` is how long the lot's first parcel waited once it was sorted.
-pub type Ending = departed(docked: Int, service: u32) | delivered | stranded
+pub type Ending = departed | delivered | stranded
 
 // A lot's time at one depot, as its sorter's Turn and what came next. The depot and the time of
-// arrival follow from the stop before it. `depth` puts a parcel's stops in order.
-pub data Stop { first: u32, count: u32, depth: u32, phase: u16, queued: Int, ending: Ending }
+// arrival follow from the stop before it. `depth` puts a parcel's stops in order. If it departed,
+// `docked` is how long its first parcel waited once it was sorted, and `exit` is its truck's.
+pub data Stop {
+  first: u32,
+  count: u32,
+  depth: u32,
+  phase: u16,
+  ending: Ending,
+  queued: Int,
+  docked: u32,
+  exit: u32,
+}
 
 // Where and when a parcel was delivered or stranded.
 pub data Finish { parcel: u32, depot: u32, is_stranded: Bool, minute: Int, warm: Int }
@@ -45,11 +55,10 @@ pub fn FinishedLot.parcel(self, index: Int) -> Finish {
 
 pub fn Finish.is_flagged(self, warm_limit: Int) -> Bool { @warm > warm_limit }
 
-// The lists are in no particular order. They're empty unless the run's Detail asks for them.
+// The pages are in no particular order. They have finishes or stops, as the run's Detail asks.
 pub data Outcome {
   summary: Summary,
-  finishes: List<FinishedLot>,
-  stops: List<Stop>,
+  pages: List<FiledPage>,
   warm_at_depot: List<i128>,
   warm_on_trucks: i128,
 }
@@ -57,8 +66,7 @@ pub data Outcome {
 pub fn Outcome.new(network: Network, detail: Detail) -> Outcome {
   Outcome {
     summary: Summary.new(network.warm_limit, if detail is :summary(top) { top } else { 0 }),
-    finishes: [],
-    stops: [],
+    pages: [],
     warm_at_depot: List.filled(network.depots.size, 0),
     warm_on_trucks: 0,
   }
@@ -71,12 +79,29 @@ pub fn Outcome.merge(edit self, take other: Outcome) {
   for depot, warm in other.warm_at_depot { @warm_at_depot[depot] += warm }
   @warm_on_trucks += other.warm_on_trucks
   @summary.merge(other.summary)
-  @finishes.append(take other.finishes)
-  @stops.append(take other.stops)
+  @pages.append(take other.pages)
 }
 
-// Puts the lots in order of their first parcels. Each stop then comes after the one that led to it.
-pub fn Outcome.sort(edit self) {
-  @finishes.sort_by_int(lot => lot.first)
-  @stops.sort_by_int(stop => (Int(stop.first) << 32) + stop.depth)
+// These two unpack all of the pages, in order of parcel.
+pub fn Outcome.stops(self, network: Network) -> List<Stop> {
+  var shelf = Shelf.new(), stops = List<Stop>()
+  for number in 0..network.shelf_count() {
+    shelf.each_stop(@pages, number, stop => stops.push(stop))
+  }
+
+  stops
+}
+
+pub fn Outcome.finishes(self, network: Network) -> List<FinishedLot> {
+  var shelf = Shelf.new(), lots = List<FinishedLot>()
+  for number in 0..network.shelf_count() {
+    shelf.each_finish(@pages, number, lot => lots.push(lot))
+  }
+
+  lots
+}
+
+pub fn Outcome.has_same_totals(self, other: Outcome) -> Bool {
+  (@summary, @warm_at_depot, @warm_on_trucks)
+    == (other.summary, other.warm_at_depot, other.warm_on_trucks)
 }

@@ -6,8 +6,7 @@ import ./tables
 fn history_of(text: Str) -> List<Text> {
   network = network_file.parse("limit 5\n{text}")
   routes = Routes.plan(network)
-  var outcome = run(network, routes, :histories)
-  outcome.sort()
+  outcome = run(network, routes, :histories)
   var csv = List<u8>()
   tables.write_history(network, outcome, bytes => csv.extend(bytes))
   csv.utf8_lossy().lines()[1..].map(row => row.split(',').list()[1..].join(" "))
@@ -53,6 +52,7 @@ test "the largest times and rates don't overflow" {
 test "the warm minutes of the places add up to those of the parcels" (seed: Int) {
   network = network_file.parse(World.random(seed).file())
   outcome = run(network, Routes.plan(network), :finishes)
-  of_parcels = outcome.finishes.sum(lot => List.filled_by(lot.count, i => lot.warm_of(i)).sum())
+  of_parcels =
+    outcome.finishes(network).sum(lot => List.filled_by(lot.count, i => lot.warm_of(i)).sum())
   expect outcome.warm_minutes() == of_parcels
 }

@@ -1,0 +1,253 @@
+// Keeps a run's stops or finishes, in a word or two each, until they can be read in order of
+// parcel.
+//
+// They're written to a page in order of time. A full page is filed by shelf, which is a range of
+// parcels, and a shelf is later gathered from all of the pages. Both fit in a core's cache.
+import ./lot { Stairs, shelf_size }
+import ./outcome { Ending, FinishedLot, Stop }
+
+// A record that doesn't fit in its words is kept whole, and its word has its position.
+pub data Wide { stops: List<Stop> = [], finishes: List<FinishedLot> = [] }
+
+// `shelves` has the shelf of each word.
+pub data Page { words: List<u64> = [], shelves: List<u32> = [], wide: Wide = Wide {} }
+
+// A shelf's words go from its place in `starts` to the next shelf's.
+pub type FiledPage { words: List<u64>, starts: List<u32>, wide: Wide }
+
+// Some of a word's bits.
+data Field { at: Int where 0 <= it < 64, bits: Int where 0 < it < 64 }
+
+inline fn Field.of(self, word: u64) -> Int { Int((word >> @at) & ((u64(1) << @bits) - 1)) }
+
+inline fn Field.holding(self, number: Int) -> u64 { u64.wrap(number) <<% @at }
+
+// This is 0 if the number fits.
+inline fn Field.excess(self, number: Int) -> Int { number >> @bits }
+
+// Every record's first word begins with these. A wide one has only a position besides.
+const offset = Field { at: 0, bits: 12 }
+const count_less_one = Field { at: 12, bits: 6 }
+const kind = Field { at: 18, bits: 2 }
+const position = Field { at: 20, bits: 40 }
+const wide_kind = 3
+
+// The rest of a Stop, whose kind is its Ending.
+const depth = Field { at: 20, bits: 4 }
+const phase = Field { at: 24, bits: 12 }
+const queued = Field { at: 36, bits: 9 }
+const docked = Field { at: 45, bits: 11 }
+const exit = Field { at: 56, bits: 8 }
+
+// The rest of a FinishedLot that was delivered, and then its second word.
+const first_phase = Field { at: 20, bits: 13 }
+const first_pace = Field { at: 33, bits: 12 }
+const last_phase = Field { at: 45, bits: 12 }
+const last_pace = Field { at: 0, bits: 12 }
+const warm = Field { at: 12, bits: 20 }
+const minute = Field { at: 32, bits: 32 }
+
+inline fn first_word(first: u32, count: u32) -> u64 {
+  offset.holding(first % shelf_size) | count_less_one.holding(count - 1)
+}
+
+inline fn wide_word(index: Size) -> u64 { kind.holding(wide_kind) | position.holding(index) }
+
+inline fn Page.add_word(edit self, first: u32, word: u64) {
+  @words.push(word)
+  @shelves.push(first / shelf_size)
+}
+
+pub inline fn Page.add_stop(edit self, stop: Stop) {
+  excess = depth.excess(stop.depth)
+    | queued.excess(stop.queued)
+    | docked.excess(stop.docked)
+    | exit.excess(stop.exit)
+  var word = first_word(stop.first, stop.count)
+  if excess == 0 {
+    word |= kind.holding(Int(stop.ending))
+      | depth.holding(stop.depth)
+      | phase.holding(stop.phase)
+      | queued.holding(stop.queued)
+      | docked.holding(stop.docked)
+      | exit.holding(stop.exit)
+  } else {
+    word |= wide_word(@wide.stops.size)
+    @wide.stops.push(stop)
+  }
+
+  @add_word(stop.first, word)
+}
+
+pub inline fn Page.add_finish(edit self, lot: FinishedLot) {
+  var word = first_word(lot.first, lot.count)
+  if lot.is_stranded or (warm.excess(lot.warm) | minute.excess(lot.minute)) != 0 {
+    word |= wide_word(@wide.finishes.size)
+    @wide.finishes.push(lot)
+  } else {
+    word |= first_phase.holding(lot.first_stairs.phase)
+      | first_pace.holding(lot.first_stairs.pace)
+      | last_phase.holding(lot.last_stairs.phase)
+  }
+
+  @add_word(lot.first, word)
+  @add_word(
+    lot.first,
+    last_pace.holding(lot.last_stairs.pace) | warm.holding(lot.warm) | minute.holding(lot.minute),
+  )
+}
+
+// Every filed page has a start for each shelf, so those mustn't outweigh its words.
+pub inline fn Page.is_full(self, shelf_count: Size) -> Bool {
+  @words.size >= max(1 << 16, 8 * shelf_count)
+}
+
+// Leaves the page empty.
+pub fn Page.file(edit self, shelf_count: Size) -> FiledPage {
+  var starts = List<u32>.filled(shelf_count + 2, 0), words = List<u64>.filled(@words.size, 0)
+  for shelf in @shelves { starts[shelf + 2] += 1 }
+  for at in 2..starts.size { starts[at] += starts[at - 1] }
+  for at, shelf in @shelves {
+    words[starts[shelf + 1]] = @words[at]
+    starts[shelf + 1] += 1
+  }
+
+  @words.clear()
+  @shelves.clear()
+  FiledPage { words, starts, wide: replace(edit @wide, Wide {}) }
+}
+
+// One shelf's records. It can be used for one shelf after another.
+pub type Shelf {
+  first_parcel: u32 = 0,
+  words: List<u64> = [],
+  wide: Wide = Wide {},
+  gathered: List<u64> = [],
+}
+
+pub fn Shelf.new() -> Shelf { Shelf {} }
+
+// Calls `visit` for each stop, in order of first parcel and then of time. So each comes after the
+// one that led to it.
+pub inline fn Shelf.each_stop(edit self, pages: [FiledPage], number: Size, visit: fn(Stop)) {
+  @gather(pages, number, words_per_record: 1)
+  @sort_stops()
+  for word in @words {
+    visit(
+      if kind.of(word) == wide_kind { @wide.stops[position.of(word)] } else { @unpack_stop(word) }
+    )
+  }
+}
+
+// Calls `visit` for each lot, in order. A lot that was delivered may have 0 as its depot.
+pub inline fn Shelf.each_finish(
+  edit self,
+  pages: [FiledPage],
+  number: Size,
+  visit: fn(FinishedLot),
+) {
+  @gather(pages, number, words_per_record: 2)
+  @words.grow_to(2 * shelf_size, 0)
+  for at in 0..@gathered.size by 2 {
+    place = 2 * offset.of(@gathered[at])
+    (@words[place], @words[place + 1]) = (@gathered[at], @gathered[at + 1])
+  }
+
+  // The lots lie end to end.
+  var place = 0
+  for _ in 0..@gathered.size / 2 {
+    (word, second) = (@words[place], @words[place + 1])
+    place += 2 * (count_less_one.of(word) + 1)
+    visit(
+      if kind.of(word) == wide_kind {
+        @wide.finishes[position.of(word)]
+      } else {
+        @unpack_finish(word, second)
+      }
+    )
+  }
+}
+
+fn Shelf.gather(edit self, pages: [FiledPage], number: Size, words_per_record: Size) {
+  @first_parcel = u32(number * shelf_size)
+  @wide = Wide {}
+  @gathered.clear()
+  for page in pages { page.words.prefetch(page.starts[number]) }
+  for page in pages {
+    start = @gathered.size
+    @gathered.extend(page.words[page.starts[number]..page.starts[number + 1]])
+    if page.wide.stops.is_empty() and page.wide.finishes.is_empty() { continue }
+    for at in start..@gathered.size by words_per_record {
+      edit word = @gathered[at]
+      if kind.of(word) == wide_kind { word = @wide.adopt(word, page.wide) }
+    }
+  }
+}
+
+// Copies a wide record from a page, which has only one type, and returns its new word.
+fn Wide.adopt(edit self, word: u64, from: Wide) -> u64 {
+  index = @stops.size + @finishes.size
+  at = position.of(word)
+  if from.stops.is_empty() {
+    @finishes.push(from.finishes[at])
+  } else {
+    @stops.push(from.stops[at])
+  }
+
+  (word ^ position.holding(at)) | position.holding(index)
+}
+
+// The stops that share a first parcel have consecutive depths, so each can go straight to its
+// place.
+fn Shelf.sort_stops(edit self) {
+  var ends = [i32(0); shelf_size], deepest = [i32(0); shelf_size]
+  for word in @gathered {
+    ends[offset.of(word)] += 1
+    deepest[offset.of(word)] = max(deepest[offset.of(word)], @depth_of(word))
+  }
+
+  // From here on, `ends` has the place of depth 0.
+  var total: i32 = 0
+  for at in 0..shelf_size {
+    total += ends[at]
+    ends[at] = total - 1 - deepest[at]
+  }
+
+  @words.truncate(@gathered.size)
+  @words.grow_to(@gathered.size, 0)
+  for word in @gathered { @words[ends[offset.of(word)] + @depth_of(word)] = word }
+}
+
+inline fn Shelf.depth_of(self, word: u64) -> i32 {
+  if kind.of(word) == wide_kind {
+    i32(@wide.stops[position.of(word)].depth)
+  } else {
+    i32(depth.of(word))
+  }
+}
+
+inline fn Shelf.unpack_stop(self, word: u64) -> Stop {
+  Stop {
+    first: @first_parcel + u32(offset.of(word)),
+    count: u32(count_less_one.of(word) + 1),
+    depth: u32(depth.of(word)),
+    phase: u16(phase.of(word)),
+    ending: Ending.all[kind.of(word)],
+    queued: queued.of(word),
+    docked: u32(docked.of(word)),
+    exit: u32(exit.of(word)),
+  }
+}
+
+inline fn Shelf.unpack_finish(self, word: u64, second: u64) -> FinishedLot {
+  FinishedLot {
+    first: @first_parcel + u32(offset.of(word)),
+    count: u32(count_less_one.of(word) + 1),
+    depot: 0,
+    is_stranded: false,
+    minute: minute.of(second),
+    warm: warm.of(second),
+    first_stairs: Stairs { phase: u16(first_phase.of(word)), pace: u16(first_pace.of(word)) },
+    last_stairs: Stairs { phase: u16(last_phase.of(word)), pace: u16(last_pace.of(second)) },
+  }
+}
