@@ -24,7 +24,7 @@ pub fn Truck.first_of(service: Service, lane: Size) -> Truck {
     last_departs: u32(service.departures.last()),
     travel: u32(service.travel),
     capacity: u32(service.capacity),
-    warm_ride: if service.is_chilled { 0 } else { u32(service.travel) },
+    warm_ride: service.warm_ride(),
     exit: u32(service.exit),
     lane: u32(lane),
   }

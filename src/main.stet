@@ -14,7 +14,7 @@ import ./pieces { Pieces }
 import ./report
 import ./routes { Routes }
 import ./single_thread
-import ./tables
+import ./tables { Table }
 import ./threads
 
 // Simulates a chilled parcel network, to find how long parcels sit outside refrigeration.
@@ -58,12 +58,12 @@ fn run(command: Command) {
   routes = Routes.plan(network)
   grouping = choose_groups(network, routes, input.threads)
   result = threads.run(network, routes, grouping, detail)
-  io.with_stdout(add => match command {
-    :report(_, rows) => add(report.report(network, grouping, result, rows.top))
-    :parcels(_) => tables.write_parcels(network, result.outcome, add)
-    :history(_) => tables.write_history(network, result.outcome, add)
-    :verify(_) => add(verify(network, routes, result))
-  })
+  match command {
+    :report(_, rows) => io.write_stdout(report.report(network, grouping, result, rows.top))
+    :parcels(_) => Table.parcels.print(network, result.outcome.pages)
+    :history(_) => Table.history.print(network, result.outcome.pages)
+    :verify(_) => io.write_stdout(verify(network, routes, result))
+  }
 }
 
 fn verify(network: Network, routes: Routes, result: threads.Run) -> Text {
@@ -83,6 +83,8 @@ fn main() -> u8 {
     return match failure {
       Mismatch(mismatch) => io.report(1, "depots: {system.unquoted_line(mismatch.message)}")
       Refusal(refusal) => io.report(2, "depots: {system.unquoted_line(refusal.message)}")
+      // The reader has had enough, as `head` does. A shell gives that end this code.
+      io.Error(e) if e.reason is :closed => 141
       io.Error(e) => io.report(3, "depots: the output is incomplete: {e}")
     }
   }

@@ -131,6 +131,13 @@ test "the example runs on its three groups' threads" with scenarios {
   })
 }
 
+test "orders that span shelves give the plain version's output" with scenarios {
+  expect_plain_output(
+    sample.replace("count 3", "count 4100") + "\nparcels ham leeds york at 0 count 99",
+    2,
+  )
+}
+
 test "the example gives the plain version's output" with scenarios {
   expect_plain_output(britain.utf8_lossy(), 3)
 }

@@ -33,6 +33,10 @@ pub data Service {
   is_chilled: Bool,
 }
 
+pub fn Service.warm_ride(self) -> u32 {
+  if @is_chilled { 0 } else { u32(@travel) }
+}
+
 pub fn Service.arrivals(self) -> Times {
   Times { ..@departures, first: @departures.first + u32(@travel) }
 }

@@ -1,13 +1,11 @@
 // The `parcels` lines of one piece of a file. A file may have millions, so each piece is read by
 // itself, and is packed into a few flat lists.
 import ./network { HandIn, Order, Times }
+import ./sheet { spill }
 import ./sorting { sort_into }
 
 // A piece's lines are numbered in 16 bits.
 pub const max_lines = 1 << 16
-
-// This many bytes can be read from the start of any name.
-pub const name_padding = 32
 
 // Collects the lines in the order of the file.
 pub type Draft {
@@ -50,6 +48,7 @@ pub type Orders {
   repeats: List<Times>,
   // Where each line is in `hand_ins`.
   places: List<u16>,
+  // These lie end to end, with padding for `sheet.put_bytes`.
   pub readonly names: List<u8>,
   name_ends: List<u32>,
 }
@@ -72,7 +71,7 @@ pub fn Draft.finish(self) -> Orders {
     hand_ins: by_time.map(line => @hand_ins[line]),
     repeats: @repeats,
     places,
-    names: concat([@names, [u8(0); name_padding]]),
+    names: concat([@names, [u8(0); spill]]),
     name_ends: @name_ends,
   }
 }
@@ -88,6 +87,10 @@ pub fn Orders.standing(self) -> List<Order> {
 }
 
 pub inline fn Orders.order(self, line: Size) -> Order { @order_at(@places[line]) }
+
+pub inline fn Orders.prefetch_order(self, line: Size) {
+  if @places.get(line) is some(place) { @hand_ins.prefetch(place) }
+}
 
 inline fn Orders.order_at(self, place: Size) -> Order {
   HandIn { minute, first_parcel, count, origin, destination } = @hand_ins[place]

@@ -42,7 +42,7 @@ pub inline fn FinishedLot.warm_of(self, index: Int) -> Int {
   @warm + @first_stairs.rise(index) + @last_stairs.rise(index)
 }
 
-pub fn FinishedLot.parcel(self, index: Int) -> Finish {
+pub inline fn FinishedLot.parcel(self, index: Int) -> Finish {
   minute = @minute + @last_stairs.rise(index)
   Finish {
     parcel: @first + u32(index),

@@ -1,15 +1,15 @@
 import ./model { World }
 import ./network_file
-import ./tables
+import ./tables { Desk, Kit, Table }
 
 // Returns each stop as "depot arrived sorted ending ended warm".
 fn history_of(text: Str) -> List<Text> {
   network = network_file.parse("limit 5\n{text}")
   routes = Routes.plan(network)
   outcome = run(network, routes, :histories)
-  var csv = List<u8>()
-  tables.write_history(network, outcome, bytes => csv.extend(bytes))
-  csv.utf8_lossy().lines()[1..].map(row => row.split(',').list()[1..].join(" "))
+  var desk = Desk {}
+  Table.history.write_shelf(Kit.new(network, outcome.pages), 0, edit desk)
+  desk.sheet[..desk.size].utf8_lossy().lines().map(row => row.split(',').list()[1..].join(" "))
 }
 
 test "a sorter keeps its exact rate, and saves up nothing while it's idle" {

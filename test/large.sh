@@ -39,3 +39,7 @@ if [ -w /dev/full ]; then
   [ $status = 3 ]
   grep -q 'the output is incomplete' error.txt
 fi
+
+# A reader that has had enough ends the program quietly.
+{ "$PROGRAM" history country.txt 2> error.txt || echo $? > status.txt; } | head -1 > /dev/null
+[ "$(cat status.txt error.txt)" = 141 ]
