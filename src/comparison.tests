@@ -1,31 +1,69 @@
-import ./journal { Page }
 import ./network_file
 import ./outcome { Stop }
-import ./routes { Routes }
-import ./single_thread
+import ./unpacked
 
-fn difference_after(damage: fn(edit List<Stop>), extra_warmth: Int = 0) -> Text? {
-  network = network_file.parse("limit 5\ndepot a rate 60\nparcels p a a at 0 every 1 until 2")
+const sample = """
+  limit 5
+  depot a rate 60
+  depot b rate 60
+  truck a b at 9 travel 5
+  parcels p a b at 0 every 1 until 2
+  """
+
+fn difference_after(damage: fn(edit List<Stop>)) -> Int? {
+  network = network_file.parse(sample)
   routes = Routes.plan(network)
-  single = single_thread.run(network, routes, :histories)
-  var stops = single.stops(network), page = Page {}
-  damage(edit stops)
-  for stop in stops { page.add_stop(stop) }
-  difference(
-    network,
-    Outcome { ..single, pages: [page.file(1)], warm_on_trucks: extra_warmth },
-    single,
-  )
+  outcome = single_thread.run(network, routes, :histories)
+  stops = unpacked.stops(outcome, network)
+  var damaged = copy stops
+  damage(edit damaged)
+  difference(page_of(damaged), page_of(stops))
 }
 
-test "the first parcel whose history differs is named" {
+fn page_of(stops: [Stop]) -> Page {
+  var page = Page.new()
+  for stop in stops { page.add_stop(stop) }
+  page
+}
+
+test "the first parcel whose history differs is found" {
+  delay = each(1, 9999)
   expect difference_after((edit _) => {}) is none
-  expect difference_after((edit stops) => { stops[1].queued += 1 })
-    == "the runs differ in the history of p/2"
-  expect difference_after((edit stops) => { stops.remove(0) })
-    == "the runs differ in the history of p/1"
-  expect difference_after((edit stops) => { stops.pop() })
+  expect difference_after((edit stops) => { stops[2].queued += delay }) == 1
+  expect difference_after((edit stops) => { stops.remove(0) }) == 0
+  expect difference_after((edit stops) => { stops.pop() }) == 2
+}
+
+// Compares the threads with a single-threaded run of another network.
+fn verdict_against(reference: Str) -> Text {
+  network = network_file.parse(sample)
+  routes = Routes.plan(network)
+  other = network_file.parse(reference)
+  compare(network, other, routes, Grouping.balanced(network, routes, 2)) catch mismatch {
+    return mismatch.message
+  }
+
+  "the same"
+}
+
+test "a difference in either group is reported" {
+  expect verdict_against(sample) == "the same"
+  expect verdict_against(sample.replace("until 2", "until 1"))
     == "the runs differ in the history of p/3"
-  expect difference_after((edit _) => {}, extra_warmth: 1)
+  expect verdict_against(sample.replace("b rate 60", "b rate 30"))
+    == "the runs differ in the history of p/1"
+  expect verdict_against(sample.replace("travel 5", "travel 5 unchilled"))
     == "the runs have the same histories, but different totals"
+}
+
+test "pages are compared however the threads take turns" {
+  network = network_file.parse("""
+    limit 5
+    depot a rate 60 group west
+    depot b rate 60 group east
+    truck a b at 0 travel 1 every 9000 until 36000
+    parcels p a b at 0 count 64 every 64 until 34000
+    """)
+  routes = Routes.plan(network)
+  expect simulate(only: [], () => verify(network, routes, Grouping.from_names(network))) succeeds
 }

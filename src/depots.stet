@@ -12,7 +12,7 @@ import ./outcome { Detail, Ending, FinishedLot, Outcome, Stop }
 import ./routes { Routes }
 import ./sorter { Sorter, Turn }
 
-data Site { sorter: Sorter, is_chilled: Bool, warm_minutes: i128 = 0 }
+data Site { sorter: Sorter, is_chilled: Bool, page: u32, warm_minutes: i128 = 0 }
 
 pub type Depots {
   network: read Network,
@@ -23,13 +23,17 @@ pub type Depots {
   // One for each link.
   docks: List<Dock>,
   pub lanes: Lanes,
-  page: Page,
-  shelf_count: Size,
+  pages: List<Page>,
+  page_size: Size,
+  // With `pages_by_group`, these are the full pages that have yet to be handed over.
+  full_pages: List<(Size, Page)> = [],
   outcome: Outcome,
 }
 
 // Only the depots that `is_own` marks are simulated.
 pub fn Depots.new(network: Network, routes: Routes, is_own: [Bool], detail: Detail) -> Depots {
+  from network, routes
+
   lanes = Lanes.new(network, routes, is_own)
   var docks = List.filled_by(network.links.size, _ => Dock.new())
   for lane, number in lanes.services {
@@ -39,19 +43,26 @@ pub fn Depots.new(network: Network, routes: Routes, is_own: [Bool], detail: Deta
     }
   }
 
+  page_of = if detail is :pages_by_group(groups) {
+    groups
+  } else {
+    network.depots.map(_ => Size(0))
+  }
+
   Depots {
     network,
     routes,
     detail,
     end_of_schedule: network.end_of_schedule(),
-    sites: network.depots.map(depot => Site {
-      sorter: Sorter.new(depot.parcels_per_hour),
-      is_chilled: depot.is_chilled,
+    sites: List.filled_by(network.depots.size, depot => Site {
+      sorter: Sorter.new(network.depots[depot].parcels_per_hour),
+      is_chilled: network.depots[depot].is_chilled,
+      page: u32(page_of[depot]),
     }),
     docks,
     lanes,
-    page: Page {},
-    shelf_count: network.shelf_count(),
+    pages: List.filled(1 + (page_of.max() else 0), Page.new()),
+    page_size: journal.page_size(network.shelf_count()),
     outcome: Outcome.new(network, detail),
   }
 }
@@ -65,12 +76,7 @@ pub fn Depots.handle_minute(edit self, edit agenda: Agenda) -> Int {
     count = arrivals.size + hand_ins.size
   })
 
-  if @page.is_full(@shelf_count) { @file_page() }
   count
-}
-
-fn Depots.file_page(edit self) {
-  if not @page.words.is_empty() { @outcome.pages.push(@page.file(@shelf_count)) }
 }
 
 inline fn Depots.hand_in(edit self, hand_in: HandIn) {
@@ -137,7 +143,7 @@ inline fn Depots.send_on(edit self, depot: u32, whole: Lot, link: u32, is_origin
       warm: lot.warm + warm_here + truck.warm_ride,
     })
 
-    @note_stop(Lot { ..lot, count }, turn, :departed, u32(docked), truck.exit)
+    @note_stop(depot, Lot { ..lot, count }, turn, :departed, u32(docked), truck.exit)
     lot.drop_first(count)
   }
 }
@@ -147,7 +153,7 @@ inline fn Depots.deliver(edit self, lot: Lot) {
   turn = site.sorter.next_turn(lot.arrives)
   site.sorter.sort(lot.arrives, lot.count)
   site.warm_minutes += lot.count * turn.queued + turn.stairs.total(lot.count)
-  @note_stop(lot, turn, :delivered)
+  @note_stop(lot.destination, lot, turn, :delivered)
   @finish(FinishedLot {
     first: lot.first,
     count: lot.count,
@@ -172,7 +178,7 @@ fn Depots.strand(edit self, depot: u32, whole: Lot) {
     minute = max(@end_of_schedule, lot.arrives + turn.queued)
     warm_here = if site.is_chilled { turn.queued } else { minute - lot.arrives }
     site.warm_minutes += count * warm_here
-    @note_stop(Lot { ..lot, count }, turn, :stranded)
+    @note_stop(depot, Lot { ..lot, count }, turn, :stranded)
     @finish(FinishedLot {
       first: lot.first,
       count,
@@ -190,15 +196,17 @@ fn Depots.strand(edit self, depot: u32, whole: Lot) {
 
 inline fn Depots.note_stop(
   edit self,
+  depot: u32,
   lot: Lot,
   turn: Turn,
   ending: Ending,
   docked: u32 = 0,
   exit: u32 = 0,
 ) {
-  if @detail is not :histories { return }
+  if @detail is :summary(_) | :finishes { return }
+  page = @sites[depot].page
   depth = @routes.depth(lot.step)
-  @page.add_stop(Stop {
+  @pages[page].add_stop(Stop {
     first: lot.first,
     count: lot.count,
     depth,
@@ -208,17 +216,35 @@ inline fn Depots.note_stop(
     docked,
     exit,
   })
+
+  if @pages[page].size() == @page_size { @turn_page(page) }
 }
 
 inline fn Depots.finish(edit self, lot: FinishedLot) {
   @outcome.summary.add(lot)
-  if @detail is :finishes { @page.add_finish(lot) }
+  if @detail is not :finishes { return }
+  @pages[0].add_finish(lot)
+  if @pages[0].size() == @page_size { @turn_page(0) }
 }
 
-// Call this after the last event.
-pub fn Depots.close(take self) -> Outcome {
+fn Depots.turn_page(edit self, number: Size) {
+  if @detail is :pages_by_group(_) {
+    @full_pages.push((number, @pages[number].tear_off()))
+  } else if @pages[number].size() > 0 {
+    @outcome.pages.push(@pages[number].file(@network.shelf_count()))
+  }
+}
+
+pub inline fn Depots.hand_over_pages(edit self, hand_over: fn(Size, take Page)) {
+  if @full_pages.is_empty() { return }
+  for (number, page) in take @full_pages.take() { hand_over(number, page) }
+}
+
+// Call this after the last event. It hands over every group's last page, even if that's empty.
+pub fn Depots.close(take self, hand_over: fn(Size, take Page)) -> Outcome {
   if @lanes.all.any(lane => not lane.lots.is_empty()) { panic("a lot missed its truck's arrival") }
-  @file_page()
+  for number in 0..@pages.size { @turn_page(number) }
+  @hand_over_pages(hand_over)
   @outcome.warm_at_depot = @sites.map(site => site.warm_minutes)
   take @outcome
 }

@@ -4,6 +4,7 @@ import ./agenda { Agenda }
 import ./depots { Depots }
 import ./grouping { Grouping }
 import ./inbox { Inbox }
+import ./journal { Page }
 import ./lot { Lot }
 import ./network { Network, Service, end_of_time }
 import ./outbox { Crossing, Message, Outbox, Promise, final_promise }
@@ -13,6 +14,7 @@ import ./routes { Routes }
 pub type Progress = working | held_back(Promise) | finished
 
 pub type Group {
+  number: Size,
   depots: Depots,
   agenda: Agenda,
   inbox: Inbox,
@@ -27,6 +29,8 @@ pub fn Group.new(
   number: Size,
   detail: Detail,
 ) -> Group {
+  from network, routes
+
   is_own = grouping.group_of.map(group => group == number)
   depots = Depots.new(network, routes, is_own, detail)
   agenda = Agenda.new(network, is_own, depots.lanes.arrival_times)
@@ -60,7 +64,7 @@ pub fn Group.new(
     outboxes.push(Outbox.new(number, timetable.take()))
   }
 
-  Group { depots, agenda, inbox: Inbox.new(promises), outboxes }
+  Group { number, depots, agenda, inbox: Inbox.new(promises), outboxes }
 }
 
 pub fn Group.receive(edit self, message: Message) {
@@ -103,4 +107,14 @@ pub fn Group.send_messages(edit self, send: fn(Size, take Message)) {
   }
 }
 
-pub fn Group.close(take self) -> Outcome { (take @depots).close() }
+// These two pass `show` the group's pages, if its Detail is `pages_by_group`.
+pub fn Group.show_pages(edit self, show: fn(Page)) {
+  @depots.hand_over_pages((_, take page) => show(page))
+}
+
+pub fn Group.close(take self, show: fn(Page)) -> Outcome {
+  own = @number
+  (take @depots).close((number, take page) => {
+    if number == own { show(page) }
+  })
+}

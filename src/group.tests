@@ -3,6 +3,7 @@ import random
 import ./model { World }
 import ./network_file
 import ./single_thread
+import ./unpacked
 
 // The messages on their way from one group to another, and what has been seen to pass.
 data Channel { in_flight: Deque<Message> = Deque(), promised: Int = 0, message_count: Int = 0 }
@@ -47,8 +48,12 @@ fn run_shuffled(network: Network, grouping: Grouping, seed: Int) -> List<List<In
 
   var outcome = Outcome.new(network, :histories)
   expected = single_thread.run(network, routes, :histories)
-  for group in take groups { outcome.merge(group.close()) }
-  expect outcome.stops(network) == expected.stops(network) and outcome.has_same_totals(expected)
+  for group in take groups {
+    outcome.merge(group.close(_ => {}))
+  }
+
+  expect unpacked.stops(outcome, network) == unpacked.stops(expected, network)
+    and outcome.has_same_totals(expected)
   channels.map(row => row.map(channel => channel.message_count))
 }
 

@@ -10,7 +10,11 @@ import ./outcome { Ending, FinishedLot, Stop }
 pub data Wide { stops: List<Stop> = [], finishes: List<FinishedLot> = [] }
 
 // `shelves` has the shelf of each word.
-pub data Page { words: List<u64> = [], shelves: List<u32> = [], wide: Wide = Wide {} }
+pub type Page { words: List<u64> = [], shelves: List<u32> = [], wide: Wide = Wide {} }
+
+pub fn Page.new() -> Page { Page {} }
+
+pub inline fn Page.size(self) -> Size { @words.size }
 
 // A shelf's words go from its place in `starts` to the next shelf's.
 pub type FiledPage { words: List<u64>, starts: List<u32>, wide: Wide }
@@ -97,9 +101,26 @@ pub inline fn Page.add_finish(edit self, lot: FinishedLot) {
   )
 }
 
-// Every filed page has a start for each shelf, so those mustn't outweigh its words.
-pub inline fn Page.is_full(self, shelf_count: Size) -> Bool {
-  @words.size >= max(1 << 16, 8 * shelf_count)
+// How many words fill a page. A filed page has a start for each shelf, and those mustn't outweigh
+// its words.
+pub fn page_size(shelf_count: Size) -> Size { max(1 << 15, 8 * shelf_count) }
+
+// This is for a page of stops.
+pub fn Page.stop_at(self, at: Size) -> Stop? {
+  word = try @words.get(at)
+  if kind.of(word) == wide_kind {
+    @wide.stops[position.of(word)]
+  } else {
+    unpack_stop(@shelves[at] * shelf_size, word)
+  }
+}
+
+// Leaves the page empty, with room for as much again.
+pub fn Page.tear_off(edit self) -> Page {
+  var next = Page {}
+  next.words.reserve_exact(@words.size)
+  next.shelves.reserve_exact(@words.size)
+  replace(edit self, next)
 }
 
 // Leaves the page empty.
@@ -134,7 +155,11 @@ pub inline fn Shelf.each_stop(edit self, pages: [FiledPage], number: Size, visit
   @sort_stops()
   for word in @words {
     visit(
-      if kind.of(word) == wide_kind { @wide.stops[position.of(word)] } else { @unpack_stop(word) }
+      if kind.of(word) == wide_kind {
+        @wide.stops[position.of(word)]
+      } else {
+        unpack_stop(@first_parcel, word)
+      }
     )
   }
 }
@@ -226,9 +251,9 @@ inline fn Shelf.depth_of(self, word: u64) -> i32 {
   }
 }
 
-inline fn Shelf.unpack_stop(self, word: u64) -> Stop {
+inline fn unpack_stop(first_parcel: u32, word: u64) -> Stop {
   Stop {
-    first: @first_parcel + u32(offset.of(word)),
+    first: first_parcel + u32(offset.of(word)),
     count: u32(count_less_one.of(word) + 1),
     depth: u32(depth.of(word)),
     phase: u16(phase.of(word)),

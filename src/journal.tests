@@ -7,7 +7,7 @@ fn around(edit rng: random.Rng, field: Field) -> Int {
 
 // Spreads the records over three pages at random.
 fn filed<T>(records: [T], edit rng: random.Rng, add: fn(edit Page, T)) -> List<FiledPage> {
-  var pages = List.filled(3, Page {})
+  var pages = List.filled(3, Page.new())
   var order = List.filled_by(records.size, i => i)
   var all = List<FiledPage>()
   rng.shuffle(edit order)

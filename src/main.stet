@@ -5,15 +5,13 @@ import cli
 import cores
 import io
 import system
-import ./comparison
+import ./comparison { Mismatch }
 import ./grouping { GroupCount, Grouping }
 import ./network { Count, Network, Refusal }
 import ./network_file
-import ./outcome { Detail }
 import ./pieces { Pieces }
 import ./report
 import ./routes { Routes }
-import ./single_thread
 import ./tables { Table }
 import ./threads
 
@@ -37,8 +35,6 @@ Command is cli.Cli
 Rows is cli.Cli { top as "--top N" }
 Input is cli.Cli { file as "FILE", threads as "-j --threads N" }
 
-data Mismatch { message: Text }
-
 fn choose_groups(network: Network, routes: Routes, thread_count: GroupCount?) -> Grouping {
   if thread_count is none and network.depots.any(depot => depot.group is not none) {
     return Grouping.from_names(network)
@@ -48,33 +44,29 @@ fn choose_groups(network: Network, routes: Routes, thread_count: GroupCount?) ->
 }
 
 fn run(command: Command) {
-  (input, detail) = match command {
-    :report(input, rows) => (input, Detail.summary(rows.top))
-    :parcels(input) => (input, Detail.finishes)
-    :history(input) | :verify(input) => (input, Detail.histories)
+  input = match command {
+    :report(input, _) | :parcels(input) | :history(input) | :verify(input) => input
   }
 
   network = network_file.read(Pieces.open(input.file.path()))
   routes = Routes.plan(network)
   grouping = choose_groups(network, routes, input.threads)
-  result = threads.run(network, routes, grouping, detail)
   match command {
-    :report(_, rows) => io.write_stdout(report.report(network, grouping, result, rows.top))
-    :parcels(_) => Table.parcels.print(network, result.outcome.pages)
-    :history(_) => Table.history.print(network, result.outcome.pages)
-    :verify(_) => io.write_stdout(verify(network, routes, result))
+    :report(_, rows) => {
+      result = threads.run(network, routes, grouping, :summary(rows.top))
+      io.write_stdout(report.report(network, grouping, result, rows.top))
+    }
+    :parcels(_) =>
+      Table.parcels.print(network, threads.run(network, routes, grouping, :finishes).outcome.pages)
+    :history(_) =>
+      Table.history.print(network, threads.run(network, routes, grouping, :histories).outcome.pages)
+    :verify(_) => {
+      comparison.verify(network, routes, grouping)
+      histories = network.parcel_count().with_noun("history", "histories")
+      thread_count = grouping.names.size.with_noun("thread", "threads")
+      io.write_stdout("The run on {thread_count} matches a single-threaded run, in {histories}.\n")
+    }
   }
-}
-
-fn verify(network: Network, routes: Routes, result: threads.Run) -> Text {
-  single = single_thread.run(network, routes, :histories)
-  if comparison.difference(network, result.outcome, single) is some(message) {
-    fail Mismatch { message }
-  }
-
-  histories = single.summary.parcels.with_noun("history", "histories")
-  thread_count = result.threads.size.with_noun("thread", "threads")
-  "The run on {thread_count} matches a single-threaded run, in {histories}.\n"
 }
 
 fn main() -> u8 {

@@ -1,11 +1,12 @@
 // What a run found out about the parcels.
-import ./journal { FiledPage, Shelf }
+import ./journal { FiledPage }
 import ./lot { Stairs }
 import ./network { Network }
 import ./summary { Summary }
 
 // How much a run records. Every run has a Summary, but only `summary` ranks parcels in it.
-pub type Detail = summary(top: Size) | finishes | histories
+// `pages_by_group` has each depot's group. It hands over each group's stops as their pages fill.
+pub type Detail = summary(top: Size) | finishes | histories | pages_by_group(List<Size>)
 
 pub type Ending = departed | delivered | stranded
 
@@ -80,25 +81,6 @@ pub fn Outcome.merge(edit self, take other: Outcome) {
   @warm_on_trucks += other.warm_on_trucks
   @summary.merge(other.summary)
   @pages.append(take other.pages)
-}
-
-// These two unpack all of the pages, in order of parcel.
-pub fn Outcome.stops(self, network: Network) -> List<Stop> {
-  var shelf = Shelf.new(), stops = List<Stop>()
-  for number in 0..network.shelf_count() {
-    shelf.each_stop(@pages, number, stop => stops.push(stop))
-  }
-
-  stops
-}
-
-pub fn Outcome.finishes(self, network: Network) -> List<FinishedLot> {
-  var shelf = Shelf.new(), lots = List<FinishedLot>()
-  for number in 0..network.shelf_count() {
-    shelf.each_finish(@pages, number, lot => lots.push(lot))
-  }
-
-  lots
 }
 
 pub fn Outcome.has_same_totals(self, other: Outcome) -> Bool {

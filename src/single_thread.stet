@@ -1,14 +1,27 @@
 // Runs a network with one agenda of all its events, and no threads or promises.
 import ./agenda { Agenda }
 import ./depots { Depots }
+import ./journal { Page }
 import ./network { Network, end_of_time }
 import ./outcome { Detail, Outcome }
 import ./routes { Routes }
 
-pub fn run(network: Network, routes: Routes, detail: Detail) -> Outcome {
+// `hand_over` is for `Detail.pages_by_group`.
+pub fn run(
+  network: Network,
+  routes: Routes,
+  detail: Detail,
+  hand_over: fn(Size, take Page) = drop_page,
+) -> Outcome {
   is_own = List.filled(network.depots.size, true)
   var depots = Depots.new(network, routes, is_own, detail)
   var agenda = Agenda.new(network, is_own, depots.lanes.arrival_times)
-  while agenda.next_minute() < end_of_time { _ = depots.handle_minute(edit agenda) }
-  depots.close()
+  while agenda.next_minute() < end_of_time {
+    _ = depots.handle_minute(edit agenda)
+    depots.hand_over_pages(hand_over)
+  }
+
+  depots.close(hand_over)
 }
+
+pub fn drop_page(_group: Size, take _page: Page) {}

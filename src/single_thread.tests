@@ -1,6 +1,7 @@
 import ./model { World }
 import ./network_file
 import ./tables { Desk, Kit, Table }
+import ./unpacked
 
 // Returns each stop as "depot arrived sorted ending ended warm".
 fn history_of(text: Str) -> List<Text> {
@@ -52,7 +53,7 @@ test "the largest times and rates don't overflow" {
 test "the warm minutes of the places add up to those of the parcels" (seed: Int) {
   network = network_file.parse(World.random(seed).file())
   outcome = run(network, Routes.plan(network), :finishes)
-  of_parcels =
-    outcome.finishes(network).sum(lot => List.filled_by(lot.count, i => lot.warm_of(i)).sum())
+  of_parcels = unpacked.finishes(outcome, network)
+    .sum(lot => List.filled_by(lot.count, i => lot.warm_of(i)).sum())
   expect outcome.warm_minutes() == of_parcels
 }

@@ -2,7 +2,8 @@
 import cores
 import tasks
 import ./group { Group }
-import ./grouping { Grouping }
+import ./grouping { Grouping, max_groups }
+import ./journal { Page }
 import ./network { Network }
 import ./outbox { Message, Promise }
 import ./outcome { Detail, Outcome }
@@ -54,16 +55,51 @@ Mailbox is Mail {
 }
 
 pub fn run(network: Network, routes: Routes, grouping: Grouping, detail: Detail) -> Run {
+  run_groups(network, routes, grouping, detail, grouping.names.size, () => {}, (_, _) => {})
+}
+
+// Also runs `job`, on one more thread if there can be one. Each group's thread shows its own pages.
+pub fn run_beside(
+  network: Network,
+  routes: Routes,
+  grouping: Grouping,
+  detail: Detail,
+  job: concurrent fn(),
+  show_page: concurrent fn(Size, Page),
+) -> Run {
+  run_groups(
+    network,
+    routes,
+    grouping,
+    detail,
+    min(grouping.names.size + 1, max_groups),
+    job,
+    show_page,
+  )
+}
+
+// The last thread begins with `job`.
+fn run_groups(
+  network: Network,
+  routes: Routes,
+  grouping: Grouping,
+  detail: Detail,
+  thread_count: Size,
+  job: concurrent fn(),
+  show_page: concurrent fn(Size, Page),
+) -> Run {
   var whole = Run { outcome: Outcome.new(network, detail), threads: [] }
   if grouping.names.is_empty() { return whole }
 
   notices = grouping.names.map(_ => tasks.Notify.new())
   var mailboxes = notices.map(posted => Mailbox { posted })
   with Mail = edit mailboxes {
-    cores.each(notices.size, number => {
+    cores.each(thread_count, number => {
+      if number == thread_count - 1 { job() }
+      if number == notices.size { return }
       var group = Group.new(network, routes, grouping, number, detail)
-      stats = drive(edit group, number, notices[number])
-      Mail.hand_back(number, group.close(), stats)
+      stats = drive(edit group, number, notices[number], page => show_page(number, page))
+      Mail.hand_back(number, group.close(page => show_page(number, page)), stats)
     })
 
     for number in 0..notices.size {
@@ -76,7 +112,7 @@ pub fn run(network: Network, routes: Routes, grouping: Grouping, detail: Detail)
   whole
 }
 
-fn drive(edit group: Group, number: Int, posted: tasks.Notify) -> ThreadStats {
+fn drive(edit group: Group, number: Int, posted: tasks.Notify, show_page: fn(Page)) -> ThreadStats {
   var stats = ThreadStats {}
   loop {
     for message in Mail.collect(number) { group.receive(message) }
@@ -89,6 +125,7 @@ fn drive(edit group: Group, number: Int, posted: tasks.Notify) -> ThreadStats {
       Mail.post(receiver, message)
     })
 
+    group.show_pages(show_page)
     match progress {
       :working => {}
       :finished => return stats
