@@ -2,6 +2,7 @@
 //
 // There's no clock here. The caller says when to handle each minute, and carries the loads that go
 // to other groups.
+import hint
 import ./agenda { Agenda, Arrival }
 import ./dock { Dock, Truck }
 import ./journal { Page }
@@ -71,12 +72,21 @@ pub fn Depots.new(network: Network, routes: Routes, is_own: [Bool], detail: Deta
 pub fn Depots.handle_minute(edit self, edit agenda: Agenda) -> Int {
   var count = 0
   agenda.take_minute((arrivals, hand_ins) => {
-    for arrival in arrivals { @unload(arrival) }
-    for hand_in in hand_ins { @hand_in(hand_in) }
+    @unload_all(arrivals)
+    @hand_in_all(hand_ins)
     count = arrivals.size + hand_ins.size
   })
 
   count
+}
+
+simd fn Depots.unload_all(edit self, arrivals: [Arrival]) {
+  for arrival in arrivals { @lanes.all[arrival.lane].prefetch() }
+  for arrival in arrivals { @unload(arrival) }
+}
+
+simd fn Depots.hand_in_all(edit self, hand_ins: [HandIn]) {
+  for hand_in in hand_ins { @hand_in(hand_in) }
 }
 
 inline fn Depots.hand_in(edit self, hand_in: HandIn) {
@@ -134,7 +144,7 @@ inline fn Depots.send_on(edit self, depot: u32, whole: Lot, link: u32, is_origin
     stairs = if not is_origin { lot.stairs } else if site.is_chilled { turn.stairs } else { flat }
     site.warm_minutes += count * warm_here + if is_origin { stairs.total(count) } else { 0 }
     @outcome.warm_on_trucks += Int(count) * truck.warm_ride
-    @lanes.all[truck.lane].lots.push_back(Lot {
+    @lanes.all[truck.lane].add(Lot {
       ..lot,
       count,
       step: lot.step + 1,
@@ -168,6 +178,8 @@ inline fn Depots.deliver(edit self, lot: Lot) {
 
 // A lot that has no truck left waits for the end of the schedule.
 fn Depots.strand(edit self, depot: u32, whole: Lot) {
+  hint.no_inline()
+
   var lot = whole
   while lot.count > 0 {
     edit site = @sites[depot]
@@ -228,6 +240,8 @@ inline fn Depots.finish(edit self, lot: FinishedLot) {
 }
 
 fn Depots.turn_page(edit self, number: Size) {
+  hint.no_inline()
+
   if @detail is :pages_by_group(_) {
     @full_pages.push((number, @pages[number].tear_off()))
   } else if @pages[number].size() > 0 {
@@ -242,7 +256,7 @@ pub inline fn Depots.hand_over_pages(edit self, hand_over: fn(Size, take Page)) 
 
 // Call this after the last event. It hands over every group's last page, even if that's empty.
 pub fn Depots.close(take self, hand_over: fn(Size, take Page)) -> Outcome {
-  if @lanes.all.any(lane => not lane.lots.is_empty()) { panic("a lot missed its truck's arrival") }
+  if @lanes.all.any(lane => not lane.is_empty()) { panic("a lot missed its truck's arrival") }
   for number in 0..@pages.size { @turn_page(number) }
   @hand_over_pages(hand_over)
   @outcome.warm_at_depot = @sites.map(site => site.warm_minutes)

@@ -3,6 +3,7 @@
 // One sorter feeds a dock, so parcels reach it in order of time, and none goes ahead of an earlier
 // one. So a parcel can be given its truck as soon as it reaches the depot, and departures needn't
 // be events. A truck that takes nothing costs nothing.
+import hint
 import ./network { Service }
 
 // One of a service's trucks, with what's needed to find the later ones.
@@ -61,18 +62,22 @@ pub fn Dock.add_service(edit self, first: Truck) { @others.push(first, leaves_be
 // Moves on to the first truck with room for a parcel that's sorted at that minute. Returns false if
 // there's none left.
 pub inline fn Dock.find_truck(edit self, sorted: Int) -> Bool {
-  if (@room > 0) & (@truck.departs >= sorted) { return true }
   if sorted > @alone_until { return @change_service(sorted) }
-  departs = @truck.departure_from(max(u32(sorted), @truck.departs + 1))
+
+  // Whether the same truck will do is too hard to predict for a branch.
+  departs = @truck.departure_from(max(u32(sorted), @truck.departs + u32(Int(@room == 0))))
   if departs > @alone_until { return @change_service(sorted) }
+  @room = if departs == @truck.departs { @room } else { @truck.capacity }
   @truck.departs = departs
-  @room = @truck.capacity
   true
 }
 
 pub inline fn Dock.fill(edit self, count: u32) { @room -= count }
 
 fn Dock.change_service(edit self, sorted: Int) -> Bool {
+  hint.no_inline()
+
+  if @room > 0 and @truck.departs >= sorted { return true }
   @requeue(@truck, max(sorted, @truck.departs + 1))
   while @others.pop(leaves_before) is some(truck) {
     if truck.departs < sorted {

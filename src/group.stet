@@ -72,7 +72,7 @@ pub fn Group.receive(edit self, message: Message) {
   var start = 0
   for load in message.loads {
     edit lane = @depots.lanes.of_service(load.service)
-    for lot in message.lots[start..start + load.size] { lane.lots.push_back(lot) }
+    for lot in message.lots[start..start + load.size] { lane.add(lot) }
     start += load.size
   }
 }

@@ -1,13 +1,21 @@
 // The lots that have been given a truck, and have yet to be unloaded.
 //
 // Each service has a lane. Its trucks all take the same time, so a lane is a queue.
+import hint
 import ./counts { Counts }
-import ./lot { Lot }
-import ./network { Network, Times }
+import ./lot { Lot, flat }
+import ./network { Network, Times, end_of_time }
 import ./routes { Routes }
 
-// `last_minute` is when the service's last truck arrives.
-pub data Lane { lots: Deque<Lot>, to: u32, last_minute: u32 }
+// `slots` is a ring, whose size is 0 or a power of two. `last_minute` is when the service's last
+// truck arrives.
+pub type Lane {
+  slots: List<Lot> = [],
+  taken: Size = 0,
+  added: Size = 0,
+  pub readonly to: u32,
+  last_minute: u32,
+}
 
 pub type Lanes {
   // Those that lead to the group's own depots come first, in the order that trucks are unloaded if
@@ -26,8 +34,14 @@ pub fn Lanes.new(network: Network, routes: Routes, is_own: [Bool]) -> Lanes {
     if is_own[link.to] { inward.push(number) } else if is_own[link.from] { outward.push(number) }
   }
 
-  // Of two trucks that arrive together, the slower one left first.
-  inward.sort_by_int(number => -network.services[number].travel)
+  // Of two trucks that arrive together, the slower one left first. That only matters at one depot,
+  // so the places that lots pass through can all go after the others, which makes branches
+  // predictable.
+  inward.sort_by_int(number => {
+    service = network.services[number]
+    Int(routes.is_junction(network.links[service.link].to)) * end_of_time - service.travel
+  })
+
   services = inward + outward
   var lane_by_service = Counts.new()
   for lane, number in services { lane_by_service.add(number, lane) }
@@ -35,7 +49,7 @@ pub fn Lanes.new(network: Network, routes: Routes, is_own: [Bool]) -> Lanes {
   all = services.map(number => {
     service = network.services[number]
     to = u32(network.links[service.link].to)
-    Lane { lots: Deque(), to, last_minute: u32(service.arrivals().last()) }
+    Lane { to, last_minute: u32(service.arrivals().last()) }
   })
 
   arrival_times = inward.map(number => network.services[number].arrivals())
@@ -46,9 +60,45 @@ pub inline fn Lanes.of_service(self, service: Size) -> edit Lane {
   @all[@lane_by_service.get(service)]
 }
 
+pub fn Lane.is_empty(self) -> Bool { @taken == @added }
+
+pub inline fn Lane.add(edit self, lot: Lot) {
+  if @added - @taken == @slots.size { @grow() }
+  @slots[@added & (@slots.size - 1)] = lot
+  @added += 1
+}
+
+fn Lane.grow(edit self) {
+  hint.no_inline()
+
+  // Each lot is then at both of the places that it might have in a ring of twice the size.
+  if @slots.is_empty() {
+    @slots = List.filled(4, Lot {
+      first: 0,
+      count: 0,
+      step: 0,
+      destination: 0,
+      arrives: 0,
+      stairs: flat,
+      warm: 0,
+    })
+  } else {
+    @slots = @slots.repeat(2)
+  }
+}
+
+pub inline fn Lane.prefetch(self) {
+  @slots.prefetch(@taken & (@slots.size - 1))
+  @slots.prefetch((@taken + 2) & (@slots.size - 1))
+}
+
 // Takes the next lot of the truck that arrives at that minute.
 pub inline fn Lane.take_due(edit self, minute: u32) -> Lot? {
-  if @lots.first() is some(lot) and lot.arrives == minute { return @lots.pop_front() }
+  if @slots.get(@taken & (@slots.size - 1)) is some(lot)
+      and (lot.arrives == minute) & (@taken != @added) {
+    @taken += 1
+    return lot
+  }
 
   // A timetable that's written out has a lane for every truck, so don't keep their storage.
   if minute == @last_minute { @close() }
@@ -56,7 +106,9 @@ pub inline fn Lane.take_due(edit self, minute: u32) -> Lot? {
 }
 
 fn Lane.close(edit self) {
+  hint.no_inline()
+
   // One that was put here after its truck had been unloaded would hold up all that followed it.
-  if not @lots.is_empty() { panic("a lot missed its truck's arrival") }
-  @lots = Deque()
+  if not @is_empty() { panic("a lot missed its truck's arrival") }
+  @slots = []
 }

@@ -1,6 +1,5 @@
 import sim
 import tasks
-import ./lot { flat }
 import ./network_file
 
 test "trucks of one minute are unloaded in the order that they left, whoever sent them" {
@@ -23,16 +22,8 @@ test "trucks of one minute are unloaded in the order that they left, whoever sen
 test "a lot that's added after its truck was unloaded stops the run" {
   sim.allow_panics(1)
   expect tasks.isolated(() => {
-    var lane = Lane { lots: Deque(), to: 0, last_minute: 6 }
-    lane.lots.push_back(Lot {
-      first: 0,
-      count: 1,
-      step: 0,
-      destination: 0,
-      arrives: 5,
-      stairs: flat,
-      warm: 0,
-    })
+    var lane = Lane { to: 0, last_minute: 6 }
+    lane.add(Lot { first: 0, count: 1, step: 0, destination: 0, arrives: 5, stairs: flat, warm: 0 })
 
     _ = lane.take_due(6)
   }) fails tasks.StopReport(_)

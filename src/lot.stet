@@ -1,6 +1,8 @@
 // Parcels move in lots, which have consecutive numbers and take the same trucks. A lot is split
 // where its parcels part, so the work of a run goes by its lots and not by its parcels.
 
+import hint
+
 pub const max_lot = 64
 
 // Output is put in order this many parcels at a time, and no lot spans two such shelves.
@@ -40,12 +42,23 @@ pub inline fn Stairs.count_within(self, minutes: Int) -> Int {
 
 // The sum of the first `count` rises. This is only for stairs from `Stairs.new`.
 pub inline fn Stairs.total(self, count: LotSize) -> Int {
-  var total = 0, minutes = 0
-  while @count_within(minutes) < count {
-    total += count - @count_within(minutes)
-    minutes += 1
+  // It counts those that are still waiting after each minute. Eight minutes are done side by side,
+  // since the end of a short loop is hard to predict.
+  first_tick = @pace + (ticks_per_parcel - 1) - @phase
+  var waiting = [u16(0); 8], total: u16 = 0
+  for k in 0..8 {
+    waiting[k] = u16.wrap(count).saturating_sub((first_tick +% u16(k) *% @pace) / ticks_per_parcel)
   }
 
+  for k in 0..8 { total +%= waiting[k] }
+  if waiting[7] == 0 { total } else { @total_by_parcel(count) }
+}
+
+fn Stairs.total_by_parcel(self, count: LotSize) -> Int {
+  hint.no_inline()
+
+  var total = 0
+  for index in 0..count { total += @rise(index) }
   total
 }
 

@@ -51,6 +51,11 @@ pub inline fn Routes.link_at(self, step: u32, destination: Size) -> u32 {
 // This goes up by one at each of a parcel's stops, though it needn't start at 0.
 pub inline fn Routes.depth(self, step: u32) -> u32 { @steps[step].depth }
 
+// Whether it has a choice of links both in and out.
+pub fn Routes.is_junction(self, depot: Size) -> Bool {
+  @hubs.of_depot[depot].link_in == no_link and @hubs.of_depot[depot].link_out == no_link
+}
+
 pub fn Routes.plan(network: Network) -> Routes {
   var links_into = List.filled(network.depots.size, List<Inbound>())
   for index, link in network.links {

@@ -1,4 +1,5 @@
 // What a report shows of the parcels. It's kept as they finish, so a report needs no list of them.
+import hint
 import ./outcome { Finish, FinishedLot }
 
 pub type Summary {
@@ -31,6 +32,8 @@ pub inline fn Summary.add(edit self, lot: FinishedLot) {
 }
 
 fn count_over(lot: FinishedLot, limit: Int) -> Int {
+  hint.no_inline()
+
   var index = 0
   while index < lot.count and lot.warm_of(index) <= limit { index += 1 }
   lot.count - index
@@ -53,6 +56,8 @@ pub fn Summary.warmest(self) -> List<Finish> {
 }
 
 fn Summary.rank_lot(edit self, lot: FinishedLot) {
+  hint.no_inline()
+
   for index in reverse 0..lot.count {
     if lot.warm_of(index) < @cutoff { return }
     @rank(lot.parcel(index))
