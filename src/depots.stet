@@ -6,14 +6,15 @@ import hint
 import ./agenda { Agenda, Arrival }
 import ./dock { Dock, Truck }
 import ./journal { Page }
-import ./lanes { Lanes }
+import ./lanes { Lane, Lanes }
 import ./lot { Lot, flat, max_lot, shelf_size }
-import ./network { HandIn, Network }
+import ./network { HandIn, Network, end_of_time }
 import ./outcome { Detail, Ending, FinishedLot, Outcome, Stop }
 import ./routes { Routes }
-import ./sorter { Sorter, Turn }
+import ./sorter { Sorter }
 
-data Site { sorter: Sorter, is_chilled: Bool, page: u32, warm_minutes: i128 = 0 }
+// `warm_waits` is 1 at an unchilled depot, and otherwise 0.
+data Site { sorter: Sorter, warm_waits: u32, page: u32, warm_minutes: i128 = 0 }
 
 pub type Depots {
   network: read Network,
@@ -57,7 +58,7 @@ pub fn Depots.new(network: Network, routes: Routes, is_own: [Bool], detail: Deta
     end_of_schedule: network.end_of_schedule(),
     sites: List.filled_by(network.depots.size, depot => Site {
       sorter: Sorter.new(network.depots[depot].parcels_per_hour),
-      is_chilled: network.depots[depot].is_chilled,
+      warm_waits: u32(Int(not network.depots[depot].is_chilled)),
       page: u32(page_of[depot]),
     }),
     docks,
@@ -68,6 +69,9 @@ pub fn Depots.new(network: Network, routes: Routes, is_own: [Bool], detail: Deta
   }
 }
 
+// What a run has to work out. The loops below are compiled once for each Detail, with this fixed.
+data Work { totals: Bool = false, finishes: Bool = false, stops: Bool = false }
+
 // Handles the agenda's next minute, and returns how many events it had.
 pub fn Depots.handle_minute(edit self, edit agenda: Agenda) -> Int {
   var count = 0
@@ -77,166 +81,257 @@ pub fn Depots.handle_minute(edit self, edit agenda: Agenda) -> Int {
     count = arrivals.size + hand_ins.size
   })
 
+  for number in 0..@pages.size {
+    if @pages[number].size() >= @page_size { @turn_page(number) }
+  }
+
   count
 }
 
 simd fn Depots.unload_all(edit self, arrivals: [Arrival]) {
   for arrival in arrivals { @lanes.all[arrival.lane].prefetch() }
-  for arrival in arrivals { @unload(arrival) }
+  match @detail {
+    :summary(_) => for arrival in arrivals { @unload(arrival, Work { totals: true }) }
+    :finishes => for arrival in arrivals { @unload(arrival, Work { finishes: true }) }
+    :histories => for arrival in arrivals { @unload(arrival, Work { stops: true }) }
+    :pages_by_group(_) => for arrival in arrivals {
+      @unload(arrival, Work { totals: true, stops: true })
+    }
+  }
 }
 
 simd fn Depots.hand_in_all(edit self, hand_ins: [HandIn]) {
-  for hand_in in hand_ins { @hand_in(hand_in) }
+  match @detail {
+    :summary(_) => for hand_in in hand_ins { @hand_in(hand_in, Work { totals: true }) }
+    :finishes => for hand_in in hand_ins { @hand_in(hand_in, Work { finishes: true }) }
+    :histories => for hand_in in hand_ins { @hand_in(hand_in, Work { stops: true }) }
+    :pages_by_group(_) => for hand_in in hand_ins {
+      @hand_in(hand_in, Work { totals: true, stops: true })
+    }
+  }
 }
 
-inline fn Depots.hand_in(edit self, hand_in: HandIn) {
+// Cuts a hand-in into lots, one for each truck that it needs, or more if they'd be too large.
+inline fn Depots.hand_in(edit self, hand_in: HandIn, work: Work) {
   HandIn { minute, first_parcel, count, origin, destination } = hand_in
   (step, link) = @routes.start(origin, destination)
-  var done: u32 = 0
-  while done < count {
-    size = min(min(count - done, max_lot), shelf_size - (first_parcel + done) % shelf_size)
-    lot = Lot {
-      first: first_parcel + done,
-      count: size,
-      step,
-      destination,
-      arrives: minute,
-      stairs: flat,
-      warm: 0,
-    }
-
-    if origin == destination { @deliver(lot) } else { @send_on(origin, lot, link, is_origin: true) }
-    done += size
-  }
-}
-
-inline fn Depots.unload(edit self, arrival: Arrival) {
-  depot = @lanes.all[arrival.lane].to
-  while @lanes.all[arrival.lane].take_due(arrival.minute) is some(lot) {
-    if lot.destination == depot {
-      @deliver(lot)
+  var first = first_parcel
+  end = first_parcel + count
+  while first < end {
+    size = min(min(end - first, max_lot), shelf_size - first % shelf_size)
+    lot = Lot { first, count: size, step, destination, arrives: minute, stairs: flat, warm: 0 }
+    first += if origin == destination {
+      @deliver_at_origin(lot, work)
     } else {
-      @send_on(depot, lot, @routes.link_at(lot.step, lot.destination), is_origin: false)
+      @send_off(origin, lot, link, work)
     }
   }
 }
 
-// Sorts a lot, and puts it on as many trucks as it needs.
-inline fn Depots.send_on(edit self, depot: u32, whole: Lot, link: u32, is_origin: Bool) {
-  var lot = whole
-  while lot.count > 0 {
-    edit site = @sites[depot]
-    edit dock = @docks[link]
-    turn = site.sorter.next_turn(lot.arrives)
-    sorted = lot.arrives + turn.queued
-    if not dock.find_truck(sorted) { return @strand(depot, lot) }
-
-    // A lot has room for one set of stairs, so after its origin it can't span two minutes.
-    truck = dock.truck
-    docked = truck.departs - sorted
-    sorted_in_time = turn.stairs.count_within(if is_origin { docked } else { 0 })
-    count = u32(min(min(lot.count, dock.room), sorted_in_time))
-    site.sorter.sort(lot.arrives, count)
-    dock.fill(count)
-
-    // At an unchilled depot, they're all warm for just as long.
-    warm_here = turn.queued + if site.is_chilled { 0 } else { docked }
-    stairs = if not is_origin { lot.stairs } else if site.is_chilled { turn.stairs } else { flat }
-    site.warm_minutes += count * warm_here + if is_origin { stairs.total(count) } else { 0 }
-    @outcome.warm_on_trucks += Int(count) * truck.warm_ride
-    @lanes.all[truck.lane].add(Lot {
-      ..lot,
-      count,
-      step: lot.step + 1,
-      arrives: truck.departs + truck.travel,
-      stairs,
-      warm: lot.warm + warm_here + truck.warm_ride,
-    })
-
-    @note_stop(depot, Lot { ..lot, count }, turn, :departed, u32(docked), truck.exit)
-    lot.drop_first(count)
-  }
-}
-
-inline fn Depots.deliver(edit self, lot: Lot) {
-  edit site = @sites[lot.destination]
+// Sorts as much of a lot as goes on one truck from its origin, and returns how many parcels that
+// is.
+inline fn Depots.send_off(edit self, depot: u32, lot: Lot, link: u32, work: Work) -> u32 {
+  edit site = @sites[depot]
+  edit dock = @docks[link]
   turn = site.sorter.next_turn(lot.arrives)
-  site.sorter.sort(lot.arrives, lot.count)
-  site.warm_minutes += lot.count * turn.queued + turn.stairs.total(lot.count)
-  @note_stop(lot.destination, lot, turn, :delivered)
-  @finish(FinishedLot {
-    first: lot.first,
-    count: lot.count,
-    depot: lot.destination,
-    is_stranded: false,
-    minute: lot.arrives + turn.queued,
-    warm: lot.warm + turn.queued,
-    first_stairs: lot.stairs,
-    last_stairs: turn.stairs,
+  sorted = lot.arrives + turn.queued
+  if not dock.find_truck(sorted) {
+    count = min(lot.count, turn.in_first_minute())
+    site.sorter.sort(lot.arrives, count)
+    @strand(depot, Lot { ..lot, count }, turn.queued, work)
+    return count
+  }
+
+  truck = dock.truck
+  docked = truck.departs - u32(sorted)
+  count = turn.stairs().count_within(docked, min(lot.count, dock.room))
+  site.sorter.sort(lot.arrives, count)
+  dock.fill(count)
+
+  // At an unchilled depot, they're all warm for just as long.
+  warm_here = turn.queued + docked * site.warm_waits
+  stairs = turn.stairs().flat_if(site.warm_waits)
+  if work.totals {
+    site.warm_minutes += count * warm_here + stairs.total(count)
+    @outcome.warm_on_trucks += Int(count) * truck.warm_ride
+  }
+
+  @lanes.all[truck.lane].add(Lot {
+    ..lot,
+    count,
+    step: lot.step + 1,
+    arrives: truck.arrives(),
+    stairs,
+    warm: warm_here + truck.warm_ride,
   })
+
+  if work.stops {
+    @pages[site.page].add_stop(Stop {
+      ..@stop_of(lot, turn.queued, :departed),
+      count,
+      phase: turn.stairs().phase,
+      docked,
+      exit: truck.exit,
+    })
+  }
+
+  count
 }
 
-// A lot that has no truck left waits for the end of the schedule.
-fn Depots.strand(edit self, depot: u32, whole: Lot) {
+fn Depots.deliver_at_origin(edit self, lot: Lot, work: Work) -> u32 {
   hint.no_inline()
 
-  var lot = whole
-  while lot.count > 0 {
-    edit site = @sites[depot]
-    turn = site.sorter.next_turn(lot.arrives)
-    count = u32(min(lot.count, turn.stairs.count_within(0)))
-    site.sorter.sort(lot.arrives, count)
-
-    minute = max(@end_of_schedule, lot.arrives + turn.queued)
-    warm_here = if site.is_chilled { turn.queued } else { minute - lot.arrives }
-    site.warm_minutes += count * warm_here
-    @note_stop(depot, Lot { ..lot, count }, turn, :stranded)
-    @finish(FinishedLot {
-      first: lot.first,
-      count,
-      depot,
-      is_stranded: true,
-      minute,
-      warm: lot.warm + warm_here,
-      first_stairs: lot.stairs,
-      last_stairs: flat,
-    })
-
-    lot.drop_first(count)
-  }
+  var lane = Lane.new(lot.destination, end_of_time)
+  lane.add(lot)
+  @deliver(edit lane, lot.arrives, work)
+  lot.count
 }
 
-inline fn Depots.note_stop(
-  edit self,
-  depot: u32,
-  lot: Lot,
-  turn: Turn,
-  ending: Ending,
-  docked: u32 = 0,
-  exit: u32 = 0,
-) {
-  if @detail is :summary(_) | :finishes { return }
+inline fn Depots.unload(edit self, arrival: Arrival, work: Work) {
+  Arrival { minute, lane: number } = arrival
+  if @lanes.all[number].has_due(minute) {
+    // No lot goes back into the lane that it came by, since no route has a loop.
+    var lane = @lanes.all[number].lend()
+    loop {
+      if lane.front().destination == lane.to {
+        @deliver(edit lane, minute, work)
+      } else {
+        @pass_on(edit lane, minute, work)
+      }
+
+      if not lane.has_due(minute) { break }
+    }
+
+    @lanes.all[number].take_back(lane)
+  }
+
+  @lanes.all[number].end_minute(minute)
+}
+
+// Sorts lots from the front of a lane for one minute, or until one is to be delivered, and puts
+// them on their next trucks. A lot has room for only its origin's stairs, so it can't span two
+// minutes here.
+inline fn Depots.pass_on(edit self, edit lane: Lane, minute: u32, work: Work) {
+  depot = lane.to
+  Site { sorter, warm_waits, page, .. } = @sites[depot]
+  turn = sorter.next_turn(minute)
+  sorted = minute + turn.queued
+  var left = turn.in_first_minute(), warm_minutes = 0
+  loop {
+    lot = lane.front()
+    edit dock = @docks[@routes.link_at(lot.step, lot.destination)]
+    var count = min(lot.count, left)
+    if dock.find_truck(sorted) {
+      count = min(count, dock.room)
+      dock.fill(count)
+      truck = dock.truck
+      docked = truck.departs - u32(sorted)
+      warm_here = turn.queued + docked * warm_waits
+      warm = lot.warm + warm_here + truck.warm_ride
+      @lanes.all[truck.lane].add(Lot {
+        ..lot,
+        count,
+        step: lot.step + 1,
+        arrives: truck.arrives(),
+        warm,
+      })
+
+      if work.totals {
+        warm_minutes += count * warm_here
+        @outcome.warm_on_trucks += Int(count) * truck.warm_ride
+      }
+
+      if work.stops {
+        @pages[page].add_stop(Stop {
+          ..@stop_of(lot, turn.queued, :departed),
+          count,
+          docked,
+          exit: truck.exit,
+        })
+      }
+    } else {
+      @strand(depot, Lot { ..lot, count }, turn.queued, work)
+    }
+
+    left -= count
+    if count == lot.count { lane.drop_front() } else { lane.front().drop_first(count) }
+    if left == 0 or not lane.has_due(minute) or lane.front().destination == depot { break }
+  }
+
+  @sites[depot].sorter.sort(minute, turn.in_first_minute() - left)
+  if work.totals { @sites[depot].warm_minutes += warm_minutes }
+}
+
+// Delivers lots from the front of a lane, until one has to go further.
+inline fn Depots.deliver(edit self, edit lane: Lane, minute: u32, work: Work) {
+  depot = lane.to
+  var sorter = @sites[depot].sorter
   page = @sites[depot].page
-  depth = @routes.depth(lot.step)
-  @pages[page].add_stop(Stop {
+  first_turn = sorter.next_turn(minute)
+  var count: u32 = 0
+  loop {
+    lot = lane.front()
+    turn = sorter.next_turn(minute)
+    sorter.sort(minute, lot.count)
+    count += lot.count
+    finished = FinishedLot {
+      first: lot.first,
+      count: lot.count,
+      depot,
+      is_stranded: false,
+      minute: minute + turn.queued,
+      warm: lot.warm + turn.queued,
+      first_stairs: lot.stairs,
+      last_stairs: turn.stairs(),
+    }
+
+    @finish(finished, work)
+    if work.stops {
+      @pages[page].add_stop(Stop {
+        ..@stop_of(lot, turn.queued, :delivered),
+        phase: turn.stairs().phase,
+      })
+    }
+
+    lane.drop_front()
+    if not lane.has_due(minute) or lane.front().destination != depot { break }
+  }
+
+  @sites[depot].sorter = sorter
+  if work.totals { @sites[depot].warm_minutes += first_turn.total_queued(count) }
+}
+
+// A lot that has no truck left waits for the end of the schedule. It was all sorted in one minute.
+fn Depots.strand(edit self, depot: u32, lot: Lot, queued: Int, work: Work) {
+  hint.no_inline()
+
+  edit site = @sites[depot]
+  minute = max(@end_of_schedule, lot.arrives + queued)
+  warm_here = if site.warm_waits == 0 { queued } else { minute - lot.arrives }
+  if work.totals { site.warm_minutes += lot.count * warm_here }
+  if work.stops { @pages[site.page].add_stop(@stop_of(lot, queued, :stranded)) }
+  finished = FinishedLot {
     first: lot.first,
     count: lot.count,
-    depth,
-    phase: turn.stairs.phase,
-    queued: turn.queued,
-    ending,
-    docked,
-    exit,
-  })
+    depot,
+    is_stranded: true,
+    minute,
+    warm: lot.warm + warm_here,
+    first_stairs: lot.stairs,
+    last_stairs: flat,
+  }
 
-  if @pages[page].size() == @page_size { @turn_page(page) }
+  @finish(finished, work)
 }
 
-inline fn Depots.finish(edit self, lot: FinishedLot) {
-  @outcome.summary.add(lot)
-  if @detail is not :finishes { return }
-  @pages[0].add_finish(lot)
-  if @pages[0].size() == @page_size { @turn_page(0) }
+inline fn Depots.stop_of(self, lot: Lot, queued: Int, ending: Ending) -> Stop {
+  depth = @routes.depth(lot.step)
+  Stop { first: lot.first, count: lot.count, depth, phase: 0, ending, queued, docked: 0, exit: 0 }
+}
+
+inline fn Depots.finish(edit self, lot: FinishedLot, work: Work) {
+  if work.totals { @outcome.summary.add(lot) }
+  if work.finishes { @pages[0].add_finish(lot) }
 }
 
 fn Depots.turn_page(edit self, number: Size) {

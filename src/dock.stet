@@ -31,6 +31,8 @@ pub fn Truck.first_of(service: Service, lane: Size) -> Truck {
   }
 }
 
+pub inline fn Truck.arrives(self) -> u32 { @departs + @travel }
+
 // This stands in for the truck that's being filled, when there isn't one.
 const no_truck = Truck {
   departs: 0,
@@ -47,8 +49,8 @@ pub type Dock {
   // The truck that's being filled.
   pub readonly truck: Truck = no_truck,
   pub readonly room: u32 = 0,
-  // Up to this minute, only that truck's service leaves.
-  alone_until: i32 = 0,
+  // After that truck and up to this minute, only its own service leaves.
+  alone_until: u32 = 0,
   // The next truck of each other service.
   others: Heap<Truck> = Heap(),
 }
@@ -62,13 +64,23 @@ pub fn Dock.add_service(edit self, first: Truck) { @others.push(first, leaves_be
 // Moves on to the first truck with room for a parcel that's sorted at that minute. Returns false if
 // there's none left.
 pub inline fn Dock.find_truck(edit self, sorted: Int) -> Bool {
-  if sorted > @alone_until { return @change_service(sorted) }
-
   // Whether the same truck will do is too hard to predict for a branch.
-  departs = @truck.departure_from(max(u32(sorted), @truck.departs + u32(Int(@room == 0))))
-  if departs > @alone_until { return @change_service(sorted) }
-  @room = if departs == @truck.departs { @room } else { @truck.capacity }
+  is_done = (@room == 0) | (@truck.departs < sorted)
+  departs = @truck.departs + if is_done { @truck.interval } else { 0 }
+  if departs < sorted or departs > @alone_until { return @skip_trucks(sorted) }
+  @room = if is_done { @truck.capacity } else { @room }
   @truck.departs = departs
+  true
+}
+
+fn Dock.skip_trucks(edit self, sorted: Int) -> Bool {
+  hint.no_inline()
+
+  if sorted > @alone_until { return @change_service(sorted) }
+  departs = @truck.departure_from(max(u32(sorted), @truck.departs + 1))
+  if departs > @alone_until { return @change_service(sorted) }
+  @truck.departs = departs
+  @room = @truck.capacity
   true
 }
 
@@ -77,7 +89,6 @@ pub inline fn Dock.fill(edit self, count: u32) { @room -= count }
 fn Dock.change_service(edit self, sorted: Int) -> Bool {
   hint.no_inline()
 
-  if @room > 0 and @truck.departs >= sorted { return true }
   @requeue(@truck, max(sorted, @truck.departs + 1))
   while @others.pop(leaves_before) is some(truck) {
     if truck.departs < sorted {
@@ -88,7 +99,7 @@ fn Dock.change_service(edit self, sorted: Int) -> Bool {
     @truck = truck
     @room = truck.capacity
     next_other: Int = @others.peek()?.departs else u32.max_value()
-    @alone_until = i32(min(truck.last_departs, next_other - 1))
+    @alone_until = u32(max(min(truck.last_departs, next_other - 1), truck.departs))
     return true
   }
 

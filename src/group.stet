@@ -99,7 +99,12 @@ pub fn Group.send_messages(edit self, send: fn(Size, take Message)) {
     while outbox.timetable.get(outbox.departed) is some(truck) and truck.departs <= @inbox.clock {
       edit lane = @depots.lanes.of_service(truck.service)
       lots.clear()
-      while lane.take_due(u32(truck.arrives)) is some(lot) { lots.push(lot) }
+      while lane.has_due(u32(truck.arrives)) {
+        lots.push(lane.front())
+        lane.drop_front()
+      }
+
+      lane.end_minute(u32(truck.arrives))
       outbox.depart(lots)
     }
 

@@ -11,8 +11,8 @@ import ./routes { Routes }
 // truck arrives.
 pub type Lane {
   slots: List<Lot> = [],
-  taken: Size = 0,
-  added: Size = 0,
+  taken: u32 = 0,
+  added: u32 = 0,
   pub readonly to: u32,
   last_minute: u32,
 }
@@ -60,12 +60,14 @@ pub inline fn Lanes.of_service(self, service: Size) -> edit Lane {
   @all[@lane_by_service.get(service)]
 }
 
+pub fn Lane.new(to: u32, last_minute: u32) -> Lane { Lane { to, last_minute } }
+
 pub fn Lane.is_empty(self) -> Bool { @taken == @added }
 
 pub inline fn Lane.add(edit self, lot: Lot) {
-  if @added - @taken == @slots.size { @grow() }
+  if @added -% @taken == @slots.size { @grow() }
   @slots[@added & (@slots.size - 1)] = lot
-  @added += 1
+  @added +%= 1
 }
 
 fn Lane.grow(edit self) {
@@ -89,20 +91,33 @@ fn Lane.grow(edit self) {
 
 pub inline fn Lane.prefetch(self) {
   @slots.prefetch(@taken & (@slots.size - 1))
-  @slots.prefetch((@taken + 2) & (@slots.size - 1))
+  @slots.prefetch((@taken +% 2) & (@slots.size - 1))
 }
 
-// Takes the next lot of the truck that arrives at that minute.
-pub inline fn Lane.take_due(edit self, minute: u32) -> Lot? {
-  if @slots.get(@taken & (@slots.size - 1)) is some(lot)
-      and (lot.arrives == minute) & (@taken != @added) {
-    @taken += 1
-    return lot
-  }
+// Whether the lot at the front is on the truck that arrives at that minute.
+pub inline fn Lane.has_due(self, minute: u32) -> Bool {
+  @slots.get(@taken & (@slots.size - 1)) is some(lot)
+    and (lot.arrives == minute) & (@taken != @added)
+}
 
+pub inline fn Lane.front(self) -> edit Lot { @slots[@taken & (@slots.size - 1)] }
+
+pub inline fn Lane.drop_front(edit self) { @taken +%= 1 }
+
+// These two move a lane out of its list and back, so that others can be added to while it's read.
+pub inline fn Lane.lend(edit self) -> Lane {
+  Lane { slots: @slots.take(), taken: @taken, added: @added, to: @to, last_minute: @last_minute }
+}
+
+pub inline fn Lane.take_back(edit self, take lent: Lane) {
+  @taken = lent.taken
+  @slots = take lent.slots
+}
+
+// Call this once a truck has been emptied.
+pub inline fn Lane.end_minute(edit self, minute: u32) {
   // A timetable that's written out has a lane for every truck, so don't keep their storage.
   if minute == @last_minute { @close() }
-  none
 }
 
 fn Lane.close(edit self) {

@@ -25,6 +25,6 @@ test "a lot that's added after its truck was unloaded stops the run" {
     var lane = Lane { to: 0, last_minute: 6 }
     lane.add(Lot { first: 0, count: 1, step: 0, destination: 0, arrives: 5, stairs: flat, warm: 0 })
 
-    _ = lane.take_due(6)
+    lane.end_minute(6)
   }) fails tasks.StopReport(_)
 }

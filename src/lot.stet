@@ -26,32 +26,45 @@ pub const flat = Stairs { phase: 0, pace: max_pace }
 pub inline fn pace_of(parcels_per_hour: Int) -> u16 { u16(min(parcels_per_hour, max_pace)) }
 
 // A faster sorter is given `max_pace`, with as many ticks left in the minute as can matter.
-pub inline fn Stairs.new(tick_in_minute: Int, parcels_per_hour: Int) -> Stairs {
+pub inline fn Stairs.new(tick_in_minute: u32, parcels_per_hour: u32) -> Stairs {
   pace = pace_of(parcels_per_hour)
-  Stairs { phase: u16(max(tick_in_minute - (parcels_per_hour - pace), 0)), pace }
+  Stairs { phase: pace - u16(min(parcels_per_hour - tick_in_minute, pace)), pace }
+}
+
+pub inline fn Stairs.flat_if(self, flag: u32) -> Stairs {
+  Stairs {
+    phase: if flag == 0 { @phase } else { flat.phase },
+    pace: if flag == 0 { @pace } else { flat.pace },
+  }
 }
 
 pub inline fn Stairs.rise(self, index: Int) -> Int {
   u32(@phase + ticks_per_parcel * index) / u32(@pace)
 }
 
-// How many parcels have a rise of at most `minutes`, if the lot is large enough.
-pub inline fn Stairs.count_within(self, minutes: Int) -> Int {
-  ((minutes + 1) * @pace - @phase + ticks_per_parcel - 1) / ticks_per_parcel
+// How many of the first `count` parcels have a rise of at most `minutes`.
+pub inline fn Stairs.count_within(self, minutes: u32, count: u32) -> u32 {
+  ticks = (Int(minutes) + 1) * @pace - @phase
+  if ticks > Int(count) * ticks_per_parcel - ticks_per_parcel {
+    count
+  } else {
+    u32(ticks.ceil_div(ticks_per_parcel))
+  }
 }
 
 // The sum of the first `count` rises. This is only for stairs from `Stairs.new`.
 pub inline fn Stairs.total(self, count: LotSize) -> Int {
-  // It counts those that are still waiting after each minute. Eight minutes are done side by side,
-  // since the end of a short loop is hard to predict.
-  first_tick = @pace + (ticks_per_parcel - 1) - @phase
-  var waiting = [u16(0); 8], total: u16 = 0
-  for k in 0..8 {
-    waiting[k] = u16.wrap(count).saturating_sub((first_tick +% u16(k) *% @pace) / ticks_per_parcel)
+  // It counts those that are still waiting after each minute. Sixteen minutes are done side by
+  // side, since the end of a short loop is hard to predict.
+  if @phase + ticks_per_parcel * (count - 1) >= 17 * Int(@pace) { return @total_by_parcel(count) }
+  (size, pace, first_tick) = (u16(count), @pace, @pace + (ticks_per_parcel - 1) - @phase)
+  var sorted = [u16(0); 16], total: u16 = 0
+  for k in 0..16 {
+    sorted[k] = min((first_tick +% u16(k) *% pace) / ticks_per_parcel, size)
   }
 
-  for k in 0..8 { total +%= waiting[k] }
-  if waiting[7] == 0 { total } else { @total_by_parcel(count) }
+  for k in 0..16 { total +%= sorted[k] }
+  16 * count - total
 }
 
 fn Stairs.total_by_parcel(self, count: LotSize) -> Int {

@@ -4,8 +4,8 @@ import ./lot { Stairs }
 import ./network { Network }
 import ./summary { Summary }
 
-// How much a run records. Every run has a Summary, but only `summary` ranks parcels in it.
-// `pages_by_group` has each depot's group. It hands over each group's stops as their pages fill.
+// What a run records. Only `summary` and `pages_by_group` add up the totals.
+// The second has each depot's group, and hands over each group's stops as their pages fill.
 pub type Detail = summary(top: Size) | finishes | histories | pages_by_group(List<Size>)
 
 pub type Ending = departed | delivered | stranded
@@ -61,7 +61,7 @@ pub data Outcome {
   summary: Summary,
   pages: List<FiledPage>,
   warm_at_depot: List<i128>,
-  warm_on_trucks: i128,
+  warm_on_trucks: Int,
 }
 
 pub fn Outcome.new(network: Network, detail: Detail) -> Outcome {

@@ -66,7 +66,7 @@ fn warmest_parcels(network: Network, outcome: Outcome) -> Text {
 fn warmest_places(network: Network, outcome: Outcome, top: Size) -> Text {
   var places = List<(Text, i128)>()
   for depot, warm in outcome.warm_at_depot { places.push((network.depots[depot].name, warm)) }
-  places.push(("(unchilled trucks)", outcome.warm_on_trucks))
+  places.push(("(unchilled trucks)", i128(outcome.warm_on_trucks)))
   places.retain(((_, warm)) => warm > 0)
   places.sort_with((a, b) => a.1 > b.1)
 

@@ -55,5 +55,5 @@ test "the warm minutes of the places add up to those of the parcels" (seed: Int)
   outcome = run(network, Routes.plan(network), :finishes)
   of_parcels = unpacked.finishes(outcome, network)
     .sum(lot => List.filled_by(lot.count, i => lot.warm_of(i)).sum())
-  expect outcome.warm_minutes() == of_parcels
+  expect run(network, Routes.plan(network), :summary(0)).warm_minutes() == of_parcels
 }
