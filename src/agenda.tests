@@ -1,4 +1,5 @@
 import random
+import ./network { end_of_time }
 import ./network_file
 
 // There are enough events for windows to be both widened and narrowed.
@@ -25,9 +26,9 @@ test "an agenda gives the events of a sorted list" {
   var events = List<(Int, Bool, Int)>()
   while agenda.next_minute() < end_of_time {
     now = agenda.next_minute()
-    agenda.take_minute((arrivals, hand_ins) => {
-      for arrival in arrivals { events.push((now, false, arrival.lane)) }
-      for hand_in in hand_ins { events.push((now, true, hand_in.first_parcel)) }
+    agenda.take_minute((minute, arrivals, hand_ins) => {
+      for arrival in arrivals { events.push((minute, false, arrival.id)) }
+      for hand_in in hand_ins { events.push((hand_in.minute, true, hand_in.first_parcel)) }
     })
 
     expect agenda.next_minute() > now

@@ -3,13 +3,14 @@
 // There's no clock here. The caller says when to handle each minute, and carries the loads that go
 // to other groups.
 import hint
-import ./agenda { Agenda, Arrival }
+import ./agenda { Agenda }
 import ./dock { Dock, Truck }
 import ./journal { Page }
 import ./lanes { Lane, Lanes }
 import ./lot { Lot, flat, max_lot, shelf_size }
 import ./network { HandIn, Network, end_of_time }
 import ./outcome { Detail, Ending, FinishedLot, Outcome, Stop }
+import ./repeats { Event }
 import ./routes { Routes }
 import ./sorter { Sorter }
 
@@ -75,8 +76,8 @@ data Work { totals: Bool = false, finishes: Bool = false, stops: Bool = false }
 // Handles the agenda's next minute, and returns how many events it had.
 pub fn Depots.handle_minute(edit self, edit agenda: Agenda) -> Int {
   var count = 0
-  agenda.take_minute((arrivals, hand_ins) => {
-    @unload_all(arrivals)
+  agenda.take_minute((minute, arrivals, hand_ins) => {
+    @unload_all(minute, arrivals)
     @hand_in_all(hand_ins)
     count = arrivals.size + hand_ins.size
   })
@@ -88,14 +89,14 @@ pub fn Depots.handle_minute(edit self, edit agenda: Agenda) -> Int {
   count
 }
 
-simd fn Depots.unload_all(edit self, arrivals: [Arrival]) {
-  for arrival in arrivals { @lanes.all[arrival.lane].prefetch() }
+simd fn Depots.unload_all(edit self, minute: u32, arrivals: [Event]) {
+  for arrival in arrivals { @lanes.all[arrival.id].prefetch() }
   match @detail {
-    :summary(_) => for arrival in arrivals { @unload(arrival, Work { totals: true }) }
-    :finishes => for arrival in arrivals { @unload(arrival, Work { finishes: true }) }
-    :histories => for arrival in arrivals { @unload(arrival, Work { stops: true }) }
+    :summary(_) => for arrival in arrivals { @unload(minute, arrival.id, Work { totals: true }) }
+    :finishes => for arrival in arrivals { @unload(minute, arrival.id, Work { finishes: true }) }
+    :histories => for arrival in arrivals { @unload(minute, arrival.id, Work { stops: true }) }
     :pages_by_group(_) => for arrival in arrivals {
-      @unload(arrival, Work { totals: true, stops: true })
+      @unload(minute, arrival.id, Work { totals: true, stops: true })
     }
   }
 }
@@ -187,8 +188,7 @@ fn Depots.deliver_at_origin(edit self, lot: Lot, work: Work) -> u32 {
   lot.count
 }
 
-inline fn Depots.unload(edit self, arrival: Arrival, work: Work) {
-  Arrival { minute, lane: number } = arrival
+inline fn Depots.unload(edit self, minute: u32, number: u32, work: Work) {
   if @lanes.all[number].has_due(minute) {
     // No lot goes back into the lane that it came by, since no route has a loop.
     var lane = @lanes.all[number].lend()

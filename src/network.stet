@@ -54,10 +54,9 @@ pub inline fn Order.minute_of(self, parcel: Int) -> Int {
   @times.first + u32(parcel - @first_parcel) / @count * @times.interval
 }
 
-// `repeat` counts the order's earlier hand-ins.
-pub inline fn Order.hand_in(self, minute: u32, repeat: u32) -> HandIn {
-  first_parcel = @first_parcel + repeat * @count
-  HandIn { minute, first_parcel, count: @count, origin: @origin, destination: @destination }
+pub fn Order.first_hand_in(self) -> HandIn {
+  Order { times, first_parcel, count, origin, destination } = self
+  HandIn { minute: times.first, first_parcel, count, origin, destination }
 }
 
 pub data Batch { name: Str, order: Order }

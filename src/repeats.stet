@@ -1,17 +1,32 @@
-// Goes through many series of times together, a stretch of time at once, without listing them all.
+// Goes through many series of times together, in order of time, without listing them all.
+//
+// Most timetables come round again every few hours or every day. While no series begins or ends,
+// one such period is listed, and is then played over and over.
 import ./network { Times, end_of_time }
+import ./sorting { sort_into }
+import ./window { Width, events_per_window, leading }
 
-// `done` of the times have been taken, and `next` is the first of the others.
-data Series { id: u32, next: u32, last: u32, interval: u32, done: u32 = 0 }
+// `next` is the first time that has yet to be listed.
+data Series { id: u32, next: u32, last: u32, interval: u32 }
+
+// `id` is a series' position, and `offset` counts from the start of the window.
+pub data Event { offset: u32, id: u32 }
 
 pub type Repeats {
   // Those that haven't begun, with the earliest at the end.
   waiting: List<Series>,
   // In order of id.
   active: List<Series> = [],
+  width: Width = Width.new(),
+  // The window, whose events before `taken` are over.
+  start: Int = 0,
+  minutes: Size = 0,
+  events: List<Event> = [],
+  taken: Size = 0,
+  // The window can be played again, as long as it ends by this minute.
+  steady_until: Int = 0,
 }
 
-// Each series' id is its position.
 pub fn Repeats.new(all: [Times]) -> Repeats {
   var waiting = List.filled_by(all.size, id => {
     times = all[id]
@@ -19,37 +34,73 @@ pub fn Repeats.new(all: [Times]) -> Repeats {
   })
 
   waiting.sort_by_int(series => -Int(series.next))
-  Repeats { waiting }
+  var repeats = Repeats { waiting }
+  repeats.move_window()
+  repeats
 }
 
-pub fn Repeats.active_count(self) -> Size { @active.size }
-
-pub fn Repeats.next_minute(self) -> Int {
-  var next: Int = @waiting.last()?.next else end_of_time
-  for series in @active { next = min(next, series.next) }
-  next
+// Returns `end_of_time` if nothing is left.
+pub inline fn Repeats.next_minute(self) -> Int {
+  if @events.get(@taken) is some(event) { @start + event.offset } else { end_of_time }
 }
 
-pub fn Repeats.count_before(self, end: Int) -> Int {
-  @active.sum(series => series.count_before(end))
-    + @waiting[@first_to_begin(end)..].sum(series => series.count_before(end))
+// In order of id. The minute can't be later than the next.
+pub inline fn Repeats.due(self, minute: Int) -> [Event] {
+  leading(@events[@taken..], event => event.offset == minute - @start)
 }
 
-// Calls `visit` with an id, a minute, and how many of that series' times came before. It goes in
-// order of id, and not of time.
-pub inline fn Repeats.take_before(edit self, end: Int, visit: fn(u32, u32, u32)) {
-  @begin_before(end)
-  for edit series in @active {
-    count = u32(series.count_before(end))
-    for i in 0..count {
-      visit(series.id, series.next + u32(i) * series.interval, series.done + u32(i))
+pub inline fn Repeats.remove_first(edit self, count: Size) {
+  @taken += count
+  if count > 0 and @taken == @events.size { @move_window() }
+}
+
+fn Repeats.move_window(edit self) {
+  @start += @minutes
+  @taken = 0
+  if @minutes > 0 and @start + @minutes <= @steady_until { return }
+
+  for edit series in @active { series.next += series.count_before(@start) * series.interval }
+  @active.retain(series => series.next <= series.last)
+  @start = @waiting.last()?.next else end_of_time
+  for series in @active { @start = min(@start, series.next) }
+
+  (@minutes, @steady_until) = @find_period() else (@choose_width(), 0)
+  @begin_before(@start + @minutes)
+  var unsorted = List<Event>()
+  for series in @active {
+    for minute in series.next..min(@start + @minutes, series.last + 1) by series.interval {
+      unsorted.push(Event { offset: u32(minute - @start), id: series.id })
     }
-
-    series.next += count * series.interval
-    series.done += count
   }
 
-  @active.retain(series => series.next <= series.last)
+  sort_into(unsorted, @minutes, edit @events, event => event.offset)
+}
+
+// Returns a period that the events from `start` on have at least twice, and the minute when that
+// ends.
+fn Repeats.find_period(self) -> (Size, Int)? {
+  var period = 1, until: Int = @waiting.last()?.next else end_of_time
+  for series in @active {
+    if series.next >= @start + series.interval { return none }
+    if period % series.interval != 0 { period *= series.interval / period.gcd(series.interval) }
+    until = min(until, series.last + series.interval)
+    if @start + 2 * period > until { return none }
+  }
+
+  count = @active.sum(series => period / series.interval)
+  if 0 < count <= 32 * max(events_per_window, @active.size) { (period, until) } else { none }
+}
+
+fn Repeats.choose_width(edit self) -> Size {
+  var width = @width
+  minutes = width.choose(@active.size, within => {
+    end = @start + within
+    @active.sum(series => Int(series.count_before(end)))
+      + @waiting[@first_to_begin(end)..].sum(series => Int(series.count_before(end)))
+  })
+
+  @width = width
+  minutes
 }
 
 fn Repeats.first_to_begin(self, end: Int) -> Size {
@@ -63,6 +114,6 @@ fn Repeats.begin_before(edit self, end: Int) {
   @active.sort_by_int(series => series.id)
 }
 
-inline fn Series.count_before(self, end: Int) -> Int {
+inline fn Series.count_before(self, end: Int) -> u32 {
   if @next >= end { 0 } else { (u32(min(end - 1, @last)) - @next) / @interval + 1 }
 }

@@ -1,56 +1,91 @@
-// Goes through the single orders at some depots, a stretch of time at once. Each piece of the file
-// has its own in order of time, so this only keeps a position in each.
+// Goes through the single orders at some depots, in order of time. Each piece of the file has its
+// own in that order, so this keeps a position in each, and merges them a window at a time.
 import ./network { HandIn, end_of_time }
 import ./orders { Orders }
+import ./sorting { sort_into }
+import ./window { Width, leading }
 
-// `left` has the orders that have yet to be taken, including those at other depots.
+// `left` has the orders that have yet to be listed, including those at other depots.
 data Cursor { left: [HandIn], first_parcel: u32 }
 
-pub type Singles { cursors: List<Cursor>, is_own: List<Bool> }
+pub type Singles {
+  cursors: List<Cursor>,
+  is_own: List<Bool>,
+  width: Width = Width.new(),
+  // The window, whose hand-ins before `taken` are over.
+  hand_ins: List<HandIn> = [],
+  taken: Size = 0,
+  scratch: List<HandIn> = [],
+}
 
 pub fn Singles.new(pieces: [Orders], is_own: [Bool]) -> Singles {
   from pieces
 
   cursors = pieces.map(piece => Cursor { left: piece.singles(), first_parcel: piece.first_parcel })
-  Singles { cursors, is_own }
+  var singles = Singles { cursors, is_own }
+  singles.move_window()
+  singles
 }
 
-pub fn Singles.piece_count(self) -> Size { @cursors.size }
+// Returns `end_of_time` if nothing is left.
+pub inline fn Singles.next_minute(self) -> Int { @hand_ins.get(@taken)?.minute else end_of_time }
 
-// This and `count_before` include the orders at other depots.
-pub fn Singles.next_minute(self) -> Int {
-  var next = end_of_time
-  for cursor in @cursors {
-    next = min(next, cursor.left.first()?.minute else end_of_time)
-  }
-
-  next
+// In the order of the file. The minute can't be later than the next.
+pub inline fn Singles.due(self, minute: Int) -> [HandIn] {
+  leading(@hand_ins[@taken..], hand_in => hand_in.minute == minute)
 }
 
-pub fn Singles.count_before(self, end: Int) -> Int {
-  @cursors.sum(cursor => cursor.count_before(end))
+pub inline fn Singles.remove_first(edit self, count: Size) {
+  @taken += count
+  if count > 0 and @taken == @hand_ins.size { @move_window() }
 }
 
-// Adds the orders to `hand_ins`. Those of any one minute are in the order of the file.
-pub fn Singles.take_before(edit self, end: Int, edit hand_ins: List<HandIn>) {
-  for edit cursor in @cursors {
-    due = cursor.left[..cursor.count_before(end)]
-    cursor.left = cursor.left[due.size..]
+fn Singles.move_window(edit self) {
+  // A window may have nothing but other groups' orders.
+  while @taken == @hand_ins.size {
+    @cursors.retain(cursor => not cursor.left.is_empty())
+    start: Int = @cursors.map(cursor => cursor.left[0].minute).min() else return
+    var due_counts = List<Size>()
+    minutes = @width.choose(128 * @cursors.size, within => {
+      due_counts = @cursors.map(cursor => cursor.count_before(start + within))
+      due_counts.sum()
+    })
 
-    // Whether an order is the group's own is too hard to predict for a branch.
-    var size = hand_ins.size
-    hand_ins.extend(due)
-    for hand_in in due {
-      hand_ins[size] = HandIn {
-        ..hand_in,
-        first_parcel: cursor.first_parcel + hand_in.first_parcel,
-      }
+    @scratch.grow_to(due_counts.sum(), HandIn {
+      minute: 0,
+      first_parcel: 0,
+      count: 0,
+      origin: 0,
+      destination: 0,
+    })
 
-      size += Int(@is_own[hand_in.origin])
+    var size = 0
+    for index, edit cursor in @cursors {
+      size += copy_own(
+        cursor.left[..due_counts[index]],
+        cursor.first_parcel,
+        @is_own,
+        edit @scratch[size..],
+      )
+      cursor.left = cursor.left[due_counts[index]..]
     }
 
-    hand_ins.truncate(size)
+    sort_into(@scratch[..size], minutes, edit @hand_ins, hand_in => hand_in.minute - start)
+    @taken = 0
   }
+}
+
+// Returns how many it copied. Whether an order is the group's own is too hard to predict for a
+// branch.
+fn copy_own(due: [HandIn], first_parcel: u32, is_own: [Bool], edit own: [HandIn]) -> Size {
+  var size = 0
+  for hand_in in due {
+    own[size] = hand_in
+    size += Int(is_own[hand_in.origin])
+  }
+
+  for edit hand_in in own[..size] { hand_in.first_parcel += first_parcel }
+  size
 }
 
 fn Cursor.count_before(self, end: Int) -> Size {
