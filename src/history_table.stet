@@ -1,153 +1,206 @@
 // The rows of the `history` command.
 //
 // A shelf's stops come in such an order that those which led to one are still on a stack, the
-// trail. What a stop's parcels have in common is written once, in the scratch buffer, and copied
-// from there.
-import ./batch_cursor { BatchCursor, Name }
+// trail. What a stop's parcels have in common is written there once, and copied into each of their
+// rows.
+import hint
+import ./batch_cursor { BatchCursor }
 import ./lot { Stairs, flat }
 import ./outcome { Stop }
-import ./sheet { Word, make_room, max_number_size, put_bytes }
+import ./sheet { Phrase, Sheet, Word, delivered, departed, no_word, stranded }
 import ./tables { Desk, Kit }
 
 pub const heading = "parcel,depot,arrived,sorted,status,minute,warm_minutes\n"
 
-const departed = Word(",departed")
-const delivered = Word(",delivered")
-const stranded = Word(",stranded")
+// A row that's written the quick way fits in this, with its spill.
+const row_room = 128
 
-// A lot as it reaches a depot. `warm` leaves out the origin's stairs.
-data Place { depot: u32, arrived: Int, warm: Int }
+// A lot as it reaches a depot. `warm` leaves out the origin's stairs. `is_short` says that every
+// leg so far has its phrase.
+data Place { depot: u32 = 0, arrived: Int = 0, warm: Int = 0, is_short: Bool = true }
 
-// A stop that ended with a departure, for the parcels before `end`. Its text has all of the row
-// between the name and the warm minutes, unless it's at the origin.
-data Leg { end: u32, text_start: Size, text_size: Size, warm: Int, next: Place }
-
-// At the origin each parcel has its own time of sorting, which goes after `head_size` bytes of the
-// text.
-data Origin {
-  first: u32 = 0,
+// A stop that ended with a departure. The phrase is all of its row between the name and the warm
+// minutes. At the origin, it ends with the time of arrival.
+data Leg {
+  place: Place = Place {},
   sorted: Int = 0,
-  stairs: Stairs = flat,
-  is_chilled: Bool = false,
-  head_size: Size = 0,
+  departs: Int = 0,
+  warm: Int = 0,
+  phrase: Phrase = Phrase {},
 }
 
-pub simd fn write_shelf(kit: Kit, number: Size, first_parcel: Size, edit desk: Desk) {
-  var batch = BatchCursor.new(kit.network, first_parcel), at: Size = 0
-  var trail = List<Leg>(), origin = Origin {}
-  longest_text = kit.labels.longest + 4 * max_number_size
-  desk.shelf.each_stop(kit.pages, number, stop => {
-    while trail.last() is some(leg) and leg.end <= stop.first { trail.pop() }
-    if trail.is_empty() { batch.reach(stop.first) }
-    place = trail.last()?.next
-      else Place { depot: batch.order.origin, arrived: batch.order.minute_of(stop.first), warm: 0 }
+// The lot that left the origin, whose parcels each have their own time of sorting.
+data Origin {
+  first: u32 = 0,
+  end: u32 = 0,
+  depth: u32 = 0,
+  stairs: Stairs = flat,
+  is_chilled: Bool = false,
+}
 
-    start = trail.size * longest_text
-    make_room(edit desk.scratch, start, longest_text)
-    edit text = desk.scratch[..]
-    head_end =
-      kit.cells.put(edit text, kit.labels.put(edit text, start, place.depot), place.arrived)
-    site = kit.sites[place.depot]
-    stairs = Stairs { phase: stop.phase, pace: site.pace }
-    sorted = place.arrived + stop.queued
-    if stop.ending is not :departed {
-      longest_row = batch.name.size + longest_text + 2 * max_number_size
-      make_room(edit desk.sheet, at, stop.count * (trail.size + 1) * longest_row)
-      last = Last {
-        stop,
-        place,
-        stairs,
-        is_chilled: site.is_chilled,
-        text_start: start,
-        text_size: head_end - start,
+// The stop where a lot was delivered or stranded. `sorted` is for its first parcel.
+data Last { first: u32, count: u32, place: Place, sorted: Int, stairs: Stairs, is_stranded: Bool }
+
+pub simd fn write_shelf(kit: Kit, number: Size, first_parcel: Size, edit desk: Desk) {
+  var batch = BatchCursor.new(kit.network, first_parcel)
+  var trail: List<Leg> = [Leg {}], origin = Origin {}
+  desk.shelf.each_stop(kit.pages, number, stop => {
+    if stop.first >= origin.end {
+      batch.reach(stop.first)
+      trail[0].place = Place {
+        depot: batch.order.origin,
+        arrived: batch.order.minute_of(stop.first),
       }
 
-      at = write_lot(kit, batch.name, origin, trail, last, text, edit desk.sheet, at)
+      site = kit.sites[batch.order.origin]
+      stairs = Stairs { phase: stop.phase, pace: site.pace }
+      origin = Origin {
+        first: stop.first,
+        end: stop.first + stop.count,
+        depth: stop.depth,
+        stairs,
+        is_chilled: site.is_chilled,
+      }
+    }
+
+    level = stop.depth - origin.depth
+    if stop.ending is :departed {
+      if trail.size == level + 1 { trail.push(Leg {}) }
+      next = depart(kit, stop, level == 0, edit trail[level])
+      trail[level + 1].place = next
       return
     }
 
-    var end = head_end
-    if trail.is_empty() {
-      origin = Origin {
-        first: stop.first,
-        sorted,
-        stairs,
-        is_chilled: site.is_chilled,
-        head_size: head_end,
-      }
-    } else {
-      end = kit.cells.put(edit text, end, sorted)
+    place = trail[level].place
+    last = Last {
+      first: stop.first,
+      count: stop.count,
+      place,
+      sorted: place.arrived + stop.queued,
+      stairs: Stairs { phase: stop.phase, pace: kit.sites[place.depot].pace },
+      is_stranded: stop.ending is :stranded,
     }
 
-    departs = sorted + stop.docked
-    end = kit.cells.put(edit text, departed.put(edit text, end), departs)
-    exit = kit.exits[site.first_exit + stop.exit]
-    warm = place.warm + stop.queued + if site.is_chilled { 0 } else { stop.docked }
-    next = Place { depot: exit.to, arrived: departs + exit.travel, warm: warm + exit.warm_ride }
-    trail.push(Leg {
-      end: stop.first + stop.count,
-      text_start: start,
-      text_size: end - start,
-      warm,
-      next,
-    })
+    if not write_quickly(kit, batch, origin, trail[..level], last, edit desk.sheet) {
+      write_slowly(kit, batch, origin, trail[..level], last, edit desk.sheet)
+    }
   })
-
-  desk.size = at
 }
 
-// The stop where a lot was delivered or stranded. Its text has the depot and the time of arrival.
-data Last {
-  stop: Stop,
-  place: Place,
-  stairs: Stairs,
-  is_chilled: Bool,
-  text_start: Size,
-  text_size: Size,
+// Fills in a leg whose place is known, and returns the next place.
+inline fn depart(kit: Kit, stop: Stop, is_origin: Bool, edit leg: Leg) -> Place {
+  site = kit.sites[leg.place.depot]
+  leg.sorted = leg.place.arrived + stop.queued
+  leg.departs = leg.sorted + stop.docked
+  leg.warm = leg.place.warm + stop.queued + if site.is_chilled { 0 } else { stop.docked }
+
+  var is_short = false
+  if site.label is some(label) and kit.cells.get(leg.departs) is some(departs) {
+    edit text = leg.phrase.bytes
+    head_size = kit.cells[leg.place.arrived].put(edit text, label.put(edit text, 0))
+    size = departs.put(
+      edit text,
+      departed.put(edit text, kit.cells[leg.sorted].put(edit text, head_size)),
+    )
+    leg.phrase.size = if is_origin { head_size } else { size }
+    is_short = leg.place.is_short
+  }
+
+  exit = kit.exits[site.first_exit + stop.exit]
+  Place {
+    depot: exit.to,
+    arrived: leg.departs + exit.travel,
+    warm: leg.warm + exit.warm_ride,
+    is_short,
+  }
 }
 
-inline fn write_lot(
+// Returns false, and adds no rows, if a name is too long or a number too large. It also leaves the
+// rare lots that were stranded, or that never left their origin.
+inline fn write_quickly(
   kit: Kit,
-  name: Name,
+  batch: BatchCursor,
   origin: Origin,
   trail: [Leg],
   last: Last,
-  text: [u8],
-  edit sheet: [u8],
-  start: Size,
-) -> Size {
-  var at = start
-  is_stranded = last.stop.ending is :stranded
-  status = if is_stranded { stranded } else { delivered }
-  for index in 0..last.stop.count {
-    parcel = last.stop.first + index
-    var extra_warm = 0
-    if trail.first() is some(leg) {
-      rise = origin.stairs.rise(parcel - origin.first)
-      extra_warm = if origin.is_chilled { rise } else { 0 }
-      at = name.put(edit sheet, at, kit.parcel_numbers, parcel)
-      at = put_bytes(edit sheet, at, text, 0, origin.head_size)
-      at = kit.cells.put(edit sheet, at, origin.sorted + rise)
-      at = put_bytes(edit sheet, at, text, origin.head_size, leg.text_size - origin.head_size)
-      at = kit.last_cells.put(edit sheet, at, leg.warm + extra_warm)
+  edit sheet: Sheet,
+) -> Bool {
+  if last.is_stranded or not last.place.is_short { return false }
+  first_leg = trail.first() else return false
+  name = batch.name() else return false
+  label = kit.sites[last.place.depot].label else return false
+  (cells, last_cells) = (kit.cells[..], kit.last_cells[..])
+  arrived = cells.get(last.place.arrived) else return false
+  departs = cells[first_leg.departs]
+  first_number = batch.number_of(last.first)
+  last_warm = last.place.warm + last.sorted - last.place.arrived
+
+  sheet.make_room(last.count * (trail.size + 1) * row_room)
+  edit bytes = sheet.bytes[..]
+  var end = sheet.size
+  for index in 0..last.count {
+    number = kit.parcel_numbers.get(first_number + index) else return false
+    first_rise = origin.stairs.rise(last.first - origin.first + index)
+    extra_warm = if origin.is_chilled { first_rise } else { 0 }
+    last_rise = last.stairs.rise(index)
+    delivered_at = cells.get(last.sorted + last_rise) else return false
+    warm = last_cells.get(last_warm + extra_warm + last_rise) else return false
+
+    edit first_row = bytes[end..end + row_room]
+    var at =
+      first_leg.phrase.put(edit first_row, number.put(edit first_row, name.put(edit first_row, 0)))
+    at = cells[first_leg.sorted + first_rise].put(edit first_row, at)
+    at = departs.put(edit first_row, departed.put(edit first_row, at))
+    end += last_cells[first_leg.warm + extra_warm].put(edit first_row, at)
+
+    for leg in trail[1..] {
+      edit row = bytes[end..end + row_room]
+      at = leg.phrase.put(edit row, number.put(edit row, name.put(edit row, 0)))
+      end += last_cells[leg.warm + extra_warm].put(edit row, at)
     }
 
-    for number in 1..trail.size {
-      leg = trail[number]
-      at = name.put(edit sheet, at, kit.parcel_numbers, parcel)
-      at = put_bytes(edit sheet, at, text, leg.text_start, leg.text_size)
-      at = kit.last_cells.put(edit sheet, at, leg.warm + extra_warm)
-    }
-
-    sorted = last.place.arrived + last.stop.queued + last.stairs.rise(index)
-    ended = if is_stranded { max(sorted, kit.end_of_schedule) } else { sorted }
-    warm_here = (if last.is_chilled { sorted } else { ended }) - last.place.arrived
-    at = name.put(edit sheet, at, kit.parcel_numbers, parcel)
-    at = put_bytes(edit sheet, at, text, last.text_start, last.text_size)
-    at = kit.cells.put(edit sheet, at, sorted)
-    at = kit.cells.put(edit sheet, status.put(edit sheet, at), ended)
-    at = kit.last_cells.put(edit sheet, at, last.place.warm + extra_warm + warm_here)
+    edit last_row = bytes[end..end + row_room]
+    at = label.put(edit last_row, number.put(edit last_row, name.put(edit last_row, 0)))
+    at = delivered_at.put(edit last_row, arrived.put(edit last_row, at))
+    at = delivered_at.put(edit last_row, delivered.put(edit last_row, at))
+    end += warm.put(edit last_row, at)
   }
 
-  at
+  sheet.size = end
+  true
+}
+
+fn write_slowly(
+  kit: Kit,
+  cursor: BatchCursor,
+  origin: Origin,
+  trail: [Leg],
+  last: Last,
+  edit sheet: Sheet,
+) {
+  hint.no_inline()
+
+  (batch, depots) = (cursor.batch(), kit.network.depots[..])
+  status = if last.is_stranded { "stranded" } else { "delivered" }
+  var rows = "", name = ""
+  for parcel in last.first..last.first + last.count {
+    name.clear()
+    batch.add_parcel_name(parcel, edit name)
+    first_rise = origin.stairs.rise(parcel - origin.first)
+    extra_warm = if origin.is_chilled and not trail.is_empty() { first_rise } else { 0 }
+    for level, leg in trail {
+      sorted = leg.sorted + if level == 0 { first_rise } else { 0 }
+      rows.add("{name},{depots[leg.place.depot].name},{leg.place.arrived},{sorted}")
+      rows.add(",departed,{leg.departs},{leg.warm + extra_warm}\n")
+    }
+
+    Place { depot, arrived, warm, .. } = last.place
+    sorted = last.sorted + last.stairs.rise(parcel - last.first)
+    ended = if last.is_stranded { max(sorted, kit.end_of_schedule) } else { sorted }
+    warm_here = (if depots[depot].is_chilled { sorted } else { ended }) - arrived
+    rows.add("{name},{depots[depot].name},{arrived},{sorted}")
+    rows.add(",{status},{ended},{warm + extra_warm + warm_here}\n")
+  }
+
+  sheet.add(rows)
 }

@@ -1,7 +1,7 @@
 // The `parcels` lines of one piece of a file. A file may have millions, so each piece is read by
 // itself, and is packed into a few flat lists.
 import ./network { HandIn, Order, Times }
-import ./sheet { spill }
+import ./sheet { block_size }
 import ./sorting { sort_into }
 
 // A piece's lines are numbered in 16 bits.
@@ -15,6 +15,7 @@ pub type Draft {
   names: List<u8> = [],
   name_ends: List<u32> = [],
   pub readonly parcel_count: Int = 0,
+  largest_total: Int = 0,
 }
 
 const standing_mark = u32.max_value()
@@ -32,7 +33,9 @@ pub inline fn Draft.add(
   if times.count > 1 { @repeats.push(times) }
   minute = if times.count > 1 { standing_mark } else { times.first }
   @hand_ins.push(HandIn { minute, first_parcel: u32(@parcel_count), count, origin, destination })
-  @parcel_count += Int(count) * times.count
+  total = Int(count) * times.count
+  @parcel_count += total
+  @largest_total = max(@largest_total, total)
   @names.extend(name)
   @name_ends.push(u32(@names.size))
 }
@@ -41,6 +44,8 @@ pub type Orders {
   // The number of the piece's first parcel. In `hand_ins`, they're numbered from 0.
   pub first_parcel: u32 = 0,
   pub readonly parcel_count: Int,
+  // The most parcels of any one line.
+  pub readonly largest_total: Int,
   // The single orders in order of time, and then the standing ones. Ties are in the order of the
   // file.
   hand_ins: List<HandIn>,
@@ -48,7 +53,7 @@ pub type Orders {
   repeats: List<Times>,
   // Where each line is in `hand_ins`.
   places: List<u16>,
-  // These lie end to end, with padding for `sheet.put_bytes`.
+  // These lie end to end, with padding so that a whole block can be read from each.
   pub readonly names: List<u8>,
   name_ends: List<u32>,
 }
@@ -68,10 +73,11 @@ pub fn Draft.finish(self) -> Orders {
 
   Orders {
     parcel_count: @parcel_count,
+    largest_total: @largest_total,
     hand_ins: by_time.map(line => @hand_ins[line]),
     repeats: @repeats,
     places,
-    names: concat([@names, [u8(0); spill]]),
+    names: concat([@names, [u8(0); block_size]]),
     name_ends: @name_ends,
   }
 }

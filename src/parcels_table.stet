@@ -1,57 +1,84 @@
 // The rows of the `parcels` command.
-import ./batch_cursor { BatchCursor, Name }
+import hint
+import ./batch_cursor { BatchCursor }
 import ./outcome { FinishedLot }
-import ./sheet { Word, make_room, max_number_size, put_bytes }
+import ./sheet { Block, Phrase, Sheet, Word, block_size, delivered, stranded }
 import ./tables { Desk, Kit }
 
 pub const heading = "parcel,from,to,status,depot,minute,warm_minutes,flagged\n"
 
-const statuses = [Word(",delivered"), Word(",stranded")]
-const flags = [Word(",no\n"), Word(",yes\n")]
+const flagged = Word(",yes\n")
+const unflagged = Word(",no\n")
+
+// A row that's written the quick way fits in this, with its spill.
+const row_room = 192
 
 pub simd fn write_shelf(kit: Kit, number: Size, first_parcel: Size, edit desk: Desk) {
-  var batch = BatchCursor.new(kit.network, first_parcel), at: Size = 0
-  longest_middle = 3 * kit.labels.longest + 16
-  make_room(edit desk.scratch, 0, longest_middle)
+  var batch = BatchCursor.new(kit.network, first_parcel)
   desk.shelf.each_finish(kit.pages, number, lot => {
     batch.reach(lot.first)
-
-    // The middle of the row is the same for the whole lot.
-    edit middle = desk.scratch[..]
-    var size = kit.labels.put(edit middle, 0, batch.order.origin)
-    size = kit.labels.put(edit middle, size, batch.order.destination)
-    size = statuses[Int(lot.is_stranded)].put(edit middle, size)
-    size = kit.labels.put(
-      edit middle,
-      size,
-      if lot.is_stranded { lot.depot } else { batch.order.destination },
-    )
-
-    make_room(edit desk.sheet, at, lot.count * (batch.name.size + size + 4 * max_number_size))
-    at = write_lot(kit, lot, batch.name, middle, size, edit desk.sheet, at)
+    depot = if lot.is_stranded { lot.depot } else { batch.order.destination }
+    if not write_quickly(kit, batch, lot, depot, edit desk.sheet) {
+      write_slowly(kit, batch, FinishedLot { ..lot, depot }, edit desk.sheet)
+    }
   })
-
-  desk.size = at
 }
 
-inline fn write_lot(
+// Returns false, and adds no rows, if a name is too long or a number too large.
+inline fn write_quickly(
   kit: Kit,
+  batch: BatchCursor,
   lot: FinishedLot,
-  name: Name,
-  middle: [u8],
-  size: Size,
-  edit sheet: [u8],
-  start: Size,
-) -> Size {
-  var at = start
+  depot: u32,
+  edit sheet: Sheet,
+) -> Bool {
+  name = batch.name() else return false
+  from = kit.sites[batch.order.origin].label else return false
+  to = kit.sites[batch.order.destination].label else return false
+  last = kit.sites[depot].label else return false
+
+  // The middle of the row is the same for the whole lot.
+  var middle = [u8(0); 4 * block_size]
+  status = if lot.is_stranded { stranded } else { delivered }
+  size =
+    last.put(edit middle, status.put(edit middle, to.put(edit middle, from.put(edit middle, 0))))
+
+  sheet.make_room(lot.count * row_room)
+  edit bytes = sheet.bytes[..]
+  (cells, first_number, warm_limit) =
+    (kit.cells[..], batch.number_of(lot.first), kit.network.warm_limit)
+  var end = sheet.size
   for index in 0..lot.count {
     finish = lot.parcel(index)
-    at = name.put(edit sheet, at, kit.parcel_numbers, finish.parcel)
-    at = put_bytes(edit sheet, at, middle, 0, size)
-    at = kit.cells.put(edit sheet, at, finish.minute)
-    at = kit.cells.put(edit sheet, at, finish.warm)
-    at = flags[Int(finish.is_flagged(kit.network.warm_limit))].put(edit sheet, at)
+    edit row = bytes[end..end + row_room]
+    var at = (kit.parcel_numbers.get(first_number + index) else return false).put(
+      edit row,
+      name.put(edit row, 0),
+    )
+    row[at..at + 64].copy_from(middle[..64])
+    if size > 64 { row[at + 64..at + 128].copy_from(middle[64..]) }
+    at = (cells.get(finish.minute) else return false).put(edit row, at + size)
+    at = (cells.get(finish.warm) else return false).put(edit row, at)
+    end += (if finish.is_flagged(warm_limit) { flagged } else { unflagged }).put(edit row, at)
   }
 
-  at
+  sheet.size = end
+  true
+}
+
+fn write_slowly(kit: Kit, cursor: BatchCursor, lot: FinishedLot, edit sheet: Sheet) {
+  hint.no_inline()
+
+  (batch, depots) = (cursor.batch(), kit.network.depots[..])
+  status = if lot.is_stranded { "stranded" } else { "delivered" }
+  var rows = ""
+  for index in 0..lot.count {
+    finish = lot.parcel(index)
+    flag = if finish.is_flagged(kit.network.warm_limit) { "yes" } else { "no" }
+    batch.add_parcel_name(finish.parcel, edit rows)
+    rows.add(",{depots[batch.order.origin].name},{depots[batch.order.destination].name}")
+    rows.add(",{status},{depots[lot.depot].name},{finish.minute},{finish.warm},{flag}\n")
+  }
+
+  sheet.add(rows)
 }

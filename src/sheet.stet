@@ -1,111 +1,93 @@
 // Writes the parts of CSV rows into a buffer. Each is copied in one fixed-size block, which spills
-// past its end, and the next part writes over the spill. Each function returns where its part ends.
-import hint
-import ./network { Network }
+// past its end, and the next part writes over the spill. The sizes have ranges, so one check of the
+// room covers a whole row. A row with a longer name or a larger number is written the slow way.
 
-// No part spills further than this.
-pub const spill = 32
+// The longest name that's copied as a block.
+pub const block_size = 32
 
-// The most that a number takes, with the marks around it.
-pub const max_number_size = 21
+pub type BlockSize = Int where 0 <= it <= block_size
 
-// Makes sure that there's room for `size` more bytes at `at`.
-pub inline fn make_room(edit sheet: List<u8>, at: Size, size: Size) {
-  if at + size + spill > sheet.size { sheet.grow_to(at + size + spill + (at >> 3), 0) }
+// The rows are the first `size` bytes. The rest is room for more.
+pub data Sheet { bytes: List<u8> = [], size: Size = 0 }
+
+pub inline fn Sheet.make_room(edit self, size: Size) {
+  if @size + size > @bytes.size { @bytes.grow_to(@size + size + (@size >> 3), 0) }
 }
 
-// `source` has to go on for `spill` bytes from `start`.
-pub inline fn put_bytes(edit sheet: [u8], at: Size, source: [u8], start: Size, size: Size) -> Size {
-  sheet[at..at + spill].copy_from(source[start..start + spill])
-  if size > spill { put_long_bytes(edit sheet, at, source[start..start + size]) }
-  at + size
+pub fn Sheet.add(edit self, text: [u8]) {
+  @make_room(text.size)
+  @bytes[@size..@size + text.size].copy_from(text)
+  @size += text.size
 }
 
-fn put_long_bytes(edit sheet: [u8], at: Size, bytes: [u8]) {
-  hint.no_inline()
-  sheet[at..at + bytes.size].copy_from(bytes)
-}
+// Up to 7 bytes of text, with their number in the top 3 bits.
+pub type Word { bits: u64 }
 
-// Up to 16 bytes of fixed text.
-pub data Word { low: u64, high: u64, size: u8 }
+pub const no_word = Word { bits: 0 }
 
 pub fn Word.new(text: [u8]) -> Word {
-  low = text.first_items(8).load_le64_padded()
-  Word { low, high: text[min(text.size, 8)..].load_le64_padded(), size: u8(text.size) }
+  require text.size <= 7
+
+  Word { bits: text.load_le64_padded() | (u64(text.size) << 61) }
 }
 
-pub inline fn Word.put(self, edit sheet: [u8], at: Size) -> Size {
-  sheet.store_le64(at + 8, @high)
-  sheet.store_le64(at, @low)
+// This and the other `put`s return where the text ends.
+pub inline fn Word.put(self, edit row: [u8], at: Size) -> Size {
+  row.store_le64(at, @bits)
+  at + Int(@bits >> 61)
+}
+
+// Each number below `wanted`, between two marks, as far as they fit in Words.
+pub fn numerals(before: Str, after: Str, wanted: Size) -> List<Word> {
+  var text = List<u8>()
+  List.filled_by(min(wanted, 10.pow(7 - before.size - after.size)), number => {
+    text.clear()
+    text.extend(before)
+    text.extend_number(number, 10)
+    text.extend(after)
+    Word(text)
+  })
+}
+
+pub data Block { bytes: [u8; block_size], size: BlockSize }
+
+// Returns none if the text is too long.
+pub fn Block.of(text: [u8]) -> Block? {
+  size = try BlockSize.of(text.size)
+  var bytes = [u8(0); block_size]
+  bytes[..size].copy_from(text)
+  Block { bytes, size }
+}
+
+pub inline fn Block.put(self, edit row: [u8], at: Size) -> Size {
+  row[at..at + block_size].copy_from(@bytes)
   at + @size
 }
 
-// Writes numbers between two marks, and has the small ones ready. Each of those is up to 7 bytes of
-// text, with its size in the eighth.
-pub type Numerals { ready: List<u64>, before: Text, after: Text }
-
-pub fn Numerals.new(before: Str, after: Str, wanted: Size) -> Numerals {
-  var text = List<u8>()
-  ready = List.filled_by(min(wanted, 10.pow(7 - before.size - after.size)), number => {
-    text.clear()
-    spell(edit text, before, number, after)
-    text.load_le64_padded() | (u64(text.size) << 56)
-  })
-
-  Numerals { ready, before, after }
+// Text that many rows share.
+pub data Phrase {
+  bytes: [u8; 2 * block_size] = [0; 2 * block_size],
+  size: Int where 0 <= it <= 2 * block_size = 0,
 }
 
-fn spell(edit text: List<u8>, before: Str, number: Int, after: Str) {
-  text.extend(before)
-  text.extend_number(number, 10)
-  text.extend(after)
+pub inline fn Phrase.put(self, edit row: [u8], at: Size) -> Size {
+  row[at..at + 2 * block_size].copy_from(@bytes)
+  at + @size
 }
 
-// From now on, 0 is written as nothing at all.
-pub fn Numerals.hide_zero(edit self) { @ready[0] = 0 }
+pub const departed = status(",departed")
+pub const delivered = status(",delivered")
+pub const stranded = status(",stranded")
 
-pub inline fn Numerals.put(self, edit sheet: [u8], at: Size, number: Int) -> Size {
-  text = @ready.get(number) else return @put_large(edit sheet, at, number)
-  sheet.store_le64(at, text)
-  at + Int(text >> 56)
+// A longer word, of 8 to 10 bytes.
+pub type Status { head: u64, tail: u16, size: Int where 8 <= it <= 10 }
+
+fn status(text: [u8]) -> Status {
+  Status { head: text.load_le64(0), tail: u16(text[8..].load_le64_padded()), size: text.size }
 }
 
-fn Numerals.put_large(self, edit sheet: [u8], at: Size, number: Int) -> Size {
-  hint.no_inline()
-
-  var end = at + @before.size + u64(max(number, 1)).ilog10() + 1, rest = number
-  sheet[at..at + @before.size].copy_from(@before)
-  sheet[end..end + @after.size].copy_from(@after)
-  for place in reverse at + @before.size..end {
-    sheet[place] = '0' + u8(rest % 10)
-    rest /= 10
-  }
-
-  end + @after.size
-}
-
-// The name of each depot, after a comma.
-pub type Labels { text: List<u8>, starts: List<Size>, pub readonly longest: Size }
-
-pub fn Labels.new(network: Network) -> Labels {
-  var text = List<u8>(), starts: List<Size> = [0]
-  for depot in network.depots {
-    text.extend(",{depot.name}")
-    starts.push(text.size)
-  }
-
-  text.grow_by(spill, 0)
-  Labels { text, starts, longest: network.depots.map(depot => depot.name.size + 1).max() else 0 }
-}
-
-pub inline fn Labels.put(self, edit sheet: [u8], at: Size, depot: Size) -> Size {
-  end = @starts[depot + 1]
-  put_bytes(edit sheet, at, @text, @starts[depot], end - @starts[depot])
-}
-
-test "a number is written the same whether or not it's ready" (number: Size) {
-  var sheet = List<u8>()
-  make_room(edit sheet, 0, max_number_size)
-  end = Numerals.new(",", "\n", each(0, 120)).put(edit sheet, 0, number)
-  expect sheet[..end] == ",{number}\n".bytes
+pub inline fn Status.put(self, edit row: [u8], at: Size) -> Size {
+  row.store_le64(at, @head)
+  row.store_le16(at + 8, @tail)
+  at + @size
 }

@@ -10,7 +10,9 @@ fn history_of(text: Str) -> List<Text> {
   outcome = run(network, routes, :histories)
   var desk = Desk {}
   Table.history.write_shelf(Kit.new(network, outcome.pages), 0, edit desk)
-  desk.sheet[..desk.size].utf8_lossy().lines().map(row => row.split(',').list()[1..].join(" "))
+  desk.sheet.bytes[..desk.sheet.size].utf8_lossy()
+    .lines()
+    .map(row => row.split(',').list()[1..].join(" "))
 }
 
 test "a sorter keeps its exact rate, and saves up nothing while it's idle" {

@@ -8,12 +8,12 @@ import ./journal { FiledPage, Shelf }
 import ./lot { pace_of, shelf_size }
 import ./network { Depot, Network }
 import ./parcels_table
-import ./sheet { Labels, Numerals }
+import ./sheet { Block, Sheet, Word, no_word, numerals }
 
 pub type Table = parcels | history
 
-// A depot's services are in `Kit.exits`, from `first_exit` on.
-pub data Site { first_exit: Size, pace: u16, is_chilled: Bool }
+// `label` is a comma and the depot's name. Its services are in `Kit.exits`, from `first_exit` on.
+pub data Site { label: Block?, first_exit: u32, pace: u16, is_chilled: Bool }
 
 pub data Exit { to: u32, travel: u32, warm_ride: u32 }
 
@@ -24,10 +24,10 @@ pub data Kit {
   end_of_schedule: Int,
   sites: List<Site>,
   exits: List<Exit>,
-  labels: Labels,
-  parcel_numbers: Numerals,
-  cells: Numerals,
-  last_cells: Numerals,
+  // These have "/5", ",5" and ",5\n" for each small number. A parcel that's alone is number 0.
+  parcel_numbers: List<Word>,
+  cells: List<Word>,
+  last_cells: List<Word>,
 }
 
 pub fn Kit.new(network: Network, pages: [FiledPage]) -> Kit {
@@ -39,38 +39,40 @@ pub fn Kit.new(network: Network, pages: [FiledPage]) -> Kit {
   }
 
   var sites = List<Site>(), exits = List<Exit>()
-  for number, Depot { parcels_per_hour, is_chilled, .. } in network.depots {
-    sites.push(Site { first_exit: exits.size, pace: pace_of(parcels_per_hour), is_chilled })
+  for number, Depot { name, parcels_per_hour, is_chilled, .. } in network.depots {
+    sites.push(Site {
+      label: Block.of(",{name}"),
+      first_exit: u32(exits.size),
+      pace: pace_of(parcels_per_hour),
+      is_chilled,
+    })
+
     exits.extend(exits_by_depot[number])
   }
 
   // Don't get more numbers ready than a small table would use.
   end_of_schedule = network.end_of_schedule()
-  few = min(network.parcel_count() + 1, 10_000)
-  var parcel_numbers = Numerals.new("/", "", few)
-  parcel_numbers.hide_zero()
+  minutes = min(end_of_schedule + 4096, 1000 + 4 * network.parcel_count())
+  largest_order = network.orders.map(piece => piece.largest_total).max() else 0
+  var parcel_numbers = numerals("/", "", largest_order + 1)
+  parcel_numbers[0] = no_word
   Kit {
     network,
     pages,
     end_of_schedule,
     sites,
     exits,
-    labels: Labels.new(network),
     parcel_numbers,
-    cells: Numerals.new(",", "", min(network.parcel_count(), end_of_schedule + few)),
-    last_cells: Numerals.new(",", "\n", few),
+    cells: numerals(",", "", minutes),
+    last_cells: numerals(",", "\n", minutes),
   }
 }
 
-// The memory that writing a shelf needs. Its rows are the first `size` bytes of `sheet`.
-pub data Desk {
-  shelf: Shelf = Shelf.new(),
-  scratch: List<u8> = [],
-  sheet: List<u8> = [],
-  size: Size = 0,
-}
+// The memory that writing a shelf needs.
+pub data Desk { shelf: Shelf = Shelf.new(), sheet: Sheet = Sheet {} }
 
 pub fn Table.write_shelf(self, kit: Kit, number: Size, edit desk: Desk) {
+  desk.sheet.size = 0
   match self {
     :parcels => parcels_table.write_shelf(kit, number, number * shelf_size, edit desk)
     :history => history_table.write_shelf(kit, number, number * shelf_size, edit desk)
@@ -105,7 +107,7 @@ pub fn Table.print(self, network: Network, pages: [FiledPage]) {
         desk
       },
       (edit _, take desk) => {
-        io.write_stdout(desk.sheet[..desk.size])
+        io.write_stdout(desk.sheet.bytes[..desk.sheet.size])
         Spares.give_back(desk)
       },
     )
