@@ -51,6 +51,6 @@ pub inline fn BatchCursor.name(self) -> Block? {
 }
 
 // A parcel's number in its batch counts from 1, or is 0 if it's alone there.
-pub inline fn BatchCursor.number_of(self, parcel: u32) -> Int {
-  Int(parcel) - @order.first_parcel + Int(@end > @order.first_parcel + 1)
+pub inline fn BatchCursor.number_of(self, parcel: u32) -> Size {
+  Int(parcel - @order.first_parcel) + Int(@end > Int(@order.first_parcel) + 1)
 }

@@ -7,25 +7,22 @@ import hint
 import ./batch_cursor { BatchCursor }
 import ./lot { Stairs, flat }
 import ./outcome { Stop }
-import ./sheet { Phrase, Sheet, Word, delivered, departed, no_word, stranded }
+import ./sheet { Phrase, Sheet, Word, delivered, departed, row_at, row_room, stranded }
 import ./tables { Desk, Kit }
 
 pub const heading = "parcel,depot,arrived,sorted,status,minute,warm_minutes\n"
 
-// A row that's written the quick way fits in this, with its spill.
-const row_room = 128
-
 // A lot as it reaches a depot. `warm` leaves out the origin's stairs. `is_short` says that every
 // leg so far has its phrase.
-data Place { depot: u32 = 0, arrived: Int = 0, warm: Int = 0, is_short: Bool = true }
+data Place { depot: u32 = 0, arrived: u32 = 0, warm: u32 = 0, is_short: Bool = true }
 
 // A stop that ended with a departure. The phrase is all of its row between the name and the warm
 // minutes. At the origin, it ends with the time of arrival.
 data Leg {
   place: Place = Place {},
-  sorted: Int = 0,
-  departs: Int = 0,
-  warm: Int = 0,
+  sorted: u32 = 0,
+  departs: u32 = 0,
+  warm: u32 = 0,
   phrase: Phrase = Phrase {},
 }
 
@@ -90,9 +87,9 @@ pub simd fn write_shelf(kit: Kit, number: Size, first_parcel: Size, edit desk: D
 // Fills in a leg whose place is known, and returns the next place.
 inline fn depart(kit: Kit, stop: Stop, is_origin: Bool, edit leg: Leg) -> Place {
   site = kit.sites[leg.place.depot]
-  leg.sorted = leg.place.arrived + stop.queued
+  leg.sorted = leg.place.arrived + u32(stop.queued)
   leg.departs = leg.sorted + stop.docked
-  leg.warm = leg.place.warm + stop.queued + if site.is_chilled { 0 } else { stop.docked }
+  leg.warm = leg.place.warm + u32(stop.queued) + if site.is_chilled { 0 } else { stop.docked }
 
   var is_short = false
   if site.label is some(label) and kit.cells.get(leg.departs) is some(departs) {
@@ -129,37 +126,41 @@ inline fn write_quickly(
   first_leg = trail.first() else return false
   name = batch.name() else return false
   label = kit.sites[last.place.depot].label else return false
-  (cells, last_cells) = (kit.cells[..], kit.last_cells[..])
+  (numbers, cells, last_cells) = (kit.parcel_numbers[..], kit.cells[..], kit.last_cells[..])
   arrived = cells.get(last.place.arrived) else return false
   departs = cells[first_leg.departs]
+  sorted = u32.of(last.sorted) else return false
+  last_warm = last.place.warm + (sorted - last.place.arrived)
   first_number = batch.number_of(last.first)
-  last_warm = last.place.warm + last.sorted - last.place.arrived
+  var first_rises = origin.stairs.climb_from(last.first - origin.first)
+  var last_rises = last.stairs.climb_from(0)
 
   sheet.make_room(last.count * (trail.size + 1) * row_room)
   edit bytes = sheet.bytes[..]
   var end = sheet.size
-  for index in 0..last.count {
-    number = kit.parcel_numbers.get(first_number + index) else return false
-    first_rise = origin.stairs.rise(last.first - origin.first + index)
+  for index in first_number..first_number + last.count {
+    (first_rise, last_rise) = (first_rises.next(), last_rises.next())
     extra_warm = if origin.is_chilled { first_rise } else { 0 }
-    last_rise = last.stairs.rise(index)
-    delivered_at = cells.get(last.sorted + last_rise) else return false
+
+    // A parcel's earlier rows have smaller numbers than these.
+    number = numbers.get(index) else return false
+    delivered_at = cells.get(Int(sorted) + last_rise) else return false
     warm = last_cells.get(last_warm + extra_warm + last_rise) else return false
 
-    edit first_row = bytes[end..end + row_room]
+    edit first_row = row_at(edit bytes, end)
     var at =
       first_leg.phrase.put(edit first_row, number.put(edit first_row, name.put(edit first_row, 0)))
-    at = cells[first_leg.sorted + first_rise].put(edit first_row, at)
+    at = cells[Int(first_leg.sorted) + first_rise].put(edit first_row, at)
     at = departs.put(edit first_row, departed.put(edit first_row, at))
     end += last_cells[first_leg.warm + extra_warm].put(edit first_row, at)
 
     for leg in trail[1..] {
-      edit row = bytes[end..end + row_room]
+      edit row = row_at(edit bytes, end)
       at = leg.phrase.put(edit row, number.put(edit row, name.put(edit row, 0)))
       end += last_cells[leg.warm + extra_warm].put(edit row, at)
     }
 
-    edit last_row = bytes[end..end + row_room]
+    edit last_row = row_at(edit bytes, end)
     at = label.put(edit last_row, number.put(edit last_row, name.put(edit last_row, 0)))
     at = delivered_at.put(edit last_row, arrived.put(edit last_row, at))
     at = delivered_at.put(edit last_row, delivered.put(edit last_row, at))
@@ -199,7 +200,7 @@ fn write_slowly(
     ended = if last.is_stranded { max(sorted, kit.end_of_schedule) } else { sorted }
     warm_here = (if depots[depot].is_chilled { sorted } else { ended }) - arrived
     rows.add("{name},{depots[depot].name},{arrived},{sorted}")
-    rows.add(",{status},{ended},{warm + extra_warm + warm_here}\n")
+    rows.add(",{status},{ended},{warm_here + warm + extra_warm}\n")
   }
 
   sheet.add(rows)

@@ -42,6 +42,29 @@ pub inline fn Stairs.rise(self, index: Int) -> Int {
   u32(@phase + ticks_per_parcel * index) / u32(@pace)
 }
 
+// Gives one rise after another, by adding a fraction instead of dividing.
+pub type Climb { height: Int, stride: Int }
+
+const fraction_bits = 26
+
+// A Climb's height for each tick, by pace. It's rounded up, by too little to reach a minute early.
+const slopes: List<u32> =
+  List.filled_by(max_pace + 1, pace => u32((1 << fraction_bits).ceil_div(max(pace, 1))))
+
+pub inline fn Stairs.climb_from(self, index: u32) -> Climb {
+  slope: Int = slopes[@pace]
+  Climb {
+    height: (@phase + Int(index) * ticks_per_parcel) * slope,
+    stride: ticks_per_parcel * slope,
+  }
+}
+
+pub inline fn Climb.next(edit self) -> Int {
+  rise = @height >> fraction_bits
+  @height += @stride
+  rise
+}
+
 // How many of the first `count` parcels have a rise of at most `minutes`.
 pub inline fn Stairs.count_within(self, minutes: u32, count: u32) -> u32 {
   ticks = (Int(minutes) + 1) * @pace - @phase

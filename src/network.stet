@@ -50,8 +50,8 @@ pub data Order { times: Times, first_parcel: u32, count: u32, origin: u32, desti
 pub inline fn Order.total(self) -> Int { Int(@count) * @times.count }
 
 // When one of the order's parcels is handed in.
-pub inline fn Order.minute_of(self, parcel: Int) -> Int {
-  @times.first + u32(parcel - @first_parcel) / @count * @times.interval
+pub inline fn Order.minute_of(self, parcel: u32) -> u32 {
+  @times.first + (parcel - @first_parcel) / @count * @times.interval
 }
 
 pub fn Order.first_hand_in(self) -> HandIn {

@@ -43,7 +43,7 @@ pub inline fn FinishedLot.warm_of(self, index: Int) -> Int {
   @warm + @first_stairs.rise(index) + @last_stairs.rise(index)
 }
 
-pub inline fn FinishedLot.parcel(self, index: Int) -> Finish {
+pub fn FinishedLot.parcel(self, index: Int) -> Finish {
   minute = @minute + @last_stairs.rise(index)
   Finish {
     parcel: @first + u32(index),
@@ -54,7 +54,7 @@ pub inline fn FinishedLot.parcel(self, index: Int) -> Finish {
   }
 }
 
-pub fn Finish.is_flagged(self, warm_limit: Int) -> Bool { @warm > warm_limit }
+pub inline fn is_flagged(warm: Int, warm_limit: Int) -> Bool { warm > warm_limit }
 
 // The pages are in no particular order. They have finishes or stops, as the run's Detail asks.
 pub data Outcome {

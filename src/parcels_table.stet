@@ -1,17 +1,14 @@
 // The rows of the `parcels` command.
 import hint
 import ./batch_cursor { BatchCursor }
-import ./outcome { FinishedLot }
-import ./sheet { Block, Phrase, Sheet, Word, block_size, delivered, stranded }
+import ./outcome { FinishedLot, is_flagged }
+import ./sheet { Block, Phrase, Sheet, Word, block_size, delivered, row_at, row_room, stranded }
 import ./tables { Desk, Kit }
 
 pub const heading = "parcel,from,to,status,depot,minute,warm_minutes,flagged\n"
 
 const flagged = Word(",yes\n")
 const unflagged = Word(",no\n")
-
-// A row that's written the quick way fits in this, with its spill.
-const row_room = 192
 
 pub simd fn write_shelf(kit: Kit, number: Size, first_parcel: Size, edit desk: Desk) {
   var batch = BatchCursor.new(kit.network, first_parcel)
@@ -47,19 +44,19 @@ inline fn write_quickly(
   edit bytes = sheet.bytes[..]
   (cells, first_number, warm_limit) =
     (kit.cells[..], batch.number_of(lot.first), kit.network.warm_limit)
+  numbers = kit.parcel_numbers[..]
+  var first_rises = lot.first_stairs.climb_from(0), last_rises = lot.last_stairs.climb_from(0)
   var end = sheet.size
-  for index in 0..lot.count {
-    finish = lot.parcel(index)
-    edit row = bytes[end..end + row_room]
-    var at = (kit.parcel_numbers.get(first_number + index) else return false).put(
-      edit row,
-      name.put(edit row, 0),
-    )
+  for index in first_number..first_number + lot.count {
+    last_rise = last_rises.next()
+    warm = lot.warm + first_rises.next() + last_rise
+    edit row = row_at(edit bytes, end)
+    var at = (numbers.get(index) else return false).put(edit row, name.put(edit row, 0))
     row[at..at + 64].copy_from(middle[..64])
     if size > 64 { row[at + 64..at + 128].copy_from(middle[64..]) }
-    at = (cells.get(finish.minute) else return false).put(edit row, at + size)
-    at = (cells.get(finish.warm) else return false).put(edit row, at)
-    end += (if finish.is_flagged(warm_limit) { flagged } else { unflagged }).put(edit row, at)
+    at = (cells.get(lot.minute + last_rise) else return false).put(edit row, at + size)
+    at = (cells.get(warm) else return false).put(edit row, at)
+    end += (if is_flagged(warm, warm_limit) { flagged } else { unflagged }).put(edit row, at)
   }
 
   sheet.size = end
@@ -74,7 +71,7 @@ fn write_slowly(kit: Kit, cursor: BatchCursor, lot: FinishedLot, edit sheet: She
   var rows = ""
   for index in 0..lot.count {
     finish = lot.parcel(index)
-    flag = if finish.is_flagged(kit.network.warm_limit) { "yes" } else { "no" }
+    flag = if is_flagged(finish.warm, kit.network.warm_limit) { "yes" } else { "no" }
     batch.add_parcel_name(finish.parcel, edit rows)
     rows.add(",{depots[batch.order.origin].name},{depots[batch.order.destination].name}")
     rows.add(",{status},{depots[lot.depot].name},{finish.minute},{finish.warm},{flag}\n")

@@ -2,7 +2,7 @@
 import unicode
 import ./grouping { Grouping }
 import ./network { Network }
-import ./outcome { Outcome }
+import ./outcome { Outcome, is_flagged }
 import ./summary { Summary }
 import ./threads { Hold, Run, ThreadStats }
 
@@ -48,7 +48,7 @@ fn warmest_parcels(network: Network, outcome: Outcome) -> Text {
       "delivered at {finish.minute / 60}:{(finish.minute % 60).zero_pad(2)}"
     }
 
-    flag = if finish.is_flagged(network.warm_limit) { "yes" } else { "no" }
+    flag = if is_flagged(finish.warm, network.warm_limit) { "yes" } else { "no" }
     from = network.depots[batch.order.origin].name
     rows.push([
       name,

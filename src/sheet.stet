@@ -14,6 +14,15 @@ pub inline fn Sheet.make_room(edit self, size: Size) {
   if @size + size > @bytes.size { @bytes.grow_to(@size + size + (@size >> 3), 0) }
 }
 
+// A row that's written the quick way fits in this, with its spill.
+pub const row_room = 192
+
+// A sheet is too large to stay in the cache, so this also starts to fetch the rows to come.
+pub inline fn row_at(bytes: [u8], start: Size) -> edit [u8] {
+  bytes.prefetch(start + 1024)
+  bytes[start..start + row_room]
+}
+
 pub fn Sheet.add(edit self, text: [u8]) {
   @make_room(text.size)
   @bytes[@size..@size + text.size].copy_from(text)
