@@ -1,13 +1,13 @@
 // A group of depots with a clock of its own. It goes only as far as its neighbors' promises make
 // safe. Nothing here waits: the caller carries the messages.
 import ./agenda { Agenda }
+import ./crossings { Crossings }
 import ./depots { Depots }
 import ./grouping { Grouping }
 import ./inbox { Inbox }
 import ./journal { Page }
-import ./lot { Lot }
 import ./network { Network, Service, end_of_time }
-import ./outbox { Crossing, Message, Outbox, Promise, final_promise }
+import ./outbox { Message, Outbox, Promise, final_promise }
 import ./outcome { Detail, Outcome }
 import ./routes { Routes }
 
@@ -18,9 +18,11 @@ pub type Group {
   depots: Depots,
   agenda: Agenda,
   inbox: Inbox,
-  // One for each group. Those that no truck goes to have an empty timetable.
-  outboxes: List<Outbox>,
+  neighbors: List<Neighbor>,
 }
+
+// A group that this one sends trucks to.
+data Neighbor { number: Size, crossings: Crossings, outbox: Outbox }
 
 pub fn Group.new(
   network: Network,
@@ -36,35 +38,31 @@ pub fn Group.new(
   agenda = Agenda.new(network, is_own, depots.lanes.arrival_times)
 
   // A link that's on no parcel's route has no lanes, so it holds nobody back.
-  var timetables = List.filled(grouping.names.size, List<Crossing>())
+  var lanes_to = List.filled(grouping.names.size, List<Size>())
   var promises = List.filled(grouping.names.size, final_promise)
-  for index in depots.lanes.services {
+  for lane, index in depots.lanes.services {
     Service { link, departures, travel, .. } = network.services[index]
     sender = grouping.group_of[network.links[link].from]
     receiver = grouping.group_of[network.links[link].to]
     if receiver != number {
-      for departs in Int(departures.first)..=departures.last() by departures.interval {
-        crossing = Crossing {
-          service: u32(index),
-          link: u32(link),
-          departs: u32(departs),
-          arrives: departs + travel,
-        }
-
-        timetables[receiver].push(crossing)
-      }
+      lanes_to[receiver].push(lane)
     } else if sender != number and departures.first + travel < promises[sender].minute {
       promises[sender] = Promise { minute: departures.first + travel, link }
     }
   }
 
-  var outboxes = List<Outbox>()
-  for edit timetable in timetables {
-    timetable.sort_by_int(crossing => crossing.departs)
-    outboxes.push(Outbox.new(number, timetable.take()))
+  var neighbors = List<Neighbor>()
+  for receiver, lanes in lanes_to {
+    if lanes.is_empty() { continue }
+    crossings = Crossings.new(network, depots.lanes, lanes)
+    neighbors.push(Neighbor {
+      number: receiver,
+      outbox: Outbox.new(number, crossings.promise().minute),
+      crossings,
+    })
   }
 
-  Group { number, depots, agenda, inbox: Inbox.new(promises), outboxes }
+  Group { number, depots, agenda, inbox: Inbox.new(promises), neighbors }
 }
 
 pub fn Group.receive(edit self, message: Message) {
@@ -92,23 +90,11 @@ pub fn Group.advance(edit self, effort: Int) -> Progress {
 
 // Calls `send` with each neighbor that can be promised more, and the message for it.
 pub fn Group.send_messages(edit self, send: fn(Size, take Message)) {
-  var lots = List<Lot>()
-  for receiver, edit outbox in @outboxes {
-    // A truck may leave in the clock's own minute, since nothing that arrives then is sorted in
-    // time for it. That's what moves the promises on, even over links with no travel time.
-    while outbox.timetable.get(outbox.departed) is some(truck) and truck.departs <= @inbox.clock {
-      edit lane = @depots.lanes.of_service(truck.service)
-      lots.clear()
-      while lane.has_due(u32(truck.arrives)) {
-        lots.push(lane.front())
-        lane.drop_front()
-      }
-
-      lane.end_minute(u32(truck.arrives))
-      outbox.depart(lots)
+  for edit neighbor in @neighbors {
+    neighbor.crossings.send_off(@inbox.clock, edit @depots.lanes, edit neighbor.outbox)
+    if neighbor.outbox.take_message(neighbor.crossings.promise()) is some(message) {
+      send(neighbor.number, message)
     }
-
-    if outbox.take_message() is some(message) { send(receiver, message) }
   }
 }
 

@@ -3,7 +3,7 @@ import tasks
 
 fn promise(minute: Int) -> Promise { Promise { minute, link: minute } }
 
-fn message(arrivals: [outbox.Arrival], promised: Int) -> Message {
+fn message(arrivals: [u32], promised: Int) -> Message {
   loads = arrivals.map(arrives => outbox.Load { service: 0, arrives, size: 0 })
   Message { sender: 0, loads, lots: [], promise: promise(promised) }
 }
