@@ -1,5 +1,5 @@
 // Decides which depots share a thread. The choice changes a run's speed, and never its results.
-import ./network { Network, Refusal }
+import ./network { Link, Network, Refusal, max_minutes }
 import ./routes { Routes }
 
 // The most threads that the runtime can start.
@@ -27,19 +27,32 @@ pub fn Grouping.from_names(network: Network) -> Grouping {
 // Makes at most `count` groups with about equal work. Depots that are close together are kept
 // together, since a promise over a short link can't reach far ahead.
 pub fn Grouping.balanced(network: Network, routes: Routes, count: GroupCount) -> Grouping {
-  traffic = routes.parcels_per_link
-  var clusters = Clusters.new(work_per_depot(network, routes))
+  work = work_per_depot(network, routes)
+  used = List
+    .filled_by(network.links.size, link => link)
+    .filter(link => routes.parcels_per_link[link] > 0)
+  links = used.map(link => network.links[link]).sorted_by(link => link.travel)
 
-  // The slack keeps a natural region whole when it's only a little over its share.
-  max_work = clusters.work.sum() * 11 / (10 * count)
-  used = List.filled_by(traffic.size, link => link).filter(link => traffic[link] > 0)
-  for link in used.sorted_by(link => network.links[link].travel) {
-    clusters.join(network.links[link].from, network.links[link].to, max_work)
-  }
+  // The slack keeps a natural region whole when it's only a little over its share. Smaller clusters
+  // can be shared out more evenly, and are better unless they cut much shorter links.
+  coarse = share_out(work, links, count, max_work: work.sum() * 11 / (10 * count))
+  fine = share_out(work, links, count, max_work: work.sum() / (6 * count))
+  is_fine_better =
+    fine.most_work < coarse.most_work and fine.shortest_cut * 4 >= coarse.shortest_cut * 3
+  if is_fine_better { fine.grouping } else { coarse.grouping }
+}
+
+// `shortest_cut` is the least travel time between two groups.
+data Division { grouping: Grouping, most_work: Int, shortest_cut: Int }
+
+// `links` are in order of travel time.
+fn share_out(work_by_depot: [Int], links: [Link], count: GroupCount, max_work: Int) -> Division {
+  var clusters = Clusters.new(work_by_depot)
+  for link in links { clusters.join(link.from, link.to, max_work) }
 
   // The heaviest cluster goes first, and each goes to the group that has the least work so far.
   var roots = List<Size>()
-  for depot in 0..network.depots.size { roots.push(clusters.root_of(depot)) }
+  for depot in 0..work_by_depot.size { roots.push(clusters.root_of(depot)) }
   var group_work = List.filled(count, 0), groups = Map<Size, Size>()
   for root in Set.of(roots).keys().sorted_by(root => -clusters.work[root]) {
     lightest = group_work.find_min_by(work => work) else panic("there's at least one group")
@@ -47,9 +60,14 @@ pub fn Grouping.balanced(network: Network, routes: Routes, count: GroupCount) ->
     group_work[lightest] += clusters.work[root]
   }
 
-  Grouping {
-    names: List.filled_by(min(count, groups.size), group => "{group + 1}"),
-    group_of: roots.map(root => groups.get(root) else panic("every cluster has a group")),
+  names = List.filled_by(min(count, groups.size), group => "{group + 1}")
+  group_of = roots.map(root => groups.get(root) else panic("every cluster has a group"))
+  first_cut = links.first_where(link => group_of[link.from] != group_of[link.to])
+  shortest_cut: Int = first_cut?.travel else max_minutes
+  Division {
+    grouping: Grouping { names, group_of },
+    most_work: group_work.max() else 0,
+    shortest_cut,
   }
 }
 

@@ -39,3 +39,18 @@ fn named_groups(count: Size) -> Grouping {
 
 expect named_groups(256).names.size == 256
 expect named_groups(257) fails Refusal { .. }
+
+// Each region is a hub and a town. Whole regions would fit a share with its slack eleven at a time.
+test "regions are shared out evenly, and kept whole" {
+  var text = "limit 5\n"
+  for r in 0..20 { text.add("depot hub{r} rate 1\ndepot town{r} rate 1\n") }
+  for r in 0..20 {
+    text.add("truck town{r} hub{r} at 0 travel 5\ntruck hub{r} hub{(r + 1) % 20} at 0 travel 100\n")
+    text.add("parcels p{r} town{r} hub{(r + 1) % 20} at 0 count 9\n")
+  }
+
+  network = network_file.parse(text)
+  group_of = Grouping.balanced(network, Routes.plan(network), 2).group_of
+  expect group_of.count(group => group == 0) == 20
+  expect group_of.chunks(2).all(region => region[0] == region[1])
+}

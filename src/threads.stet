@@ -11,7 +11,7 @@ import ./routes { Routes }
 
 // How many events a busy thread handles before it stops to exchange messages. Fewer would
 // mean more messages, and more would leave its neighbors waiting.
-const effort_between_messages = 512
+const effort_between_messages = 1500
 
 // How often a thread had to wait for a promise about one link, and for how long in all.
 pub data Hold { count: Int = 0, time: Duration = 0s }
