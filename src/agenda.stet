@@ -17,7 +17,8 @@ pub type Agenda {
 pub fn Agenda.new(network: Network, is_own: [Bool], arrival_times: [Times]) -> Agenda {
   from network
 
-  orders = network.orders.flat_map(piece => piece.standing().filter(order => is_own[order.origin]))
+  orders =
+    network.orders.flat_map(piece => piece.standing_orders().filter(order => is_own[order.origin]))
   Agenda {
     trucks: Repeats.new(arrival_times),
     standing: orders.map(order => order.first_hand_in()),

@@ -1,14 +1,27 @@
-// A hash table from numbers to numbers. Unlike in a Map, neighboring keys almost never collide, so
-// a lookup has no branch that's hard to predict.
+// A table from numbers to numbers. If its keys are all small they're its indexes, and otherwise
+// it's a hash table. Either way, a lookup seldom has a branch that's hard to predict.
 
 const unused = -1
 
 data Slot { key: Int = unused, value: Int = 0 }
 
-// At most half of the slots are used. There are 2^(64 - shift) of them.
-pub type Counts { slots: List<Slot>, shift: Int where 1 <= it <= 63, size: Size = 0 }
+// A key's first slot is `key *% multiplier >> shift`. At most half of a hash table's slots are
+// used.
+pub type Counts {
+  slots: List<Slot>,
+  multiplier: u64,
+  shift: Int where 0 <= it <= 63,
+  size: Size = 0,
+}
 
-pub fn Counts.new() -> Counts { Counts { slots: List.filled(16, Slot {}), shift: 60 } }
+// Every key has to be below `key_count`.
+pub fn Counts.new(key_count: Size) -> Counts {
+  if key_count <= 1 << 13 {
+    return Counts { slots: List.filled(key_count, Slot {}), multiplier: 1, shift: 0 }
+  }
+
+  Counts { slots: List.filled(16, Slot {}), multiplier: 0x9e37_79b9_7f4a_7c15, shift: 60 }
+}
 
 // Returns 0 for a key that was never added.
 pub inline fn Counts.get(self, key: Size) -> Int { @slots[@find(key)].value }
@@ -18,6 +31,12 @@ pub inline fn Counts.add(edit self, key: Size, amount: Int) {
   if @slots[at].key == unused { @insert(key, amount) } else { @slots[at].value += amount }
 }
 
+pub fn Counts.add_all(edit self, other: Counts) {
+  for slot in other.slots {
+    if slot.key != unused { @add(slot.key, slot.value) }
+  }
+}
+
 // In order of key.
 pub fn Counts.entries(self) -> List<(Size, Int)> {
   used = @slots.filter(slot => slot.key != unused).sorted_by(slot => slot.key)
@@ -25,14 +44,14 @@ pub fn Counts.entries(self) -> List<(Size, Int)> {
 }
 
 inline fn Counts.find(self, key: Size) -> Size {
-  var at = Size((u64(key) *% 0x9e37_79b9_7f4a_7c15) >> @shift)
+  var at = Size((u64(key) *% @multiplier) >> @shift)
   while @slots[at].key != key and @slots[at].key != unused { at = (at + 1) % @slots.size }
   at
 }
 
 fn Counts.insert(edit self, key: Size, value: Int) {
   @size += 1
-  if @size * 2 > @slots.size {
+  if @shift > 0 and @size * 2 > @slots.size {
     @shift -= 1
     for slot in replace(edit @slots, List.filled(@size * 4 - 4, Slot {})) {
       if slot.key != unused { @slots[@find(slot.key)] = slot }
@@ -42,10 +61,11 @@ fn Counts.insert(edit self, key: Size, value: Int) {
   @slots[@find(key)] = Slot { key, value }
 }
 
-test "it agrees with a Map" (additions: List<(u8, u8)>, spacing: u32) {
-  var counts = Counts.new(), model = Map<Size, Int>()
+test "it agrees with a Map" (additions: List<(u8, u8)>, is_sparse: Bool) {
+  spacing = if is_sparse { 1 << 30 } else { 1 }
+  var counts = Counts.new(256 * spacing), model = Map<Size, Int>()
   for (number, amount) in additions {
-    key: Size = Int(number) * Int(spacing)
+    key: Size = Int(number) * spacing
     expect counts.get(key) == (model.get(key) else 0)
     counts.add(key, amount)
     model.get_or_insert(key, 0) += amount

@@ -43,7 +43,7 @@ pub fn Lanes.new(network: Network, routes: Routes, is_own: [Bool]) -> Lanes {
   })
 
   services = inward + outward
-  var lane_by_service = Counts.new()
+  var lane_by_service = Counts.new(network.services.size)
   for lane, number in services { lane_by_service.add(number, lane) }
 
   all = services.map(number => {

@@ -79,7 +79,7 @@ fn read_ahead(pieces: Pieces, reader: Reader, first: Size, edit ahead: [(Orders,
 }
 
 fn Reader.read_only_orders(self, lines: [u8]) -> (Orders, Fingerprints)? {
-  var draft = Draft.new(), at: Size = 0
+  var draft = Draft.new(lines.size), at: Size = 0
   while at < lines.size {
     at = quick_lines.read(lines, at, @short_names, @depot_by_name, edit draft)
     words = words_of(try take_line(lines, edit at).utf8())
@@ -120,7 +120,7 @@ fn take_line(lines: [u8], edit at: Size) -> [u8] {
 fn words_of(line: Str) -> List<Str> { line.cut('#').0.words().list() }
 
 fn Reader.read_lines(edit self, lines: [u8]) -> Orders {
-  var draft = Draft.new(), at: Size = 0
+  var draft = Draft.new(lines.size), at: Size = 0
   while at < lines.size {
     if @batch_names is none {
       at = quick_lines.read(lines, at, @short_names, @depot_by_name, edit draft)

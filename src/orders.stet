@@ -7,20 +7,47 @@ import ./sorting { sort_into }
 // A piece's lines are numbered in 16 bits.
 pub const max_lines = 1 << 16
 
+// An order with one hand-in, whose numbers are small enough for 12 bytes. Its parcels are numbered
+// from the start of its piece.
+pub type Single {
+  minute_and_count: u32,
+  first_parcel: u32,
+  pub readonly origin: u16,
+  pub readonly destination: u16,
+}
+
+pub inline fn Single.minute(self) -> u32 { @minute_and_count >> 8 }
+
+pub inline fn Single.count(self) -> u32 { @minute_and_count & 255 }
+
+pub inline fn Single.hand_in(self, piece_start: u32) -> HandIn {
+  HandIn {
+    minute: @minute(),
+    first_parcel: piece_start + @first_parcel,
+    count: @count(),
+    origin: @origin,
+    destination: @destination,
+  }
+}
+
 // Collects the lines in the order of the file.
 pub type Draft {
-  // The first hand-in of each line, with `standing_mark` as its minute if it has more.
-  hand_ins: List<HandIn> = [],
-  repeats: List<Times> = [],
+  // There's one for each line. If that's in `standing`, its count is 0.
+  singles: List<Single> = [],
+  standing: List<Order> = [],
   names: List<u8> = [],
   name_ends: List<u32> = [],
   pub readonly parcel_count: Int = 0,
-  largest_total: Int = 0,
 }
 
-const standing_mark = u32.max_value()
-
-pub fn Draft.new() -> Draft { Draft {} }
+// It has room for the usual lines in that many bytes.
+pub fn Draft.new(byte_count: Size = 0) -> Draft {
+  var draft = Draft {}
+  draft.singles.reserve(byte_count / 40)
+  draft.name_ends.reserve(byte_count / 40)
+  draft.names.reserve(byte_count / 4)
+  draft
+}
 
 pub inline fn Draft.add(
   edit self,
@@ -30,28 +57,35 @@ pub inline fn Draft.add(
   times: Times,
   count: u32,
 ) {
-  if times.count > 1 { @repeats.push(times) }
-  minute = if times.count > 1 { standing_mark } else { times.first }
-  @hand_ins.push(HandIn { minute, first_parcel: u32(@parcel_count), count, origin, destination })
-  total = Int(count) * times.count
-  @parcel_count += total
-  @largest_total = max(@largest_total, total)
+  first_parcel = u32(@parcel_count)
+  if ((times.count >> 1) | (times.first >> 24) | (count >> 8) | ((origin | destination) >> 16))
+      == 0 {
+    minute_and_count = (times.first << 8) | count
+    @singles.push(Single {
+      minute_and_count,
+      first_parcel,
+      origin: u16(origin),
+      destination: u16(destination),
+    })
+  } else {
+    @singles.push(Single { minute_and_count: 0, first_parcel, origin: 0, destination: 0 })
+    @standing.push(Order { times, first_parcel, count, origin, destination })
+  }
+
+  @parcel_count += Int(count) * times.count
   @names.extend(name)
   @name_ends.push(u32(@names.size))
 }
 
 pub type Orders {
-  // The number of the piece's first parcel. In `hand_ins`, they're numbered from 0.
+  // The number of the piece's first parcel.
   pub first_parcel: u32 = 0,
   pub readonly parcel_count: Int,
-  // The most parcels of any one line.
-  pub readonly largest_total: Int,
-  // The single orders in order of time, and then the standing ones. Ties are in the order of the
-  // file.
-  hand_ins: List<HandIn>,
-  // The times of each standing order.
-  repeats: List<Times>,
-  // Where each line is in `hand_ins`.
+  // In order of time, and then in the order of the file.
+  pub readonly singles: List<Single>,
+  // All of the other orders, in the order of the file.
+  standing: List<Order>,
+  // Where each line is in `singles`, or in `standing` as if that came after it.
   places: List<u16>,
   // These lie end to end, with padding so that a whole block can be read from each.
   pub readonly names: List<u8>,
@@ -59,54 +93,57 @@ pub type Orders {
 }
 
 pub fn Draft.finish(self) -> Orders {
-  var earliest = standing_mark, latest: u32 = 0
-  for hand_in in @hand_ins {
-    earliest = min(earliest, hand_in.minute)
-    latest = max(latest, if hand_in.minute == standing_mark { 0 } else { hand_in.minute })
+  var earliest = u32.max_value(), latest: u32 = 0
+  for single in @singles {
+    earliest = min(earliest, if single.count() == 0 { u32.max_value() } else { single.minute() })
+    latest = max(latest, single.minute())
   }
 
   span = max(Int(latest) - earliest + 1, 0)
-  lines = List.filled_by(@hand_ins.size, line => u16(line))
+  lines = List.filled_by(@singles.size, line => u16(line))
   var by_time = List<u16>(), places = List<u16>.filled(lines.size, 0)
-  sort_into(lines, span + 1, edit by_time, line => min(@hand_ins[line].minute - earliest, span))
-  for place, line in by_time { places[line] = u16(place) }
+  sort_into(lines, span + 1, edit by_time, line => {
+    if @singles[line].count() == 0 { span } else { @singles[line].minute() - earliest }
+  })
 
+  for place, line in by_time { places[line] = u16(place) }
+  var names = List<u8>()
+  names.reserve_exact(@names.size + block_size)
+  names.extend(@names)
+  names.grow_by(block_size, 0)
   Orders {
     parcel_count: @parcel_count,
-    largest_total: @largest_total,
-    hand_ins: by_time.map(line => @hand_ins[line]),
-    repeats: @repeats,
+    singles: by_time[..lines.size - @standing.size].map(line => @singles[line]),
+    standing: @standing,
     places,
-    names: concat([@names, [u8(0); block_size]]),
+    names,
     name_ends: @name_ends,
   }
 }
 
 pub fn Orders.line_count(self) -> Size { @places.size }
 
-// In order of time. Their parcels are numbered from `first_parcel`.
-pub inline fn Orders.singles(self) -> [HandIn] { @hand_ins[..@hand_ins.size - @repeats.size] }
+pub fn Orders.standing_orders(self) -> List<Order> { @standing.map(order => @renumber(order)) }
 
-// In the order of the file.
-pub fn Orders.standing(self) -> List<Order> {
-  List.filled_by(@repeats.size, index => @order_at(@singles().size + index))
+pub inline fn Orders.order(self, line: Size) -> Order {
+  single =
+    @singles.get(@places[line]) else return @renumber(@standing[@places[line] - @singles.size])
+  HandIn { minute, first_parcel, count, origin, destination } = single.hand_in(@first_parcel)
+  Order {
+    times: Times { first: minute, interval: 1, count: 1 },
+    first_parcel,
+    count,
+    origin,
+    destination,
+  }
 }
 
-pub inline fn Orders.order(self, line: Size) -> Order { @order_at(@places[line]) }
+inline fn Orders.renumber(self, order: Order) -> Order {
+  Order { ..order, first_parcel: @first_parcel + order.first_parcel }
+}
 
 pub inline fn Orders.prefetch_order(self, line: Size) {
-  if @places.get(line) is some(place) { @hand_ins.prefetch(place) }
-}
-
-inline fn Orders.order_at(self, place: Size) -> Order {
-  HandIn { minute, first_parcel, count, origin, destination } = @hand_ins[place]
-  times = if minute == standing_mark {
-    @repeats[place - @singles().size]
-  } else {
-    Times { first: minute, interval: 1, count: 1 }
-  }
-
-  Order { times, first_parcel: @first_parcel + first_parcel, count, origin, destination }
+  if @places.get(line) is some(place) { @singles.prefetch(place) }
 }
 
 // Where a line's name begins and ends in `names`.
@@ -120,9 +157,22 @@ pub fn Orders.name(self, line: Size) -> Str {
 }
 
 pub fn Orders.line_of(self, parcel: Int) -> Size {
-  @places.partition_point(place => @first_parcel + @hand_ins[place].first_parcel <= parcel) - 1
+  var low: Size = 0, high = @line_count()
+  while high - low > 1 {
+    middle = (low + high) / 2
+    if @order(middle).first_parcel <= parcel { low = middle } else { high = middle }
+  }
+
+  low
 }
 
 pub fn Orders.last_minute(self) -> Int {
-  max(@singles().last()?.minute else 0, @repeats.map(times => times.last()).max() else 0)
+  var last: Int = @singles.last()?.minute() else 0
+  for order in @standing { last = max(last, order.times.last()) }
+  last
+}
+
+// No line has more parcels than this.
+pub fn Orders.largest_total(self) -> Int {
+  max(255, @standing.map(order => order.total()).max() else 0)
 }

@@ -9,7 +9,8 @@ import ./network { Network, Refusal }
 const no_link = u32.max_value()
 
 // A depot's spurs, and the hubs at their far ends. Where it has no spur, it's its own hub.
-data Spurs { link_out: u32, hub_out: u32, link_in: u32, hub_in: u32 }
+// `previous` is the depot that `hub_in` stands for.
+data Spurs { link_out: u32, hub_out: u32, link_in: u32, hub_in: u32, previous: u32 }
 
 // `of_depot` refers to a hub by its position in `depots`.
 data Hubs { depots: List<Size>, of_depot: List<Spurs> }
@@ -63,8 +64,8 @@ pub fn Routes.plan(network: Network) -> Routes {
   }
 
   hubs = Hubs.find(network)
-  Demand { per_trunk, per_link, per_origin } = Demand.count(network, hubs)
-  entries = per_trunk.entries()
+  demand = Demand.count(network, hubs)
+  entries = demand.per_trunk.entries()
   by_last_hub = entries.chunks_by(((trunk, _)) => hubs.ends_of(trunk).1)
   paths = parallel
     .map(by_last_hub, trunks => {
@@ -79,11 +80,11 @@ pub fn Routes.plan(network: Network) -> Routes {
   }
 
   var routes = Routes {
-    hubs,
     steps: [],
-    first_step_by_trunk: Counts.new(),
-    parcels_per_link: per_link,
-    parcels_per_origin: per_origin,
+    first_step_by_trunk: Counts.new(hubs.trunk_count()),
+    parcels_per_link: demand.per_spur(network, hubs),
+    parcels_per_origin: demand.per_depot.map(flow => flow.sent + flow.sent_without_trunk),
+    hubs,
   }
 
   routes.add_steps([])
@@ -127,7 +128,7 @@ fn Hubs.find(network: Network) -> Hubs {
 
     hub_out = u32(numbers.get_or_insert(next, numbers.size))
     hub_in = u32(numbers.get_or_insert(previous, numbers.size))
-    of_depot.push(Spurs { link_out, hub_out, link_in, hub_in })
+    of_depot.push(Spurs { link_out, hub_out, link_in, hub_in, previous: u32(previous) })
   }
 
   Hubs { depots: numbers.keys(), of_depot }
@@ -136,24 +137,26 @@ fn Hubs.find(network: Network) -> Hubs {
 // Gives a number to the pair of hubs that a route passes. Returns none if the origin is the
 // destination, or the hub of its spur in.
 inline fn Hubs.trunk(self, origin: Size, destination: Size) -> Size? {
-  last = @of_depot[destination].hub_in
-  if origin == destination or origin == @depots[last] { return none }
-  Int(last) * @depots.size + @of_depot[origin].hub_out
+  Spurs { hub_in, previous, .. } = @of_depot[destination]
+  if origin == destination or origin == previous { return none }
+  Int(hub_in) * @depots.size + @of_depot[origin].hub_out
 }
+
+fn Hubs.trunk_count(self) -> Size { @depots.size * @depots.size }
 
 // The depots where a trunk begins and ends.
 fn Hubs.ends_of(self, trunk: Size) -> (Size, Size) {
   (@depots[trunk % @depots.size], @depots[trunk / @depots.size])
 }
 
-// Counts of parcels. `per_link` only covers the spurs.
-data Demand { per_trunk: Counts, per_link: List<Int>, per_origin: List<Int> }
+// Counts of parcels. `received` leaves out those that start where they end.
+data Flow { sent: Int = 0, sent_without_trunk: Int = 0, received: Int = 0 }
+data Demand { per_trunk: Counts, per_depot: List<Flow> }
 
 fn Demand.count(network: Network, hubs: Hubs) -> Demand {
   nothing = Demand {
-    per_trunk: Counts.new(),
-    per_link: List.filled(network.links.size, 0),
-    per_origin: List.filled(network.depots.size, 0),
+    per_trunk: Counts.new(hubs.trunk_count()),
+    per_depot: List.filled(network.depots.size, Flow {}),
   }
 
   parallel.fold(
@@ -162,11 +165,11 @@ fn Demand.count(network: Network, hubs: Hubs) -> Demand {
     nothing,
     (edit demand, index) => {
       piece = network.orders[index]
-      for single in piece.singles() {
-        demand.add(hubs, single.origin, single.destination, single.count)
+      for single in piece.singles {
+        demand.add(hubs, single.origin, single.destination, single.count())
       }
 
-      for order in piece.standing() {
+      for order in piece.standing_orders() {
         demand.add(hubs, order.origin, order.destination, order.total())
       }
     },
@@ -175,19 +178,33 @@ fn Demand.count(network: Network, hubs: Hubs) -> Demand {
 }
 
 inline fn Demand.add(edit self, hubs: Hubs, origin: Size, destination: Size, parcels: Int) {
-  @per_origin[origin] += parcels
-  if origin == destination { return }
-  (link_out, link_in) = (hubs.of_depot[origin].link_out, hubs.of_depot[destination].link_in)
-  if link_in != no_link { @per_link[link_in] += parcels }
-  trunk = hubs.trunk(origin, destination) else return
-  if link_out != no_link { @per_link[link_out] += parcels }
-  @per_trunk.add(trunk, parcels)
+  if origin != destination { @per_depot[destination].received += parcels }
+  if hubs.trunk(origin, destination) is some(trunk) {
+    @per_depot[origin].sent += parcels
+    @per_trunk.add(trunk, parcels)
+  } else {
+    @per_depot[origin].sent_without_trunk += parcels
+  }
 }
 
 fn Demand.merge(edit self, other: Demand) {
-  for (trunk, parcels) in other.per_trunk.entries() { @per_trunk.add(trunk, parcels) }
-  for link, parcels in other.per_link { @per_link[link] += parcels }
-  for depot, parcels in other.per_origin { @per_origin[depot] += parcels }
+  @per_trunk.add_all(other.per_trunk)
+  for depot, flow in other.per_depot {
+    @per_depot[depot].sent += flow.sent
+    @per_depot[depot].sent_without_trunk += flow.sent_without_trunk
+    @per_depot[depot].received += flow.received
+  }
+}
+
+// The parcels that take each link as a spur.
+fn Demand.per_spur(self, network: Network, hubs: Hubs) -> List<Int> {
+  var counts = List.filled(network.links.size, 0)
+  for depot, spurs in hubs.of_depot {
+    if spurs.link_out != no_link { counts[spurs.link_out] += @per_depot[depot].sent }
+    if spurs.link_in != no_link { counts[spurs.link_in] += @per_depot[depot].received }
+  }
+
+  counts
 }
 
 // Names the first line that needs a broken trunk, of those with the first such destination.

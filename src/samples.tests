@@ -35,7 +35,7 @@ pub fn random_file(seed: Int) -> Text {
 
   for i in 0..rng.below(12) {
     (from, to) = (names[rng.below(names.size)], names[rng.below(names.size)])
-    count = 1 + rng.below(pick(edit rng, [1, 5, 5, 30, 140]))
+    count = 1 + rng.below(pick(edit rng, [1, 5, 5, 30, 140, 400]))
     text.add("parcels {any_prefix(edit rng)}{i} {from} {to} {any_times(edit rng, unit, 0.3, 30)}")
     text.add(if count > 1 { " count {count}\n" } else { "\n" })
   }

@@ -1,12 +1,12 @@
 // Goes through the single orders at some depots, in order of time. Each piece of the file has its
 // own in that order, so this keeps a position in each, and merges them a window at a time.
 import ./network { HandIn, end_of_time }
-import ./orders { Orders }
+import ./orders { Orders, Single }
 import ./sorting { sort_into }
 import ./window { Width, leading }
 
 // `left` has the orders that have yet to be listed, including those at other depots.
-data Cursor { left: [HandIn], first_parcel: u32 }
+data Cursor { left: [Single], first_parcel: u32 }
 
 pub type Singles {
   cursors: List<Cursor>,
@@ -15,13 +15,14 @@ pub type Singles {
   // The window, whose hand-ins before `taken` are over.
   hand_ins: List<HandIn> = [],
   taken: Size = 0,
-  scratch: List<HandIn> = [],
+  own: List<Single> = [],
+  unsorted: List<HandIn> = [],
 }
 
 pub fn Singles.new(pieces: [Orders], is_own: [Bool]) -> Singles {
   from pieces
 
-  cursors = pieces.map(piece => Cursor { left: piece.singles(), first_parcel: piece.first_parcel })
+  cursors = pieces.map(piece => Cursor { left: piece.singles, first_parcel: piece.first_parcel })
   var singles = Singles { cursors, is_own }
   singles.move_window()
   singles
@@ -44,53 +45,43 @@ fn Singles.move_window(edit self) {
   // A window may have nothing but other groups' orders.
   while @taken == @hand_ins.size {
     @cursors.retain(cursor => not cursor.left.is_empty())
-    start: Int = @cursors.map(cursor => cursor.left[0].minute).min() else return
+    start: Int = @cursors.map(cursor => cursor.left[0].minute()).min() else return
     var due_counts = List<Size>()
     minutes = @width.choose(128 * @cursors.size, within => {
       due_counts = @cursors.map(cursor => cursor.count_before(start + within))
       due_counts.sum()
     })
 
-    @scratch.grow_to(due_counts.sum(), HandIn {
-      minute: 0,
-      first_parcel: 0,
-      count: 0,
-      origin: 0,
-      destination: 0,
-    })
-
-    var size = 0
+    @unsorted.clear()
     for index, edit cursor in @cursors {
-      size += copy_own(
-        cursor.left[..due_counts[index]],
-        cursor.first_parcel,
-        @is_own,
-        edit @scratch[size..],
-      )
-      cursor.left = cursor.left[due_counts[index]..]
+      due = cursor.left[..due_counts[index]]
+      cursor.left = cursor.left[due.size..]
+      if @own.size < due.size { @own = copy due }
+      count = copy_own(due, @is_own, edit @own)
+      for single in @own[..count] { @unsorted.push(single.hand_in(cursor.first_parcel)) }
     }
 
-    sort_into(@scratch[..size], minutes, edit @hand_ins, hand_in => hand_in.minute - start)
+    sort_into(@unsorted, minutes, edit @hand_ins, hand_in => hand_in.minute - start)
     @taken = 0
   }
 }
 
 // Returns how many it copied. Whether an order is the group's own is too hard to predict for a
 // branch.
-fn copy_own(due: [HandIn], first_parcel: u32, is_own: [Bool], edit own: [HandIn]) -> Size {
+fn copy_own(due: [Single], is_own: [Bool], edit own: [Single]) -> Size {
   var size = 0
-  for hand_in in due {
-    own[size] = hand_in
-    size += Int(is_own[hand_in.origin])
+  for index, single in due {
+    due.prefetch(index + 64)
+    own[size] = single
+    size += Int(is_own[single.origin])
   }
 
-  for edit hand_in in own[..size] { hand_in.first_parcel += first_parcel }
   size
 }
 
 fn Cursor.count_before(self, end: Int) -> Size {
   // The answer is usually near the front, so don't search the whole piece.
   var reach = 64
-  while @left.get(reach) is some(hand_in) and hand_in.minute < end { reach *= 2 }
-  @left.first_items(reach).partition_point(hand_in => hand_in.minute < end)
+  while @left.get(reach) is some(single) and single.minute() < end { reach *= 2 }
+  @left.first_items(reach).partition_point(single => single.minute() < end)
 }

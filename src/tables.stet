@@ -53,7 +53,7 @@ pub fn Kit.new(network: Network, pages: [FiledPage]) -> Kit {
   // Don't get more numbers ready than a small table would use.
   end_of_schedule = network.end_of_schedule()
   minutes = min(end_of_schedule, 4 * network.parcel_count()) + 4096
-  largest_order = network.orders.map(piece => piece.largest_total).max() else 0
+  largest_order = network.orders.map(piece => piece.largest_total()).max() else 0
   var parcel_numbers = numerals("/", "", largest_order + 1)
   parcel_numbers[0] = no_word
   Kit {
