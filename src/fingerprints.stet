@@ -1,68 +1,99 @@
-// Finds out whether a name may have been used twice, from hashes of the names.
+// Finds out whether a name has been used twice. Only the few names whose hashes match are compared.
 import parallel
 import ./orders { Orders }
-import ./sorting { sort_into }
 
 // Hashes are compared a shard at a time, so that a shard's table fits in a core's cache.
 const shard_bits = 7
 const shard_count = 1 << shard_bits
 
-// The hashes of one piece's names, in order of shard. None is 0.
-pub type Fingerprints { hashes: List<u64> }
+// A hash's top bits are its shard, and its low 32 are its print, which is never 0.
+inline fn shard_of(hash: u64) -> Int { Int(hash >> (64 - shard_bits)) }
+
+inline fn print_of(hash: u64) -> u32 { max(u32.wrap(hash), 1) }
+
+// The prints of one piece's names. Each shard's go from its place in `starts` to the next shard's.
+pub type Fingerprints { prints: List<u32>, starts: [u32; shard_count + 1] }
 
 pub fn Fingerprints.of(orders: Orders) -> Fingerprints {
-  unsorted = List.filled_by(orders.line_count(), line => {
-    (start, end) = orders.name_bounds(line)
-    hash(orders.names, start, end)
-  })
+  hashes = hashes_of(orders)
+  var prints = List<u32>.filled(hashes.size, 0), starts = [u32(0); shard_count + 1]
+  for hash in hashes { starts[shard_of(hash)] += 1 }
+  for shard in 1..=shard_count { starts[shard] += starts[shard - 1] }
+  for hash in hashes {
+    starts[shard_of(hash)] -= 1
+    prints[starts[shard_of(hash)]] = print_of(hash)
+  }
 
-  var hashes = List<u64>()
-  sort_into(unsorted, shard_count, edit hashes, shard_of)
-  Fingerprints { hashes }
+  Fingerprints { prints, starts }
 }
 
-// If this is false, all of the names differ.
-pub fn may_repeat(pieces: [Fingerprints]) -> Bool {
-  if pieces is [only] { return has_repeat([only.hashes[..]]) }
-  parallel
-    .filled_by(shard_count, shard => has_repeat(pieces.map(piece => piece.shard(shard))))
-    .has(true)
+fn Fingerprints.shard(self, shard: Int) -> [u32] { @prints[@starts[shard]..@starts[shard + 1]] }
+
+pub fn has_repeat(pieces: [Orders], prints: [Fingerprints]) -> Bool {
+  require pieces.size == prints.size
+
+  suspects = if pieces.size > 1 {
+    parallel.filled_by(shard_count, shard => repeated_prints(prints, shard))
+  } else {
+    List.filled_by(shard_count, shard => repeated_prints(prints, shard))
+  }
+
+  shards =
+    List.filled_by(shard_count, shard => shard).filter(shard => not suspects[shard].is_empty())
+  if shards.is_empty() { return false }
+  names = parallel
+    .filled_by(pieces.size, index => {
+      is_involved =
+        shards.any(shard => prints[index].shard(shard).any(print => suspects[shard].has(print)))
+      if is_involved { suspect_names(pieces[index], suspects) } else { List<Text>() }
+    })
+    .flatten()
+
+  Set.of(names).size < names.size
 }
 
-fn Fingerprints.shard(self, shard: Int) -> [u64] {
-  start = @hashes.partition_point(hash => shard_of(hash) < shard)
-  @hashes[start..@hashes.partition_point(hash => shard_of(hash) <= shard)]
-}
-
-fn has_repeat(parts: [[u64]]) -> Bool {
-  var table = List<u64>.filled(4 << parts.sum(part => part.size).bit_width(), 0)
+fn repeated_prints(pieces: [Fingerprints], shard: Int) -> Set<u32> {
+  var table = List<u32>.filled(4 << pieces.sum(piece => piece.shard(shard).size).bit_width(), 0)
+  var repeated = Set<u32>()
   mask = table.size - 1
-  for part in parts {
-    for hash in part {
-      var at = Int(hash >> 1) & mask
-      while table[at] != 0 {
-        if table[at] == hash { return true }
-        at = (at + 1) & mask
-      }
-
-      table[at] = hash
+  for piece in pieces {
+    for print in piece.shard(shard) {
+      var at = print & mask
+      while table[at] != 0 and table[at] != print { at = (at + 1) & mask }
+      if table[at] == print { repeated.add(print) }
+      table[at] = print
     }
   }
 
-  false
+  repeated
 }
 
-inline fn shard_of(hash: u64) -> Int { Int(hash >> (64 - shard_bits)) }
+fn suspect_names(orders: Orders, suspects: [Set<u32>]) -> List<Text> {
+  var names = List<Text>()
+  for line, hash in hashes_of(orders) {
+    prints = suspects[shard_of(hash)]
+    if not prints.is_empty() and prints.has(print_of(hash)) { names.push(orders.name(line)) }
+  }
+
+  names
+}
+
+fn hashes_of(orders: Orders) -> List<u64> {
+  List.filled_by(orders.line_count(), line => {
+    (start, end) = orders.name_bounds(line)
+    hash_of(orders.names, start, end)
+  })
+}
 
 // The bytes have to go on for 8 more after `end`.
-inline fn hash(bytes: [u8], start: Size, end: Size) -> u64 {
+inline fn hash_of(bytes: [u8], start: Size, end: Size) -> u64 {
   var state = u64(end - start), at = start
   while end - at > 8 {
     state = mix(mix(state) ^ bytes.load_le64(at))
     at += 8
   }
 
-  mix(mix(mix(state) ^ (bytes.load_le64(at) <<% (64 - 8 * (end - at))))) | 1
+  mix(mix(mix(state) ^ (bytes.load_le64(at) <<% (64 - 8 * (end - at)))))
 }
 
 // No two numbers give the same result.

@@ -67,6 +67,7 @@ pub fn Lane.is_empty(self) -> Bool { @taken == @added }
 pub inline fn Lane.add(edit self, lot: Lot) {
   if @added -% @taken == @slots.size { @grow() }
   @slots[@added & (@slots.size - 1)] = lot
+  @slots.prefetch((@added +% 2) & (@slots.size - 1))
   @added +%= 1
 }
 

@@ -43,14 +43,14 @@ pub fn read(pieces: Pieces) -> Network {
   Network { warm_limit, depots, links, services, orders }
 }
 
-// Returns none if a name may have been used twice.
+// Returns none if a name has been used twice.
 fn read_quickly(pieces: Pieces) -> Reader? {
   var reader = Reader {}, prints = List<Fingerprints>(), next_try = 0
   var ahead = List<(Orders, Fingerprints)?>.filled(pieces.count(), none)
   for index in 0..pieces.count() {
     (orders, fingerprints) = ahead[index].take() else {
       orders = pieces.read(index, lines => reader.read_lines(lines))
-      prints.push(Fingerprints.of(orders))
+      if orders.line_count() > 0 { prints.push(Fingerprints.of(orders)) }
       reader.add_orders(orders)
 
       // More depots may be known now, but don't try the same pieces over and over.
@@ -62,11 +62,11 @@ fn read_quickly(pieces: Pieces) -> Reader? {
       continue
     }
 
-    prints.push(fingerprints)
+    if orders.line_count() > 0 { prints.push(fingerprints) }
     reader.add_orders(orders)
   }
 
-  if fingerprints.may_repeat(prints) { none } else { reader }
+  if fingerprints.has_repeat(reader.orders, prints) { none } else { reader }
 }
 
 // Fills in the pieces from `first` on that have only `parcels` lines, between depots that are
@@ -139,7 +139,7 @@ fn Reader.add_orders(edit self, take orders: Orders) {
   if orders.parcel_count > max_count - @parcel_count { fail too_many_parcels() }
   orders.first_parcel = u32(@parcel_count)
   @parcel_count += orders.parcel_count
-  if orders.parcel_count > 0 { @orders.push(orders) }
+  if orders.line_count() > 0 { @orders.push(orders) }
 }
 
 fn Reader.read_line(edit self, words: [Str], edit draft: Draft) {

@@ -10,37 +10,45 @@ const reach = 256
 
 type Offset = Int where 0 <= it < reach
 
-// Finds a depot by a name of up to 16 bytes, which is read as two numbers.
-pub type ShortNames { slots: List<Slot>, shift: Int where 1 <= it <= 63, size: Size = 0 }
+// Finds a depot by a name of up to 16 bytes, which is read as two numbers. The table is kept
+// sparse, since a collision costs a mispredicted branch. Each slot is a position in `entries`, or 0
+// if it's unused.
+pub type ShortNames { slots: List<u32>, shift: Int where 32 <= it <= 63, entries: List<Entry> }
 
-// `low` is 0 in a slot that's unused.
-data Slot { low: u64 = 0, high: u64 = 0, depot: u32 = 0 }
+data Entry { low: u64, high: u64, depot: u32 }
 
-pub fn ShortNames.new() -> ShortNames { ShortNames { slots: List.filled(16, Slot {}), shift: 60 } }
+pub fn ShortNames.new() -> ShortNames {
+  ShortNames {
+    slots: List.filled(16, 0),
+    shift: 60,
+    entries: [Entry { low: 0, high: 0, depot: 0 }],
+  }
+}
 
 // A longer name is left out.
 pub fn ShortNames.add(edit self, name: [u8], depot: u32) {
   if name.size > 16 { return }
-  @size += 1
-  if @size * 4 > @slots.size {
-    @shift -= 1
-    for slot in replace(edit @slots, List.filled(1 << (64 - @shift), Slot {})) {
-      if slot.low != 0 { @slots[@find(slot.low, slot.high)] = slot }
-    }
-  }
-
   (low, high) =
     (name.first_items(8).load_le64_padded(), name[min(name.size, 8)..].load_le64_padded())
-  @slots[@find(low, high)] = Slot { low, high, depot }
+  @slots[@find(low, high)] = u32(@entries.size)
+  @entries.push(Entry { low, high, depot })
+  if @entries.size * 8 > @slots.size and @shift > 33 {
+    @shift -= 2
+    @slots = List.filled(1 << (64 - @shift), 0)
+    for index in 1..@entries.size {
+      @slots[@find(@entries[index].low, @entries[index].high)] = u32(index)
+    }
+  }
 }
 
 inline fn ShortNames.find(self, low: u64, high: u64) -> Size {
-  var at = Size(((low +% high *% 0xd6e8_feb8_6659_fd93) *% 0x9e37_79b9_7f4a_7c15) >> @shift)
-  while ((@slots[at].low ^ low) | (@slots[at].high ^ high)) != 0 and @slots[at].low != 0 {
+  product = (low +% high *% 0xd6e8_feb8_6659_fd93) *% 0x9e37_79b9_7f4a_7c15
+  var at = Size(((product ^ (product >> 32)) *% 0x9e37_79b9_7f4a_7c15) >> @shift)
+  loop {
+    entry = @entries[@slots[at]]
+    if ((entry.low ^ low) | (entry.high ^ high)) == 0 or @slots[at] == 0 { return at }
     at = (at + 1) & (@slots.size - 1)
   }
-
-  at
 }
 
 // Adds the lines from `start` on to the draft, and returns where the first that it can't read
@@ -122,7 +130,7 @@ inline fn read_depot(
 
   low = line.load_le64(at) & prefixes[size].0
   slot = short_names.slots[short_names.find(low, line.load_le64(at + 8) & prefixes[size].1)]
-  if slot.low == 0 { none } else { (slot.depot, at + size + 1) }
+  if slot == 0 { none } else { (short_names.entries[slot].depot, at + size + 1) }
 }
 
 fn long_depot(name: [u8], long_names: Map<Text, Size>) -> u32? {
