@@ -48,6 +48,7 @@ fn run(command: Command) {
     :report(input, _) | :parcels(input) | :history(input) | :verify(input) => input
   }
 
+  if input.threads is some(count) { cores.at_most(count) }
   network = network_file.read(Pieces.open(input.file.path()))
   routes = Routes.plan(network)
   grouping = choose_groups(network, routes, input.threads)

@@ -43,3 +43,22 @@ fi
 # A reader that has had enough ends the program quietly.
 { "$PROGRAM" history country.txt 2> error.txt || echo $? > status.txt; } | head -1 > /dev/null
 [ "$(cat status.txt error.txt)" = 141 ]
+
+# A file of several pieces reads the same by name, redirected and piped, and a late mistake is found.
+awk -v regions=4 -v days=2 -v orders=100000 -f "$(dirname "$0")/country.awk" > orders.txt
+"$PROGRAM" parcels orders.txt --threads 4 > named.csv
+"$PROGRAM" parcels - --threads 1 < orders.txt | cmp - named.csv
+cat orders.txt | "$PROGRAM" parcels - | cmp - named.csv
+"$PROGRAM" verify orders.txt --threads 4 | grep -q matches
+
+# A comment sends each line to the general reader.
+sed 's/$/ #/' orders.txt | "$PROGRAM" parcels - | cmp - named.csv
+awk '$1 == "parcels" { for (i = 1; i <= $8; i++) print $2 ($8 > 1 ? "/" i : "") "," $3 "," $4 }' \
+  orders.txt > expected.csv
+sed 1d named.csv | cut -d, -f1-3 | cmp - expected.csv
+
+echo 'parcels o7 town0.0 town1.1 at 0' >> orders.txt
+status=0
+"$PROGRAM" report orders.txt 2> error.txt || status=$?
+[ $status = 2 ]
+grep -q "line $(grep -c '' orders.txt): there are already parcels .o7." error.txt
