@@ -66,6 +66,7 @@ pub fn Group.new(
 }
 
 pub fn Group.receive(edit self, message: Message) {
+  // allow(slow-guard): every load of every message is meant to be checked against its promise.
   @inbox.receive(message)
   var start = 0
   for load in message.loads {
