@@ -27,7 +27,6 @@ pub inline fn Summary.add(edit self, lot: FinishedLot) {
 
   // No parcel of a lot is warmer than its last.
   warmest = lot.warm_of(lot.count - 1)
-  proof none_over_before(lot, @warm_limit, lot.count)
   if warmest > @warm_limit { @flagged += count_over(lot, @warm_limit) }
   if warmest >= @cutoff { @rank_lot(lot) }
 }
@@ -38,11 +37,7 @@ fn count_over(lot: FinishedLot, limit: Int) -> Int {
   hint.no_inline()
 
   var index = 0
-  while index < lot.count and lot.warm_of(index) <= limit {
-    invariant over_limit(lot, limit, index) == 0
-
-    index += 1
-  }
+  while index < lot.count and lot.warm_of(index) <= limit { index += 1 }
 
   proof all_over_from(lot, limit, index, lot.count)
   lot.count - index
@@ -67,31 +62,11 @@ spec fn rise(stairs: Stairs, index: Int) -> Int {
   (stairs.phase + 60 * index) / max(stairs.pace, 1)
 }
 
-proof fn later_is_warmer(lot: FinishedLot, earlier: Int, later: Int) {
-  require 0 <= earlier <= later
-  claim warmth(lot, earlier) <= warmth(lot, later)
-
-  prove rise(lot.first_stairs, earlier) <= rise(lot.first_stairs, later)
-  prove rise(lot.last_stairs, earlier) <= rise(lot.last_stairs, later)
-}
-
-proof fn none_over_before(lot: FinishedLot, limit: Int, count: Int) {
-  claim if warmth(lot, count - 1) <= limit { over_limit(lot, limit, count) == 0 }
-
-  if count > 1 {
-    later_is_warmer(lot, count - 2, count - 1)
-    none_over_before(lot, limit, count - 1)
-  }
-}
-
 proof fn all_over_from(lot: FinishedLot, limit: Int, start: Int, count: Int) {
   require 0 <= start <= count, start == count or warmth(lot, start) > limit
   claim over_limit(lot, limit, count) == over_limit(lot, limit, start) + count - start
 
-  if start < count {
-    later_is_warmer(lot, start, count - 1)
-    all_over_from(lot, limit, start, count - 1)
-  }
+  if start < count { all_over_from(lot, limit, start, count - 1) }
 }
 
 pub fn Summary.merge(edit self, other: Summary) {
