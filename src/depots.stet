@@ -2,7 +2,6 @@
 //
 // There's no clock here. The caller says when to handle each minute, and carries the loads that go
 // to other groups.
-import hint
 import ./agenda { Agenda }
 import ./dock { Dock, Truck }
 import ./journal { Page }
@@ -180,8 +179,6 @@ inline fn Depots.send_off(edit self, depot: u32, lot: Lot, link: u32, work: Work
 }
 
 fn Depots.deliver_at_origin(edit self, lot: Lot, work: Work) -> u32 {
-  hint.no_inline()
-
   var lane = Lane.new(lot.destination, end_of_time)
   lane.add(lot)
   @deliver(edit lane, lot.arrives, work)
@@ -303,8 +300,6 @@ inline fn Depots.deliver(edit self, edit lane: Lane, minute: u32, work: Work) {
 
 // A lot that has no truck left waits for the end of the schedule. It was all sorted in one minute.
 fn Depots.strand(edit self, depot: u32, lot: Lot, queued: Int, work: Work) {
-  hint.no_inline()
-
   edit site = @sites[depot]
   minute = max(@end_of_schedule, lot.arrives + queued)
   warm_here = if site.warm_waits == 0 { queued } else { minute - lot.arrives }
@@ -335,8 +330,6 @@ inline fn Depots.finish(edit self, lot: FinishedLot, work: Work) {
 }
 
 fn Depots.turn_page(edit self, number: Size) {
-  hint.no_inline()
-
   if @detail is :pages_by_group(_) {
     @full_pages.push((number, @pages[number].tear_off()))
   } else if @pages[number].size() > 0 {

@@ -3,7 +3,6 @@
 // One sorter feeds a dock, so parcels reach it in order of time, and none goes ahead of an earlier
 // one. So a parcel can be given its truck as soon as it reaches the depot, and departures needn't
 // be events. A truck that takes nothing costs nothing.
-import hint
 import ./network { Service }
 
 // One of a service's trucks, with what's needed to find the later ones.
@@ -74,8 +73,6 @@ pub inline fn Dock.find_truck(edit self, sorted: Int) -> Bool {
 }
 
 fn Dock.skip_trucks(edit self, sorted: Int) -> Bool {
-  hint.no_inline()
-
   if sorted > @alone_until { return @change_service(sorted) }
   departs = @truck.departure_from(max(u32(sorted), @truck.departs + 1))
   if departs > @alone_until { return @change_service(sorted) }
@@ -87,8 +84,6 @@ fn Dock.skip_trucks(edit self, sorted: Int) -> Bool {
 pub inline fn Dock.fill(edit self, count: u32) { @room -= count }
 
 fn Dock.change_service(edit self, sorted: Int) -> Bool {
-  hint.no_inline()
-
   @requeue(@truck, max(sorted, @truck.departs + 1))
   while @others.pop(leaves_before) is some(truck) {
     if truck.departs < sorted {

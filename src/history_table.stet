@@ -3,7 +3,6 @@
 // A shelf's stops come in such an order that those which led to one are still on a stack, the
 // trail. What a stop's parcels have in common is written there once, and copied into each of their
 // rows.
-import hint
 import ./batch_cursor { BatchCursor }
 import ./lot { Stairs, flat }
 import ./outcome { Stop }
@@ -179,8 +178,6 @@ fn write_slowly(
   last: Last,
   edit sheet: Sheet,
 ) {
-  hint.no_inline()
-
   (batch, depots) = (cursor.batch(), kit.network.depots[..])
   status = if last.is_stranded { "stranded" } else { "delivered" }
   var rows = "", name = ""

@@ -1,7 +1,6 @@
 // The lots that have been given a truck, and have yet to be unloaded.
 //
 // Each service has a lane. Its trucks all take the same time, so a lane is a queue.
-import hint
 import ./counts { Counts }
 import ./lot { Lot, flat }
 import ./network { Network, Times, end_of_time }
@@ -72,8 +71,6 @@ pub inline fn Lane.add(edit self, lot: Lot) {
 }
 
 fn Lane.grow(edit self) {
-  hint.no_inline()
-
   // Each lot is then at both of the places that it might have in a ring of twice the size.
   if @slots.is_empty() {
     @slots = List.filled(4, Lot {
@@ -122,8 +119,6 @@ pub inline fn Lane.end_minute(edit self, minute: u32) {
 }
 
 fn Lane.close(edit self) {
-  hint.no_inline()
-
   // One that was put here after its truck had been unloaded would hold up all that followed it.
   if not @is_empty() { panic("a lot missed its truck's arrival") }
   @slots = []

@@ -1,8 +1,6 @@
 // Parcels move in lots, which have consecutive numbers and take the same trucks. A lot is split
 // where its parcels part, so the work of a run goes by its lots and not by its parcels.
 
-import hint
-
 pub const max_lot = 64
 
 // Output is put in order this many parcels at a time, and no lot spans two such shelves.
@@ -91,8 +89,6 @@ pub inline fn Stairs.total(self, count: LotSize) -> Int {
 }
 
 fn Stairs.total_by_parcel(self, count: LotSize) -> Int {
-  hint.no_inline()
-
   var total = 0
   for index in 0..count { total += @rise(index) }
   total

@@ -1,5 +1,4 @@
 // The rows of the `parcels` command.
-import hint
 import ./batch_cursor { BatchCursor }
 import ./outcome { FinishedLot, is_flagged }
 import ./sheet { Block, Phrase, Sheet, Word, block_size, delivered, row_at, row_room, stranded }
@@ -64,8 +63,6 @@ inline fn write_quickly(
 }
 
 fn write_slowly(kit: Kit, cursor: BatchCursor, lot: FinishedLot, edit sheet: Sheet) {
-  hint.no_inline()
-
   (batch, depots) = (cursor.batch(), kit.network.depots[..])
   status = if lot.is_stranded { "stranded" } else { "delivered" }
   var rows = ""

@@ -1,5 +1,4 @@
 // A depot's sorter, which handles one parcel at a time.
-import hint
 import ./lot { Stairs, max_lot, ticks_per_parcel }
 import ./network { Count }
 
@@ -49,8 +48,6 @@ pub inline fn Turn.total_queued(self, count: u32) -> i128 {
 }
 
 fn Turn.total_queued_by_lot(self, count: u32) -> i128 {
-  hint.no_inline()
-
   var sorter = Sorter {
     parcels_per_hour: @parcels_per_hour,
     busy_until_tick: (@queued - 1) * @parcels_per_hour + @tick_in_minute - (ticks_per_parcel - 1),

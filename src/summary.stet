@@ -1,5 +1,4 @@
 // What a report shows of the parcels. It's kept as they finish, so a report needs no list of them.
-import hint
 import ./lot { Stairs }
 import ./outcome { Finish, FinishedLot }
 
@@ -33,8 +32,6 @@ pub inline fn Summary.add(edit self, lot: FinishedLot) {
 
 fn count_over(lot: FinishedLot, limit: Int) -> Int {
   claim result == over_limit(lot, limit, lot.count)
-
-  hint.no_inline()
 
   var index = 0
   while index < lot.count and lot.warm_of(index) <= limit { index += 1 }
@@ -86,8 +83,6 @@ pub fn Summary.warmest(self) -> List<Finish> {
 }
 
 fn Summary.rank_lot(edit self, lot: FinishedLot) {
-  hint.no_inline()
-
   for index in reverse 0..lot.count {
     if lot.warm_of(index) < @cutoff { return }
     @rank(lot.parcel(index))
