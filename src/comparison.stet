@@ -78,11 +78,8 @@ fn compare(network: Network, reference: Network, routes: Routes, grouping: Group
       (group, page) => check_page(group, page, notices[group]),
     )
 
-    if List
-          .filled_by(notices.size, group => Trays.difference(group))
-          .filter_map(parcel => parcel)
-          .min()
-        is some(parcel) {
+    differences = List.filled_by(notices.size, group => Trays.difference(group))
+    if differences.filter_map(parcel => parcel).min() is some(parcel) {
       var message = "the runs differ in the history of "
       network.batch_of(parcel).add_parcel_name(parcel, edit message)
       fail Mismatch { message }

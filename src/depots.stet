@@ -128,8 +128,7 @@ inline fn Depots.hand_in(edit self, hand_in: HandIn, work: Work) {
   }
 }
 
-// Sorts as much of a lot as goes on one truck from its origin, and returns how many parcels that
-// is.
+// Sorts as much of a lot as goes on one truck from its origin, and returns how many parcels went.
 inline fn Depots.send_off(edit self, depot: u32, lot: Lot, link: u32, work: Work) -> u32 {
   edit site = @sites[depot]
   edit dock = @docks[link]

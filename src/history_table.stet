@@ -6,7 +6,7 @@
 import ./batch_cursor { BatchCursor }
 import ./lot { Stairs, flat }
 import ./outcome { Stop }
-import ./sheet { Phrase, Sheet, Word, delivered, departed, row_at, row_room, stranded }
+import ./sheet { Phrase, Sheet, delivered, departed, row_at, row_room, stranded }
 import ./tables { Desk, Kit }
 
 pub const heading = "parcel,depot,arrived,sorted,status,minute,warm_minutes\n"

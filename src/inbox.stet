@@ -31,7 +31,7 @@ pub fn Inbox.receive(edit self, message: Message) {
   require message.sender < @promises.size
   require message.promise.minute > @promises[message.sender].minute
   require message.loads.all(load => load.arrives >= @promises[message.sender].minute)
-  claim @clock == old @clock
+  claim @clock == old @clock and @promises[message.sender] == message.promise
   claim every load in message.loads { load.arrives >= @clock }
 
   @promises[message.sender] = message.promise

@@ -24,6 +24,7 @@ data Field { at: Int where 0 <= it < 64, bits: Int where 0 < it < 64 }
 
 inline fn Field.of(self, word: u64) -> Int { Int((word >> @at) & ((u64(1) << @bits) - 1)) }
 
+// A number that may not fit is tried with `excess` first.
 inline fn Field.holding(self, number: Int) -> u64 { u64.wrap(number) <<% @at }
 
 // This is 0 if the number fits.

@@ -73,18 +73,20 @@ pub inline fn Stairs.count_within(self, minutes: u32, count: u32) -> u32 {
   }
 }
 
-// The sum of the first `count` rises. This is only for stairs from `Stairs.new`.
+// The sum of the first `count` rises.
 pub inline fn Stairs.total(self, count: LotSize) -> Int {
+  require @phase < @pace <= max_pace
+
   // It counts those that are still waiting after each minute. Sixteen minutes are done side by
   // side, since the end of a short loop is hard to predict.
   if @phase + ticks_per_parcel * (count - 1) >= 17 * Int(@pace) { return @total_by_parcel(count) }
   (size, pace, first_tick) = (u16(count), @pace, @pace + (ticks_per_parcel - 1) - @phase)
   var sorted = [u16(0); 16], total: u16 = 0
   for k in 0..16 {
-    sorted[k] = min((first_tick +% u16(k) *% pace) / ticks_per_parcel, size)
+    sorted[k] = min((first_tick + u16(k) * pace) / ticks_per_parcel, size)
   }
 
-  for k in 0..16 { total +%= sorted[k] }
+  for k in 0..16 { total += sorted[k] }
   16 * count - total
 }
 

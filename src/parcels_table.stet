@@ -1,7 +1,7 @@
 // The rows of the `parcels` command.
 import ./batch_cursor { BatchCursor }
 import ./outcome { FinishedLot, is_flagged }
-import ./sheet { Block, Phrase, Sheet, Word, block_size, delivered, row_at, row_room, stranded }
+import ./sheet { Sheet, Word, block_size, delivered, row_at, row_room, stranded }
 import ./tables { Desk, Kit }
 
 pub const heading = "parcel,from,to,status,depot,minute,warm_minutes,flagged\n"
