@@ -12,7 +12,7 @@ Simulates a chilled parcel network, to find how long parcels sit outside refrige
 | `history FILE` | Every parcel's stops, as CSV |
 | `verify FILE` | Whether every history matches a single-threaded run |
 
-FILE may be `-`, for standard input. Each group in the file gets a thread. With `--threads N`, or if the file names no groups, the depots are divided by their work among at most N threads, or one for each core. Only the report's last two sections depend on the threads, and they vary from run to run.
+FILE may be `-`, for standard input. Each group in the file gets a thread. With `--threads N`, or if the file names no groups, the depots are divided by their work among at most N threads, or one for each core. The file is read, and the CSV is written, on as many cores, and `verify` has one more thread for its single-threaded run. Only the report's last two sections depend on the threads, and they vary from run to run.
 
 The exit code is 1 if `verify` finds a difference, 2 for input that's refused, and 3 if output was lost. Flagged parcels don't change it.
 
@@ -41,34 +41,52 @@ A link may have no travel time, but a loop of such links is refused. So are parc
 
 Parcels only move on scheduled trucks. So a thread promises each neighbor that nothing will arrive before the earliest arrival of the trucks it has yet to send there, however far off that is. A thread handles events up to the earliest promise that it holds, and then waits. That wait is charged to the link of the truck that set the promise.
 
-Promises travel with the loads, and a message is sent only when it promises more than the last. The report's "promise only" column counts the messages that carried no parcels. src/outbox.stet makes the promises, src/inbox.stet holds the clock to them, and src/group.stet handles the events.
+Promises travel with the loads, and a message is sent only when it promises more than the last. The report's "promise only" column counts the messages that carried no parcels. src/crossings.stet works out the promises, src/outbox.stet keeps them, src/inbox.stet holds the clock to them, and src/group.stet drives all three.
+
+## Where the speed comes from
+
+- Parcels move in lots of up to 64, which are split only where their parcels part (src/lot.stet).
+- A lot is given its truck when it reaches a depot, so a departure isn't an event (src/dock.stet). It then waits in that service's queue until it's unloaded (src/lanes.stet).
+- The repeats of an `every` are worked out as they come due (src/repeats.stet).
+- The file is read in pieces, side by side (src/pieces.stet), with a short cut for lines that are written in the usual way (src/quick_lines.stet).
+- A lot's stop is kept in one word (src/journal.stet), and the cores turn those into rows a few thousand parcels at a time (src/tables.stet).
+- `verify` compares its two runs as they go, and keeps neither (src/comparison.stet).
+
+src/plain/ has a plain version, which does none of this. Only the tests use it.
 
 ## What's proved, checked and tested
 
 **Proved:**
-- A group's outbox never sends a load that arrives before its last promise. Each message promises more than the last, and exactly as far as its timetable allows, and there are never more messages than trucks. Building that timetable is only tested.
-- A parcel leaves the sorter in a later minute than it arrived.
-- The count of flagged parcels goes up exactly when a parcel ends with more warm minutes than the limit. Adding up its minutes, and printing the flags, are only tested.
+- A parcel leaves the sorter in a later minute than it arrived. This is proved of the next parcel that a sorter takes. The minutes of the rest of its lot are only tested.
+- When a lot ends, the count of flagged parcels goes up by exactly as many of its parcels as have more warm minutes than the limit. Adding up their minutes, and printing the flags, are only tested.
+- Two pages of stops that `verify` compares pass exactly when they're equal. Writing the pages, and pairing them, are only tested.
 
 **Checked on every run,** which stops if a check fails:
-- Each message that's received keeps its sender's last promise, and a clock never goes back, or past a promise or a waiting load. Given those checks, it's proved that a group is never handed a load from its past.
+- No truck is put in an outbox that arrives before the outbox's last promise, and a promise moves only forward, and only after a truck has left. Given those checks, it's proved that each message keeps the last promise and promises more, and that there are never more messages than trucks.
+- Each message that's received keeps its sender's last promise, and a clock never goes back. Given those checks, it's proved that a clock never passes a promise, and that a group is never handed a load from its past.
+- No lot is left behind once its service's last truck has been unloaded.
 - The search for loops with no travel time gives evidence for either answer. It's proved that an answer which passes the check is right.
 
 **Only tested:**
+- A promise goes exactly as far as the timetable allows.
 - Histories, warm minutes and flags match a separate minute-by-minute model, on random networks.
+- The CSV files, the report's totals and rankings, and the refusals match the plain version's, on random and damaged files and on the example.
 - Histories match a single-threaded run, and no run deadlocks, with random groups, delays and orders of threads, and with a million parcels on real threads.
 - Reading the file, routes, grouping and the report.
 
 ## Size
 
-On four cores, with 1,000 depots, 16 million parcels and 64 million stops (test/country.awk, with 40 regions and 14 days):
+These are for 1,000 depots on four threads, with the output thrown away. Through a pipe or to a disk, writing it takes longer than the rest: the history of the standing orders is 3.2 GB.
 
-| Command | Time | Memory |
+    awk -v regions=40 -v days=14 -f test/country.awk                   # standing orders, 16 million parcels
+    awk -v regions=40 -v days=7 -v orders=2000000 -f test/country.awk  # single orders, 6 million parcels
+
+| Command | Standing orders | Single orders |
 |-|-|-|
-| `report --threads 1` | 1.9 s | |
-| `report` | 0.7 s | 160 MB |
-| `parcels` | 4 s | 900 MB |
-| `history` | 17 s | 5.5 GB |
-| `verify` | 17 s | 8.5 GB |
+| `report --threads 1` | 0.25 s, 14 MB | 0.63 s, 72 MB |
+| `report` | 0.10 s, 16 MB | 0.23 s, 83 MB |
+| `parcels` | 0.18 s, 41 MB | 0.28 s, 118 MB |
+| `history` | 0.29 s, 69 MB | 0.36 s, 157 MB |
+| `verify` | 0.37 s, 32 MB | 0.70 s, 101 MB |
 
-Planning routes takes longer with many destinations: a report on 10,000 depots takes 9 s. A time can be up to a billion minutes, and there can be two billion parcels and 256 threads. Every repeat of an `every` is held in memory, so hundreds of millions of them can use it all up.
+Planning routes takes longer with many hubs: a report takes 0.7 s on 10,000 depots with 400 hubs, and 1.2 s on a mesh of 5,000 depots. A time can be up to a billion minutes, and there can be two billion parcels and 256 threads. `parcels` and `history` keep every lot's record until the run ends. A timetable that's written out truck by truck takes about 330 bytes a line, where one line with `every` would do.
