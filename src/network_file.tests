@@ -103,12 +103,15 @@ test "a loop with no travel time is refused, even if its links have slower truck
   }
 }
 
+// Damage can give a line millions of repeats. Its first few and its last determine the rest.
+const max_listed = 1000
+
 // Describes all that was read, a truck and a hand-in at a time.
 fn contents(file: Str, piece_size: Size) -> Text {
   network = read(Pieces.of(file.bytes, piece_size)) catch refusal { return refusal.message }
   trucks = network.services.flat_map(service => {
     Service { link, departures, travel, capacity, is_chilled, .. } = service
-    List.filled_by(departures.count, i => {
+    plain_file.listed_repeats(departures.count, max_listed).map(i => {
       (departures.first + i * departures.interval, link, travel, capacity, is_chilled)
     })
   })
@@ -117,7 +120,7 @@ fn contents(file: Str, piece_size: Size) -> Text {
   for piece in network.orders {
     for line in 0..piece.line_count() {
       Order { times, first_parcel, count, origin, destination } = piece.order(line)
-      for i in 0..times.count {
+      for i in plain_file.listed_repeats(times.count, max_listed) {
         minute = times.first + i * times.interval
         hand_ins.push(
           (minute, piece.name(line), origin, destination, first_parcel + i * count, count)
@@ -132,7 +135,7 @@ fn contents(file: Str, piece_size: Size) -> Text {
 }
 
 fn plain_contents(file: Str) -> Text {
-  network = plain_file.parse(file) catch refusal { return refusal.message }
+  network = plain_file.parse_abridged(file, max_listed) catch refusal { return refusal.message }
   depots = network.depots.map(d => (d.name, d.parcels_per_hour, d.is_chilled, d.group else ""))
   trucks = network.trucks.map(t => (t.departs, t.link, t.travel, t.capacity, t.is_chilled))
   hand_ins = network.hand_ins.map(hand_in => {
@@ -157,6 +160,18 @@ test "a damaged file is read or refused as the plain version does, wherever it's
     file = samples.damage(original, edit rng)
     expect contents(file, [40, 300, 100_000][rng.below(3)]) == plain_contents(file)
   }
+}
+
+test "lines with millions of repeats are read as the plain version does" {
+  file = """
+    limit 5
+    depot a rate 1
+    truck a a travel 2000000 at 26000000 every 4 holds 2000000 until 534000000 unchilled
+    parcels p a a at 3 every 4 until 534000000 count 2
+    parcels q a a at 7
+    """
+  expect read(Pieces.of(file.bytes, 40)).services[0].departures.count == 127_000_001
+  expect contents(file, each(40, 1000)) == plain_contents(file)
 }
 
 test "too many parcels are refused, even if no piece has too many" {

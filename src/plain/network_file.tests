@@ -5,6 +5,7 @@ import ../network { Link, Refusal }
 import ./schedule { Batch, Count, Depot, HandIn, Minutes, Network, Truck, max_count }
 
 type Reader {
+  max_listed: Size,
   warm_limit: Minutes? = none,
   depots: List<Depot> = [],
   links: List<Link> = [],
@@ -20,8 +21,11 @@ type Reader {
 // The times that `at`, `every` and `until` describe.
 data Times { first: Minutes, interval: Minutes, count: Count }
 
-pub fn parse(text: Str) -> Network {
-  var reader = Reader {}
+pub fn parse(text: Str) -> Network { parse_abridged(text, max_count) }
+
+// Lists only the first `max_listed` repeats of each line, and its last.
+pub fn parse_abridged(text: Str, max_listed: Size) -> Network {
+  var reader = Reader { max_listed }
   for index, line in text.trim_prefix("\u{feff}").lines() {
     (content, _) = line.cut('#')
     reader.read_line(content.words().list()) catch refusal {
@@ -86,7 +90,7 @@ fn Reader.add_trucks(edit self, from_name: Str, to_name: Str, take fields: Field
   link = @link_by_ends.get_or_insert((from, to), @links.size)
   if link == @links.size { @links.push(Link { from, to, travel }) }
   @links[link].travel = min(@links[link].travel, travel)
-  for repeat in 0..times.count {
+  for repeat in listed_repeats(times.count, @max_listed) {
     @trucks.push(Truck { link, departs: times.at(repeat), travel, capacity, is_chilled })
   }
 }
@@ -111,10 +115,21 @@ fn Reader.add_batch(edit self, name: Str, from: Str, to: Str, take fields: Field
   first_parcel = @parcel_count
   @batches.push(Batch { name: parse_name(name), origin, destination, first_parcel, count: total })
   @batch_names.add(name)
-  for repeat in 0..times.count {
-    @hand_ins.push(HandIn { minute: times.at(repeat), batch, first_parcel: @parcel_count, count })
-    @parcel_count += count
+  @parcel_count += total
+  for repeat in listed_repeats(times.count, @max_listed) {
+    @hand_ins.push(HandIn {
+      minute: times.at(repeat),
+      batch,
+      first_parcel: first_parcel + repeat * count,
+      count,
+    })
   }
+}
+
+pub fn listed_repeats(count: Int, max_listed: Size) -> List<Int> {
+  var repeats: List<Int> = List.filled_by(min(count, max_listed), repeat => repeat)
+  if count > max_listed { repeats.push(count - 1) }
+  repeats
 }
 
 fn Reader.depot_named(self, name: Str) -> Size {
