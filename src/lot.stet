@@ -1,5 +1,6 @@
 // Parcels move in lots, which have consecutive numbers and take the same trucks. A lot is split
 // where its parcels part, so the work of a run goes by its lots and not by its parcels.
+part proofs/lot
 
 pub const max_lot = 64
 
@@ -18,6 +19,12 @@ const max_pace = ticks_per_parcel * max_lot
 // `pace` ticks, and the first parcel's last tick was `phase` ticks into its minute.
 pub data Stairs { phase: u16, pace: u16 }
 
+// What the stairs mean. The code has several quicker ways to work this out.
+pub spec fn Stairs.exact_rise(self, index: Int) -> Int { (@phase + 60 * index) / max(@pace, 1) }
+
+// A sorter's stairs are like this, until their lot is split.
+pub spec fn Stairs.is_fresh(self) -> Bool { @phase < @pace <= max_pace }
+
 // This is for a lot that was all sorted in one minute.
 pub const flat = Stairs { phase: 0, pace: max_pace }
 
@@ -25,6 +32,12 @@ pub inline fn pace_of(parcels_per_hour: Int) -> u16 { u16(min(parcels_per_hour, 
 
 // A faster sorter is given `max_pace`, with as many ticks left in the minute as can matter.
 pub inline fn Stairs.new(tick_in_minute: u32, parcels_per_hour: u32) -> Stairs {
+  proved require tick_in_minute < parcels_per_hour
+  claim result.is_fresh() and result.pace == pace_of(parcels_per_hour)
+  claim every index in 0..max_lot {
+    result.exact_rise(index) == (tick_in_minute + 60 * index) / parcels_per_hour
+  }
+
   pace = pace_of(parcels_per_hour)
   Stairs { phase: pace - u16(min(parcels_per_hour - tick_in_minute, pace)), pace }
 }
@@ -37,6 +50,8 @@ pub inline fn Stairs.flat_if(self, flag: u32) -> Stairs {
 }
 
 pub inline fn Stairs.rise(self, index: Int) -> Int {
+  claim result == @exact_rise(index)
+
   u32(@phase + ticks_per_parcel * index) / u32(@pace)
 }
 
@@ -65,6 +80,10 @@ pub inline fn Climb.next(edit self) -> Int {
 
 // How many of the first `count` parcels have a rise of at most `minutes`.
 pub inline fn Stairs.count_within(self, minutes: u32, count: u32) -> u32 {
+  proved require @is_fresh()
+  claim min(count, 1) <= result <= count
+  claim every index in 0..count { (index < result) == (@exact_rise(index) <= minutes) }
+
   ticks = (Int(minutes) + 1) * @pace - @phase
   if ticks > Int(count) * ticks_per_parcel - ticks_per_parcel {
     count
@@ -76,6 +95,7 @@ pub inline fn Stairs.count_within(self, minutes: u32, count: u32) -> u32 {
 // The sum of the first `count` rises.
 pub inline fn Stairs.total(self, count: LotSize) -> Int {
   require @phase < @pace <= max_pace
+  claim result == @sum_of_rises(count)
 
   // It counts those that are still waiting after each minute. Sixteen minutes are done side by
   // side, since the end of a short loop is hard to predict.
@@ -83,14 +103,30 @@ pub inline fn Stairs.total(self, count: LotSize) -> Int {
   (size, pace, first_tick) = (u16(count), @pace, @pace + (ticks_per_parcel - 1) - @phase)
   var sorted = [u16(0); 16], total: u16 = 0
   for k in 0..16 {
+    invariant every j in 0..k { sorted[j] == sorted_by_minute(self, j, count) }
+
     sorted[k] = min((first_tick + u16(k) * pace) / ticks_per_parcel, size)
   }
 
-  for k in 0..16 { total += sorted[k] }
+  for k in 0..16 {
+    invariant total == sorted_in_minutes(self, k, count)
+
+    total += sorted[k]
+  }
+
+  proof rises_by_minute(self, count)
   16 * count - total
 }
 
+pub spec fn Stairs.sum_of_rises(self, count: Int) -> Int {
+  decreases count
+
+  if count <= 0 { 0 } else { @sum_of_rises(count - 1) + @exact_rise(count - 1) }
+}
+
 fn Stairs.total_by_parcel(self, count: LotSize) -> Int {
+  claim result == @sum_of_rises(count)
+
   var total = 0
   for index in 0..count { total += @rise(index) }
   total
@@ -109,7 +145,15 @@ pub data Lot {
   warm: Int,
 }
 
+// How long the parcel with that number has been warm.
+pub spec fn Lot.warmth_of(self, parcel: Int) -> Int { @warm + @stairs.exact_rise(parcel - @first) }
+
 pub inline fn Lot.drop_first(edit self, count: u32) {
+  claim @first == old @first + count and @first + @count == old @first + old @count
+  claim every parcel in @first..@first + @count {
+    @warmth_of(parcel) == (old self).warmth_of(parcel)
+  }
+
   @first += count
   @count -= count
   @stairs.phase += u16(count * ticks_per_parcel)

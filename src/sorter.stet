@@ -3,18 +3,36 @@ import ./lot { Stairs, max_lot, ticks_per_parcel }
 import ./network { Count }
 
 pub type Sorter { parcels_per_hour: u32, busy_until_tick: Int = 0 }
+  claim @parcels_per_hour > 0
+
+// The sorter's rule. Of the parcels that reach it next, in the minute `arrived`, this is when the
+// one at `index` has been sorted: it starts when the sorter is free, and ends on a whole minute.
+pub spec fn Sorter.sorts_at(self, arrived: Int, index: Int) -> Int {
+  // The threads rely on this: what arrives in a minute can't change what leaves in that minute.
+  claim if index >= 0 { result > arrived }
+
+  start = max(@busy_until_tick, arrived * @parcels_per_hour)
+  (start + 60 * (index + 1)).ceil_div(@parcels_per_hour)
+}
 
 // The next parcel has been sorted `queued` minutes after it arrived. Its last tick is
 // `tick_in_minute` ticks into that minute.
 pub type Turn { pub readonly queued: Int, tick_in_minute: u32, parcels_per_hour: u32 }
+  claim @tick_in_minute < @parcels_per_hour
+  claim (@queued - 1) * @parcels_per_hour + @tick_in_minute >= ticks_per_parcel - 1
+
+// How long the parcel at `index` queues for.
+pub spec fn Turn.wait_of(self, index: Int) -> Int {
+  @queued + (@tick_in_minute + 60 * index) / @parcels_per_hour
+}
 
 pub fn Sorter.new(parcels_per_hour: Count) -> Sorter {
   Sorter { parcels_per_hour: u32(parcels_per_hour) }
 }
 
 pub inline fn Sorter.next_turn(self, arrived: u32) -> Turn {
-  // The threads rely on this: what arrives in a minute can't change what leaves in that minute.
-  claim result.queued > 0
+  claim result.queued > 0 and result.queued == result.wait_of(0)
+  claim every index: Size { arrived + result.wait_of(index) == @sorts_at(arrived, index) }
 
   now = Int(arrived) * @parcels_per_hour
   last_tick = u64(max(@busy_until_tick, now) - now) + (ticks_per_parcel - 1)
@@ -27,20 +45,42 @@ pub inline fn Sorter.next_turn(self, arrived: u32) -> Turn {
 }
 
 pub inline fn Sorter.sort(edit self, arrived: u32, count: u32) {
+  // So it makes no difference how the parcels of one minute are divided into lots.
+  claim every index: Size {
+    @sorts_at(arrived, index) == (old self).sorts_at(arrived, count + index)
+  }
+
   @busy_until_tick =
     max(@busy_until_tick, Int(arrived) * @parcels_per_hour) + Int(count) * ticks_per_parcel
 }
 
-pub inline fn Turn.stairs(self) -> Stairs { Stairs.new(@tick_in_minute, @parcels_per_hour) }
+pub inline fn Turn.stairs(self) -> Stairs {
+  claim result.is_fresh()
+  claim every index in 0..max_lot { @queued + result.exact_rise(index) == @wait_of(index) }
+
+  Stairs.new(@tick_in_minute, @parcels_per_hour)
+}
 
 // How many parcels would be sorted in the same minute as the next, counting that one.
 pub inline fn Turn.in_first_minute(self) -> u32 {
+  claim result > 0
+  claim every index: Size { (index < result) == (@wait_of(index) == @queued) }
+
   (@parcels_per_hour - @tick_in_minute + (ticks_per_parcel - 1)) / ticks_per_parcel
+}
+
+pub spec fn Turn.sum_of_waits(self, count: Int) -> Int {
+  decreases count
+
+  if count <= 0 { 0 } else { @sum_of_waits(count - 1) + @wait_of(count - 1) }
 }
 
 // The minutes that the next `count` parcels queue for, in all.
 pub inline fn Turn.total_queued(self, count: u32) -> i128 {
+  claim result == @sum_of_waits(count)
+
   if count <= max_lot {
+    proof waits_of_lot(self, 0, self, @stairs(), count)
     count * @queued + @stairs().total(count)
   } else {
     @total_queued_by_lot(count)
@@ -48,18 +88,44 @@ pub inline fn Turn.total_queued(self, count: u32) -> i128 {
 }
 
 fn Turn.total_queued_by_lot(self, count: u32) -> i128 {
+  claim result == @sum_of_waits(count)
+
   var sorter = Sorter {
     parcels_per_hour: @parcels_per_hour,
     busy_until_tick: (@queued - 1) * @parcels_per_hour + @tick_in_minute - (ticks_per_parcel - 1),
   }
 
+  spec start = sorter.busy_until_tick
   var total: i128 = 0
   for done in 0..count by max_lot {
+    invariant total == @sum_of_waits(min(done, count))
+    invariant sorter.parcels_per_hour == @parcels_per_hour
+    invariant sorter.busy_until_tick == start + 60 * min(done, count)
+
     size = min(count - u32(done), max_lot)
     turn = sorter.next_turn(0)
+    prove every index in 0..size { turn.wait_of(index) == @wait_of(done + index) } by {
+      prove sorter.sorts_at(0, index)
+        == (start + 60 * (done + index + 1)).ceil_div(@parcels_per_hour)
+    }
+
+    proof waits_of_lot(self, done, turn, turn.stairs(), size)
     total += size * turn.queued + turn.stairs().total(size)
     sorter.sort(0, size)
   }
 
   total
+}
+
+// `turn` is that of a lot which has `done` parcels ahead of it in `whole`.
+proof fn waits_of_lot(whole: Turn, done: Int, turn: Turn, stairs: Stairs, count: Int) {
+  require done >= 0, count >= 0
+  require every index in 0..count {
+    turn.queued + stairs.exact_rise(index) == whole.wait_of(done + index)
+  }
+
+  claim whole.sum_of_waits(done + count)
+    == whole.sum_of_waits(done) + count * turn.queued + stairs.sum_of_rises(count)
+
+  if count > 0 { waits_of_lot(whole, done, turn, stairs, count - 1) }
 }

@@ -1,0 +1,47 @@
+// Why `Stairs.total` can add up minutes in place of parcels.
+part of lot
+
+// How many of the first `count` parcels have a rise of at most `minute`.
+spec fn sorted_by_minute(stairs: Stairs, minute: Int, count: Int) -> Int {
+  min((stairs.pace + 59 - stairs.phase + minute * stairs.pace) / 60, count)
+}
+
+spec fn sorted_in_minutes(stairs: Stairs, minutes: Int, count: Int) -> Int {
+  decreases minutes
+
+  if minutes <= 0 { return 0 }
+  sorted_in_minutes(stairs, minutes - 1, count) + sorted_by_minute(stairs, minutes - 1, count)
+}
+
+// One more parcel is counted in each minute from its own on.
+proof fn one_more_parcel(stairs: Stairs, minutes: Int, index: Int) {
+  require stairs.is_fresh(), minutes >= 0, index >= 0
+  claim sorted_in_minutes(stairs, minutes, index + 1)
+    == sorted_in_minutes(stairs, minutes, index) + max(minutes - stairs.exact_rise(index), 0)
+
+  if minutes > 0 {
+    one_more_parcel(stairs, minutes - 1, index)
+    prove (stairs.exact_rise(index) < minutes)
+      == (stairs.phase + 60 * index < minutes * stairs.pace)
+  }
+}
+
+proof fn no_parcels(stairs: Stairs, minutes: Int) {
+  require stairs.is_fresh()
+  claim sorted_in_minutes(stairs, minutes, 0) == 0
+
+  if minutes > 0 { no_parcels(stairs, minutes - 1) }
+}
+
+proof fn rises_by_minute(stairs: Stairs, count: Int) {
+  require stairs.is_fresh(), count >= 0, stairs.phase + 60 * (count - 1) < 17 * stairs.pace
+  claim stairs.sum_of_rises(count) == 16 * count - sorted_in_minutes(stairs, 16, count)
+
+  if count == 0 {
+    no_parcels(stairs, 16)
+  } else {
+    rises_by_minute(stairs, count - 1)
+    one_more_parcel(stairs, 16, count - 1)
+    prove stairs.exact_rise(count - 1) <= 16
+  }
+}
