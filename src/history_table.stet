@@ -4,7 +4,8 @@
 // trail. What a stop's parcels have in common is written there once, and copied into each of their
 // rows.
 import ./batch_cursor { BatchCursor }
-import ./lot { Stairs, flat }
+import ./claims { holds }
+import ./lot { Stairs, flat, max_lot }
 import ./outcome { Stop }
 import ./sheet { Phrase, Sheet, delivered, departed, row_at, row_room, stranded }
 import ./tables { Desk, Kit }
@@ -121,6 +122,8 @@ inline fn write_quickly(
   last: Last,
   edit sheet: Sheet,
 ) -> Bool {
+  require last.count <= max_lot, last.first - origin.first <= max_lot
+
   if last.is_stranded or not last.place.is_short { return false }
   first_leg = trail.first() else return false
   name = batch.name() else return false
@@ -138,7 +141,19 @@ inline fn write_quickly(
   edit bytes = sheet.bytes[..]
   var end = sheet.size
   for index in first_number..first_number + last.count {
+    invariant first_rises.stairs == origin.stairs
+    invariant first_rises.index == last.first - origin.first + index - first_number
+    invariant last_rises.stairs == last.stairs and last_rises.index == index - first_number
+
     (first_rise, last_rise) = (first_rises.next(), last_rises.next())
+
+    // These are the rises that `write_slowly` uses.
+    holds(
+      proof_only(
+        first_rise == origin.stairs.exact_rise(last.first - origin.first + index - first_number)
+          and last_rise == last.stairs.exact_rise(index - first_number)
+      )
+    )
     extra_warm = if origin.is_chilled { first_rise } else { 0 }
 
     // A parcel's earlier rows have smaller numbers than these.

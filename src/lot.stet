@@ -15,6 +15,9 @@ pub const ticks_per_parcel = 60
 // A sorter that's faster than this takes less than a minute over any lot.
 const max_pace = ticks_per_parcel * max_lot
 
+// A lot's phase grows as parcels are split off it, but stays below this.
+pub const max_phase = 1 << 13
+
 // How many minutes after the first parcel of a lot each of the others was sorted. A minute has
 // `pace` ticks, and the first parcel's last tick was `phase` ticks into its minute.
 pub data Stairs { phase: u16, pace: u16 }
@@ -56,23 +59,54 @@ pub inline fn Stairs.rise(self, index: Int) -> Int {
 }
 
 // Gives one rise after another, by adding a fraction instead of dividing.
-pub type Climb { height: Int, stride: Int }
+pub type Climb {
+  height: Int,
+  stride: Int,
+  pub readonly stairs: ProofOnly<Stairs>,
+  // The parcel whose rise is next.
+  pub readonly index: ProofOnly<Int>,
+}
+  claim @stairs.pace <= max_pace and @stairs.phase < max_phase and @index >= 0
+  claim @height == (@stairs.phase + 60 * @index) * slope_of(@stairs.pace)
+  claim @stride == 60 * slope_of(@stairs.pace)
+
+spec fn slope_of(pace: Int) -> Int { (1 << fraction_bits).ceil_div(max(pace, 1)) }
 
 const fraction_bits = 26
 
 // A Climb's height for each tick, by pace. It's rounded up, by too little to reach a minute early.
-const slopes: List<u32> =
-  List.filled_by(max_pace + 1, pace => u32((1 << fraction_bits).ceil_div(max(pace, 1))))
+type Slopes { by_pace: List<u32> }
+  claim @by_pace.size == max_pace + 1
+  claim every pace, slope in @by_pace { slope == slope_of(pace) }
+
+fn Slopes.new() -> Slopes {
+  Slopes {
+    by_pace: List.filled_by(max_pace + 1, pace => u32((1 << fraction_bits).ceil_div(max(pace, 1)))),
+  }
+}
+
+const slopes = Slopes.new()
 
 pub inline fn Stairs.climb_from(self, index: u32) -> Climb {
-  slope: Int = slopes[@pace]
+  require @phase < max_phase
+  claim result.stairs == self and result.index == index
+
+  slope: Int = slopes.by_pace[@pace]
   Climb {
     height: (@phase + Int(index) * ticks_per_parcel) * slope,
     stride: ticks_per_parcel * slope,
+    stairs: proof_only(self),
+    index: proof_only(index),
   }
 }
 
 pub inline fn Climb.next(edit self) -> Int {
+  proved require @index < 2 * max_lot
+  claim result == @stairs.exact_rise(old @index)
+  claim @stairs == old @stairs and @index == old @index + 1
+
+  proof rounding_is_harmless(@stairs.phase + 60 * @index, max(@stairs.pace, 1))
+  @index = proof_only(@index + 1)
   rise = @height >> fraction_bits
   @height += @stride
   rise

@@ -39,11 +39,20 @@ pub data FinishedLot {
   last_stairs: Stairs,
 }
 
+// The warm minutes of the parcel at `index`.
+pub spec fn FinishedLot.warmth(self, index: Int) -> Int {
+  @warm + @first_stairs.exact_rise(index) + @last_stairs.exact_rise(index)
+}
+
 pub inline fn FinishedLot.warm_of(self, index: Int) -> Int {
+  claim result == @warmth(index)
+
   @warm + @first_stairs.rise(index) + @last_stairs.rise(index)
 }
 
 pub fn FinishedLot.parcel(self, index: Int) -> Finish {
+  claim result.warm == @warmth(index) and result.minute == @minute + @last_stairs.exact_rise(index)
+
   minute = @minute + @last_stairs.rise(index)
   Finish {
     parcel: @first + u32(index),
@@ -54,7 +63,12 @@ pub fn FinishedLot.parcel(self, index: Int) -> Finish {
   }
 }
 
-pub inline fn is_flagged(warm: Int, warm_limit: Int) -> Bool { warm > warm_limit }
+pub inline fn is_flagged(warm: Int, warm_limit: Int) -> Bool {
+  // A parcel that's exactly at the limit hasn't exceeded it.
+  claim result == (warm - warm_limit >= 1)
+
+  warm > warm_limit
+}
 
 // The pages are in no particular order. They have finishes or stops, as the run's Detail asks.
 pub data Outcome {

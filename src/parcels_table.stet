@@ -1,5 +1,7 @@
 // The rows of the `parcels` command.
 import ./batch_cursor { BatchCursor }
+import ./claims { holds }
+import ./lot { max_lot }
 import ./outcome { FinishedLot, is_flagged }
 import ./sheet { Sheet, Word, block_size, delivered, row_at, row_room, stranded }
 import ./tables { Desk, Kit }
@@ -28,6 +30,8 @@ inline fn write_quickly(
   depot: u32,
   edit sheet: Sheet,
 ) -> Bool {
+  require lot.count <= max_lot
+
   name = batch.name() else return false
   from = kit.sites[batch.order.origin].label else return false
   to = kit.sites[batch.order.destination].label else return false
@@ -47,15 +51,29 @@ inline fn write_quickly(
   var first_rises = lot.first_stairs.climb_from(0), last_rises = lot.last_stairs.climb_from(0)
   var end = sheet.size
   for index in first_number..first_number + lot.count {
+    invariant first_rises.stairs == lot.first_stairs and first_rises.index == index - first_number
+    invariant last_rises.stairs == lot.last_stairs and last_rises.index == index - first_number
+
     last_rise = last_rises.next()
     warm = lot.warm + first_rises.next() + last_rise
+    flag = if is_flagged(warm, warm_limit) { flagged } else { unflagged }
+
+    // The row has the parcel's own minute and warm minutes, and is flagged if those are too many.
+    holds(
+      proof_only(
+        last_rise == lot.last_stairs.exact_rise(index - first_number)
+          and warm == lot.warmth(index - first_number)
+          and flag == if warm > kit.network.warm_limit { flagged } else { unflagged }
+      )
+    )
+
     edit row = row_at(edit bytes, end)
     var at = (numbers.get(index) else return false).put(edit row, name.put(edit row, 0))
     row[at..at + 64].copy_from(middle[..64])
     if size > 64 { row[at + 64..at + 128].copy_from(middle[64..]) }
     at = (cells.get(lot.minute + last_rise) else return false).put(edit row, at + size)
     at = (cells.get(warm) else return false).put(edit row, at)
-    end += (if is_flagged(warm, warm_limit) { flagged } else { unflagged }).put(edit row, at)
+    end += flag.put(edit row, at)
   }
 
   sheet.size = end
@@ -69,6 +87,9 @@ fn write_slowly(kit: Kit, cursor: BatchCursor, lot: FinishedLot, edit sheet: She
   for index in 0..lot.count {
     finish = lot.parcel(index)
     flag = if is_flagged(finish.warm, kit.network.warm_limit) { "yes" } else { "no" }
+
+    // The slow way flags the same parcels.
+    holds(proof_only((flag == "yes") == (lot.warmth(index) > kit.network.warm_limit)))
     batch.add_parcel_name(finish.parcel, edit rows)
     rows.add(",{depots[batch.order.origin].name},{depots[batch.order.destination].name}")
     rows.add(",{status},{depots[lot.depot].name},{finish.minute},{finish.warm},{flag}\n")

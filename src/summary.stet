@@ -1,5 +1,4 @@
 // What a report shows of the parcels. It's kept as they finish, so a report needs no list of them.
-import ./lot { Stairs }
 import ./outcome { Finish, FinishedLot }
 
 pub type Summary {
@@ -47,20 +46,12 @@ spec fn over_limit(lot: FinishedLot, limit: Int, count: Int) -> Int {
   if count <= 0 {
     0
   } else {
-    over_limit(lot, limit, count - 1) + Int(warmth(lot, count - 1) > limit)
+    over_limit(lot, limit, count - 1) + Int(lot.warmth(count - 1) > limit)
   }
 }
 
-spec fn warmth(lot: FinishedLot, index: Int) -> Int {
-  lot.warm + rise(lot.first_stairs, index) + rise(lot.last_stairs, index)
-}
-
-spec fn rise(stairs: Stairs, index: Int) -> Int {
-  (stairs.phase + 60 * index) / max(stairs.pace, 1)
-}
-
 proof fn all_over_from(lot: FinishedLot, limit: Int, start: Int, count: Int) {
-  require 0 <= start <= count, start == count or warmth(lot, start) > limit
+  require 0 <= start <= count, start == count or lot.warmth(start) > limit
   claim over_limit(lot, limit, count) == over_limit(lot, limit, start) + count - start
 
   if start < count { all_over_from(lot, limit, start, count - 1) }

@@ -1,3 +1,5 @@
+import ./lot { Stairs }
+
 type Few = Int where 0 <= it <= 5
 
 test "the warmest parcels are the start of a full sort" (shapes: List<(Few, Few, Few)>, top: Few) {

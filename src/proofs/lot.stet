@@ -1,4 +1,4 @@
-// Why `Stairs.total` can add up minutes in place of parcels.
+// Why `Stairs.total` can add up minutes in place of parcels, and a Climb needn't divide.
 part of lot
 
 // How many of the first `count` parcels have a rise of at most `minute`.
@@ -44,4 +44,15 @@ proof fn rises_by_minute(stairs: Stairs, count: Int) {
     one_more_parcel(stairs, 16, count - 1)
     prove stairs.exact_rise(count - 1) <= 16
   }
+}
+
+proof fn rounding_is_harmless(ticks: Int, pace: Int) {
+  require 0 <= ticks < max_phase + 2 * max_pace, 1 <= pace <= max_pace
+  claim (ticks * slope_of(pace)) >> fraction_bits == ticks / pace
+
+  spec (rise, slope, one) = (ticks / pace, slope_of(pace), 1 << fraction_bits)
+  prove 0 <= slope * pace - one < pace
+  prove 0 <= ticks * (slope * pace - one) < one
+  prove rise * one * pace <= ticks * slope * pace < (rise + 1) * one * pace
+  prove rise * one <= ticks * slope < (rise + 1) * one
 }
