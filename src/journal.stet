@@ -3,7 +3,7 @@
 //
 // They're written to a page in order of time. A full page is filed by shelf, which is a range of
 // parcels, and a shelf is later gathered from all of the pages. Both fit in a core's cache.
-import ./lot { Stairs, shelf_size }
+import ./lot { Stairs, max_lot, max_phase, shelf_size }
 import ./outcome { Ending, FinishedLot, Stop }
 
 // A record that doesn't fit in its words is kept whole, and its word has its position.
@@ -11,6 +11,7 @@ pub data Wide { stops: List<Stop> = [], finishes: List<FinishedLot> = [] }
 
 // `shelves` has the shelf of each word.
 pub type Page { words: List<u64> = [], shelves: List<u32> = [], wide: Wide = Wide {} }
+  claim @shelves.size == @words.size
 
 pub fn Page.new() -> Page { Page {} }
 
@@ -56,7 +57,94 @@ inline fn first_word(first: u32, count: u32) -> u64 {
   offset.holding(first % shelf_size) | count_less_one.holding(count - 1)
 }
 
-inline fn wide_word(index: Size) -> u64 { kind.holding(wide_kind) | position.holding(index) }
+spec fn is_about(word: u64, first: Int, count: Int) -> Bool {
+  offset.of(word) == first % shelf_size and count_less_one.of(word) == count - 1
+}
+
+inline fn wide_word(first: u32, count: u32, index: Size) -> u64 {
+  require position.excess(index) == 0
+  claim if 1 <= count <= max_lot {
+    is_about(result, first, count) and kind.of(result) == wide_kind and position.of(result) == index
+  }
+
+  first_word(first, count) | kind.holding(wide_kind) | position.holding(index)
+}
+
+inline fn is_narrow_stop(stop: Stop) -> Bool {
+  excess = depth.excess(stop.depth)
+    | queued.excess(stop.queued)
+    | docked.excess(stop.docked)
+    | exit.excess(stop.exit)
+  excess == 0
+}
+
+inline fn pack_stop(stop: Stop) -> u64 {
+  claim if is_packable_stop(stop) and is_narrow_stop(stop) {
+    is_about(result, stop.first, stop.count)
+      and kind.of(result) == Int(stop.ending)
+      and depth.of(result) == stop.depth
+      and phase.of(result) == stop.phase
+      and queued.of(result) == stop.queued
+      and docked.of(result) == stop.docked
+      and exit.of(result) == stop.exit
+  }
+
+  first_word(stop.first, stop.count)
+    | kind.holding(Int(stop.ending))
+    | depth.holding(stop.depth)
+    | phase.holding(stop.phase)
+    | queued.holding(stop.queued)
+    | docked.holding(stop.docked)
+    | exit.holding(stop.exit)
+}
+
+inline fn is_narrow_finish(lot: FinishedLot) -> Bool {
+  not lot.is_stranded and (warm.excess(lot.warm) | minute.excess(lot.minute)) == 0
+}
+
+inline fn pack_finish(lot: FinishedLot) -> u64 {
+  claim if is_packable_finish(lot) {
+    is_about(result, lot.first, lot.count)
+      and kind.of(result) == 0
+      and first_phase.of(result) == lot.first_stairs.phase
+      and first_pace.of(result) == lot.first_stairs.pace
+      and last_phase.of(result) == lot.last_stairs.phase
+  }
+
+  first_word(lot.first, lot.count)
+    | first_phase.holding(lot.first_stairs.phase)
+    | first_pace.holding(lot.first_stairs.pace)
+    | last_phase.holding(lot.last_stairs.phase)
+}
+
+inline fn second_word(lot: FinishedLot) -> u64 {
+  claim if is_packable_finish(lot) and is_narrow_finish(lot) {
+    last_pace.of(result) == lot.last_stairs.pace
+      and warm.of(result) == lot.warm
+      and minute.of(result) == lot.minute
+  }
+
+  last_pace.holding(lot.last_stairs.pace) | warm.holding(lot.warm) | minute.holding(lot.minute)
+}
+
+// These two say what a page takes for granted, since it tests only the other numbers' sizes.
+pub spec fn is_packable_stop(stop: Stop) -> Bool {
+  1 <= stop.count <= max_lot and stop.phase < 4096
+}
+
+pub spec fn is_packable_finish(lot: FinishedLot) -> Bool {
+  1 <= lot.count <= max_lot
+    and lot.first_stairs.phase < max_phase
+    and lot.first_stairs.pace < 4096
+    and lot.last_stairs.is_fresh()
+}
+
+// Whether the word at that position says which parcels its record is about.
+spec fn Page.covers(self, at: Int, first: Int, count: Int) -> Bool {
+  0 <= at < @words.size
+    and @shelves[at] == first / shelf_size
+    and is_about(@words[at], first, count)
+}
 
 inline fn Page.add_word(edit self, first: u32, word: u64) {
   @words.push(word)
@@ -64,42 +152,52 @@ inline fn Page.add_word(edit self, first: u32, word: u64) {
 }
 
 pub inline fn Page.add_stop(edit self, stop: Stop) {
-  excess = depth.excess(stop.depth)
-    | queued.excess(stop.queued)
-    | docked.excess(stop.docked)
-    | exit.excess(stop.exit)
-  var word = first_word(stop.first, stop.count)
-  if excess == 0 {
-    word |= kind.holding(Int(stop.ending))
-      | depth.holding(stop.depth)
-      | phase.holding(stop.phase)
-      | queued.holding(stop.queued)
-      | docked.holding(stop.docked)
-      | exit.holding(stop.exit)
-  } else {
-    word |= wide_word(@wide.stops.size)
-    @wide.stops.push(stop)
+  // The stop reads back exactly, and nothing else on the page changes.
+  claim if is_packable_stop(stop) {
+    @stop_at(old @words.size) == stop and @covers(old @words.size, stop.first, stop.count)
   }
 
-  @add_word(stop.first, word)
+  claim @words.size == old @words.size + 1 and @continues(old self)
+
+  if is_narrow_stop(stop) {
+    @add_word(stop.first, pack_stop(stop))
+  } else {
+    @add_word(stop.first, wide_word(stop.first, stop.count, @wide.stops.size))
+    @wide.stops.push(stop)
+  }
 }
 
 pub inline fn Page.add_finish(edit self, lot: FinishedLot) {
-  var word = first_word(lot.first, lot.count)
-  if lot.is_stranded or (warm.excess(lot.warm) | minute.excess(lot.minute)) != 0 {
-    word |= wide_word(@wide.finishes.size)
-    @wide.finishes.push(lot)
-  } else {
-    word |= first_phase.holding(lot.first_stairs.phase)
-      | first_pace.holding(lot.first_stairs.pace)
-      | last_phase.holding(lot.last_stairs.phase)
+  // The lot reads back exactly, but for a delivery's depot, and nothing else on the page changes.
+  claim if is_packable_finish(lot) {
+    @has_finish(old @words.size, lot) and @covers(old @words.size, lot.first, lot.count)
   }
 
-  @add_word(lot.first, word)
-  @add_word(
-    lot.first,
-    last_pace.holding(lot.last_stairs.pace) | warm.holding(lot.warm) | minute.holding(lot.minute),
-  )
+  claim @words.size == old @words.size + 2 and @continues(old self)
+
+  if is_narrow_finish(lot) {
+    @add_word(lot.first, pack_finish(lot))
+  } else {
+    @add_word(lot.first, wide_word(lot.first, lot.count, @wide.finishes.size))
+    @wide.finishes.push(lot)
+  }
+
+  @add_word(lot.first, second_word(lot))
+}
+
+spec fn Page.continues(self, earlier: Page) -> Bool {
+  earlier.words.is_prefix_of(@words)
+    and earlier.shelves.is_prefix_of(@shelves)
+    and earlier.wide.stops.is_prefix_of(@wide.stops)
+    and earlier.wide.finishes.is_prefix_of(@wide.finishes)
+}
+
+spec fn Page.has_finish(self, at: Int, lot: FinishedLot) -> Bool {
+  if at < 0 or at + 1 >= @words.size { return false }
+  word = @words[at]
+  if kind.of(word) == wide_kind { return @wide.finishes.get(position.of(word)) == lot }
+  start = u32.of(@shelves[at] * shelf_size) else return false
+  unpack_finish(start, word, @words[at + 1]) == FinishedLot { ..lot, depot: 0 }
 }
 
 // How many words fill a page. A filed page has a start for each shelf, and those mustn't outweigh
@@ -188,7 +286,7 @@ pub inline fn Shelf.each_finish(
       if kind.of(word) == wide_kind {
         @wide.finishes[position.of(word)]
       } else {
-        @unpack_finish(word, second)
+        unpack_finish(@first_parcel, word, second)
       }
     )
   }
@@ -265,9 +363,9 @@ inline fn unpack_stop(first_parcel: u32, word: u64) -> Stop {
   }
 }
 
-inline fn Shelf.unpack_finish(self, word: u64, second: u64) -> FinishedLot {
+inline fn unpack_finish(first_parcel: u32, word: u64, second: u64) -> FinishedLot {
   FinishedLot {
-    first: @first_parcel + u32(offset.of(word)),
+    first: first_parcel + u32(offset.of(word)),
     count: u32(count_less_one.of(word) + 1),
     depot: 0,
     is_stranded: false,
