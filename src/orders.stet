@@ -92,6 +92,9 @@ pub type Orders {
   name_ends: List<u32>,
 }
 
+// `offset` counts from the piece's first minute. The standing orders are put after its last.
+data Line { number: u16, offset: u32 }
+
 pub fn Draft.finish(self) -> Orders {
   var earliest = u32.max_value(), latest: u32 = 0
   for single in @singles {
@@ -100,20 +103,24 @@ pub fn Draft.finish(self) -> Orders {
   }
 
   span = max(Int(latest) - earliest + 1, 0)
-  lines = List.filled_by(@singles.size, line => u16(line))
-  var by_time = List<u16>(), places = List<u16>.filled(lines.size, 0)
-  sort_into(lines, span + 1, edit by_time, line => {
-    if @singles[line].count() == 0 { span } else { @singles[line].minute() - earliest }
+  lines = List.filled_by(@singles.size, line => {
+    single = @singles[line]
+    Line {
+      number: u16(line),
+      offset: if single.count() == 0 { u32(span) } else { single.minute() - earliest },
+    }
   })
 
-  for place, line in by_time { places[line] = u16(place) }
+  var by_time = List<Line>(), places = List<u16>.filled(lines.size, 0)
+  sort_into(lines, span + 1, edit by_time, line => line.offset)
+  for place, line in by_time { places[line.number] = u16(place) }
   var names = List<u8>()
   names.reserve_exact(@names.size + block_size)
   names.extend(@names)
   names.grow_by(block_size, 0)
   Orders {
     parcel_count: @parcel_count,
-    singles: by_time[..lines.size - @standing.size].map(line => @singles[line]),
+    singles: by_time[..lines.size - @standing.size].map(line => @singles[line.number]),
     standing: @standing,
     places,
     names,

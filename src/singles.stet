@@ -45,10 +45,10 @@ fn Singles.move_window(edit self) {
   // A window may have nothing but other groups' orders.
   while @taken == @hand_ins.size {
     @cursors.retain(cursor => not cursor.left.is_empty())
-    start: Int = @cursors.map(cursor => cursor.left[0].minute()).min() else return
+    start: u32 = @cursors.map(cursor => cursor.left[0].minute()).min() else return
     var due_counts = List<Size>()
     minutes = @width.choose(128 * @cursors.size, within => {
-      due_counts = @cursors.map(cursor => cursor.count_before(start + within))
+      due_counts = @cursors.map(cursor => cursor.count_before(Int(start) + within))
       due_counts.sum()
     })
 
@@ -61,7 +61,7 @@ fn Singles.move_window(edit self) {
       for single in @own[..count] { @unsorted.push(single.hand_in(cursor.first_parcel)) }
     }
 
-    sort_into(@unsorted, minutes, edit @hand_ins, hand_in => hand_in.minute - start)
+    sort_into(@unsorted, minutes, edit @hand_ins, hand_in => Int(hand_in.minute) - start)
     @taken = 0
   }
 }

@@ -1,3 +1,5 @@
+part proofs/sorting
+
 // Copies `items` to `sorted`, in order of a key that's in `0..key_count`. Ties keep their order.
 // It's a counting sort, unless most of the keys would go unused.
 pub inline fn sort_into<T: Plain>(
@@ -6,6 +8,14 @@ pub inline fn sort_into<T: Plain>(
   edit sorted: List<T>,
   key: fn(T) -> Int,
 ) {
+  claim sorted.size == items.size and has_all(sorted, items) and has_all(items, sorted)
+  claim every j in 0..sorted.size {
+    every i in 0..j {
+      key(sorted[i]) < key(sorted[j])
+        or (key(sorted[i]) == key(sorted[j]) and appears_before(items, sorted[i], sorted[j]))
+    }
+  }
+
   if items.is_empty() or key_count > 8 * items.size {
     sorted.clear()
     sorted.extend(items)
@@ -14,15 +24,47 @@ pub inline fn sort_into<T: Plain>(
   }
 
   var places = List.filled(key_count, 0), total = 0
-  for item in items { places[key(item)] += 1 }
-  for edit place in places { total += replace(edit place, total) }
+  for at, item in items {
+    invariant places.size == key_count
+    invariant every k in 0..key_count { places[k] == count_equal(items.map(key), at, k) }
+    invariant every i in 0..at { 0 <= key(items[i]) < key_count }
+
+    places[key(item)] += 1
+  }
+
+  proof none_below_zero(items.map(key), items.size)
+  for at, edit place in places {
+    invariant total == count_below(items.map(key), items.size, at)
+    invariant every k in 0..at { places[k] == count_below(items.map(key), items.size, k) }
+    invariant every k in at..key_count { places[k] == count_equal(items.map(key), items.size, k) }
+
+    total += replace(edit place, total)
+  }
 
   sorted.truncate(items.size)
   sorted.grow_to(items.size, items[0])
-  for item in items {
+  proof all_have_places(items.map(key))
+  for at, item in items {
+    invariant places.size == key_count and sorted.size == items.size
+    invariant every k in 0..key_count {
+      places[k] == count_below(items.map(key), items.size, k) + count_equal(items.map(key), at, k)
+    }
+
+    invariant every i in 0..at { identical(sorted[place_of(items.map(key), i)], items[i]) }
+
     edit place = places[key(item)]
+    prove place == place_of(items.map(key), at)
     sorted[place] = item
     place += 1
+  }
+
+  proof placing_keeps_items(items, sorted, items.map(key))
+  proof placing_sorts(items, sorted, items.map(key), key)
+}
+
+pub spec fn has_all<T: Exact>(list: [T], items: [T]) -> Bool {
+  every item in items {
+    any other in list { identical(other, item) }
   }
 }
 
