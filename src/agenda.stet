@@ -4,7 +4,7 @@ import ./repeats { Event, Repeats }
 import ./singles { Singles }
 
 pub type Agenda {
-  trucks: Repeats,
+  pub readonly trucks: Repeats,
   // The next hand-in of each standing order, which has a series in `standing_times`.
   standing: List<HandIn>,
   standing_times: Repeats,
@@ -12,10 +12,18 @@ pub type Agenda {
   scratch: List<HandIn> = [],
 }
 
+pub spec fn Agenda.is_sound(self) -> Bool { @trucks.is_sound() and @standing_times.is_sound() }
+
 // An arrival's id is a position in `arrival_times`, and trucks that arrive together go in that
 // order.
 pub fn Agenda.new(network: Network, is_own: [Bool], arrival_times: [Times]) -> Agenda {
   from network
+  claim result.is_sound() and result.trucks.all == arrival_times
+  claim every id in 0..arrival_times.size {
+    every minute: Int {
+      result.trucks.awaits(id, minute) == arrival_times[id].has(minute)
+    }
+  }
 
   orders =
     network.orders.flat_map(piece => piece.standing_orders().filter(order => is_own[order.origin]))

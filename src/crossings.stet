@@ -9,6 +9,7 @@ data Crossing { service: u32, link: u32, lane: u32, travel: u32 }
 
 // `arrivals` has a series for each of `crossings`.
 pub type Crossings { crossings: List<Crossing>, arrivals: Repeats }
+  claim @arrivals.is_sound()
 
 pub fn Crossings.new(network: Network, lanes: Lanes, numbers: [Size]) -> Crossings {
   crossings = numbers.map(lane => {
@@ -37,6 +38,8 @@ pub fn Crossings.promise(self) -> Promise {
 // moves the promises on, even over links with no travel time.
 pub fn Crossings.send_off(edit self, clock: Int, edit lanes: Lanes, edit outbox: Outbox) {
   while @arrivals.next_minute() < end_of_time {
+    invariant @arrivals.is_sound()
+
     arrives = u32(@arrivals.next_minute())
     due = @arrivals.due(arrives)
     var count = 0

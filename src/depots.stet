@@ -74,6 +74,9 @@ data Work { totals: Bool = false, finishes: Bool = false, stops: Bool = false }
 
 // Handles the agenda's next minute, and returns how many events it had.
 pub fn Depots.handle_minute(edit self, edit agenda: Agenda) -> Int {
+  proved require agenda.is_sound()
+  claim agenda.is_sound()
+
   var count = 0
   agenda.take_minute((minute, arrivals, hand_ins) => {
     @unload_all(minute, arrivals)

@@ -20,6 +20,7 @@ pub type Group {
   inbox: Inbox,
   neighbors: List<Neighbor>,
 }
+  claim @agenda.is_sound()
 
 // A group that this one sends trucks to.
 data Neighbor { number: Size, crossings: Crossings, outbox: Outbox }

@@ -20,8 +20,39 @@ pub data Link { from: Size, to: Size, travel: Minutes }
 
 // The times that `at`, `every` and `until` describe. Without `every`, the interval is 1.
 pub data Times { first: u32, interval: u32, count: u32 }
+  where 1 <= interval <= max_minutes
+    and count >= 1
+    and first + (Int(count) - 1) * interval < end_of_time
 
 pub fn Times.last(self) -> Int { @first + (Int(@count) - 1) * @interval }
+
+pub spec fn Times.exact_last(self) -> Int {
+  opaque
+
+  claim result == @last() and @first <= result < end_of_time
+
+  @first + (@count - 1) * @interval
+}
+
+pub spec fn Times.has(self, minute: Int) -> Bool {
+  opaque
+
+  claim if result { @first <= minute <= @exact_last() }
+  claim if minute == @first or minute == @exact_last() { result }
+
+  @first <= minute <= @exact_last() and (minute - @first) % @interval == 0
+}
+
+// Any one of the times gives the beat of the others.
+pub proof fn Times.has_from(self, known: Int, minute: Int) {
+  require @has(known)
+  claim @has(minute) == (@first <= minute <= @exact_last() and (minute - known) % @interval == 0)
+  claim if @has(minute) and minute != known {
+    minute <= known - @interval or minute >= known + @interval
+  }
+
+  claim known == @first or known >= @first + @interval
+}
 
 // The trucks of one line of the file. `exit` counts the earlier lines from the same depot.
 pub data Service {

@@ -5,12 +5,15 @@ import ./network { end_of_time }
 pub const events_per_window = 8192
 
 pub type Width { minutes: Size = 16 }
+  claim @minutes > 0
 
 pub fn Width.new() -> Width { Width {} }
 
 // Returns the minutes in the next window, given how many events each choice would have. Every
 // source of events is visited for each window, so a window needs at least as many events as that.
 pub fn Width.choose(edit self, source_count: Size, count_within: fn(Size) -> Int) -> Size {
+  claim result > 0
+
   wanted = max(events_per_window, source_count)
   loop {
     minutes = @minutes
