@@ -189,7 +189,6 @@ fn Depots.deliver_at_origin(edit self, lot: Lot, work: Work) -> u32 {
 
 inline fn Depots.unload(edit self, minute: u32, number: u32, work: Work) {
   if @lanes.all[number].has_due(minute) {
-    // No lot goes back into the lane that it came by, since no route has a loop.
     var lane = @lanes.all[number].lend()
     loop {
       if lane.front().destination == lane.to {
@@ -211,12 +210,16 @@ inline fn Depots.unload(edit self, minute: u32, number: u32, work: Work) {
 // them on their next trucks. A lot has room for only its origin's stairs, so it can't span two
 // minutes here.
 inline fn Depots.pass_on(edit self, edit lane: Lane, minute: u32, work: Work) {
+  proved require not lane.lots.is_empty()
+
   depot = lane.to
   Site { sorter, warm_waits, page, .. } = @sites[depot]
   turn = sorter.next_turn(minute)
   sorted = minute + turn.queued
   var left = turn.in_first_minute(), warm_minutes = 0
   loop {
+    invariant not lane.lots.is_empty()
+
     lot = lane.front()
     edit dock = @docks[@routes.link_at(lot.step, lot.destination)]
     var count = min(lot.count, left)
@@ -253,7 +256,7 @@ inline fn Depots.pass_on(edit self, edit lane: Lane, minute: u32, work: Work) {
     }
 
     left -= count
-    if count == lot.count { lane.drop_front() } else { lane.front().drop_first(count) }
+    if count == lot.count { lane.drop_front() } else { lane.split_front(count) }
     if left == 0 or not lane.has_due(minute) or lane.front().destination == depot { break }
   }
 
@@ -263,12 +266,16 @@ inline fn Depots.pass_on(edit self, edit lane: Lane, minute: u32, work: Work) {
 
 // Delivers lots from the front of a lane, until one has to go further.
 inline fn Depots.deliver(edit self, edit lane: Lane, minute: u32, work: Work) {
+  proved require not lane.lots.is_empty()
+
   depot = lane.to
   var sorter = @sites[depot].sorter
   page = @sites[depot].page
   first_turn = sorter.next_turn(minute)
   var count: u32 = 0
   loop {
+    invariant not lane.lots.is_empty()
+
     lot = lane.front()
     turn = sorter.next_turn(minute)
     sorter.sort(minute, lot.count)

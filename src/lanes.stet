@@ -1,10 +1,15 @@
 // The lots that have been given a truck, and have yet to be unloaded.
 //
 // Each service has a lane. Its trucks all take the same time, so a lane is a queue.
+part proofs/lanes
+
 import ./counts { Counts }
 import ./lot { Lot, flat }
 import ./network { Network, Times, end_of_time }
 import ./routes { Routes }
+
+// This is more than there can be parcels, and few enough for a ring's counters to wrap safely.
+const max_slots = 1 << 31
 
 // `slots` is a ring, whose size is 0 or a power of two. `last_minute` is when the service's last
 // truck arrives.
@@ -14,7 +19,12 @@ pub type Lane {
   added: u32 = 0,
   pub readonly to: u32,
   last_minute: u32,
+  // What the ring holds, from the front.
+  pub readonly lots: ProofOnly<List<Lot>> = proof_only([]),
 }
+  claim @slots.is_empty() or is_ring_size(@slots.size)
+  claim @lots.size == @added -% @taken and @lots.size <= @slots.size
+  claim every index, lot in @lots { @slots.get(slot_of(@taken, index, @slots.size)) == lot }
 
 pub type Lanes {
   // Those that lead to the group's own depots come first, in the order that trucks are unloaded if
@@ -61,16 +71,33 @@ pub inline fn Lanes.of_service(self, service: Size) -> edit Lane {
 
 pub fn Lane.new(to: u32, last_minute: u32) -> Lane { Lane { to, last_minute } }
 
-pub fn Lane.is_empty(self) -> Bool { @taken == @added }
+pub fn Lane.is_empty(self) -> Bool {
+  claim result == @lots.is_empty()
+
+  @taken == @added
+}
 
 pub inline fn Lane.add(edit self, lot: Lot) {
+  claim @lots == old @lots + [lot]
+
   if @added -% @taken == @slots.size { @grow() }
+  proof slot_of_counter(@taken, @added, @slots.size)
+  prove every index in 0..@lots.size {
+    slot_of(@taken, index, @slots.size) != slot_of(@taken, @lots.size, @slots.size)
+  } by {
+    slots_differ(@taken, index, @lots.size, @slots.size)
+  }
+
   @slots[@added & (@slots.size - 1)] = lot
   @slots.prefetch((@added +% 2) & (@slots.size - 1))
   @added +%= 1
+  @lots = proof_only(@lots + [lot])
 }
 
 fn Lane.grow(edit self) {
+  require @slots.size < max_slots
+  claim @slots.size > old @slots.size and identical(self, Lane { ..old self, slots: @slots })
+
   // Each lot is then at both of the places that it might have in a ring of twice the size.
   if @slots.is_empty() {
     @slots = List.filled(4, Lot {
@@ -83,7 +110,12 @@ fn Lane.grow(edit self) {
       warm: 0,
     })
   } else {
+    spec size = @slots.size
     @slots = @slots.repeat(2)
+    proof size_doubles(size)
+    prove every index, lot in @lots { @slots.get(slot_of(@taken, index, 2 * size)) == lot } by {
+      slot_doubles(@taken, index, size)
+    }
   }
 }
 
@@ -94,26 +126,87 @@ pub inline fn Lane.prefetch(self) {
 
 // Whether the lot at the front is on the truck that arrives at that minute.
 pub inline fn Lane.has_due(self, minute: u32) -> Bool {
+  claim result == (@lots.first() is some(lot) and lot.arrives == minute)
+
+  proof {
+    if not @slots.is_empty() { slot_of_counter(@taken, @taken, @slots.size) }
+  }
+
   @slots.get(@taken & (@slots.size - 1)) is some(lot)
     and (lot.arrives == minute) & (@taken != @added)
 }
 
-pub inline fn Lane.front(self) -> edit Lot { @slots[@taken & (@slots.size - 1)] }
+pub inline fn Lane.front(self) -> Lot {
+  proved require not @lots.is_empty()
+  claim result == @lots[0]
 
-pub inline fn Lane.drop_front(edit self) { @taken +%= 1 }
+  proof slot_of_counter(@taken, @taken, @slots.size)
+  @slots[@taken & (@slots.size - 1)]
+}
+
+pub inline fn Lane.drop_front(edit self) {
+  proved require not @lots.is_empty()
+  claim @lots == (old @lots)[1..]
+
+  prove every index in 0..@lots.size - 1 {
+    slot_of(@taken +% 1, index, @slots.size) == slot_of(@taken, index + 1, @slots.size)
+  } by {
+    slot_moves_up(@taken, index, @slots.size)
+  }
+
+  @taken +%= 1
+  @lots = proof_only(@lots[1..])
+}
+
+// Takes some of the front lot's parcels, and leaves the rest there.
+pub inline fn Lane.split_front(edit self, count: u32) {
+  proved require not @lots.is_empty()
+  claim @lots.size == old @lots.size and @lots[1..] == (old @lots)[1..]
+  claim @lots[0].is_rest_of((old @lots)[0], count)
+
+  proof slot_of_counter(@taken, @taken, @slots.size)
+  prove every index in 1..@lots.size {
+    slot_of(@taken, index, @slots.size) != slot_of(@taken, 0, @slots.size)
+  } by {
+    slots_differ(@taken, 0, index, @slots.size)
+  }
+
+  edit lot = @slots[@taken & (@slots.size - 1)]
+  lot.drop_first(count)
+  @lots = proof_only(@lots.with_item_at(0, lot))
+}
 
 // These two move a lane out of its list and back, so that others can be added to while it's read.
 pub inline fn Lane.lend(edit self) -> Lane {
-  Lane { slots: @slots.take(), taken: @taken, added: @added, to: @to, last_minute: @last_minute }
+  claim identical(result, old self) and @lots.is_empty()
+
+  lent = Lane {
+    slots: @slots.take(),
+    taken: @taken,
+    added: @added,
+    to: @to,
+    last_minute: @last_minute,
+    lots: @lots,
+  }
+
+  @taken = @added
+  @lots = proof_only([])
+  lent
 }
 
 pub inline fn Lane.take_back(edit self, take lent: Lane) {
-  @taken = lent.taken
+  // No lot goes back into the lane that it came by, since no route has a loop.
+  require @is_empty()
+  claim @lots == lent.lots
+
+  (@taken, @added, @lots) = (lent.taken, lent.added, lent.lots)
   @slots = take lent.slots
 }
 
 // Call this once a truck has been emptied.
 pub inline fn Lane.end_minute(edit self, minute: u32) {
+  claim @lots == old @lots
+
   // A timetable that's written out has a lane for every truck, so don't keep their storage.
   if minute == @last_minute { @close() }
 }

@@ -28,3 +28,38 @@ test "a lot that's added after its truck was unloaded stops the run" {
     lane.end_minute(6)
   }) fails tasks.StopReport(_)
 }
+
+type Step = add | drop_front | lend
+
+type Headroom = u32 where it <= 9
+
+test "a lane is a queue, even as its counters wrap" (steps: List<Step>, headroom: Headroom) {
+  start = u32.max_value() - headroom
+  var lane = Lane { to: 0, last_minute: 0, taken: start, added: start }, model = Deque<Lot>()
+  for number, step in steps {
+    match step {
+      :add => {
+        lot = Lot {
+          first: u32(number),
+          count: 1,
+          step: 0,
+          destination: 0,
+          arrives: 5,
+          stairs: flat,
+          warm: 0,
+        }
+
+        lane.add(lot)
+        model.push_back(lot)
+      }
+      :drop_front => if model.pop_front() is not none { lane.drop_front() }
+      :lend => {
+        lent = lane.lend()
+        lane.take_back(lent)
+      }
+    }
+
+    expect lane.has_due(5) == not model.is_empty()
+    if model.first() is some(lot) { expect lane.front() == lot }
+  }
+}

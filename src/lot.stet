@@ -182,11 +182,16 @@ pub data Lot {
 // How long the parcel with that number has been warm.
 pub spec fn Lot.warmth_of(self, parcel: Int) -> Int { @warm + @stairs.exact_rise(parcel - @first) }
 
+// Whether it's what remains of `whole` without its first `count` parcels, each as warm as it was.
+pub spec fn Lot.is_rest_of(self, whole: Lot, count: Int) -> Bool {
+  @first == whole.first + count
+    and @count == whole.count - count
+    and (@step, @destination, @arrives) == (whole.step, whole.destination, whole.arrives)
+    and every parcel in @first..@first + @count { @warmth_of(parcel) == whole.warmth_of(parcel) }
+}
+
 pub inline fn Lot.drop_first(edit self, count: u32) {
-  claim @first == old @first + count and @first + @count == old @first + old @count
-  claim every parcel in @first..@first + @count {
-    @warmth_of(parcel) == (old self).warmth_of(parcel)
-  }
+  claim @is_rest_of(old self, count)
 
   @first += count
   @count -= count
