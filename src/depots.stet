@@ -37,8 +37,12 @@ pub fn Depots.new(network: Network, routes: Routes, is_own: [Bool], detail: Deta
   from network, routes
 
   lanes = Lanes.new(network, routes, is_own)
-  var docks = List.filled_by(network.links.size, _ => Dock.new())
+  var docks = List.filled_by(network.links.size, link => Dock.new(link, lanes.timetable))
   for lane, number in lanes.services {
+    invariant every link, dock in docks {
+      dock.is_unused() and dock.link == link and dock.timetable == lanes.timetable
+    }
+
     service = network.services[number]
     if is_own[network.links[service.link].from] {
       docks[service.link].add_service(Truck.first_of(service, lane))

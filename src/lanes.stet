@@ -5,7 +5,7 @@ part proofs/lanes
 
 import ./counts { Counts }
 import ./lot { Lot, flat }
-import ./network { Network, Times, end_of_time }
+import ./network { Network, Service, Times, end_of_time }
 import ./routes { Routes }
 
 // This is more than there can be parcels, and few enough for a ring's counters to wrap safely.
@@ -33,9 +33,16 @@ pub type Lanes {
   pub readonly services: List<Size>,
   pub readonly arrival_times: List<Times>,
   lane_by_service: Counts,
+  // Each lane's service.
+  pub readonly timetable: ProofOnly<List<Service>>,
 }
 
 pub fn Lanes.new(network: Network, routes: Routes, is_own: [Bool]) -> Lanes {
+  claim result.timetable.size == result.services.size
+  claim every lane, number in result.services {
+    network.services.get(number) == result.timetable[lane]
+  }
+
   var inward = List<Size>(), outward = List<Size>()
   for number, service in network.services {
     if routes.parcels_per_link[service.link] == 0 { continue }
@@ -62,7 +69,8 @@ pub fn Lanes.new(network: Network, routes: Routes, is_own: [Bool]) -> Lanes {
   })
 
   arrival_times = inward.map(number => network.services[number].arrivals())
-  Lanes { all, services, arrival_times, lane_by_service }
+  spec timetable = services.map(number => network.services[number])
+  Lanes { all, services, arrival_times, lane_by_service, timetable: proof_only(timetable) }
 }
 
 pub inline fn Lanes.of_service(self, service: Size) -> edit Lane {

@@ -62,13 +62,19 @@ pub data Service {
   travel: Minutes,
   capacity: Count,
   is_chilled: Bool,
-}
+} where departures.last() <= max_minutes
+
+// Whether one of its trucks arrives in that minute.
+pub spec fn Service.arrives_at(self, minute: Int) -> Bool { @departures.has(minute - @travel) }
 
 pub fn Service.warm_ride(self) -> u32 {
   if @is_chilled { 0 } else { u32(@travel) }
 }
 
 pub fn Service.arrivals(self) -> Times {
+  claim never panics
+  claim every minute: Int { result.has(minute) == @arrives_at(minute) }
+
   Times { ..@departures, first: @departures.first + u32(@travel) }
 }
 
