@@ -1,17 +1,77 @@
 // The trucks from one group to another, in order of arrival. A later truck may overtake an earlier
 // one, so the first in this order that hasn't left is the one that limits the promise.
 import ./lanes { Lanes }
-import ./network { Network, end_of_time }
+import ./network { Network, Service, end_of_time }
 import ./outbox { Outbox, Promise, final_promise }
-import ./repeats { Repeats }
+import ./repeats { Repeats, occurs }
 
 data Crossing { service: u32, link: u32, lane: u32, travel: u32 }
 
 // `arrivals` has a series for each of `crossings`.
-pub type Crossings { crossings: List<Crossing>, arrivals: Repeats }
-  claim @arrivals.is_sound()
+pub type Crossings {
+  crossings: List<Crossing>,
+  arrivals: Repeats,
+  pub readonly services: ProofOnly<List<Service>>,
+  // The sender's clock, as of the last trucks that were sent off.
+  pub readonly clock: ProofOnly<Int> = proof_only(before_start),
+  pub readonly sent: ProofOnly<List<Trip>> = proof_only([]),
+}
+  claim @is_sound()
+  claim is_earliest(@services, @clock, @arrivals.next_at())
+
+pub const before_start = -1
+
+// One truck of one of the services.
+pub data Trip { id: Size, arrives: u32 }
+
+// Whether the service has a truck that leaves after `clock` and arrives in that minute.
+pub spec fn is_to_come(service: Service, clock: Int, minute: Int) -> Bool {
+  service.arrives_at(minute) and minute - service.travel > clock
+}
+
+// Whether `promised` is the earliest arrival of the trucks that leave after `clock`, or is the end
+// of time if there are none.
+pub spec fn is_earliest(services: [Service], clock: Int, promised: Int) -> Bool {
+  (every service in services {
+    every minute: Int {
+      if is_to_come(service, clock, minute) { promised <= minute }
+    }
+  })
+    and (promised == end_of_time
+      or any service in services { is_to_come(service, clock, promised) })
+}
+
+spec fn Crossings.is_sound(self) -> Bool {
+  @arrivals.is_sound()
+    and @crossings.size == @services.size
+    and @arrivals.all.size == @services.size
+    and (every id, service in @services {
+      @crossings[id].travel == service.travel
+        and @crossings[id].link == service.link
+        and @arrivals.all[id] == service.arrivals()
+    })
+    and (every id, service in @services {
+      every minute: Int {
+        if is_to_come(service, @clock, minute) { @arrivals.awaits(id, minute) }
+      }
+    })
+    and have_gone(@sent, @arrivals)
+}
+
+// Whether they're different trucks, which are on the timetable and have been sent.
+spec fn have_gone(trips: [Trip], arrivals: Repeats) -> Bool {
+  trips.all_distinct(trip => trip) and every trip in trips {
+    occurs(arrivals.all, trip.id, trip.arrives) and not arrivals.awaits(trip.id, trip.arrives)
+  }
+}
+
+pub spec fn Crossings.has_same_trucks(self, other: Crossings) -> Bool {
+  @services == other.services and @crossings == other.crossings
+}
 
 pub fn Crossings.new(network: Network, lanes: Lanes, numbers: [Size]) -> Crossings {
+  claim result.clock == before_start and result.sent.is_empty()
+
   crossings = numbers.map(lane => {
     service = network.services[lanes.services[lane]]
     Crossing {
@@ -23,11 +83,19 @@ pub fn Crossings.new(network: Network, lanes: Lanes, numbers: [Size]) -> Crossin
   })
 
   arrivals = Repeats.new(crossings.map(crossing => network.services[crossing.service].arrivals()))
-  Crossings { crossings, arrivals }
+  spec services = crossings.map(crossing => network.services[crossing.service])
+  Crossings { crossings, arrivals, services: proof_only(services) }
 }
 
 // The earliest arrival of the trucks that haven't been sent.
 pub fn Crossings.promise(self) -> Promise {
+  claim is_earliest(@services, @clock, result.minute)
+
+  // It names the link of a truck that arrives then.
+  claim result == final_promise or any service in @services {
+    service.link == result.link and service.arrives_at(result.minute)
+  }
+
   minute = @arrivals.next_minute()
   next = @arrivals.due(minute).first() else return final_promise
   Promise { minute, link: Size(@crossings[next.id].link) }
@@ -37,18 +105,32 @@ pub fn Crossings.promise(self) -> Promise {
 // the clock's own minute, since nothing that arrives then is sorted in time for it. That's what
 // moves the promises on, even over links with no travel time.
 pub fn Crossings.send_off(edit self, clock: Int, edit lanes: Lanes, edit outbox: Outbox) {
+  proved require clock >= @clock, is_earliest(@services, @clock, outbox.promised)
+  claim @clock == clock and @has_same_trucks(old self)
+  claim outbox.has_gained(old outbox, @sent.size - old @sent.size)
+  claim @sent.size > old @sent.size or is_earliest(@services, @clock, outbox.promised)
+
+  @clock = proof_only(clock)
   while @arrivals.next_minute() < end_of_time {
-    invariant @arrivals.is_sound()
+    invariant @is_sound() and @clock == clock and @has_same_trucks(old self)
+    invariant outbox.has_gained(old outbox, @sent.size - old @sent.size)
+    invariant @arrivals.next_at() >= outbox.promised
+    invariant @sent.size > old @sent.size or @arrivals.next_at() == outbox.promised
 
     arrives = u32(@arrivals.next_minute())
     due = @arrivals.due(arrives)
     var count = 0
     while due.get(count) is some(event) and arrives - @crossings[event.id].travel <= clock {
+      invariant 0 <= count <= due.size
+      invariant outbox.has_gained(old outbox, @sent.size + count - old @sent.size)
+      invariant every gone in due[..count] { arrives - @crossings[gone.id].travel <= clock }
+
       crossing = @crossings[event.id]
       outbox.depart(crossing.service, arrives, edit lanes.all[crossing.lane])
       count += 1
     }
 
+    @sent = proof_only(@sent + due[..count].map(event => Trip { id: event.id, arrives }))
     is_held = count < due.size
     @arrivals.remove_first(count)
     if is_held { return }

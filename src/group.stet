@@ -1,13 +1,13 @@
 // A group of depots with a clock of its own. It goes only as far as its neighbors' promises make
 // safe. Nothing here waits: the caller carries the messages.
 import ./agenda { Agenda }
-import ./crossings { Crossings }
 import ./depots { Depots }
 import ./grouping { Grouping }
 import ./inbox { Inbox }
 import ./journal { Page }
+import ./neighbor { Neighbor }
 import ./network { Network, Service, end_of_time }
-import ./outbox { Message, Outbox, Promise, final_promise }
+import ./outbox { Message, Promise, final_promise }
 import ./outcome { Detail, Outcome }
 import ./routes { Routes }
 
@@ -21,9 +21,7 @@ pub type Group {
   neighbors: List<Neighbor>,
 }
   claim @agenda.is_sound()
-
-// A group that this one sends trucks to.
-data Neighbor { number: Size, crossings: Crossings, outbox: Outbox }
+  claim every neighbor in @neighbors { neighbor.crossings.clock <= @inbox.clock }
 
 pub fn Group.new(
   network: Network,
@@ -55,12 +53,7 @@ pub fn Group.new(
   var neighbors = List<Neighbor>()
   for receiver, lanes in lanes_to {
     if lanes.is_empty() { continue }
-    crossings = Crossings.new(network, depots.lanes, lanes)
-    neighbors.push(Neighbor {
-      number: receiver,
-      outbox: Outbox.new(number, crossings.promise().minute),
-      crossings,
-    })
+    neighbors.push(Neighbor.new(number, receiver, network, depots.lanes, lanes))
   }
 
   Group { number, depots, agenda, inbox: Inbox.new(promises), neighbors }
@@ -93,8 +86,7 @@ pub fn Group.advance(edit self, effort: Int) -> Progress {
 // Calls `send` with each neighbor that can be promised more, and the message for it.
 pub fn Group.send_messages(edit self, send: fn(Size, take Message)) {
   for edit neighbor in @neighbors {
-    neighbor.crossings.send_off(@inbox.clock, edit @depots.lanes, edit neighbor.outbox)
-    if neighbor.outbox.take_message(neighbor.crossings.promise()) is some(message) {
+    if neighbor.message_at(@inbox.clock, edit @depots.lanes) is some(message) {
       send(neighbor.number, message)
     }
   }

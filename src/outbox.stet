@@ -38,10 +38,18 @@ pub type Outbox {
 // The first promise is never sent, since both sides have the schedule.
 pub fn Outbox.new(sender: Size, promised: Int) -> Outbox { Outbox { sender, promised } }
 
+// Whether that many more trucks have left since `earlier`, with no message.
+pub spec fn Outbox.has_gained(self, earlier: Outbox, trucks: Int) -> Bool {
+  trucks >= 0
+    and @departed == earlier.departed + trucks
+    and (@promised, @announced, @message_count)
+      == (earlier.promised, earlier.announced, earlier.message_count)
+}
+
 // Takes a truck's lots from its lane.
 pub inline fn Outbox.depart(edit self, service: u32, arrives: u32, edit lane: Lane) {
-  require arrives >= @promised
-  claim @promised == old @promised and @departed == old @departed + 1
+  proved require arrives >= @promised
+  claim @has_gained(old self, 1)
 
   start = @lots.size
   while lane.has_due(arrives) {
@@ -61,7 +69,8 @@ pub inline fn Outbox.depart(edit self, service: u32, arrives: u32, edit lane: La
 // unload anything that arrives at or after the promise that it holds.
 pub fn Outbox.take_message(edit self, promise: Promise) -> Message? {
   // Only a departure can move the promise, and only forward.
-  require promise.minute == @promised or (promise.minute > @promised and @departed > @announced)
+  proved require promise.minute == @promised
+    or (promise.minute > @promised and @departed > @announced)
 
   // The last promise is kept, and the new one goes further.
   claim if result is some(message) {

@@ -41,6 +41,10 @@ pub spec fn Repeats.awaits(self, id: Int, minute: Int) -> Bool {
     and (minute > @start + next.offset or (minute == @start + next.offset and id >= next.id))
 }
 
+pub spec fn Repeats.next_at(self) -> Int {
+  if @events.get(@taken) is some(event) { @start + event.offset } else { end_of_time }
+}
+
 // This holds between calls, but not while the window is being moved.
 pub spec fn Repeats.is_sound(self) -> Bool {
   opaque
@@ -77,6 +81,7 @@ pub fn Repeats.new(all: [Times]) -> Repeats {
 
 // Returns `end_of_time` if nothing is left.
 pub inline fn Repeats.next_minute(self) -> Int {
+  claim result == @next_at()
   claim if @is_sound() {
     0 <= result <= end_of_time
       and (result == end_of_time or any id in 0..@all.size { @awaits(id, result) })
@@ -92,7 +97,7 @@ pub inline fn Repeats.next_minute(self) -> Int {
 
 // In order of id. The minute can't be later than the next.
 pub inline fn Repeats.due(self, minute: Int) -> [Event] {
-  proved require @is_sound(), minute <= @next_minute()
+  proved require @is_sound(), minute <= @next_at()
   claim every event in result { @awaits(event.id, minute) }
   claim every id: Int {
     if @awaits(id, minute) {

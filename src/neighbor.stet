@@ -1,0 +1,48 @@
+// A group that this one sends trucks to, and what it has been promised.
+import ./crossings { Crossings, is_earliest }
+import ./lanes { Lanes }
+import ./network { Network }
+import ./outbox { Message, Outbox }
+
+pub type Neighbor {
+  pub readonly number: Size,
+  pub readonly crossings: Crossings,
+  pub readonly outbox: Outbox,
+}
+  // The promise is exactly the earliest arrival of the trucks that have yet to leave.
+  claim is_earliest(@crossings.services, @crossings.clock, @outbox.promised)
+  // Each message is paid for by a different truck that has left.
+  claim @outbox.message_count <= @outbox.departed and @outbox.departed == @crossings.sent.size
+
+// `numbers` are the lanes that lead there.
+pub fn Neighbor.new(
+  sender: Size,
+  number: Size,
+  network: Network,
+  lanes: Lanes,
+  numbers: [Size],
+) -> Neighbor {
+  crossings = Crossings.new(network, lanes, numbers)
+  Neighbor { number, outbox: Outbox.new(sender, crossings.promise().minute), crossings }
+}
+
+// Sends off the trucks that have left by `clock`. Returns none unless that lets it promise more.
+pub fn Neighbor.message_at(edit self, clock: Int, edit lanes: Lanes) -> Message? {
+  proved require clock >= @crossings.clock
+  claim @number == old @number and @crossings.has_same_trucks(old @crossings)
+  claim @crossings.clock == clock
+
+  // The last promise is kept, and the new one goes further.
+  claim if result is some(message) {
+    message.promise.minute == @outbox.promised
+      and @outbox.promised > old @outbox.promised
+      and every load in message.loads { load.arrives >= old @outbox.promised }
+  } else {
+    @outbox.promised == old @outbox.promised
+  }
+
+  claim @outbox.message_count == old @outbox.message_count + Int(result is not none)
+
+  @crossings.send_off(clock, edit lanes, edit @outbox)
+  @outbox.take_message(@crossings.promise())
+}
