@@ -71,6 +71,10 @@ pub spec fn Crossings.has_same_trucks(self, other: Crossings) -> Bool {
 
 pub fn Crossings.new(network: Network, lanes: Lanes, numbers: [Size]) -> Crossings {
   claim result.clock == before_start and result.sent.is_empty()
+  claim result.services.size == numbers.size
+  claim every id, lane in numbers {
+    result.services[id] == network.services[lanes.services[lane]]
+  }
 
   crossings = numbers.map(lane => {
     service = network.services[lanes.services[lane]]

@@ -35,6 +35,7 @@ pub type Depots {
 // Only the depots that `is_own` marks are simulated.
 pub fn Depots.new(network: Network, routes: Routes, is_own: [Bool], detail: Detail) -> Depots {
   from network, routes
+  claim result.lanes.is_for(network, routes, is_own)
 
   lanes = Lanes.new(network, routes, is_own)
   var docks = List.filled_by(network.links.size, link => Dock.new(link, lanes.timetable))

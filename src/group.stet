@@ -1,10 +1,12 @@
 // A group of depots with a clock of its own. It goes only as far as its neighbors' promises make
 // safe. Nothing here waits: the caller carries the messages.
 import ./agenda { Agenda }
+import ./crossings { before_start, is_earliest }
 import ./depots { Depots }
 import ./grouping { Grouping }
 import ./inbox { Inbox }
 import ./journal { Page }
+import ./lanes { Lanes }
 import ./neighbor { Neighbor }
 import ./network { Network, Service, end_of_time }
 import ./outbox { Message, Promise, final_promise }
@@ -31,32 +33,202 @@ pub fn Group.new(
   detail: Detail,
 ) -> Group {
   from network, routes
+  claim result.inbox.promises.size == grouping.names.size
+  claim every other in 0..grouping.names.size {
+    is_earliest(
+      services_between(network, routes, grouping, other, number),
+      before_start,
+      result.inbox.promises[other].minute,
+    )
+      and is_earliest(
+        services_between(network, routes, grouping, number, other),
+        before_start,
+        result.promised_to(other),
+      )
+  }
 
   is_own = grouping.group_of.map(group => group == number)
   depots = Depots.new(network, routes, is_own, detail)
   agenda = Agenda.new(network, is_own, depots.lanes.arrival_times)
 
-  // A link that's on no parcel's route has no lanes, so it holds nobody back.
-  var lanes_to = List.filled(grouping.names.size, List<Size>())
+  promises = first_promises(network, routes, grouping, number, depots.lanes)
+  neighbors = find_neighbors(network, routes, grouping, number, depots.lanes)
+  Group { number, depots, agenda, inbox: Inbox.new(promises), neighbors }
+}
+
+// Whether the service can carry parcels from the one group to the other. A link that's on no
+// parcel's route has no lanes, so it holds nobody back.
+spec fn crosses(
+  network: Network,
+  routes: Routes,
+  grouping: Grouping,
+  service: Service,
+  sender: Int,
+  receiver: Int,
+) -> Bool {
+  sender != receiver
+    and routes.uses(service.link)
+    and network.links.get(service.link) is some(link)
+    and grouping.group_of.get(link.from) is some(from)
+    and from == sender
+    and grouping.group_of.get(link.to) is some(to)
+    and to == receiver
+}
+
+spec fn services_between(
+  network: Network,
+  routes: Routes,
+  grouping: Grouping,
+  sender: Int,
+  receiver: Int,
+) -> [Service] {
+  opaque
+
+  claim every service: Service {
+    result.has(service)
+      == (network.services.has(service)
+        and crosses(network, routes, grouping, service, sender, receiver))
+  }
+
+  network.services.filter(service => crosses(network, routes, grouping, service, sender, receiver))
+}
+
+// Whether `lanes` has just the services that can carry parcels to or from the group.
+spec fn has_crossings(
+  lanes: Lanes,
+  network: Network,
+  routes: Routes,
+  grouping: Grouping,
+  number: Size,
+) -> Bool {
+  lanes.is_for(network, routes, grouping.group_of.map(group => group == number))
+}
+
+// The first promises are never sent, since both sides have the schedule.
+fn first_promises(
+  network: Network,
+  routes: Routes,
+  grouping: Grouping,
+  number: Size,
+  lanes: Lanes,
+) -> List<Promise> {
+  proved require has_crossings(lanes, network, routes, grouping, number)
+  claim result.size == grouping.names.size
+  claim every sender, promise in result {
+    is_earliest(
+      services_between(network, routes, grouping, sender, number),
+      before_start,
+      promise.minute,
+    )
+  }
+
   var promises = List.filled(grouping.names.size, final_promise)
-  for lane, index in depots.lanes.services {
+  for lane, index in lanes.services {
+    invariant promises.size == grouping.names.size
+    invariant every sender, promise in promises {
+      every service in lanes.timetable[..lane] {
+        if crosses(network, routes, grouping, service, sender, number) {
+          promise.minute <= service.departures.first + service.travel
+        }
+      }
+    }
+
+    invariant every sender, promise in promises {
+      promise.minute == end_of_time or any service in lanes.timetable {
+        crosses(network, routes, grouping, service, sender, number)
+          and promise.minute == service.departures.first + service.travel
+      }
+    }
+
     Service { link, departures, travel, .. } = network.services[index]
     sender = grouping.group_of[network.links[link].from]
-    receiver = grouping.group_of[network.links[link].to]
-    if receiver != number {
-      lanes_to[receiver].push(lane)
-    } else if sender != number and departures.first + travel < promises[sender].minute {
+    is_inward = sender != number and grouping.group_of[network.links[link].to] == number
+    if is_inward and departures.first + travel < promises[sender].minute {
       promises[sender] = Promise { minute: departures.first + travel, link }
     }
   }
 
-  var neighbors = List<Neighbor>()
-  for receiver, lanes in lanes_to {
-    if lanes.is_empty() { continue }
-    neighbors.push(Neighbor.new(number, receiver, network, depots.lanes, lanes))
+  promises
+}
+
+fn find_neighbors(
+  network: Network,
+  routes: Routes,
+  grouping: Grouping,
+  number: Size,
+  lanes: Lanes,
+) -> List<Neighbor> {
+  proved require has_crossings(lanes, network, routes, grouping, number)
+  claim every neighbor in result {
+    neighbor.crossings.clock == before_start
+      and neighbor.covers(services_between(network, routes, grouping, number, neighbor.number))
   }
 
-  Group { number, depots, agenda, inbox: Inbox.new(promises), neighbors }
+  claim every receiver in 0..grouping.names.size {
+    services_between(network, routes, grouping, number, receiver).is_empty()
+      or any neighbor in result { neighbor.number == receiver }
+  }
+
+  var lanes_to = List.filled(grouping.names.size, List<Size>())
+  for lane, index in lanes.services {
+    invariant lanes_to.size == grouping.names.size
+    invariant every receiver, numbers in lanes_to {
+      every other: Size {
+        numbers.has(other)
+          == (other < lane
+            and crosses(network, routes, grouping, lanes.timetable[other], number, receiver))
+      }
+    }
+
+    receiver = grouping.group_of[network.links[network.services[index].link].to]
+    if receiver != number { lanes_to[receiver].push(lane) }
+  }
+
+  var neighbors = List<Neighbor>()
+  for receiver, numbers in lanes_to {
+    invariant every neighbor in neighbors {
+      neighbor.crossings.clock == before_start
+        and neighbor.covers(services_between(network, routes, grouping, number, neighbor.number))
+    }
+
+    invariant every earlier in 0..receiver {
+      services_between(network, routes, grouping, number, earlier).is_empty()
+        or any neighbor in neighbors { neighbor.number == earlier }
+    }
+
+    spec between = services_between(network, routes, grouping, number, receiver)
+    prove every service in between {
+      any lane in numbers { lanes.timetable[lane] == service }
+    }
+
+    prove every lane in numbers { between.has(lanes.timetable[lane]) }
+    if numbers.is_empty() { continue }
+    neighbors.push(Neighbor.new(number, receiver, network, lanes, numbers))
+  }
+
+  neighbors
+}
+
+// Two groups start from the same promise, though each works it out by itself. If the sender has
+// nothing for the receiver, that doesn't wait for it.
+pub proof fn first_promises_agree(
+  network: Network,
+  routes: Routes,
+  grouping: Grouping,
+  from: Size,
+  to: Size,
+  detail: Detail,
+) {
+  require from < grouping.names.size, to < grouping.names.size
+  claim if Group.new(network, routes, grouping, from, detail) returns sender {
+    if Group.new(network, routes, grouping, to, detail) returns receiver {
+      receiver.inbox.promises[from].minute == sender.promised_to(to)
+    }
+  }
+}
+
+spec fn Group.promised_to(self, receiver: Int) -> Int {
+  @neighbors.first_where(neighbor => neighbor.number == receiver)?.outbox.promised else end_of_time
 }
 
 pub fn Group.receive(edit self, message: Message) {

@@ -37,14 +37,42 @@ pub type Lanes {
   pub readonly timetable: ProofOnly<List<Service>>,
 }
 
+// Whether some parcel's route has its link, and one of the group's depots is at either end.
+pub spec fn needs_lane(network: Network, routes: Routes, is_own: [Bool], service: Service) -> Bool {
+  routes.uses(service.link)
+    and network.links.get(service.link) is some(link)
+    and (is_own.get(link.from) == true or is_own.get(link.to) == true)
+}
+
+// Whether there are lanes for just the services that need them.
+pub spec fn Lanes.is_for(self, network: Network, routes: Routes, is_own: [Bool]) -> Bool {
+  @timetable.size == @services.size
+    and (every lane, number in @services { network.services.get(number) == @timetable[lane] })
+    and (every service in @timetable { needs_lane(network, routes, is_own, service) })
+    and every number, service in network.services {
+      if needs_lane(network, routes, is_own, service) { @services.has(number) }
+    }
+}
+
 pub fn Lanes.new(network: Network, routes: Routes, is_own: [Bool]) -> Lanes {
-  claim result.timetable.size == result.services.size
-  claim every lane, number in result.services {
-    network.services.get(number) == result.timetable[lane]
-  }
+  claim result.is_for(network, routes, is_own)
 
   var inward = List<Size>(), outward = List<Size>()
   for number, service in network.services {
+    invariant every kept in inward {
+      kept < number and needs_lane(network, routes, is_own, network.services[kept])
+    }
+
+    invariant every kept in outward {
+      kept < number and needs_lane(network, routes, is_own, network.services[kept])
+    }
+
+    invariant every seen in 0..number {
+      if needs_lane(network, routes, is_own, network.services[seen]) {
+        inward.has(seen) or outward.has(seen)
+      }
+    }
+
     if routes.parcels_per_link[service.link] == 0 { continue }
     link = network.links[service.link]
     if is_own[link.to] { inward.push(number) } else if is_own[link.from] { outward.push(number) }

@@ -1,7 +1,7 @@
 // A group that this one sends trucks to, and what it has been promised.
-import ./crossings { Crossings, is_earliest }
+import ./crossings { Crossings, before_start, is_earliest }
 import ./lanes { Lanes }
-import ./network { Network }
+import ./network { Network, Service }
 import ./outbox { Message, Outbox }
 
 pub type Neighbor {
@@ -14,6 +14,12 @@ pub type Neighbor {
   // Each message is paid for by a different truck that has left.
   claim @outbox.message_count <= @outbox.departed and @outbox.departed == @crossings.sent.size
 
+// Whether its promises are about just those services.
+pub spec fn Neighbor.covers(self, services: [Service]) -> Bool {
+  (every service in services { @crossings.services.has(service) })
+    and every service in @crossings.services { services.has(service) }
+}
+
 // `numbers` are the lanes that lead there.
 pub fn Neighbor.new(
   sender: Size,
@@ -22,6 +28,12 @@ pub fn Neighbor.new(
   lanes: Lanes,
   numbers: [Size],
 ) -> Neighbor {
+  claim result.number == number and result.crossings.clock == before_start
+  claim result.crossings.services.size == numbers.size
+  claim every id, lane in numbers {
+    result.crossings.services[id] == network.services[lanes.services[lane]]
+  }
+
   crossings = Crossings.new(network, lanes, numbers)
   Neighbor { number, outbox: Outbox.new(sender, crossings.promise().minute), crossings }
 }

@@ -52,6 +52,10 @@ pub inline fn Routes.link_at(self, step: u32, destination: Size) -> u32 {
 // This goes up by one at each of a parcel's stops, though it needn't start at 0.
 pub inline fn Routes.depth(self, step: u32) -> u32 { @steps[step].depth }
 
+pub spec fn Routes.uses(self, link: Size) -> Bool {
+  @parcels_per_link.get(link) is some(parcels) and parcels != 0
+}
+
 // Whether it has a choice of links both in and out.
 pub fn Routes.is_junction(self, depot: Size) -> Bool {
   @hubs.of_depot[depot].link_in == no_link and @hubs.of_depot[depot].link_out == no_link
