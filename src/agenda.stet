@@ -10,20 +10,23 @@ pub type Agenda {
   standing_times: Repeats,
   singles: Singles,
   scratch: List<HandIn> = [],
+  // The last minute that was taken.
+  pub readonly done: Int = -1,
 }
 
-pub spec fn Agenda.is_sound(self) -> Bool { @trucks.is_sound() and @standing_times.is_sound() }
+pub spec fn Agenda.is_sound(self) -> Bool {
+  @trucks.is_sound() and @standing_times.is_sound() and every id in 0..@trucks.all.size {
+    every minute: Int {
+      @trucks.awaits(id, minute) == (@trucks.all[id].has(minute) and minute > @done)
+    }
+  }
+}
 
 // An arrival's id is a position in `arrival_times`, and trucks that arrive together go in that
 // order.
 pub fn Agenda.new(network: Network, is_own: [Bool], arrival_times: [Times]) -> Agenda {
   from network
-  claim result.is_sound() and result.trucks.all == arrival_times
-  claim every id in 0..arrival_times.size {
-    every minute: Int {
-      result.trucks.awaits(id, minute) == arrival_times[id].has(minute)
-    }
-  }
+  claim result.is_sound() and result.trucks.all == arrival_times and result.done == -1
 
   orders =
     network.orders.flat_map(piece => piece.standing_orders().filter(order => is_own[order.origin]))
@@ -43,6 +46,8 @@ pub inline fn Agenda.next_minute(self) -> Int {
 // Passes the next minute's arrivals and hand-ins to `handle`, and then forgets them.
 pub inline fn Agenda.take_minute(edit self, handle: fn(u32, [Event], [HandIn])) {
   now = u32(@next_minute())
+  if now <= @done { panic("a hand-in is out of order") }
+  @done = now
   @scratch.clear()
   for event in @standing_times.due(now) {
     edit next = @standing[event.id]

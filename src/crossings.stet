@@ -69,9 +69,25 @@ pub spec fn Crossings.has_same_trucks(self, other: Crossings) -> Bool {
   @services == other.services and @crossings == other.crossings
 }
 
+// Whether no lot in their lanes is waiting for a truck that has been sent.
+pub spec fn Crossings.can_take(self, lanes: Lanes) -> Bool {
+  @crossings.size == @services.size and every id, crossing in @crossings {
+    lanes.all.get(crossing.lane) is some(lane)
+      and lane.service == @services[id]
+      and (lane.lots.is_empty() or @arrivals.awaits(id, lane.first_arrival()))
+  }
+}
+
+// Whether their lanes are among those that lead away from the group.
+pub spec fn Crossings.lead_away(self, lanes: Lanes) -> Bool {
+  every crossing in @crossings { crossing.lane >= lanes.arrival_times.size }
+}
+
 pub fn Crossings.new(network: Network, lanes: Lanes, numbers: [Size]) -> Crossings {
   claim result.clock == before_start and result.sent.is_empty()
   claim result.services.size == numbers.size
+  claim if lanes.is_fresh(network) { result.can_take(lanes) }
+  claim if numbers.all(lane => lane >= lanes.arrival_times.size) { result.lead_away(lanes) }
   claim every id, lane in numbers {
     result.services[id] == network.services[lanes.services[lane]]
   }
@@ -109,7 +125,8 @@ pub fn Crossings.promise(self) -> Promise {
 // the clock's own minute, since nothing that arrives then is sorted in time for it. That's what
 // moves the promises on, even over links with no travel time.
 pub fn Crossings.send_off(edit self, clock: Int, edit lanes: Lanes, edit outbox: Outbox) {
-  proved require clock >= @clock, is_earliest(@services, @clock, outbox.promised)
+  proved require clock >= @clock, is_earliest(@services, @clock, outbox.promised), @can_take(lanes)
+  claim @can_take(lanes) and lanes.is_drained_from(old lanes)
   claim @clock == clock and @has_same_trucks(old self)
   claim outbox.has_gained(old outbox, @sent.size - old @sent.size)
   claim @sent.size > old @sent.size or is_earliest(@services, @clock, outbox.promised)
@@ -118,14 +135,20 @@ pub fn Crossings.send_off(edit self, clock: Int, edit lanes: Lanes, edit outbox:
   while @arrivals.next_minute() < end_of_time {
     invariant @is_sound() and @clock == clock and @has_same_trucks(old self)
     invariant outbox.has_gained(old outbox, @sent.size - old @sent.size)
+    invariant @can_take(lanes) and lanes.is_drained_from(old lanes)
     invariant @arrivals.next_at() >= outbox.promised
     invariant @sent.size > old @sent.size or @arrivals.next_at() == outbox.promised
 
     arrives = u32(@arrivals.next_minute())
     due = @arrivals.due(arrives)
+    spec earlier = lanes
     var count = 0
     while due.get(count) is some(event) and arrives - @crossings[event.id].travel <= clock {
-      invariant 0 <= count <= due.size
+      invariant 0 <= count <= due.size and lanes.is_drained_from(earlier)
+      invariant every gone in due[..count] {
+        lanes.all[@crossings[gone.id].lane].first_arrival() > arrives
+      }
+
       invariant outbox.has_gained(old outbox, @sent.size + count - old @sent.size)
       invariant every gone in due[..count] { arrives - @crossings[gone.id].travel <= clock }
 

@@ -3,6 +3,7 @@
 // There's no clock here. The caller says when to handle each minute, and carries the loads that go
 // to other groups.
 import ./agenda { Agenda }
+import ./claims { holds }
 import ./dock { Dock, Truck }
 import ./journal { Page }
 import ./lanes { Lane, Lanes }
@@ -32,10 +33,50 @@ pub type Depots {
   outcome: Outcome,
 }
 
+// Each dock fills its own services' lanes, which have no lot on a later truck than the dock's.
+pub spec fn Depots.is_sound(self) -> Bool {
+  @lanes.is_sound()
+    and (every link, dock in @docks { dock.link == link and dock.timetable == @lanes.timetable })
+    and every number, service in @lanes.timetable {
+      @docks.get(service.link) is some(dock)
+        and (dock.is_spent() or @lanes.all[number].latest <= dock.truck.departs + service.travel)
+    }
+}
+
+// Whether all that has happened to the lanes is that lots were put on trucks that leave after
+// `minute`. A lot never makes a truck that leaves in the minute when it arrives.
+pub spec fn Depots.has_loaded(self, earlier: Depots, minute: Int) -> Bool {
+  @is_sound()
+    and @lanes.has_same_plan(earlier.lanes)
+    and every number in 0..@lanes.all.size { @lanes.kept_front(earlier.lanes, number, minute) }
+}
+
+// The same, but lots may also have been unloaded from the lanes that lead here.
+pub spec fn Depots.has_unloaded(self, earlier: Depots, minute: Int) -> Bool {
+  @is_sound()
+    and @lanes.has_same_plan(earlier.lanes)
+    and every number in @lanes.arrival_times.size..@lanes.all.size {
+      @lanes.kept_front(earlier.lanes, number, minute)
+    }
+}
+
+spec fn Depots.has_same_trucks(self, earlier: Depots) -> Bool {
+  identical(@lanes, earlier.lanes) and identical(@docks, earlier.docks)
+}
+
+// Whether the agenda has every truck that has a lot for these depots.
+pub spec fn Depots.follows(self, agenda: Agenda) -> Bool {
+  @is_sound()
+    and agenda.is_sound()
+    and agenda.trucks.all == @lanes.arrival_times
+    and @lanes.are_due_after(agenda.done)
+}
+
 // Only the depots that `is_own` marks are simulated.
 pub fn Depots.new(network: Network, routes: Routes, is_own: [Bool], detail: Detail) -> Depots {
   from network, routes
-  claim result.lanes.is_for(network, routes, is_own)
+  claim result.lanes.is_for(network, routes, is_own) and result.lanes.is_fresh(network)
+  claim result.is_sound()
 
   lanes = Lanes.new(network, routes, is_own)
   var docks = List.filled_by(network.links.size, link => Dock.new(link, lanes.timetable))
@@ -74,22 +115,53 @@ pub fn Depots.new(network: Network, routes: Routes, is_own: [Bool], detail: Deta
   }
 }
 
+// Adds the lots of a truck from another group. Nothing proves that both groups were given the same
+// network, so this checks that the truck is one that the lane expects.
+pub fn Depots.receive(edit self, service: Size, arrives: u32, lots: [Lot]) {
+  proved require @is_sound(), every lot in lots { lot.is_sound() and lot.arrives == arrives }
+  claim @is_sound() and @lanes.has_same_plan(old @lanes)
+  claim every number, lane in @lanes.all {
+    lane.first_arrival() == (old @lanes).all[number].first_arrival()
+      or (number < @lanes.arrival_times.size and lane.first_arrival() == arrives)
+  }
+
+  number = @lanes.number_of(service)
+  is_expected = @lanes.arrival_times[number].includes(arrives)
+    and @docks[@lanes.all[number].link].is_spent()
+    and arrives >= @lanes.all[number].latest
+  if not is_expected { panic("another group sent a truck that isn't due from it") }
+  edit lane = @lanes.all[number]
+  spec earlier = lane
+  for lot in lots {
+    invariant lane.service == earlier.service and lane.latest <= arrives
+    invariant lane.first_arrival() == earlier.first_arrival() or lane.first_arrival() == arrives
+
+    lane.add(lot)
+  }
+}
+
 // What a run has to work out. The loops below are compiled once for each Detail, with this fixed.
 data Work { totals: Bool = false, finishes: Bool = false, stops: Bool = false }
 
 // Handles the agenda's next minute, and returns how many events it had.
 pub fn Depots.handle_minute(edit self, edit agenda: Agenda) -> Int {
-  proved require agenda.is_sound()
-  claim agenda.is_sound()
+  proved require @follows(agenda)
+  claim agenda.done == (old agenda).next_minute()
+
+  // No lot that arrives in this minute is left, and none arrives earlier.
+  claim @follows(agenda) and @has_unloaded(old self, agenda.done)
 
   var count = 0
   agenda.take_minute((minute, arrivals, hand_ins) => {
     @unload_all(minute, arrivals)
-    @hand_in_all(hand_ins)
+    @hand_in_all(minute, hand_ins)
     count = arrivals.size + hand_ins.size
   })
 
+  spec handled = self
   for number in 0..@pages.size {
+    invariant @has_same_trucks(handled)
+
     if @pages[number].size() >= @page_size { @turn_page(number) }
   }
 
@@ -97,35 +169,82 @@ pub fn Depots.handle_minute(edit self, edit agenda: Agenda) -> Int {
 }
 
 simd fn Depots.unload_all(edit self, minute: u32, arrivals: [Event]) {
+  proved require @awaits_only(minute, arrivals)
+  claim @has_unloaded(old self, minute) and @lanes.are_due_after(minute)
+
   for arrival in arrivals { @lanes.all[arrival.id].prefetch() }
   match @detail {
-    :summary(_) => for arrival in arrivals { @unload(minute, arrival.id, Work { totals: true }) }
-    :finishes => for arrival in arrivals { @unload(minute, arrival.id, Work { finishes: true }) }
-    :histories => for arrival in arrivals { @unload(minute, arrival.id, Work { stops: true }) }
-    :pages_by_group(_) => for arrival in arrivals {
-      @unload(minute, arrival.id, Work { totals: true, stops: true })
-    }
+    :summary(_) => @unload_each(minute, arrivals, Work { totals: true })
+    :finishes => @unload_each(minute, arrivals, Work { finishes: true })
+    :histories => @unload_each(minute, arrivals, Work { stops: true })
+    :pages_by_group(_) => @unload_each(minute, arrivals, Work { totals: true, stops: true })
   }
 }
 
-simd fn Depots.hand_in_all(edit self, hand_ins: [HandIn]) {
-  match @detail {
-    :summary(_) => for hand_in in hand_ins { @hand_in(hand_in, Work { totals: true }) }
-    :finishes => for hand_in in hand_ins { @hand_in(hand_in, Work { finishes: true }) }
-    :histories => for hand_in in hand_ins { @hand_in(hand_in, Work { stops: true }) }
-    :pages_by_group(_) => for hand_in in hand_ins {
-      @hand_in(hand_in, Work { totals: true, stops: true })
+// Whether no lot is overdue, and those that are due are all on these trucks.
+spec fn Depots.awaits_only(self, minute: Int, arrivals: [Event]) -> Bool {
+  @is_sound()
+    and @lanes.are_due_after(minute - 1)
+    and (every arrival in arrivals { arrival.id < @lanes.arrival_times.size })
+    and every number in 0..@lanes.arrival_times.size {
+      if @lanes.all[number].first_arrival() == minute {
+        any arrival in arrivals { arrival.id == number }
+      }
     }
+}
+
+inline fn Depots.unload_each(edit self, minute: u32, arrivals: [Event], work: Work) {
+  proved require @awaits_only(minute, arrivals)
+  claim @has_unloaded(old self, minute) and @lanes.are_due_after(minute)
+
+  for at, arrival in arrivals {
+    invariant @has_unloaded(old self, minute)
+    invariant every number in 0..@lanes.arrival_times.size {
+      @lanes.all[number].first_arrival() > minute
+        or @lanes.all[number].first_arrival() == (old @lanes).all[number].first_arrival()
+    }
+
+    invariant every done in arrivals[..at] { @lanes.all[done.id].first_arrival() > minute }
+
+    @unload(minute, arrival.id, work)
+  }
+}
+
+simd fn Depots.hand_in_all(edit self, minute: u32, hand_ins: [HandIn]) {
+  proved require @is_sound()
+  claim @has_loaded(old self, minute)
+
+  match @detail {
+    :summary(_) => @hand_in_each(minute, hand_ins, Work { totals: true })
+    :finishes => @hand_in_each(minute, hand_ins, Work { finishes: true })
+    :histories => @hand_in_each(minute, hand_ins, Work { stops: true })
+    :pages_by_group(_) => @hand_in_each(minute, hand_ins, Work { totals: true, stops: true })
+  }
+}
+
+inline fn Depots.hand_in_each(edit self, minute: u32, hand_ins: [HandIn], work: Work) {
+  proved require @is_sound()
+  claim @has_loaded(old self, minute)
+
+  for hand_in in hand_ins {
+    invariant @has_loaded(old self, minute)
+
+    @hand_in(minute, hand_in, work)
   }
 }
 
 // Cuts a hand-in into lots, one for each truck that it needs, or more if they'd be too large.
-inline fn Depots.hand_in(edit self, hand_in: HandIn, work: Work) {
-  HandIn { minute, first_parcel, count, origin, destination } = hand_in
+inline fn Depots.hand_in(edit self, minute: u32, hand_in: HandIn, work: Work) {
+  proved require @is_sound()
+  claim @has_loaded(old self, minute)
+
+  HandIn { first_parcel, count, origin, destination, .. } = hand_in
   (step, link) = @routes.start(origin, destination)
   var first = first_parcel
   end = first_parcel + count
   while first < end {
+    invariant @has_loaded(old self, minute)
+
     size = min(min(end - first, max_lot), shelf_size - first % shelf_size)
     lot = Lot { first, count: size, step, destination, arrives: minute, stairs: flat, warm: 0 }
     first += if origin == destination {
@@ -138,6 +257,9 @@ inline fn Depots.hand_in(edit self, hand_in: HandIn, work: Work) {
 
 // Sorts as much of a lot as goes on one truck from its origin, and returns how many parcels went.
 inline fn Depots.send_off(edit self, depot: u32, lot: Lot, link: u32, work: Work) -> u32 {
+  proved require @is_sound(), lot.is_sound()
+  claim @has_loaded(old self, lot.arrives)
+
   edit site = @sites[depot]
   edit dock = @docks[link]
   turn = site.sorter.next_turn(lot.arrives)
@@ -186,6 +308,9 @@ inline fn Depots.send_off(edit self, depot: u32, lot: Lot, link: u32, work: Work
 }
 
 fn Depots.deliver_at_origin(edit self, lot: Lot, work: Work) -> u32 {
+  proved require lot.is_sound()
+  claim @has_same_trucks(old self)
+
   var lane = Lane.new(lot.destination, end_of_time)
   lane.add(lot)
   @deliver(edit lane, lot.arrives, work)
@@ -193,9 +318,22 @@ fn Depots.deliver_at_origin(edit self, lot: Lot, work: Work) -> u32 {
 }
 
 inline fn Depots.unload(edit self, minute: u32, number: u32, work: Work) {
+  proved require @is_sound(), number < @lanes.all.size, @lanes.all[number].first_arrival() >= minute
+  claim @is_sound()
+    and @lanes.has_same_plan(old @lanes)
+    and @lanes.all[number].first_arrival() > minute
+  claim every other in 0..@lanes.all.size {
+    other == number or @lanes.kept_front(old @lanes, other, minute)
+  }
+
   if @lanes.all[number].has_due(minute) {
     var lane = @lanes.all[number].lend()
+    spec (emptied, lent) = (self, lane)
     loop {
+      invariant @has_loaded(emptied, minute)
+        and lane.is_drained_from(lent)
+        and lane.first_arrival() == minute
+
       if lane.front().destination == lane.to {
         @deliver(edit lane, minute, work)
       } else {
@@ -215,7 +353,8 @@ inline fn Depots.unload(edit self, minute: u32, number: u32, work: Work) {
 // them on their next trucks. A lot has room for only its origin's stairs, so it can't span two
 // minutes here.
 inline fn Depots.pass_on(edit self, edit lane: Lane, minute: u32, work: Work) {
-  proved require not lane.lots.is_empty()
+  proved require @is_sound(), lane.first_arrival() == minute
+  claim @has_loaded(old self, minute) and lane.is_drained_from(old lane)
 
   depot = lane.to
   Site { sorter, warm_waits, page, .. } = @sites[depot]
@@ -223,9 +362,11 @@ inline fn Depots.pass_on(edit self, edit lane: Lane, minute: u32, work: Work) {
   sorted = minute + turn.queued
   var left = turn.in_first_minute(), warm_minutes = 0
   loop {
-    invariant not lane.lots.is_empty()
+    invariant @has_loaded(old self, minute) and lane.is_drained_from(old lane)
+    invariant lane.first_arrival() == minute and left > 0
 
     lot = lane.front()
+    holds(proof_only(lot.arrives == minute))
     edit dock = @docks[@routes.link_at(lot.step, lot.destination)]
     var count = min(lot.count, left)
     if dock.find_truck(sorted) {
@@ -271,7 +412,8 @@ inline fn Depots.pass_on(edit self, edit lane: Lane, minute: u32, work: Work) {
 
 // Delivers lots from the front of a lane, until one has to go further.
 inline fn Depots.deliver(edit self, edit lane: Lane, minute: u32, work: Work) {
-  proved require not lane.lots.is_empty()
+  proved require lane.first_arrival() == minute
+  claim @has_same_trucks(old self) and lane.is_drained_from(old lane)
 
   depot = lane.to
   var sorter = @sites[depot].sorter
@@ -279,9 +421,11 @@ inline fn Depots.deliver(edit self, edit lane: Lane, minute: u32, work: Work) {
   first_turn = sorter.next_turn(minute)
   var count: u32 = 0
   loop {
-    invariant not lane.lots.is_empty()
+    invariant @has_same_trucks(old self) and lane.is_drained_from(old lane)
+    invariant lane.first_arrival() == minute
 
     lot = lane.front()
+    holds(proof_only(lot.arrives == minute))
     turn = sorter.next_turn(minute)
     sorter.sort(minute, lot.count)
     count += lot.count
@@ -314,6 +458,8 @@ inline fn Depots.deliver(edit self, edit lane: Lane, minute: u32, work: Work) {
 
 // A lot that has no truck left waits for the end of the schedule. It was all sorted in one minute.
 fn Depots.strand(edit self, depot: u32, lot: Lot, queued: Int, work: Work) {
+  claim @has_same_trucks(old self)
+
   edit site = @sites[depot]
   minute = max(@end_of_schedule, lot.arrives + queued)
   warm_here = if site.warm_waits == 0 { queued } else { minute - lot.arrives }

@@ -1,6 +1,7 @@
 // A group of depots with a clock of its own. It goes only as far as its neighbors' promises make
 // safe. Nothing here waits: the caller carries the messages.
 import ./agenda { Agenda }
+import ./claims { holds }
 import ./crossings { before_start, is_earliest }
 import ./depots { Depots }
 import ./grouping { Grouping }
@@ -22,8 +23,19 @@ pub type Group {
   inbox: Inbox,
   neighbors: List<Neighbor>,
 }
-  claim @agenda.is_sound()
-  claim every neighbor in @neighbors { neighbor.crossings.clock <= @inbox.clock }
+  claim @is_sound()
+  // The clock never passes a lot that has yet to be unloaded.
+  claim every number in 0..@depots.lanes.arrival_times.size {
+    @depots.lanes.all.get(number) is some(lane)
+      and every lot in lane.lots { lot.arrives >= @inbox.clock }
+  }
+
+spec fn Group.is_sound(self) -> Bool {
+  @depots.follows(@agenda)
+    and @depots.lanes.are_due_after(@inbox.clock - 1)
+    and @agenda.done < @inbox.horizon.minute
+    and every neighbor in @neighbors { neighbor.keeps_up(@depots.lanes, @inbox.clock) }
+}
 
 pub fn Group.new(
   network: Network,
@@ -158,7 +170,8 @@ fn find_neighbors(
   number: Size,
   lanes: Lanes,
 ) -> List<Neighbor> {
-  proved require has_crossings(lanes, network, routes, grouping, number)
+  proved require has_crossings(lanes, network, routes, grouping, number), lanes.is_fresh(network)
+  claim every neighbor in result { neighbor.keeps_up(lanes, 0) }
   claim every neighbor in result {
     neighbor.crossings.clock == before_start
       and neighbor.covers(services_between(network, routes, grouping, number, neighbor.number))
@@ -186,6 +199,7 @@ fn find_neighbors(
 
   var neighbors = List<Neighbor>()
   for receiver, numbers in lanes_to {
+    invariant every neighbor in neighbors { neighbor.keeps_up(lanes, 0) }
     invariant every neighbor in neighbors {
       neighbor.crossings.clock == before_start
         and neighbor.covers(services_between(network, routes, grouping, number, neighbor.number))
@@ -234,11 +248,10 @@ spec fn Group.promised_to(self, receiver: Int) -> Int {
 pub fn Group.receive(edit self, message: Message) {
   // allow(slow-guard): every load of every message is meant to be checked against its promise.
   @inbox.receive(message)
-  var start = 0
   for load in message.loads {
-    edit lane = @depots.lanes.of_service(load.service)
-    for lot in message.lots[start..start + load.size] { lane.add(lot) }
-    start += load.size
+    invariant @is_sound()
+
+    @depots.receive(load.service, load.arrives, message.lots[load.start..load.end])
   }
 }
 
@@ -248,8 +261,18 @@ pub fn Group.horizon(self) -> Promise { @inbox.horizon }
 pub fn Group.advance(edit self, effort: Int) -> Progress {
   var spent = 0
   while @inbox.advance_clock(@agenda.next_minute()) {
+    invariant @is_sound()
+
     if spent >= effort { return :working }
     spent += @depots.handle_minute(edit @agenda)
+
+    // The minute that was handled is the clock's own, and no promise leaves room for more in it.
+    holds(
+      proof_only(
+        @agenda.done == @inbox.clock
+          and every promise in @inbox.promises { promise.minute > @agenda.done }
+      )
+    )
   }
 
   if @inbox.clock == end_of_time { :finished } else { :held_back(@inbox.horizon) }
@@ -258,6 +281,8 @@ pub fn Group.advance(edit self, effort: Int) -> Progress {
 // Calls `send` with each neighbor that can be promised more, and the message for it.
 pub fn Group.send_messages(edit self, send: fn(Size, take Message)) {
   for edit neighbor in @neighbors {
+    invariant @depots.lanes.is_drained_from(old @depots.lanes) and @is_sound()
+
     if neighbor.message_at(@inbox.clock, edit @depots.lanes) is some(message) {
       send(neighbor.number, message)
     }

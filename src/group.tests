@@ -1,5 +1,8 @@
 // These tests carry the messages themselves, so that they can try any timing and watch every one.
 import random
+import sim
+import tasks
+import ./lot { Lot, flat }
 import ./model { World }
 import ./network_file
 import ./single_thread
@@ -118,4 +121,37 @@ test "a long quiet spell costs at most one message for each truck" (seed: Int) {
 test "a link that's on no route costs no messages" (seed: Int) {
   text = two_depots + "truck a b at 60 travel 1\ntruck b a at 0 travel 1 every 1 until 100"
   expect run_named(text, seed) == [[0, 1], [0, 0]]
+}
+
+type Stray = off_timetable | own_truck | overtaken
+
+test "a load that the receiver's timetable doesn't have stops the run" {
+  stray = each(Stray.all)
+  network = network_file.parse("""
+    limit 5
+    depot a rate 60 group west
+    depot b rate 60 group east
+    depot c rate 60 group east
+    truck a b at 10 travel 5 every 10 until 50
+    truck b c at 10 travel 5 every 10 until 50
+    parcels p a c at 0
+    """)
+  routes = Routes.plan(network)
+  var group = Group.new(network, routes, Grouping.from_names(network), 1, :histories)
+  group.depots.receive(0, 25, [cheese(25)])
+  (service, arrives) = match stray {
+    :off_timetable => (0, u32(26))
+    :own_truck => (1, u32(35))
+    :overtaken => (0, u32(15))
+  }
+
+  sim.allow_panics(1)
+  expect tasks.isolated(() => {
+    var depots = copy group.depots
+    depots.receive(service, arrives, [cheese(arrives)])
+  }) fails tasks.StopReport(_)
+}
+
+fn cheese(arrives: u32) -> Lot {
+  Lot { first: 0, count: 1, step: 0, destination: 2, arrives, stairs: flat, warm: 0 }
 }

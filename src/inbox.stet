@@ -32,7 +32,8 @@ pub fn Inbox.receive(edit self, message: Message) {
   require message.promise.minute > @promises[message.sender].minute
   require message.loads.all(load => load.arrives >= @promises[message.sender].minute)
   claim @clock == old @clock and @promises[message.sender] == message.promise
-  claim every load in message.loads { load.arrives >= @clock }
+  claim every load in message.loads { load.arrives >= old @horizon.minute >= @clock }
+  claim @horizon.minute >= old @horizon.minute
 
   @promises[message.sender] = message.promise
   @horizon = earliest_of(@promises)
@@ -43,6 +44,7 @@ pub fn Inbox.receive(edit self, message: Message) {
 // on its way.
 pub fn Inbox.advance_clock(edit self, next_event: Int) -> Bool {
   require @clock <= next_event
+  claim @horizon == old @horizon and @promises == old @promises
   claim old @clock <= @clock <= next_event
   claim if result {
     @clock == next_event and every promise in @promises { @clock < promise.minute }

@@ -4,8 +4,8 @@ import tasks
 fn promise(minute: Int) -> Promise { Promise { minute, link: minute } }
 
 fn message(arrivals: [u32], promised: Int) -> Message {
-  loads = arrivals.map(arrives => outbox.Load { service: 0, arrives, size: 0 })
-  Message { sender: 0, loads, lots: [], promise: promise(promised) }
+  loads = arrivals.map(arrives => outbox.Load { service: 0, arrives, start: 0, end: 0 })
+  Message.new(0, loads, [], promise(promised))
 }
 
 test "the horizon is the earliest promise" {

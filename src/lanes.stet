@@ -18,13 +18,41 @@ pub type Lane {
   taken: u32 = 0,
   added: u32 = 0,
   pub readonly to: u32,
+  pub readonly link: u32 = 0,
   last_minute: u32,
+  // When the last lot that was added arrives.
+  pub readonly latest: u32 = 0,
+  // This is none for a lane that only holds parcels which stay at their origin.
+  pub readonly service: ProofOnly<Service?> = proof_only(none),
   // What the ring holds, from the front.
   pub readonly lots: ProofOnly<List<Lot>> = proof_only([]),
 }
+  claim if @service is some(service) { @link == service.link }
   claim @slots.is_empty() or is_ring_size(@slots.size)
   claim @lots.size == @added -% @taken and @lots.size <= @slots.size
   claim every index, lot in @lots { @slots.get(slot_of(@taken, index, @slots.size)) == lot }
+  claim every lot in @lots {
+    lot.is_sound() and lot.arrives <= @latest and @has_truck(lot.arrives)
+  }
+  // So no lot is stuck behind one that arrives later.
+  claim every j in 0..@lots.size {
+    every i in 0..j { @lots[i].arrives <= @lots[j].arrives }
+  }
+
+pub spec fn Lane.has_truck(self, arrives: Int) -> Bool {
+  if @service is some(service) { service.arrives_at(arrives) } else { true }
+}
+
+// This is later than any minute if the lane is empty.
+pub spec fn Lane.first_arrival(self) -> Int {
+  if @lots.first() is some(lot) { lot.arrives } else { 1 << 32 }
+}
+
+// Whether it's `earlier`, with at most some lots taken from its front.
+pub spec fn Lane.is_drained_from(self, earlier: Lane) -> Bool {
+  (@to, @latest, @service) == (earlier.to, earlier.latest, earlier.service)
+    and @first_arrival() >= earlier.first_arrival()
+}
 
 pub type Lanes {
   // Those that lead to the group's own depots come first, in the order that trucks are unloaded if
@@ -37,6 +65,47 @@ pub type Lanes {
   pub readonly timetable: ProofOnly<List<Service>>,
 }
 
+pub spec fn Lanes.is_sound(self) -> Bool {
+  @all.size == @timetable.size
+    and @arrival_times.size <= @timetable.size
+    and (every number, lane in @all { lane.service == @timetable[number] })
+    and every number, times in @arrival_times { times == @timetable[number].arrivals() }
+}
+
+// Whether they're as `new` makes them.
+pub spec fn Lanes.is_fresh(self, network: Network) -> Bool {
+  @is_sound()
+    and @timetable.size == @services.size
+    and (every lane, number in @services { network.services.get(number) == @timetable[lane] })
+    and every lane in @all { lane.lots.is_empty() and lane.latest == 0 }
+}
+
+pub spec fn Lanes.has_same_plan(self, earlier: Lanes) -> Bool {
+  @timetable == earlier.timetable
+    and @arrival_times == earlier.arrival_times
+    and @services == earlier.services
+    and @all.size == earlier.all.size
+}
+
+pub spec fn Lanes.is_drained_from(self, earlier: Lanes) -> Bool {
+  @has_same_plan(earlier)
+    and every number, lane in @all { lane.is_drained_from(earlier.all[number]) }
+}
+
+// Whether the lane's next lot is as it was, or else is on a truck that leaves after that minute.
+pub spec fn Lanes.kept_front(self, earlier: Lanes, number: Int, minute: Int) -> Bool {
+  0 <= number < min(min(@all.size, earlier.all.size), @timetable.size)
+    and @all[number].latest >= earlier.all[number].latest
+    and (@all[number].first_arrival() == earlier.all[number].first_arrival()
+      or @all[number].first_arrival() > minute + @timetable[number].travel)
+}
+
+// Whether every lot that's on its way to the group's own depots arrives after that minute.
+pub spec fn Lanes.are_due_after(self, minute: Int) -> Bool {
+  @arrival_times.size <= @all.size
+    and every number in 0..@arrival_times.size { @all[number].first_arrival() > minute }
+}
+
 // Whether some parcel's route has its link, and one of the group's depots is at either end.
 pub spec fn needs_lane(network: Network, routes: Routes, is_own: [Bool], service: Service) -> Bool {
   routes.uses(service.link)
@@ -44,18 +113,25 @@ pub spec fn needs_lane(network: Network, routes: Routes, is_own: [Bool], service
     and (is_own.get(link.from) == true or is_own.get(link.to) == true)
 }
 
+spec fn leads_here(network: Network, is_own: [Bool], service: Service) -> Bool {
+  network.links.get(service.link) is some(link) and is_own.get(link.to) == true
+}
+
 // Whether there are lanes for just the services that need them.
 pub spec fn Lanes.is_for(self, network: Network, routes: Routes, is_own: [Bool]) -> Bool {
   @timetable.size == @services.size
     and (every lane, number in @services { network.services.get(number) == @timetable[lane] })
     and (every service in @timetable { needs_lane(network, routes, is_own, service) })
+    and (every lane, service in @timetable {
+      (lane < @arrival_times.size) == leads_here(network, is_own, service)
+    })
     and every number, service in network.services {
       if needs_lane(network, routes, is_own, service) { @services.has(number) }
     }
 }
 
 pub fn Lanes.new(network: Network, routes: Routes, is_own: [Bool]) -> Lanes {
-  claim result.is_for(network, routes, is_own)
+  claim result.is_for(network, routes, is_own) and result.is_fresh(network)
 
   var inward = List<Size>(), outward = List<Size>()
   for number, service in network.services {
@@ -67,6 +143,8 @@ pub fn Lanes.new(network: Network, routes: Routes, is_own: [Bool]) -> Lanes {
       kept < number and needs_lane(network, routes, is_own, network.services[kept])
     }
 
+    invariant every kept in inward { leads_here(network, is_own, network.services[kept]) }
+    invariant every kept in outward { not leads_here(network, is_own, network.services[kept]) }
     invariant every seen in 0..number {
       if needs_lane(network, routes, is_own, network.services[seen]) {
         inward.has(seen) or outward.has(seen)
@@ -90,19 +168,22 @@ pub fn Lanes.new(network: Network, routes: Routes, is_own: [Bool]) -> Lanes {
   var lane_by_service = Counts.new(network.services.size)
   for lane, number in services { lane_by_service.add(number, lane) }
 
-  all = services.map(number => {
-    service = network.services[number]
-    to = u32(network.links[service.link].to)
-    Lane { to, last_minute: u32(service.arrivals().last()) }
-  })
-
+  all = services.map(number => Lane.of(network, network.services[number]))
   arrival_times = inward.map(number => network.services[number].arrivals())
   spec timetable = services.map(number => network.services[number])
   Lanes { all, services, arrival_times, lane_by_service, timetable: proof_only(timetable) }
 }
 
-pub inline fn Lanes.of_service(self, service: Size) -> edit Lane {
-  @all[@lane_by_service.get(service)]
+pub inline fn Lanes.number_of(self, service: Size) -> Size { @lane_by_service.get(service) }
+
+fn Lane.of(network: Network, service: Service) -> Lane {
+  to = u32(network.links[service.link].to)
+  Lane {
+    to,
+    link: u32(service.link),
+    last_minute: u32(service.arrivals().last()),
+    service: proof_only(service),
+  }
 }
 
 pub fn Lane.new(to: u32, last_minute: u32) -> Lane { Lane { to, last_minute } }
@@ -114,7 +195,9 @@ pub fn Lane.is_empty(self) -> Bool {
 }
 
 pub inline fn Lane.add(edit self, lot: Lot) {
-  claim @lots == old @lots + [lot]
+  proved require lot.is_sound(), lot.arrives >= @latest, @has_truck(lot.arrives)
+  claim @lots == old @lots + [lot] and @latest == lot.arrives
+  claim (@to, @service) == (old @to, old @service)
 
   if @added -% @taken == @slots.size { @grow() }
   proof slot_of_counter(@taken, @added, @slots.size)
@@ -127,6 +210,7 @@ pub inline fn Lane.add(edit self, lot: Lot) {
   @slots[@added & (@slots.size - 1)] = lot
   @slots.prefetch((@added +% 2) & (@slots.size - 1))
   @added +%= 1
+  @latest = lot.arrives
   @lots = proof_only(@lots + [lot])
 }
 
@@ -182,7 +266,7 @@ pub inline fn Lane.front(self) -> Lot {
 
 pub inline fn Lane.drop_front(edit self) {
   proved require not @lots.is_empty()
-  claim @lots == (old @lots)[1..]
+  claim @lots == (old @lots)[1..] and @is_drained_from(old self)
 
   prove every index in 0..@lots.size - 1 {
     slot_of(@taken +% 1, index, @slots.size) == slot_of(@taken, index + 1, @slots.size)
@@ -196,7 +280,8 @@ pub inline fn Lane.drop_front(edit self) {
 
 // Takes some of the front lot's parcels, and leaves the rest there.
 pub inline fn Lane.split_front(edit self, count: u32) {
-  proved require not @lots.is_empty()
+  proved require not @lots.is_empty(), count < @lots[0].count
+  claim @is_drained_from(old self)
   claim @lots.size == old @lots.size and @lots[1..] == (old @lots)[1..]
   claim @lots[0].is_rest_of((old @lots)[0], count)
 
@@ -214,14 +299,17 @@ pub inline fn Lane.split_front(edit self, count: u32) {
 
 // These two move a lane out of its list and back, so that others can be added to while it's read.
 pub inline fn Lane.lend(edit self) -> Lane {
-  claim identical(result, old self) and @lots.is_empty()
+  claim identical(result, old self) and @lots.is_empty() and @is_drained_from(old self)
 
   lent = Lane {
     slots: @slots.take(),
     taken: @taken,
     added: @added,
     to: @to,
+    link: @link,
     last_minute: @last_minute,
+    latest: @latest,
+    service: @service,
     lots: @lots,
   }
 
@@ -233,7 +321,8 @@ pub inline fn Lane.lend(edit self) -> Lane {
 pub inline fn Lane.take_back(edit self, take lent: Lane) {
   // No lot goes back into the lane that it came by, since no route has a loop.
   require @is_empty()
-  claim @lots == lent.lots
+  proved require lent.service == @service, lent.latest <= @latest
+  claim @lots == lent.lots and (@latest, @service) == (old @latest, old @service)
 
   (@taken, @added, @lots) = (lent.taken, lent.added, lent.lots)
   @slots = take lent.slots
@@ -241,7 +330,7 @@ pub inline fn Lane.take_back(edit self, take lent: Lane) {
 
 // Call this once a truck has been emptied.
 pub inline fn Lane.end_minute(edit self, minute: u32) {
-  claim @lots == old @lots
+  claim @lots == old @lots and @is_drained_from(old self)
 
   // A timetable that's written out has a lane for every truck, so don't keep their storage.
   if minute == @last_minute { @close() }

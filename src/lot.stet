@@ -179,6 +179,13 @@ pub data Lot {
   warm: Int,
 }
 
+// Its phase is low enough for a Climb, and for a packed finish, however it's split.
+pub spec fn Lot.is_sound(self) -> Bool {
+  1 <= @count <= max_lot
+    and 1 <= @stairs.pace <= max_pace
+    and @stairs.phase + 60 * @count < @stairs.pace + 60 * max_lot
+}
+
 // How long the parcel with that number has been warm.
 pub spec fn Lot.warmth_of(self, parcel: Int) -> Int { @warm + @stairs.exact_rise(parcel - @first) }
 
@@ -192,6 +199,7 @@ pub spec fn Lot.is_rest_of(self, whole: Lot, count: Int) -> Bool {
 
 pub inline fn Lot.drop_first(edit self, count: u32) {
   claim @is_rest_of(old self, count)
+  claim if (old self).is_sound() and @count > 0 { @is_sound() }
 
   @first += count
   @count -= count

@@ -20,6 +20,11 @@ pub spec fn Neighbor.covers(self, services: [Service]) -> Bool {
     and every service in @crossings.services { services.has(service) }
 }
 
+// Whether it has sent no truck that leaves after `clock`, and has left no lot behind.
+pub spec fn Neighbor.keeps_up(self, lanes: Lanes, clock: Int) -> Bool {
+  @crossings.clock <= clock and @crossings.can_take(lanes) and @crossings.lead_away(lanes)
+}
+
 // `numbers` are the lanes that lead there.
 pub fn Neighbor.new(
   sender: Size,
@@ -29,6 +34,11 @@ pub fn Neighbor.new(
   numbers: [Size],
 ) -> Neighbor {
   claim result.number == number and result.crossings.clock == before_start
+  claim if lanes.is_fresh(network) { result.crossings.can_take(lanes) }
+  claim if numbers.all(lane => lane >= lanes.arrival_times.size) {
+    result.crossings.lead_away(lanes)
+  }
+
   claim result.crossings.services.size == numbers.size
   claim every id, lane in numbers {
     result.crossings.services[id] == network.services[lanes.services[lane]]
@@ -40,7 +50,8 @@ pub fn Neighbor.new(
 
 // Sends off the trucks that have left by `clock`. Returns none unless that lets it promise more.
 pub fn Neighbor.message_at(edit self, clock: Int, edit lanes: Lanes) -> Message? {
-  proved require clock >= @crossings.clock
+  proved require clock >= @crossings.clock, @crossings.can_take(lanes)
+  claim @crossings.can_take(lanes) and lanes.is_drained_from(old lanes)
   claim @number == old @number and @crossings.has_same_trucks(old @crossings)
   claim @crossings.clock == clock
 
@@ -48,7 +59,8 @@ pub fn Neighbor.message_at(edit self, clock: Int, edit lanes: Lanes) -> Message?
   claim if result is some(message) {
     message.promise.minute == @outbox.promised
       and @outbox.promised > old @outbox.promised
-      and every load in message.loads { load.arrives >= old @outbox.promised }
+      and (every load in message.loads { load.arrives >= old @outbox.promised })
+      and every lot in message.lots { lot.arrives >= old @outbox.promised }
   } else {
     @outbox.promised == old @outbox.promised
   }

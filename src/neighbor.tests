@@ -32,13 +32,11 @@ test "a promise reaches to the next truck's arrival, and the last to the end of 
   sender.lanes.all[1].add(cheese(900))
   expect sender.neighbor.crossings.promise() == Promise { minute: 100, link: 0 }
   expect sender.message_at(9) is none
-  expect sender.message_at(10)
-    == Message { sender: 7, loads: [], lots: [], promise: Promise { minute: 900, link: 0 } }
+  expect sender.message_at(10) == Message.new(7, [], [], Promise { minute: 900, link: 0 })
   expect sender.message_at(19) is none
 
-  loads = [Load { service: 1, arrives: 900, size: 1 }]
-  expect sender.message_at(20)
-    == Message { sender: 7, loads, lots: [cheese(900)], promise: final_promise }
+  loads = [Load { service: 1, arrives: 900, start: 0, end: 1 }]
+  expect sender.message_at(20) == Message.new(7, loads, [cheese(900)], final_promise)
 }
 
 test "a slow truck's load waits until the truck that overtakes it has left" {

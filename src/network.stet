@@ -43,6 +43,12 @@ pub spec fn Times.has(self, minute: Int) -> Bool {
   @first <= minute <= @exact_last() and (minute - @first) % @interval == 0
 }
 
+pub fn Times.includes(self, minute: u32) -> Bool {
+  claim result == @has(minute)
+
+  @first <= minute <= @last() and (minute - @first) % @interval == 0
+}
+
 // Any one of the times gives the beat of the others.
 pub proof fn Times.has_from(self, known: Int, minute: Int) {
   require @has(known)
