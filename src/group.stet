@@ -259,6 +259,16 @@ pub fn Group.horizon(self) -> Promise { @inbox.horizon }
 
 // Handles safe minutes in order, until it has handled about `effort` events.
 pub fn Group.advance(edit self, effort: Int) -> Progress {
+  claim if result is :held_back(promise) { @is_held_back() and promise == @inbox.horizon }
+  claim if result is :finished { @inbox.clock == end_of_time }
+
+  // A group that has finished has unloaded every lot.
+  claim if result is :finished {
+    every number in 0..@depots.lanes.arrival_times.size {
+      @depots.lanes.all[number].lots.is_empty()
+    }
+  }
+
   var spent = 0
   while @inbox.advance_clock(@agenda.next_minute()) {
     invariant @is_sound()
@@ -280,11 +290,49 @@ pub fn Group.advance(edit self, effort: Int) -> Progress {
 
 // Calls `send` with each neighbor that can be promised more, and the message for it.
 pub fn Group.send_messages(edit self, send: fn(Size, take Message)) {
-  for edit neighbor in @neighbors {
+  claim @has_promised() and identical(@inbox, old @inbox)
+
+  for at, edit neighbor in @neighbors {
+    invariant every done in @neighbors[..at] { done.crossings.clock == @inbox.clock }
     invariant @depots.lanes.is_drained_from(old @depots.lanes) and @is_sound()
 
     if neighbor.message_at(@inbox.clock, edit @depots.lanes) is some(message) {
       send(neighbor.number, message)
+    }
+  }
+}
+
+spec fn Group.is_held_back(self) -> Bool {
+  @inbox.clock == @inbox.horizon.minute and @inbox.clock != end_of_time
+}
+
+// Whether it has promised all that its clock allows.
+spec fn Group.has_promised(self) -> Bool {
+  every neighbor in @neighbors { neighbor.crossings.clock == @inbox.clock }
+}
+
+// The groups can't all be waiting for each other. Once every message has been sent and received,
+// the one with the earliest clock can go on, unless they've all finished.
+pub proof fn no_deadlock(groups: [Group]) {
+  require every group in groups {
+    group.has_promised() and group.inbox.promises.size == groups.size
+  }
+
+  require every to, receiver in groups {
+    every from, sender in groups {
+      receiver.inbox.promises[from].minute == sender.promised_to(to)
+    }
+  }
+
+  claim if groups.any(group => group.is_held_back()) {
+    any group in groups { group.inbox.clock < group.inbox.horizon.minute }
+  }
+
+  if groups.find_min_by(group => group.inbox.clock) is some(slowest) {
+    prove every group in groups { groups[slowest].inbox.clock <= group.inbox.clock }
+    prove every to, group in groups { group.inbox.horizon.minute <= end_of_time }
+    prove every sender in groups {
+      sender.promised_to(slowest) > sender.inbox.clock or sender.promised_to(slowest) == end_of_time
     }
   }
 }

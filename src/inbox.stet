@@ -11,6 +11,8 @@ pub type Inbox {
   // The clock never passes a promise.
   claim @clock <= @horizon.minute
   claim every promise in @promises { @horizon.minute <= promise.minute }
+  // Nothing else holds it back.
+  claim @horizon == final_promise or @promises.has(@horizon)
 
 pub fn Inbox.new(take promises: List<Promise>) -> Inbox {
   require promises.all(promise => promise.minute >= 0)
