@@ -5,7 +5,7 @@
 import ./agenda { Agenda }
 import ./claims { holds }
 import ./dock { Dock, Truck }
-import ./journal { Page }
+import ./journal { Page, is_packable_finish, is_packable_stop }
 import ./lanes { Lane, Lanes }
 import ./lot { Lot, flat, max_lot, shelf_size }
 import ./network { HandIn, Network, end_of_time }
@@ -13,9 +13,14 @@ import ./outcome { Detail, Ending, FinishedLot, Outcome, Stop }
 import ./repeats { Event }
 import ./routes { Routes }
 import ./sorter { Sorter }
+import ./warmth { Stay }
 
 // `warm_waits` is 1 at an unchilled depot, and otherwise 0.
-data Site { sorter: Sorter, warm_waits: u32, page: u32, warm_minutes: i128 = 0 }
+data Site { sorter: Sorter, warm_waits: u32 where it <= 1, page: u32, warm_minutes: i128 = 0 }
+
+spec fn Site.stay(self, arrived: Int, ahead: Int, leaves: Int) -> Stay {
+  Stay { sorter: @sorter, is_chilled: @warm_waits == 0, arrived, ahead, leaves }
+}
 
 pub type Depots {
   network: read Network,
@@ -257,17 +262,25 @@ inline fn Depots.hand_in(edit self, minute: u32, hand_in: HandIn, work: Work) {
 
 // Sorts as much of a lot as goes on one truck from its origin, and returns how many parcels went.
 inline fn Depots.send_off(edit self, depot: u32, lot: Lot, link: u32, work: Work) -> u32 {
-  proved require @is_sound(), lot.is_sound()
-  claim @has_loaded(old self, lot.arrives)
+  proved require @is_sound(), lot.is_sound(), lot.warm == 0, lot.stairs == flat
+  claim @has_loaded(old self, lot.arrives) and 1 <= result <= lot.count
+  claim @sites[depot].sorter.has_sorted((old @sites)[depot].sorter, lot.arrives, result)
 
   edit site = @sites[depot]
+  spec before = site
   edit dock = @docks[link]
   turn = site.sorter.next_turn(lot.arrives)
   sorted = lot.arrives + turn.queued
   if not dock.find_truck(sorted) {
     count = min(lot.count, turn.in_first_minute())
     site.sorter.sort(lot.arrives, count)
-    @strand(depot, Lot { ..lot, count }, turn.queued, work)
+    @strand(
+      depot,
+      Lot { ..lot, count },
+      turn.queued,
+      work,
+      proof_only(before.stay(lot.arrives, 0, @end_of_schedule)),
+    )
     return count
   }
 
@@ -280,31 +293,74 @@ inline fn Depots.send_off(edit self, depot: u32, lot: Lot, link: u32, work: Work
   // At an unchilled depot, they're all warm for just as long.
   warm_here = turn.queued + docked * site.warm_waits
   stairs = turn.stairs().flat_if(site.warm_waits)
+  spec stay = before.stay(lot.arrives, 0, truck.departs)
+  prove every index in 0..count {
+    stay.sorted(index) <= truck.departs and stay.warm(index) == warm_here + stairs.exact_rise(index)
+  }
+
   if work.totals {
     site.warm_minutes += count * warm_here + stairs.total(count)
+    proof stay.total_by_stairs(warm_here, stairs, count)
+    holds(proof_only(site.warm_minutes == before.warm_minutes + stay.total(count)))
     @outcome.warm_on_trucks += Int(count) * truck.warm_ride
   }
 
-  @lanes.all[truck.lane].add(Lot {
+  loaded = Lot {
     ..lot,
     count,
     step: lot.step + 1,
     arrives: truck.arrives(),
     stairs,
     warm: warm_here + truck.warm_ride,
-  })
+  }
 
+  holds(proof_only(has_left(loaded, lot, stay, truck)))
+  @lanes.all[truck.lane].add(loaded)
   if work.stops {
-    @pages[site.page].add_stop(Stop {
+    page = site.page
+    stop = Stop {
       ..@stop_of(lot, turn.queued, :departed),
       count,
       phase: turn.stairs().phase,
       docked,
       exit: truck.exit,
-    })
+    }
+
+    record(edit @pages[page], stop, proof_only(stay))
   }
 
   count
+}
+
+// Whether `loaded` has the first of the lot's parcels, and each was sorted after it arrived and in
+// time for the truck, and is warmer by just its stay and its ride.
+spec fn has_left(loaded: Lot, lot: Lot, stay: Stay, truck: Truck) -> Bool {
+  loaded.first == lot.first
+    and loaded.count <= lot.count
+    and loaded.arrives == truck.departs + truck.travel
+    and (stay.arrived, stay.leaves) == (lot.arrives, truck.departs)
+    and every index in 0..loaded.count {
+      lot.arrives < stay.sorted(index) <= truck.departs
+        and loaded.warmth_of(lot.first + index)
+          == lot.warmth_of(lot.first + index) + stay.warm(index) + truck.warm_ride
+    }
+}
+
+// Whether `finished` has the lot's parcels, and each is warmer by just its stay.
+spec fn has_ended(finished: FinishedLot, lot: Lot, stay: Stay) -> Bool {
+  (finished.first, finished.count) == (lot.first, lot.count)
+    and stay.arrived == lot.arrives
+    and every index in 0..lot.count {
+      finished.minute + finished.last_stairs.exact_rise(index)
+          == max(stay.sorted(index), stay.leaves)
+        and finished.warmth(index) == lot.warmth_of(lot.first + index) + stay.warm(index)
+    }
+}
+
+inline fn record(edit page: Page, stop: Stop, stay: ProofOnly<Stay>) {
+  proved require stay.is_told_by(stop), is_packable_stop(stop)
+
+  page.add_stop(stop)
 }
 
 fn Depots.deliver_at_origin(edit self, lot: Lot, work: Work) -> u32 {
@@ -361,14 +417,25 @@ inline fn Depots.pass_on(edit self, edit lane: Lane, minute: u32, work: Work) {
   turn = sorter.next_turn(minute)
   sorted = minute + turn.queued
   var left = turn.in_first_minute(), warm_minutes = 0
+  spec before = @sites[depot]
+  spec var ahead = 0
+  spec var total = 0
   loop {
     invariant @has_loaded(old self, minute) and lane.is_drained_from(old lane)
     invariant lane.first_arrival() == minute and left > 0
+    invariant ahead >= 0 and ahead + left == turn.in_first_minute()
+    invariant @sites.size == old @sites.size
+      and @sites[depot].sorter == sorter
+      and @sites[depot].warm_waits == warm_waits
+    invariant if work.totals {
+      @sites[depot].warm_minutes + warm_minutes == before.warm_minutes + total
+    }
 
     lot = lane.front()
     holds(proof_only(lot.arrives == minute))
     edit dock = @docks[@routes.link_at(lot.step, lot.destination)]
     var count = min(lot.count, left)
+    prove every index in 0..count { sorter.sorts_at(minute, ahead + index) == sorted }
     if dock.find_truck(sorted) {
       count = min(count, dock.room)
       dock.fill(count)
@@ -376,31 +443,29 @@ inline fn Depots.pass_on(edit self, edit lane: Lane, minute: u32, work: Work) {
       docked = truck.departs - u32(sorted)
       warm_here = turn.queued + docked * warm_waits
       warm = lot.warm + warm_here + truck.warm_ride
-      @lanes.all[truck.lane].add(Lot {
-        ..lot,
-        count,
-        step: lot.step + 1,
-        arrives: truck.arrives(),
-        warm,
-      })
+      loaded = Lot { ..lot, count, step: lot.step + 1, arrives: truck.arrives(), warm }
+      spec stay = before.stay(minute, ahead, truck.departs)
+      holds(proof_only(has_left(loaded, lot, stay, truck)))
+      @lanes.all[truck.lane].add(loaded)
 
+      proof stay.total_if_equal(warm_here, count)
+      spec total += stay.total(count)
       if work.totals {
         warm_minutes += count * warm_here
         @outcome.warm_on_trucks += Int(count) * truck.warm_ride
       }
 
       if work.stops {
-        @pages[page].add_stop(Stop {
-          ..@stop_of(lot, turn.queued, :departed),
-          count,
-          docked,
-          exit: truck.exit,
-        })
+        stop = Stop { ..@stop_of(lot, turn.queued, :departed), count, docked, exit: truck.exit }
+        record(edit @pages[page], stop, proof_only(stay))
       }
     } else {
-      @strand(depot, Lot { ..lot, count }, turn.queued, work)
+      spec stay = before.stay(minute, ahead, @end_of_schedule)
+      @strand(depot, Lot { ..lot, count }, turn.queued, work, proof_only(stay))
+      spec total += stay.total(count)
     }
 
+    spec ahead += count
     left -= count
     if count == lot.count { lane.drop_front() } else { lane.split_front(count) }
     if left == 0 or not lane.has_due(minute) or lane.front().destination == depot { break }
@@ -408,6 +473,8 @@ inline fn Depots.pass_on(edit self, edit lane: Lane, minute: u32, work: Work) {
 
   @sites[depot].sorter.sort(minute, turn.in_first_minute() - left)
   if work.totals { @sites[depot].warm_minutes += warm_minutes }
+  holds(proof_only(@sites[depot].sorter.has_sorted(before.sorter, minute, ahead)))
+  holds(proof_only(not work.totals or @sites[depot].warm_minutes == before.warm_minutes + total))
 }
 
 // Delivers lots from the front of a lane, until one has to go further.
@@ -420,13 +487,20 @@ inline fn Depots.deliver(edit self, edit lane: Lane, minute: u32, work: Work) {
   page = @sites[depot].page
   first_turn = sorter.next_turn(minute)
   var count: u32 = 0
+  spec before = @sites[depot]
   loop {
     invariant @has_same_trucks(old self) and lane.is_drained_from(old lane)
     invariant lane.first_arrival() == minute
+    invariant sorter.has_sorted(before.sorter, minute, count) and @sites == old @sites
 
     lot = lane.front()
     holds(proof_only(lot.arrives == minute))
     turn = sorter.next_turn(minute)
+    spec stay = before.stay(minute, count, 0)
+    prove every index in 0..lot.count { stay.sorted(index) == minute + turn.wait_of(index) } by {
+      prove stay.sorted(index) == sorter.sorts_at(minute, index)
+    }
+
     sorter.sort(minute, lot.count)
     count += lot.count
     finished = FinishedLot {
@@ -440,12 +514,11 @@ inline fn Depots.deliver(edit self, edit lane: Lane, minute: u32, work: Work) {
       last_stairs: turn.stairs(),
     }
 
+    holds(proof_only(has_ended(finished, lot, stay)))
     @finish(finished, work)
     if work.stops {
-      @pages[page].add_stop(Stop {
-        ..@stop_of(lot, turn.queued, :delivered),
-        phase: turn.stairs().phase,
-      })
+      stop = Stop { ..@stop_of(lot, turn.queued, :delivered), phase: turn.stairs().phase }
+      record(edit @pages[page], stop, proof_only(stay))
     }
 
     lane.drop_front()
@@ -454,17 +527,40 @@ inline fn Depots.deliver(edit self, edit lane: Lane, minute: u32, work: Work) {
 
   @sites[depot].sorter = sorter
   if work.totals { @sites[depot].warm_minutes += first_turn.total_queued(count) }
+  spec all = before.stay(minute, 0, 0)
+  proof all.total_by_turn(first_turn, count)
+  holds(proof_only(@sites[depot].sorter.has_sorted(before.sorter, minute, count)))
+  holds(
+    proof_only(
+      not work.totals or @sites[depot].warm_minutes == before.warm_minutes + all.total(count)
+    )
+  )
 }
 
 // A lot that has no truck left waits for the end of the schedule. It was all sorted in one minute.
-fn Depots.strand(edit self, depot: u32, lot: Lot, queued: Int, work: Work) {
-  claim @has_same_trucks(old self)
+fn Depots.strand(edit self, depot: u32, lot: Lot, queued: Int, work: Work, stay: ProofOnly<Stay>) {
+  proved require lot.is_sound(),
+    depot < @sites.size,
+    60 * (lot.count - 1) < stay.sorter.parcels_per_hour
+  proved require stay.is_chilled == (@sites[depot].warm_waits == 0), stay.leaves == @end_of_schedule
+  proved require stay.arrived == lot.arrives,
+    every index in 0..lot.count { stay.sorted(index) == lot.arrives + queued }
+  claim @has_same_trucks(old self) and @sites.size == old @sites.size
+  claim @sites[depot].sorter == (old @sites)[depot].sorter
+    and @sites[depot].warm_waits == (old @sites)[depot].warm_waits
+  claim if work.totals {
+    @sites[depot].warm_minutes == (old @sites)[depot].warm_minutes + stay.total(lot.count)
+  }
 
   edit site = @sites[depot]
   minute = max(@end_of_schedule, lot.arrives + queued)
   warm_here = if site.warm_waits == 0 { queued } else { minute - lot.arrives }
+  proof stay.total_if_equal(warm_here, lot.count)
   if work.totals { site.warm_minutes += lot.count * warm_here }
-  if work.stops { @pages[site.page].add_stop(@stop_of(lot, queued, :stranded)) }
+  if work.stops {
+    record(edit @pages[site.page], @stop_of(lot, queued, :stranded), stay)
+  }
+
   finished = FinishedLot {
     first: lot.first,
     count: lot.count,
@@ -476,6 +572,7 @@ fn Depots.strand(edit self, depot: u32, lot: Lot, queued: Int, work: Work) {
     last_stairs: flat,
   }
 
+  holds(proof_only(has_ended(finished, lot, stay)))
   @finish(finished, work)
 }
 
@@ -485,6 +582,8 @@ inline fn Depots.stop_of(self, lot: Lot, queued: Int, ending: Ending) -> Stop {
 }
 
 inline fn Depots.finish(edit self, lot: FinishedLot, work: Work) {
+  proved require is_packable_finish(lot)
+
   if work.totals { @outcome.summary.add(lot) }
   if work.finishes { @pages[0].add_finish(lot) }
 }

@@ -9,6 +9,7 @@ import ./lot { Stairs, flat, max_lot }
 import ./outcome { Stop }
 import ./sheet { Phrase, Sheet, delivered, departed, row_at, row_room, stranded }
 import ./tables { Desk, Kit }
+import ./warmth { warm_minutes }
 
 pub const heading = "parcel,depot,arrived,sorted,status,minute,warm_minutes\n"
 
@@ -37,6 +38,18 @@ data Origin {
 
 // The stop where a lot was delivered or stranded. `sorted` is for its first parcel.
 data Last { first: u32, count: u32, place: Place, sorted: Int, stairs: Stairs, is_stranded: Bool }
+
+// The warm minutes of the parcel at `index`, at its last stop.
+spec fn last_stay(kit: Kit, last: Last, index: Int) -> Int {
+  is_chilled = kit.network.depots.get(last.place.depot)?.is_chilled else true
+  sorted = last.sorted + last.stairs.exact_rise(index)
+  warm_minutes(
+    is_chilled,
+    last.place.arrived,
+    sorted,
+    if last.is_stranded { kit.end_of_schedule } else { sorted },
+  )
+}
 
 pub simd fn write_shelf(kit: Kit, number: Size, first_parcel: Size, edit desk: Desk) {
   var batch = BatchCursor.new(kit.network, first_parcel)
@@ -86,6 +99,21 @@ pub simd fn write_shelf(kit: Kit, number: Size, first_parcel: Size, edit desk: D
 
 // Fills in a leg whose place is known, and returns the next place.
 inline fn depart(kit: Kit, stop: Stop, is_origin: Bool, edit leg: Leg) -> Place {
+  spec depot = (old leg).place.depot
+  spec arrived = (old leg).place.arrived
+  spec warm = (old leg).place.warm
+  claim leg.place == old leg.place
+  claim leg.sorted == arrived + stop.queued and leg.departs == leg.sorted + stop.docked
+
+  // A parcel that's sorted `rise` minutes after the first is that much warmer, if it then waits in
+  // the cold.
+  claim every rise in 0..=stop.docked {
+    leg.warm + (if kit.sites[depot].is_chilled { rise } else { 0 })
+      == warm + warm_minutes(kit.sites[depot].is_chilled, arrived, leg.sorted + rise, leg.departs)
+  }
+
+  claim result.warm == leg.warm + kit.exits[kit.sites[depot].first_exit + stop.exit].warm_ride
+
   site = kit.sites[leg.place.depot]
   leg.sorted = leg.place.arrived + u32(stop.queued)
   leg.departs = leg.sorted + stop.docked
@@ -159,7 +187,11 @@ inline fn write_quickly(
     // A parcel's earlier rows have smaller numbers than these.
     number = numbers.get(index) else return false
     delivered_at = cells.get(Int(sorted) + last_rise) else return false
-    warm = last_cells.get(last_warm + extra_warm + last_rise) else return false
+    total = last_warm + extra_warm + last_rise
+    warm = last_cells.get(total) else return false
+    holds(
+      proof_only(total == last.place.warm + extra_warm + last_stay(kit, last, index - first_number))
+    )
 
     edit first_row = row_at(edit bytes, end)
     var at =
@@ -211,6 +243,7 @@ fn write_slowly(
     sorted = last.sorted + last.stairs.rise(parcel - last.first)
     ended = if last.is_stranded { max(sorted, kit.end_of_schedule) } else { sorted }
     warm_here = (if depots[depot].is_chilled { sorted } else { ended }) - arrived
+    holds(proof_only(warm_here == last_stay(kit, last, parcel - last.first)))
     rows.add("{name},{depots[depot].name},{arrived},{sorted}")
     rows.add(",{status},{ended},{warm_here + warm + extra_warm}\n")
   }

@@ -152,11 +152,10 @@ inline fn Page.add_word(edit self, first: u32, word: u64) {
 }
 
 pub inline fn Page.add_stop(edit self, stop: Stop) {
-  // The stop reads back exactly, and nothing else on the page changes.
-  claim if is_packable_stop(stop) {
-    @stop_at(old @words.size) == stop and @covers(old @words.size, stop.first, stop.count)
-  }
+  proved require is_packable_stop(stop)
 
+  // The stop reads back exactly, and nothing else on the page changes.
+  claim @stop_at(old @words.size) == stop and @covers(old @words.size, stop.first, stop.count)
   claim @words.size == old @words.size + 1 and @continues(old self)
 
   if is_narrow_stop(stop) {
@@ -168,11 +167,10 @@ pub inline fn Page.add_stop(edit self, stop: Stop) {
 }
 
 pub inline fn Page.add_finish(edit self, lot: FinishedLot) {
-  // The lot reads back exactly, but for a delivery's depot, and nothing else on the page changes.
-  claim if is_packable_finish(lot) {
-    @has_finish(old @words.size, lot) and @covers(old @words.size, lot.first, lot.count)
-  }
+  proved require is_packable_finish(lot)
 
+  // The lot reads back exactly, but for a delivery's depot, and nothing else on the page changes.
+  claim @has_finish(old @words.size, lot) and @covers(old @words.size, lot.first, lot.count)
   claim @words.size == old @words.size + 2 and @continues(old self)
 
   if is_narrow_finish(lot) {

@@ -1,8 +1,8 @@
 // A depot's sorter, which handles one parcel at a time.
-import ./lot { Stairs, max_lot, ticks_per_parcel }
+import ./lot { Stairs, max_lot, pace_of, ticks_per_parcel }
 import ./network { Count }
 
-pub type Sorter { parcels_per_hour: u32, busy_until_tick: Int = 0 }
+pub type Sorter { pub readonly parcels_per_hour: u32, busy_until_tick: Int = 0 }
   claim @parcels_per_hour > 0
 
 // The sorter's rule. Of the parcels that reach it next, in the minute `arrived`, this is when the
@@ -17,7 +17,7 @@ pub spec fn Sorter.sorts_at(self, arrived: Int, index: Int) -> Int {
 
 // The next parcel has been sorted `queued` minutes after it arrived. Its last tick is
 // `tick_in_minute` ticks into that minute.
-pub type Turn { pub readonly queued: Int, tick_in_minute: u32, parcels_per_hour: u32 }
+pub type Turn { pub readonly queued: Int, tick_in_minute: u32, pub readonly parcels_per_hour: u32 }
   claim @tick_in_minute < @parcels_per_hour
   claim (@queued - 1) * @parcels_per_hour + @tick_in_minute >= ticks_per_parcel - 1
 
@@ -31,6 +31,7 @@ pub fn Sorter.new(parcels_per_hour: Count) -> Sorter {
 }
 
 pub inline fn Sorter.next_turn(self, arrived: u32) -> Turn {
+  claim result.parcels_per_hour == @parcels_per_hour
   claim result.queued > 0 and result.queued == result.wait_of(0)
   claim every index: Size { arrived + result.wait_of(index) == @sorts_at(arrived, index) }
 
@@ -44,18 +45,27 @@ pub inline fn Sorter.next_turn(self, arrived: u32) -> Turn {
   }
 }
 
+// Whether it's `earlier`, once that has taken `count` parcels which arrived in that minute.
+pub spec fn Sorter.has_sorted(self, earlier: Sorter, arrived: Int, count: Int) -> Bool {
+  @parcels_per_hour == earlier.parcels_per_hour
+    and max(@busy_until_tick, arrived * @parcels_per_hour)
+      == max(earlier.busy_until_tick, arrived * @parcels_per_hour) + 60 * count
+}
+
 pub inline fn Sorter.sort(edit self, arrived: u32, count: u32) {
   // So it makes no difference how the parcels of one minute are divided into lots.
   claim every index: Size {
     @sorts_at(arrived, index) == (old self).sorts_at(arrived, count + index)
   }
 
+  claim @has_sorted(old self, arrived, count)
+
   @busy_until_tick =
     max(@busy_until_tick, Int(arrived) * @parcels_per_hour) + Int(count) * ticks_per_parcel
 }
 
 pub inline fn Turn.stairs(self) -> Stairs {
-  claim result.is_fresh()
+  claim result.is_fresh() and result.pace == pace_of(@parcels_per_hour)
   claim every index in 0..max_lot { @queued + result.exact_rise(index) == @wait_of(index) }
 
   Stairs.new(@tick_in_minute, @parcels_per_hour)
@@ -65,6 +75,7 @@ pub inline fn Turn.stairs(self) -> Stairs {
 pub inline fn Turn.in_first_minute(self) -> u32 {
   claim result > 0
   claim every index: Size { (index < result) == (@wait_of(index) == @queued) }
+  claim 60 * (result - 1) < @parcels_per_hour
 
   (@parcels_per_hour - @tick_in_minute + (ticks_per_parcel - 1)) / ticks_per_parcel
 }
