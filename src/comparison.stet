@@ -1,9 +1,9 @@
 // Compares a run on threads with a run on one, as both go along.
 //
-// A group's stops should be just those that the single thread has at the group's depots, in the
-// same order. So that thread keeps a page for each group, and hands it over when it's full. The
-// group waits for it, and compares it with its own. The single thread never waits, so this can't
-// deadlock.
+// A group's stops and visits should be just those that the single thread has at the group's depots,
+// in the same order. So that thread keeps a page for each group, and hands it over when it's full.
+// The group waits for it, and compares it with its own. The single thread never waits, so this
+// can't deadlock.
 import tasks
 import ./grouping { Grouping }
 import ./journal { Page }
@@ -106,14 +106,14 @@ fn check_page(group: Int, page: Page, filled: tasks.Notify) {
   }
 }
 
-// Returns a parcel whose stops differ between the pages, or none if they're the same.
+// Returns a parcel whose stops or visits differ between the pages, or none if they're the same.
 fn difference(threaded: Page, single: Page) -> Int? {
   claim (result is none) == (threaded == single)
 
   if threaded == single { return none }
   for at in 0..max(threaded.size(), single.size()) {
     (ours, theirs) = (threaded.stop_at(at), single.stop_at(at))
-    if ours == theirs { continue }
+    if ours == theirs and threaded.visits.get(at) == single.visits.get(at) { continue }
 
     // If one run lacks a stop, its page has already moved on to another, or has ended.
     return min(ours?.first else u32.max_value(), theirs?.first else u32.max_value())

@@ -53,7 +53,28 @@ test "a difference in either group is reported" {
   expect verdict_against(sample.replace("b rate 60", "b rate 30"))
     == "the runs differ in the history of p/1"
   expect verdict_against(sample.replace("travel 5", "travel 5 unchilled"))
+    == "the runs differ in the history of p/1"
+  expect verdict_against(sample.replace("limit 5", "limit 2"))
     == "the runs have the same histories, but different totals"
+}
+
+test "so is a difference that leaves every stop as it was" {
+  later = sample.replace("at 9", "at 10").replace("at 0 every 1 until 2", "at 1 every 1 until 3")
+  expect verdict_against(later) == "the runs differ in the history of p/1"
+
+  // Each depot takes the other's place in the file.
+  swapped = sample.replace("depot a rate 60\ndepot b", "depot b rate 60\ndepot a")
+  expect difference(only_page(sample), only_page(swapped)) == 0
+}
+
+fn only_page(text: Str) -> Page {
+  network = network_file.parse(text)
+  var page = Page.new()
+  _ = single_thread.run(network, Routes.plan(network), :pages_by_group([0, 0]), (_, take full) => {
+    page = full
+  })
+
+  page
 }
 
 test "pages are compared however the threads take turns" {

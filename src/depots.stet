@@ -9,7 +9,7 @@ import ./journal { Page, is_packable_finish, is_packable_stop }
 import ./lanes { Lane, Lanes }
 import ./lot { Lot, flat, max_lot, shelf_size }
 import ./network { HandIn, Network, end_of_time }
-import ./outcome { Detail, Ending, FinishedLot, Outcome, Stop }
+import ./outcome { Detail, Ending, FinishedLot, Outcome, Stop, Visit }
 import ./repeats { Event }
 import ./routes { Routes }
 import ./sorter { Sorter }
@@ -21,6 +21,9 @@ data Site { sorter: Sorter, warm_waits: u32 where it <= 1, page: u32, warm_minut
 spec fn Site.stay(self, arrived: Int, ahead: Int, leaves: Int) -> Stay {
   Stay { sorter: @sorter, is_chilled: @warm_waits == 0, arrived, ahead, leaves }
 }
+
+// A page that's compared is never filed, so it can be small enough to stay in the cache.
+const compared_page_size = 8192
 
 pub type Depots {
   network: read Network,
@@ -115,7 +118,11 @@ pub fn Depots.new(network: Network, routes: Routes, is_own: [Bool], detail: Deta
     docks,
     lanes,
     pages: List.filled(1 + (page_of.max() else 0), Page.new()),
-    page_size: journal.page_size(network.shelf_count()),
+    page_size: if detail is :pages_by_group(_) {
+      compared_page_size
+    } else {
+      journal.page_size(network.shelf_count())
+    },
     outcome: Outcome.new(network, detail),
   }
 }
@@ -146,7 +153,14 @@ pub fn Depots.receive(edit self, service: Size, arrives: u32, lots: [Lot]) {
 }
 
 // What a run has to work out. The loops below are compiled once for each Detail, with this fixed.
-data Work { totals: Bool = false, finishes: Bool = false, stops: Bool = false }
+data Work {
+  totals: Bool = false,
+  finishes: Bool = false,
+  stops: Bool = false,
+  visits: Bool = false,
+}
+
+const for_verify = Work { totals: true, stops: true, visits: true }
 
 // Handles the agenda's next minute, and returns how many events it had.
 pub fn Depots.handle_minute(edit self, edit agenda: Agenda) -> Int {
@@ -182,7 +196,7 @@ simd fn Depots.unload_all(edit self, minute: u32, arrivals: [Event]) {
     :summary(_) => @unload_each(minute, arrivals, Work { totals: true })
     :finishes => @unload_each(minute, arrivals, Work { finishes: true })
     :histories => @unload_each(minute, arrivals, Work { stops: true })
-    :pages_by_group(_) => @unload_each(minute, arrivals, Work { totals: true, stops: true })
+    :pages_by_group(_) => @unload_each(minute, arrivals, for_verify)
   }
 }
 
@@ -223,7 +237,7 @@ simd fn Depots.hand_in_all(edit self, minute: u32, hand_ins: [HandIn]) {
     :summary(_) => @hand_in_each(minute, hand_ins, Work { totals: true })
     :finishes => @hand_in_each(minute, hand_ins, Work { finishes: true })
     :histories => @hand_in_each(minute, hand_ins, Work { stops: true })
-    :pages_by_group(_) => @hand_in_each(minute, hand_ins, Work { totals: true, stops: true })
+    :pages_by_group(_) => @hand_in_each(minute, hand_ins, for_verify)
   }
 }
 
@@ -327,6 +341,9 @@ inline fn Depots.send_off(edit self, depot: u32, lot: Lot, link: u32, work: Work
     }
 
     record(edit @pages[page], stop, proof_only(stay))
+    if work.visits {
+      @pages[page].add_visit(Visit { depot, arrived: lot.arrives, warm: loaded.warm, stairs })
+    }
   }
 
   count
@@ -458,6 +475,9 @@ inline fn Depots.pass_on(edit self, edit lane: Lane, minute: u32, work: Work) {
       if work.stops {
         stop = Stop { ..@stop_of(lot, turn.queued, :departed), count, docked, exit: truck.exit }
         record(edit @pages[page], stop, proof_only(stay))
+        if work.visits {
+          @pages[page].add_visit(Visit { depot, arrived: minute, warm, stairs: lot.stairs })
+        }
       }
     } else {
       spec stay = before.stay(minute, ahead, @end_of_schedule)
@@ -515,7 +535,7 @@ inline fn Depots.deliver(edit self, edit lane: Lane, minute: u32, work: Work) {
     }
 
     holds(proof_only(has_ended(finished, lot, stay)))
-    @finish(finished, work)
+    @finish(finished, minute, work)
     if work.stops {
       stop = Stop { ..@stop_of(lot, turn.queued, :delivered), phase: turn.stairs().phase }
       record(edit @pages[page], stop, proof_only(stay))
@@ -573,7 +593,7 @@ fn Depots.strand(edit self, depot: u32, lot: Lot, queued: Int, work: Work, stay:
   }
 
   holds(proof_only(has_ended(finished, lot, stay)))
-  @finish(finished, work)
+  @finish(finished, lot.arrives, work)
 }
 
 inline fn Depots.stop_of(self, lot: Lot, queued: Int, ending: Ending) -> Stop {
@@ -581,11 +601,15 @@ inline fn Depots.stop_of(self, lot: Lot, queued: Int, ending: Ending) -> Stop {
   Stop { first: lot.first, count: lot.count, depth, phase: 0, ending, queued, docked: 0, exit: 0 }
 }
 
-inline fn Depots.finish(edit self, lot: FinishedLot, work: Work) {
+inline fn Depots.finish(edit self, lot: FinishedLot, arrived: u32, work: Work) {
   proved require is_packable_finish(lot)
 
   if work.totals { @outcome.summary.add(lot) }
   if work.finishes { @pages[0].add_finish(lot) }
+  if work.visits {
+    visit = Visit { depot: lot.depot, arrived, warm: lot.warm, stairs: lot.first_stairs }
+    @pages[@sites[lot.depot].page].add_visit(visit)
+  }
 }
 
 fn Depots.turn_page(edit self, number: Size) {

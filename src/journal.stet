@@ -4,13 +4,19 @@
 // They're written to a page in order of time. A full page is filed by shelf, which is a range of
 // parcels, and a shelf is later gathered from all of the pages. Both fit in a core's cache.
 import ./lot { Stairs, max_lot, max_phase, shelf_size }
-import ./outcome { Ending, FinishedLot, Stop }
+import ./outcome { Ending, FinishedLot, Stop, Visit }
 
 // A record that doesn't fit in its words is kept whole, and its word has its position.
 pub data Wide { stops: List<Stop> = [], finishes: List<FinishedLot> = [] }
 
-// `shelves` has the shelf of each word.
-pub type Page { words: List<u64> = [], shelves: List<u32> = [], wide: Wide = Wide {} }
+// `shelves` has the shelf of each word. A page that `verify` compares also has the
+// fingerprint of each stop's Visit.
+pub type Page {
+  words: List<u64> = [],
+  shelves: List<u32> = [],
+  wide: Wide = Wide {},
+  pub readonly visits: List<u64> = [],
+}
   claim @shelves.size == @words.size
 
 pub fn Page.new() -> Page { Page {} }
@@ -183,6 +189,8 @@ pub inline fn Page.add_finish(edit self, lot: FinishedLot) {
   @add_word(lot.first, second_word(lot))
 }
 
+pub inline fn Page.add_visit(edit self, visit: Visit) { @visits.push(visit.fingerprint()) }
+
 spec fn Page.continues(self, earlier: Page) -> Bool {
   earlier.words.is_prefix_of(@words)
     and earlier.shelves.is_prefix_of(@shelves)
@@ -217,6 +225,7 @@ pub fn Page.tear_off(edit self) -> Page {
   var next = Page {}
   next.words.reserve_exact(@words.size)
   next.shelves.reserve_exact(@words.size)
+  next.visits.reserve_exact(@visits.size)
   replace(edit self, next)
 }
 

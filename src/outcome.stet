@@ -5,7 +5,8 @@ import ./network { Network }
 import ./summary { Summary }
 
 // What a run records. Only `summary` and `pages_by_group` add up the totals.
-// The second has each depot's group, and hands over each group's stops as their pages fill.
+// The second has each depot's group, and hands over each group's stops and visits as their pages
+// fill.
 pub type Detail = summary(top: Size) | finishes | histories | pages_by_group(List<Size>)
 
 pub type Ending = departed | delivered | stranded
@@ -22,6 +23,18 @@ pub data Stop {
   queued: Int,
   docked: u32,
   exit: u32,
+}
+
+// What a Stop leaves to be worked out, which `verify` compares as well. `warm` and `stairs` give
+// the warm minutes as the lot counts them, once it has ended or has had its ride.
+pub data Visit { depot: u32, arrived: u32, warm: Int, stairs: Stairs }
+
+// Keeping whole visits would make `verify` half as slow again. The parts don't overlap, and the
+// multiplier is odd, so a difference is missed only if two of them happen to cancel out.
+pub inline fn Visit.fingerprint(self) -> u64 {
+  place = (u64(@depot) << 32) | u64(@arrived)
+  warmth = (u64.wrap(@warm) <<% 25) ^ (u64(@stairs.phase) << 12) ^ u64(@stairs.pace)
+  place *% 0x9e37_79b9_7f4a_7c15 +% warmth
 }
 
 // Where and when a parcel was delivered or stranded.

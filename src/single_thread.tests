@@ -1,5 +1,7 @@
 import ./model { World }
 import ./network_file
+import ./outcome { Stop, Visit }
+import ./samples
 import ./tables { Desk, Kit, Table }
 import ./unpacked
 
@@ -58,4 +60,38 @@ test "the warm minutes of the places add up to those of the parcels" (seed: Int)
   of_parcels = unpacked.finishes(outcome, network)
     .sum(lot => List.filled_by(lot.count, i => lot.warm_of(i)).sum())
   expect run(network, Routes.plan(network), :summary(0)).warm_minutes() == of_parcels
+}
+
+// Each Detail has its own copy of the depots' loops, and `verify` runs only one of them.
+test "the run that verify compares is the one that the other commands make" (seed: Int) {
+  network = network_file.parse(samples.random_file(seed))
+  routes = Routes.plan(network)
+  var stops = List<Stop>(), ends = List<(u32, u64)>()
+  one_group = network.depots.map(_ => Size(0))
+  compared = run(network, routes, :pages_by_group(one_group), (_, take page) => {
+    expect page.visits.size == page.size()
+    for at, visit in page.visits {
+      stop = page.stop_at(at) else panic("each visit has a stop")
+      stops.push(stop)
+      if stop.ending is not :departed { ends.push((stop.first, visit)) }
+    }
+  })
+
+  expect compared.has_same_totals(run(network, routes, :summary(0)))
+  sorted = stops.sorted_by(stop => (stop.first, stop.depth))
+  expect sorted == unpacked.stops(run(network, routes, :histories), network)
+  finishes = unpacked.finishes(run(network, routes, :finishes), network)
+  last_stops = sorted.filter(stop => stop.ending is not :departed)
+  expect ends.size == finishes.size
+  for at, (_, fingerprint) in ends.sorted() {
+    lot = finishes[at]
+    expect (lot.first, lot.count) == (last_stops[at].first, last_stops[at].count)
+
+    // A stranded lot's finish doesn't say when it arrived.
+    if lot.is_stranded { continue }
+    depot = network.batch_of(lot.first).order.destination
+    arrived = u32(lot.minute - last_stops[at].queued)
+    expect fingerprint
+      == Visit { depot, arrived, warm: lot.warm, stairs: lot.first_stairs }.fingerprint()
+  }
 }
