@@ -604,6 +604,7 @@ inline fn Depots.stop_of(self, lot: Lot, queued: Int, ending: Ending) -> Stop {
 inline fn Depots.finish(edit self, lot: FinishedLot, arrived: u32, work: Work) {
   proved require is_packable_finish(lot)
 
+  @outcome.ended += lot.count
   if work.totals { @outcome.summary.add(lot) }
   if work.finishes { @pages[0].add_finish(lot) }
   if work.visits {

@@ -56,7 +56,7 @@ fn run_shuffled(network: Network, grouping: Grouping, seed: Int) -> List<List<In
   }
 
   expect unpacked.stops(outcome, network) == unpacked.stops(expected, network)
-    and outcome.has_same_totals(expected)
+  expect outcome.has_same_totals(expected) and outcome.ended == network.parcel_count()
   channels.map(row => row.map(channel => channel.message_count))
 }
 

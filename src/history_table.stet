@@ -8,7 +8,7 @@ import ./claims { holds }
 import ./lot { Stairs, flat, max_lot }
 import ./outcome { Stop }
 import ./sheet { Phrase, Sheet, delivered, departed, row_at, row_room, stranded }
-import ./tables { Desk, Kit }
+import ./tables { Desk, Kit, RollCall }
 import ./warmth { warm_minutes }
 
 pub const heading = "parcel,depot,arrived,sorted,status,minute,warm_minutes\n"
@@ -54,6 +54,7 @@ spec fn last_stay(kit: Kit, last: Last, index: Int) -> Int {
 pub simd fn write_shelf(kit: Kit, number: Size, first_parcel: Size, edit desk: Desk) {
   var batch = BatchCursor.new(kit.network, first_parcel)
   var trail: List<Leg> = [Leg {}], origin = Origin {}
+  var roll_call = RollCall.new(kit.network, first_parcel)
   desk.shelf.each_stop(kit.pages, number, stop => {
     if stop.first >= origin.end {
       batch.reach(stop.first)
@@ -81,6 +82,7 @@ pub simd fn write_shelf(kit: Kit, number: Size, first_parcel: Size, edit desk: D
       return
     }
 
+    roll_call.tick_off(stop.first, stop.count)
     place = trail[level].place
     last = Last {
       first: stop.first,
@@ -95,6 +97,8 @@ pub simd fn write_shelf(kit: Kit, number: Size, first_parcel: Size, edit desk: D
       write_slowly(kit, batch, origin, trail[..level], last, edit desk.sheet)
     }
   })
+
+  roll_call.finish()
 }
 
 // Fills in a leg whose place is known, and returns the next place.

@@ -89,6 +89,8 @@ pub data Outcome {
   pages: List<FiledPage>,
   warm_at_depot: List<i128>,
   warm_on_trucks: Int,
+  // How many parcels were delivered or stranded. Every Detail counts these.
+  ended: Int = 0,
 }
 
 pub fn Outcome.new(network: Network, detail: Detail) -> Outcome {
@@ -106,8 +108,14 @@ pub fn Outcome.warm_minutes(self) -> i128 { @warm_at_depot.sum() + @warm_on_truc
 pub fn Outcome.merge(edit self, take other: Outcome) {
   for depot, warm in other.warm_at_depot { @warm_at_depot[depot] += warm }
   @warm_on_trucks += other.warm_on_trucks
+  @ended += other.ended
   @summary.merge(other.summary)
   @pages.append(take other.pages)
+}
+
+// Call this once all of the groups' outcomes have been merged.
+pub fn Outcome.check_all_ended(self, network: Network) {
+  if @ended != network.parcel_count() { panic("a parcel was lost, or ended twice") }
 }
 
 pub fn Outcome.has_same_totals(self, other: Outcome) -> Bool {

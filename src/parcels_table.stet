@@ -4,7 +4,7 @@ import ./claims { holds }
 import ./lot { max_lot }
 import ./outcome { FinishedLot, is_flagged }
 import ./sheet { Sheet, Word, block_size, delivered, row_at, row_room, stranded }
-import ./tables { Desk, Kit }
+import ./tables { Desk, Kit, RollCall }
 
 pub const heading = "parcel,from,to,status,depot,minute,warm_minutes,flagged\n"
 
@@ -13,13 +13,17 @@ const unflagged = Word(",no\n")
 
 pub simd fn write_shelf(kit: Kit, number: Size, first_parcel: Size, edit desk: Desk) {
   var batch = BatchCursor.new(kit.network, first_parcel)
+  var roll_call = RollCall.new(kit.network, first_parcel)
   desk.shelf.each_finish(kit.pages, number, lot => {
+    roll_call.tick_off(lot.first, lot.count)
     batch.reach(lot.first)
     depot = if lot.is_stranded { lot.depot } else { batch.order.destination }
     if not write_quickly(kit, batch, lot, depot, edit desk.sheet) {
       write_slowly(kit, batch, FinishedLot { ..lot, depot }, edit desk.sheet)
     }
   })
+
+  roll_call.finish()
 }
 
 // Returns false, and adds no rows, if a name is too long or a number too large.

@@ -23,7 +23,9 @@ pub fn run(
     depots.hand_over_pages(hand_over)
   }
 
-  depots.close(hand_over)
+  outcome = depots.close(hand_over)
+  outcome.check_all_ended(network)
+  outcome
 }
 
 pub fn drop_page(_group: Size, take _page: Page) {}

@@ -71,6 +71,22 @@ pub fn Kit.new(network: Network, pages: [FiledPage]) -> Kit {
 // The memory that writing a shelf needs.
 pub data Desk { shelf: Shelf = Shelf.new(), sheet: Sheet = Sheet {} }
 
+// Checks that a shelf's rows end each of its parcels once, in order.
+pub type RollCall { next: Int, end: Int }
+
+pub fn RollCall.new(network: Network, first_parcel: Size) -> RollCall {
+  RollCall { next: first_parcel, end: min(first_parcel + shelf_size, network.parcel_count()) }
+}
+
+pub inline fn RollCall.tick_off(edit self, first: u32, count: u32) {
+  if first != @next { panic("a parcel was lost, or ended twice") }
+  @next += count
+}
+
+pub fn RollCall.finish(self) {
+  if @next != @end { panic("a parcel was lost, or ended twice") }
+}
+
 pub fn Table.write_shelf(self, kit: Kit, number: Size, edit desk: Desk) {
   desk.sheet.size = 0
   match self {

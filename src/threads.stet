@@ -109,6 +109,7 @@ fn run_groups(
     }
   }
 
+  whole.outcome.check_all_ended(network)
   whole
 }
 
