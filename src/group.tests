@@ -5,6 +5,7 @@ import tasks
 import ./lot { Lot, flat }
 import ./model { World }
 import ./network_file
+import ./samples
 import ./single_thread
 import ./unpacked
 
@@ -13,6 +14,7 @@ data Channel { in_flight: Deque<Message> = Deque(), promised: Int = 0, message_c
 
 fn Channel.carry(edit self, take message: Message) {
   expect message.loads.all(load => load.arrives >= @promised)
+  expect message.lots.all(lot => lot.arrives >= @promised)
   expect message.promise.minute > @promised
   @promised = message.promise.minute
   @message_count += 1
@@ -42,6 +44,7 @@ fn run_shuffled(network: Network, grouping: Grouping, seed: Int) -> List<List<In
     if channels[rng.below(count)][number].in_flight.pop_front() is some(message) {
       expect progress[number] != :finished
       expect message.loads.all(load => load.arrives >= group.inbox.clock)
+      expect message.lots.all(lot => lot.arrives >= group.inbox.clock)
       group.receive(message)
     }
 
@@ -61,7 +64,8 @@ fn run_shuffled(network: Network, grouping: Grouping, seed: Int) -> List<List<In
 }
 
 test "any grouping and any timing give a single thread's histories, with few messages" (seed: Int) {
-  network = network_file.parse(World.random(seed).file())
+  // Only the second kind has trucks that repeat, and lots that are split.
+  network = network_file.parse(each(World.random(seed).file(), samples.random_file(seed)))
   var rng = random.stream(seed, 1)
   count = 1 + rng.below(5)
   group_of = network.depots.map(_ => Size(rng.below(count)))
