@@ -13,7 +13,7 @@ import ./outcome { Detail, Ending, FinishedLot, Outcome, Stop, Visit }
 import ./repeats { Event }
 import ./routes { Routes }
 import ./sorter { Sorter }
-import ./warmth { Stay }
+import ./warmth { Stay, has_ended, has_left }
 
 // `warm_waits` is 1 at an unchilled depot, and otherwise 0.
 data Site { sorter: Sorter, warm_waits: u32 where it <= 1, page: u32, warm_minutes: i128 = 0 }
@@ -349,31 +349,7 @@ inline fn Depots.send_off(edit self, depot: u32, lot: Lot, link: u32, work: Work
   count
 }
 
-// Whether `loaded` has the first of the lot's parcels, and each was sorted after it arrived and in
-// time for the truck, and is warmer by just its stay and its ride.
-spec fn has_left(loaded: Lot, lot: Lot, stay: Stay, truck: Truck) -> Bool {
-  loaded.first == lot.first
-    and loaded.count <= lot.count
-    and loaded.arrives == truck.departs + truck.travel
-    and (stay.arrived, stay.leaves) == (lot.arrives, truck.departs)
-    and every index in 0..loaded.count {
-      lot.arrives < stay.sorted(index) <= truck.departs
-        and loaded.warmth_of(lot.first + index)
-          == lot.warmth_of(lot.first + index) + stay.warm(index) + truck.warm_ride
-    }
-}
-
-// Whether `finished` has the lot's parcels, and each is warmer by just its stay.
-spec fn has_ended(finished: FinishedLot, lot: Lot, stay: Stay) -> Bool {
-  (finished.first, finished.count) == (lot.first, lot.count)
-    and stay.arrived == lot.arrives
-    and every index in 0..lot.count {
-      finished.minute + finished.last_stairs.exact_rise(index)
-          == max(stay.sorted(index), stay.leaves)
-        and finished.warmth(index) == lot.warmth_of(lot.first + index) + stay.warm(index)
-    }
-}
-
+// Every stop is added here, so that each is proved to tell the history what happened.
 inline fn record(edit page: Page, stop: Stop, stay: ProofOnly<Stay>) {
   proved require stay.is_told_by(stop), is_packable_stop(stop)
 

@@ -18,7 +18,7 @@ pub spec fn Sorter.sorts_at(self, arrived: Int, index: Int) -> Int {
 // The next parcel has been sorted `queued` minutes after it arrived. Its last tick is
 // `tick_in_minute` ticks into that minute.
 pub type Turn { pub readonly queued: Int, tick_in_minute: u32, pub readonly parcels_per_hour: u32 }
-  claim @tick_in_minute < @parcels_per_hour
+  claim @queued > 0 and @tick_in_minute < @parcels_per_hour
   claim (@queued - 1) * @parcels_per_hour + @tick_in_minute >= ticks_per_parcel - 1
 
 // How long the parcel at `index` queues for.
@@ -32,7 +32,6 @@ pub fn Sorter.new(parcels_per_hour: Count) -> Sorter {
 
 pub inline fn Sorter.next_turn(self, arrived: u32) -> Turn {
   claim result.parcels_per_hour == @parcels_per_hour
-  claim result.queued > 0 and result.queued == result.wait_of(0)
   claim every index: Size { arrived + result.wait_of(index) == @sorts_at(arrived, index) }
 
   now = Int(arrived) * @parcels_per_hour

@@ -1,7 +1,8 @@
 // The one rule for warm minutes. The report's totals, a lot's own count and the history each work
 // them out in a quicker way, and each is proved to follow this.
-import ./lot { Stairs, pace_of }
-import ./outcome { Stop }
+import ./dock { Truck }
+import ./lot { Lot, Stairs, pace_of }
+import ./outcome { FinishedLot, Stop }
 import ./sorter { Sorter, Turn }
 
 // A parcel is warm until it's sorted, and at an unchilled depot until it leaves as well.
@@ -31,6 +32,31 @@ pub spec fn Stay.is_told_by(self, stop: Stop) -> Bool {
   (every index in 0..stop.count {
     @arrived + stop.queued + stairs.exact_rise(index) == @sorted(index)
   }) and (stop.ending is not :departed or @arrived + stop.queued + stop.docked == @leaves)
+}
+
+// Whether `loaded` has the first of the lot's parcels, and each was sorted after it arrived and in
+// time for the truck, and is warmer by just its stay and its ride.
+pub spec fn has_left(loaded: Lot, lot: Lot, stay: Stay, truck: Truck) -> Bool {
+  loaded.first == lot.first
+    and loaded.count <= lot.count
+    and loaded.arrives == truck.departs + truck.travel
+    and (stay.arrived, stay.leaves) == (lot.arrives, truck.departs)
+    and every index in 0..loaded.count {
+      lot.arrives < stay.sorted(index) <= truck.departs
+        and loaded.warmth_of(lot.first + index)
+          == lot.warmth_of(lot.first + index) + stay.warm(index) + truck.warm_ride
+    }
+}
+
+// Whether `finished` has the lot's parcels, and each is warmer by just its stay.
+pub spec fn has_ended(finished: FinishedLot, lot: Lot, stay: Stay) -> Bool {
+  (finished.first, finished.count) == (lot.first, lot.count)
+    and stay.arrived == lot.arrives
+    and every index in 0..lot.count {
+      finished.minute + finished.last_stairs.exact_rise(index)
+          == max(stay.sorted(index), stay.leaves)
+        and finished.warmth(index) == lot.warmth_of(lot.first + index) + stay.warm(index)
+    }
 }
 
 // The total for parcels that are each warm for `least` minutes and their rise.
