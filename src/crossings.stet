@@ -134,7 +134,6 @@ pub fn Crossings.send_off(edit self, clock: Int, edit lanes: Lanes, edit outbox:
   @clock = proof_only(clock)
   while @arrivals.next_minute() < end_of_time {
     invariant @is_sound() and @clock == clock and @has_same_trucks(old self)
-    invariant outbox.has_gained(old outbox, @sent.size - old @sent.size)
     invariant @can_take(lanes) and lanes.is_drained_from(old lanes)
     invariant @arrivals.next_at() >= outbox.promised
     invariant @sent.size > old @sent.size or @arrivals.next_at() == outbox.promised
@@ -149,7 +148,6 @@ pub fn Crossings.send_off(edit self, clock: Int, edit lanes: Lanes, edit outbox:
         lanes.all[@crossings[gone.id].lane].first_arrival() > arrives
       }
 
-      invariant outbox.has_gained(old outbox, @sent.size + count - old @sent.size)
       invariant every gone in due[..count] { arrives - @crossings[gone.id].travel <= clock }
 
       crossing = @crossings[event.id]

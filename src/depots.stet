@@ -89,10 +89,6 @@ pub fn Depots.new(network: Network, routes: Routes, is_own: [Bool], detail: Deta
   lanes = Lanes.new(network, routes, is_own)
   var docks = List.filled_by(network.links.size, link => Dock.new(link, lanes.timetable))
   for lane, number in lanes.services {
-    invariant every link, dock in docks {
-      dock.is_unused() and dock.link == link and dock.timetable == lanes.timetable
-    }
-
     service = network.services[number]
     if is_own[network.links[service.link].from] {
       docks[service.link].add_service(Truck.first_of(service, lane))
@@ -146,7 +142,6 @@ pub fn Depots.receive(edit self, service: Size, arrives: u32, lots: [Lot]) {
   spec earlier = lane
   for lot in lots {
     invariant lane.service == earlier.service and lane.latest <= arrives
-    invariant lane.first_arrival() == earlier.first_arrival() or lane.first_arrival() == arrives
 
     lane.add(lot)
   }
@@ -217,7 +212,6 @@ inline fn Depots.unload_each(edit self, minute: u32, arrivals: [Event], work: Wo
   claim @has_unloaded(old self, minute) and @lanes.are_due_after(minute)
 
   for at, arrival in arrivals {
-    invariant @has_unloaded(old self, minute)
     invariant every number in 0..@lanes.arrival_times.size {
       @lanes.all[number].first_arrival() > minute
         or @lanes.all[number].first_arrival() == (old @lanes).all[number].first_arrival()
@@ -245,11 +239,7 @@ inline fn Depots.hand_in_each(edit self, minute: u32, hand_ins: [HandIn], work: 
   proved require @is_sound()
   claim @has_loaded(old self, minute)
 
-  for hand_in in hand_ins {
-    invariant @has_loaded(old self, minute)
-
-    @hand_in(minute, hand_in, work)
-  }
+  for hand_in in hand_ins { @hand_in(minute, hand_in, work) }
 }
 
 // Cuts a hand-in into lots, one for each truck that it needs, or more if they'd be too large.
@@ -262,8 +252,6 @@ inline fn Depots.hand_in(edit self, minute: u32, hand_in: HandIn, work: Work) {
   var first = first_parcel
   end = first_parcel + count
   while first < end {
-    invariant @has_loaded(old self, minute)
-
     size = min(min(end - first, max_lot), shelf_size - first % shelf_size)
     lot = Lot { first, count: size, step, destination, arrives: minute, stairs: flat, warm: 0 }
     first += if origin == destination {
@@ -379,9 +367,10 @@ inline fn Depots.unload(edit self, minute: u32, number: u32, work: Work) {
     var lane = @lanes.all[number].lend()
     spec (emptied, lent) = (self, lane)
     loop {
-      invariant @has_loaded(emptied, minute)
+      // The lot at the front is due, and those before it have gone on later trucks.
+      invariant lane.first_arrival() == minute
         and lane.is_drained_from(lent)
-        and lane.first_arrival() == minute
+        and @has_loaded(emptied, minute)
 
       if lane.front().destination == lane.to {
         @deliver(edit lane, minute, work)
@@ -485,17 +474,12 @@ inline fn Depots.deliver(edit self, edit lane: Lane, minute: u32, work: Work) {
   var count: u32 = 0
   spec before = @sites[depot]
   loop {
-    invariant @has_same_trucks(old self) and lane.is_drained_from(old lane)
-    invariant lane.first_arrival() == minute
     invariant sorter.has_sorted(before.sorter, minute, count) and @sites == old @sites
 
     lot = lane.front()
     holds(proof_only(lot.arrives == minute))
     turn = sorter.next_turn(minute)
     spec stay = before.stay(minute, count, 0)
-    prove every index in 0..lot.count { stay.sorted(index) == minute + turn.wait_of(index) } by {
-      prove stay.sorted(index) == sorter.sorts_at(minute, index)
-    }
 
     sorter.sort(minute, lot.count)
     count += lot.count

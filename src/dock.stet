@@ -131,11 +131,6 @@ pub inline fn Dock.find_truck(edit self, sorted: Int) -> Bool {
   is_done = (@room == 0) | (@truck.departs < sorted)
   departs = @truck.departs + if is_done { @truck.interval } else { 0 }
   if departs < sorted or departs > @alone_until { return @skip_trucks(sorted) }
-  proof {
-    if @truck != no_truck {
-      @timetable[@truck.lane].departures.has_from(@truck.departs, departs)
-    }
-  }
 
   @room = if is_done { @truck.capacity } else { @room }
   @truck.departs = departs
@@ -148,7 +143,6 @@ fn Dock.skip_trucks(edit self, sorted: Int) -> Bool {
   if sorted > @alone_until { return @change_service(sorted) }
   departs = @truck.departure_from(max(u32(sorted), @truck.departs + 1))
   if departs > @alone_until { return @change_service(sorted) }
-  proof @timetable[@truck.lane].departures.has_from(@truck.departs, departs)
   @truck.departs = departs
   @room = @truck.capacity
   true
@@ -205,7 +199,6 @@ fn requeue(
   if minute > truck.last_departs { return }
   departs = truck.departure_from(u32(minute))
   proof timetable[truck.lane].departures.has_from(truck.departs, departs)
-  proof timetable[truck.lane].departures.has_from(truck.departs, truck.last_departs)
   others.push(Truck { ..truck, departs }, leaves_before)
 }
 

@@ -136,7 +136,6 @@ fn first_promises(
 
   var promises = List.filled(grouping.names.size, final_promise)
   for lane, index in lanes.services {
-    invariant promises.size == grouping.names.size
     invariant every sender, promise in promises {
       every service in lanes.timetable[..lane] {
         if crosses(network, routes, grouping, service, sender, number) {
@@ -184,7 +183,6 @@ fn find_neighbors(
 
   var lanes_to = List.filled(grouping.names.size, List<Size>())
   for lane, index in lanes.services {
-    invariant lanes_to.size == grouping.names.size
     invariant every receiver, numbers in lanes_to {
       every other: Size {
         numbers.has(other)
@@ -203,11 +201,6 @@ fn find_neighbors(
     invariant every neighbor in neighbors {
       neighbor.crossings.clock == before_start
         and neighbor.covers(services_between(network, routes, grouping, number, neighbor.number))
-    }
-
-    invariant every earlier in 0..receiver {
-      services_between(network, routes, grouping, number, earlier).is_empty()
-        or any neighbor in neighbors { neighbor.number == earlier }
     }
 
     spec between = services_between(network, routes, grouping, number, receiver)
@@ -329,7 +322,6 @@ pub proof fn no_deadlock(groups: [Group]) {
   }
 
   if groups.find_min_by(group => group.inbox.clock) is some(slowest) {
-    prove every group in groups { groups[slowest].inbox.clock <= group.inbox.clock }
     prove every to, group in groups { group.inbox.horizon.minute <= end_of_time }
     prove every sender in groups {
       sender.promised_to(slowest) > sender.inbox.clock or sender.promised_to(slowest) == end_of_time

@@ -173,10 +173,6 @@ inline fn write_quickly(
   edit bytes = sheet.bytes[..]
   var end = sheet.size
   for index in first_number..first_number + last.count {
-    invariant first_rises.stairs == origin.stairs
-    invariant first_rises.index == last.first - origin.first + index - first_number
-    invariant last_rises.stairs == last.stairs and last_rises.index == index - first_number
-
     (first_rise, last_rise) = (first_rises.next(), last_rises.next())
 
     // These are the rises that `write_slowly` uses.

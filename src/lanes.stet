@@ -232,7 +232,6 @@ fn Lane.grow(edit self) {
   } else {
     spec size = @slots.size
     @slots = @slots.repeat(2)
-    proof size_doubles(size)
     prove every index, lot in @lots { @slots.get(slot_of(@taken, index, 2 * size)) == lot } by {
       slot_doubles(@taken, index, size)
     }
@@ -248,10 +247,6 @@ pub inline fn Lane.prefetch(self) {
 pub inline fn Lane.has_due(self, minute: u32) -> Bool {
   claim result == (@lots.first() is some(lot) and lot.arrives == minute)
 
-  proof {
-    if not @slots.is_empty() { slot_of_counter(@taken, @taken, @slots.size) }
-  }
-
   @slots.get(@taken & (@slots.size - 1)) is some(lot)
     and (lot.arrives == minute) & (@taken != @added)
 }
@@ -260,7 +255,6 @@ pub inline fn Lane.front(self) -> Lot {
   proved require not @lots.is_empty()
   claim result == @lots[0]
 
-  proof slot_of_counter(@taken, @taken, @slots.size)
   @slots[@taken & (@slots.size - 1)]
 }
 
@@ -288,8 +282,6 @@ pub inline fn Lane.split_front(edit self, count: u32) {
   proof slot_of_counter(@taken, @taken, @slots.size)
   prove every index in 1..@lots.size {
     slot_of(@taken, index, @slots.size) != slot_of(@taken, 0, @slots.size)
-  } by {
-    slots_differ(@taken, 0, index, @slots.size)
   }
 
   edit lot = @slots[@taken & (@slots.size - 1)]

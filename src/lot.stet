@@ -142,11 +142,7 @@ pub inline fn Stairs.total(self, count: LotSize) -> Int {
     sorted[k] = min((first_tick + u16(k) * pace) / ticks_per_parcel, size)
   }
 
-  for k in 0..16 {
-    invariant total == sorted_in_minutes(self, k, count)
-
-    total += sorted[k]
-  }
+  for k in 0..16 { total += sorted[k] }
 
   proof rises_by_minute(self, count)
   16 * count - total

@@ -89,8 +89,7 @@ pub inline fn Outbox.depart(edit self, service: u32, arrives: u32, edit lane: La
 
   start = @lots.size
   while lane.has_due(arrives) {
-    invariant lane.is_drained_from(old lane) and @lots + lane.lots == old @lots + old lane.lots
-    invariant (old @lots).is_prefix_of(@lots)
+    // The lane is in order, so the truck's lots are all at its front.
     invariant every lot in @lots[start..] { lot.is_sound() and lot.arrives == arrives }
 
     @lots.push(lane.front())

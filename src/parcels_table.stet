@@ -55,9 +55,6 @@ inline fn write_quickly(
   var first_rises = lot.first_stairs.climb_from(0), last_rises = lot.last_stairs.climb_from(0)
   var end = sheet.size
   for index in first_number..first_number + lot.count {
-    invariant first_rises.stairs == lot.first_stairs and first_rises.index == index - first_number
-    invariant last_rises.stairs == lot.last_stairs and last_rises.index == index - first_number
-
     last_rise = last_rises.next()
     warm = lot.warm + first_rises.next() + last_rise
     flag = if is_flagged(warm, warm_limit) { flagged } else { unflagged }

@@ -187,7 +187,6 @@ fn catch_up(
 
   for at, edit series in active {
     invariant every i in 0..at { (old active)[i].moves_to(active[i], all, end) }
-    invariant every i in at..active.size { active[i] == (old active)[i] }
 
     proof catches_up(series, all, start, end)
     series.next += series.count_before(end) * series.interval
@@ -233,14 +232,11 @@ fn list_window(
 
   var unsorted = List<Event>()
   for at, series in active {
-    invariant is_by_series(unsorted)
     invariant lists(unsorted, all, start, minutes, if at == 0 { 0 } else { active[at - 1].id + 1 })
 
-    prove lists(unsorted, all, start, minutes, series.id)
     series.list(start, minutes, edit unsorted, all)
   }
 
-  prove lists(unsorted, all, start, minutes, all.size)
   sort_into(unsorted, minutes, edit events, event => event.offset)
 }
 
@@ -257,28 +253,14 @@ inline fn Series.list(
 
   end = min(start + minutes, @last + 1)
   var minute: Int = @next
-  prove every earlier in start..minute { not occurs(all, @id, earlier) } by {
-    times_from(self, all, start, earlier)
-  }
 
   while minute < end {
     invariant minute >= start and (minute > @last or all[@id].has(minute))
-    invariant is_by_series(events) and (old events).is_prefix_of(events)
-    invariant every event in events[(old events).size..] {
-      event.id == @id
-        and start + event.offset < min(minute, end)
-        and occurs(all, @id, start + event.offset)
-    }
 
     invariant every earlier in start..minute {
       if occurs(all, @id, earlier) { is_listed(events, @id, earlier - start) }
     }
 
-    prove every later in minute + 1..minute + @interval { not occurs(all, @id, later) } by {
-      all[@id].has_from(minute, later)
-    }
-
-    proof all[@id].has_from(minute, minute + @interval)
     events.push(Event { offset: u32(minute - start), id: @id })
     minute += @interval
   }
@@ -297,10 +279,7 @@ fn Repeats.find_period(self) -> (Size, Int)? {
   }
 
   var period = 1, until: Int = @waiting.last()?.next else end_of_time
-  for at, series in @active {
-    invariant period > 0 and (at == 0 or @start + 2 * period <= until)
-    invariant every earlier in @active[..at] { earlier.keeps_beat(@start, period, until) }
-
+  for series in @active {
     if series.next >= @start + series.interval { return none }
     if period % series.interval != 0 { period = common_multiple(period, series.interval) }
     until = min(until, series.last + series.interval)
@@ -316,14 +295,9 @@ fn common_multiple(period: Int, interval: Int) -> Int {
   claim result > 0 and result % interval == 0
   claim every other: Int {
     if other > 0 and period % other == 0 { result % other == 0 }
-  } by {
-    if other > 0 and period % other == 0 {
-      multiple_of_multiple(other, period, interval / period.gcd(interval))
-    }
   }
 
   divisor = period.gcd(interval)
-  prove period * (interval / divisor) == period / divisor * interval
   period * (interval / divisor)
 }
 

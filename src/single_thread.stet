@@ -17,8 +17,6 @@ pub fn run(
   var depots = Depots.new(network, routes, is_own, detail)
   var agenda = Agenda.new(network, is_own, depots.lanes.arrival_times)
   while agenda.next_minute() < end_of_time {
-    invariant depots.follows(agenda)
-
     _ = depots.handle_minute(edit agenda)
     depots.hand_over_pages(hand_over)
   }

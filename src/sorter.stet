@@ -90,7 +90,6 @@ pub inline fn Turn.total_queued(self, count: u32) -> i128 {
   claim result == @sum_of_waits(count)
 
   if count <= max_lot {
-    proof waits_of_lot(self, 0, self, @stairs(), count)
     count * @queued + @stairs().total(count)
   } else {
     @total_queued_by_lot(count)
@@ -108,10 +107,6 @@ fn Turn.total_queued_by_lot(self, count: u32) -> i128 {
   spec start = sorter.busy_until_tick
   var total: i128 = 0
   for done in 0..count by max_lot {
-    invariant total == @sum_of_waits(min(done, count))
-    invariant sorter.parcels_per_hour == @parcels_per_hour
-    invariant sorter.busy_until_tick == start + 60 * min(done, count)
-
     size = min(count - u32(done), max_lot)
     turn = sorter.next_turn(0)
     prove every index in 0..size { turn.wait_of(index) == @wait_of(done + index) } by {

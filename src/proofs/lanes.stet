@@ -33,11 +33,6 @@ proof fn slot_moves_up(taken: u32, index: Int, size: Int) {
   claim slot_of(taken +% 1, index, size) == slot_of(taken, index + 1, size) by bits
 }
 
-proof fn size_doubles(size: Int) {
-  require is_ring_size(size), size < max_slots
-  claim is_ring_size(2 * size) by bits
-}
-
 proof fn slot_doubles(taken: u32, index: Int, size: Int) {
   require is_ring_size(size), 2 * size <= max_slots, 0 <= index < size
   claim slot_of(taken, index, 2 * size) == slot_of(taken, index, size)

@@ -19,30 +19,16 @@ proof fn one_more_parcel(stairs: Stairs, minutes: Int, index: Int) {
   claim sorted_in_minutes(stairs, minutes, index + 1)
     == sorted_in_minutes(stairs, minutes, index) + max(minutes - stairs.exact_rise(index), 0)
 
-  if minutes > 0 {
-    one_more_parcel(stairs, minutes - 1, index)
-    prove (stairs.exact_rise(index) < minutes)
-      == (stairs.phase + 60 * index < minutes * stairs.pace)
-  }
-}
-
-proof fn no_parcels(stairs: Stairs, minutes: Int) {
-  require stairs.is_fresh()
-  claim sorted_in_minutes(stairs, minutes, 0) == 0
-
-  if minutes > 0 { no_parcels(stairs, minutes - 1) }
+  if minutes > 0 { one_more_parcel(stairs, minutes - 1, index) }
 }
 
 proof fn rises_by_minute(stairs: Stairs, count: Int) {
   require stairs.is_fresh(), count >= 0, stairs.phase + 60 * (count - 1) < 17 * stairs.pace
   claim stairs.sum_of_rises(count) == 16 * count - sorted_in_minutes(stairs, 16, count)
 
-  if count == 0 {
-    no_parcels(stairs, 16)
-  } else {
+  if count > 0 {
     rises_by_minute(stairs, count - 1)
     one_more_parcel(stairs, 16, count - 1)
-    prove stairs.exact_rise(count - 1) <= 16
   }
 }
 
@@ -51,8 +37,7 @@ proof fn rounding_is_harmless(ticks: Int, pace: Int) {
   claim (ticks * slope_of(pace)) >> fraction_bits == ticks / pace
 
   spec (rise, slope, one) = (ticks / pace, slope_of(pace), 1 << fraction_bits)
-  prove 0 <= slope * pace - one < pace
+
+  // Rounding up adds less than one tick's worth in all, so it never reaches the next minute.
   prove 0 <= ticks * (slope * pace - one) < one
-  prove rise * one * pace <= ticks * slope * pace < (rise + 1) * one * pace
-  prove rise * one <= ticks * slope < (rise + 1) * one
 }

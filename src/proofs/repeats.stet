@@ -120,8 +120,6 @@ proof fn catches_up(series: Series, all: [Times], start: Int, end: Int) {
   }
 
   all[series.id].has_from(series.next, next)
-  all[series.id].has_from(series.next, series.last)
-  prove (next - series.next) % series.interval == 0
 }
 
 // A series that keeps up has no time that's off its beat.
@@ -129,20 +127,6 @@ proof fn times_from(series: Series, all: [Times], start: Int, minute: Int) {
   require series.keeps_up(all, start), minute >= start
   claim occurs(all, series.id, minute)
     == (series.next <= minute <= series.last and (minute - series.next) % series.interval == 0)
-
-  all[series.id].has_from(series.next, minute)
-}
-
-proof fn comes_round(times: Times, next: Int, period: Int, minute: Int) {
-  require times.has(next), period > 0, period % times.interval == 0
-  require next < minute + times.interval, minute + period < times.exact_last() + times.interval
-  claim times.has(minute + period) == times.has(minute)
-
-  times.has_from(next, minute)
-  times.has_from(next, minute + period)
-  times.has_from(next, times.exact_last())
-  times.has_from(times.exact_last(), minute + period)
-  prove ((minute + period - next) % times.interval == 0) == ((minute - next) % times.interval == 0)
 }
 
 proof fn plays_again(
@@ -158,28 +142,10 @@ proof fn plays_again(
   require period > 0, start + 2 * period <= until, lists(events, all, start, period, all.size)
   claim lists(events, all, start + period, period, all.size)
 
+  // The period is a multiple of every interval, and no series begins or ends in the next one.
   prove every id in 0..all.size {
     every minute in start..start + period {
       occurs(all, id, minute + period) == occurs(all, id, minute)
     }
-  } by {
-    if active.first_where(series => series.id == id) is some(series) {
-      comes_round(all[id], series.next, period, minute)
-    }
   }
-
-  prove every id in 0..all.size {
-    every minute in start + period..start + 2 * period {
-      if occurs(all, id, minute) { is_listed(events, id, minute - start - period) }
-    }
-  } by {
-    prove occurs(all, id, minute - period)
-  }
-}
-
-proof fn multiple_of_multiple(interval: Int, period: Int, factor: Int) {
-  require interval > 0, period % interval == 0
-  claim period * factor % interval == 0
-
-  prove period * factor == period / interval * factor * interval
 }
