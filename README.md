@@ -41,7 +41,7 @@ A link may have no travel time, but a loop of such links is refused. So are parc
 
 Parcels only move on scheduled trucks. So a thread promises each neighbor that nothing will arrive before the earliest arrival of the trucks it has yet to send there, however far off that is. A thread handles events up to the earliest promise that it holds, and then waits. That wait is charged to the link of the truck that set the promise.
 
-Promises travel with the loads, and a message is sent only when it promises more than the last. The report's "promise only" column counts the messages that carried no parcels. src/crossings.stet works out the promises, src/outbox.stet keeps them, src/inbox.stet holds the clock to them, and src/group.stet drives all three.
+Promises travel with the loads, and a message is sent only when it promises more than the last. The report's "promise only" column counts the messages that carried no parcels. src/crossings.stet works out the promises, src/outbox.stet keeps them, and src/neighbor.stet ties the two together. src/inbox.stet holds the clock to them, and src/group.stet drives it all.
 
 ## Where the speed comes from
 
@@ -56,37 +56,56 @@ src/plain/ has a plain version, which does none of this. Only the tests use it.
 
 ## What's proved, checked and tested
 
-**Proved:**
-- A parcel leaves the sorter in a later minute than it arrived. This is proved of the next parcel that a sorter takes. The minutes of the rest of its lot are only tested.
-- When a lot ends, the count of flagged parcels goes up by exactly as many of its parcels as have more warm minutes than the limit. Adding up their minutes, and printing the flags, are only tested.
-- Two pages of stops that `verify` compares pass exactly when they're equal. Writing the pages, and pairing them, are only tested.
+The proofs are about calls that return, so they don't show that a run never stops on a failed check. Longer arguments are in src/proofs/.
+
+**Proved, of promises** (src/neighbor.stet, src/group.stet):
+- A promise is exactly the earliest arrival of the trucks that have yet to leave, including those with `every`. It leaves out links that the routes say no parcel takes.
+- No lot in a message arrives before the sender's last promise. Each message promises more than the last, and there are never more messages than trucks that have left.
+- A sender and a receiver that are given the same network start from the same promise.
+- The groups can't all be waiting for each other, once each has sent its promises and they've all been received. That the threads do send them before they wait, and that the mail gets there in order, are only tested.
+
+**Proved, of time** (src/group.stet, src/depots.stet). These rely on the first two checks below:
+- A group's clock never passes a promise that it holds, or a lot that's on its way to one of its depots. It handles a minute only when every promise is past it.
+- A lot is unloaded only in the minute when its truck arrives, and none is left over from that minute. That truck is on the timetable, and a lane gives its lots back in the order that they went in.
+- Every parcel leaves the sorter in a later minute than it arrived, and no later than its truck leaves. That's the minute in which the sorter would finish it, however its lot is split. Which parcel goes first, and that it gets the first truck with room, are only tested.
+
+**Proved, of warm minutes** (src/warmth.stet):
+- At each stop, a parcel's own count goes up by just what the rule says for its stay and its ride. The report's total for the depot goes up by the sum for the stays. The total for the trucks, and adding up the threads' totals, are only tested.
+- A stop's record gives each parcel's time of sorting and of departure, and `history` applies the same rule to those. Chaining a parcel's stops together, and carrying its count from one row to the next, are only tested.
+- The report's count of flagged parcels, and each flag that `parcels` chooses, go by whether that parcel's own count exceeds the limit. Writing the rows, and the flags in the report's ranking, are only tested.
+- A stop or a finish that's packed into a page reads back exactly, except for a delivery's depot, which its order gives. Filing the pages, and gathering a shelf from them, are only tested.
 
 **Checked on every run,** which stops if a check fails:
-- No truck is put in an outbox that arrives before the outbox's last promise, and a promise moves only forward, and only after a truck has left. Given those checks, it's proved that each message keeps the last promise and promises more, and that there are never more messages than trucks.
-- Each message that's received keeps its sender's last promise, and a clock never goes back. Given those checks, it's proved that a clock never passes a promise, and that a group is never handed a load from its past.
-- No lot is left behind once its service's last truck has been unloaded.
+- Each message that's received keeps its sender's last promise. Each of its trucks is on the receiver's timetable, and is no earlier than those that are waiting in its lane.
+- Hand-ins come in order of time, and a clock never goes back.
+- No lot goes back into the lane that it came by, and none is left in a lane at the end.
+- As many parcels end as were handed in. `parcels` and `history` also check that they end each parcel once, in order.
 - The search for loops with no travel time gives evidence for either answer. It's proved that an answer which passes the check is right.
 
+**What `verify` shows:**
+- It compares every stop exactly, along with a 64-bit fingerprint of the stop's depot, time of arrival and warm minutes, and then the totals. It's proved that two pages of those pass exactly when they're equal. Pairing the pages is only tested.
+- Its two runs share their code for depots and routes, so it can only find a difference that the threads make. It prints no tables, and has its own copy of the depots' loops. A test compares that copy with those of the other commands.
+
 **Only tested:**
-- A promise goes exactly as far as the timetable allows.
-- Histories, warm minutes and flags match a separate minute-by-minute model, on random networks.
+- Histories match a single-threaded run, and every run ends, with random groups, delays and orders of threads, and with a million parcels on real threads.
+- Histories, warm minutes and flags match a separate minute-by-minute model, on small random networks.
 - The CSV files, the report's totals and rankings, and the refusals match the plain version's, on random and damaged files and on the example.
-- Histories match a single-threaded run, and no run deadlocks, with random groups, delays and orders of threads, and with a million parcels on real threads.
-- Reading the file, routes, grouping and the report.
+- On two networks of about 120,000 parcels, test/audit.sh checks every row of the history against the timetable, the routes, the sorters' rates and the rule for warm minutes, with none of the program's code. It then holds `parcels` and the report's totals to that.
+- Reading the file, routes, grouping and the rest of the report.
 
 ## Size
 
-These are for 1,000 depots on four threads, with the output thrown away. Through a pipe or to a disk, writing it takes longer than the rest: the history of the standing orders is 3.2 GB.
+These are for 1,000 depots on four threads, with the output thrown away. The times vary by about 30%. Through a pipe or to a disk, writing it takes longer than the rest: the history of the standing orders is 3.2 GB.
 
     awk -v regions=40 -v days=14 -f test/country.awk                   # standing orders, 16 million parcels
     awk -v regions=40 -v days=7 -v orders=2000000 -f test/country.awk  # single orders, 6 million parcels
 
 | Command | Standing orders | Single orders |
 |-|-|-|
-| `report --threads 1` | 0.25 s, 14 MB | 0.63 s, 72 MB |
-| `report` | 0.10 s, 16 MB | 0.23 s, 83 MB |
-| `parcels` | 0.18 s, 41 MB | 0.28 s, 118 MB |
-| `history` | 0.29 s, 69 MB | 0.36 s, 157 MB |
-| `verify` | 0.37 s, 32 MB | 0.70 s, 101 MB |
+| `report --threads 1` | 0.26 s, 14 MB | 0.65 s, 73 MB |
+| `report` | 0.11 s, 16 MB | 0.25 s, 84 MB |
+| `parcels` | 0.18 s, 41 MB | 0.32 s, 116 MB |
+| `history` | 0.36 s, 69 MB | 0.46 s, 155 MB |
+| `verify` | 0.48 s, 28 MB | 0.83 s, 99 MB |
 
 Planning routes takes longer with many hubs: a report takes 0.7 s on 10,000 depots with 400 hubs, and 1.2 s on a mesh of 5,000 depots. A time can be up to a billion minutes, and there can be two billion parcels and 256 threads. `parcels` and `history` keep every lot's record until the run ends. A timetable that's written out truck by truck takes about 330 bytes a line, where one line with `every` would do.
