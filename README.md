@@ -64,7 +64,7 @@ The proofs are about calls that return, so they don't show that a run never stop
 - A sender and a receiver that are given the same network start from the same promise.
 - The groups can't all be waiting for each other, once each has sent its promises and they've all been received. That the threads do send them before they wait, and that the mail gets there in order, are only tested.
 
-**Proved, of time** (src/group.stet, src/depots.stet). These rely on the first two checks below:
+**Proved, of time** (src/group.stet, src/depots.stet). These rely on the first three checks below:
 - A group's clock never passes a promise that it holds, or a lot that's on its way to one of its depots. It handles a minute only when every promise is past it.
 - A lot is unloaded only in the minute when its truck arrives, and none is left over from that minute. That truck is on the timetable, and a lane gives its lots back in the order that they went in.
 - Every parcel leaves the sorter in a later minute than it arrived, and no later than its truck leaves. That's the minute in which the sorter would finish it, however its lot is split. Which parcel goes first, and that it gets the first truck with room, are only tested.
@@ -90,7 +90,7 @@ The proofs are about calls that return, so they don't show that a run never stop
 - Histories match a single-threaded run, and every run ends, with random groups, delays and orders of threads, and with a million parcels on real threads.
 - Histories, warm minutes and flags match a separate minute-by-minute model, on small random networks.
 - The CSV files, the report's totals and rankings, and the refusals match the plain version's, on random and damaged files and on the example.
-- On two networks of about 120,000 parcels, test/audit.sh checks every row of the history against the timetable, the routes, the sorters' rates and the rule for warm minutes, with none of the program's code. It then holds `parcels` and the report's totals to that.
+- On two networks of over 100,000 parcels each, test/audit.sh checks every row of the history against the timetable, the routes, the sorters' rates and the rule for warm minutes, with none of the program's code. It then holds `parcels` and the report's totals to that.
 - Reading the file, routes, grouping and the rest of the report.
 
 ## Size
