@@ -159,3 +159,27 @@ test "a load that the receiver's timetable doesn't have stops the run" {
 fn cheese(arrives: u32) -> Lot {
   Lot { first: 0, count: 1, step: 0, destination: 2, arrives, stairs: flat, warm: 0 }
 }
+
+// The slow truck leaves at once, so it's the quick one that the east has to wait for.
+test "a wait is charged to the truck that has yet to leave, of two that arrive together" {
+  (slow, quick) = ("truck far b at 1 travel 99\n", "truck near b at 99 travel 1\n")
+  earlier = each("", "truck far b at 0 travel 99\n")
+  network = network_file.parse("""
+    limit 5
+    depot far rate 60 group west
+    depot near rate 60 group west
+    depot b rate 60 group east
+    parcels p far b at 0
+    parcels q near b at 0
+    parcels busy far far at 0 every 1 until 200
+    {each(slow + quick, quick + slow)}{earlier}
+    """)
+  (routes, grouping) = (Routes.plan(network), Grouping.from_names(network))
+  var west = Group.new(network, routes, grouping, 0, :histories)
+  var east = Group.new(network, routes, grouping, 1, :histories)
+  _ = west.advance(50)
+  west.send_messages((_, take message) => east.receive(message))
+
+  near = network.links.find_where(link => link.from == 1)
+  expect east.advance(1000) == :held_back(Promise { minute: 100, link: near })
+}
