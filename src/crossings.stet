@@ -41,6 +41,18 @@ pub spec fn is_earliest(services: [Service], clock: Int, promised: Int) -> Bool 
       or any service in services { is_to_come(service, clock, promised) })
 }
 
+// Whether the promise names the link that holds it back. Of the trucks that arrive in its minute,
+// that's the link of the last to leave, since the promise can't move until then.
+pub spec fn names_last_to_leave(services: [Service], clock: Int, promise: Promise) -> Bool {
+  promise.minute == end_of_time or any service in services {
+    service.link == promise.link
+      and is_to_come(service, clock, promise.minute)
+      and every other in services {
+        if is_to_come(other, clock, promise.minute) { service.travel <= other.travel }
+      }
+  }
+}
+
 spec fn Crossings.is_sound(self) -> Bool {
   @arrivals.is_sound()
     and @crossings.size == @services.size
@@ -110,11 +122,8 @@ pub fn Crossings.new(network: Network, lanes: Lanes, numbers: [Size]) -> Crossin
 // The earliest arrival of the trucks that haven't been sent.
 pub fn Crossings.promise(self) -> Promise {
   claim is_earliest(@services, @clock, result.minute)
-
-  // It names the link of a truck that arrives then.
-  claim result == final_promise or any service in @services {
-    service.link == result.link and service.arrives_at(result.minute)
-  }
+  claim names_last_to_leave(@services, @clock, result)
+  claim result.minute < end_of_time or result == final_promise
 
   minute = @arrivals.next_minute()
   next = @arrivals.due(minute).first() else return final_promise

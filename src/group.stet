@@ -2,7 +2,7 @@
 // safe. Nothing here waits: the caller carries the messages.
 import ./agenda { Agenda }
 import ./claims { holds }
-import ./crossings { before_start, is_earliest }
+import ./crossings { before_start, is_earliest, names_last_to_leave }
 import ./depots { Depots }
 import ./grouping { Grouping }
 import ./inbox { Inbox }
@@ -57,6 +57,14 @@ pub fn Group.new(
         before_start,
         result.promised_to(other),
       )
+  }
+
+  claim every sender, promise in result.inbox.promises {
+    names_last_to_leave(
+      services_between(network, routes, grouping, sender, number),
+      before_start,
+      promise,
+    )
   }
 
   is_own = grouping.group_of.map(group => group == number)
@@ -131,6 +139,14 @@ fn first_promises(
       services_between(network, routes, grouping, sender, number),
       before_start,
       promise.minute,
+    )
+  }
+
+  claim every sender, promise in result {
+    names_last_to_leave(
+      services_between(network, routes, grouping, sender, number),
+      before_start,
+      promise,
     )
   }
 

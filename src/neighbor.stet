@@ -1,5 +1,5 @@
 // A group that this one sends trucks to, and what it has been promised.
-import ./crossings { Crossings, before_start, is_earliest }
+import ./crossings { Crossings, before_start, is_earliest, names_last_to_leave }
 import ./lanes { Lanes }
 import ./network { Network, Service }
 import ./outbox { Message, Outbox }
@@ -63,6 +63,10 @@ pub fn Neighbor.message_at(edit self, clock: Int, edit lanes: Lanes) -> Message?
       and every lot in message.lots { lot.arrives >= old @outbox.promised }
   } else {
     @outbox.promised == old @outbox.promised
+  }
+
+  claim if result is some(message) {
+    names_last_to_leave(@crossings.services, clock, message.promise)
   }
 
   claim @outbox.message_count == old @outbox.message_count + Int(result is not none)
