@@ -39,7 +39,7 @@ A link may have no travel time, but a loop of such links is refused. So are parc
 
 ## How the threads stay in step
 
-Parcels only move on scheduled trucks. So a thread promises each neighbor that nothing will arrive before the earliest arrival of the trucks it has yet to send there, however far off that is. A thread handles events up to the earliest promise that it holds, and then waits. That wait is charged to the link of the truck that set the promise.
+Parcels only move on scheduled trucks. So a thread promises each neighbor that nothing will arrive before the earliest arrival of the trucks it has yet to send there, however far off that is. A thread handles events up to the earliest promise that it holds, and then waits. That wait is charged to the link of the truck that set the promise. If several arrive together, that's the last to leave.
 
 Promises travel with the loads, and a message is sent only when it promises more than the last. The report's "promise only" column counts the messages that carried no parcels. src/crossings.stet works out the promises, src/outbox.stet keeps them, and src/neighbor.stet ties the two together. src/inbox.stet holds the clock to them, and src/group.stet drives it all.
 
@@ -60,6 +60,7 @@ The proofs are about calls that return, so they don't show that a run never stop
 
 **Proved, of promises** (src/neighbor.stet, src/group.stet):
 - A promise is exactly the earliest arrival of the trucks that have yet to leave, including those with `every`. It leaves out links that the routes say no parcel takes.
+- A promise names the link of the last truck to leave, of those that arrive in its minute. Timing the waits, and adding them up by link, are only tested.
 - No lot in a message arrives before the sender's last promise. Each message promises more than the last, and there are never more messages than trucks that have left.
 - A sender and a receiver that are given the same network start from the same promise.
 - The groups can't all be waiting for each other, once each has sent its promises and they've all been received. That the threads do send them before they wait, and that the mail gets there in order, are only tested.

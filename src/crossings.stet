@@ -7,7 +7,8 @@ import ./repeats { Repeats, occurs }
 
 data Crossing { service: u32, link: u32, lane: u32, travel: u32 }
 
-// `arrivals` has a series for each of `crossings`.
+// `arrivals` has a series for each of `crossings`. The quickest come first, so of the trucks that
+// arrive together, the first is the last to leave.
 pub type Crossings {
   crossings: List<Crossing>,
   arrivals: Repeats,
@@ -57,6 +58,7 @@ spec fn Crossings.is_sound(self) -> Bool {
   @arrivals.is_sound()
     and @crossings.size == @services.size
     and @arrivals.all.size == @services.size
+    and are_quickest_first(@services)
     and (every id, service in @services {
       @crossings[id].travel == service.travel
         and @crossings[id].link == service.link
@@ -68,6 +70,12 @@ spec fn Crossings.is_sound(self) -> Bool {
       }
     })
     and have_gone(@sent, @arrivals)
+}
+
+spec fn are_quickest_first(services: [Service]) -> Bool {
+  every j in 0..services.size {
+    every i in 0..j { services[i].travel <= services[j].travel }
+  }
 }
 
 // Whether they're different trucks, which are on the timetable and have been sent.
@@ -95,16 +103,25 @@ pub spec fn Crossings.lead_away(self, lanes: Lanes) -> Bool {
   every crossing in @crossings { crossing.lane >= lanes.arrival_times.size }
 }
 
+// Whether its services are just those of the lanes with these numbers.
+pub spec fn Crossings.are_of(self, network: Network, lanes: Lanes, numbers: [Size]) -> Bool {
+  (every lane in numbers {
+    any service in @services { service == lanes.service_of(network, lane) }
+  })
+    and every service in @services {
+      any lane in numbers { service == lanes.service_of(network, lane) }
+    }
+}
+
 pub fn Crossings.new(network: Network, lanes: Lanes, numbers: [Size]) -> Crossings {
   claim result.clock == before_start and result.sent.is_empty()
   claim result.services.size == numbers.size
   claim if lanes.is_fresh(network) { result.can_take(lanes) }
   claim if numbers.all(lane => lane >= lanes.arrival_times.size) { result.lead_away(lanes) }
-  claim every id, lane in numbers {
-    result.services[id] == network.services[lanes.services[lane]]
-  }
+  claim result.are_of(network, lanes, numbers)
 
-  crossings = numbers.map(lane => {
+  by_travel = numbers.sorted_by(lane => network.services[lanes.services[lane]].travel)
+  crossings = by_travel.map(lane => {
     service = network.services[lanes.services[lane]]
     Crossing {
       service: u32(lanes.services[lane]),

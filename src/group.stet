@@ -150,12 +150,17 @@ fn first_promises(
     )
   }
 
+  // Of the trucks that arrive first, the quickest is the last to leave.
   var promises = List.filled(grouping.names.size, final_promise)
+  var travels = List.filled(grouping.names.size, 0)
   for lane, index in lanes.services {
+    invariant travels.size == promises.size
     invariant every sender, promise in promises {
       every service in lanes.timetable[..lane] {
         if crosses(network, routes, grouping, service, sender, number) {
-          promise.minute <= service.departures.first + service.travel
+          promise.minute < service.departures.first + service.travel
+            or (promise.minute == service.departures.first + service.travel
+              and travels[sender] <= service.travel)
         }
       }
     }
@@ -164,14 +169,18 @@ fn first_promises(
       promise.minute == end_of_time or any service in lanes.timetable {
         crosses(network, routes, grouping, service, sender, number)
           and promise.minute == service.departures.first + service.travel
+          and promise.link == service.link
+          and travels[sender] == service.travel
       }
     }
 
     Service { link, departures, travel, .. } = network.services[index]
     sender = grouping.group_of[network.links[link].from]
     is_inward = sender != number and grouping.group_of[network.links[link].to] == number
-    if is_inward and departures.first + travel < promises[sender].minute {
-      promises[sender] = Promise { minute: departures.first + travel, link }
+    arrives = departures.first + travel
+    if is_inward and (arrives, travel) < (promises[sender].minute, travels[sender]) {
+      promises[sender] = Promise { minute: arrives, link }
+      travels[sender] = travel
     }
   }
 

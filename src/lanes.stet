@@ -80,6 +80,10 @@ pub spec fn Lanes.is_fresh(self, network: Network) -> Bool {
     and every lane in @all { lane.lots.is_empty() and lane.latest == 0 }
 }
 
+pub spec fn Lanes.service_of(self, network: Network, lane: Size) -> Service? {
+  network.services.get(try @services.get(lane))
+}
+
 pub spec fn Lanes.has_same_plan(self, earlier: Lanes) -> Bool {
   @timetable == earlier.timetable
     and @arrival_times == earlier.arrival_times

@@ -40,9 +40,7 @@ pub fn Neighbor.new(
   }
 
   claim result.crossings.services.size == numbers.size
-  claim every id, lane in numbers {
-    result.crossings.services[id] == network.services[lanes.services[lane]]
-  }
+  claim result.crossings.are_of(network, lanes, numbers)
 
   crossings = Crossings.new(network, lanes, numbers)
   Neighbor { number, outbox: Outbox.new(sender, crossings.promise().minute), crossings }
