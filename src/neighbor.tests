@@ -90,3 +90,11 @@ test "so does a promise about trucks that repeat" (
 
   expect sender.neighbor.outbox.departed == trucks.size
 }
+
+// A thread asks for a message after every few events, so asking mustn't cost a step for each truck.
+test "a promise that can't move costs little, however many trucks arrive in its minute" {
+  count = 40_000
+  var sender = Sender(List.filled_by(count, i => (1_000_000 + i, 2_000_000)))
+  for clock in 0..1_000_000 + count - 1 { expect sender.message_at(clock) is none }
+  expect sender.message_at(1_000_000 + count - 1) == Message.new(7, [], [], final_promise)
+}
