@@ -142,14 +142,14 @@ pub fn Crossings.promise(self) -> Promise {
   claim names_last_to_leave(@services, @clock, result)
   claim result.minute < end_of_time or result == final_promise
 
-  minute = @arrivals.next_minute()
-  next = @arrivals.due(minute).first() else return final_promise
-  Promise { minute, link: Size(@crossings[next.id].link) }
+  next = @arrivals.next_id() else return final_promise
+  Promise { minute: @arrivals.next_minute(), link: Size(@crossings[next].link) }
 }
 
-// Moves loads to the outbox, up to the first truck that leaves after `clock`. A truck may leave in
-// the clock's own minute, since nothing that arrives then is sorted in time for it. That's what
-// moves the promises on, even over links with no travel time.
+// Moves loads to the outbox a minute of arrival at a time, up to the first minute with a truck that
+// leaves after `clock`. A truck may leave in the clock's own minute, since nothing that arrives
+// then is sorted in time for it. That's what moves the promises on, even over links with no travel
+// time.
 pub fn Crossings.send_off(edit self, clock: Int, edit lanes: Lanes, edit outbox: Outbox) {
   proved require clock >= @clock, is_earliest(@services, @clock, outbox.promised), @can_take(lanes)
   claim @can_take(lanes) and lanes.is_drained_from(old lanes)
@@ -158,32 +158,29 @@ pub fn Crossings.send_off(edit self, clock: Int, edit lanes: Lanes, edit outbox:
   claim @sent.size > old @sent.size or is_earliest(@services, @clock, outbox.promised)
 
   @clock = proof_only(clock)
-  while @arrivals.next_minute() < end_of_time {
+  while @arrivals.next_id() is some(last_to_leave) {
     invariant @is_sound() and @clock == clock and @has_same_trucks(old self)
     invariant @can_take(lanes) and lanes.is_drained_from(old lanes)
     invariant @arrivals.next_at() >= outbox.promised
     invariant @sent.size > old @sent.size or @arrivals.next_at() == outbox.promised
 
     arrives = u32(@arrivals.next_minute())
+    if arrives - @crossings[last_to_leave].travel > clock { return }
     due = @arrivals.due(arrives)
+    prove every gone in due { arrives - @crossings[gone.id].travel <= clock }
     spec earlier = lanes
-    var count = 0
-    while due.get(count) is some(event) and arrives - @crossings[event.id].travel <= clock {
-      invariant 0 <= count <= due.size and lanes.is_drained_from(earlier)
-      invariant every gone in due[..count] {
+    for at, event in due {
+      invariant lanes.is_drained_from(earlier)
+      invariant every gone in due[..at] {
         lanes.all[@crossings[gone.id].lane].first_arrival() > arrives
       }
 
-      invariant every gone in due[..count] { arrives - @crossings[gone.id].travel <= clock }
-
       crossing = @crossings[event.id]
       outbox.depart(crossing.service, arrives, edit lanes.all[crossing.lane])
-      count += 1
     }
 
-    @sent = proof_only(@sent + due[..count].map(event => Trip { id: event.id, arrives }))
-    is_held = count < due.size
+    @sent = proof_only(@sent + due.map(event => Trip { id: event.id, arrives }))
+    count = due.size
     @arrivals.remove_first(count)
-    if is_held { return }
   }
 }

@@ -95,6 +95,19 @@ pub inline fn Repeats.next_minute(self) -> Int {
   if @events.get(@taken) is some(event) { @start + event.offset } else { end_of_time }
 }
 
+// The lowest id of those in the next minute. Unlike `due`, it doesn't go through the others.
+pub inline fn Repeats.next_id(self) -> u32? {
+  proved require @is_sound()
+  claim (result is none) == (@next_at() == end_of_time)
+  claim if result is some(first) {
+    @awaits(first, @next_at()) and every id: Int {
+      if @awaits(id, @next_at()) { first <= id }
+    }
+  }
+
+  @events.get(@taken)?.id
+}
+
 // In order of id. The minute can't be later than the next.
 pub inline fn Repeats.due(self, minute: Int) -> [Event] {
   proved require @is_sound(), minute <= @next_at()
