@@ -56,6 +56,12 @@ test "a file that was saved on Windows reads the same" {
   expect parse("\u{feff}" + sample.replace("\n", "\r\n")) == parse(sample)
 }
 
+test "a comment doesn't swallow a file whose lines end with CR alone" {
+  expect parse(sample.replace("\n", "\r")) fails Refusal {
+    message: "line 1: a line has to end with LF or CR LF, and not with CR alone",
+  }
+}
+
 fn mistake_in(line: Str) -> Text {
   _ = parse("limit 5\ndepot a rate 1\nparcels p a a at 0\n{line}") catch refusal {
     return refusal.message.strip_prefix("line 4: ") else "wrong line"
