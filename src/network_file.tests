@@ -168,6 +168,26 @@ test "a damaged file is read or refused as the plain version does, wherever it's
   }
 }
 
+test "comments and line endings never change the network that a file is read as" (seed: Int) {
+  var rng = random.new(seed)
+  original = samples.random_file(seed)
+  lines = original.lines()
+  lone_return = rng.below(2 * lines.size)
+  var file = ""
+  for at, line in lines {
+    file.add(line + ["", " ", "#", " # A comment.\t"][rng.below(4)])
+    file.add(if at == lone_return { "\r" } else { ["\n", "\r\n", "\r\r\n"][rng.below(3)] })
+  }
+
+  // A lone CR between two lines may be refused.
+  piece_size = [40, 300, 100_000][rng.below(3)]
+  if lone_return < lines.size - 1 {
+    _ = parse(file) catch _ { return }
+  }
+
+  expect contents(file, piece_size) == contents(original, piece_size)
+}
+
 test "lines with millions of repeats are read as the plain version does" {
   file = """
     limit 5
