@@ -31,7 +31,7 @@ The exit code is 1 if `verify` finds a difference, 2 for input that's refused, a
 | `truck FROM TO` | `at`, `travel` | `every` with `until`, `holds` (otherwise no limit), `unchilled` |
 | `parcels NAME FROM TO` | `at` | `every` with `until`, `count` (otherwise 1) |
 
-A time is a number of minutes, or H:MM, and the second day begins at 24:00. The CSV files give times in minutes. A depot's line comes before any that use it.
+A time is a number of minutes, or H:MM, and the second day begins at 24:00. The CSV files give times in minutes. A depot's line comes before any that use it. A line ends with LF or CR LF, and a comment that goes on past a CR is refused.
 
 At each depot, including its first and last, a parcel queues for the one sorter, and is **warm** until the end of the minute in which it's sorted. Then it waits for the first truck with room, along the route with the least travel time. The wait is warm only at an `unchilled` depot, and the ride only in an `unchilled` truck. A parcel with no truck left is **stranded**, and its wait is counted up to the last scheduled arrival or hand-in.
 

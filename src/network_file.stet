@@ -117,7 +117,16 @@ fn take_line(lines: [u8], edit at: Size) -> [u8] {
   line
 }
 
-fn words_of(line: Str) -> List<Str> { line.cut('#').0.words().list() }
+fn words_of(line: Str) -> List<Str> {
+  (content, comment) = line.cut('#')
+
+  // An editor shows what follows a CR as a line of its own, so a comment mustn't hide it.
+  if comment is some(text) and text.trim_end().has('\r') {
+    fail Refusal { message: "a line has to end with LF or CR LF, and not with CR alone" }
+  }
+
+  content.words().list()
+}
 
 fn Reader.read_lines(edit self, lines: [u8]) -> Orders {
   var draft = Draft.new(lines.size), at: Size = 0

@@ -27,7 +27,13 @@ pub fn parse(text: Str) -> Network { parse_abridged(text, max_count) }
 pub fn parse_abridged(text: Str, max_listed: Size) -> Network {
   var reader = Reader { max_listed }
   for index, line in text.trim_prefix("\u{feff}").lines() {
-    (content, _) = line.cut('#')
+    (content, comment) = line.cut('#')
+    if comment is some(rest) and rest.split('\r').list()[1..].any(hidden => hidden.trim() != "") {
+      fail Refusal {
+        message: "line {index + 1}: a line has to end with LF or CR LF, and not with CR alone",
+      }
+    }
+
     reader.read_line(content.words().list()) catch refusal {
       fail Refusal { message: "line {index + 1}: {refusal.message}" }
     }
