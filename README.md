@@ -71,8 +71,9 @@ The proofs are about calls that return, so they don't show that a run never stop
 - Every parcel leaves the sorter in a later minute than it arrived, and no later than its truck leaves. That's the minute in which the sorter would finish it, however its lot is split. Which parcel goes first, and that it gets the first truck with room, are only tested.
 
 **Proved, of warm minutes** (src/warmth.stet):
+- The rates, the `unchilled` marks of depots and the limit that are used below are the network's own, and so is the end of the schedule. That a lot is at the right depot is only tested.
 - At each stop, a parcel's own count goes up by just what the rule says for its stay and its ride. The report's total for the depot goes up by the sum for the stays. The total for the trucks, and adding up the threads' totals, are only tested.
-- A stop's record gives each parcel's time of sorting and of departure, and `history` applies the same rule to those. Chaining a parcel's stops together, and carrying its count from one row to the next, are only tested.
+- A stop's record gives each parcel's time of sorting and of departure, and `history` applies the same rule to those. Chaining a parcel's stops together, looking up the truck that it took, and carrying its count from one row to the next, are only tested.
 - The report's count of flagged parcels, and each flag that `parcels` chooses, go by whether that parcel's own count exceeds the limit. Writing the rows, and the flags in the report's ranking, are only tested.
 - A stop or a finish that's packed into a page reads back exactly, except for a delivery's depot, which its order gives. Filing the pages, and gathering a shelf from them, are only tested.
 

@@ -8,7 +8,7 @@ import ./dock { Dock, Truck }
 import ./journal { Page, is_packable_finish, is_packable_stop }
 import ./lanes { Lane, Lanes }
 import ./lot { Lot, flat, max_lot, shelf_size }
-import ./network { HandIn, Network, end_of_time }
+import ./network { Depot, HandIn, Network, end_of_time }
 import ./outcome { Detail, Ending, FinishedLot, Outcome, Stop, Visit }
 import ./repeats { Event }
 import ./routes { Routes }
@@ -20,6 +20,10 @@ data Site { sorter: Sorter, warm_waits: u32 where it <= 1, page: u32, warm_minut
 
 spec fn Site.stay(self, arrived: Int, ahead: Int, leaves: Int) -> Stay {
   Stay { sorter: @sorter, is_chilled: @warm_waits == 0, arrived, ahead, leaves }
+}
+
+spec fn Site.stands_for(self, depot: Depot) -> Bool {
+  @sorter.parcels_per_hour == depot.parcels_per_hour and (@warm_waits == 0) == depot.is_chilled
 }
 
 // A page that's compared is never filed, so it can be small enough to stay in the cache.
@@ -40,6 +44,10 @@ pub type Depots {
   full_pages: List<(Size, Page)> = [],
   outcome: Outcome,
 }
+  // The rules for warm minutes are applied to what the planners supplied.
+  claim @sites.size == @network.depots.size
+  claim every number, site in @sites { site.stands_for(@network.depots[number]) }
+  claim @outcome.summary.warm_limit == @network.warm_limit
 
 // Each dock fills its own services' lanes, which have no lot on a later truck than the dock's.
 pub spec fn Depots.is_sound(self) -> Bool {
@@ -85,6 +93,7 @@ pub fn Depots.new(network: Network, routes: Routes, is_own: [Bool], detail: Deta
   from network, routes
   claim result.lanes.is_for(network, routes, is_own) and result.lanes.is_fresh(network)
   claim result.is_sound()
+  claim identical(result.network, network) and result.end_of_schedule == network.end_of_schedule()
 
   lanes = Lanes.new(network, routes, is_own)
   var docks = List.filled_by(network.links.size, link => Dock.new(link, lanes.timetable))

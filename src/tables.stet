@@ -31,6 +31,14 @@ pub data Kit {
 }
 
 pub fn Kit.new(network: Network, pages: [FiledPage]) -> Kit {
+  // The history applies the rule for warm minutes to what the planners supplied.
+  claim result.end_of_schedule == network.end_of_schedule()
+  claim result.sites.size == network.depots.size
+  claim every number, site in result.sites {
+    site.is_chilled == network.depots[number].is_chilled
+      and site.pace == pace_of(network.depots[number].parcels_per_hour)
+  }
+
   var exits_by_depot = List.filled(network.depots.size, List<Exit>())
   for service in network.services {
     link = network.links[service.link]
