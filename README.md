@@ -62,6 +62,7 @@ The proofs are about calls that return, so they don't show that a run never stop
 - A promise is exactly the earliest arrival of the trucks that have yet to leave, including those with `every`. It leaves out links that the routes say no parcel takes.
 - A promise names the link of the last truck to leave, of those that arrive in its minute. Timing the waits, and adding them up by link, are only tested.
 - No lot in a message arrives before the sender's last promise. Each message promises more than the last, and there are never more messages than trucks that have left.
+- The lots of a truck that's received join one lane just as they were sent. That it's the right lane, and that every truck of a message is received, are only tested.
 - A sender and a receiver that are given the same network start from the same promise.
 - The groups can't all be waiting for each other, once each has sent its promises and they've all been received. That the threads do send them before they wait, and that the mail gets there in order, are only tested.
 

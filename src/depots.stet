@@ -142,6 +142,13 @@ pub fn Depots.receive(edit self, service: Size, arrives: u32, lots: [Lot]) {
       or (number < @lanes.arrival_times.size and lane.first_arrival() == arrives)
   }
 
+  // The lots join the back of one lane just as they were sent, with their warm minutes.
+  claim every number, lane in @lanes.all {
+    lane.lots
+      == (old @lanes).all[number].lots
+        + if number == (old @lanes).number_of(service) { lots } else { [] }
+  }
+
   number = @lanes.number_of(service)
   is_expected = @lanes.arrival_times[number].includes(arrives)
     and @docks[@lanes.all[number].link].is_spent()
@@ -149,8 +156,9 @@ pub fn Depots.receive(edit self, service: Size, arrives: u32, lots: [Lot]) {
   if not is_expected { panic("another group sent a truck that isn't due from it") }
   edit lane = @lanes.all[number]
   spec earlier = lane
-  for lot in lots {
+  for at, lot in lots {
     invariant lane.service == earlier.service and lane.latest <= arrives
+    invariant lane.lots == earlier.lots + lots[..at]
 
     lane.add(lot)
   }
