@@ -1,5 +1,6 @@
 import ./model { World }
 import ./network_file
+import ./outbox { final_promise }
 import ./single_thread
 import ./unpacked
 
@@ -18,4 +19,45 @@ test "a network with no depots needs no threads" {
   routes = Routes.plan(network)
   expect run(network, routes, Grouping.balanced(network, routes, 4), :histories)
     == Run { outcome: Outcome.new(network, :histories), threads: [] }
+}
+
+// The test plays the west, which makes the east wait a known time for each promise.
+test "a thread counts its messages, and charges each wait to its link" {
+  network = network_file.parse("""
+    limit 5
+    depot far rate 60 group west
+    depot near rate 60 group west
+    depot b rate 60 group east
+    truck far b at 10 travel 5 every 10 until 20
+    truck near b at 30 travel 5
+    truck b far at 20 travel 100 every 10 until 30
+    parcels p far b at 0
+    parcels q near b at 0
+    parcels r b far at 0
+    """)
+  routes = Routes.plan(network)
+  var east = Group.new(network, routes, Grouping.from_names(network), 1, :histories)
+  promises: List<(Duration, Promise)> = [
+    (2s, Promise { minute: 25, link: 0 }),
+    (3s, Promise { minute: 35, link: 1 }),
+    (7s, final_promise),
+  ]
+
+  notices = List.filled_by(2, _ => tasks.Notify.new())
+  var mailboxes = notices.map(posted => Mailbox { posted })
+  with Mail = edit mailboxes {
+    (stats, _) = tasks.all(
+      () => drive(edit east, 1, notices[1], _ => {}),
+      () => {
+        for (delay, promise) in promises {
+          expect tasks.sleep(delay) == :woke
+          Mail.post(1, Message.new(0, [], [], promise))
+        }
+      },
+    )
+
+    holds_by_link =
+      Map.of_pairs([(Size(0), Hold { count: 2, time: 5s }), (Size(1), Hold { count: 1, time: 7s })])
+    expect stats == ThreadStats { messages: 2, null_messages: 1, holds_by_link }
+  }
 }
