@@ -167,6 +167,8 @@ pub fn Crossings.send_off(edit self, clock: Int, edit lanes: Lanes, edit outbox:
     arrives = u32(@arrivals.next_minute())
     if arrives - @crossings[last_to_leave].travel > clock { return }
     due = @arrivals.due(arrives)
+
+    // The others are no quicker, so they've left too.
     prove every gone in due { arrives - @crossings[gone.id].travel <= clock }
     spec earlier = lanes
     for at, event in due {

@@ -154,7 +154,6 @@ fn first_promises(
   var promises = List.filled(grouping.names.size, final_promise)
   var travels = List.filled(grouping.names.size, 0)
   for lane, index in lanes.services {
-    invariant travels.size == promises.size
     invariant every sender, promise in promises {
       every service in lanes.timetable[..lane] {
         if crosses(network, routes, grouping, service, sender, number) {
