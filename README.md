@@ -14,7 +14,7 @@ Simulates a chilled parcel network, to find how long parcels sit outside refrige
 
 FILE may be `-`, for standard input. Each group in the file gets a thread. With `--threads N`, or if the file names no groups, the depots are divided by their work among at most N threads, or one for each core. The file is read, and the CSV is written, on as many cores, and `verify` has one more thread for its single-threaded run. Only the report's last two sections depend on the threads, and they vary from run to run.
 
-The exit code is 1 if `verify` finds a difference, 2 for input that's refused, and 3 if output was lost. Flagged parcels don't change it.
+The exit code is 1 if `verify` finds a difference, 2 for input that's refused, and 3 if output was lost. If the reader stops early, as `head` does, it's 141, with no message. Flagged parcels don't change it.
 
 ## The file
 
@@ -50,7 +50,7 @@ Promises travel with the loads, and a message is sent only when it promises more
 - The repeats of an `every` are worked out as they come due (src/repeats.stet).
 - The file is read in pieces, side by side (src/pieces.stet), with a short cut for lines that are written in the usual way (src/quick_lines.stet).
 - A lot's stop is kept in one word (src/journal.stet), and the cores turn those into rows a few thousand parcels at a time (src/tables.stet).
-- `verify` compares its two runs as they go, and keeps neither (src/comparison.stet).
+- `verify` compares its two runs as they go, and keeps only the stops that its single thread is ahead by (src/comparison.stet).
 
 src/plain/ has a plain version, which does none of this. Only the tests use it.
 
@@ -112,3 +112,5 @@ These are for 1,000 depots on four threads, with the output thrown away. The tim
 | `verify` | 0.48 s, 28 MB | 0.83 s, 99 MB |
 
 Planning routes takes longer with many hubs: a report takes 0.7 s on 10,000 depots with 400 hubs, and 1.2 s on a mesh of 5,000 depots. A time can be up to a billion minutes, and there can be two billion parcels and 256 threads. `parcels` and `history` keep every lot's record until the run ends. A timetable that's written out truck by truck takes about 330 bytes a line, where one line with `every` would do.
+
+Nothing holds back a thread that's ahead. If a group sends parcels to a busier one and never waits for it, its lots pile up there: 20 million took 1.6 GB, against 3 MB with `--threads 1`. In the same way, `verify` keeps about 30 bytes for each stop that its single thread is ahead by. Threads also exchange promises until the timetable ends, even if no parcel is left.
