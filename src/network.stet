@@ -6,6 +6,9 @@ import ./orders { Orders }
 pub const max_minutes = 1_000_000_000
 pub const max_count = 2_000_000_000
 
+// Timetable routes list every truck, so only they have this limit.
+pub const max_trucks = 10_000_000
+
 // Later than any truck's arrival.
 pub const end_of_time = 2 * max_minutes + 1
 
@@ -13,7 +16,19 @@ pub const end_of_time = 2 * max_minutes + 1
 pub type Minutes = Int where 0 <= it <= max_minutes
 pub type Count = Int where 1 <= it <= max_count
 
-pub data Depot { name: Text, parcels_per_hour: Count, is_chilled: Bool, group: Text? }
+pub type Transfer = Int where 1 <= it <= max_minutes
+
+// Whether parcels take the links with the least travel time, or the trucks that arrive earliest.
+pub type Routing = fixed | timetable
+
+// `transfer` is what a journey allows there between one truck's arrival and the next's departure.
+pub data Depot {
+  name: Text,
+  parcels_per_hour: Count,
+  transfer: Transfer,
+  is_chilled: Bool,
+  group: Text?,
+}
 
 // A pair of depots that trucks run between, in one direction. `travel` is the quickest truck's.
 pub data Link { from: Size, to: Size, travel: Minutes }
@@ -107,6 +122,7 @@ pub data Batch { name: Str, order: Order }
 // The lists are in the order of the file.
 pub data Network {
   warm_limit: Minutes,
+  routing: Routing,
   depots: List<Depot>,
   links: List<Link>,
   services: List<Service>,
@@ -126,6 +142,8 @@ pub fn Network.end_of_schedule(self) -> Int {
 }
 
 pub fn Network.parcel_count(self) -> Size { @orders.sum(piece => piece.parcel_count) }
+
+pub fn Network.truck_count(self) -> Int { @services.sum(service => Int(service.departures.count)) }
 
 pub fn Network.shelf_count(self) -> Size { @parcel_count().ceil_div(shelf_size) }
 

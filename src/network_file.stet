@@ -7,13 +7,17 @@ import cores
 import ./fields { Fields, parse_minutes, parse_name }
 import ./fingerprints { Fingerprints }
 import ./loops
-import ./network { Depot, Link, Minutes, Network, Refusal, Service, Times, max_count }
+import ./network {
+  Count, Depot, Link, Minutes, Network, Refusal, Routing, Service, Times, Transfer, max_count,
+  max_trucks,
+}
 import ./orders { Draft, Orders }
 import ./pieces { Pieces }
 import ./quick_lines { ShortNames }
 
 type Reader {
   warm_limit: Minutes? = none,
+  routing: Routing? = none,
   depots: List<Depot> = [],
   links: List<Link> = [],
   services: List<Service> = [],
@@ -39,8 +43,15 @@ pub fn read(pieces: Pieces) -> Network {
     fail Refusal { message: "the loop {names} has no travel time" }
   }
 
-  Reader { depots, links, services, orders, .. } = take reader
-  Network { warm_limit, depots, links, services, orders }
+  Reader { routing, depots, links, services, orders, .. } = take reader
+  network = Network { warm_limit, routing: routing else :fixed, depots, links, services, orders }
+  if network.routing is :timetable and network.truck_count() > max_trucks {
+    fail Refusal {
+      message: "there are too many trucks: timetable routes allow {max_trucks}, counting repeats",
+    }
+  }
+
+  network
 }
 
 // Returns none if a name has been used twice.
@@ -155,6 +166,7 @@ fn Reader.read_line(edit self, words: [Str], edit draft: Draft) {
   match words {
     [] => {}
     ["limit", minutes] => @set_limit(minutes)
+    ["routes", ..] => @set_routing(words[1..])
     ["depot", name, ..] => @add_depot(name, Fields.parse(words[2..]))
     ["truck", from, to, ..] => @add_trucks(from, to, Fields.parse(words[3..]))
     ["parcels", name, from, to, ..] => {
@@ -166,7 +178,7 @@ fn Reader.read_line(edit self, words: [Str], edit draft: Draft) {
       @add_batch(edit draft, name, from, to, fields)
     }
     else => fail Refusal {
-      message: "expected `limit MINUTES`, `depot NAME ...`, `truck FROM TO ...` "
+      message: "expected `limit MINUTES`, `routes KIND`, `depot NAME ...`, `truck FROM TO ...` "
         + "or `parcels NAME FROM TO ...`",
     }
   }
@@ -177,11 +189,23 @@ fn Reader.set_limit(edit self, minutes: Str) {
   @warm_limit = parse_minutes(minutes)
 }
 
+fn Reader.set_routing(edit self, words: [Str]) {
+  if @routing is not none { fail Refusal { message: "`routes` is given twice" } }
+  @routing = match words {
+    ["fixed"] => :fixed
+    ["timetable"] => :timetable
+    else => fail Refusal { message: "expected `routes timetable` or `routes fixed`" }
+  }
+}
+
 fn Reader.add_depot(edit self, name: Str, take fields: Fields) {
   if @depot_by_name.has(name) { fail Refusal { message: "there's already a depot `{name}`" } }
+  checked_name = parse_name(name)
+  parcels_per_hour = fields.take_count("rate") else fail missing("rate")
   depot = Depot {
-    name: parse_name(name),
-    parcels_per_hour: fields.take_count("rate") else fail missing("rate"),
+    name: checked_name,
+    parcels_per_hour,
+    transfer: take_transfer(edit fields, parcels_per_hour),
     is_chilled: fields.take_is_chilled(),
     group: fields.take_name("group"),
   }
@@ -230,6 +254,11 @@ fn too_many_parcels() -> Refusal {
 
 fn Reader.depot_named(self, name: Str) -> Size {
   @depot_by_name.get(name) else fail Refusal { message: "no earlier line has a depot `{name}`" }
+}
+
+fn take_transfer(edit fields: Fields, parcels_per_hour: Count) -> Transfer {
+  minutes = fields.take_minutes("transfer") else return 60.ceil_div(parcels_per_hour)
+  Transfer.of(minutes) else fail Refusal { message: "`transfer` needs at least a minute" }
 }
 
 fn take_times(edit fields: Fields) -> Times {

@@ -6,20 +6,21 @@ import ./samples
 const sample = """
   limit 0:30  # A comment.
 
-  depot leeds rate 600 group north
+  depot leeds rate 600 group north transfer 0:20
   depot zürich unchilled rate 60
   truck leeds zürich at 6:00 travel 45 every 2:00 until 9:59 holds 400
   truck leeds zürich at 7:00 travel 40 unchilled
   parcels brie leeds zürich at 20 count 3 every 10 until 30
+  routes timetable
   parcels cod zürich leeds at 25
   """
 
 test "every part of the format is read" {
   network = parse(sample)
-  expect network.warm_limit == 30
+  expect network.warm_limit == 30 and network.routing == :timetable
   expect network.depots == [
-    Depot { name: "leeds", parcels_per_hour: 600, is_chilled: true, group: "north" },
-    Depot { name: "zürich", parcels_per_hour: 60, is_chilled: false, group: none },
+    Depot { name: "leeds", parcels_per_hour: 600, transfer: 20, is_chilled: true, group: "north" },
+    Depot { name: "zürich", parcels_per_hour: 60, transfer: 1, is_chilled: false, group: none },
   ]
   expect network.links == [Link { from: 0, to: 1, travel: 40 }]
   expect network.services == [
@@ -78,6 +79,12 @@ test mistake_in {
   "depot b rate 0"                          => "`rate` needs a whole number from 1 to 2000000000, not `0`"
   "depot b rate 1 rate 2"                   => "`rate` is given twice"
   "depot b rate 1 holds 2"                  => "`holds` doesn't belong on this line"
+  "depot b rate 1 transfer 0"               => "`transfer` needs at least a minute"
+  "depot b rate 1 transfer 0:00"            => "`transfer` needs at least a minute"
+  "routes fixed"                            => "accepted"
+  "routes"                                  => "expected `routes timetable` or `routes fixed`"
+  "routes quickest"                         => "expected `routes timetable` or `routes fixed`"
+  "routes timetable fixed"                  => "expected `routes timetable` or `routes fixed`"
   "depot b,c rate 1"                        => "a name has only letters, digits, `-`, `_` and `.`, unlike `b,c`"
   "truck a b at 0 travel 1"                 => "no earlier line has a depot `b`"
   "truck a a at 0"                          => "`travel` is missing"
@@ -95,6 +102,32 @@ test mistake_in {
 expect mistake_in("depot b" + " k 1".repeat(20)) == "`k` is given twice"
 expect mistake_in("lorry a a").starts_with("expected `limit MINUTES`")
 expect parse("") fails Refusal { message: "there's no `limit` line" }
+
+expect parse("limit 5").routing == :fixed
+
+expect parse("routes fixed\nlimit 5\nroutes {each("fixed", "timetable")}") fails Refusal {
+  message: "line 3: `routes` is given twice",
+}
+
+fn default_transfer(rate: Int) -> Int { parse("limit 5\ndepot a rate {rate}").depots[0].transfer }
+
+test default_transfer {
+  1             => 60
+  12            => 5
+  59            => 2
+  60            => 1
+  2_000_000_000 => 1
+}
+
+test "only timetable routes are limited to ten million trucks" {
+  full = "limit 5\ndepot a rate 1\ntruck a a at 1 travel 1 every 1 until 10000000\n"
+  one_more = "truck a a at 0 travel 1\n"
+  expect parse(full + "routes timetable") succeeds
+  expect parse(full + one_more) succeeds
+  expect parse(full + one_more + "routes timetable") fails Refusal {
+    message: "there are too many trucks: timetable routes allow 10000000, counting repeats",
+  }
+}
 
 test "a loop with no travel time is refused, even if its links have slower trucks too" {
   one_way = "limit 5\ndepot a rate 1\ndepot b rate 1\ntruck a b at 0 travel 0\n"
@@ -136,7 +169,8 @@ fn contents(file: Str, piece_size: Size) -> Text {
   }
 
   depots = network.depots.map(d => (d.name, d.parcels_per_hour, d.is_chilled, d.group else ""))
-  "{network.warm_limit} {depots} {network.links} {trucks.sorted_by(truck => truck.0)} "
+  "{network.routing is :timetable} {network.depots.map(d => d.transfer)} "
+    + "{network.warm_limit} {depots} {network.links} {trucks.sorted_by(truck => truck.0)} "
     + "{hand_ins.sorted_by(hand_in => hand_in.0)} {network.end_of_schedule()}"
 }
 
@@ -156,7 +190,8 @@ fn plain_contents(file: Str) -> Text {
     )
   })
 
-  "{network.warm_limit} {depots} {network.links} {trucks} {hand_ins} {network.end_of_schedule()}"
+  "{network.follows_timetable} {network.depots.map(d => d.transfer)} "
+    + "{network.warm_limit} {depots} {network.links} {trucks} {hand_ins} {network.end_of_schedule()}"
 }
 
 test "a damaged file is read or refused as the plain version does, wherever it's cut" (seed: Int) {

@@ -75,7 +75,12 @@ const scraps: List<Text> = [
   " unchilled",
   " holds 2",
   " group g",
+  " transfer 0",
+  " transfer 1:05",
   "\ndepot late rate 5\n",
+  "\nroutes ",
+  "\nroutes fixed\n",
+  "\nroutes timetable\n",
 ]
 
 // Repeats a line, or changes a character or two. It mostly picks on the `parcels` lines.

@@ -7,6 +7,8 @@ import ./schedule { Batch, Count, Depot, HandIn, Minutes, Network, Truck, max_co
 type Reader {
   max_listed: Size,
   warm_limit: Minutes? = none,
+  routes: Text? = none,
+  truck_count: Int = 0,
   depots: List<Depot> = [],
   links: List<Link> = [],
   trucks: List<Truck> = [],
@@ -45,21 +47,29 @@ pub fn parse_abridged(text: Str, max_listed: Size) -> Network {
     fail Refusal { message: "the loop {names} has no travel time" }
   }
 
+  follows_timetable = reader.routes == "timetable"
+  if follows_timetable and reader.truck_count > 10_000_000 {
+    fail Refusal {
+      message: "there are too many trucks: timetable routes allow 10000000, counting repeats",
+    }
+  }
+
   reader.trucks.sort_by_int(truck => truck.departs)
   reader.hand_ins.sort_by_int(hand_in => hand_in.minute)
   Reader { depots, links, trucks, batches, hand_ins, .. } = take reader
-  Network { warm_limit, depots, links, trucks, batches, hand_ins }
+  Network { warm_limit, follows_timetable, depots, links, trucks, batches, hand_ins }
 }
 
 fn Reader.read_line(edit self, words: [Str]) {
   match words {
     [] => {}
     ["limit", minutes] => @set_limit(minutes)
+    ["routes", ..] => @set_routes(words[1..].join(" "))
     ["depot", name, ..] => @add_depot(name, Fields.parse(words[2..]))
     ["truck", from, to, ..] => @add_trucks(from, to, Fields.parse(words[3..]))
     ["parcels", name, from, to, ..] => @add_batch(name, from, to, Fields.parse(words[4..]))
     else => fail Refusal {
-      message: "expected `limit MINUTES`, `depot NAME ...`, `truck FROM TO ...` "
+      message: "expected `limit MINUTES`, `routes KIND`, `depot NAME ...`, `truck FROM TO ...` "
         + "or `parcels NAME FROM TO ...`",
     }
   }
@@ -70,11 +80,28 @@ fn Reader.set_limit(edit self, minutes: Str) {
   @warm_limit = parse_minutes(minutes)
 }
 
+fn Reader.set_routes(edit self, kind: Str) {
+  if @routes is not none { fail Refusal { message: "`routes` is given twice" } }
+  if kind != "timetable" and kind != "fixed" {
+    fail Refusal { message: "expected `routes timetable` or `routes fixed`" }
+  }
+
+  @routes = kind
+}
+
 fn Reader.add_depot(edit self, name: Str, take fields: Fields) {
   if @depot_by_name.has(name) { fail Refusal { message: "there's already a depot `{name}`" } }
+  checked_name = parse_name(name)
+  rate = fields.take_count("rate") else fail missing("rate")
+  transfer: Int = fields.take_minutes("transfer") else ((60 + rate - 1) / rate)
+  if transfer == 0 {
+    fail Refusal { message: "`transfer` needs at least a minute" }
+  }
+
   depot = Depot {
-    name: parse_name(name),
-    parcels_per_hour: fields.take_count("rate") else fail missing("rate"),
+    name: checked_name,
+    parcels_per_hour: rate,
+    transfer,
     is_chilled: fields.take_is_chilled(),
     group: fields.take_name("group"),
   }
@@ -96,6 +123,7 @@ fn Reader.add_trucks(edit self, from_name: Str, to_name: Str, take fields: Field
   link = @link_by_ends.get_or_insert((from, to), @links.size)
   if link == @links.size { @links.push(Link { from, to, travel }) }
   @links[link].travel = min(@links[link].travel, travel)
+  @truck_count += times.count
   for repeat in listed_repeats(times.count, @max_listed) {
     @trucks.push(Truck { link, departs: times.at(repeat), travel, capacity, is_chilled })
   }

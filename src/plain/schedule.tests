@@ -9,7 +9,13 @@ pub const max_count = 2_000_000_000
 pub type Minutes = Int where 0 <= it <= max_minutes
 pub type Count = Int where 1 <= it <= max_count
 
-pub data Depot { name: Text, parcels_per_hour: Count, is_chilled: Bool, group: Text? }
+pub data Depot {
+  name: Text,
+  parcels_per_hour: Count,
+  transfer: Int,
+  is_chilled: Bool,
+  group: Text?,
+}
 
 // One departure.
 pub data Truck { link: Size, departs: Minutes, travel: Minutes, capacity: Count, is_chilled: Bool }
@@ -25,6 +31,7 @@ pub data HandIn { minute: Minutes, batch: Size, first_parcel: Size, count: Count
 // Trucks and hand-ins are in order of time, and then in the order of the file.
 pub data Network {
   warm_limit: Minutes,
+  follows_timetable: Bool,
   depots: List<Depot>,
   links: List<Link>,
   trucks: List<Truck>,
