@@ -66,7 +66,7 @@ fn first_from(trips: [Trip], numbers: [u32], minute: Int) -> u32 {
 // The journeys to one destination. It can be used for one destination after another.
 pub type Scores {
   timetable: read Timetable,
-  destination: Size = 0,
+  pub readonly destination: Size = 0,
   // For each truck, the lowest score of it and of those that leave its depot after it.
   best: List<Int>,
 }
