@@ -1,0 +1,68 @@
+// Finds a parcel's truck on timetable routes, and keeps count of the room on each.
+//
+// Room goes to parcels in the order that they were sorted, and one that's left behind keeps its
+// turn. So nothing that comes later can change a parcel's truck, and as at a dock, it can be given
+// one as soon as it reaches the depot.
+import ./choices { Cursor }
+import ./journeys { Journeys }
+import ./network { Network }
+
+// A truck with room. `position` is its place among the depot's departures.
+pub data Offer { service: u32, departs: u32, position: u32, room: u32 }
+
+// There's no offer for a parcel that's stranded. `full_link` is that of its first choice, if that
+// was full.
+pub data Answer { offer: Offer? = none, full_link: Size? = none }
+
+// How far the parcels for one destination have got through a depot's choices. Neither cursor goes
+// back, so a long run of full trucks is passed only once.
+data Progress { first_to_leave: Cursor = Cursor.new(), first_with_room: Cursor = Cursor.new() }
+
+pub type Bookings {
+  network: read Network,
+  journeys: read Journeys,
+  // How many parcels each of a depot's departures has been given.
+  loads: List<List<u32>>,
+  // By depot and destination.
+  progress: Map<(u32, u32), Progress> = Map(),
+}
+
+// Only the depots that `is_own` marks can book.
+pub fn Bookings.new(network: Network, journeys: Journeys, is_own: [Bool]) -> Bookings {
+  from network, journeys
+
+  loads = List.filled_by(is_own.size, depot => {
+    List<u32>.filled(if is_own[depot] { journeys.departure_count(depot) } else { 0 }, 0)
+  })
+
+  Bookings { network, journeys, loads }
+}
+
+// Chooses for the depot's next parcel, which is sorted in that minute.
+pub fn Bookings.choose(edit self, depot: u32, destination: u32, sorted: Int) -> Answer {
+  choices = @journeys.choices_at(depot, destination) else return Answer {}
+  var progress = @progress.get((depot, destination)) else Progress {}
+  first = choices.seek(edit progress.first_to_leave, at => @offer(depot, at).departs >= sorted)
+  found = choices.seek(edit progress.first_with_room, at => {
+    offer = @offer(depot, at)
+    offer.departs >= sorted and offer.room > 0
+  })
+
+  @progress[(depot, destination)] = progress
+  var answer = Answer { offer: found.map(at => @offer(depot, at)) }
+  if first is some(at) and first != found {
+    answer.full_link = @network.services[@offer(depot, at).service].link
+  }
+
+  answer
+}
+
+inline fn Bookings.offer(self, depot: u32, position: u32) -> Offer {
+  trip = @journeys.departure(depot, position)
+  room = u32(@network.services[trip.service].capacity) - @loads[depot][position]
+  Offer { service: trip.service, departs: trip.departs, position, room }
+}
+
+pub inline fn Bookings.fill(edit self, depot: u32, position: u32, count: u32) {
+  @loads[depot][position] += count
+}
