@@ -3,17 +3,19 @@
 // There's no clock here. The caller says when to handle each minute, and carries the loads that go
 // to other groups.
 import ./agenda { Agenda }
+import ./bookings { Answer, Bookings, Offer }
 import ./claims { holds }
 import ./dock { Dock, Truck }
 import ./journal { Page, is_packable_finish, is_packable_stop }
 import ./lanes { Lane, Lanes }
 import ./lot { Lot, flat, max_lot, shelf_size }
-import ./network { Depot, HandIn, Network, end_of_time }
+import ./network { Depot, HandIn, Network, Service, end_of_time }
 import ./outcome { Detail, Ending, FinishedLot, Outcome, Stop, Visit }
 import ./repeats { Event }
-import ./routes { Routes }
+import ./routes { Routes, no_link }
 import ./sorter { Sorter }
 import ./warmth { Stay, has_ended, has_left }
+import ./yard { Yard }
 
 // `warm_waits` is 1 at an unchilled depot, and otherwise 0.
 data Site { sorter: Sorter, warm_waits: u32 where it <= 1, page: u32, warm_minutes: i128 = 0 }
@@ -35,8 +37,10 @@ pub type Depots {
   detail: Detail,
   end_of_schedule: Int,
   sites: List<Site>,
-  // One for each link.
+  // One for each link. On timetable routes they have no trucks, and the next two do their work.
   docks: List<Dock>,
+  bookings: Bookings?,
+  yard: Yard,
   pub lanes: Lanes,
   pages: List<Page>,
   page_size: Size,
@@ -97,9 +101,13 @@ pub fn Depots.new(network: Network, routes: Routes, is_own: [Bool], detail: Deta
 
   lanes = Lanes.new(network, routes, is_own)
   var docks = List.filled_by(network.links.size, link => Dock.new(link, lanes.timetable))
+  var from_yard = List<Service?>()
   for lane, number in lanes.services {
     service = network.services[number]
-    if is_own[network.links[service.link].from] {
+    leaves_here = is_own[network.links[service.link].from]
+    if routes.journeys is not none {
+      from_yard.push(if leaves_here { service } else { none })
+    } else if leaves_here {
       docks[service.link].add_service(Truck.first_of(service, lane))
     }
   }
@@ -121,6 +129,12 @@ pub fn Depots.new(network: Network, routes: Routes, is_own: [Bool], detail: Deta
       page: u32(page_of[depot]),
     }),
     docks,
+    bookings: if routes.journeys is some(journeys) {
+      Bookings.new(network, journeys, is_own)
+    } else {
+      none
+    },
+    yard: Yard.new(from_yard),
     lanes,
     pages: List.filled(1 + (page_of.max() else 0), Page.new()),
     page_size: if detail is :pages_by_group(_) {
@@ -152,6 +166,7 @@ pub fn Depots.receive(edit self, service: Size, arrives: u32, lots: [Lot]) {
   number = @lanes.number_of(service)
   is_expected = @lanes.arrival_times[number].includes(arrives)
     and @docks[@lanes.all[number].link].is_spent()
+    and not @yard.fills(number)
     and arrives >= @lanes.all[number].latest
   if not is_expected { panic("another group sent a truck that isn't due from it") }
   edit lane = @lanes.all[number]
@@ -164,14 +179,28 @@ pub fn Depots.receive(edit self, service: Size, arrives: u32, lots: [Lot]) {
   }
 }
 
-// What a run has to work out. The loops below are compiled once for each Detail, with this fixed.
+// What a run has to work out. The loops below are compiled once for each Detail, with this fixed,
+// and once more for timetable routes.
 data Work {
+  by_timetable: Bool = false,
   totals: Bool = false,
   finishes: Bool = false,
   stops: Bool = false,
   visits: Bool = false,
 }
 
+inline fn Work.of(detail: Detail) -> Work {
+  match detail {
+    :summary(_) => for_report
+    :finishes => for_parcels
+    :histories => for_history
+    :pages_by_group(_) => for_verify
+  }
+}
+
+const for_report = Work { totals: true }
+const for_parcels = Work { finishes: true }
+const for_history = Work { stops: true }
 const for_verify = Work { totals: true, stops: true, visits: true }
 
 // Handles the agenda's next minute, and returns how many events it had.
@@ -184,10 +213,18 @@ pub fn Depots.handle_minute(edit self, edit agenda: Agenda) -> Int {
 
   var count = 0
   agenda.take_minute((minute, arrivals, hand_ins) => {
-    @unload_all(minute, arrivals)
-    @hand_in_all(minute, hand_ins)
+    if @bookings is none {
+      @unload_all(minute, arrivals)
+      @hand_in_all(minute, hand_ins)
+    } else {
+      @handle_by_timetable(minute, arrivals, hand_ins)
+    }
+
     count = arrivals.size + hand_ins.size
   })
+
+  // What comes in the next minute is sorted too late for the trucks that leave by then.
+  @yard.release(agenda.next_minute(), edit @lanes)
 
   spec handled = self
   for number in 0..@pages.size {
@@ -199,15 +236,24 @@ pub fn Depots.handle_minute(edit self, edit agenda: Agenda) -> Int {
   count
 }
 
+fn Depots.handle_by_timetable(edit self, minute: u32, arrivals: [Event], hand_ins: [HandIn]) {
+  proved require @awaits_only(minute, arrivals)
+  claim @has_unloaded(old self, minute) and @lanes.are_due_after(minute)
+
+  work = Work { ..Work.of(@detail), by_timetable: true }
+  @unload_each(minute, arrivals, work)
+  @hand_in_each(minute, hand_ins, work)
+}
+
 simd fn Depots.unload_all(edit self, minute: u32, arrivals: [Event]) {
   proved require @awaits_only(minute, arrivals)
   claim @has_unloaded(old self, minute) and @lanes.are_due_after(minute)
 
   for arrival in arrivals { @lanes.all[arrival.id].prefetch() }
   match @detail {
-    :summary(_) => @unload_each(minute, arrivals, Work { totals: true })
-    :finishes => @unload_each(minute, arrivals, Work { finishes: true })
-    :histories => @unload_each(minute, arrivals, Work { stops: true })
+    :summary(_) => @unload_each(minute, arrivals, for_report)
+    :finishes => @unload_each(minute, arrivals, for_parcels)
+    :histories => @unload_each(minute, arrivals, for_history)
     :pages_by_group(_) => @unload_each(minute, arrivals, for_verify)
   }
 }
@@ -245,9 +291,9 @@ simd fn Depots.hand_in_all(edit self, minute: u32, hand_ins: [HandIn]) {
   claim @has_loaded(old self, minute)
 
   match @detail {
-    :summary(_) => @hand_in_each(minute, hand_ins, Work { totals: true })
-    :finishes => @hand_in_each(minute, hand_ins, Work { finishes: true })
-    :histories => @hand_in_each(minute, hand_ins, Work { stops: true })
+    :summary(_) => @hand_in_each(minute, hand_ins, for_report)
+    :finishes => @hand_in_each(minute, hand_ins, for_parcels)
+    :histories => @hand_in_each(minute, hand_ins, for_history)
     :pages_by_group(_) => @hand_in_each(minute, hand_ins, for_verify)
   }
 }
@@ -265,7 +311,12 @@ inline fn Depots.hand_in(edit self, minute: u32, hand_in: HandIn, work: Work) {
   claim @has_loaded(old self, minute)
 
   HandIn { first_parcel, count, origin, destination, .. } = hand_in
-  (step, link) = @routes.start(origin, destination)
+  (step, link) = if work.by_timetable {
+    (u32(0), no_link)
+  } else {
+    @routes.start(origin, destination)
+  }
+
   var first = first_parcel
   end = first_parcel + count
   while first < end {
@@ -279,20 +330,73 @@ inline fn Depots.hand_in(edit self, minute: u32, hand_in: HandIn, work: Work) {
   }
 }
 
+// The truck for a parcel, unless it's stranded, and the room that's left on that. The last two are
+// for timetable routes, and are as in an Offer and an Answer.
+data Choice { truck: Truck? = none, room: u32 = 0, position: u32 = 0, full_link: Size? = none }
+
+// Chooses for a lot's first parcel, which is sorted in that minute. Only fixed routes have a link.
+inline fn Depots.choose(
+  edit self,
+  depot: u32,
+  lot: Lot,
+  link: u32,
+  sorted: Int,
+  work: Work,
+) -> Choice {
+  if work.by_timetable { return @choose_by_timetable(depot, lot.destination, sorted) }
+  edit dock = @docks[link]
+  if dock.find_truck(sorted) { Choice { truck: dock.truck, room: dock.room } } else { Choice {} }
+}
+
+fn Depots.choose_by_timetable(edit self, depot: u32, destination: u32, sorted: Int) -> Choice {
+  edit bookings = @bookings else panic("timetable routes have bookings")
+  Answer { offer, full_link } = bookings.choose(depot, destination, sorted)
+  Offer { service, departs, position, room } = offer else return Choice { full_link }
+  lane = @lanes.number_of(service)
+  truck = @yard.truck(lane, departs)
+  if truck is none or @lanes.services[lane] != service { panic("a chosen truck has no lane") }
+  Choice { truck, room, position, full_link }
+}
+
+// Puts a lot on the truck that was just chosen for it.
+inline fn Depots.load(
+  edit self,
+  depot: u32,
+  lot: Lot,
+  link: u32,
+  choice: Choice,
+  truck: Truck,
+  work: Work,
+) {
+  if work.by_timetable {
+    edit bookings = @bookings else panic("timetable routes have bookings")
+    bookings.fill(depot, choice.position, lot.count)
+    @yard.add(truck, lot)
+  } else {
+    @docks[link].fill(lot.count)
+    @lanes.all[truck.lane].add(lot)
+  }
+}
+
+inline fn Depots.count_left_behind(edit self, choice: Choice, count: u32, work: Work) {
+  if work.totals and choice.full_link is some(link) { @outcome.left_behind[link] += count }
+}
+
 // Sorts as much of a lot as goes on one truck from its origin, and returns how many parcels went.
 inline fn Depots.send_off(edit self, depot: u32, lot: Lot, link: u32, work: Work) -> u32 {
   proved require @is_sound(), lot.is_sound(), lot.warm == 0, lot.stairs == flat
   claim @has_loaded(old self, lot.arrives) and 1 <= result <= lot.count
   claim @sites[depot].sorter.has_sorted((old @sites)[depot].sorter, lot.arrives, result)
 
-  edit site = @sites[depot]
-  spec before = site
-  edit dock = @docks[link]
-  turn = site.sorter.next_turn(lot.arrives)
+  spec before = @sites[depot]
+  turn = @sites[depot].sorter.next_turn(lot.arrives)
   sorted = lot.arrives + turn.queued
-  if not dock.find_truck(sorted) {
+  choice = @choose(depot, lot, link, sorted, work)
+  edit site = @sites[depot]
+  truck = choice.truck else {
     count = min(lot.count, turn.in_first_minute())
     site.sorter.sort(lot.arrives, count)
+    @count_left_behind(choice, count, work)
     @strand(
       depot,
       Lot { ..lot, count },
@@ -303,11 +407,11 @@ inline fn Depots.send_off(edit self, depot: u32, lot: Lot, link: u32, work: Work
     return count
   }
 
-  truck = dock.truck
+  // Those that are sorted in a later minute may have another first choice than the full one.
+  alike = if choice.full_link is none { lot.count } else { min(lot.count, turn.in_first_minute()) }
   docked = truck.departs - u32(sorted)
-  count = turn.stairs().count_within(docked, min(lot.count, dock.room))
+  count = turn.stairs().count_within(docked, min(alike, choice.room))
   site.sorter.sort(lot.arrives, count)
-  dock.fill(count)
 
   // At an unchilled depot, they're all warm for just as long.
   warm_here = turn.queued + docked * site.warm_waits
@@ -334,11 +438,12 @@ inline fn Depots.send_off(edit self, depot: u32, lot: Lot, link: u32, work: Work
   }
 
   holds(proof_only(has_left(loaded, lot, stay, truck)))
-  @lanes.all[truck.lane].add(loaded)
+  @load(depot, loaded, link, choice, truck, work)
+  @count_left_behind(choice, count, work)
   if work.stops {
-    page = site.page
+    page = @sites[depot].page
     stop = Stop {
-      ..@stop_of(lot, turn.queued, :departed),
+      ..@stop_of(lot, turn.queued, :departed, work),
       count,
       phase: turn.stairs().phase,
       docked,
@@ -432,20 +537,19 @@ inline fn Depots.pass_on(edit self, edit lane: Lane, minute: u32, work: Work) {
 
     lot = lane.front()
     holds(proof_only(lot.arrives == minute))
-    edit dock = @docks[@routes.link_at(lot.step, lot.destination)]
+    link = if work.by_timetable { no_link } else { @routes.link_at(lot.step, lot.destination) }
+    choice = @choose(depot, lot, link, sorted, work)
     var count = min(lot.count, left)
     prove every index in 0..count { sorter.sorts_at(minute, ahead + index) == sorted }
-    if dock.find_truck(sorted) {
-      count = min(count, dock.room)
-      dock.fill(count)
-      truck = dock.truck
+    if choice.truck is some(truck) {
+      count = min(count, choice.room)
       docked = truck.departs - u32(sorted)
       warm_here = turn.queued + docked * warm_waits
       warm = lot.warm + warm_here + truck.warm_ride
       loaded = Lot { ..lot, count, step: lot.step + 1, arrives: truck.arrives(), warm }
       spec stay = before.stay(minute, ahead, truck.departs)
       holds(proof_only(has_left(loaded, lot, stay, truck)))
-      @lanes.all[truck.lane].add(loaded)
+      @load(depot, loaded, link, choice, truck, work)
 
       proof stay.total_if_equal(warm_here, count)
       spec total += stay.total(count)
@@ -455,7 +559,13 @@ inline fn Depots.pass_on(edit self, edit lane: Lane, minute: u32, work: Work) {
       }
 
       if work.stops {
-        stop = Stop { ..@stop_of(lot, turn.queued, :departed), count, docked, exit: truck.exit }
+        stop = Stop {
+          ..@stop_of(lot, turn.queued, :departed, work),
+          count,
+          docked,
+          exit: truck.exit,
+        }
+
         record(edit @pages[page], stop, proof_only(stay))
         if work.visits {
           @pages[page].add_visit(Visit { depot, arrived: minute, warm, stairs: lot.stairs })
@@ -467,6 +577,7 @@ inline fn Depots.pass_on(edit self, edit lane: Lane, minute: u32, work: Work) {
       spec total += stay.total(count)
     }
 
+    @count_left_behind(choice, count, work)
     spec ahead += count
     left -= count
     if count == lot.count { lane.drop_front() } else { lane.split_front(count) }
@@ -514,7 +625,7 @@ inline fn Depots.deliver(edit self, edit lane: Lane, minute: u32, work: Work) {
     holds(proof_only(has_ended(finished, lot, stay)))
     @finish(finished, minute, work)
     if work.stops {
-      stop = Stop { ..@stop_of(lot, turn.queued, :delivered), phase: turn.stairs().phase }
+      stop = Stop { ..@stop_of(lot, turn.queued, :delivered, work), phase: turn.stairs().phase }
       record(edit @pages[page], stop, proof_only(stay))
     }
 
@@ -555,7 +666,7 @@ fn Depots.strand(edit self, depot: u32, lot: Lot, queued: Int, work: Work, stay:
   proof stay.total_if_equal(warm_here, lot.count)
   if work.totals { site.warm_minutes += lot.count * warm_here }
   if work.stops {
-    record(edit @pages[site.page], @stop_of(lot, queued, :stranded), stay)
+    record(edit @pages[site.page], @stop_of(lot, queued, :stranded, work), stay)
   }
 
   finished = FinishedLot {
@@ -573,8 +684,8 @@ fn Depots.strand(edit self, depot: u32, lot: Lot, queued: Int, work: Work, stay:
   @finish(finished, lot.arrives, work)
 }
 
-inline fn Depots.stop_of(self, lot: Lot, queued: Int, ending: Ending) -> Stop {
-  depth = @routes.depth(lot.step)
+inline fn Depots.stop_of(self, lot: Lot, queued: Int, ending: Ending, work: Work) -> Stop {
+  depth = if work.by_timetable { lot.step } else { @routes.depth(lot.step) }
   Stop { first: lot.first, count: lot.count, depth, phase: 0, ending, queued, docked: 0, exit: 0 }
 }
 
@@ -605,7 +716,10 @@ pub inline fn Depots.hand_over_pages(edit self, hand_over: fn(Size, take Page)) 
 
 // Call this after the last event. It hands over every group's last page, even if that's empty.
 pub fn Depots.close(take self, hand_over: fn(Size, take Page)) -> Outcome {
-  if @lanes.all.any(lane => not lane.is_empty()) { panic("a lot missed its truck's arrival") }
+  if not @yard.is_empty() or @lanes.all.any(lane => not lane.is_empty()) {
+    panic("a lot missed its truck's arrival")
+  }
+
   for number in 0..@pages.size { @turn_page(number) }
   @hand_over_pages(hand_over)
   @outcome.warm_at_depot = @sites.map(site => site.warm_minutes)

@@ -28,9 +28,7 @@ pub fn Grouping.from_names(network: Network) -> Grouping {
 // together, since a promise over a short link can't reach far ahead.
 pub fn Grouping.balanced(network: Network, routes: Routes, count: GroupCount) -> Grouping {
   work = work_per_depot(network, routes)
-  used = List
-    .filled_by(network.links.size, link => link)
-    .filter(link => routes.parcels_per_link[link] > 0)
+  used = List.filled_by(network.links.size, link => link).filter(link => routes.is_used(link))
   links = used.map(link => network.links[link]).sorted_by(link => link.travel)
 
   // The slack keeps a natural region whole when it's only a little over its share. Smaller clusters

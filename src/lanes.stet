@@ -155,7 +155,7 @@ pub fn Lanes.new(network: Network, routes: Routes, is_own: [Bool]) -> Lanes {
       }
     }
 
-    if routes.parcels_per_link[service.link] == 0 { continue }
+    if not routes.is_used(service.link) { continue }
     link = network.links[service.link]
     if is_own[link.to] { inward.push(number) } else if is_own[link.from] { outward.push(number) }
   }
@@ -315,7 +315,8 @@ pub inline fn Lane.lend(edit self) -> Lane {
 }
 
 pub inline fn Lane.take_back(edit self, take lent: Lane) {
-  // No lot goes back into the lane that it came by, since no route has a loop.
+  // No lot goes back into the lane that it came by, since no route or best journey takes a truck
+  // from a depot to itself.
   require @is_empty()
   proved require lent.service == @service, lent.latest <= @latest
   claim @lots == lent.lots and (@latest, @service) == (old @latest, old @service)

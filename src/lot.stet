@@ -164,7 +164,7 @@ fn Stairs.total_by_parcel(self, count: LotSize) -> Int {
 
 // As of `arrives`, the parcel at `index` has been warm for `warm + stairs.rise(index)` minutes. The
 // stairs are its origin's, since a lot is split by the minute at its other stops. `step` is a
-// position in Routes.
+// position in Routes, or on timetable routes, a count of the trucks that it has taken.
 pub data Lot {
   first: u32,
   count: u32,

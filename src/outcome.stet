@@ -89,6 +89,8 @@ pub data Outcome {
   pages: List<FiledPage>,
   warm_at_depot: List<i128>,
   warm_on_trucks: Int,
+  // For each link, how often a parcel's first choice was one of its trucks, and that was full.
+  left_behind: List<Int>,
   // How many parcels were delivered or stranded. Every Detail counts these.
   ended: Int = 0,
 }
@@ -99,6 +101,7 @@ pub fn Outcome.new(network: Network, detail: Detail) -> Outcome {
     pages: [],
     warm_at_depot: List.filled(network.depots.size, 0),
     warm_on_trucks: 0,
+    left_behind: List.filled(if network.routing is :timetable { network.links.size } else { 0 }, 0),
   }
 }
 
@@ -108,6 +111,7 @@ pub fn Outcome.warm_minutes(self) -> i128 { @warm_at_depot.sum() + @warm_on_truc
 pub fn Outcome.merge(edit self, take other: Outcome) {
   for depot, warm in other.warm_at_depot { @warm_at_depot[depot] += warm }
   @warm_on_trucks += other.warm_on_trucks
+  for link, parcels in other.left_behind { @left_behind[link] += parcels }
   @ended += other.ended
   @summary.merge(other.summary)
   @pages.append(take other.pages)
@@ -119,6 +123,6 @@ pub fn Outcome.check_all_ended(self, network: Network) {
 }
 
 pub fn Outcome.has_same_totals(self, other: Outcome) -> Bool {
-  (@summary, @warm_at_depot, @warm_on_trucks)
-    == (other.summary, other.warm_at_depot, other.warm_on_trucks)
+  (@summary, @warm_at_depot, @warm_on_trucks, @left_behind)
+    == (other.summary, other.warm_at_depot, other.warm_on_trucks, other.left_behind)
 }

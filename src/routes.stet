@@ -2,11 +2,15 @@
 //
 // A depot with only one link out, or only one in, leaves no choice there. So a route is a trunk
 // between two hubs, with at most one such spur at each end, and only the trunks need a search.
+//
+// Timetable routes have `journeys` to go by. There the fixed ones only show which parcels have no
+// route at all, and give an estimate of each depot's work.
 import parallel
 import ./counts { Counts }
+import ./journeys { Journeys }
 import ./network { Network, Refusal }
 
-const no_link = u32.max_value()
+pub const no_link = u32.max_value()
 
 // A depot's spurs, and the hubs at their far ends. Where it has no spur, it's its own hub.
 // `previous` is the depot that `hub_in` stands for.
@@ -28,6 +32,7 @@ pub type Routes {
   // How many parcels are routed over each link, whether or not they get that far.
   pub readonly parcels_per_link: List<Int>,
   pub readonly parcels_per_origin: List<Int>,
+  pub readonly journeys: Journeys?,
 }
 
 // The list begins with a route that has no trunk, for parcels that need at most a spur in.
@@ -53,7 +58,15 @@ pub inline fn Routes.link_at(self, step: u32, destination: Size) -> u32 {
 pub inline fn Routes.depth(self, step: u32) -> u32 { @steps[step].depth }
 
 pub spec fn Routes.uses(self, link: Size) -> Bool {
+  if @journeys is some(journeys) { return journeys.is_used.get(link) == true }
   @parcels_per_link.get(link) is some(parcels) and parcels != 0
+}
+
+// Whether any parcel may take the link.
+pub fn Routes.is_used(self, link: Size) -> Bool {
+  claim result == @uses(link)
+
+  if @journeys is some(journeys) { journeys.is_used[link] } else { @parcels_per_link[link] != 0 }
 }
 
 // Whether it has a choice of links both in and out.
@@ -88,6 +101,7 @@ pub fn Routes.plan(network: Network) -> Routes {
     first_step_by_trunk: Counts.new(hubs.trunk_count()),
     parcels_per_link: demand.per_spur(network, hubs),
     parcels_per_origin: demand.per_depot.map(flow => flow.sent + flow.sent_without_trunk),
+    journeys: if network.routing is :timetable { Journeys.plan(network) } else { none },
     hubs,
   }
 
