@@ -293,6 +293,40 @@ test "a parcel that's left behind chooses again" with scenarios {
   expect_output("history", full_trucks, expected)
 }
 
+test "the report counts each first choice that was full" with scenarios {
+  expected = """
+    Parcels: 7 (5 delivered, 2 stranded)
+    Flagged: 2 (warm for more than 60 minutes)
+    Warm minutes: 313 (44.7 for each parcel)
+
+    Warmest parcels
+      parcel  warm minutes  flagged  from  to  status
+      p/5               90  yes      a     c   stranded at a
+      q/2               88  yes      a     b   stranded at a
+
+    Where parcels were warm
+      place  warm minutes
+      a               306
+      c                 4
+
+    Left behind by full trucks
+      link    parcels
+      a -> c        4
+      a -> b        1
+
+    Promise traffic
+      thread  depots  trucks to others  messages  promise only
+      1            3                 0         0             0
+
+    Links that held threads back: none
+
+    """
+  with_tool(() => {
+    expect run_command("report - --threads 1 --top 2", input: full_trucks)
+      == CommandResult { stdout: expected }
+  })
+}
+
 test "timetable routes have their own refusals, and the usual ones" with scenarios {
   start = "limit 30\nroutes timetable\n"
   pair = start + "depot a rate 60\ndepot b rate 60\nparcels p a b at 0\n"

@@ -1,7 +1,7 @@
 // The report for planners: warm minutes, and then how the threads got on.
 import unicode
 import ./grouping { Grouping }
-import ./network { Network }
+import ./network { Link, Network }
 import ./outcome { Outcome, is_flagged }
 import ./summary { Summary }
 import ./threads { Hold, Run, ThreadStats }
@@ -10,14 +10,15 @@ import ./threads { Hold, Run, ThreadStats }
 pub fn report(network: Network, grouping: Grouping, run: Run, top: Size) -> Text {
   require run.threads.size == grouping.names.size
 
-  sections = [
+  var sections: List<Text> = [
     overview(network, run.outcome),
     warmest_parcels(network, run.outcome),
     warmest_places(network, run.outcome, top),
-    promise_traffic(network, grouping, run.threads),
-    holding_links(network, grouping, run.threads, top),
   ]
 
+  if network.routing is :timetable { sections.push(left_behind(network, run.outcome, top)) }
+  sections.push(promise_traffic(network, grouping, run.threads))
+  sections.push(holding_links(network, grouping, run.threads, top))
   sections.join("\n")
 }
 
@@ -75,6 +76,17 @@ fn warmest_places(network: Network, outcome: Outcome, top: Size) -> Text {
   section("Where parcels were warm", rows, [:left, :right])
 }
 
+fn left_behind(network: Network, outcome: Outcome, top: Size) -> Text {
+  counts = outcome.left_behind
+  links = List.filled_by(counts.size, link => link).filter(link => counts[link] > 0)
+  var rows: List<List<Text>> = [["link", "parcels"]]
+  for link in links.sorted_by(link => -counts[link]).first_items(top) {
+    rows.push([link_name(network, network.links[link]), "{counts[link]}"])
+  }
+
+  section("Left behind by full trucks", rows, [:left, :right])
+}
+
 fn promise_traffic(network: Network, grouping: Grouping, threads: [ThreadStats]) -> Text {
   var crossings = List.filled(threads.size, 0)
   for service in network.services {
@@ -106,7 +118,7 @@ fn holding_links(network: Network, grouping: Grouping, threads: [ThreadStats], t
   for (index, hold) in holds.first_items(top) {
     link = network.links[index]
     rows.push([
-      "{network.depots[link.from].name} -> {network.depots[link.to].name}",
+      link_name(network, link),
       grouping.names[grouping.group_of[link.to]],
       "{hold.count}",
       "{(hold.time.float_seconds() * 1000.0).to_fixed(2)} ms",
@@ -114,6 +126,10 @@ fn holding_links(network: Network, grouping: Grouping, threads: [ThreadStats], t
   }
 
   section("Links that held threads back", rows, [:left, :left, :right, :right])
+}
+
+fn link_name(network: Network, link: Link) -> Text {
+  "{network.depots[link.from].name} -> {network.depots[link.to].name}"
 }
 
 // The first row has the headings.

@@ -84,3 +84,34 @@ test "a network with nothing in it" {
 
     """
 }
+
+test "links that left as many behind go in the order of the file, and the others are left out" {
+  text = """
+    limit 5
+    routes timetable
+    depot a rate 6000 group all
+    depot b rate 6000 group all
+    depot c rate 6000 group all
+    truck c a at 5 travel 1
+    truck b c at 5 travel 1 holds 1
+    truck a b at 5 travel 1 holds 1
+    truck c b at 5 travel 1 holds 1
+    parcels p a b at 0 count 3
+    parcels q b c at 0 count 3
+    parcels r c b at 0 count 4
+    parcels s c a at 0 count 9
+    """
+  top_two = """
+
+    Left behind by full trucks
+      link    parcels
+      c -> b        3
+      b -> c        2
+
+    """
+  expect report_on(text, [ThreadStats {}], 9).contains(top_two + "  a -> b        2\n\nPromise")
+  expect report_on(text, [ThreadStats {}], 2).contains(top_two + "\nPromise")
+}
+
+expect report_on("limit 1\nroutes timetable", [], 10)
+  .contains("warm: none\n\nLeft behind by full trucks: none\n\nPromise")
