@@ -68,19 +68,22 @@ test "bad input is refused with a reason" with scenarios {
 type FewThreads = Int where 1 <= it <= 6
 
 test "the output matches a minute-by-minute model" (seed: Int, threads: FewThreads) with scenarios {
-  world = World.random(seed)
+  world = each(World.random(seed), World.random_by_timetable(seed))
   expected = world.expected()
   with_tool(() => {
     expect run_command("parcels - -j {threads}", input: world.file()).stdout == expected.parcels
     expect run_command("history - -j {threads}", input: world.file()).stdout == expected.history
 
-    report = run_command("report - -j {threads}", input: world.file()).stdout
+    report = run_command("report - -j {threads} --top 99", input: world.file()).stdout
     rows = expected.parcels.lines()[1..].map(row => row.split(',').list())
     stranded = rows.count(row => row[3] == "stranded")
     warm_minutes = rows.sum(row => row[6].to_int() else panic("the model writes a number"))
     expect report.contains(" ({rows.size - stranded} delivered, {stranded} stranded)\n")
     expect report.contains("\nFlagged: {rows.count(row => row[7] == "yes")} ")
     expect report.lines()[2].words().get(2) == "{warm_minutes}"
+
+    links = report.cut_text("\nPromise traffic").0.lines().filter(line => line.contains(" -> "))
+    expect links.map(line => line.words().list().join(" ")) == expected.left_behind
   })
 }
 

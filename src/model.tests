@@ -2,10 +2,17 @@
 // README.md and NOTES.md, and calls none of the program's code.
 import random
 
-data Site { rate: Int, is_chilled: Bool }
+data Site { rate: Int, is_chilled: Bool, transfer: Int? = none }
 data Trip { from: Int, to: Int, at: Int, travel: Int, holds: Int, is_chilled: Bool }
 data Order { from: Int, to: Int, at: Int, count: Int }
-pub type World { limit: Int, sites: List<Site>, trips: List<Trip>, orders: List<Order> }
+
+pub type World {
+  limit: Int,
+  sites: List<Site>,
+  trips: List<Trip>,
+  orders: List<Order>,
+  by_timetable: Bool = false,
+}
 
 // Times are drawn from a narrow range, so that many events share a minute.
 pub fn World.random(seed: Int) -> World {
@@ -33,10 +40,24 @@ pub fn World.random(seed: Int) -> World {
   World { limit: rng.below(15), sites, trips, orders }
 }
 
+// The same world, but on timetable routes. Some transfers are shorter than the sorting takes.
+pub fn World.random_by_timetable(seed: Int) -> World {
+  var world = World { ..World.random(seed), by_timetable: true }, rng = random.stream(seed, 2)
+  for edit site in world.sites {
+    if rng.chance(0.4) { site.transfer = 1 + rng.below(6) }
+  }
+
+  // With few minutes to leave in, a parcel is often turned away twice in one.
+  beat = [1, 1, 4][rng.below(3)]
+  for edit trip in world.trips { trip.at -= trip.at % beat }
+  world
+}
+
 pub fn World.file(self) -> Text {
   var text = "limit {@limit}\n"
   for i, site in @sites {
-    text.add("depot d{i} rate {site.rate}{mark(site.is_chilled)}\n")
+    transfer = if site.transfer is some(minutes) { " transfer {minutes}" } else { "" }
+    text.add("depot d{i} rate {site.rate}{mark(site.is_chilled)}{transfer}\n")
   }
 
   for trip in @trips {
@@ -48,7 +69,7 @@ pub fn World.file(self) -> Text {
     text.add("parcels p{i} d{order.from} d{order.to} at {order.at} count {order.count}\n")
   }
 
-  text
+  if @by_timetable { text + "routes timetable\n" } else { text }
 }
 
 fn mark(is_chilled: Bool) -> Str {
@@ -77,7 +98,39 @@ fn World.next_site(self, site: Int, goal: Int) -> Int {
   first?.to else panic("the ring reaches every site")
 }
 
-type Place = unsent | queued | docked(next: Int) | riding(trip: Int) | done
+fn World.transfer(self, site: Int) -> Int {
+  @sites[site].transfer else ((60 + @sites[site].rate - 1) / @sites[site].rate)
+}
+
+// The earliest arrival of the journeys that begin with that trip, and the fewest trips to make it.
+fn World.best_journey(self, first: Int, goal: Int) -> (Int, Int)? {
+  var last_trips: List<Trip> = [@trips[first]], endings = List<(Int, Int)>(), length = 1
+  while not last_trips.is_empty() {
+    for trip in last_trips {
+      if trip.to == goal { endings.push((trip.at + trip.travel, length)) }
+    }
+
+    last_trips = @trips.filter(next => last_trips.any(trip => {
+      trip.to != goal
+        and next.from == trip.to
+        and next.at >= trip.at + trip.travel + @transfer(trip.to)
+    }))
+
+    length += 1
+  }
+
+  endings.min()
+}
+
+// Only fixed routes have `docked`, and only timetable routes have the next two.
+type Place =
+  | unsent
+  | queued
+  | docked(next: Int)
+  | waiting(trip: Int)
+  | stuck
+  | riding(trip: Int)
+  | done
 
 // `ticket` rises each time that any parcel joins a line, so it gives the order of every line.
 data Carton {
@@ -89,14 +142,26 @@ data Carton {
   arrived: Int = 0,
   sorted: Int = 0,
   warm: Int = 0,
+  // The trips that have turned it away at this stop.
+  refusals: List<Int> = [],
+  // When its first best journey arrives, unless it has since been left behind or sorted too slowly.
+  due: Int? = none,
   history: Text = "",
   last_row: Text = "",
 }
 
-type Model { world: read World, cartons: List<Carton>, work_done: List<Int>, tickets: Int = 0 }
+type Model {
+  world: read World,
+  cartons: List<Carton>,
+  work_done: List<Int>,
+  tickets: Int = 0,
+  // The sites at the ends of each first choice that was full.
+  missed: List<(Int, Int)> = [],
+}
 
-// What the `parcels` and `history` commands should print.
-pub data Expected { parcels: Text, history: Text }
+// What the `parcels` and `history` commands should print, and the words of each row of the report's
+// "Left behind by full trucks".
+pub data Expected { parcels: Text, history: Text, left_behind: List<Text> }
 
 pub fn World.expected(self) -> Expected {
   var model = Model { world: self, cartons: [], work_done: List.filled(@sites.size, 0) }
@@ -110,10 +175,11 @@ pub fn World.expected(self) -> Expected {
   end = (@trips.map(trip => trip.at + trip.travel) + @orders.map(order => order.at)).max() else 0
   var now = 0
   while model.cartons.any(carton => carton.place != :done) {
+    model.turn_away(now)
     model.depart(now)
     model.arrive(now)
     if now >= end {
-      for i in model.line_of(carton => carton.place is :docked(_)) {
+      for i in model.line_of(carton => carton.place is :docked(_) | :stuck) {
         model.finish(i, "stranded", now)
       }
     }
@@ -128,6 +194,12 @@ pub fn World.expected(self) -> Expected {
       + model.cartons.map(carton => carton.last_row).join(""),
     history: "parcel,depot,arrived,sorted,status,minute,warm_minutes\n"
       + model.cartons.map(carton => carton.history).join(""),
+    left_behind: Set.of(@trips.map(trip => (trip.from, trip.to)))
+      .keys()
+      .map(link => (link, model.missed.count(other => other == link)))
+      .filter(((_, count)) => count > 0)
+      .sorted_by(((_, count)) => -count)
+      .map(((link, count)) => "d{link.0} -> d{link.1} {count}"),
   }
 }
 
@@ -144,13 +216,53 @@ fn Model.join(edit self, i: Int, place: Place) {
   @cartons[i].place = place
 }
 
+// It keeps its ticket.
+fn Model.choose(edit self, i: Int, now: Int) {
+  edit carton = @cartons[i]
+  var options = List<(Int, Int, Int, Int)>()
+  for number, trip in @world.trips {
+    if trip.from != carton.site or trip.at < now or carton.refusals.has(number) { continue }
+    if @world.best_journey(number, carton.order.to) is some((arrives, length)) {
+      options.push((arrives, length, trip.at, number))
+    }
+  }
+
+  carton.place = if options.min() is some(best) { :waiting(best.3) } else { :stuck }
+  if carton.history.is_empty() and carton.refusals.is_empty() { carton.due = options.min()?.0 }
+}
+
+// Each truck that's about to leave turns away those that it has no room for, until none has too
+// many.
+fn Model.turn_away(edit self, now: Int) {
+  var is_settled = false
+  while not is_settled {
+    is_settled = true
+    for number, trip in copy @world.trips {
+      if trip.at != now { continue }
+      for place, i in @line_of(carton => carton.place == :waiting(number)) {
+        if place < trip.holds { continue }
+        if @cartons[i].refusals.is_empty() { @missed.push((trip.from, trip.to)) }
+        @cartons[i].refusals.push(number)
+        @cartons[i].due = none
+        @choose(i, now)
+        is_settled = false
+      }
+    }
+  }
+}
+
 fn Model.depart(edit self, now: Int) {
   for number, trip in copy @world.trips {
     if trip.at != now { continue }
-    waiting = @line_of(carton => carton.site == trip.from and carton.place == :docked(trip.to))
+    waiting = @line_of(carton => {
+      carton.site == trip.from
+        and (carton.place == :docked(trip.to) or carton.place == :waiting(number))
+    })
+
     for i in waiting.first_items(trip.holds) {
       @record(i, "departed", now)
       @cartons[i].site = trip.to
+      @cartons[i].refusals.clear()
       @join(i, :riding(number))
     }
   }
@@ -170,7 +282,7 @@ fn Model.warm_up(edit self) {
     carton.warm += Int(match carton.place {
       :unsent | :done => false
       :queued => true
-      :docked(_) => not @world.sites[carton.site].is_chilled
+      :docked(_) | :waiting(_) | :stuck => not @world.sites[carton.site].is_chilled
       :riding(trip) => not @world.trips[trip].is_chilled
     })
   }
@@ -186,6 +298,12 @@ fn Model.sort(edit self, site: Int, now: Int) {
     goal = @cartons[i].order.to
     if site == goal {
       @finish(i, "delivered", now)
+    } else if @world.by_timetable {
+      edit carton = @cartons[i]
+      is_change = not carton.history.is_empty()
+      if is_change and now > carton.arrived + @world.transfer(site) { carton.due = none }
+      @join(i, :stuck)
+      @choose(i, now)
     } else {
       @join(i, :docked(@world.next_site(site, goal)))
     }
@@ -204,6 +322,7 @@ fn Model.record(edit self, i: Int, status: Str, now: Int) {
 fn Model.finish(edit self, i: Int, status: Str, now: Int) {
   @record(i, status, now)
   edit carton = @cartons[i]
+  if carton.due is some(due) { expect status == "delivered" and carton.arrived <= due }
   flag = if carton.warm > @world.limit { "yes" } else { "no" }
   carton.place = :done
   carton.last_row = "{carton.name},d{carton.order.from},d{carton.order.to},{status},d{carton.site},{now},{carton.warm},{flag}\n"
