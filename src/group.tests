@@ -64,8 +64,15 @@ fn run_shuffled(network: Network, grouping: Grouping, seed: Int) -> List<List<In
 }
 
 test "any grouping and any timing give a single thread's histories, with few messages" (seed: Int) {
-  // Only the second kind has trucks that repeat, and lots that are split.
-  network = network_file.parse(each(World.random(seed).file(), samples.random_file(seed)))
+  // Only the samples have trucks that repeat, and lots that are split.
+  network = network_file.parse(
+    each(
+      World.random(seed).file(),
+      samples.random_file(seed),
+      World.random_by_timetable(seed).file(),
+      samples.random_file_by_timetable(seed),
+    )
+  )
   var rng = random.stream(seed, 1)
   count = 1 + rng.below(5)
   group_of = network.depots.map(_ => Size(rng.below(count)))
@@ -124,7 +131,7 @@ test "a long quiet spell costs at most one message for each truck" (seed: Int) {
 
 test "a link that's on no route costs no messages" (seed: Int) {
   text = two_depots + "truck a b at 60 travel 1\ntruck b a at 0 travel 1 every 1 until 100"
-  expect run_named(text, seed) == [[0, 1], [0, 0]]
+  expect run_named(each("", "routes timetable\n") + text, seed) == [[0, 1], [0, 0]]
 }
 
 type Stray = off_timetable | own_truck | overtaken
@@ -133,6 +140,7 @@ test "a load that the receiver's timetable doesn't have stops the run" {
   stray = each(Stray.all)
   network = network_file.parse("""
     limit 5
+    routes {each("fixed", "timetable")}
     depot a rate 60 group west
     depot b rate 60 group east
     depot c rate 60 group east

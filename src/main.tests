@@ -103,6 +103,10 @@ test "the output matches the plain version's" (seed: Int, threads: FewThreads) w
   expect_plain_output(samples.random_file(seed), threads)
 }
 
+test "so does the output on timetable routes" (seed: Int, threads: FewThreads) with scenarios {
+  expect_plain_output(samples.random_file_by_timetable(seed), threads)
+}
+
 test "the file's groups get a thread each, unless --threads is given" with scenarios {
   grouped = sample.replace("rate 6000", "rate 6000 group east")
   with_tool(() => {
@@ -142,7 +146,7 @@ test "orders that span shelves give the plain version's output" with scenarios {
 }
 
 test "the example gives the plain version's output" with scenarios {
-  expect_plain_output(britain.utf8_lossy(), 3)
+  expect_plain_output(each("", "routes timetable\n") + britain.utf8_lossy(), 3)
 }
 
 // Runs a command on the file's own groups and on one thread, which have to print the same.

@@ -43,6 +43,18 @@ pub fn random_file(seed: Int) -> Text {
   text
 }
 
+// The same file, but on timetable routes, and with a transfer at some depots.
+pub fn random_file_by_timetable(seed: Int) -> Text {
+  var rng = random.stream(seed, 2), text = "routes timetable\n"
+  for line in random_file(seed).lines() {
+    has_transfer = line.starts_with("depot") and rng.chance(0.4)
+    minutes = pick(edit rng, [1, 2, 9, 40, 3000, 1_000_000_000])
+    text.add(if has_transfer { "{line} transfer {minutes}\n" } else { "{line}\n" })
+  }
+
+  text
+}
+
 const scraps: List<Text> = [
   "",
   " ",

@@ -64,7 +64,8 @@ test "the warm minutes of the places add up to those of the parcels" (seed: Int)
 
 // Each Detail has its own copy of the depots' loops, and `verify` runs only one of them.
 test "the run that verify compares is the one that the other commands make" (seed: Int) {
-  network = network_file.parse(samples.random_file(seed))
+  network =
+    network_file.parse(each(samples.random_file(seed), samples.random_file_by_timetable(seed)))
   routes = Routes.plan(network)
   var stops = List<Stop>(), ends = List<(u32, u64)>()
   one_group = network.depots.map(_ => Size(0))

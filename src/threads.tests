@@ -5,7 +5,8 @@ import ./single_thread
 import ./unpacked
 
 test "however the threads take turns, the histories are those of a single thread" {
-  network = network_file.parse(World.random(each(0..6)).file())
+  seed = each(0..6)
+  network = network_file.parse(each(World.random(seed), World.random_by_timetable(seed)).file())
   routes = Routes.plan(network)
   grouping = Grouping.balanced(network, routes, 3)
   threaded = simulate(only: [], () => run(network, routes, grouping, :histories).outcome)

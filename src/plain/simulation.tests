@@ -1,6 +1,7 @@
 // The program as it was before it was tuned: one thread, one list of every event, and one parcel at
 // a time. The tests compare the real program with it.
 import unicode
+import ./journeys { Journeys }
 import ./network_file
 import ./routes { Routes }
 import ./schedule { Network, Truck }
@@ -20,6 +21,10 @@ type Ending = departed | delivered | stranded
 // `step` is a position in Routes.
 data Parcel { number: Size, step: Size, warm: Int }
 data Waiting { parcel: Parcel, arrived: Int, sorted: Int }
+
+// A parcel that has chosen a truck. `ticket` gives the order in which parcels were sorted.
+data Chooser { waiting: Waiting, ticket: Int, truck: Size, refusals: List<Size> }
+
 data Stop { depot: Size, arrived: Int, sorted: Int, ending: Ending, ended: Int, warm: Int }
 
 type Depots {
@@ -31,6 +36,11 @@ type Depots {
   stops_by_parcel: List<List<Stop>>,
   warm_at_depot: List<Int>,
   warm_on_trucks: Int = 0,
+  // The rest are for timetable routes. Choosers are listed by the minute when their truck leaves.
+  journeys: Journeys,
+  choosers: Map<Int, List<Chooser>> = Map(),
+  tickets: Int = 0,
+  left_behind: List<Int>,
 }
 
 // Within a minute, events happen in this order.
@@ -59,10 +69,13 @@ fn simulate_all(network: Network, routes: Routes) -> Depots {
     docks: List.filled(network.links.size, Deque<Waiting>()),
     stops_by_parcel: List.filled(network.batches.sum(batch => Int(batch.count)), List<Stop>()),
     warm_at_depot: List.filled(network.depots.size, 0),
+    journeys: Journeys.new(network),
+    left_behind: List.filled(network.links.size, 0),
   }
 
   for Event { minute, kind, index } in events {
     match kind {
+      :departure if network.follows_timetable => depots.load_choosers(minute, edit loads)
       :departure => loads[index] = depots.load(network.trucks[index])
       :arrival => for parcel in loads[index] {
         depots.receive(network.links[network.trucks[index].link].to, minute, parcel)
@@ -95,25 +108,71 @@ fn Depots.receive(edit self, depot: Size, arrived: Int, parcel: Parcel) {
   rate = @network.depots[depot].parcels_per_hour
   @busy_until_tick[depot] = max(@busy_until_tick[depot], arrived * rate) + 60
   waiting = Waiting { parcel, arrived, sorted: @busy_until_tick[depot].ceil_div(rate) }
-  if @routes.link_at(parcel.step) is some(link) {
-    @docks[link].push_back(waiting)
-  } else {
+  if depot == @network.batch_of(parcel.number).destination {
     _ = @leave(depot, waiting, :delivered, waiting.sorted)
+  } else if @network.follows_timetable {
+    @tickets += 1
+    @choose(depot, waiting, @tickets, waiting.sorted, [])
+  } else {
+    @docks[@routes.link_at(parcel.step) else panic("a route ends at its destination")].push_back(
+      waiting
+    )
+  }
+}
+
+fn Depots.choose(
+  edit self,
+  depot: Size,
+  waiting: Waiting,
+  ticket: Int,
+  minute: Int,
+  refusals: [Size],
+) {
+  destination = @network.batch_of(waiting.parcel.number).destination
+  if @journeys.choose(depot, destination, minute, refusals) is some(truck) {
+    departs = @network.trucks[truck].departs
+    @choosers.get_or_insert(departs, []).push(Chooser { waiting, ticket, truck, refusals })
+  } else {
+    _ = @leave(depot, waiting, :stranded, max(@network.end_of_schedule(), waiting.sorted))
+  }
+}
+
+// Loads all of the trucks that leave in that minute, since a parcel may try several.
+fn Depots.load_choosers(edit self, minute: Int, edit loads: [List<Parcel>]) {
+  choosers = @choosers.swap_remove(minute) else return
+  for first_try in choosers.sorted_by(chooser => chooser.ticket) {
+    var tries: List<Chooser> = [first_try]
+    while tries is [Chooser { waiting, ticket, truck: index, refusals }] {
+      truck = @network.trucks[index]
+      depot = @network.links[truck.link].from
+      if loads[index].size < truck.capacity {
+        loads[index].push(@board(truck, waiting))
+      } else {
+        if refusals.is_empty() { @left_behind[truck.link] += 1 }
+        @choose(depot, waiting, ticket, minute, refusals + [index])
+      }
+
+      tries = @choosers.swap_remove(minute) else []
+    }
   }
 }
 
 fn Depots.load(edit self, truck: Truck) -> List<Parcel> {
-  warm_ride = if truck.is_chilled { 0 } else { truck.travel }
   var parcels = List<Parcel>()
   while parcels.size < truck.capacity and @docks[truck.link].first() is some(waiting) {
     if waiting.sorted > truck.departs { break }
     @docks[truck.link].pop_front()
-    warm = @leave(@network.links[truck.link].from, waiting, :departed, truck.departs)
-    parcels.push(Parcel { ..waiting.parcel, step: waiting.parcel.step + 1, warm: warm + warm_ride })
-    @warm_on_trucks += warm_ride
+    parcels.push(@board(truck, waiting))
   }
 
   parcels
+}
+
+fn Depots.board(edit self, truck: Truck, waiting: Waiting) -> Parcel {
+  warm_ride = if truck.is_chilled { 0 } else { truck.travel }
+  warm = @leave(@network.links[truck.link].from, waiting, :departed, truck.departs)
+  @warm_on_trucks += warm_ride
+  Parcel { ..waiting.parcel, step: waiting.parcel.step + 1, warm: warm + warm_ride }
 }
 
 // Ends a parcel's stop, and returns its warm minutes so far.
@@ -168,7 +227,8 @@ fn Depots.history(self) -> Text {
 }
 
 fn Depots.report(self, top: Size) -> Text {
-  [@overview(), @warmest_parcels(top), @warmest_places(top)].join("\n")
+  text = [@overview(), @warmest_parcels(top), @warmest_places(top)].join("\n")
+  if @network.follows_timetable { "{text}\n{@full_links(top)}" } else { text }
 }
 
 fn Depots.overview(self) -> Text {
@@ -216,6 +276,20 @@ fn Depots.warmest_places(self, top: Size) -> Text {
   var rows: List<List<Text>> = [["place", "warm minutes"]]
   for (name, warm) in places.first_items(top) { rows.push([name, "{warm}"]) }
   section("Where parcels were warm", rows)
+}
+
+fn Depots.full_links(self, top: Size) -> Text {
+  var counts = List<(Text, Int)>()
+  for index, link in @network.links {
+    counts.push(("{@name(link.from)} -> {@name(link.to)}", @left_behind[index]))
+  }
+
+  counts.retain(((_, count)) => count > 0)
+  counts.sort_with((a, b) => a.1 > b.1)
+
+  var rows: List<List<Text>> = [["link", "parcels"]]
+  for (name, count) in counts.first_items(top) { rows.push([name, "{count}"]) }
+  section("Left behind by full trucks", rows)
 }
 
 fn section(title: Str, rows: [List<Text>]) -> Text {
