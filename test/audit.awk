@@ -4,6 +4,7 @@
 #   awk -f audit.awk network.txt history.csv
 #
 # The file has to be like those of country.awk, with times in minutes and one line for each link.
+# On timetable routes, it doesn't check which truck a parcel chose.
 
 function refuse(why) {
   print "line " FNR ": " why ": " $0 > "/dev/stderr"
@@ -41,6 +42,7 @@ function note_missed(link, sorted, leaves,    departs) {
 
 NR == FNR {
   if ($1 == "limit") limit = $2
+  if ($1 == "routes") by_timetable = $2 == "timetable"
   if ($1 == "depot") {
     rate[$2] = field("rate")
     is_unchilled[$2] = $NF == "unchilled"
@@ -98,9 +100,9 @@ FNR == 1 {
     link = previous SUBSEP depot
     if (!(link in travel) || departed < first[link] || departed > last[link]) refuse("there's no such truck")
     if ((departed - first[link]) % every[link] || arrived != departed + travel[link]) refuse("there's no such truck")
-    if (distance[previous, goal] != travel[link] + distance[depot, goal]) refuse("there's a quicker way")
+    if (!by_timetable && distance[previous, goal] != travel[link] + distance[depot, goal]) refuse("there's a quicker way")
     if (++load[link, departed] > holds[link]) refuse("the truck was full")
-    note_missed(link, docked, departed)
+    if (!by_timetable) note_missed(link, docked, departed)
     warm += warm_ride[link]
   }
 

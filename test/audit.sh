@@ -27,6 +27,10 @@ awk -v regions=5 -v days=1 -f "$here/country.awk" | make_harder > standing.txt
 audit standing.txt
 grep -q ,stranded, endings.csv
 
+echo 'routes timetable' >> standing.txt
+audit standing.txt
+grep -q '^Left behind by full trucks$' report.txt
+
 awk -v regions=4 -v days=1 -v orders=40000 -f "$here/country.awk" | make_harder > single.txt
 audit single.txt
 
