@@ -38,8 +38,14 @@ pub fn Agenda.new(network: Network, is_own: [Bool], arrival_times: [Times]) -> A
   }
 }
 
+pub spec fn Agenda.next_at(self) -> Int {
+  min(min(@trucks.next_at(), @standing_times.next_at()), @singles.next_minute())
+}
+
 // Returns `end_of_time` if nothing is left.
 pub inline fn Agenda.next_minute(self) -> Int {
+  claim result == @next_at()
+
   min(min(@trucks.next_minute(), @standing_times.next_minute()), @singles.next_minute())
 }
 

@@ -40,6 +40,8 @@ pub fn Bookings.new(network: Network, journeys: Journeys, is_own: [Bool]) -> Boo
 
 // Chooses for the depot's next parcel, which is sorted in that minute.
 pub fn Bookings.choose(edit self, depot: u32, destination: u32, sorted: Int) -> Answer {
+  claim if result.offer is some(offer) { offer.departs >= sorted and offer.room > 0 }
+
   choices = @journeys.choices_at(depot, destination) else return Answer {}
   var progress = @progress.get((depot, destination)) else Progress {}
   first = choices.seek(edit progress.first_to_leave, at => @offer(depot, at).departs >= sorted)

@@ -40,7 +40,7 @@ pub type Depots {
   // One for each link. On timetable routes they have no trucks, and the next two do their work.
   docks: List<Dock>,
   bookings: Bookings?,
-  yard: Yard,
+  pub readonly yard: Yard,
   pub lanes: Lanes,
   pages: List<Page>,
   page_size: Size,
@@ -53,9 +53,12 @@ pub type Depots {
   claim every number, site in @sites { site.stands_for(@network.depots[number]) }
   claim @outcome.summary.warm_limit == @network.warm_limit
 
-// Each dock fills its own services' lanes, which have no lot on a later truck than the dock's.
+// Each dock fills its own services' lanes, which have no lot on a later truck than the dock's. Or
+// else the yard fills them all.
 pub spec fn Depots.is_sound(self) -> Bool {
   @lanes.is_sound()
+    and @yard.feeds(@lanes)
+    and (@yard.services.is_empty() or every dock in @docks { dock.is_spent() })
     and (every link, dock in @docks { dock.link == link and dock.timetable == @lanes.timetable })
     and every number, service in @lanes.timetable {
       @docks.get(service.link) is some(dock)
@@ -63,10 +66,13 @@ pub spec fn Depots.is_sound(self) -> Bool {
     }
 }
 
+spec fn Depots.is_at(self, minute: Int) -> Bool { @is_sound() and @yard.clock == minute }
+
 // Whether all that has happened to the lanes is that lots were put on trucks that leave after
 // `minute`. A lot never makes a truck that leaves in the minute when it arrives.
 pub spec fn Depots.has_loaded(self, earlier: Depots, minute: Int) -> Bool {
   @is_sound()
+    and @yard.clock == earlier.yard.clock
     and @lanes.has_same_plan(earlier.lanes)
     and every number in 0..@lanes.all.size { @lanes.kept_front(earlier.lanes, number, minute) }
 }
@@ -81,28 +87,40 @@ pub spec fn Depots.has_unloaded(self, earlier: Depots, minute: Int) -> Bool {
 }
 
 spec fn Depots.has_same_trucks(self, earlier: Depots) -> Bool {
-  identical(@lanes, earlier.lanes) and identical(@docks, earlier.docks)
+  identical(@lanes, earlier.lanes)
+    and identical(@docks, earlier.docks)
+    and identical(@yard, earlier.yard)
 }
 
-// Whether the agenda has every truck that has a lot for these depots.
+// Whether the agenda has every truck that has a lot for these depots, and the yard has no lot for a
+// truck that leaves by its next minute.
 pub spec fn Depots.follows(self, agenda: Agenda) -> Bool {
   @is_sound()
     and agenda.is_sound()
     and agenda.trucks.all == @lanes.arrival_times
     and @lanes.are_due_after(agenda.done)
+    and (@yard.is_empty() or @yard.clock == agenda.next_at())
 }
 
 // Only the depots that `is_own` marks are simulated.
 pub fn Depots.new(network: Network, routes: Routes, is_own: [Bool], detail: Detail) -> Depots {
   from network, routes
   claim result.lanes.is_for(network, routes, is_own) and result.lanes.is_fresh(network)
-  claim result.is_sound()
+  claim result.is_sound() and result.yard.is_empty()
   claim identical(result.network, network) and result.end_of_schedule == network.end_of_schedule()
 
   lanes = Lanes.new(network, routes, is_own)
   var docks = List.filled_by(network.links.size, link => Dock.new(link, lanes.timetable))
   var from_yard = List<Service?>()
   for lane, number in lanes.services {
+    invariant if routes.journeys is none {
+      from_yard.is_empty()
+    } else {
+      from_yard.size == lane and every dock in docks { dock.is_spent() }
+    }
+
+    invariant every at, own in from_yard { own is none or own == lanes.timetable[at] }
+
     service = network.services[number]
     leaves_here = is_own[network.links[service.link].from]
     if routes.journeys is not none {
@@ -150,7 +168,7 @@ pub fn Depots.new(network: Network, routes: Routes, is_own: [Bool], detail: Deta
 // network, so this checks that the truck is one that the lane expects.
 pub fn Depots.receive(edit self, service: Size, arrives: u32, lots: [Lot]) {
   proved require @is_sound(), every lot in lots { lot.is_sound() and lot.arrives == arrives }
-  claim @is_sound() and @lanes.has_same_plan(old @lanes)
+  claim @is_sound() and @lanes.has_same_plan(old @lanes) and identical(@yard, old @yard)
   claim every number, lane in @lanes.all {
     lane.first_arrival() == (old @lanes).all[number].first_arrival()
       or (number < @lanes.arrival_times.size and lane.first_arrival() == arrives)
@@ -206,12 +224,13 @@ const for_verify = Work { totals: true, stops: true, visits: true }
 // Handles the agenda's next minute, and returns how many events it had.
 pub fn Depots.handle_minute(edit self, edit agenda: Agenda) -> Int {
   proved require @follows(agenda)
-  claim agenda.done == (old agenda).next_minute()
+  claim agenda.done == (old agenda).next_minute() and @yard.clock >= agenda.done
 
   // No lot that arrives in this minute is left, and none arrives earlier.
   claim @follows(agenda) and @has_unloaded(old self, agenda.done)
 
   var count = 0
+  @yard.begin(agenda.next_minute())
   agenda.take_minute((minute, arrivals, hand_ins) => {
     if @bookings is none {
       @unload_all(minute, arrivals)
@@ -260,7 +279,7 @@ simd fn Depots.unload_all(edit self, minute: u32, arrivals: [Event]) {
 
 // Whether no lot is overdue, and those that are due are all on these trucks.
 spec fn Depots.awaits_only(self, minute: Int, arrivals: [Event]) -> Bool {
-  @is_sound()
+  @is_at(minute)
     and @lanes.are_due_after(minute - 1)
     and (every arrival in arrivals { arrival.id < @lanes.arrival_times.size })
     and every number in 0..@lanes.arrival_times.size {
@@ -287,7 +306,7 @@ inline fn Depots.unload_each(edit self, minute: u32, arrivals: [Event], work: Wo
 }
 
 simd fn Depots.hand_in_all(edit self, minute: u32, hand_ins: [HandIn]) {
-  proved require @is_sound()
+  proved require @is_at(minute)
   claim @has_loaded(old self, minute)
 
   match @detail {
@@ -299,7 +318,7 @@ simd fn Depots.hand_in_all(edit self, minute: u32, hand_ins: [HandIn]) {
 }
 
 inline fn Depots.hand_in_each(edit self, minute: u32, hand_ins: [HandIn], work: Work) {
-  proved require @is_sound()
+  proved require @is_at(minute)
   claim @has_loaded(old self, minute)
 
   for hand_in in hand_ins { @hand_in(minute, hand_in, work) }
@@ -307,7 +326,7 @@ inline fn Depots.hand_in_each(edit self, minute: u32, hand_ins: [HandIn], work: 
 
 // Cuts a hand-in into lots, one for each truck that it needs, or more if they'd be too large.
 inline fn Depots.hand_in(edit self, minute: u32, hand_in: HandIn, work: Work) {
-  proved require @is_sound()
+  proved require @is_at(minute)
   claim @has_loaded(old self, minute)
 
   HandIn { first_parcel, count, origin, destination, .. } = hand_in
@@ -349,6 +368,11 @@ inline fn Depots.choose(
 }
 
 fn Depots.choose_by_timetable(edit self, depot: u32, destination: u32, sorted: Int) -> Choice {
+  claim @has_same_trucks(old self) and @sites == old @sites
+  claim if result.truck is some(truck) {
+    @yard.serves(truck) and truck.departs >= sorted and result.room > 0
+  }
+
   edit bookings = @bookings else panic("timetable routes have bookings")
   Answer { offer, full_link } = bookings.choose(depot, destination, sorted)
   Offer { service, departs, position, room } = offer else return Choice { full_link }
@@ -368,6 +392,15 @@ inline fn Depots.load(
   truck: Truck,
   work: Work,
 ) {
+  proved require lot.is_sound(), lot.arrives == truck.departs + truck.travel
+  proved require if work.by_timetable {
+    @yard.serves(truck) and truck.departs > @yard.clock
+  } else {
+    @lanes.all.get(truck.lane) is some(lane)
+      and lot.arrives >= lane.latest
+      and lane.has_truck(lot.arrives)
+  }
+
   if work.by_timetable {
     edit bookings = @bookings else panic("timetable routes have bookings")
     bookings.fill(depot, choice.position, lot.count)
@@ -384,12 +417,12 @@ inline fn Depots.count_left_behind(edit self, choice: Choice, count: u32, work: 
 
 // Sorts as much of a lot as goes on one truck from its origin, and returns how many parcels went.
 inline fn Depots.send_off(edit self, depot: u32, lot: Lot, link: u32, work: Work) -> u32 {
-  proved require @is_sound(), lot.is_sound(), lot.warm == 0, lot.stairs == flat
+  proved require @is_at(lot.arrives), lot.is_sound(), lot.warm == 0, lot.stairs == flat
   claim @has_loaded(old self, lot.arrives) and 1 <= result <= lot.count
   claim @sites[depot].sorter.has_sorted((old @sites)[depot].sorter, lot.arrives, result)
 
-  spec before = @sites[depot]
   turn = @sites[depot].sorter.next_turn(lot.arrives)
+  spec before = @sites[depot]
   sorted = lot.arrives + turn.queued
   choice = @choose(depot, lot, link, sorted, work)
   edit site = @sites[depot]
@@ -477,8 +510,10 @@ fn Depots.deliver_at_origin(edit self, lot: Lot, work: Work) -> u32 {
 }
 
 inline fn Depots.unload(edit self, minute: u32, number: u32, work: Work) {
-  proved require @is_sound(), number < @lanes.all.size, @lanes.all[number].first_arrival() >= minute
-  claim @is_sound()
+  proved require @is_at(minute),
+    number < @lanes.all.size,
+    @lanes.all[number].first_arrival() >= minute
+  claim @is_at(minute)
     and @lanes.has_same_plan(old @lanes)
     and @lanes.all[number].first_arrival() > minute
   claim every other in 0..@lanes.all.size {
@@ -513,7 +548,7 @@ inline fn Depots.unload(edit self, minute: u32, number: u32, work: Work) {
 // them on their next trucks. A lot has room for only its origin's stairs, so it can't span two
 // minutes here.
 inline fn Depots.pass_on(edit self, edit lane: Lane, minute: u32, work: Work) {
-  proved require @is_sound(), lane.first_arrival() == minute
+  proved require @is_at(minute), lane.first_arrival() == minute
   claim @has_loaded(old self, minute) and lane.is_drained_from(old lane)
 
   depot = lane.to

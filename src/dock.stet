@@ -90,6 +90,7 @@ fn leaves_before(a: Truck, b: Truck) -> Bool { (a.departs, a.exit) < (b.departs,
 
 pub fn Dock.new(link: Size, timetable: ProofOnly<List<Service>>) -> Dock {
   claim result.link == link and result.timetable == timetable and result.is_unused()
+  claim result.is_spent()
 
   Dock { link: proof_only(link), timetable }
 }

@@ -29,10 +29,13 @@ pub type Group {
     @depots.lanes.all.get(number) is some(lane)
       and every lot in lane.lots { lot.arrives >= @inbox.clock }
   }
+  // No lot is still in the yard once the clock has reached its truck's departure.
+  claim @depots.yard.holds_only_after(@inbox.clock)
 
 spec fn Group.is_sound(self) -> Bool {
   @depots.follows(@agenda)
     and @depots.lanes.are_due_after(@inbox.clock - 1)
+    and (@depots.yard.is_empty() or @inbox.clock <= @depots.yard.clock)
     and @agenda.done < @inbox.horizon.minute
     and every neighbor in @neighbors { neighbor.keeps_up(@depots.lanes, @inbox.clock) }
 }
@@ -281,7 +284,7 @@ pub fn Group.advance(edit self, effort: Int) -> Progress {
 
   // A group that has finished has unloaded every lot.
   claim if result is :finished {
-    every number in 0..@depots.lanes.arrival_times.size {
+    @depots.yard.is_empty() and every number in 0..@depots.lanes.arrival_times.size {
       @depots.lanes.all[number].lots.is_empty()
     }
   }

@@ -21,6 +21,38 @@ pub type Yard {
   waiting: Heap<Waiting> = Heap(),
   tickets: Int = 0,
 }
+  claim are_waiting(@waiting.items(), @services, @clock)
+
+// Whether each lot is for a truck that's on the timetable, and that leaves after that minute.
+spec fn are_waiting(items: [Waiting], services: [Service?], minute: Int) -> Bool {
+  is_heap(items, goes_before) and every item in items {
+    item.departs > minute
+      and item.lot.is_sound()
+      and services.get(item.lane) is some(some(service))
+      and service.departures.has(item.departs)
+      and item.lot.arrives == item.departs + service.travel
+  }
+}
+
+// Whether its lanes are those of its services, and have no lot on a truck that leaves after its
+// clock.
+pub spec fn Yard.feeds(self, lanes: Lanes) -> Bool {
+  every number, own in @services {
+    if own is some(service) {
+      lanes.all.get(number) is some(lane)
+        and lane.service == service
+        and lane.latest <= @clock + service.travel
+    }
+  }
+}
+
+pub spec fn Yard.holds_only_after(self, minute: Int) -> Bool {
+  every item in @waiting.items() { item.departs > minute }
+}
+
+pub spec fn Yard.serves(self, truck: Truck) -> Bool {
+  @services.get(truck.lane) is some(some(service)) and truck.runs(service)
+}
 
 pub fn Yard.new(take services: List<Service?>) -> Yard { Yard { services } }
 
@@ -30,12 +62,19 @@ pub fn Yard.fills(self, lane: Size) -> Bool { @services.get(lane) is some(some(_
 
 // Returns none unless it's on the timetable of a lane that's filled from here.
 pub inline fn Yard.truck(self, lane: Size, departs: u32) -> Truck? {
+  claim if result is some(truck) {
+    @serves(truck) and truck.departs == departs and truck.lane == lane
+  }
+
   service = try @services[lane]
   if not service.departures.includes(departs) { return none }
   Truck { ..Truck.first_of(service, lane), departs }
 }
 
 pub fn Yard.add(edit self, truck: Truck, lot: Lot) {
+  proved require @serves(truck), truck.departs > @clock
+  proved require lot.is_sound(), lot.arrives == truck.departs + truck.travel
+
   @waiting.push(
     Waiting { departs: truck.departs, lane: truck.lane, ticket: @tickets, lot },
     goes_before,
@@ -43,11 +82,39 @@ pub fn Yard.add(edit self, truck: Truck, lot: Lot) {
   @tickets += 1
 }
 
+// Begins a minute. The clock is there already, unless it's the first.
+pub inline fn Yard.begin(edit self, minute: Int) {
+  require minute >= @clock
+  proved require @is_empty() or minute == @clock
+
+  @clock = minute
+}
+
 // Moves the lots of the trucks that leave by that minute to their lanes.
 pub fn Yard.release(edit self, minute: Int, edit lanes: Lanes) {
   require minute >= @clock
+  proved require lanes.is_sound(), @feeds(lanes)
+  claim @clock == minute and @feeds(lanes) and @services == old @services
+  claim lanes.is_sound() and lanes.has_same_plan(old lanes)
+  claim every number in 0..lanes.all.size { lanes.kept_front(old lanes, number, old @clock) }
+  claim if @services.is_empty() { identical(lanes, old lanes) }
 
   while @waiting.peek() is some(next) and next.departs <= minute {
+    invariant are_waiting(@waiting.items(), @services, @clock)
+    invariant lanes.is_sound() and lanes.has_same_plan(old lanes)
+    invariant every number in 0..lanes.all.size { lanes.kept_front(old lanes, number, @clock) }
+    invariant if @services.is_empty() { identical(lanes, old lanes) }
+
+    // No lot that's still here leaves before one that has joined a lane.
+    invariant every number, own in @services {
+      if own is some(service) {
+        lanes.all.get(number) is some(lane)
+          and lane.service == service
+          and lane.latest <= minute + service.travel
+          and every item in @waiting.items() { lane.latest <= item.departs + service.travel }
+      }
+    }
+
     lanes.all[next.lane].add(next.lot)
     @waiting.pop(goes_before)
   }
