@@ -26,6 +26,31 @@ pub type Bookings {
   // By depot and destination.
   progress: Map<(u32, u32), Progress> = Map(),
 }
+  // No truck is given more than it holds.
+  claim every depot, counts in @loads {
+    every position, count in counts { count <= capacity(@network, @journeys, depot, position) }
+  }
+
+spec fn capacity(network: Network, journeys: Journeys, depot: Int, position: Int) -> Int {
+  trip = journeys.trip_at(depot, position) else return 0
+  network.services.get(trip.service)?.capacity else 0
+}
+
+pub spec fn Bookings.load_of(self, depot: Int, position: Int) -> Int {
+  counts = @loads.get(depot) else return 0
+  counts.get(position) else 0
+}
+
+pub spec fn Bookings.room_on(self, depot: Int, position: Int) -> Int {
+  capacity(@network, @journeys, depot, position) - @load_of(depot, position)
+}
+
+// Whether the offer has the service, the time and the room of the truck at its position.
+pub spec fn Bookings.is_true(self, depot: Int, offer: Offer) -> Bool {
+  @journeys.trip_at(depot, offer.position) is some(trip)
+    and (offer.service, offer.departs) == (trip.service, trip.departs)
+    and offer.room == @room_on(depot, offer.position)
+}
 
 // Only the depots that `is_own` marks can book.
 pub fn Bookings.new(network: Network, journeys: Journeys, is_own: [Bool]) -> Bookings {
@@ -40,7 +65,11 @@ pub fn Bookings.new(network: Network, journeys: Journeys, is_own: [Bool]) -> Boo
 
 // Chooses for the depot's next parcel, which is sorted in that minute.
 pub fn Bookings.choose(edit self, depot: u32, destination: u32, sorted: Int) -> Answer {
-  claim if result.offer is some(offer) { offer.departs >= sorted and offer.room > 0 }
+  claim if result.offer is some(offer) {
+    @is_true(depot, offer) and offer.departs >= sorted and offer.room > 0
+  }
+
+  claim @loads == old @loads
 
   choices = @journeys.choices_at(depot, destination) else return Answer {}
   var progress = @progress.get((depot, destination)) else Progress {}
@@ -66,5 +95,13 @@ inline fn Bookings.offer(self, depot: u32, position: u32) -> Offer {
 }
 
 pub inline fn Bookings.fill(edit self, depot: u32, position: u32, count: u32) {
+  proved require count <= @room_on(depot, position)
+  claim every other: Size {
+    every at: Size {
+      @load_of(other, at)
+        == (old self).load_of(other, at) + if other == depot and at == position { count } else { 0 }
+    }
+  }
+
   @loads[depot][position] += count
 }

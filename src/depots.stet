@@ -370,7 +370,10 @@ inline fn Depots.choose(
 fn Depots.choose_by_timetable(edit self, depot: u32, destination: u32, sorted: Int) -> Choice {
   claim @has_same_trucks(old self) and @sites == old @sites
   claim if result.truck is some(truck) {
-    @yard.serves(truck) and truck.departs >= sorted and result.room > 0
+    @yard.serves(truck)
+      and truck.departs >= sorted
+      and result.room > 0
+      and @has_room(depot, result.position, result.room)
   }
 
   edit bookings = @bookings else panic("timetable routes have bookings")
@@ -380,6 +383,10 @@ fn Depots.choose_by_timetable(edit self, depot: u32, destination: u32, sorted: I
   truck = @yard.truck(lane, departs)
   if truck is none or @lanes.services[lane] != service { panic("a chosen truck has no lane") }
   Choice { truck, room, position, full_link }
+}
+
+spec fn Depots.has_room(self, depot: Int, position: Int, count: Int) -> Bool {
+  @bookings is some(bookings) and count <= bookings.room_on(depot, position)
 }
 
 // Puts a lot on the truck that was just chosen for it.
@@ -394,7 +401,9 @@ inline fn Depots.load(
 ) {
   proved require lot.is_sound(), lot.arrives == truck.departs + truck.travel
   proved require if work.by_timetable {
-    @yard.serves(truck) and truck.departs > @yard.clock
+    @yard.serves(truck)
+      and truck.departs > @yard.clock
+      and @has_room(depot, choice.position, lot.count)
   } else {
     @lanes.all.get(truck.lane) is some(lane)
       and lot.arrives >= lane.latest

@@ -22,7 +22,15 @@ pub fn Journeys.choices_at(self, depot: Size, destination: Size) -> read Choices
   @choices[destination].get(depot)
 }
 
+pub spec fn Journeys.trip_at(self, depot: Int, position: Int) -> Trip? {
+  numbers = try @timetable.by_depot.get(depot)
+  number = try numbers.get(position)
+  @timetable.trips.get(number)
+}
+
 pub inline fn Journeys.departure(self, depot: Size, position: Size) -> Trip {
+  claim result == @trip_at(depot, position)
+
   @timetable.trips[@timetable.by_depot[depot][position]]
 }
 
