@@ -93,6 +93,8 @@ fn list_choices(
   origins: Set<Size>,
   edit is_service_used: [Bool],
 ) -> Map<Size, Choices> {
+  proved require scores.is_known_from(0)
+
   depot_count = timetable.by_depot.size
   var is_reached = List.filled(depot_count, false), departed = List<u32>.filled(depot_count, 0)
   var candidates = List.filled(depot_count, List<Candidate>())
