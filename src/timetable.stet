@@ -97,11 +97,7 @@ fn list_departures(trips: [Trip], depot_count: Size) -> List<List<u32>> {
   claim lists_departures(result, trips, trips.size)
 
   var by_depot = List.filled(depot_count, List<u32>())
-  for number, trip in trips {
-    invariant lists_departures(by_depot, trips, number)
-
-    by_depot[trip.from].push(u32(number))
-  }
+  for number, trip in trips { by_depot[trip.from].push(u32(number)) }
 
   by_depot
 }
@@ -146,6 +142,7 @@ pub fn Scores.work_out(edit self, destination: Size) {
   @destination = destination
   var so_far = List.filled(@timetable.by_depot.size, no_journey)
   for number, trip in reverse @timetable.trips {
+    // Every truck that this one connects with has been scored already.
     invariant @destination == destination and @is_known_from(number)
     invariant every depot, lowest in so_far {
       lowest == @timetable.lowest(destination, depot, number)

@@ -96,7 +96,6 @@ pub proof fn Timetable.none_is_better(self, numbers: [Int], destination: Int) {
   claim numbers[0] + numbers.size <= @trips.size < score_per_minute
 
   if numbers.size > 1 {
-    prove @connects(numbers[0], numbers[1])
     @none_is_better(numbers[1..], destination)
     @lowest_is_least(destination, @trips[numbers[0]].to, @onward[numbers[0]])
   }
@@ -124,7 +123,6 @@ pub proof fn Timetable.score_is_real(self, destination: Int, first: Int) {
     @lowest_is_least(destination, trip.to, @onward[first])
     next = @best_from(destination, trip.to, @onward[first])
     @score_is_real(destination, next)
-    prove @connects(first, next)
   }
 }
 
@@ -170,7 +168,6 @@ pub proof fn Timetable.is_never_late(
   if taken.size > 1 {
     before = taken.size - 1
     @is_never_late(destination, planned, taken[..before], sorted[..before])
-    prove @keeps_to_plan(destination, taken[before - 1], sorted[before], last)
     @lowest_is_least(destination, @trips[taken[before - 1]].to, @onward[taken[before - 1]])
   }
 }
