@@ -7,7 +7,7 @@ Simulates a chilled parcel network, to find how long parcels sit outside refrige
 
 | Command | What it prints |
 |-|-|
-| `report FILE` | Warm minutes, promise traffic and the links that held threads back. `--top N` sets the rows in each ranking |
+| `report FILE` | Warm minutes, promise traffic and the links that held threads back, and on timetable routes, the links whose full trucks left parcels behind. `--top N` sets the rows in each ranking |
 | `parcels FILE` | Every parcel's warm minutes and flag, as CSV |
 | `history FILE` | Every parcel's stops, as CSV |
 | `verify FILE` | Whether every history matches a single-threaded run |
@@ -27,13 +27,18 @@ The exit code is 1 if `verify` finds a difference, 2 for input that's refused, a
 | Line | It needs | It may have |
 |-|-|-|
 | `limit MINUTES` | | |
-| `depot NAME` | `rate`, in parcels an hour | `group NAME`, `unchilled` |
+| `routes fixed` (the default) or `routes timetable` | | |
+| `depot NAME` | `rate`, in parcels an hour | `group NAME`, `unchilled`, `transfer` |
 | `truck FROM TO` | `at`, `travel` | `every` with `until`, `holds` (otherwise no limit), `unchilled` |
 | `parcels NAME FROM TO` | `at` | `every` with `until`, `count` (otherwise 1) |
 
-A time is a number of minutes, or H:MM, and the second day begins at 24:00. The CSV files give times in minutes. A depot's line comes before any that use it. A line ends with LF or CR LF, and a comment that goes on past a CR is refused.
+A time is a number of minutes, or H:MM, and the second day begins at 24:00. The CSV files give times in minutes. A depot's line comes before any that use it, and the `routes` line may be anywhere. A line ends with LF or CR LF, and a comment that goes on past a CR is refused.
 
-At each depot, including its first and last, a parcel queues for the one sorter, and is **warm** until the end of the minute in which it's sorted. Then it waits for the first truck with room, along the route with the least travel time. The wait is warm only at an `unchilled` depot, and the ride only in an `unchilled` truck. A parcel with no truck left is **stranded**, and its wait is counted up to the last scheduled arrival or hand-in.
+At each depot, including its first and last, a parcel queues for the one sorter, and is **warm** until the end of the minute in which it's sorted. Then it waits for a truck. The wait is warm only at an `unchilled` depot, and the ride only in an `unchilled` truck. A parcel with no truck left is **stranded**, and its wait is counted up to the last scheduled arrival or hand-in.
+
+On **fixed routes**, a parcel takes the first truck with room along the route with the least travel time, whenever that leaves.
+
+On **timetable routes**, it chooses the truck that starts the journey which arrives earliest. It chooses afresh at each depot, and again if its truck is full. A journey allows a depot's `transfer` time between two trucks. That defaults to the time to sort one parcel there, rounded up to whole minutes. A file with more than ten million trucks, counting repeats, is refused. NOTES.md has these rules in full.
 
 A link may have no travel time, but a loop of such links is refused. So are parcels with no route. NOTES.md has the rules for ties.
 
@@ -47,6 +52,7 @@ Promises travel with the loads, and a message is sent only when it promises more
 
 - Parcels move in lots of up to 64, which are split only where their parcels part (src/lot.stet).
 - A lot is given its truck when it reaches a depot, so a departure isn't an event (src/dock.stet). It then waits in that service's queue until it's unloaded (src/lanes.stet).
+- On timetable routes, one pass over the trucks finds every best journey to a destination (src/timetable.stet). That leaves each depot with one list of choices for it (src/journeys.stet), which its parcels go through just once (src/bookings.stet). Lots may then get a service's trucks out of order, so they wait in src/yard.stet first.
 - The repeats of an `every` are worked out as they come due (src/repeats.stet).
 - The file is read in pieces, side by side (src/pieces.stet), with a short cut for lines that are written in the usual way (src/quick_lines.stet).
 - A lot's stop is kept in one word (src/journal.stet), and the cores turn those into rows a few thousand parcels at a time (src/tables.stet).
@@ -68,8 +74,15 @@ The proofs are about calls that return, so they don't show that a run never stop
 
 **Proved, of time** (src/group.stet, src/depots.stet). These rely on the first three checks below:
 - A group's clock never passes a promise that it holds, or a lot that's on its way to one of its depots. It handles a minute only when every promise is past it.
+- On timetable routes, no lot is still in the yard once the clock has reached its truck's departure. That the yard keeps one truck's lots in order is only tested.
 - A lot is unloaded only in the minute when its truck arrives, and none is left over from that minute. That truck is on the timetable, and a lane gives its lots back in the order that they went in.
-- Every parcel leaves the sorter in a later minute than it arrived, and no later than its truck leaves. That's the minute in which the sorter would finish it, however its lot is split. Which parcel goes first, and that it gets the first truck with room, are only tested.
+- Every parcel leaves the sorter in a later minute than it arrived, and no later than its truck leaves. That's the minute in which the sorter would finish it, however its lot is split. Which parcel goes first, and that it gets the right truck, are only tested.
+
+**Proved, of timetable routes** (src/timetable.stet, src/bookings.stet):
+- The arrival and the count of trucks that are worked out for a truck are those of a real journey that it starts, with the network's transfers, and no journey that it starts is better. Listing the trucks from the file's lines is only tested.
+- A truck counts as worth taking exactly when it starts a journey, and no truck that leaves its depot later starts a better one. That parcels board only those trucks, and try them in the right order, is only tested.
+- If a parcel is sorted within the transfer at each change, and then takes a best truck, it always has a journey, and arrives no later than any that its first truck starts. That a parcel which isn't left behind does take a best truck is only tested.
+- No truck is booked for more parcels than it holds. That a lot rides the truck that was booked for it is only tested, and so is the room on fixed routes' trucks.
 
 **Proved, of warm minutes** (src/warmth.stet):
 - The rates, the `unchilled` marks of depots and the limit that are used below are the network's own, and so is the end of the schedule. That a lot is at the right depot is only tested.
@@ -79,7 +92,7 @@ The proofs are about calls that return, so they don't show that a run never stop
 - A stop or a finish that's packed into a page reads back exactly, except for a delivery's depot, which its order gives. Filing the pages, and gathering a shelf from them, are only tested.
 
 **Checked on every run,** which stops if a check fails:
-- Each message that's received keeps its sender's last promise. Each of its trucks is on the receiver's timetable, and is no earlier than those that are waiting in its lane.
+- Each message that's received keeps its sender's last promise. Each of its trucks is on the receiver's timetable, and is no earlier than those that are waiting in its lane. On timetable routes, each truck that's chosen is on the timetable too.
 - Hand-ins come in order of time, and a clock never goes back.
 - No lot goes back into the lane that it came by, and none is left in a lane at the end.
 - As many parcels end as were handed in. `parcels` and `history` also check that they end each parcel once, in order.
@@ -89,16 +102,16 @@ The proofs are about calls that return, so they don't show that a run never stop
 - It compares every stop exactly, along with a 64-bit fingerprint of the stop's depot, time of arrival and warm minutes, and then the totals. It's proved that two pages of those pass exactly when they're equal. Pairing the pages is only tested.
 - Its two runs share their code for depots and routes, so it can only find a difference that the threads make. It prints no tables, and has its own copy of the depots' loops. A test compares that copy with those of the other commands.
 
-**Only tested:**
+**Only tested,** on both kinds of routes:
 - Histories match a single-threaded run, and every run ends, with random groups, delays and orders of threads, and with a million parcels on real threads.
-- Histories, warm minutes and flags match a separate minute-by-minute model, on small random networks.
+- Histories, warm minutes, flags and the counts of parcels left behind match a separate minute-by-minute model, on small random networks.
 - The CSV files, the report's totals and rankings, and the refusals match the plain version's, on random and damaged files and on the example.
-- On two networks of over 100,000 parcels each, test/audit.sh checks every row of the history against the timetable, the routes, the sorters' rates and the rule for warm minutes, with none of the program's code. It then holds `parcels` and the report's totals to that.
+- On two networks of over 100,000 parcels each, test/audit.sh checks every row of the history against the timetable, the routes, the sorters' rates and the rule for warm minutes, with none of the program's code. It then holds `parcels` and the report's totals to that. It audits one of them on timetable routes too, all but the choice of trucks.
 - Reading the file, routes, grouping and the rest of the report.
 
 ## Size
 
-These are for 1,000 depots on four threads, with the output thrown away. The times vary by about 30%. Through a pipe or to a disk, writing it takes longer than the rest: the history of the standing orders is 3.2 GB.
+These are for 1,000 depots on fixed routes and four threads, with the output thrown away. The times vary by about 30%. Through a pipe or to a disk, writing it takes longer than the rest: the history of the standing orders is 3.2 GB.
 
     awk -v regions=40 -v days=14 -f test/country.awk                   # standing orders, 16 million parcels
     awk -v regions=40 -v days=7 -v orders=2000000 -f test/country.awk  # single orders, 6 million parcels
@@ -112,5 +125,7 @@ These are for 1,000 depots on four threads, with the output thrown away. The tim
 | `verify` | 0.48 s, 28 MB | 0.83 s, 99 MB |
 
 Planning routes takes longer with many hubs: a report takes 0.7 s on 10,000 depots with 400 hubs, and 1.2 s on a mesh of 5,000 depots. A time can be up to a billion minutes, and there can be two billion parcels and 256 threads. `parcels` and `history` keep every lot's record until the run ends. A timetable that's written out truck by truck takes about 330 bytes a line, where one line with `every` would do.
+
+On timetable routes, nearly all of the time is planning, which goes by the number of trucks times the number of destinations. A report on the standing orders takes 7 s and 160 MB, or about 25 s with `--threads 1`. The single orders take 12 s and 370 MB. With 88 days of standing orders, which is nearly ten million trucks, it takes 50 s and 870 MB.
 
 Nothing holds back a thread that's ahead. If a group sends parcels to a busier one and never waits for it, its lots pile up there: 20 million took 1.6 GB, against 3 MB with `--threads 1`. In the same way, `verify` keeps about 30 bytes for each stop that its single thread is ahead by. Threads also exchange promises until the timetable ends, even if no parcel is left.
