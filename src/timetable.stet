@@ -58,6 +58,7 @@ const score_per_minute = 10 * max_trucks
 pub const no_journey = 1 << 60
 
 pub fn Timetable.new(network: Network) -> Timetable {
+  require network.truck_count() <= max_trucks
   claim result.depots == network.depots
 
   trips = list_trips(network)
