@@ -1,7 +1,7 @@
 # Notes
 
 ## Open questions
-None.
+- What should happen when depots that share a sorter name different groups? The ticket doesn't list that among its refusals, but one queue needs one clock. So the file is accepted, and they all run on one thread, as below. That changes only the report's last two sections and the count of threads that `verify` prints.
 
 ## Rules that must always hold
 1. No depot ever receives an event from its past.
@@ -12,13 +12,18 @@ None.
 6. Promise traffic stays low: every message promises more than the last one did, and a thread never sends a neighbor more messages than trucks.
 7. No truck carries more than it holds.
 8. On timetable routes, a parcel only boards a truck that starts a journey for it. If it's never left behind, and is sorted within the transfer wherever it changes trucks, it arrives no later than the best journey that it first had.
+9. A sorter never works faster than its rate, counting all of the depots that share it together.
+10. No parcel is sorted in an earlier minute than one that's ahead of it in its sorter's queue.
 
 ## Other rules
-- In one minute at one depot, trucks leave first, then trucks are unloaded, and then parcels are handed in.
-- Trucks that arrive together are unloaded in the order that they left. Other ties go by the order of the lines in the file.
+- In one minute at one sorter, trucks leave first, then trucks are unloaded, and then parcels are handed in.
+- Trucks that arrive together are unloaded in the order that they left, whichever of the sorter's depots they come to. Other ties go by the order of the lines in the file.
 - A link's travel time, for fixed routes and for loops, is that of its quickest truck.
 - Of two fixed routes with the same travel time, the one with fewer links wins, and then the one whose next link comes first in the file.
-- If some depots name a group, those that don't share one more thread, called `(others)`.
+- The depots that share a sorter always run on one thread. If the file's groups are used, that's the first group that any of them names, and a group that's left with no depots gets no thread.
+- If some depots name a group, those that are left without one have one more thread, called `(others)`.
+- A depot's line is refused, with its number, if it has both `rate` and `shares`, or neither, or if it shares with a depot that no earlier line gives. That includes sharing with itself.
+- Sharing a sorter isn't a link. It gives parcels no route between the depots, and is never part of a loop.
 - The parcels of a line are called NAME/1, NAME/2 and so on, or just NAME if there's one.
 - A name has letters, digits, `-`, `_` and `.`, and may have printable characters outside ASCII.
 - A second `routes` line, any word on one but a single `timetable` or `fixed`, and a `transfer` of zero are refused, naming the line. That's so for fixed routes too, which otherwise ignore `transfer`.
