@@ -18,15 +18,13 @@ import ./warmth { Stay, has_ended, has_left }
 import ./yard { Yard }
 
 // `warm_waits` is 1 at an unchilled depot, and otherwise 0.
-data Site { sorter: Sorter, warm_waits: u32 where it <= 1, page: u32, warm_minutes: i128 = 0 }
+data Site { warm_waits: u32 where it <= 1, page: u32, warm_minutes: i128 = 0 }
 
-spec fn Site.stay(self, arrived: Int, ahead: Int, leaves: Int) -> Stay {
-  Stay { sorter: @sorter, is_chilled: @warm_waits == 0, arrived, ahead, leaves }
+spec fn Site.stay(self, sorter: Sorter, arrived: Int, ahead: Int, leaves: Int) -> Stay {
+  Stay { sorter, is_chilled: @warm_waits == 0, arrived, ahead, leaves }
 }
 
-spec fn Site.stands_for(self, depot: Depot) -> Bool {
-  @sorter.parcels_per_hour == depot.parcels_per_hour and (@warm_waits == 0) == depot.is_chilled
-}
+spec fn Site.stands_for(self, depot: Depot) -> Bool { (@warm_waits == 0) == depot.is_chilled }
 
 // A page that's compared is never filed, so it can be small enough to stay in the cache.
 const compared_page_size = 8192
@@ -36,6 +34,8 @@ pub type Depots {
   routes: read Routes,
   detail: Detail,
   end_of_schedule: Int,
+  sorters: List<Sorter>,
+  shares_sorters: Bool,
   sites: List<Site>,
   // One for each link. On timetable routes they have no trucks, and the next two do their work.
   docks: List<Dock>,
@@ -49,8 +49,12 @@ pub type Depots {
   outcome: Outcome,
 }
   // The rules for warm minutes are applied to what the planners supplied.
-  claim @sites.size == @network.depots.size
+  claim @sorters.size == @network.sorters.size and @sites.size == @network.depots.size
+  claim every number, sorter in @sorters {
+    sorter.parcels_per_hour == @network.sorters[number].parcels_per_hour
+  }
   claim every number, site in @sites { site.stands_for(@network.depots[number]) }
+  claim @shares_sorters or every number, depot in @network.depots { depot.sorter == number }
   claim @outcome.summary.warm_limit == @network.warm_limit
 
 // Each dock fills its own services' lanes, which have no lot on a later truck than the dock's. Or
@@ -141,8 +145,9 @@ pub fn Depots.new(network: Network, routes: Routes, is_own: [Bool], detail: Deta
     routes,
     detail,
     end_of_schedule: network.end_of_schedule(),
+    sorters: network.sorters.map(machine => Sorter.new(machine.parcels_per_hour)),
+    shares_sorters: network.shares_sorters(),
     sites: List.filled_by(network.depots.size, depot => Site {
-      sorter: Sorter.new(network.depots[depot].parcels_per_hour),
       warm_waits: u32(Int(not network.depots[depot].is_chilled)),
       page: u32(page_of[depot]),
     }),
@@ -349,6 +354,13 @@ inline fn Depots.hand_in(edit self, minute: u32, hand_in: HandIn, work: Work) {
   }
 }
 
+// Looking it up adds about 3% to a run, which a network that shares no sorter needn't pay.
+inline fn Depots.sorter_of(self, depot: u32) -> Size {
+  claim if @network.depots.get(depot) is some(given) { result == given.sorter }
+
+  if @shares_sorters { @network.depots[depot].sorter } else { depot }
+}
+
 // The truck for a parcel, unless it's stranded, and the room that's left on that. The last two are
 // for timetable routes, and are as in an Offer and an Answer.
 data Choice { truck: Truck? = none, room: u32 = 0, position: u32 = 0, full_link: Size? = none }
@@ -368,7 +380,7 @@ inline fn Depots.choose(
 }
 
 fn Depots.choose_by_timetable(edit self, depot: u32, destination: u32, sorted: Int) -> Choice {
-  claim @has_same_trucks(old self) and @sites == old @sites
+  claim @has_same_trucks(old self) and @sites == old @sites and @sorters == old @sorters
   claim if result.truck is some(truck) {
     @yard.serves(truck)
       and truck.departs >= sorted
@@ -428,23 +440,28 @@ inline fn Depots.count_left_behind(edit self, choice: Choice, count: u32, work: 
 inline fn Depots.send_off(edit self, depot: u32, lot: Lot, link: u32, work: Work) -> u32 {
   proved require @is_at(lot.arrives), lot.is_sound(), lot.warm == 0, lot.stairs == flat
   claim @has_loaded(old self, lot.arrives) and 1 <= result <= lot.count
-  claim @sites[depot].sorter.has_sorted((old @sites)[depot].sorter, lot.arrives, result)
+  claim @sorters[@network.depots[depot].sorter].has_sorted(
+    (old @sorters)[@network.depots[depot].sorter],
+    lot.arrives,
+    result,
+  )
 
-  turn = @sites[depot].sorter.next_turn(lot.arrives)
-  spec before = @sites[depot]
+  number = @sorter_of(depot)
+  turn = @sorters[number].next_turn(lot.arrives)
+  spec (before, sorter) = (@sites[depot], @sorters[number])
   sorted = lot.arrives + turn.queued
   choice = @choose(depot, lot, link, sorted, work)
   edit site = @sites[depot]
   truck = choice.truck else {
     count = min(lot.count, turn.in_first_minute())
-    site.sorter.sort(lot.arrives, count)
+    @sorters[number].sort(lot.arrives, count)
     @count_left_behind(choice, count, work)
     @strand(
       depot,
       Lot { ..lot, count },
       turn.queued,
       work,
-      proof_only(before.stay(lot.arrives, 0, @end_of_schedule)),
+      proof_only(before.stay(sorter, lot.arrives, 0, @end_of_schedule)),
     )
     return count
   }
@@ -453,12 +470,12 @@ inline fn Depots.send_off(edit self, depot: u32, lot: Lot, link: u32, work: Work
   alike = if choice.full_link is none { lot.count } else { min(lot.count, turn.in_first_minute()) }
   docked = truck.departs - u32(sorted)
   count = turn.stairs().count_within(docked, min(alike, choice.room))
-  site.sorter.sort(lot.arrives, count)
+  @sorters[number].sort(lot.arrives, count)
 
   // At an unchilled depot, they're all warm for just as long.
   warm_here = turn.queued + docked * site.warm_waits
   stairs = turn.stairs().flat_if(site.warm_waits)
-  spec stay = before.stay(lot.arrives, 0, truck.departs)
+  spec stay = before.stay(sorter, lot.arrives, 0, truck.departs)
   prove every index in 0..count {
     stay.sorted(index) <= truck.departs and stay.warm(index) == warm_here + stairs.exact_rise(index)
   }
@@ -561,7 +578,9 @@ inline fn Depots.pass_on(edit self, edit lane: Lane, minute: u32, work: Work) {
   claim @has_loaded(old self, minute) and lane.is_drained_from(old lane)
 
   depot = lane.to
-  Site { sorter, warm_waits, page, .. } = @sites[depot]
+  Site { warm_waits, page, .. } = @sites[depot]
+  number = @sorter_of(depot)
+  sorter = @sorters[number]
   turn = sorter.next_turn(minute)
   sorted = minute + turn.queued
   var left = turn.in_first_minute(), warm_minutes = 0
@@ -573,7 +592,7 @@ inline fn Depots.pass_on(edit self, edit lane: Lane, minute: u32, work: Work) {
     invariant lane.first_arrival() == minute and left > 0
     invariant ahead >= 0 and ahead + left == turn.in_first_minute()
     invariant @sites.size == old @sites.size
-      and @sites[depot].sorter == sorter
+      and @sorters == old @sorters
       and @sites[depot].warm_waits == warm_waits
     invariant if work.totals {
       @sites[depot].warm_minutes + warm_minutes == before.warm_minutes + total
@@ -591,7 +610,7 @@ inline fn Depots.pass_on(edit self, edit lane: Lane, minute: u32, work: Work) {
       warm_here = turn.queued + docked * warm_waits
       warm = lot.warm + warm_here + truck.warm_ride
       loaded = Lot { ..lot, count, step: lot.step + 1, arrives: truck.arrives(), warm }
-      spec stay = before.stay(minute, ahead, truck.departs)
+      spec stay = before.stay(sorter, minute, ahead, truck.departs)
       holds(proof_only(has_left(loaded, lot, stay, truck)))
       @load(depot, loaded, link, choice, truck, work)
 
@@ -616,7 +635,7 @@ inline fn Depots.pass_on(edit self, edit lane: Lane, minute: u32, work: Work) {
         }
       }
     } else {
-      spec stay = before.stay(minute, ahead, @end_of_schedule)
+      spec stay = before.stay(sorter, minute, ahead, @end_of_schedule)
       @strand(depot, Lot { ..lot, count }, turn.queued, work, proof_only(stay))
       spec total += stay.total(count)
     }
@@ -628,9 +647,9 @@ inline fn Depots.pass_on(edit self, edit lane: Lane, minute: u32, work: Work) {
     if left == 0 or not lane.has_due(minute) or lane.front().destination == depot { break }
   }
 
-  @sites[depot].sorter.sort(minute, turn.in_first_minute() - left)
+  @sorters[number].sort(minute, turn.in_first_minute() - left)
   if work.totals { @sites[depot].warm_minutes += warm_minutes }
-  holds(proof_only(@sites[depot].sorter.has_sorted(before.sorter, minute, ahead)))
+  holds(proof_only(@sorters[number].has_sorted(sorter, minute, ahead)))
   holds(proof_only(not work.totals or @sites[depot].warm_minutes == before.warm_minutes + total))
 }
 
@@ -640,18 +659,19 @@ inline fn Depots.deliver(edit self, edit lane: Lane, minute: u32, work: Work) {
   claim @has_same_trucks(old self) and lane.is_drained_from(old lane)
 
   depot = lane.to
-  var sorter = @sites[depot].sorter
+  number = @sorter_of(depot)
+  var sorter = @sorters[number]
   page = @sites[depot].page
   first_turn = sorter.next_turn(minute)
   var count: u32 = 0
-  spec before = @sites[depot]
+  spec (before, earlier) = (@sites[depot], sorter)
   loop {
-    invariant sorter.has_sorted(before.sorter, minute, count) and @sites == old @sites
+    invariant sorter.has_sorted(earlier, minute, count) and @sites == old @sites
 
     lot = lane.front()
     holds(proof_only(lot.arrives == minute))
     turn = sorter.next_turn(minute)
-    spec stay = before.stay(minute, count, 0)
+    spec stay = before.stay(earlier, minute, count, 0)
 
     sorter.sort(minute, lot.count)
     count += lot.count
@@ -677,11 +697,11 @@ inline fn Depots.deliver(edit self, edit lane: Lane, minute: u32, work: Work) {
     if not lane.has_due(minute) or lane.front().destination != depot { break }
   }
 
-  @sites[depot].sorter = sorter
+  @sorters[number] = sorter
   if work.totals { @sites[depot].warm_minutes += first_turn.total_queued(count) }
-  spec all = before.stay(minute, 0, 0)
+  spec all = before.stay(earlier, minute, 0, 0)
   proof all.total_by_turn(first_turn, count)
-  holds(proof_only(@sites[depot].sorter.has_sorted(before.sorter, minute, count)))
+  holds(proof_only(@sorters[number].has_sorted(earlier, minute, count)))
   holds(
     proof_only(
       not work.totals or @sites[depot].warm_minutes == before.warm_minutes + all.total(count)
@@ -698,8 +718,7 @@ fn Depots.strand(edit self, depot: u32, lot: Lot, queued: Int, work: Work, stay:
   proved require stay.arrived == lot.arrives,
     every index in 0..lot.count { stay.sorted(index) == lot.arrives + queued }
   claim @has_same_trucks(old self) and @sites.size == old @sites.size
-  claim @sites[depot].sorter == (old @sites)[depot].sorter
-    and @sites[depot].warm_waits == (old @sites)[depot].warm_waits
+  claim @sorters == old @sorters and @sites[depot].warm_waits == (old @sites)[depot].warm_waits
   claim if work.totals {
     @sites[depot].warm_minutes == (old @sites)[depot].warm_minutes + stay.total(lot.count)
   }

@@ -1,4 +1,4 @@
-// What the planners supply. Depots, links, services and orders refer to each other by position.
+// What the planners supply. Its parts refer to each other by position.
 import ./lot { shelf_size }
 import ./orders { Orders }
 
@@ -21,14 +21,11 @@ pub type Transfer = Int where 1 <= it <= max_minutes
 // Whether parcels take the links with the least travel time, or the trucks that arrive earliest.
 pub type Routing = fixed | timetable
 
+// A sorter. `depot` is the one whose line gives its rate.
+pub data Machine { depot: Size, parcels_per_hour: Count }
+
 // `transfer` is what a journey allows there between one truck's arrival and the next's departure.
-pub data Depot {
-  name: Text,
-  parcels_per_hour: Count,
-  transfer: Transfer,
-  is_chilled: Bool,
-  group: Text?,
-}
+pub data Depot { name: Text, sorter: Size, transfer: Transfer, is_chilled: Bool, group: Text? }
 
 // A pair of depots that trucks run between, in one direction. `travel` is the quickest truck's.
 pub data Link { from: Size, to: Size, travel: Minutes }
@@ -123,6 +120,7 @@ pub data Batch { name: Str, order: Order }
 pub data Network {
   warm_limit: Minutes,
   routing: Routing,
+  sorters: List<Machine>,
   depots: List<Depot>,
   links: List<Link>,
   services: List<Service>,
@@ -139,6 +137,16 @@ pub fn Network.end_of_schedule(self) -> Int {
   for service in @services { end = max(end, service.arrivals().last()) }
   for piece in @orders { end = max(end, piece.last_minute()) }
   end
+}
+
+pub fn Network.shares_sorters(self) -> Bool {
+  claim result == any number, depot in @depots { depot.sorter != number }
+
+  for number, depot in @depots {
+    if depot.sorter != number { return true }
+  }
+
+  false
 }
 
 pub fn Network.parcel_count(self) -> Size { @orders.sum(piece => piece.parcel_count) }

@@ -8,8 +8,8 @@ import ./fields { Fields, parse_minutes, parse_name }
 import ./fingerprints { Fingerprints }
 import ./loops
 import ./network {
-  Count, Depot, Link, Minutes, Network, Refusal, Routing, Service, Times, Transfer, max_count,
-  max_trucks,
+  Count, Depot, Link, Machine, Minutes, Network, Refusal, Routing, Service, Times, Transfer,
+  max_count, max_trucks,
 }
 import ./orders { Draft, Orders }
 import ./pieces { Pieces }
@@ -18,6 +18,7 @@ import ./quick_lines { ShortNames }
 type Reader {
   warm_limit: Minutes? = none,
   routing: Routing? = none,
+  sorters: List<Machine> = [],
   depots: List<Depot> = [],
   links: List<Link> = [],
   services: List<Service> = [],
@@ -43,8 +44,17 @@ pub fn read(pieces: Pieces) -> Network {
     fail Refusal { message: "the loop {names} has no travel time" }
   }
 
-  Reader { routing, depots, links, services, orders, .. } = take reader
-  network = Network { warm_limit, routing: routing else :fixed, depots, links, services, orders }
+  Reader { routing, sorters, depots, links, services, orders, .. } = take reader
+  network = Network {
+    warm_limit,
+    routing: routing else :fixed,
+    sorters,
+    depots,
+    links,
+    services,
+    orders,
+  }
+
   if network.routing is :timetable and network.truck_count() > max_trucks {
     fail Refusal {
       message: "there are too many trucks: timetable routes allow {max_trucks}, counting repeats",
@@ -201,11 +211,11 @@ fn Reader.set_routing(edit self, words: [Str]) {
 fn Reader.add_depot(edit self, name: Str, take fields: Fields) {
   if @depot_by_name.has(name) { fail Refusal { message: "there's already a depot `{name}`" } }
   checked_name = parse_name(name)
-  parcels_per_hour = fields.take_count("rate") else fail missing("rate")
+  sorter = @take_sorter(edit fields)
   depot = Depot {
     name: checked_name,
-    parcels_per_hour,
-    transfer: take_transfer(edit fields, parcels_per_hour),
+    sorter,
+    transfer: take_transfer(edit fields, @sorters[sorter].parcels_per_hour),
     is_chilled: fields.take_is_chilled(),
     group: fields.take_name("group"),
   }
@@ -215,6 +225,13 @@ fn Reader.add_depot(edit self, name: Str, take fields: Fields) {
   @short_names.add(name, u32(@depots.size))
   @depots.push(depot)
   @exit_counts.push(0)
+}
+
+// Returns the sorter of the depot that's being added.
+fn Reader.take_sorter(edit self, edit fields: Fields) -> Size {
+  parcels_per_hour = fields.take_count("rate") else fail missing("rate")
+  @sorters.push(Machine { depot: @depots.size, parcels_per_hour })
+  @sorters.size - 1
 }
 
 fn Reader.add_trucks(edit self, from_name: Str, to_name: Str, take fields: Fields) {

@@ -18,9 +18,11 @@ const sample = """
 test "every part of the format is read" {
   network = parse(sample)
   expect network.warm_limit == 30 and network.routing == :timetable
+  expect network.sorters
+    == [Machine { depot: 0, parcels_per_hour: 600 }, Machine { depot: 1, parcels_per_hour: 60 }]
   expect network.depots == [
-    Depot { name: "leeds", parcels_per_hour: 600, transfer: 20, is_chilled: true, group: "north" },
-    Depot { name: "zürich", parcels_per_hour: 60, transfer: 1, is_chilled: false, group: none },
+    Depot { name: "leeds", sorter: 0, transfer: 20, is_chilled: true, group: "north" },
+    Depot { name: "zürich", sorter: 1, transfer: 1, is_chilled: false, group: none },
   ]
   expect network.links == [Link { from: 0, to: 1, travel: 40 }]
   expect network.services == [
@@ -168,7 +170,10 @@ fn contents(file: Str, piece_size: Size) -> Text {
     }
   }
 
-  depots = network.depots.map(d => (d.name, d.parcels_per_hour, d.is_chilled, d.group else ""))
+  depots = network.depots.map(d => {
+    (d.name, network.sorters[d.sorter].parcels_per_hour, d.is_chilled, d.group else "")
+  })
+
   "{network.routing is :timetable} {network.depots.map(d => d.transfer)} "
     + "{network.warm_limit} {depots} {network.links} {trucks.sorted_by(truck => truck.0)} "
     + "{hand_ins.sorted_by(hand_in => hand_in.0)} {network.end_of_schedule()}"

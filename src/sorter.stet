@@ -1,4 +1,4 @@
-// A depot's sorter, which handles one parcel at a time.
+// A sorter, which handles one parcel at a time.
 import ./lot { Stairs, max_lot, pace_of, ticks_per_parcel }
 import ./network { Count }
 

@@ -36,7 +36,7 @@ pub fn Kit.new(network: Network, pages: [FiledPage]) -> Kit {
   claim result.sites.size == network.depots.size
   claim every number, site in result.sites {
     site.is_chilled == network.depots[number].is_chilled
-      and site.pace == pace_of(network.depots[number].parcels_per_hour)
+      and site.pace == pace_of(network.sorters[network.depots[number].sorter].parcels_per_hour)
   }
 
   var exits_by_depot = List.filled(network.depots.size, List<Exit>())
@@ -47,11 +47,11 @@ pub fn Kit.new(network: Network, pages: [FiledPage]) -> Kit {
   }
 
   var sites = List<Site>(), exits = List<Exit>()
-  for number, Depot { name, parcels_per_hour, is_chilled, .. } in network.depots {
+  for number, Depot { name, sorter, is_chilled, .. } in network.depots {
     sites.push(Site {
       label: Block.of(",{name}"),
       first_exit: u32(exits.size),
-      pace: pace_of(parcels_per_hour),
+      pace: pace_of(network.sorters[sorter].parcels_per_hour),
       is_chilled,
     })
 
