@@ -48,6 +48,9 @@ pub fn Group.new(
   detail: Detail,
 ) -> Group {
   from network, routes
+
+  // Two groups would each have a copy of the sorter, and together work faster than its rate.
+  require grouping.keeps_sorters_whole(network)
   claim result.inbox.promises.size == grouping.names.size
   claim every other in 0..grouping.names.size {
     is_earliest(

@@ -164,6 +164,15 @@ test "a load that the receiver's timetable doesn't have stops the run" {
   }) fails tasks.StopReport(_)
 }
 
+test "so does a grouping that splits a sorter" {
+  network = network_file.parse("limit 5\ndepot a rate 60\ndepot b shares a")
+  (routes, split) = (Routes.plan(network), Grouping { names: ["1", "2"], group_of: [0, 1] })
+  sim.allow_panics(1)
+  expect tasks.isolated(() => {
+    _ = Group.new(network, routes, split, 0, :histories)
+  }) fails tasks.StopReport(_)
+}
+
 fn cheese(arrives: u32) -> Lot {
   Lot { first: 0, count: 1, step: 0, destination: 2, arrives, stairs: flat, warm: 0 }
 }

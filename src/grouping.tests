@@ -54,3 +54,23 @@ test "regions are shared out evenly, and kept whole" {
   expect group_of.count(group => group == 0) == 20
   expect group_of.chunks(2).all(region => region[0] == region[1])
 }
+
+test "a shared sorter is in the first group that one of its depots names" {
+  network = network_file.parse("""
+    limit 5
+    depot a rate 1
+    depot b rate 1 group south
+    depot c shares a group north
+    depot d shares c group west
+    depot e shares b
+    depot f rate 1
+    """)
+  expect Grouping.from_names(network)
+    == Grouping { names: ["north", "south", "(others)"], group_of: [0, 1, 0, 0, 1, 2] }
+}
+
+test "a shared sorter is never cut, however many threads there are" {
+  network = network_file.parse(two_regions.replace("d rate 1", "d shares c"))
+  expect Grouping.balanced(network, Routes.plan(network), 9)
+    == Grouping { names: ["1", "2", "3"], group_of: [1, 2, 0, 0] }
+}

@@ -160,12 +160,13 @@ pub fn Lanes.new(network: Network, routes: Routes, is_own: [Bool]) -> Lanes {
     if is_own[link.to] { inward.push(number) } else if is_own[link.from] { outward.push(number) }
   }
 
-  // Of two trucks that arrive together, the slower one left first. That only matters at one depot,
+  // Of two trucks that arrive together, the slower one left first. That only matters at one sorter,
   // so the places that lots pass through can all go after the others, which makes branches
-  // predictable.
+  // predictable. Depots that share a sorter count as one place.
   inward.sort_by_int(number => {
     service = network.services[number]
-    Int(routes.is_junction(network.links[service.link].to)) * end_of_time - service.travel
+    place = network.host_of(network.links[service.link].to)
+    Int(routes.is_junction(place)) * end_of_time - service.travel
   })
 
   services = inward + outward

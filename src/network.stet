@@ -21,7 +21,7 @@ pub type Transfer = Int where 1 <= it <= max_minutes
 // Whether parcels take the links with the least travel time, or the trucks that arrive earliest.
 pub type Routing = fixed | timetable
 
-// A sorter. `depot` is the one whose line gives its rate.
+// A sorter. `depot` is the one whose line gives its rate, and later ones may share it.
 pub data Machine { depot: Size, parcels_per_hour: Count }
 
 // `transfer` is what a journey allows there between one truck's arrival and the next's departure.
@@ -148,6 +148,9 @@ pub fn Network.shares_sorters(self) -> Bool {
 
   false
 }
+
+// The first of the depots that use the same sorter as this one.
+pub fn Network.host_of(self, depot: Size) -> Size { @sorters[@depots[depot].sorter].depot }
 
 pub fn Network.parcel_count(self) -> Size { @orders.sum(piece => piece.parcel_count) }
 

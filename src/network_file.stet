@@ -229,7 +229,16 @@ fn Reader.add_depot(edit self, name: Str, take fields: Fields) {
 
 // Returns the sorter of the depot that's being added.
 fn Reader.take_sorter(edit self, edit fields: Fields) -> Size {
-  parcels_per_hour = fields.take_count("rate") else fail missing("rate")
+  rate = fields.take_count("rate")
+  if fields.take_name("shares") is some(other) {
+    if rate is not none {
+      fail Refusal { message: "a depot has `rate` or `shares`, but not both" }
+    }
+
+    return @depots[@depot_named(other)].sorter
+  }
+
+  parcels_per_hour = rate else fail missing("rate")
   @sorters.push(Machine { depot: @depots.size, parcels_per_hour })
   @sorters.size - 1
 }

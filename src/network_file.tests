@@ -79,6 +79,11 @@ test mistake_in {
   "depot b"                                 => "`rate` is missing"
   "depot b rate"                            => "`rate` has no value after it"
   "depot b rate 0"                          => "`rate` needs a whole number from 1 to 2000000000, not `0`"
+  "depot b shares a"                        => "accepted"
+  "depot b shares a rate 1"                 => "a depot has `rate` or `shares`, but not both"
+  "depot b shares b"                        => "no earlier line has a depot `b`"
+  "depot b shares c\ndepot c rate 1"        => "no earlier line has a depot `c`"
+  "depot b shares"                          => "`shares` has no value after it"
   "depot b rate 1 rate 2"                   => "`rate` is given twice"
   "depot b rate 1 holds 2"                  => "`holds` doesn't belong on this line"
   "depot b rate 1 transfer 0"               => "`transfer` needs at least a minute"
@@ -119,6 +124,24 @@ test default_transfer {
   59            => 2
   60            => 1
   2_000_000_000 => 1
+}
+
+test "a depot that shares a sorter keeps its own mark, group and transfer" {
+  network = parse("""
+    limit 5
+    depot farm rate 600
+    depot hall rate 25 transfer 30 group leeds unchilled
+    depot yard shares hall
+    depot shed unchilled shares yard transfer 9 group york
+    depot shop rate 60
+    """)
+  expect network.sorters.map(sorter => (sorter.depot, sorter.parcels_per_hour))
+    == [(0, 600), (1, 25), (4, 60)]
+  expect network.depots[2..] == [
+    Depot { name: "yard", sorter: 1, transfer: 3, is_chilled: true, group: none },
+    Depot { name: "shed", sorter: 1, transfer: 9, is_chilled: false, group: "york" },
+    Depot { name: "shop", sorter: 2, transfer: 1, is_chilled: true, group: none },
+  ]
 }
 
 test "only timetable routes are limited to ten million trucks" {
