@@ -67,8 +67,7 @@ test "bad input is refused with a reason" with scenarios {
 
 type FewThreads = Int where 1 <= it <= 6
 
-test "the output matches a minute-by-minute model" (seed: Int, threads: FewThreads) with scenarios {
-  world = each(World.random(seed), World.random_by_timetable(seed))
+fn expect_model_output(world: World, threads: Int) {
   expected = world.expected()
   with_tool(() => {
     expect run_command("parcels - -j {threads}", input: world.file()).stdout == expected.parcels
@@ -85,6 +84,15 @@ test "the output matches a minute-by-minute model" (seed: Int, threads: FewThrea
     links = report.cut_text("\nPromise traffic").0.lines().filter(line => line.contains(" -> "))
     expect links.map(line => line.words().list().join(" ")) == expected.left_behind
   })
+}
+
+test "the output matches a minute-by-minute model" (seed: Int, threads: FewThreads) with scenarios {
+  expect_model_output(each(World.random(seed), World.random_by_timetable(seed)), threads)
+}
+
+test "it matches the model with shared sorters" (seed: Int, threads: FewThreads) with scenarios {
+  world = each(World.random(seed), World.random_by_timetable(seed))
+  expect_model_output(world.with_sharing(seed), threads)
 }
 
 fn expect_plain_output(file: Str, threads: Int) {

@@ -2,7 +2,8 @@
 // README.md and NOTES.md, and calls none of the program's code.
 import random
 
-data Site { rate: Int, is_chilled: Bool, transfer: Int? = none }
+// A site that `shares` another's sorter doesn't use its `rate`.
+data Site { rate: Int, is_chilled: Bool, transfer: Int? = none, shares: Int? = none }
 data Trip { from: Int, to: Int, at: Int, travel: Int, holds: Int, is_chilled: Bool }
 data Order { from: Int, to: Int, at: Int, count: Int }
 
@@ -53,11 +54,22 @@ pub fn World.random_by_timetable(seed: Int) -> World {
   world
 }
 
+// The same world, but some sites share an earlier one's sorter.
+pub fn World.with_sharing(take self, seed: Int) -> World {
+  var rng = random.stream(seed, 3)
+  for i, edit site in @sites {
+    if i > 0 and rng.chance(0.5) { site.shares = rng.below(i) }
+  }
+
+  self
+}
+
 pub fn World.file(self) -> Text {
   var text = "limit {@limit}\n"
   for i, site in @sites {
     transfer = if site.transfer is some(minutes) { " transfer {minutes}" } else { "" }
-    text.add("depot d{i} rate {site.rate}{mark(site.is_chilled)}{transfer}\n")
+    sorter = if site.shares is some(other) { "shares d{other}" } else { "rate {site.rate}" }
+    text.add("depot d{i} {sorter}{mark(site.is_chilled)}{transfer}\n")
   }
 
   for trip in @trips {
@@ -98,8 +110,14 @@ fn World.next_site(self, site: Int, goal: Int) -> Int {
   first?.to else panic("the ring reaches every site")
 }
 
+// The site whose sorter this one uses.
+fn World.owner(self, site: Int) -> Int {
+  if @sites[site].shares is some(other) { @owner(other) } else { site }
+}
+
 fn World.transfer(self, site: Int) -> Int {
-  @sites[site].transfer else ((60 + @sites[site].rate - 1) / @sites[site].rate)
+  rate = @sites[@owner(site)].rate
+  @sites[site].transfer else ((60 + rate - 1) / rate)
 }
 
 // The earliest arrival of the journeys that begin with that trip, and the fewest trips to make it.
@@ -186,7 +204,9 @@ pub fn World.expected(self) -> Expected {
 
     model.warm_up()
     now += 1
-    for site in 0..@sites.size { model.sort(site, now) }
+    for owner, site in @sites {
+      if site.shares is none { model.sort(owner, now) }
+    }
   }
 
   Expected {
@@ -289,13 +309,13 @@ fn Model.warm_up(edit self) {
 }
 
 // Does the work of the minute that ends at `now`. A parcel takes 60 units of work.
-fn Model.sort(edit self, site: Int, now: Int) {
-  @work_done[site] += @world.sites[site].rate
-  for i in @line_of(carton => carton.site == site and carton.place == :queued) {
-    if @work_done[site] < 60 { return }
-    @work_done[site] -= 60
+fn Model.sort(edit self, owner: Int, now: Int) {
+  @work_done[owner] += @world.sites[owner].rate
+  for i in @line_of(carton => @world.owner(carton.site) == owner and carton.place == :queued) {
+    if @work_done[owner] < 60 { return }
+    @work_done[owner] -= 60
     @cartons[i].sorted = now
-    goal = @cartons[i].order.to
+    (site, goal) = (@cartons[i].site, @cartons[i].order.to)
     if site == goal {
       @finish(i, "delivered", now)
     } else if @world.by_timetable {
@@ -309,7 +329,7 @@ fn Model.sort(edit self, site: Int, now: Int) {
     }
   }
 
-  @work_done[site] = 0
+  @work_done[owner] = 0
 }
 
 fn Model.record(edit self, i: Int, status: Str, now: Int) {
