@@ -63,19 +63,11 @@ fn run_shuffled(network: Network, grouping: Grouping, seed: Int) -> List<List<In
   channels.map(row => row.map(channel => channel.message_count))
 }
 
-test "any grouping and any timing give a single thread's histories, with few messages" (seed: Int) {
-  // Only the samples have trucks that repeat, and lots that are split.
-  network = network_file.parse(
-    each(
-      World.random(seed).file(),
-      samples.random_file(seed),
-      World.random_by_timetable(seed).file(),
-      samples.random_file_by_timetable(seed),
-    )
-  )
+fn expect_any_grouping_works(network: Network, seed: Int) {
   var rng = random.stream(seed, 1)
   count = 1 + rng.below(5)
-  group_of = network.depots.map(_ => Size(rng.below(count)))
+  group_of_sorter = network.sorters.map(_ => Size(rng.below(count)))
+  group_of = network.depots.map(depot => group_of_sorter[depot.sorter])
   sent = run_shuffled(network, Grouping { names: List.filled(count, "g"), group_of }, seed)
   for sender in 0..count {
     for receiver in 0..count {
@@ -86,6 +78,29 @@ test "any grouping and any timing give a single thread's histories, with few mes
       })
     }
   }
+}
+
+test "any grouping and any timing give a single thread's histories, with few messages" (seed: Int) {
+  // Only the samples have trucks that repeat, and lots that are split.
+  network = network_file.parse(
+    each(
+      World.random(seed).file(),
+      samples.random_file(seed),
+      World.random_by_timetable(seed).file(),
+      samples.random_file_by_timetable(seed),
+    )
+  )
+  expect_any_grouping_works(network, seed)
+}
+
+test "so they do with shared sorters" (seed: Int) {
+  file = each(
+    World.random(seed).file(),
+    samples.random_file(seed),
+    World.random_by_timetable(seed).file(),
+    samples.random_file_by_timetable(seed),
+  )
+  expect_any_grouping_works(network_file.parse(samples.with_sharing(file, seed)), seed)
 }
 
 fn run_named(text: Str, seed: Int) -> List<List<Int>> {

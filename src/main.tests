@@ -115,6 +115,11 @@ test "so does the output on timetable routes" (seed: Int, threads: FewThreads) w
   expect_plain_output(samples.random_file_by_timetable(seed), threads)
 }
 
+test "and the output with shared sorters" (seed: Int, threads: FewThreads) with scenarios {
+  file = each(samples.random_file(seed), samples.random_file_by_timetable(seed))
+  expect_plain_output(samples.with_sharing(file, seed), threads)
+}
+
 test "the file's groups get a thread each, unless --threads is given" with scenarios {
   grouped = sample.replace("rate 6000", "rate 6000 group east")
   with_tool(() => {

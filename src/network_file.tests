@@ -194,7 +194,8 @@ fn contents(file: Str, piece_size: Size) -> Text {
   }
 
   depots = network.depots.map(d => {
-    (d.name, network.sorters[d.sorter].parcels_per_hour, d.is_chilled, d.group else "")
+    sorter = network.sorters[d.sorter]
+    (d.name, sorter.depot, sorter.parcels_per_hour, d.is_chilled, d.group else "")
   })
 
   "{network.routing is :timetable} {network.depots.map(d => d.transfer)} "
@@ -204,7 +205,8 @@ fn contents(file: Str, piece_size: Size) -> Text {
 
 fn plain_contents(file: Str) -> Text {
   network = plain_file.parse_abridged(file, max_listed) catch refusal { return refusal.message }
-  depots = network.depots.map(d => (d.name, d.parcels_per_hour, d.is_chilled, d.group else ""))
+  depots =
+    network.depots.map(d => (d.name, d.owner, d.parcels_per_hour, d.is_chilled, d.group else ""))
   trucks = network.trucks.map(t => (t.departs, t.link, t.travel, t.capacity, t.is_chilled))
   hand_ins = network.hand_ins.map(hand_in => {
     batch = network.batches[hand_in.batch]
@@ -224,7 +226,8 @@ fn plain_contents(file: Str) -> Text {
 
 test "a damaged file is read or refused as the plain version does, wherever it's cut" (seed: Int) {
   var rng = random.new(seed)
-  original = samples.random_file(seed)
+  unshared = samples.random_file(seed)
+  original = each(unshared, samples.with_sharing(unshared, seed))
   for _ in 0..8 {
     file = samples.damage(original, edit rng)
     expect contents(file, [40, 300, 100_000][rng.below(3)]) == plain_contents(file)

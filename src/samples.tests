@@ -55,6 +55,25 @@ pub fn random_file_by_timetable(seed: Int) -> Text {
   text
 }
 
+// The same file, but some depots share an earlier one's sorter.
+pub fn with_sharing(file: Str, seed: Int) -> Text {
+  var rng = random.stream(seed, 3), text = "", names = List<Text>()
+  for line in file.lines() {
+    var words = line.words().map(word => copy word)
+    if words[0] == "depot" {
+      if not names.is_empty() and rng.chance(0.5) {
+        (words[2], words[3]) = ("shares", names[rng.below(names.size)])
+      }
+
+      names.push(words[1])
+    }
+
+    text.add("{words.join(" ")}\n")
+  }
+
+  text
+}
+
 const scraps: List<Text> = [
   "",
   " ",
@@ -87,6 +106,8 @@ const scraps: List<Text> = [
   " unchilled",
   " holds 2",
   " group g",
+  " rate 7",
+  " shares n0",
   " transfer 0",
   " transfer 1:05",
   "\ndepot late rate 5\n",

@@ -92,7 +92,16 @@ fn Reader.set_routes(edit self, kind: Str) {
 fn Reader.add_depot(edit self, name: Str, take fields: Fields) {
   if @depot_by_name.has(name) { fail Refusal { message: "there's already a depot `{name}`" } }
   checked_name = parse_name(name)
-  rate = fields.take_count("rate") else fail missing("rate")
+  (owner, rate) = match (fields.take_count("rate"), fields.take_name("shares")) {
+    (some(own_rate), none) => (@depots.size, own_rate)
+    (none, some(other_name)) => {
+      other = @depots[@depot_named(other_name)]
+      (other.owner, other.parcels_per_hour)
+    }
+    (none, none) => fail missing("rate")
+    else => fail Refusal { message: "a depot has `rate` or `shares`, but not both" }
+  }
+
   transfer: Int = fields.take_minutes("transfer") else ((60 + rate - 1) / rate)
   if transfer == 0 {
     fail Refusal { message: "`transfer` needs at least a minute" }
@@ -100,6 +109,7 @@ fn Reader.add_depot(edit self, name: Str, take fields: Fields) {
 
   depot = Depot {
     name: checked_name,
+    owner,
     parcels_per_hour: rate,
     transfer,
     is_chilled: fields.take_is_chilled(),

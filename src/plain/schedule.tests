@@ -9,8 +9,10 @@ pub const max_count = 2_000_000_000
 pub type Minutes = Int where 0 <= it <= max_minutes
 pub type Count = Int where 1 <= it <= max_count
 
+// `owner` is the depot whose sorter it uses, which may be itself.
 pub data Depot {
   name: Text,
+  owner: Size,
   parcels_per_hour: Count,
   transfer: Int,
   is_chilled: Bool,

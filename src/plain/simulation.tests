@@ -106,8 +106,9 @@ fn simulate_all(network: Network, routes: Routes) -> Depots {
 
 fn Depots.receive(edit self, depot: Size, arrived: Int, parcel: Parcel) {
   rate = @network.depots[depot].parcels_per_hour
-  @busy_until_tick[depot] = max(@busy_until_tick[depot], arrived * rate) + 60
-  waiting = Waiting { parcel, arrived, sorted: @busy_until_tick[depot].ceil_div(rate) }
+  owner = @network.depots[depot].owner
+  @busy_until_tick[owner] = max(@busy_until_tick[owner], arrived * rate) + 60
+  waiting = Waiting { parcel, arrived, sorted: @busy_until_tick[owner].ceil_div(rate) }
   if depot == @network.batch_of(parcel.number).destination {
     _ = @leave(depot, waiting, :delivered, waiting.sorted)
   } else if @network.follows_timetable {
