@@ -44,7 +44,8 @@ NR == FNR {
   if ($1 == "limit") limit = $2
   if ($1 == "routes") by_timetable = $2 == "timetable"
   if ($1 == "depot") {
-    rate[$2] = field("rate")
+    owner[$2] = $3 == "shares" ? owner[$4] : $2
+    rate[$2] = $3 == "shares" ? rate[$4] : field("rate")
     is_unchilled[$2] = $NF == "unchilled"
     distance[$2, $2] = 0
   }
@@ -113,9 +114,11 @@ FNR == 1 {
   warm += (is_unchilled[depot] ? leaves : sorted) - arrived
   if (warm != cell[7]) refuse("it has been warm for " warm " minutes")
 
-  arrivals[depot, arrived]++
-  departures[depot, sorted]++
-  busy_until[depot] = max(busy_until[depot], sorted)
+  sorter = owner[depot]
+  if (!arrivals[sorter, arrived]++ || sorted < first_sorted[sorter, arrived]) first_sorted[sorter, arrived] = sorted
+  last_sorted[sorter, arrived] = max(last_sorted[sorter, arrived], sorted)
+  departures[sorter, sorted]++
+  busy_until[sorter] = max(busy_until[sorter], sorted)
   is_riding = status == "departed"
   previous = depot
   docked = sorted
@@ -132,16 +135,21 @@ END {
   for (truck in missed) if (load[truck] != missed[truck]) refuse("a truck with room left a parcel behind")
 
   # A sorter does `rate` units of work in each minute that it has a queue, and a parcel takes 60.
-  for (depot in busy_until) {
-    queue = work = 0
-    for (minute = 0; minute < busy_until[depot]; minute++) {
-      if ((depot, minute) in arrivals) queue += arrivals[depot, minute]
-      work += rate[depot]
+  for (sorter in busy_until) {
+    queue = work = latest = 0
+    for (minute = 0; minute < busy_until[sorter]; minute++) {
+      if ((sorter, minute) in arrivals) {
+        if (first_sorted[sorter, minute] < latest) refuse("a parcel jumps the queue of " sorter " in minute " minute)
+        latest = last_sorted[sorter, minute]
+        queue += arrivals[sorter, minute]
+      }
+
+      work += rate[sorter]
       done = int(work / 60) < queue ? int(work / 60) : queue
       queue -= done
       work = queue ? work - 60 * done : 0
-      if (done != ((depot, minute + 1) in departures ? departures[depot, minute + 1] : 0)) {
-        refuse(depot " sorts " done " parcels in minute " minute)
+      if (done != ((sorter, minute + 1) in departures ? departures[sorter, minute + 1] : 0)) {
+        refuse(sorter " sorts " done " parcels in minute " minute)
       }
     }
   }

@@ -31,6 +31,19 @@ echo 'routes timetable' >> standing.txt
 audit standing.txt
 grep -q '^Left behind by full trucks$' report.txt
 
+# Every third depot shares an earlier one's sorter, which is often in another region.
+share_sorters() {
+  awk '$1 == "depot" { names[n++] = $2; if (n % 3 == 0) { $3 = "shares"; $4 = names[n * 7919 % 1009 % (n - 1)] } }
+    { print }'
+}
+
+share_sorters < standing.txt > shared.txt
+audit shared.txt
+"$PROGRAM" verify shared.txt --threads 7 | grep -q 'on 7 threads matches'
+sed '/^routes/d' standing.txt | share_sorters > shared.txt
+audit shared.txt
+"$PROGRAM" verify shared.txt --threads 7 | grep -q 'on 7 threads matches'
+
 awk -v regions=4 -v days=1 -v orders=40000 -f "$here/country.awk" | make_harder > single.txt
 audit single.txt
 
