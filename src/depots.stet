@@ -448,10 +448,11 @@ inline fn Depots.send_off(edit self, depot: u32, lot: Lot, link: u32, work: Work
 
   number = @sorter_of(depot)
   turn = @sorters[number].next_turn(lot.arrives)
-  spec (before, sorter) = (@sites[depot], @sorters[number])
+  spec sorter = @sorters[number]
   sorted = lot.arrives + turn.queued
   choice = @choose(depot, lot, link, sorted, work)
   edit site = @sites[depot]
+  spec before = site
   truck = choice.truck else {
     count = min(lot.count, turn.in_first_minute())
     @sorters[number].sort(lot.arrives, count)

@@ -257,6 +257,7 @@ pub proof fn first_promises_agree(
   detail: Detail,
 ) {
   require from < grouping.names.size, to < grouping.names.size
+  require grouping.keeps_sorters_whole(network)
   claim if Group.new(network, routes, grouping, from, detail) returns sender {
     if Group.new(network, routes, grouping, to, detail) returns receiver {
       receiver.inbox.promises[from].minute == sender.promised_to(to)
