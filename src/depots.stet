@@ -56,6 +56,13 @@ pub type Depots {
   claim every number, site in @sites { site.stands_for(@network.depots[number]) }
   claim @shares_sorters or every number, depot in @network.depots { depot.sorter == number }
   claim @outcome.summary.warm_limit == @network.warm_limit
+  // No sorter ever goes back, or saves time on a parcel. proofs/sorter.stet has what follows.
+  claim every method { have_gone_on(@sorters, old @sorters) }
+
+spec fn have_gone_on(sorters: [Sorter], earlier: [Sorter]) -> Bool {
+  sorters.size == earlier.size
+    and every number, sorter in sorters { sorter.comes_after(earlier[number]) }
+}
 
 // Each dock fills its own services' lanes, which have no lot on a later truck than the dock's. Or
 // else the yard fills them all.
@@ -650,6 +657,7 @@ inline fn Depots.pass_on(edit self, edit lane: Lane, minute: u32, work: Work) {
 
   @sorters[number].sort(minute, turn.in_first_minute() - left)
   if work.totals { @sites[depot].warm_minutes += warm_minutes }
+  holds(proof_only(number == @network.depots[depot].sorter))
   holds(proof_only(@sorters[number].has_sorted(sorter, minute, ahead)))
   holds(proof_only(not work.totals or @sites[depot].warm_minutes == before.warm_minutes + total))
 }
@@ -702,6 +710,7 @@ inline fn Depots.deliver(edit self, edit lane: Lane, minute: u32, work: Work) {
   if work.totals { @sites[depot].warm_minutes += first_turn.total_queued(count) }
   spec all = before.stay(earlier, minute, 0, 0)
   proof all.total_by_turn(first_turn, count)
+  holds(proof_only(number == @network.depots[depot].sorter))
   holds(proof_only(@sorters[number].has_sorted(earlier, minute, count)))
   holds(
     proof_only(

@@ -13,7 +13,17 @@ pub type GroupCount = Int where 1 <= it <= max_groups
 // `group_of` has a position in `names` for each depot.
 pub data Grouping { names: List<Text>, group_of: List<Size> }
 
+spec fn Grouping.splits_no_sorter(self, network: Network) -> Bool {
+  @group_of.size == network.depots.size and every a, one in network.depots {
+    every b, other in network.depots {
+      if one.sorter == other.sorter { @group_of[a] == @group_of[b] }
+    }
+  }
+}
+
 pub fn Grouping.keeps_sorters_whole(self, network: Network) -> Bool {
+  claim if result and @group_of.size == network.depots.size { @splits_no_sorter(network) }
+
   for depot, group in @group_of {
     if group != @group_of[network.host_of(depot)] { return false }
   }
@@ -32,6 +42,8 @@ fn Grouping.by_sorter(
 // Uses the file's groups. A sorter is in the first that any of its depots names, and those with
 // none form one more.
 pub fn Grouping.from_names(network: Network) -> Grouping {
+  claim if succeeds { result.splits_no_sorter(network) }
+
   var names = List<Text?>.filled(network.sorters.size, none)
   for depot in network.depots {
     if names[depot.sorter] is none { names[depot.sorter] = depot.group }
@@ -52,6 +64,8 @@ pub fn Grouping.from_names(network: Network) -> Grouping {
 // Makes at most `count` groups with about equal work. Depots that are close together are kept
 // together, since a promise over a short link can't reach far ahead.
 pub fn Grouping.balanced(network: Network, routes: Routes, count: GroupCount) -> Grouping {
+  claim result.splits_no_sorter(network)
+
   work = work_per_sorter(network, routes)
   used = List.filled_by(network.links.size, link => link).filter(link => routes.is_used(link))
   links =

@@ -1,8 +1,17 @@
-// A sorter, which handles one parcel at a time.
+// A sorter, which handles one parcel at a time. Several depots may share one.
+part proofs/sorter
+
 import ./lot { Stairs, max_lot, pace_of, ticks_per_parcel }
 import ./network { Count }
 
-pub type Sorter { pub readonly parcels_per_hour: u32, busy_until_tick: Int = 0 }
+spec data Tally { parcels: Int }
+
+pub type Sorter {
+  pub readonly parcels_per_hour: u32,
+  busy_until_tick: Int = 0,
+  // How many have joined its queue, at any of its depots.
+  taken: ProofOnly<Tally> = proof_only(Tally { parcels: 0 }),
+}
   claim @parcels_per_hour > 0
 
 // The sorter's rule. Of the parcels that reach it next, in the minute `arrived`, this is when the
@@ -47,8 +56,17 @@ pub inline fn Sorter.next_turn(self, arrived: u32) -> Turn {
 // Whether it's `earlier`, once that has taken `count` parcels which arrived in that minute.
 pub spec fn Sorter.has_sorted(self, earlier: Sorter, arrived: Int, count: Int) -> Bool {
   @parcels_per_hour == earlier.parcels_per_hour
+    and @taken.parcels == earlier.taken.parcels + count
     and max(@busy_until_tick, arrived * @parcels_per_hour)
       == max(earlier.busy_until_tick, arrived * @parcels_per_hour) + 60 * count
+}
+
+// Whether it's `earlier`, with a parcel's whole time set aside for each that it has taken since.
+pub spec fn Sorter.comes_after(self, earlier: Sorter) -> Bool {
+  since = @taken.parcels - earlier.taken.parcels
+  @parcels_per_hour == earlier.parcels_per_hour
+    and since >= 0
+    and @busy_until_tick >= earlier.busy_until_tick + 60 * since
 }
 
 pub inline fn Sorter.sort(edit self, arrived: u32, count: u32) {
@@ -57,10 +75,11 @@ pub inline fn Sorter.sort(edit self, arrived: u32, count: u32) {
     @sorts_at(arrived, index) == (old self).sorts_at(arrived, count + index)
   }
 
-  claim @has_sorted(old self, arrived, count)
+  claim @has_sorted(old self, arrived, count) and @comes_after(old self)
 
   @busy_until_tick =
     max(@busy_until_tick, Int(arrived) * @parcels_per_hour) + Int(count) * ticks_per_parcel
+  @taken = proof_only(Tally { parcels: @taken.parcels + count })
 }
 
 pub inline fn Turn.stairs(self) -> Stairs {
