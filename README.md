@@ -12,7 +12,7 @@ Simulates a chilled parcel network, to find how long parcels sit outside refrige
 | `history FILE` | Every parcel's stops, as CSV |
 | `verify FILE` | Whether every history matches a single-threaded run |
 
-FILE may be `-`, for standard input. Each group in the file gets a thread. With `--threads N`, or if the file names no groups, the depots are divided by their work among at most N threads, or one for each core. The file is read, and the CSV is written, on as many cores, and `verify` has one more thread for its single-threaded run. Only the report's last two sections depend on the threads, and they vary from run to run.
+FILE may be `-`, for standard input. Each group in the file gets a thread. With `--threads N`, or if the file names no groups, the depots are divided by their work among at most N threads, or one for each core. Depots that share a sorter always run on one thread, whatever groups they name. The file is read, and the CSV is written, on as many cores, and `verify` has one more thread for its single-threaded run. Only the report's last two sections depend on the threads, and they vary from run to run.
 
 The exit code is 1 if `verify` finds a difference, 2 for input that's refused, and 3 if output was lost. If the reader stops early, as `head` does, it's 141, with no message. Flagged parcels don't change it.
 
@@ -21,6 +21,7 @@ The exit code is 1 if `verify` finds a difference, 2 for input that's refused, a
     limit 40  # A parcel is flagged if it's warm for more minutes than this.
     depot grimsby rate 360 group north
     depot london rate 600 group south unchilled
+    depot london-vans shares london
     truck grimsby london at 5:00 travel 4:30 every 2:00 until 15:00 holds 300
     parcels haddock grimsby london at 4:30 count 80
 
@@ -28,13 +29,15 @@ The exit code is 1 if `verify` finds a difference, 2 for input that's refused, a
 |-|-|-|
 | `limit MINUTES` | | |
 | `routes fixed` (the default) or `routes timetable` | | |
-| `depot NAME` | `rate`, in parcels an hour | `group NAME`, `unchilled`, `transfer` |
+| `depot NAME` | `rate`, in parcels an hour, or else `shares DEPOT` | `group NAME`, `unchilled`, `transfer` |
 | `truck FROM TO` | `at`, `travel` | `every` with `until`, `holds` (otherwise no limit), `unchilled` |
 | `parcels NAME FROM TO` | `at` | `every` with `until`, `count` (otherwise 1) |
 
 A time is a number of minutes, or H:MM, and the second day begins at 24:00. The CSV files give times in minutes. A depot's line comes before any that use it, and the `routes` line may be anywhere. A line ends with LF or CR LF, and a comment that goes on past a CR is refused.
 
-At each depot, including its first and last, a parcel queues for the one sorter, and is **warm** until the end of the minute in which it's sorted. Then it waits for a truck. The wait is warm only at an `unchilled` depot, and the ride only in an `unchilled` truck. A parcel with no truck left is **stranded**, and its wait is counted up to the last scheduled arrival or hand-in.
+At each depot, including its first and last, a parcel queues for the depot's sorter, and is **warm** until the end of the minute in which it's sorted. Then it waits for a truck. The wait is warm only at an `unchilled` depot, and the ride only in an `unchilled` truck. A parcel with no truck left is **stranded**, and its wait is counted up to the last scheduled arrival or hand-in.
+
+A depot that **shares** uses an earlier depot's sorter, which that one may share too. All of a sorter's depots have one queue. Each keeps its own trucks, `unchilled` mark and `transfer`, and a parcel's stop and warm minutes go under the depot that it came to. A parcel that goes from one of them to another still needs a truck, and is sorted at both.
 
 On **fixed routes**, a parcel takes the first truck with room along the route with the least travel time, whenever that leaves.
 
@@ -78,6 +81,12 @@ The proofs are about calls that return, so they don't show that a run never stop
 - A lot is unloaded only in the minute when its truck arrives, and none is left over from that minute. That truck is on the timetable, and a lane gives its lots back in the order that they went in.
 - Every parcel leaves the sorter in a later minute than it arrived, and no later than its truck leaves. That's the minute in which the sorter would finish it, however its lot is split. Which parcel goes first, and that it gets the right truck, are only tested.
 
+**Proved, of sorters** (src/proofs/sorter.stet, src/depots.stet, src/grouping.stet):
+- A parcel is sorted by the sorter that the network gives its depot, and takes a whole turn there. Reading `shares` from the file is only tested.
+- A sorter never works faster than its rate, counting all of its depots together. Any run of parcels in its queue takes at least their time at that rate, from when the first arrived. However long the queue, it never finishes more in some minutes than the rate allows, rounded up to a whole parcel.
+- No parcel is sorted in an earlier minute than one that joined the sorter's queue before it. The order in which one minute's parcels join is only tested.
+- Both ways of choosing threads keep a sorter's depots together.
+
 **Proved, of timetable routes** (src/timetable.stet, src/bookings.stet):
 - The arrival and the count of trucks that are worked out for a truck are those of a real journey that it starts, with the network's transfers, and no journey that it starts is better. Listing the trucks from the file's lines is only tested.
 - A truck counts as worth taking exactly when it starts a journey, and no truck that leaves its depot later starts a better one. That parcels board only those trucks, and try them in the right order, is only tested.
@@ -96,17 +105,18 @@ The proofs are about calls that return, so they don't show that a run never stop
 - Hand-ins come in order of time, and a clock never goes back.
 - No lot goes back into the lane that it came by, and none is left in a lane at the end.
 - As many parcels end as were handed in. `parcels` and `history` also check that they end each parcel once, in order.
+- No sorter is split between two threads.
 - The search for loops with no travel time gives evidence for either answer. It's proved that an answer which passes the check is right.
 
 **What `verify` shows:**
 - It compares every stop exactly, along with a 64-bit fingerprint of the stop's depot, time of arrival and warm minutes, and then the totals. It's proved that two pages of those pass exactly when they're equal. Pairing the pages is only tested.
 - Its two runs share their code for depots and routes, so it can only find a difference that the threads make. It prints no tables, and has its own copy of the depots' loops. A test compares that copy with those of the other commands.
 
-**Only tested,** on both kinds of routes:
-- Histories match a single-threaded run, and every run ends, with random groups, delays and orders of threads, and with a million parcels on real threads.
+**Only tested,** on both kinds of routes, with and without shared sorters:
+- Histories match a single-threaded run, and every run ends, with random groups, delays and orders of threads, and on real threads with a million parcels, or 100,000 if sorters are shared.
 - Histories, warm minutes, flags and the counts of parcels left behind match a separate minute-by-minute model, on small random networks.
 - The CSV files, the report's totals and rankings, and the refusals match the plain version's, on random and damaged files and on the example.
-- On two networks of over 100,000 parcels each, test/audit.sh checks every row of the history against the timetable, the routes, the sorters' rates and the rule for warm minutes, with none of the program's code. It then holds `parcels` and the report's totals to that. It audits one of them on timetable routes too, all but the choice of trucks.
+- On two networks of over 100,000 parcels each, test/audit.sh checks every row of the history against the timetable, the routes, the sorters' rates, the order of their queues from minute to minute and the rule for warm minutes, with none of the program's code. It then holds `parcels` and the report's totals to that. It audits one of them with shared sorters too, and on timetable routes, all but the choice of trucks.
 - Reading the file, routes, grouping and the rest of the report.
 
 ## Size
@@ -127,5 +137,7 @@ These are for 1,000 depots on fixed routes and four threads, with the output thr
 Planning routes takes longer with many hubs: a report takes 0.7 s on 10,000 depots with 400 hubs, and 1.2 s on a mesh of 5,000 depots. A time can be up to a billion minutes, and there can be two billion parcels and 256 threads. `parcels` and `history` keep every lot's record until the run ends. A timetable that's written out truck by truck takes about 330 bytes a line, where one line with `every` would do.
 
 On timetable routes, nearly all of the time is planning, which goes by the number of trucks times the number of destinations. A report on the standing orders takes 7 s and 160 MB, or about 25 s with `--threads 1`. The single orders take 12 s and 370 MB. With 88 days of standing orders, which is nearly ten million trucks, it takes 50 s and 870 MB.
+
+If every third depot shares a sorter, these take up to about twice as long, and `parcels` on the standing orders takes 140 MB. A sorter is never split between threads, so a network with only one sorter runs on one thread.
 
 Nothing holds back a thread that's ahead. If a group sends parcels to a busier one and never waits for it, its lots pile up there: 20 million took 1.6 GB, against 3 MB with `--threads 1`. In the same way, `verify` keeps about 30 bytes for each stop that its single thread is ahead by. Threads also exchange promises until the timetable ends, even if no parcel is left.
