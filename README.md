@@ -67,6 +67,8 @@ src/plain/ has a plain version, which does none of this. Only the tests use it.
 
 The proofs are about calls that return, so they don't show that a run never stops on a failed check. Longer arguments are in src/proofs/.
 
+The rules for sorting and warm minutes start once a parcel has reached a depot. That it's handed in when and where the file says, and that a truck brings it to the right depot, are only tested. So is reading the file, including `shares`.
+
 **Proved, of promises** (src/neighbor.stet, src/group.stet):
 - A promise is exactly the earliest arrival of the trucks that have yet to leave, including those with `every`. It leaves out links that the routes say no parcel takes.
 - A promise names the link of the last truck to leave, of those that arrive in its minute. Timing the waits, and adding them up by link, are only tested.
@@ -82,8 +84,8 @@ The proofs are about calls that return, so they don't show that a run never stop
 - Every parcel leaves the sorter in a later minute than it arrived, and no later than its truck leaves. That's the minute in which the sorter would finish it, however its lot is split. Which parcel goes first, and that it gets the right truck, are only tested.
 
 **Proved, of sorters** (src/proofs/sorter.stet, src/depots.stet, src/grouping.stet):
-- A parcel is sorted by the sorter that the network gives its depot, and takes a whole turn there. Reading `shares` from the file is only tested.
-- A sorter never works faster than its rate, counting all of its depots together. Any run of parcels in its queue takes at least their time at that rate, from when the first arrived. However long the queue, it never finishes more in some minutes than the rate allows, rounded up to a whole parcel.
+- A parcel is sorted by its depot's sorter, whether or not that's shared, and takes a full parcel's share of its time.
+- A sorter never works faster than its rate, counting all of its depots together. Parcels that follow each other in its queue take at least as long as the rate says, counting from when the first arrived. In any stretch of minutes, it finishes no more parcels than the rate allows, rounded up to a whole one.
 - No parcel is sorted in an earlier minute than one that joined the sorter's queue before it. The order in which one minute's parcels join is only tested.
 - Both ways of choosing threads keep a sorter's depots together.
 
@@ -94,10 +96,11 @@ The proofs are about calls that return, so they don't show that a run never stop
 - No truck is booked for more parcels than it holds. That a lot rides the truck that was booked for it is only tested, and so is the room on fixed routes' trucks.
 
 **Proved, of warm minutes** (src/warmth.stet):
-- The rates, the `unchilled` marks of depots and the limit that are used below are the network's own, and so is the end of the schedule. That a lot is at the right depot is only tested.
-- At each stop, a parcel's own count goes up by just what the rule says for its stay and its ride. The report's total for the depot goes up by the sum for the stays. The total for the trucks, and adding up the threads' totals, are only tested.
+- Warm minutes and flags are worked out with the network's own rates, limit and `unchilled` depots. That a ride counts as warm just when its truck is `unchilled` is only tested. So is working out when the schedule ends, which sets a stranded parcel's wait.
+- At each stop, a parcel's warm minutes go up by just what the rule says for its stay, plus those of its ride. That it keeps them when it's loaded, and so that its final count is right, is only tested.
+- The report's total for a depot goes up by the warm minutes of each stay there. The total for the trucks, and adding up the threads' totals, are only tested.
 - A stop's record gives each parcel's time of sorting and of departure, and `history` applies the same rule to those. Chaining a parcel's stops together, looking up the truck that it took, and carrying its count from one row to the next, are only tested.
-- The report's count of flagged parcels, and each flag that `parcels` chooses, go by whether that parcel's own count exceeds the limit. Writing the rows, and the flags in the report's ranking, are only tested.
+- The report's count of flagged parcels, and each flag that `parcels` chooses, go by whether that parcel's warm minutes exceed the limit. That the report counts every parcel is only tested, and so are the flags in its ranking and the writing of the rows.
 - A stop or a finish that's packed into a page reads back exactly, except for a delivery's depot, which its order gives. Filing the pages, and gathering a shelf from them, are only tested.
 
 **Checked on every run,** which stops if a check fails:
