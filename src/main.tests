@@ -547,3 +547,23 @@ test "a depot can only share an earlier one's sorter, and that gives no route" w
     ) == refused("parcels `p` have no route from hall to yard")
   })
 }
+
+// The parcel waits 99 minutes for its truck, and is warm for those only if the line is read whole.
+fn with_first_depot(line: Str) -> Text {
+  "limit 10\n{line}\ndepot b rate 60\ntruck a b at 100 travel 5\nparcels p a b at 0\n"
+}
+
+fn expect_refusal(file: Str, message: Str) {
+  command = each("report", "parcels", "history", "verify")
+  with_tool(() => {
+    expect run_command("{command} -", input: file) == refused(message)
+  })
+}
+
+test "a `#` that's joined to a word is refused" with scenarios {
+  line = each("depot a rate 60 group bay#2 unchilled", "depot a rate 60 unchilled# yard")
+  expect_refusal(
+    with_first_depot(line),
+    "line 2: a `#` starts a comment, so it has to begin its line or follow a space or a tab",
+  )
+}
