@@ -278,3 +278,36 @@ test "a file that isn't UTF-8 is refused for that, whatever else is wrong" {
     Pieces.of(concat([start, [u8(255)], "\n".repeat(99)]), each(20, 1000))
   ) fails Refusal { message: "the file isn't UTF-8" }
 }
+
+// A place in one of a file's lines, where some text can be put.
+data Insertion { line_number: Int, above: Text, before: Text, after: Text, below: Text }
+
+fn Insertion.anywhere(file: Str, edit rng: random.Rng) -> Insertion {
+  lines = file.lines().map(line => copy line)
+  at = rng.below(lines.size)
+  chars = lines[at].char_list().map(char => "{char}")
+  cut = rng.below(chars.size + 1)
+  Insertion {
+    line_number: at + 1,
+    above: lines[..at].map(line => "{line}\n").join(""),
+    before: chars[..cut].join(""),
+    after: chars[cut..].join(""),
+    // The comment keeps the last lines away from the end, where only the general reader goes.
+    below: "\n" + lines[at + 1..].join("\n") + "\n#" + " ".repeat(300),
+  }
+}
+
+test "a `#` hides only whole words, or else its line is refused" (seed: Int) {
+  var rng = random.new(seed)
+  original = samples.random_file_by_timetable(seed)
+  for _ in 0..8 {
+    Insertion { line_number, above, before, after, below } = Insertion.anywhere(original, edit rng)
+    gap = ["", "", "", " ", "\t", "\r", "\u{c}"][rng.below(7)]
+    found = contents("{above}{before}{gap}#{after}{below}", 300)
+    if " {before}{gap}".ends_with(" ") or gap == "\t" {
+      expect found == contents("{above}{before}{below}", 300)
+    } else {
+      expect found.starts_with("line {line_number}: ")
+    }
+  }
+}
