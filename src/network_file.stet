@@ -146,6 +146,12 @@ fn words_of(line: Str) -> List<Str> {
     fail Refusal { message: "a line has to end with LF or CR LF, and not with CR alone" }
   }
 
+  if comment is not none and content.bytes.last() is some(last) and last is not ' ' | '\t' {
+    fail Refusal {
+      message: "a `#` starts a comment, so it has to begin its line or follow a space or a tab",
+    }
+  }
+
   content.words().list()
 }
 

@@ -241,7 +241,7 @@ test "comments and line endings never change the network that a file is read as"
   lone_return = rng.below(2 * lines.size)
   var file = ""
   for at, line in lines {
-    file.add(line + ["", " ", "#", " # A comment.\t"][rng.below(4)])
+    file.add(line + ["", " ", "\t#", " # A comment.\t"][rng.below(4)])
     file.add(if at == lone_return { "\r" } else { ["\n", "\r\n", "\r\r\n"][rng.below(3)] })
   }
 

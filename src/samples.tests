@@ -83,6 +83,7 @@ const scraps: List<Text> = [
   "\n",
   "\r\n",
   "#",
+  " #",
   ":",
   ":5",
   ":60",

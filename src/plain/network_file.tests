@@ -36,6 +36,13 @@ pub fn parse_abridged(text: Str, max_listed: Size) -> Network {
       }
     }
 
+    if comment is not none and not " {line}".replace("\t", " ").cut('#').0.ends_with(" ") {
+      fail Refusal {
+        message: "line {index + 1}: a `#` starts a comment, so it has to begin its line or follow "
+          + "a space or a tab",
+      }
+    }
+
     reader.read_line(content.words().list()) catch refusal {
       fail Refusal { message: "line {index + 1}: {refusal.message}" }
     }
