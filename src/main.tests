@@ -567,3 +567,17 @@ test "a `#` that's joined to a word is refused" with scenarios {
     "line 2: a `#` starts a comment, so it has to begin its line or follow a space or a tab",
   )
 }
+
+test "a group's name can't swallow `unchilled` by a pasted space" with scenarios {
+  expect_refusal(
+    with_first_depot("depot a rate 60 group x\u{a0}unchilled"),
+    "line 2: character 24 is U+00A0, a space that isn't ASCII, so type a plain space there",
+  )
+}
+
+test "or by being left out" with scenarios {
+  expect_refusal(
+    with_first_depot("depot a rate 60 group unchilled"),
+    "line 2: `group` needs a name, and that can't be `unchilled`",
+  )
+}
