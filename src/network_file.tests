@@ -311,3 +311,32 @@ test "a `#` hides only whole words, or else its line is refused" (seed: Int) {
     }
   }
 }
+
+// Unicode's White_Space characters, apart from those in ASCII.
+const other_spaces = "\u{85}\u{a0}\u{1680}\u{2000}\u{2001}\u{2002}\u{2003}\u{2004}\u{2005}\u{2006}"
+  + "\u{2007}\u{2008}\u{2009}\u{200a}\u{2028}\u{2029}\u{202f}\u{205f}\u{3000}"
+
+test "a space outside ASCII is refused by its code, anywhere but in a comment" (seed: Int) {
+  var rng = random.new(seed)
+  original = samples.random_file(seed)
+  expected = contents(original, 300)
+  for space in other_spaces.chars {
+    Insertion { line_number, above, before, after, below } = Insertion.anywhere(original, edit rng)
+    code = "U+{Int(space).hex(4).upper_ascii()}"
+    expect contents("{above}{before}{space}{after}{below}", 300)
+      .starts_with("line {line_number}: character {before.char_count() + 1} is {code},")
+    if rng.chance(0.1) {
+      expect contents("{above}{before}{after} #{space}lorry{below}", 300) == expected
+    }
+  }
+}
+
+test "a depot is unchilled if its line looks that way, whichever word is left out" {
+  settings = each("rate 60 group x", "group x shares first", "group x rate 60 transfer 5")
+  var words = "depot a {settings}".words().map(word => copy word)
+  left_out = each(0..=words.size)
+  if left_out < words.size { words.remove(left_out) }
+  words.insert(each(2..=words.size), "{each("", "x\u{a0}", "x\u{3000}")}unchilled")
+  network = parse("limit 5\ndepot first rate 1\n{words.join(" ")}") catch _ { return }
+  expect not network.depots[1].is_chilled
+}
