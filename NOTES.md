@@ -14,6 +14,7 @@
 8. On timetable routes, a parcel only boards a truck that starts a journey for it. If it's never left behind, and is sorted within the transfer wherever it changes trucks, it arrives no later than the best journey that it first had.
 9. A sorter never works faster than its rate, counting all of the depots that share it together.
 10. No parcel is sorted in an earlier minute than one that's ahead of it in its sorter's queue.
+11. A line is read as it looks, or refused: no word is cut short by a `#`, and no name hides a space.
 
 ## Other rules
 - In one minute at one sorter, trucks leave first, then trucks are unloaded, and then parcels are handed in.
@@ -25,7 +26,7 @@
 - A depot's line is refused, with its number, if it has both `rate` and `shares`, or neither, or if it shares with a depot that no earlier line gives. That includes sharing with itself.
 - Sharing a sorter isn't a link. It gives parcels no route between the depots, and is never part of a loop.
 - The parcels of a line are called NAME/1, NAME/2 and so on, or just NAME if there's one.
-- A name has letters, digits, `-`, `_` and `.`, and may have printable characters outside ASCII.
+- A name has letters, digits, `-`, `_` and `.`, and may have printable characters outside ASCII, other than white space.
 - A second `routes` line, any word on one but a single `timetable` or `fixed`, and a `transfer` of zero are refused, naming the line. That's so for fixed routes too, which otherwise ignore `transfer`.
 
 On timetable routes:

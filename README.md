@@ -35,7 +35,7 @@ The exit code is 1 if `verify` finds a difference, 2 for input that's refused, a
 
 A time is a number of minutes, or H:MM, and the second day begins at 24:00. The CSV files give times in minutes. A depot's line comes before any that use it, and the `routes` line may be anywhere.
 
-A comment starts with a `#` that begins its line or follows a space or a tab. A line whose first `#` is anywhere else, as in `bay#2` or `unchilled# yard`, is refused. Only LF and CR LF end a line, so a comment goes on past U+2028, and one that goes on past a CR is refused.
+A comment starts with a `#` that begins its line or follows a space or a tab. A line whose first `#` is anywhere else, as in `bay#2` or `unchilled# yard`, is refused. Only LF and CR LF end a line, so a comment goes on past U+2028, and one that goes on past a CR is refused. Outside comments, white space that isn't ASCII, such as a pasted no-break space, is refused with its place and its code. A group can't be called `unchilled`.
 
 At each depot, including its first and last, a parcel queues for the depot's sorter, and is **warm** until the end of the minute in which it's sorted. Then it waits for a truck. The wait is warm only at an `unchilled` depot, and the ride only in an `unchilled` truck. A parcel with no truck left is **stranded**, and its wait is counted up to the last scheduled arrival or hand-in.
 

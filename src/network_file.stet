@@ -146,6 +146,7 @@ fn words_of(line: Str) -> List<Str> {
     fail Refusal { message: "a line has to end with LF or CR LF, and not with CR alone" }
   }
 
+  if not content.is_ascii() { refuse_other_spaces(content) }
   if comment is not none and content.bytes.last() is some(last) and last is not ' ' | '\t' {
     fail Refusal {
       message: "a `#` starts a comment, so it has to begin its line or follow a space or a tab",
@@ -153,6 +154,20 @@ fn words_of(line: Str) -> List<Str> {
   }
 
   content.words().list()
+}
+
+// Only ASCII's spaces separate words, so any other would join two that look separate.
+fn refuse_other_spaces(content: Str) {
+  var position = 0
+  for char in content.chars {
+    position += 1
+    if Int(char) > 127 and char.is_space() {
+      fail Refusal {
+        message: "character {position} is U+{Int(char).hex(4).upper_ascii()}, a space that isn't "
+          + "ASCII, so type a plain space there",
+      }
+    }
+  }
 }
 
 fn Reader.read_lines(edit self, lines: [u8]) -> Orders {
@@ -223,7 +238,7 @@ fn Reader.add_depot(edit self, name: Str, take fields: Fields) {
     sorter,
     transfer: take_transfer(edit fields, @sorters[sorter].parcels_per_hour),
     is_chilled: fields.take_is_chilled(),
-    group: fields.take_name("group"),
+    group: take_group(edit fields),
   }
 
   fields.refuse_leftovers()
@@ -286,6 +301,15 @@ fn too_many_parcels() -> Refusal {
 
 fn Reader.depot_named(self, name: Str) -> Size {
   @depot_by_name.get(name) else fail Refusal { message: "no earlier line has a depot `{name}`" }
+}
+
+fn take_group(edit fields: Fields) -> Text? {
+  name = try fields.take_name("group")
+  if name == "unchilled" {
+    fail Refusal { message: "`group` needs a name, and that can't be `unchilled`" }
+  }
+
+  name
 }
 
 fn take_transfer(edit fields: Fields, parcels_per_hour: Count) -> Transfer {

@@ -94,6 +94,8 @@ const scraps: List<Text> = [
   "é",
   "\u{0}",
   "\u{b}",
+  "\u{a0}",
+  "\u{2028}",
   "\u{202e}",
   " at 3",
   " count 0",
@@ -107,6 +109,7 @@ const scraps: List<Text> = [
   " unchilled",
   " holds 2",
   " group g",
+  " group unchilled",
   " rate 7",
   " shares n0",
   " transfer 0",

@@ -36,6 +36,14 @@ pub fn parse_abridged(text: Str, max_listed: Size) -> Network {
       }
     }
 
+    chars = content.char_list()
+    if chars.find_where(char => char.is_space() and char.utf8_size() > 1) is some(at) {
+      fail Refusal {
+        message: "line {index + 1}: character {at + 1} is U+{Int(chars[at]).hex(4).upper_ascii()}, "
+          + "a space that isn't ASCII, so type a plain space there",
+      }
+    }
+
     if comment is not none and not " {line}".replace("\t", " ").cut('#').0.ends_with(" ") {
       fail Refusal {
         message: "line {index + 1}: a `#` starts a comment, so it has to begin its line or follow "
@@ -121,6 +129,10 @@ fn Reader.add_depot(edit self, name: Str, take fields: Fields) {
     transfer,
     is_chilled: fields.take_is_chilled(),
     group: fields.take_name("group"),
+  }
+
+  if depot.group == "unchilled" {
+    fail Refusal { message: "`group` needs a name, and that can't be `unchilled`" }
   }
 
   fields.refuse_leftovers()
