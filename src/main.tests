@@ -581,3 +581,43 @@ test "or by being left out" with scenarios {
     "line 2: `group` needs a name, and that can't be `unchilled`",
   )
 }
+
+test "a time such as 0530 is refused, and not taken as 8:50" with scenarios {
+  file = """
+    limit 45
+    depot a rate 60 unchilled
+    depot b rate 60
+    truck a b at 6:00 travel 5
+    parcels p a b at 5:30
+    """
+  advice = "begins with a zero, so write it as H:MM, or as minutes without the zero"
+  if each(true, false) {
+    expect_refusal(file.replace("5:30", "0530"), "line 5: `0530` {advice}")
+  } else {
+    expect_refusal(file.replace("travel 5", "travel 0130"), "line 4: `0130` {advice}")
+  }
+}
+
+test "comments, names, counts and other times that only look like those mistakes are read"
+    with scenarios {
+  file = """
+    #bay#2, from\u{a0}0530
+    limit 0:31\t#tab
+    depot zürich rate 060 group bay.2 unchilled #yard#2
+    depot unchilled rate 60 group 0530
+      # truck zürich unchilled at 0545 travel 5
+    truck zürich unchilled at 06:00 travel 5 every 1080 until 1440
+    parcels 007 zürich unchilled at 05:30 count 02
+    parcels q zürich unchilled at 1430
+    parcels r unchilled unchilled at 0
+    """
+  expected = """
+    parcel,from,to,status,depot,minute,warm_minutes,flagged
+    007/1,zürich,unchilled,delivered,unchilled,366,31,no
+    007/2,zürich,unchilled,delivered,unchilled,367,32,yes
+    q,zürich,unchilled,delivered,unchilled,1446,11,no
+    r,unchilled,unchilled,delivered,unchilled,1,1,no
+
+    """
+  expect_output("parcels", file, expected)
+}
