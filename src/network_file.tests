@@ -340,3 +340,25 @@ test "a depot is unchilled if its line looks that way, whichever word is left ou
   network = parse("limit 5\ndepot first rate 1\n{words.join(" ")}") catch _ { return }
   expect not network.depots[1].is_chilled
 }
+
+// A line of parcels is far enough from the end for the quick reader.
+test "a zero before any number changes nothing, unless it's a time with no colon" (seed: Int) {
+  var rng = random.new(seed)
+  original = samples.random_file_by_timetable(seed) + "#" + " ".repeat(300)
+  expected = contents(original, 300)
+  lines = original.lines().map(line => copy line)
+  for key in ["limit", "transfer", "at", "travel", "every", "until", "rate", "holds", "count"] {
+    places = List.filled_by(lines.size, at => at).filter(at => lines[at].words().has(key))
+    at = rng.choice(places) else continue
+    var words = lines[at].words().map(word => copy word), changed = copy lines
+    value = 1 + (words.find(key) else panic("the line has it"))
+    words[value] = "0".repeat(1 + rng.below(2)) + words[value]
+    changed[at] = words.join(" ")
+    found = contents(changed.join("\n"), [300, 100_000][rng.below(2)])
+    if key is "rate" | "holds" | "count" or words[value].has(':') {
+      expect found == expected
+    } else {
+      expect found.starts_with("line {at + 1}: `{words[value]}` ") and found.contains("H:MM")
+    }
+  }
+}
