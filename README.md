@@ -33,7 +33,7 @@ The exit code is 1 if `verify` finds a difference, 2 for input that's refused, a
 | `truck FROM TO` | `at`, `travel` | `every` with `until`, `holds` (otherwise no limit), `unchilled` |
 | `parcels NAME FROM TO` | `at` | `every` with `until`, `count` (otherwise 1) |
 
-A time is a number of minutes, or H:MM, and the second day begins at 24:00. The CSV files give times in minutes. A depot's line comes before any that use it, and the `routes` line may be anywhere.
+A time is a number of minutes, or H:MM, and the second day begins at 24:00. **`1430` means 1,430 minutes, which is 23:50,** so write half past two as `14:30`. A time, a duration or a limit that begins with a zero and has no colon, such as `0530`, is refused, unless it's just `0`. The CSV files give times in minutes. A depot's line comes before any that use it, and the `routes` line may be anywhere.
 
 A comment starts with a `#` that begins its line or follows a space or a tab. A line whose first `#` is anywhere else, as in `bay#2` or `unchilled# yard`, is refused. Only LF and CR LF end a line, so a comment goes on past U+2028, and one that goes on past a CR is refused. Outside comments, white space that isn't ASCII, such as a pasted no-break space, is refused with its place and its code. A group can't be called `unchilled`.
 

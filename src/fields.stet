@@ -67,6 +67,13 @@ pub fn parse_name(word: Str) -> Text {
 }
 
 pub fn parse_minutes(word: Str) -> Minutes {
+  // On a timetable, 0530 is half past five.
+  if word.starts_with("0") and word.size > 1 and not word.has(':') {
+    fail Refusal {
+      message: "`{word}` begins with a zero, so write it as H:MM, or as minutes without the zero",
+    }
+  }
+
   to_minutes(word) else fail Refusal {
     message: "`{word}` isn't a time such as 90 or 1:30, of at most {max_minutes} minutes",
   }

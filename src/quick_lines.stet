@@ -183,7 +183,11 @@ inline fn read_minutes(line: [u8], at: Offset) -> (Int, Int)? {
   require line.size == reach, at < 200
 
   (number, end) = try read_number(line, at)
-  if line[end] != ':' { return (number, end) }
+  if line[end] != ':' {
+    // The general reader refuses a leading zero.
+    return if (line[at] == '0') & (end > at + 1) { none } else { (number, end) }
+  }
+
   (tens, ones) = (line[end + 1] -% '0', line[end + 2] -% '0')
   if tens < 6 and ones < 10 { (number * 60 + Int(tens) * 10 + ones, end + 3) } else { none }
 }

@@ -15,6 +15,8 @@ test is_quick {
   "parcels Az_-.09 zürich sixteen-bytes-xx count 5 at 9999999:59\r" => true
   "parcels p newcastle-upon-tyne a at 0:05 count 20 every 240 until 20159" => true
   "parcels p a a at 0 # A comment."  => false
+  "parcels p a a at 05:30 count 02"  => true
+  "parcels p a a at 0530"            => false
   "parcels p a a at 12345678"        => false
   "parcels p a sixteen-bytes-x at 0" => false
 }

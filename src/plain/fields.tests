@@ -62,6 +62,12 @@ pub fn parse_name(word: Str) -> Text {
 }
 
 pub fn parse_minutes(word: Str) -> Minutes {
+  if word.char_list() is ['0', _, ..] and word.count(":") == 0 {
+    fail Refusal {
+      message: "`{word}` begins with a zero, so write it as H:MM, or as minutes without the zero",
+    }
+  }
+
   to_minutes(word) else fail Refusal {
     message: "`{word}` isn't a time such as 90 or 1:30, of at most {max_minutes} minutes",
   }
