@@ -672,3 +672,18 @@ test "a stranded parcel still waits for the last of them" with scenarios {
     """
   expect_output("parcels", file, expected)
 }
+
+// A run that goes on through those trucks, on any of its threads, doesn't end in the time allowed.
+test "trucks after the last parcel change nothing, and take no time" (seed: Int) with scenarios {
+  expected = plain.output(samples.random_line(seed, samples.long_enough), 7)
+  file = samples.random_line(seed, 999_999_999)
+  input = "- {each("", "-j 1", "-j 6")}"
+  with_tool(() => {
+    expect run_command("parcels {input}", input: file).stdout == expected.parcels
+    expect run_command("history {input}", input: file).stdout == expected.history
+
+    report = run_command("report {input} --top 7", input: file).stdout
+    expect report.cut_text("\nPromise traffic").0 == expected.report
+    expect run_command("verify {input}", input: file).exit_code == 0
+  })
+}

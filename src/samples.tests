@@ -74,6 +74,48 @@ pub fn with_sharing(file: Str, seed: Int) -> Text {
   text
 }
 
+// No parcel of `random_line` reaches a depot after this minute.
+pub const long_enough = 2500
+
+// A few depots in a row, in random groups, whose trucks mostly run until that minute. A group may
+// only send, only receive or be cut off from the others, and there are lulls between the parcels.
+pub fn random_line(seed: Int, until: Int) -> Text {
+  var rng = random.new(seed), text = "limit 20\n"
+  count = 2 + rng.below(5)
+  for i in 0..count {
+    rate = pick(edit rng, [30, 600])
+    text.add("depot d{i} rate {rate} group g{rng.below(4)}{any_mark(edit rng)}\n")
+  }
+
+  // This one ends the schedule, so a stranded parcel's wait doesn't depend on `until`.
+  text.add("truck d0 d0 at 1000000000 travel 1000000000\n")
+  var routes = List<(Int, Int)>(), start = 0
+  for to in 1..count {
+    if rng.chance(0.15) {
+      start = to
+      continue
+    }
+
+    for from in start..to { routes.push((from, to)) }
+    has_way_back = rng.chance(0.5)
+    if has_way_back { routes.push((to, to - 1)) }
+    for (a, b) in [(to - 1, to), (to, to - 1)][..1 + Int(has_way_back)] {
+      travel = pick(edit rng, [0, 1, 5, 99]) + Int(b < a)
+      text.add("truck d{a} d{b} at {pick(edit rng, [0, 3, 300])} travel {travel} ")
+      text.add("every {1 + rng.below(9)} until {if rng.chance(0.15) { 310 } else { until }}")
+      text.add(if rng.chance(0.4) { " holds 1\n" } else { "\n" })
+    }
+  }
+
+  for i in 0..rng.below(5) {
+    (from, to) = rng.choice(routes) else (0, 0)
+    at = pick(edit rng, [0, 0, 7, 600])
+    text.add("parcels p{i} d{from} d{to} at {at} count {1 + rng.below(6)}\n")
+  }
+
+  text
+}
+
 const scraps: List<Text> = [
   "",
   " ",
