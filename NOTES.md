@@ -8,7 +8,7 @@
 2. No thread breaks a promise: once it has said that nothing will arrive before a time, nothing does, whichever way parcels go.
 3. Every parcel's history is exactly that of a single-threaded run, whichever way parcels go, however the depots are grouped and however the threads are timed.
 4. A parcel is flagged precisely when its warm minutes exceed the limit.
-5. A network with a loop that takes no travel time is refused. Every network that's accepted runs to its end, with each parcel delivered or stranded exactly once.
+5. A network with a loop that takes no travel time is refused. Every network that's accepted runs to its end, with each parcel delivered or stranded exactly once, even one that's handed in after a long lull.
 6. Promise traffic stays low: every message promises more than the last one did, and a thread never sends a neighbor more messages than trucks.
 7. No truck carries more than it holds.
 8. On timetable routes, a parcel only boards a truck that starts a journey for it. If it's never left behind, and is sorted within the transfer wherever it changes trucks, it arrives no later than the best journey that it first had.

@@ -53,6 +53,8 @@ Parcels only move on scheduled trucks. So a thread promises each neighbor that n
 
 Promises travel with the loads, and a message is sent only when it promises more than the last. The report's "promise only" column counts the messages that carried no parcels. src/crossings.stet works out the promises, src/outbox.stet keeps them, and src/neighbor.stet ties the two together. src/inbox.stet holds the clock to them, and src/group.stet drives it all.
 
+A run ends soon after its last parcel has reached its last depot, however long the trucks go on, so trucks that run for good can have `until 999999999`. A thread rests once its clock has passed every hand-in and every arrival of a parcel that's known so far, and goes on if another thread finds a later one (src/finish_line.stet). A rest isn't charged to a link. A stranded parcel's wait still runs to the end of the schedule, and the report's "trucks to others" still counts all of it.
+
 ## Where the speed comes from
 
 - Parcels move in lots of up to 64, which are split only where their parcels part (src/lot.stet).
@@ -145,4 +147,4 @@ On timetable routes, nearly all of the time is planning, which goes by the numbe
 
 If every third depot shares a sorter, these take up to about twice as long, and `parcels` on the standing orders takes 140 MB. A sorter is never split between threads, so a network with only one sorter runs on one thread.
 
-Nothing holds back a thread that's ahead. If a group sends parcels to a busier one and never waits for it, its lots pile up there: 20 million took 1.6 GB, against 3 MB with `--threads 1`. In the same way, `verify` keeps about 30 bytes for each stop that its single thread is ahead by. Threads also exchange promises until the timetable ends, even if no parcel is left.
+Nothing holds back a thread that's ahead. If a group sends parcels to a busier one and never waits for it, its lots pile up there: 20 million took 1.6 GB, against 3 MB with `--threads 1`. In the same way, `verify` keeps about 30 bytes for each stop that its single thread is ahead by. Empty trucks before the last parcel still take time, so a lull costs as much as its trucks.

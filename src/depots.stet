@@ -34,6 +34,8 @@ pub type Depots {
   routes: read Routes,
   detail: Detail,
   end_of_schedule: Int,
+  // The last hand-in at any depot, or the last arrival of a lot that has been loaded or received.
+  pub readonly busy_until: Int,
   sorters: List<Sorter>,
   shares_sorters: Bool,
   sites: List<Site>,
@@ -152,6 +154,7 @@ pub fn Depots.new(network: Network, routes: Routes, is_own: [Bool], detail: Deta
     routes,
     detail,
     end_of_schedule: network.end_of_schedule(),
+    busy_until: network.last_hand_in(),
     sorters: network.sorters.map(machine => Sorter.new(machine.parcels_per_hour)),
     shares_sorters: network.shares_sorters(),
     sites: List.filled_by(network.depots.size, depot => Site {
@@ -199,6 +202,7 @@ pub fn Depots.receive(edit self, service: Size, arrives: u32, lots: [Lot]) {
     and not @yard.fills(number)
     and arrives >= @lanes.all[number].latest
   if not is_expected { panic("another group sent a truck that isn't due from it") }
+  @busy_until = max(@busy_until, arrives)
   edit lane = @lanes.all[number]
   spec earlier = lane
   for at, lot in lots {
@@ -429,6 +433,7 @@ inline fn Depots.load(
       and lane.has_truck(lot.arrives)
   }
 
+  @busy_until = max(@busy_until, lot.arrives)
   if work.by_timetable {
     edit bookings = @bookings else panic("timetable routes have bookings")
     bookings.fill(depot, choice.position, lot.count)
@@ -787,7 +792,7 @@ pub inline fn Depots.hand_over_pages(edit self, hand_over: fn(Size, take Page)) 
   for (number, page) in take @full_pages.take() { hand_over(number, page) }
 }
 
-// Call this after the last event. It hands over every group's last page, even if that's empty.
+// Call this after the last parcel. It hands over every group's last page, even if that's empty.
 pub fn Depots.close(take self, hand_over: fn(Size, take Page)) -> Outcome {
   if not @yard.is_empty() or @lanes.all.any(lane => not lane.is_empty()) {
     panic("a lot missed its truck's arrival")

@@ -9,12 +9,16 @@ import ./inbox { Inbox }
 import ./journal { Page }
 import ./lanes { Lanes }
 import ./neighbor { Neighbor }
-import ./network { Network, Service, end_of_time }
+import ./network { Network, Service, Times, end_of_time }
 import ./outbox { Message, Promise, final_promise }
 import ./outcome { Detail, Outcome }
 import ./routes { Routes }
 
 pub type Progress = working | held_back(Promise) | finished
+
+// How many trucks of one service may leave for another group after the finish line. With none, a
+// group would have to rest at each hop of the last parcel.
+const spare_trucks = 64
 
 pub type Group {
   number: Size,
@@ -22,6 +26,12 @@ pub type Group {
   agenda: Agenda,
   inbox: Inbox,
   neighbors: List<Neighbor>,
+  // Where the finish line was when the group last heard.
+  finish_line: Int,
+  // Departures aren't events, so this keeps the clock from passing millions of them in one step.
+  clock_limit: Int,
+  // Those of the services to other groups that have enough trucks for that to matter.
+  departures: List<Times>,
 }
   claim @is_sound()
   // The clock never passes a lot that has yet to be unloaded.
@@ -79,7 +89,25 @@ pub fn Group.new(
 
   promises = first_promises(network, routes, grouping, number, depots.lanes)
   neighbors = find_neighbors(network, routes, grouping, number, depots.lanes)
-  Group { number, depots, agenda, inbox: Inbox.new(promises), neighbors }
+  outward = depots.lanes.services[depots.lanes.arrival_times.size..]
+  departures = outward
+    .map(service => network.services[service].departures)
+    .filter(times => times.count >= spare_trucks)
+  finish_line = depots.busy_until
+  Group {
+    number,
+    depots,
+    agenda,
+    inbox: Inbox.new(promises),
+    neighbors,
+    finish_line,
+    clock_limit: clock_limit(departures, finish_line),
+    departures,
+  }
+}
+
+fn clock_limit(departures: [Times], finish_line: Int) -> Int {
+  departures.map(times => times.nth_after(finish_line, spare_trucks)).min() else end_of_time
 }
 
 // Whether the service can carry parcels from the one group to the other. A link that's on no
@@ -281,7 +309,21 @@ pub fn Group.receive(edit self, message: Message) {
 
 pub fn Group.horizon(self) -> Promise { @inbox.horizon }
 
-// Handles safe minutes in order, until it has handled about `effort` events.
+pub fn Group.clock(self) -> Int { @inbox.clock }
+
+pub fn Group.busy_until(self) -> Int { @depots.busy_until }
+
+// If so, it should check in before it goes any further.
+pub fn Group.is_past_finish_line(self) -> Bool { @inbox.clock > @finish_line }
+
+pub fn Group.move_finish_line(edit self, minute: Int) {
+  require minute >= @inbox.clock
+
+  @finish_line = minute
+  @clock_limit = clock_limit(@departures, minute)
+}
+
+// Handles safe minutes in order, until it has handled about `effort` events or is at its limit.
 pub fn Group.advance(edit self, effort: Int) -> Progress {
   claim if result is :held_back(promise) { @is_held_back() and promise == @inbox.horizon }
   claim if result is :finished { @inbox.clock == end_of_time }
@@ -294,10 +336,10 @@ pub fn Group.advance(edit self, effort: Int) -> Progress {
   }
 
   var spent = 0
-  while @inbox.advance_clock(@agenda.next_minute()) {
+  while @inbox.advance_clock(min(@agenda.next_minute(), @clock_limit)) {
     invariant @is_sound()
 
-    if spent >= effort { return :working }
+    if spent >= effort or @inbox.clock == @clock_limit { return :working }
     spent += @depots.handle_minute(edit @agenda)
 
     // The minute that was handled is the clock's own, and no promise leaves room for more in it.

@@ -2,6 +2,7 @@
 import random
 import sim
 import tasks
+import ./finish_line { FinishLine }
 import ./lot { Lot, flat }
 import ./model { World }
 import ./network_file
@@ -34,15 +35,25 @@ fn run_shuffled(network: Network, grouping: Grouping, seed: Int) -> List<List<In
 
   var channels = List.filled(count, List.filled(count, Channel {}))
   var progress = List.filled(count, Progress.working)
-  while progress.any(state => state != :finished) {
-    is_deadlocked = not progress.has(:working)
-      and channels.all(row => row.all(channel => channel.in_flight.is_empty()))
+  var line = FinishLine.new(count), is_resting = List.filled(count, false)
+  while not line.is_over() {
+    is_deadlocked = List.filled_by(count, number => number).all(number => {
+      is_resting[number]
+        or (progress[number] is :held_back(_)
+          and channels.all(row => row[number].in_flight.is_empty()))
+    })
+
     expect not is_deadlocked
 
     number = rng.below(count)
     edit group = groups[number]
+    if is_resting[number] { continue }
+    if group.is_past_finish_line() {
+      :go_on_to(minute) = line.verdict(number) else panic("a group was woken for nothing")
+      group.move_finish_line(minute)
+    }
+
     if channels[rng.below(count)][number].in_flight.pop_front() is some(message) {
-      expect progress[number] != :finished
       expect message.loads.all(load => load.arrives >= group.inbox.clock)
       expect message.lots.all(lot => lot.arrives >= group.inbox.clock)
       group.receive(message)
@@ -50,6 +61,17 @@ fn run_shuffled(network: Network, grouping: Grouping, seed: Int) -> List<List<In
 
     progress[number] = group.advance([1, 3, 1000][rng.below(3)])
     group.send_messages((receiver, take message) => channels[number][receiver].carry(message))
+    if group.is_past_finish_line() {
+      for woken in line.check_in(number, group.clock(), group.busy_until()) {
+        is_resting[woken] = false
+      }
+
+      is_resting[number] = line.verdict(number) is :rest
+    }
+  }
+
+  for number, state in progress {
+    expect state != :finished or channels.all(row => row[number].in_flight.is_empty())
   }
 
   var outcome = Outcome.new(network, :histories)
@@ -214,4 +236,8 @@ test "a wait is charged to the truck that has yet to leave, of two that arrive t
 
   near = network.links.find_where(link => link.from == 1)
   expect east.advance(1000) == :held_back(Promise { minute: 100, link: near })
+}
+
+test "groups stop soon after the last parcel, and not before, whatever the timing" (seed: Int) {
+  expect_any_grouping_works(network_file.parse(samples.random_line(seed, 999_999_999)), seed)
 }

@@ -61,6 +61,12 @@ pub fn Times.includes(self, minute: u32) -> Bool {
   @first <= minute <= @last() and (minute - @first) % @interval == 0
 }
 
+// The `n`th of those that are later than `minute`, or `end_of_time` if there aren't that many.
+pub fn Times.nth_after(self, minute: Int, n: Count) -> Int {
+  index = max((minute - @first).floor_div(@interval), -1) + n
+  if index < @count { @first + index * @interval } else { end_of_time }
+}
+
 // Any one of the times gives the beat of the others.
 pub proof fn Times.has_from(self, known: Int, minute: Int) {
   require @has(known)
@@ -131,11 +137,12 @@ pub data Network {
 // Why a network can't be simulated, in words for the planner.
 pub data Refusal { message: Text }
 
+pub fn Network.last_hand_in(self) -> Int { @orders.map(piece => piece.last_minute()).max() else 0 }
+
 // The minute of the last truck's arrival or the last hand-in.
 pub fn Network.end_of_schedule(self) -> Int {
-  var end = 0
+  var end = @last_hand_in()
   for service in @services { end = max(end, service.arrivals().last()) }
-  for piece in @orders { end = max(end, piece.last_minute()) }
   end
 }
 

@@ -1,6 +1,7 @@
 // Runs each group on a thread of its own, and carries the messages between them.
 import cores
 import tasks
+import ./finish_line { FinishLine, Verdict }
 import ./group { Group }
 import ./grouping { Grouping, max_groups }
 import ./journal { Page }
@@ -54,6 +55,27 @@ Mailbox is Mail {
   fn take_result(edit self, _group: Int) -> (Outcome, ThreadStats)? { @result.take() }
 }
 
+// All of the groups share one finish line.
+port Finish {
+  check_in(group: Size, clock: Int, busy_until: Int)
+  verdict(group: Size) -> Verdict
+}
+
+// A thread waits on the same notice here as at its mailbox.
+locked type SharedLine { line: FinishLine, notices: List<tasks.Notify> }
+
+SharedLine is Finish {
+  fn check_in(edit self, group: Size, clock: Int, busy_until: Int) {
+    for number in @line.check_in(group, clock, busy_until) { @notices[number].wake_all() }
+  }
+
+  fn verdict(self, group: Size) -> Verdict { @line.verdict(group) }
+}
+
+fn SharedLine.new(notices: [tasks.Notify]) -> SharedLine {
+  SharedLine { line: FinishLine.new(notices.size), notices }
+}
+
 pub fn run(network: Network, routes: Routes, grouping: Grouping, detail: Detail) -> Run {
   run_groups(network, routes, grouping, detail, grouping.names.size, () => {}, (_, _) => {})
 }
@@ -93,7 +115,7 @@ fn run_groups(
 
   notices = grouping.names.map(_ => tasks.Notify.new())
   var mailboxes = notices.map(posted => Mailbox { posted })
-  with Mail = edit mailboxes {
+  with Mail = edit mailboxes, Finish = SharedLine.new(notices) {
     cores.each(thread_count, number => {
       if number == thread_count - 1 { job() }
       if number == notices.size { return }
@@ -127,20 +149,33 @@ fn drive(edit group: Group, number: Int, posted: tasks.Notify, show_page: fn(Pag
     })
 
     group.show_pages(show_page)
-    match progress {
-      :working => {}
-      :finished => return stats
-      :held_back(promise) => {
-        start = Clock.monotonic()
-        if wait_past(promise, edit group, number, posted) {
-          link = promise.link else panic("the final promise holds nobody back")
-          edit hold = stats.holds_by_link.get_or_insert(link, Hold {})
-          hold.count += 1
-          hold.time += Clock.monotonic() - start
-        }
+    if group.is_past_finish_line() {
+      Finish.check_in(number, group.clock(), group.busy_until())
+      if progress is :finished { return stats }
+      :go_on_to(minute) = rest(number, posted) else return stats
+      group.move_finish_line(minute)
+    } else if progress is :held_back(promise) {
+      start = Clock.monotonic()
+      if wait_past(promise, edit group, number, posted) {
+        link = promise.link else panic("the final promise holds nobody back")
+        edit hold = stats.holds_by_link.get_or_insert(link, Hold {})
+        hold.count += 1
+        hold.time += Clock.monotonic() - start
       }
     }
   }
+}
+
+// Waits until the finish line has caught up with the group's clock, or the run is over.
+fn rest(number: Int, posted: tasks.Notify) -> Verdict {
+  var verdict = Verdict.rest
+  has_ended = posted.wait_until(forever, () => {
+    verdict = Finish.verdict(number)
+    verdict is not :rest
+  })
+
+  if not has_ended { panic("nothing cancels a run") }
+  verdict
 }
 
 // Receives messages until the group's horizon has moved. Returns whether that took a wait.

@@ -1,6 +1,7 @@
 import ./model { World }
 import ./network_file
 import ./outbox { final_promise }
+import ./samples
 import ./single_thread
 import ./unpacked
 
@@ -46,7 +47,7 @@ test "a thread counts its messages, and charges each wait to its link" {
 
   notices = List.filled_by(2, _ => tasks.Notify.new())
   var mailboxes = notices.map(posted => Mailbox { posted })
-  with Mail = edit mailboxes {
+  with Mail = edit mailboxes, Finish = SharedLine.new(notices) {
     (stats, _) = tasks.all(
       () => drive(edit east, 1, notices[1], _ => {}),
       () => {
@@ -60,5 +61,39 @@ test "a thread counts its messages, and charges each wait to its link" {
     holds_by_link =
       Map.of_pairs([(Size(0), Hold { count: 2, time: 5s }), (Size(1), Hold { count: 1, time: 7s })])
     expect stats == ThreadStats { messages: 2, null_messages: 1, holds_by_link }
+  }
+}
+
+test "however the threads take turns, each that rests is woken for a later parcel or the end" {
+  network = network_file.parse(samples.random_line(each(0..12), 999_999_999))
+  routes = Routes.plan(network)
+  grouping = Grouping.from_names(network)
+  threaded = simulate(only: [], () => run(network, routes, grouping, :histories).outcome)
+  expected = single_thread.run(network, routes, :histories)
+  expect unpacked.stops(threaded, network) == unpacked.stops(expected, network)
+}
+
+// The west has nothing to wait for, so it could send promises for as long as the east is busy.
+test "a thread with no parcels left doesn't run on while another works" {
+  network = network_file.parse("""
+    limit 5
+    depot a rate 60 group west
+    depot b rate 60 group east
+    truck a b at 0 travel 5 every 1 until 999999999
+    parcels p a b at 0
+    """)
+  var west = Group.new(network, Routes.plan(network), Grouping.from_names(network), 0, :histories)
+  notices = List.filled_by(2, _ => tasks.Notify.new())
+  var mailboxes = notices.map(posted => Mailbox { posted })
+  with Mail = edit mailboxes, Finish = SharedLine.new(notices) {
+    (stats, _) = tasks.all(
+      () => drive(edit west, 0, notices[0], _ => {}),
+      () => {
+        expect tasks.sleep(1h) == :woke
+        Finish.check_in(1, 7, 6)
+      },
+    )
+
+    expect stats.messages == 1 and west.clock() < 100
   }
 }
