@@ -73,3 +73,16 @@ test "it agrees with a Map" (additions: List<(u8, u8)>, is_sparse: Bool) {
 
   expect counts.entries() == model.map((key, value) => (key, value)).sorted()
 }
+
+// If keys pile up in one part of a table on the way, this takes too many steps to be allowed.
+test "adding one table to another takes a few steps for each key, whatever their sizes" {
+  (own_size, other_size, spacing) = (each(0, 1000, 500_000), each(1000, 1_000_000), each(1, 1024))
+  var counts = Counts.new(1 << 40), other = Counts.new(1 << 40)
+  for number in 0..own_size { counts.add(number * spacing, 1) }
+  for number in 0..other_size { other.add((own_size / 2 + number) * spacing, 2) }
+  counts.add_all(other)
+
+  expect counts.size == max(own_size, own_size / 2 + other_size)
+  expect counts.slots.sum(slot => slot.value) == own_size + 2 * other_size
+  expect counts.get(own_size / 2 * spacing) == Int(own_size > 0) + 2
+}
