@@ -32,6 +32,8 @@ pub inline fn Counts.add(edit self, key: Size, amount: Int) {
 }
 
 pub fn Counts.add_all(edit self, other: Counts) {
+  // The keys come in order of hash, so they'd pile up in a table that had to grow as they came.
+  @make_room(@size + other.size)
   for slot in other.slots {
     if slot.key != unused { @add(slot.key, slot.value) }
   }
@@ -51,14 +53,17 @@ inline fn Counts.find(self, key: Size) -> Size {
 
 fn Counts.insert(edit self, key: Size, value: Int) {
   @size += 1
-  if @shift > 0 and @size * 2 > @slots.size {
-    @shift -= 1
-    for slot in replace(edit @slots, List.filled(@size * 4 - 4, Slot {})) {
-      if slot.key != unused { @slots[@find(slot.key)] = slot }
-    }
-  }
-
+  @make_room(@size)
   @slots[@find(key)] = Slot { key, value }
+}
+
+inline fn Counts.make_room(edit self, key_count: Size) {
+  if @shift == 0 or key_count * 2 <= @slots.size { return }
+  bits = (key_count * 2 - 1).bit_width()
+  @shift = 64 - bits
+  for slot in replace(edit @slots, List.filled(1 << bits, Slot {})) {
+    if slot.key != unused { @slots[@find(slot.key)] = slot }
+  }
 }
 
 test "it agrees with a Map" (additions: List<(u8, u8)>, is_sparse: Bool) {
