@@ -18,6 +18,18 @@ pub fn FinishLine.new(group_count: Size) -> FinishLine {
 // `busy_until` is the last minute that the group knows to have a parcel. Returns the groups whose
 // rest this ends.
 pub fn FinishLine.check_in(edit self, group: Size, clock: Int, busy_until: Int) -> List<Size> {
+  claim @minute >= old @minute and @minute >= busy_until
+
+  // The run isn't over while this group has a parcel ahead of its clock.
+  claim if clock <= busy_until { not @is_over() and @verdict(group) is :go_on_to(_) }
+
+  // No other group is left resting when it should go on or stop.
+  claim every other in 0..@clocks.size {
+    if other != group and (old self).verdict(other) is :rest and @verdict(other) is not :rest {
+      result.has(other)
+    }
+  }
+
   earlier = @minute
   @minute = max(@minute, busy_until)
   @clocks[group] = clock
@@ -32,5 +44,12 @@ pub type Verdict = rest | go_on_to(minute: Int) | over
 
 // What a group that has checked in should do next.
 pub fn FinishLine.verdict(self, group: Size) -> Verdict {
+  // A group only rests while another is free to go on.
+  claim if result is :rest {
+    any clock in @clocks { clock <= @minute }
+  }
+
+  claim (result is :over) == @is_over()
+
   if @clocks[group] <= @minute { :go_on_to(@minute) } else if @is_over() { :over } else { :rest }
 }
