@@ -1,7 +1,8 @@
 # Notes
 
 ## Open questions
-- What should happen when depots that share a sorter name different groups? The ticket doesn't list that among its refusals, but one queue needs one clock. So the file is accepted, and they all run on one thread, as below. That changes only the report's last two sections and the count of threads that `verify` prints.
+- Should trucks after the last parcel be free to plan, on timetable routes? They cost next to nothing to run. But journeys are planned before the run, when any truck might still be needed, so planning still goes by all of the trucks, up to their limit. README.md gives the times.
+- Should a name be refused for a character that's invisible, but isn't white space to Unicode, such as U+200B or U+3164? The ticket says that other names stay allowed, so they are. With U+3164 as its last space, `group x unchilled` is one name, and the depot is chilled.
 
 ## Rules that must always hold
 1. No depot ever receives an event from its past.
@@ -21,7 +22,7 @@
 - Trucks that arrive together are unloaded in the order that they left, whichever of the sorter's depots they come to. Other ties go by the order of the lines in the file.
 - A link's travel time, for fixed routes and for loops, is that of its quickest truck.
 - Of two fixed routes with the same travel time, the one with fewer links wins, and then the one whose next link comes first in the file.
-- The depots that share a sorter always run on one thread. If the file's groups are used, that's the first group that any of them names, and a group that's left with no depots gets no thread.
+- A group that's left with no depots, because they share other groups' sorters, gets no thread.
 - If some depots name a group, those that are left without one have one more thread, called `(others)`.
 - A depot's line is refused, with its number, if it has both `rate` and `shares`, or neither, or if it shares with a depot that no earlier line gives. That includes sharing with itself.
 - Sharing a sorter isn't a link. It gives parcels no route between the depots, and is never part of a loop.

@@ -12,7 +12,7 @@ Simulates a chilled parcel network, to find how long parcels sit outside refrige
 | `history FILE` | Every parcel's stops, as CSV |
 | `verify FILE` | Whether every history matches a single-threaded run |
 
-FILE may be `-`, for standard input. Each group in the file gets a thread. With `--threads N`, or if the file names no groups, the depots are divided by their work among at most N threads, or one for each core. Depots that share a sorter always run on one thread, whatever groups they name. The file is read, and the CSV is written, on as many cores, and `verify` has one more thread for its single-threaded run. Only the report's last two sections depend on the threads, and they vary from run to run.
+FILE may be `-`, for standard input. Each group in the file gets a thread. With `--threads N`, or if the file names no groups, the depots are divided by their work among at most N threads, or one for each core. Depots that share a sorter always run on one thread. They may name different groups, and run in the first that any of them names. The file is read, and the CSV is written, on as many cores, and `verify` has one more thread for its single-threaded run. Only the report's last two sections depend on the threads, and they vary from run to run.
 
 The exit code is 1 if `verify` finds a difference, 2 for input that's refused, and 3 if output was lost. If the reader stops early, as `head` does, it's 141, with no message. Flagged parcels don't change it.
 
@@ -43,7 +43,7 @@ A depot that **shares** uses an earlier depot's sorter, which that one may share
 
 On **fixed routes**, a parcel takes the first truck with room along the route with the least travel time, whenever that leaves.
 
-On **timetable routes**, it chooses the truck that starts the journey which arrives earliest. It chooses afresh at each depot, and again if its truck is full. A journey allows a depot's `transfer` time between two trucks. That defaults to the time to sort one parcel there, rounded up to whole minutes. A file with more than ten million trucks, counting repeats, is refused. NOTES.md has these rules in full.
+On **timetable routes**, it chooses the truck that starts the journey which arrives earliest. It chooses afresh at each depot, and again if its truck is full. A journey allows a depot's `transfer` time between two trucks. That defaults to the time to sort one parcel there, rounded up to whole minutes. **The default allows for no queue,** so a batch can miss its connection, and be stranded, unless you set a longer `transfer`. A file with more than ten million trucks, counting repeats, is refused. NOTES.md has these rules in full.
 
 A link may have no travel time, but a loop of such links is refused. So are parcels with no route. NOTES.md has the rules for ties.
 
@@ -79,7 +79,11 @@ The rules for sorting and warm minutes start once a parcel has reached a depot. 
 - No lot in a message arrives before the sender's last promise. Each message promises more than the last, and there are never more messages than trucks that have left.
 - The lots of a truck that's received join one lane just as they were sent. That it's the right lane, and that every truck of a message is received, are only tested.
 - A sender and a receiver that are given the same network start from the same promise.
-- The groups can't all be waiting for each other, once each has sent its promises and they've all been received. That the threads do send them before they wait, and that the mail gets there in order, are only tested.
+- The groups can't all be waiting for each other's promises, once each has sent its promises and they've all been received. That the threads do send them before they wait, and that the mail gets there in order, are only tested.
+
+**Proved, of the end of a run** (src/finish_line.stet):
+- A group that reports a parcel at or ahead of its clock is told to go on. That it reports its latest parcel is only tested, and the checks below stop a run that ends too soon.
+- A group is told to rest only while another's last reported clock is still at or before the last known parcel, and each resting group is named for waking as soon as it should go on or stop. That the threads do wake, and that later trucks cost next to nothing, are only tested.
 
 **Proved, of time** (src/group.stet, src/depots.stet). These rely on the first three checks below:
 - A group's clock never passes a promise that it holds, or a lot that's on its way to one of its depots. It handles a minute only when every promise is past it.
@@ -124,6 +128,8 @@ The rules for sorting and warm minutes start once a parcel has reached a depot. 
 - Histories, warm minutes, flags and the counts of parcels left behind match a separate minute-by-minute model, on small random networks.
 - The CSV files, the report's totals and rankings, and the refusals match the plain version's, on random and damaged files and on the example.
 - On two networks of over 100,000 parcels each, test/audit.sh checks every row of the history against the timetable, the routes, the sorters' rates, the order of their queues from minute to minute and the rule for warm minutes, with none of the program's code. It then holds `parcels` and the report's totals to that. It audits one of them with shared sorters too, and on timetable routes, all but the choice of trucks.
+- On random networks whose trucks run for good, with lulls and stranded parcels, every command ends, and prints what the plain version does with a short timetable.
+- A `#` or a space outside ASCII at random places in a file, and a zero before each kind of number, are either refused by their line or read as they look.
 - Reading the file, routes, grouping and the rest of the report.
 
 ## Size
@@ -141,9 +147,9 @@ These are for 1,000 depots on fixed routes and four threads, with the output thr
 | `history` | 0.36 s, 69 MB | 0.46 s, 155 MB |
 | `verify` | 0.48 s, 28 MB | 0.83 s, 99 MB |
 
-Planning routes takes longer with many hubs: a report takes 0.7 s on 10,000 depots with 400 hubs, and 1.2 s on a mesh of 5,000 depots. A time can be up to a billion minutes, and there can be two billion parcels and 256 threads. `parcels` and `history` keep every lot's record until the run ends. A timetable that's written out truck by truck takes about 330 bytes a line, where one line with `every` would do.
+Planning routes takes longer with many hubs: a report takes 0.7 s on 10,000 depots with 400 hubs, and 1.2 s on a mesh of 5,000 depots. Two million orders on a grid of 1,024 depots take under 3 s, in any order (test/grid.awk). **Planning one warehouse's rounds to 100,000 stops takes minutes.** A time can be up to a billion minutes, and there can be two billion parcels and 256 threads. `parcels` and `history` keep every lot's record until the run ends. A timetable that's written out truck by truck takes about 330 bytes a line, where one line with `every` would do.
 
-On timetable routes, nearly all of the time is planning, which goes by the number of trucks times the number of destinations. A report on the standing orders takes 7 s and 160 MB, or about 25 s with `--threads 1`. The single orders take 12 s and 370 MB. With 88 days of standing orders, which is nearly ten million trucks, it takes 50 s and 870 MB.
+On timetable routes, nearly all of the time is planning, which goes by the number of trucks times the number of destinations. That includes the trucks after the last parcel. A report on the standing orders takes 7 s and 160 MB, or about 25 s with `--threads 1`. The single orders take 12 s and 370 MB. With 88 days of standing orders, which is nearly ten million trucks, it takes 50 s and 870 MB. **It can take 9 GB when ten million trucks all leave at the same time of night.**
 
 If every third depot shares a sorter, these take up to about twice as long, and `parcels` on the standing orders takes 140 MB. A sorter is never split between threads, so a network with only one sorter runs on one thread.
 
