@@ -35,7 +35,7 @@ The exit code is 1 if `verify` finds a difference, 2 for input that's refused, a
 
 A time is a number of minutes, or H:MM, and the second day begins at 24:00. **`1430` means 1,430 minutes, which is 23:50,** so write half past two as `14:30`. A time, a duration or a limit that begins with a zero and has no colon, such as `0530`, is refused, unless it's just `0`. The CSV files give times in minutes. A depot's line comes before any that use it, and the `routes` line may be anywhere.
 
-A comment starts with a `#` that begins its line or follows a space or a tab. A line whose first `#` is anywhere else, as in `bay#2` or `unchilled# yard`, is refused. Only LF and CR LF end a line, so a comment goes on past U+2028, and one that goes on past a CR is refused. Outside comments, white space that isn't ASCII, such as a pasted no-break space, is refused with its place and its code. A group can't be called `unchilled`.
+A comment starts with a `#` that begins its line or follows a space or a tab. A line whose first `#` is anywhere else, as in `bay#2` or `unchilled# yard`, is refused. Only LF and CR LF end a line, so a comment goes on past U+2028, and one that goes on past a CR is refused. Outside comments, white space that isn't ASCII, such as a pasted no-break space, is refused with its place and its code. A group can't be called `unchilled`. **A name may have invisible characters that Unicode doesn't count as white space,** such as U+200B and U+3164, so one of those can still hide `unchilled`.
 
 At each depot, including its first and last, a parcel queues for the depot's sorter, and is **warm** until the end of the minute in which it's sorted. Then it waits for a truck. The wait is warm only at an `unchilled` depot, and the ride only in an `unchilled` truck. A parcel with no truck left is **stranded**, and its wait is counted up to the last scheduled arrival or hand-in.
 
@@ -149,7 +149,7 @@ These are for 1,000 depots on fixed routes and four threads, with the output thr
 
 Planning routes takes longer with many hubs: a report takes 0.7 s on 10,000 depots with 400 hubs, and 1.2 s on a mesh of 5,000 depots. Two million orders on a grid of 1,024 depots take under 3 s, in any order (test/grid.awk). **Planning one warehouse's rounds to 100,000 stops takes minutes.** A time can be up to a billion minutes, and there can be two billion parcels and 256 threads. `parcels` and `history` keep every lot's record until the run ends. A timetable that's written out truck by truck takes about 330 bytes a line, where one line with `every` would do.
 
-On timetable routes, nearly all of the time is planning, which goes by the number of trucks times the number of destinations. That includes the trucks after the last parcel. A report on the standing orders takes 7 s and 160 MB, or about 25 s with `--threads 1`. The single orders take 12 s and 370 MB. With 88 days of standing orders, which is nearly ten million trucks, it takes 50 s and 870 MB. **It can take 9 GB when ten million trucks all leave at the same time of night.**
+On timetable routes, nearly all of the time is planning, which goes by the number of trucks times the number of destinations. **Planning goes by all of the trucks, including those after the last parcel.** A report on the standing orders takes 7 s and 160 MB, or about 25 s with `--threads 1`. The single orders take 12 s and 370 MB. With 88 days of standing orders, which is nearly ten million trucks, it takes 50 s and 870 MB. **It can take 9 GB when ten million trucks all leave at the same time of night.**
 
 If every third depot shares a sorter, these take up to about twice as long, and `parcels` on the standing orders takes 140 MB. A sorter is never split between threads, so a network with only one sorter runs on one thread.
 
