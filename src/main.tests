@@ -687,3 +687,176 @@ test "trucks after the last parcel change nothing, and take no time" (seed: Int)
     expect run_command("verify {input}", input: file).exit_code == 0
   })
 }
+
+test "a fixed route goes by its links' quickest trucks, and a parcel takes the first that leaves"
+    with scenarios {
+  file = """
+    limit 30
+    depot a rate 60
+    depot b rate 60
+    depot c rate 60
+    depot d rate 60
+    depot e rate 60
+    truck a c at 20 travel 3
+    truck a b at 5 travel 1
+    truck b d at 10 travel 3
+    truck c d at 30 travel 1
+    truck d e at 40 travel 2
+    truck a e at 50 travel 6
+    truck a e at 8 travel 30 unchilled
+    parcels p a d at 0
+    parcels q a e at 0
+    """
+  expected = """
+    parcel,depot,arrived,sorted,status,minute,warm_minutes
+    p,a,0,1,departed,20,1
+    p,c,23,24,departed,30,2
+    p,d,31,32,delivered,32,3
+    q,a,0,2,departed,8,2
+    q,e,38,39,delivered,39,33
+
+    """
+  expect_output("history", file, expected)
+}
+
+test "the report counts the warm minutes of unchilled depots and trucks" with scenarios {
+  file = """
+    limit 60
+    depot leeds rate 60 unchilled group west
+    depot york rate 6000 group east
+    truck leeds york at 10 travel 30 every 20 until 30 holds 2 unchilled
+    parcels brie leeds york at 0 count 5
+    """
+  expected = """
+    Parcels: 5 (4 delivered, 1 stranded)
+    Flagged: 2 (warm for more than 60 minutes)
+    Warm minutes: 264 (52.8 for each parcel)
+
+    Warmest parcels
+      parcel  warm minutes  flagged  from   to    status
+      brie/3            61  yes      leeds  york  delivered at 1:01
+      brie/4            61  yes      leeds  york  delivered at 1:01
+      brie/5            60  no       leeds  york  stranded at leeds
+
+    Where parcels were warm
+      place               warm minutes
+      leeds                        140
+      (unchilled trucks)           120
+      york                           4
+
+    Promise traffic
+      thread  depots  trucks to others  messages  promise only
+      1            2                 0         0             0
+
+    Links that held threads back: none
+
+    """
+  with_tool(() => {
+    expect run_command("report - --threads 1 --top 3", input: file)
+      == CommandResult { stdout: expected }
+  })
+}
+
+test "a group whose depots all share other groups' sorters gets no thread" with scenarios {
+  file = """
+    \u{feff}# Saved on Windows
+    limit 20
+    depot farm rate 600 group west
+    depot hall rate 60 group north
+    depot yard shares hall group south
+    depot shop rate 60
+    truck farm yard at 5 travel 5 every 10 until 95
+    truck yard shop at 0 travel 5 every 10 until 200
+    parcels milk farm shop at 0 count 3 every 30 until 60
+
+    """
+  expected = "The run on 3 threads matches a single-threaded run, in 9 histories.\n"
+  with_tool(() => {
+    expect run_command("verify -", input: file.replace("\n", "\r\n"))
+      == CommandResult { stdout: expected }
+  })
+}
+
+test "a truck with no travel time is unloaded before its minute's hand-ins" with scenarios {
+  file = """
+    limit 5
+    depot a rate 120 group west
+    depot b rate 120 group east
+    depot c rate 120 group west
+    truck a b at 1 travel 0
+    truck b c at 1 travel 0 every 1 until 3
+    parcels late b c at 1  # One line\u{2028}parcels hidden b c at 0
+    parcels p a c at 0 count 2
+    parcels early b c at 0
+    """
+  expected = """
+    parcel,depot,arrived,sorted,status,minute,warm_minutes
+    late,b,1,3,departed,3,2
+    late,c,3,4,delivered,4,3
+    p/1,a,0,1,departed,1,1
+    p/1,b,1,2,departed,2,2
+    p/1,c,2,3,delivered,3,3
+    p/2,a,0,1,departed,1,1
+    p/2,b,1,2,departed,2,2
+    p/2,c,2,3,delivered,3,3
+    early,b,0,1,departed,1,1
+    early,c,1,2,delivered,2,2
+
+    """
+  expect_output("history", file, expected)
+}
+
+test "the largest times and rates, and a long name, are written in full" with scenarios {
+  file = """
+    limit 1000000000
+    depot newcastle-upon-tyne-chilled-goods-yard rate 1 unchilled
+    depot b rate 2000000000
+    depot c rate 2000000000
+    truck newcastle-upon-tyne-chilled-goods-yard b at 1000000000 travel 1000000000 holds 1 unchilled
+    parcels far newcastle-upon-tyne-chilled-goods-yard b at 20000000 count 2
+    parcels many c c at 0 count 2 every 1 until 1
+    parcels last b b at 1000000000
+    """
+  expected = """
+    parcel,from,to,status,depot,minute,warm_minutes,flagged
+    far/1,newcastle-upon-tyne-chilled-goods-yard,b,delivered,b,2000000001,1980000001,yes
+    far/2,newcastle-upon-tyne-chilled-goods-yard,b,stranded,newcastle-upon-tyne-chilled-goods-yard,2000000000,1980000000,yes
+    many/1,c,c,delivered,c,1,1,no
+    many/2,c,c,delivered,c,1,1,no
+    many/3,c,c,delivered,c,2,1,no
+    many/4,c,c,delivered,c,2,1,no
+    last,b,b,delivered,b,1000000001,1,no
+
+    """
+  expect_output("parcels", file, expected)
+}
+
+test "a loop is refused if each of its links has a truck with no travel time" with scenarios {
+  file = """
+    limit 5
+    depot a rate 60
+    depot b rate 60
+    truck a b at 0 travel 0
+    truck b a at 0 travel 10
+    truck b a at 30 travel 0
+    """
+  expect_refusal(file, "the loop a -> b -> a has no travel time")
+}
+
+test "of two mistakes, the earlier is named, even if it's a repeated name" with scenarios {
+  file = """
+    limit 5
+    depot a rate 60
+    parcels p a a at 0
+    parcels p a a at 9
+    parcels q a nowhere at 0
+    """
+  expect_refusal(file, "line 4: there are already parcels `p`")
+}
+
+test "sharing a sorter gives parcels no route" with scenarios {
+  expect_refusal(
+    "limit 5\ndepot hall rate 60\ndepot yard shares hall\nparcels p hall yard at 0\n",
+    "parcels `p` have no route from hall to yard",
+  )
+}
