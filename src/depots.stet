@@ -6,11 +6,12 @@ import ./agenda { Agenda }
 import ./bookings { Answer, Bookings, Offer }
 import ./claims { holds }
 import ./dock { Dock, Truck }
-import ./journal { Page, is_packable_finish, is_packable_stop }
+import ./journal { Page }
 import ./lanes { Lane, Lanes }
 import ./lot { Lot, flat, max_lot, shelf_size }
 import ./network { Depot, HandIn, Network, Service, end_of_time }
 import ./outcome { Detail, Ending, FinishedLot, Outcome, Stop, Visit }
+import ./recorder { Recorder, Wanted, for_history, for_parcels, for_report, for_verify }
 import ./repeats { Event }
 import ./routes { Routes, no_link }
 import ./sorter { Sorter }
@@ -26,13 +27,9 @@ spec fn Site.stay(self, sorter: Sorter, arrived: Int, ahead: Int, leaves: Int) -
 
 spec fn Site.stands_for(self, depot: Depot) -> Bool { (@warm_waits == 0) == depot.is_chilled }
 
-// A page that's compared is never filed, so it can be small enough to stay in the cache.
-const compared_page_size = 8192
-
 pub type Depots {
   network: read Network,
   routes: read Routes,
-  detail: Detail,
   end_of_schedule: Int,
   // The last hand-in at any depot, or the last arrival of a lot that has been loaded or received.
   pub readonly busy_until: Int,
@@ -44,11 +41,7 @@ pub type Depots {
   bookings: Bookings?,
   pub readonly yard: Yard,
   pub lanes: Lanes,
-  pages: List<Page>,
-  page_size: Size,
-  // With `pages_by_group`, these are the full pages that have yet to be handed over.
-  full_pages: List<(Size, Page)> = [],
-  outcome: Outcome,
+  recorder: Recorder,
 }
   // The rules for warm minutes are applied to what the planners supplied.
   claim @sorters.size == @network.sorters.size and @sites.size == @network.depots.size
@@ -57,7 +50,7 @@ pub type Depots {
   }
   claim every number, site in @sites { site.stands_for(@network.depots[number]) }
   claim @shares_sorters or every number, depot in @network.depots { depot.sorter == number }
-  claim @outcome.summary.warm_limit == @network.warm_limit
+  claim @recorder.outcome.summary.warm_limit == @network.warm_limit
   // No sorter ever goes back, or saves time on a parcel. proofs/sorter.stet has what follows.
   claim every method { have_gone_on(@sorters, old @sorters) }
 
@@ -143,23 +136,17 @@ pub fn Depots.new(network: Network, routes: Routes, is_own: [Bool], detail: Deta
     }
   }
 
-  page_of = if detail is :pages_by_group(groups) {
-    groups
-  } else {
-    network.depots.map(_ => Size(0))
-  }
-
+  recorder = Recorder.new(network, detail)
   Depots {
     network,
     routes,
-    detail,
     end_of_schedule: network.end_of_schedule(),
     busy_until: network.last_hand_in(),
     sorters: network.sorters.map(machine => Sorter.new(machine.parcels_per_hour)),
     shares_sorters: network.shares_sorters(),
     sites: List.filled_by(network.depots.size, depot => Site {
       warm_waits: u32(Int(not network.depots[depot].is_chilled)),
-      page: u32(page_of[depot]),
+      page: recorder.page_of(depot),
     }),
     docks,
     bookings: if routes.journeys is some(journeys) {
@@ -169,13 +156,7 @@ pub fn Depots.new(network: Network, routes: Routes, is_own: [Bool], detail: Deta
     },
     yard: Yard.new(from_yard),
     lanes,
-    pages: List.filled(1 + (page_of.max() else 0), Page.new()),
-    page_size: if detail is :pages_by_group(_) {
-      compared_page_size
-    } else {
-      journal.page_size(network.shelf_count())
-    },
-    outcome: Outcome.new(network, detail),
+    recorder,
   }
 }
 
@@ -213,29 +194,9 @@ pub fn Depots.receive(edit self, service: Size, arrives: u32, lots: [Lot]) {
   }
 }
 
-// What a run has to work out. The loops below are compiled once for each Detail, with this fixed,
-// and once more for timetable routes.
-data Work {
-  by_timetable: Bool = false,
-  totals: Bool = false,
-  finishes: Bool = false,
-  stops: Bool = false,
-  visits: Bool = false,
-}
-
-inline fn Work.of(detail: Detail) -> Work {
-  match detail {
-    :summary(_) => for_report
-    :finishes => for_parcels
-    :histories => for_history
-    :pages_by_group(_) => for_verify
-  }
-}
-
-const for_report = Work { totals: true }
-const for_parcels = Work { finishes: true }
-const for_history = Work { stops: true }
-const for_verify = Work { totals: true, stops: true, visits: true }
+// The loops below are compiled once for each Detail, with this fixed, and once more for timetable
+// routes.
+data Work { wanted: Wanted, by_timetable: Bool = false }
 
 // Handles the agenda's next minute, and returns how many events it had.
 pub fn Depots.handle_minute(edit self, edit agenda: Agenda) -> Int {
@@ -260,14 +221,7 @@ pub fn Depots.handle_minute(edit self, edit agenda: Agenda) -> Int {
 
   // What comes in the next minute is sorted too late for the trucks that leave by then.
   @yard.release(agenda.next_minute(), edit @lanes)
-
-  spec handled = self
-  for number in 0..@pages.size {
-    invariant @has_same_trucks(handled)
-
-    if @pages[number].size() >= @page_size { @turn_page(number) }
-  }
-
+  @recorder.turn_full_pages()
   count
 }
 
@@ -275,7 +229,7 @@ fn Depots.handle_by_timetable(edit self, minute: u32, arrivals: [Event], hand_in
   proved require @awaits_only(minute, arrivals)
   claim @has_unloaded(old self, minute) and @lanes.are_due_after(minute)
 
-  work = Work { ..Work.of(@detail), by_timetable: true }
+  work = Work { wanted: Wanted.of(@recorder.detail), by_timetable: true }
   @unload_each(minute, arrivals, work)
   @hand_in_each(minute, hand_ins, work)
 }
@@ -285,11 +239,11 @@ simd fn Depots.unload_all(edit self, minute: u32, arrivals: [Event]) {
   claim @has_unloaded(old self, minute) and @lanes.are_due_after(minute)
 
   for arrival in arrivals { @lanes.all[arrival.id].prefetch() }
-  match @detail {
-    :summary(_) => @unload_each(minute, arrivals, for_report)
-    :finishes => @unload_each(minute, arrivals, for_parcels)
-    :histories => @unload_each(minute, arrivals, for_history)
-    :pages_by_group(_) => @unload_each(minute, arrivals, for_verify)
+  match @recorder.detail {
+    :summary(_) => @unload_each(minute, arrivals, Work { wanted: for_report })
+    :finishes => @unload_each(minute, arrivals, Work { wanted: for_parcels })
+    :histories => @unload_each(minute, arrivals, Work { wanted: for_history })
+    :pages_by_group(_) => @unload_each(minute, arrivals, Work { wanted: for_verify })
   }
 }
 
@@ -325,11 +279,11 @@ simd fn Depots.hand_in_all(edit self, minute: u32, hand_ins: [HandIn]) {
   proved require @is_at(minute)
   claim @has_loaded(old self, minute)
 
-  match @detail {
-    :summary(_) => @hand_in_each(minute, hand_ins, for_report)
-    :finishes => @hand_in_each(minute, hand_ins, for_parcels)
-    :histories => @hand_in_each(minute, hand_ins, for_history)
-    :pages_by_group(_) => @hand_in_each(minute, hand_ins, for_verify)
+  match @recorder.detail {
+    :summary(_) => @hand_in_each(minute, hand_ins, Work { wanted: for_report })
+    :finishes => @hand_in_each(minute, hand_ins, Work { wanted: for_parcels })
+    :histories => @hand_in_each(minute, hand_ins, Work { wanted: for_history })
+    :pages_by_group(_) => @hand_in_each(minute, hand_ins, Work { wanted: for_verify })
   }
 }
 
@@ -445,7 +399,9 @@ inline fn Depots.load(
 }
 
 inline fn Depots.count_left_behind(edit self, choice: Choice, count: u32, work: Work) {
-  if work.totals and choice.full_link is some(link) { @outcome.left_behind[link] += count }
+  if work.wanted.totals and choice.full_link is some(link) {
+    @recorder.add_left_behind(link, count)
+  }
 }
 
 // Sorts as much of a lot as goes on one truck from its origin, and returns how many parcels went.
@@ -493,11 +449,11 @@ inline fn Depots.send_off(edit self, depot: u32, lot: Lot, link: u32, work: Work
     stay.sorted(index) <= truck.departs and stay.warm(index) == warm_here + stairs.exact_rise(index)
   }
 
-  if work.totals {
+  if work.wanted.totals {
     site.warm_minutes += count * warm_here + stairs.total(count)
     proof stay.total_by_stairs(warm_here, stairs, count)
     holds(proof_only(site.warm_minutes == before.warm_minutes + stay.total(count)))
-    @outcome.warm_on_trucks += Int(count) * truck.warm_ride
+    @recorder.add_rides(Int(count) * truck.warm_ride)
   }
 
   loaded = Lot {
@@ -512,7 +468,7 @@ inline fn Depots.send_off(edit self, depot: u32, lot: Lot, link: u32, work: Work
   holds(proof_only(has_left(loaded, lot, stay, truck)))
   @load(depot, loaded, link, choice, truck, work)
   @count_left_behind(choice, count, work)
-  if work.stops {
+  if work.wanted.stops {
     page = @sites[depot].page
     stop = Stop {
       ..@stop_of(lot, turn.queued, :departed, work),
@@ -522,20 +478,13 @@ inline fn Depots.send_off(edit self, depot: u32, lot: Lot, link: u32, work: Work
       exit: truck.exit,
     }
 
-    record(edit @pages[page], stop, proof_only(stay))
-    if work.visits {
-      @pages[page].add_visit(Visit { depot, arrived: lot.arrives, warm: loaded.warm, stairs })
+    @recorder.add_stop(page, stop, proof_only(stay))
+    if work.wanted.visits {
+      @recorder.add_visit(page, Visit { depot, arrived: lot.arrives, warm: loaded.warm, stairs })
     }
   }
 
   count
-}
-
-// Every stop is added here, so that each is proved to tell the history what happened.
-inline fn record(edit page: Page, stop: Stop, stay: ProofOnly<Stay>) {
-  proved require stay.is_told_by(stop), is_packable_stop(stop)
-
-  page.add_stop(stop)
 }
 
 fn Depots.deliver_at_origin(edit self, lot: Lot, work: Work) -> u32 {
@@ -607,7 +556,7 @@ inline fn Depots.pass_on(edit self, edit lane: Lane, minute: u32, work: Work) {
     invariant @sites.size == old @sites.size
       and @sorters == old @sorters
       and @sites[depot].warm_waits == warm_waits
-    invariant if work.totals {
+    invariant if work.wanted.totals {
       @sites[depot].warm_minutes + warm_minutes == before.warm_minutes + total
     }
 
@@ -629,12 +578,12 @@ inline fn Depots.pass_on(edit self, edit lane: Lane, minute: u32, work: Work) {
 
       proof stay.total_if_equal(warm_here, count)
       spec total += stay.total(count)
-      if work.totals {
+      if work.wanted.totals {
         warm_minutes += count * warm_here
-        @outcome.warm_on_trucks += Int(count) * truck.warm_ride
+        @recorder.add_rides(Int(count) * truck.warm_ride)
       }
 
-      if work.stops {
+      if work.wanted.stops {
         stop = Stop {
           ..@stop_of(lot, turn.queued, :departed, work),
           count,
@@ -642,9 +591,9 @@ inline fn Depots.pass_on(edit self, edit lane: Lane, minute: u32, work: Work) {
           exit: truck.exit,
         }
 
-        record(edit @pages[page], stop, proof_only(stay))
-        if work.visits {
-          @pages[page].add_visit(Visit { depot, arrived: minute, warm, stairs: lot.stairs })
+        @recorder.add_stop(page, stop, proof_only(stay))
+        if work.wanted.visits {
+          @recorder.add_visit(page, Visit { depot, arrived: minute, warm, stairs: lot.stairs })
         }
       }
     } else {
@@ -661,10 +610,12 @@ inline fn Depots.pass_on(edit self, edit lane: Lane, minute: u32, work: Work) {
   }
 
   @sorters[number].sort(minute, turn.in_first_minute() - left)
-  if work.totals { @sites[depot].warm_minutes += warm_minutes }
+  if work.wanted.totals { @sites[depot].warm_minutes += warm_minutes }
   holds(proof_only(number == @network.depots[depot].sorter))
   holds(proof_only(@sorters[number].has_sorted(sorter, minute, ahead)))
-  holds(proof_only(not work.totals or @sites[depot].warm_minutes == before.warm_minutes + total))
+  holds(
+    proof_only(not work.wanted.totals or @sites[depot].warm_minutes == before.warm_minutes + total)
+  )
 }
 
 // Delivers lots from the front of a lane, until one has to go further.
@@ -701,10 +652,10 @@ inline fn Depots.deliver(edit self, edit lane: Lane, minute: u32, work: Work) {
     }
 
     holds(proof_only(has_ended(finished, lot, stay)))
-    @finish(finished, minute, work)
-    if work.stops {
+    @recorder.add_finish(page, finished, minute, work.wanted)
+    if work.wanted.stops {
       stop = Stop { ..@stop_of(lot, turn.queued, :delivered, work), phase: turn.stairs().phase }
-      record(edit @pages[page], stop, proof_only(stay))
+      @recorder.add_stop(page, stop, proof_only(stay))
     }
 
     lane.drop_front()
@@ -712,14 +663,14 @@ inline fn Depots.deliver(edit self, edit lane: Lane, minute: u32, work: Work) {
   }
 
   @sorters[number] = sorter
-  if work.totals { @sites[depot].warm_minutes += first_turn.total_queued(count) }
+  if work.wanted.totals { @sites[depot].warm_minutes += first_turn.total_queued(count) }
   spec all = before.stay(earlier, minute, 0, 0)
   proof all.total_by_turn(first_turn, count)
   holds(proof_only(number == @network.depots[depot].sorter))
   holds(proof_only(@sorters[number].has_sorted(earlier, minute, count)))
   holds(
     proof_only(
-      not work.totals or @sites[depot].warm_minutes == before.warm_minutes + all.total(count)
+      not work.wanted.totals or @sites[depot].warm_minutes == before.warm_minutes + all.total(count)
     )
   )
 }
@@ -734,17 +685,17 @@ fn Depots.strand(edit self, depot: u32, lot: Lot, queued: Int, work: Work, stay:
     every index in 0..lot.count { stay.sorted(index) == lot.arrives + queued }
   claim @has_same_trucks(old self) and @sites.size == old @sites.size
   claim @sorters == old @sorters and @sites[depot].warm_waits == (old @sites)[depot].warm_waits
-  claim if work.totals {
+  claim if work.wanted.totals {
     @sites[depot].warm_minutes == (old @sites)[depot].warm_minutes + stay.total(lot.count)
   }
 
-  edit site = @sites[depot]
+  Site { warm_waits, page, .. } = @sites[depot]
   minute = max(@end_of_schedule, lot.arrives + queued)
-  warm_here = if site.warm_waits == 0 { queued } else { minute - lot.arrives }
+  warm_here = if warm_waits == 0 { queued } else { minute - lot.arrives }
   proof stay.total_if_equal(warm_here, lot.count)
-  if work.totals { site.warm_minutes += lot.count * warm_here }
-  if work.stops {
-    record(edit @pages[site.page], @stop_of(lot, queued, :stranded, work), stay)
+  if work.wanted.totals { @sites[depot].warm_minutes += lot.count * warm_here }
+  if work.wanted.stops {
+    @recorder.add_stop(page, @stop_of(lot, queued, :stranded, work), stay)
   }
 
   finished = FinishedLot {
@@ -759,7 +710,7 @@ fn Depots.strand(edit self, depot: u32, lot: Lot, queued: Int, work: Work, stay:
   }
 
   holds(proof_only(has_ended(finished, lot, stay)))
-  @finish(finished, lot.arrives, work)
+  @recorder.add_finish(page, finished, lot.arrives, work.wanted)
 }
 
 inline fn Depots.stop_of(self, lot: Lot, queued: Int, ending: Ending, work: Work) -> Stop {
@@ -767,29 +718,8 @@ inline fn Depots.stop_of(self, lot: Lot, queued: Int, ending: Ending, work: Work
   Stop { first: lot.first, count: lot.count, depth, phase: 0, ending, queued, docked: 0, exit: 0 }
 }
 
-inline fn Depots.finish(edit self, lot: FinishedLot, arrived: u32, work: Work) {
-  proved require is_packable_finish(lot)
-
-  @outcome.ended += lot.count
-  if work.totals { @outcome.summary.add(lot) }
-  if work.finishes { @pages[0].add_finish(lot) }
-  if work.visits {
-    visit = Visit { depot: lot.depot, arrived, warm: lot.warm, stairs: lot.first_stairs }
-    @pages[@sites[lot.depot].page].add_visit(visit)
-  }
-}
-
-fn Depots.turn_page(edit self, number: Size) {
-  if @detail is :pages_by_group(_) {
-    @full_pages.push((number, @pages[number].tear_off()))
-  } else if @pages[number].size() > 0 {
-    @outcome.pages.push(@pages[number].file(@network.shelf_count()))
-  }
-}
-
 pub inline fn Depots.hand_over_pages(edit self, hand_over: fn(Size, take Page)) {
-  if @full_pages.is_empty() { return }
-  for (number, page) in take @full_pages.take() { hand_over(number, page) }
+  @recorder.hand_over_pages(hand_over)
 }
 
 // Call this after the last parcel. It hands over every group's last page, even if that's empty.
@@ -798,8 +728,6 @@ pub fn Depots.close(take self, hand_over: fn(Size, take Page)) -> Outcome {
     panic("a lot missed its truck's arrival")
   }
 
-  for number in 0..@pages.size { @turn_page(number) }
-  @hand_over_pages(hand_over)
-  @outcome.warm_at_depot = @sites.map(site => site.warm_minutes)
-  take @outcome
+  warm_at_depot = @sites.map(site => site.warm_minutes)
+  Outcome { ..(take @recorder).close(hand_over), warm_at_depot }
 }
