@@ -27,6 +27,24 @@ spec fn Site.stay(self, sorter: Sorter, arrived: Int, ahead: Int, leaves: Int) -
 
 spec fn Site.stands_for(self, depot: Depot) -> Bool { (@warm_waits == 0) == depot.is_chilled }
 
+// How the first of some parcels waits for its truck. All but `warm` are as in a Stop.
+data Wait { queued: Int, phase: u16, docked: u32, warm: Int }
+
+inline fn Site.wait(self, arrived: u32, queued: Int, phase: u16, truck: Truck) -> Wait {
+  docked = truck.departs - u32(arrived + queued)
+  Wait { queued, phase, docked, warm: queued + docked * @warm_waits }
+}
+
+// The lot as it will be when the truck arrives.
+inline fn Wait.put_on(self, truck: Truck, lot: Lot) -> Lot {
+  Lot {
+    ..lot,
+    step: lot.step + 1,
+    arrives: truck.arrives(),
+    warm: lot.warm + @warm + truck.warm_ride,
+  }
+}
+
 pub type Depots {
   network: read Network,
   routes: read Routes,
@@ -437,54 +455,58 @@ inline fn Depots.send_off(edit self, depot: u32, lot: Lot, link: u32, work: Work
 
   // Those that are sorted in a later minute may have another first choice than the full one.
   alike = if choice.full_link is none { lot.count } else { min(lot.count, turn.in_first_minute()) }
-  docked = truck.departs - u32(sorted)
-  count = turn.stairs().count_within(docked, min(alike, choice.room))
+  count = turn.stairs().count_within(truck.departs - u32(sorted), min(alike, choice.room))
   @sorters[number].sort(lot.arrives, count)
 
   // At an unchilled depot, they're all warm for just as long.
-  warm_here = turn.queued + docked * site.warm_waits
+  wait = site.wait(lot.arrives, turn.queued, turn.stairs().phase, truck)
   stairs = turn.stairs().flat_if(site.warm_waits)
   spec stay = before.stay(sorter, lot.arrives, 0, truck.departs)
   prove every index in 0..count {
-    stay.sorted(index) <= truck.departs and stay.warm(index) == warm_here + stairs.exact_rise(index)
+    stay.sorted(index) <= truck.departs and stay.warm(index) == wait.warm + stairs.exact_rise(index)
   }
 
   if work.wanted.totals {
-    site.warm_minutes += count * warm_here + stairs.total(count)
-    proof stay.total_by_stairs(warm_here, stairs, count)
+    site.warm_minutes += count * wait.warm + stairs.total(count)
+    proof stay.total_by_stairs(wait.warm, stairs, count)
     holds(proof_only(site.warm_minutes == before.warm_minutes + stay.total(count)))
-    @recorder.add_rides(Int(count) * truck.warm_ride)
   }
 
-  loaded = Lot {
-    ..lot,
-    count,
-    step: lot.step + 1,
-    arrives: truck.arrives(),
-    stairs,
-    warm: warm_here + truck.warm_ride,
-  }
-
+  loaded = wait.put_on(truck, Lot { ..lot, count, stairs })
   holds(proof_only(has_left(loaded, lot, stay, truck)))
   @load(depot, loaded, link, choice, truck, work)
   @count_left_behind(choice, count, work)
-  if work.wanted.stops {
-    page = @sites[depot].page
-    stop = Stop {
-      ..@stop_of(lot, turn.queued, :departed, work),
-      count,
-      phase: turn.stairs().phase,
-      docked,
-      exit: truck.exit,
-    }
+  @record_departure(depot, lot, loaded, wait, truck, work, proof_only(stay))
+  count
+}
 
-    @recorder.add_stop(page, stop, proof_only(stay))
-    if work.wanted.visits {
-      @recorder.add_visit(page, Visit { depot, arrived: lot.arrives, warm: loaded.warm, stairs })
-    }
+// `loaded` has those of the lot's parcels that left.
+inline fn Depots.record_departure(
+  edit self,
+  depot: u32,
+  lot: Lot,
+  loaded: Lot,
+  wait: Wait,
+  truck: Truck,
+  work: Work,
+  stay: ProofOnly<Stay>,
+) {
+  if work.wanted.totals { @recorder.add_rides(Int(loaded.count) * truck.warm_ride) }
+  if not work.wanted.stops { return }
+  page = @sites[depot].page
+  stop = Stop {
+    ..@stop_of(lot, wait.queued, :departed, work),
+    count: loaded.count,
+    phase: wait.phase,
+    docked: wait.docked,
+    exit: truck.exit,
   }
 
-  count
+  @recorder.add_stop(page, stop, stay)
+  if work.wanted.visits {
+    visit = Visit { depot, arrived: lot.arrives, warm: loaded.warm, stairs: loaded.stairs }
+    @recorder.add_visit(page, visit)
+  }
 }
 
 fn Depots.deliver_at_origin(edit self, lot: Lot, work: Work) -> u32 {
@@ -540,7 +562,7 @@ inline fn Depots.pass_on(edit self, edit lane: Lane, minute: u32, work: Work) {
   claim @has_loaded(old self, minute) and lane.is_drained_from(old lane)
 
   depot = lane.to
-  Site { warm_waits, page, .. } = @sites[depot]
+  site = @sites[depot]
   number = @sorter_of(depot)
   sorter = @sorters[number]
   turn = sorter.next_turn(minute)
@@ -555,7 +577,7 @@ inline fn Depots.pass_on(edit self, edit lane: Lane, minute: u32, work: Work) {
     invariant ahead >= 0 and ahead + left == turn.in_first_minute()
     invariant @sites.size == old @sites.size
       and @sorters == old @sorters
-      and @sites[depot].warm_waits == warm_waits
+      and @sites[depot].warm_waits == site.warm_waits
     invariant if work.wanted.totals {
       @sites[depot].warm_minutes + warm_minutes == before.warm_minutes + total
     }
@@ -568,34 +590,16 @@ inline fn Depots.pass_on(edit self, edit lane: Lane, minute: u32, work: Work) {
     prove every index in 0..count { sorter.sorts_at(minute, ahead + index) == sorted }
     if choice.truck is some(truck) {
       count = min(count, choice.room)
-      docked = truck.departs - u32(sorted)
-      warm_here = turn.queued + docked * warm_waits
-      warm = lot.warm + warm_here + truck.warm_ride
-      loaded = Lot { ..lot, count, step: lot.step + 1, arrives: truck.arrives(), warm }
+      wait = site.wait(minute, turn.queued, 0, truck)
+      loaded = wait.put_on(truck, Lot { ..lot, count })
       spec stay = before.stay(sorter, minute, ahead, truck.departs)
       holds(proof_only(has_left(loaded, lot, stay, truck)))
       @load(depot, loaded, link, choice, truck, work)
+      @record_departure(depot, lot, loaded, wait, truck, work, proof_only(stay))
 
-      proof stay.total_if_equal(warm_here, count)
+      proof stay.total_if_equal(wait.warm, count)
       spec total += stay.total(count)
-      if work.wanted.totals {
-        warm_minutes += count * warm_here
-        @recorder.add_rides(Int(count) * truck.warm_ride)
-      }
-
-      if work.wanted.stops {
-        stop = Stop {
-          ..@stop_of(lot, turn.queued, :departed, work),
-          count,
-          docked,
-          exit: truck.exit,
-        }
-
-        @recorder.add_stop(page, stop, proof_only(stay))
-        if work.wanted.visits {
-          @recorder.add_visit(page, Visit { depot, arrived: minute, warm, stairs: lot.stairs })
-        }
-      }
+      if work.wanted.totals { warm_minutes += count * wait.warm }
     } else {
       spec stay = before.stay(sorter, minute, ahead, @end_of_schedule)
       @strand(depot, Lot { ..lot, count }, turn.queued, work, proof_only(stay))
