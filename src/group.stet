@@ -40,12 +40,13 @@ pub type Group {
       and every lot in lane.lots { lot.arrives >= @inbox.clock }
   }
   // No lot is still in the yard once the clock has reached its truck's departure.
-  claim @depots.yard.holds_only_after(@inbox.clock)
+  claim @depots.dispatch.holds_only_after(@inbox.clock)
 
 spec fn Group.is_sound(self) -> Bool {
   @depots.follows(@agenda)
     and @depots.lanes.are_due_after(@inbox.clock - 1)
-    and (@depots.yard.is_empty() or @inbox.clock <= @depots.yard.clock)
+    and (@depots.dispatch.holds_nothing()
+      or (@depots.dispatch.released_until() is some(minute) and @inbox.clock <= minute))
     and @agenda.done < @inbox.horizon.minute
     and every neighbor in @neighbors { neighbor.keeps_up(@depots.lanes, @inbox.clock) }
 }
@@ -93,7 +94,7 @@ pub fn Group.new(
   departures = outward
     .map(service => network.services[service].departures)
     .filter(times => times.count >= spare_trucks)
-  finish_line = depots.busy_until
+  finish_line = depots.busy_until()
   Group {
     number,
     depots,
@@ -311,7 +312,7 @@ pub fn Group.horizon(self) -> Promise { @inbox.horizon }
 
 pub fn Group.clock(self) -> Int { @inbox.clock }
 
-pub fn Group.busy_until(self) -> Int { @depots.busy_until }
+pub fn Group.busy_until(self) -> Int { @depots.busy_until() }
 
 // If so, it should check in before it goes any further.
 pub fn Group.is_past_finish_line(self) -> Bool { @inbox.clock > @finish_line }
@@ -330,7 +331,7 @@ pub fn Group.advance(edit self, effort: Int) -> Progress {
 
   // A group that has finished has unloaded every lot.
   claim if result is :finished {
-    @depots.yard.is_empty() and every number in 0..@depots.lanes.arrival_times.size {
+    @depots.dispatch.holds_nothing() and every number in 0..@depots.lanes.arrival_times.size {
       @depots.lanes.all[number].lots.is_empty()
     }
   }

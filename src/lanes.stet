@@ -6,6 +6,7 @@ part proofs/lanes
 import ./counts { Counts }
 import ./lot { Lot, flat }
 import ./network { Network, Service, Times, end_of_time }
+import ./repeats { Event }
 import ./routes { Routes }
 
 // This is more than there can be parcels, and few enough for a ring's counters to wrap safely.
@@ -108,6 +109,33 @@ pub spec fn Lanes.kept_front(self, earlier: Lanes, number: Int, minute: Int) -> 
 pub spec fn Lanes.are_due_after(self, minute: Int) -> Bool {
   @arrival_times.size <= @all.size
     and every number in 0..@arrival_times.size { @all[number].first_arrival() > minute }
+}
+
+// Whether no lot is overdue, and those that are due are all on these trucks.
+pub spec fn Lanes.await_only(self, minute: Int, arrivals: [Event]) -> Bool {
+  @is_sound()
+    and @are_due_after(minute - 1)
+    and (every arrival in arrivals { arrival.id < @arrival_times.size })
+    and every number in 0..@arrival_times.size {
+      if @all[number].first_arrival() == minute {
+        any arrival in arrivals { arrival.id == number }
+      }
+    }
+}
+
+// Whether all that has happened since `earlier` is that lots were put on trucks that leave after
+// `minute`. A lot never makes a truck that leaves in the minute when it arrives.
+pub spec fn Lanes.are_loaded_from(self, earlier: Lanes, minute: Int) -> Bool {
+  @is_sound()
+    and @has_same_plan(earlier)
+    and every number in 0..@all.size { @kept_front(earlier, number, minute) }
+}
+
+// The same, but lots may also have been unloaded from the lanes that lead here.
+pub spec fn Lanes.are_unloaded_from(self, earlier: Lanes, minute: Int) -> Bool {
+  @is_sound()
+    and @has_same_plan(earlier)
+    and every number in @arrival_times.size..@all.size { @kept_front(earlier, number, minute) }
 }
 
 // Whether some parcel's route has its link, and one of the group's depots is at either end.

@@ -163,8 +163,8 @@ fn Stairs.total_by_parcel(self, count: LotSize) -> Int {
 }
 
 // As of `arrives`, the parcel at `index` has been warm for `warm + stairs.rise(index)` minutes. The
-// stairs are its origin's, since a lot is split by the minute at its other stops. `step` is a
-// position in Routes, or on timetable routes, a count of the trucks that it has taken.
+// stairs are its origin's, since a lot is split by the minute at its other stops. `step`
+// numbers its stops: it goes up by one with each truck, from where its Dispatcher started it.
 pub data Lot {
   first: u32,
   count: u32,

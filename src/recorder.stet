@@ -76,10 +76,6 @@ pub inline fn Recorder.add_rides(edit self, warm_minutes: Int) {
   @outcome.warm_on_trucks += warm_minutes
 }
 
-pub inline fn Recorder.add_left_behind(edit self, link: Size, count: u32) {
-  @outcome.left_behind[link] += count
-}
-
 // `arrived` is when the lot reached its last depot.
 pub inline fn Recorder.add_finish(
   edit self,

@@ -32,6 +32,9 @@ pub type Routes {
   // How many parcels are routed over each link, whether or not they get that far.
   pub readonly parcels_per_link: List<Int>,
   pub readonly parcels_per_origin: List<Int>,
+  // Whether any parcel may take each link.
+  used_links: List<Bool>,
+  // Only timetable routes have these. A run asks just once, in `Dispatch.new`.
   pub readonly journeys: Journeys?,
 }
 
@@ -57,16 +60,12 @@ pub inline fn Routes.link_at(self, step: u32, destination: Size) -> u32 {
 // This goes up by one at each of a parcel's stops, though it needn't start at 0.
 pub inline fn Routes.depth(self, step: u32) -> u32 { @steps[step].depth }
 
-pub spec fn Routes.uses(self, link: Size) -> Bool {
-  if @journeys is some(journeys) { return journeys.is_used.get(link) == true }
-  @parcels_per_link.get(link) is some(parcels) and parcels != 0
-}
+pub spec fn Routes.uses(self, link: Size) -> Bool { @used_links.get(link) == true }
 
-// Whether any parcel may take the link.
 pub fn Routes.is_used(self, link: Size) -> Bool {
   claim result == @uses(link)
 
-  if @journeys is some(journeys) { journeys.is_used[link] } else { @parcels_per_link[link] != 0 }
+  @used_links[link]
 }
 
 // Whether it has a choice of links both in and out.
@@ -101,6 +100,7 @@ pub fn Routes.plan(network: Network) -> Routes {
     first_step_by_trunk: Counts.new(hubs.trunk_count()),
     parcels_per_link: demand.per_spur(network, hubs),
     parcels_per_origin: demand.per_depot.map(flow => flow.sent + flow.sent_without_trunk),
+    used_links: [],
     journeys: if network.routing is :timetable { Journeys.plan(network) } else { none },
     hubs,
   }
@@ -111,6 +111,12 @@ pub fn Routes.plan(network: Network) -> Routes {
     routes.first_step_by_trunk.add(trunk, routes.steps.size)
     routes.add_steps(links)
     for link in links { routes.parcels_per_link[link] += parcels }
+  }
+
+  routes.used_links = if routes.journeys is some(journeys) {
+    journeys.is_used
+  } else {
+    routes.parcels_per_link.map(parcels => parcels != 0)
   }
 
   routes

@@ -97,13 +97,11 @@ pub fn Yard.release(edit self, minute: Int, edit lanes: Lanes) {
   claim @clock == minute and @feeds(lanes) and @services == old @services
   claim lanes.is_sound() and lanes.has_same_plan(old lanes)
   claim every number in 0..lanes.all.size { lanes.kept_front(old lanes, number, old @clock) }
-  claim if @services.is_empty() { identical(lanes, old lanes) }
 
   while @waiting.peek() is some(next) and next.departs <= minute {
     invariant are_waiting(@waiting.items(), @services, @clock)
     invariant lanes.is_sound() and lanes.has_same_plan(old lanes)
     invariant every number in 0..lanes.all.size { lanes.kept_front(old lanes, number, @clock) }
-    invariant if @services.is_empty() { identical(lanes, old lanes) }
 
     // No lot that's still here leaves before one that has joined a lane.
     invariant every number, own in @services {
