@@ -1,16 +1,18 @@
 // A group of depots with a clock of its own. It goes only as far as its neighbors' promises make
 // safe. Nothing here waits: the caller carries the messages.
+part proofs/group
+
 import ./agenda { Agenda }
+import ./borders { find_neighbors, first_promises, services_between }
 import ./claims { holds }
 import ./crossings { before_start, is_earliest, names_last_to_leave }
 import ./depots { Depots }
 import ./grouping { Grouping }
 import ./inbox { Inbox }
 import ./journal { Page }
-import ./lanes { Lanes }
 import ./neighbor { Neighbor }
-import ./network { Network, Service, Times, end_of_time }
-import ./outbox { Message, Promise, final_promise }
+import ./network { Network, Times, end_of_time }
+import ./outbox { Message, Promise }
 import ./outcome { Detail, Outcome }
 import ./routes { Routes }
 
@@ -111,193 +113,6 @@ fn clock_limit(departures: [Times], finish_line: Int) -> Int {
   departures.map(times => times.nth_after(finish_line, spare_trucks)).min() else end_of_time
 }
 
-// Whether the service can carry parcels from the one group to the other. A link that's on no
-// parcel's route has no lanes, so it holds nobody back.
-spec fn crosses(
-  network: Network,
-  routes: Routes,
-  grouping: Grouping,
-  service: Service,
-  sender: Int,
-  receiver: Int,
-) -> Bool {
-  sender != receiver
-    and routes.uses(service.link)
-    and network.links.get(service.link) is some(link)
-    and grouping.group_of.get(link.from) is some(from)
-    and from == sender
-    and grouping.group_of.get(link.to) is some(to)
-    and to == receiver
-}
-
-spec fn services_between(
-  network: Network,
-  routes: Routes,
-  grouping: Grouping,
-  sender: Int,
-  receiver: Int,
-) -> [Service] {
-  opaque
-
-  claim every service: Service {
-    result.has(service)
-      == (network.services.has(service)
-        and crosses(network, routes, grouping, service, sender, receiver))
-  }
-
-  network.services.filter(service => crosses(network, routes, grouping, service, sender, receiver))
-}
-
-// Whether `lanes` has just the services that can carry parcels to or from the group.
-spec fn has_crossings(
-  lanes: Lanes,
-  network: Network,
-  routes: Routes,
-  grouping: Grouping,
-  number: Size,
-) -> Bool {
-  lanes.is_for(network, routes, grouping.group_of.map(group => group == number))
-}
-
-// The first promises are never sent, since both sides have the schedule.
-fn first_promises(
-  network: Network,
-  routes: Routes,
-  grouping: Grouping,
-  number: Size,
-  lanes: Lanes,
-) -> List<Promise> {
-  proved require has_crossings(lanes, network, routes, grouping, number)
-  claim result.size == grouping.names.size
-  claim every sender, promise in result {
-    is_earliest(
-      services_between(network, routes, grouping, sender, number),
-      before_start,
-      promise.minute,
-    )
-  }
-
-  claim every sender, promise in result {
-    names_last_to_leave(
-      services_between(network, routes, grouping, sender, number),
-      before_start,
-      promise,
-    )
-  }
-
-  // Of the trucks that arrive first, the quickest is the last to leave.
-  var promises = List.filled(grouping.names.size, final_promise)
-  var travels = List.filled(grouping.names.size, 0)
-  for lane, index in lanes.services {
-    invariant every sender, promise in promises {
-      every service in lanes.timetable[..lane] {
-        if crosses(network, routes, grouping, service, sender, number) {
-          promise.minute < service.departures.first + service.travel
-            or (promise.minute == service.departures.first + service.travel
-              and travels[sender] <= service.travel)
-        }
-      }
-    }
-
-    invariant every sender, promise in promises {
-      promise.minute == end_of_time or any service in lanes.timetable {
-        crosses(network, routes, grouping, service, sender, number)
-          and promise.minute == service.departures.first + service.travel
-          and promise.link == service.link
-          and travels[sender] == service.travel
-      }
-    }
-
-    Service { link, departures, travel, .. } = network.services[index]
-    sender = grouping.group_of[network.links[link].from]
-    is_inward = sender != number and grouping.group_of[network.links[link].to] == number
-    arrives = departures.first + travel
-    if is_inward and (arrives, travel) < (promises[sender].minute, travels[sender]) {
-      promises[sender] = Promise { minute: arrives, link }
-      travels[sender] = travel
-    }
-  }
-
-  promises
-}
-
-fn find_neighbors(
-  network: Network,
-  routes: Routes,
-  grouping: Grouping,
-  number: Size,
-  lanes: Lanes,
-) -> List<Neighbor> {
-  proved require has_crossings(lanes, network, routes, grouping, number), lanes.is_fresh(network)
-  claim every neighbor in result { neighbor.keeps_up(lanes, 0) }
-  claim every neighbor in result {
-    neighbor.crossings.clock == before_start
-      and neighbor.covers(services_between(network, routes, grouping, number, neighbor.number))
-  }
-
-  claim every receiver in 0..grouping.names.size {
-    services_between(network, routes, grouping, number, receiver).is_empty()
-      or any neighbor in result { neighbor.number == receiver }
-  }
-
-  var lanes_to = List.filled(grouping.names.size, List<Size>())
-  for lane, index in lanes.services {
-    invariant every receiver, numbers in lanes_to {
-      every other: Size {
-        numbers.has(other)
-          == (other < lane
-            and crosses(network, routes, grouping, lanes.timetable[other], number, receiver))
-      }
-    }
-
-    receiver = grouping.group_of[network.links[network.services[index].link].to]
-    if receiver != number { lanes_to[receiver].push(lane) }
-  }
-
-  var neighbors = List<Neighbor>()
-  for receiver, numbers in lanes_to {
-    invariant every neighbor in neighbors { neighbor.keeps_up(lanes, 0) }
-    invariant every neighbor in neighbors {
-      neighbor.crossings.clock == before_start
-        and neighbor.covers(services_between(network, routes, grouping, number, neighbor.number))
-    }
-
-    spec between = services_between(network, routes, grouping, number, receiver)
-    prove every service in between {
-      any lane in numbers { lanes.timetable[lane] == service }
-    }
-
-    prove every lane in numbers { between.has(lanes.timetable[lane]) }
-    if numbers.is_empty() { continue }
-    neighbors.push(Neighbor.new(number, receiver, network, lanes, numbers))
-  }
-
-  neighbors
-}
-
-// Two groups start from the same promise, though each works it out by itself. If the sender has
-// nothing for the receiver, that doesn't wait for it.
-pub proof fn first_promises_agree(
-  network: Network,
-  routes: Routes,
-  grouping: Grouping,
-  from: Size,
-  to: Size,
-  detail: Detail,
-) {
-  require from < grouping.names.size, to < grouping.names.size
-  require grouping.keeps_sorters_whole(network)
-  claim if Group.new(network, routes, grouping, from, detail) returns sender {
-    if Group.new(network, routes, grouping, to, detail) returns receiver {
-      receiver.inbox.promises[from].minute == sender.promised_to(to)
-    }
-  }
-}
-
-spec fn Group.promised_to(self, receiver: Int) -> Int {
-  @neighbors.first_where(neighbor => neighbor.number == receiver)?.outbox.promised else end_of_time
-}
-
 pub fn Group.receive(edit self, message: Message) {
   // allow(slow-guard): every load of every message is meant to be checked against its promise.
   @inbox.receive(message)
@@ -376,31 +191,6 @@ spec fn Group.is_held_back(self) -> Bool {
 // Whether it has promised all that its clock allows.
 spec fn Group.has_promised(self) -> Bool {
   every neighbor in @neighbors { neighbor.crossings.clock == @inbox.clock }
-}
-
-// The groups can't all be waiting for each other. Once every message has been sent and received,
-// the one with the earliest clock can go on, unless they've all finished.
-pub proof fn no_deadlock(groups: [Group]) {
-  require every group in groups {
-    group.has_promised() and group.inbox.promises.size == groups.size
-  }
-
-  require every to, receiver in groups {
-    every from, sender in groups {
-      receiver.inbox.promises[from].minute == sender.promised_to(to)
-    }
-  }
-
-  claim if groups.any(group => group.is_held_back()) {
-    any group in groups { group.inbox.clock < group.inbox.horizon.minute }
-  }
-
-  if groups.find_min_by(group => group.inbox.clock) is some(slowest) {
-    prove every to, group in groups { group.inbox.horizon.minute <= end_of_time }
-    prove every sender in groups {
-      sender.promised_to(slowest) > sender.inbox.clock or sender.promised_to(slowest) == end_of_time
-    }
-  }
 }
 
 // These two pass `show` the group's pages, if its Detail is `pages_by_group`.
