@@ -54,8 +54,9 @@ pub fn Depots.new(network: Network, routes: Routes, is_own: [Bool], detail: Deta
   }
 }
 
-// The last minute in which these depots know that a parcel will reach a depot.
-pub fn Depots.busy_until(self) -> Int { max(@last_expected, @floor.last_arrival) }
+// The last minute in which these depots know that a parcel will reach a depot. A run ends by
+// this, as pacing.stet says.
+pub fn Depots.last_parcel_minute(self) -> Int { max(@last_expected, @floor.last_arrival) }
 
 // Adds the lots of a truck from another group. Nothing proves that both groups were given the same
 // network, so this checks that the truck is one that the lane expects.

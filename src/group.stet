@@ -1,5 +1,5 @@
 // A group of depots with a clock of its own. It goes only as far as its neighbors' promises make
-// safe. Nothing here waits: the caller carries the messages.
+// safe. Nothing here waits: the caller carries the messages, and makes the moves of pacing.stet.
 part proofs/group
 
 import ./agenda { Agenda }
@@ -11,16 +11,11 @@ import ./grouping { Grouping }
 import ./inbox { Inbox }
 import ./journal { Page }
 import ./neighbor { Neighbor }
-import ./network { Network, Times, end_of_time }
+import ./network { Network, end_of_time }
 import ./outbox { Message, Promise }
 import ./outcome { Detail, Outcome }
+import ./pacing { Move, Stint }
 import ./routes { Routes }
-
-pub type Progress = working | held_back(Promise) | finished
-
-// How many trucks of one service may leave for another group after the finish line. With none, a
-// group would have to rest at each hop of the last parcel.
-const spare_trucks = 64
 
 pub type Group {
   number: Size,
@@ -28,12 +23,7 @@ pub type Group {
   agenda: Agenda,
   inbox: Inbox,
   neighbors: List<Neighbor>,
-  // Where the finish line was when the group last heard.
-  finish_line: Int,
-  // Departures aren't events, so this keeps the clock from passing millions of them in one step.
-  clock_limit: Int,
-  // Those of the services to other groups that have enough trucks for that to matter.
-  departures: List<Times>,
+  stint: Stint,
 }
   claim @is_sound()
   // The clock never passes a lot that has yet to be unloaded.
@@ -93,24 +83,9 @@ pub fn Group.new(
   promises = first_promises(network, routes, grouping, number, depots.lanes)
   neighbors = find_neighbors(network, routes, grouping, number, depots.lanes)
   outward = depots.lanes.services[depots.lanes.arrival_times.size..]
-  departures = outward
-    .map(service => network.services[service].departures)
-    .filter(times => times.count >= spare_trucks)
-  finish_line = depots.busy_until()
-  Group {
-    number,
-    depots,
-    agenda,
-    inbox: Inbox.new(promises),
-    neighbors,
-    finish_line,
-    clock_limit: clock_limit(departures, finish_line),
-    departures,
-  }
-}
-
-fn clock_limit(departures: [Times], finish_line: Int) -> Int {
-  departures.map(times => times.nth_after(finish_line, spare_trucks)).min() else end_of_time
+  departures = outward.map(service => network.services[service].departures)
+  stint = Stint.new(depots.last_parcel_minute(), departures)
+  Group { number, depots, agenda, inbox: Inbox.new(promises), neighbors, stint }
 }
 
 pub fn Group.receive(edit self, message: Message) {
@@ -127,35 +102,31 @@ pub fn Group.horizon(self) -> Promise { @inbox.horizon }
 
 pub fn Group.clock(self) -> Int { @inbox.clock }
 
-pub fn Group.busy_until(self) -> Int { @depots.busy_until() }
+pub fn Group.last_parcel_minute(self) -> Int { @depots.last_parcel_minute() }
 
-// If so, it should check in before it goes any further.
-pub fn Group.is_past_finish_line(self) -> Bool { @inbox.clock > @finish_line }
+pub fn Group.go_on_to(edit self, finish_line: Int) {
+  require finish_line >= @inbox.clock
 
-pub fn Group.move_finish_line(edit self, minute: Int) {
-  require minute >= @inbox.clock
-
-  @finish_line = minute
-  @clock_limit = clock_limit(@departures, minute)
+  @stint.extend(finish_line)
 }
 
-// Handles safe minutes in order, until it has handled about `effort` events or is at its limit.
-pub fn Group.advance(edit self, effort: Int) -> Progress {
-  claim if result is :held_back(promise) { @is_held_back() and promise == @inbox.horizon }
-  claim if result is :finished { @inbox.clock == end_of_time }
+// Handles safe minutes in order, until it has handled about `effort` events or its stint is over.
+pub fn Group.advance(edit self, effort: Int) -> Move {
+  claim if result is :wait_for(promise) { @is_held_back() and promise == @inbox.horizon }
+  claim if @inbox.clock == end_of_time { result is :check_in }
 
-  // A group that has finished has unloaded every lot.
-  claim if result is :finished {
+  // A group whose clock has run out has unloaded every lot.
+  claim if @inbox.clock == end_of_time {
     @depots.dispatch.holds_nothing() and every number in 0..@depots.lanes.arrival_times.size {
       @depots.lanes.all[number].lots.is_empty()
     }
   }
 
   var spent = 0
-  while @inbox.advance_clock(min(@agenda.next_minute(), @clock_limit)) {
+  while @inbox.advance_clock(min(@agenda.next_minute(), @stint.clock_limit)) {
     invariant @is_sound()
 
-    if spent >= effort or @inbox.clock == @clock_limit { return :working }
+    if spent >= effort or @inbox.clock == @stint.clock_limit { break }
     spent += @depots.handle_minute(edit @agenda)
 
     // The minute that was handled is the clock's own, and no promise leaves room for more in it.
@@ -167,7 +138,7 @@ pub fn Group.advance(edit self, effort: Int) -> Progress {
     )
   }
 
-  if @inbox.clock == end_of_time { :finished } else { :held_back(@inbox.horizon) }
+  @stint.next_move(@inbox.clock, @inbox.horizon)
 }
 
 // Calls `send` with each neighbor that can be promised more, and the message for it.

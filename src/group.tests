@@ -2,10 +2,10 @@
 import random
 import sim
 import tasks
-import ./finish_line { FinishLine }
 import ./lot { Lot, flat }
 import ./model { World }
 import ./network_file
+import ./pacing { FinishLine }
 import ./samples
 import ./single_thread
 import ./unpacked
@@ -34,13 +34,12 @@ fn run_shuffled(network: Network, grouping: Grouping, seed: Int) -> List<List<In
   }
 
   var channels = List.filled(count, List.filled(count, Channel {}))
-  var progress = List.filled(count, Progress.working)
+  var moves = List.filled(count, Move.go_on)
   var line = FinishLine.new(count), is_resting = List.filled(count, false)
   while not line.is_over() {
     is_deadlocked = List.filled_by(count, number => number).all(number => {
       is_resting[number]
-        or (progress[number] is :held_back(_)
-          and channels.all(row => row[number].in_flight.is_empty()))
+        or (moves[number] is :wait_for(_) and channels.all(row => row[number].in_flight.is_empty()))
     })
 
     expect not is_deadlocked
@@ -48,9 +47,9 @@ fn run_shuffled(network: Network, grouping: Grouping, seed: Int) -> List<List<In
     number = rng.below(count)
     edit group = groups[number]
     if is_resting[number] { continue }
-    if group.is_past_finish_line() {
+    if moves[number] is :check_in {
       :go_on_to(minute) = line.verdict(number) else panic("a group was woken for nothing")
-      group.move_finish_line(minute)
+      group.go_on_to(minute)
     }
 
     if channels[rng.below(count)][number].in_flight.pop_front() is some(message) {
@@ -59,10 +58,10 @@ fn run_shuffled(network: Network, grouping: Grouping, seed: Int) -> List<List<In
       group.receive(message)
     }
 
-    progress[number] = group.advance([1, 3, 1000][rng.below(3)])
+    moves[number] = group.advance([1, 3, 1000][rng.below(3)])
     group.send_messages((receiver, take message) => channels[number][receiver].carry(message))
-    if group.is_past_finish_line() {
-      for woken in line.check_in(number, group.clock(), group.busy_until()) {
+    if moves[number] is :check_in {
+      for woken in line.check_in(number, group.clock(), group.last_parcel_minute()) {
         is_resting[woken] = false
       }
 
@@ -70,8 +69,8 @@ fn run_shuffled(network: Network, grouping: Grouping, seed: Int) -> List<List<In
     }
   }
 
-  for number, state in progress {
-    expect state != :finished or channels.all(row => row[number].in_flight.is_empty())
+  for number, group in groups {
+    expect group.clock() != end_of_time or channels.all(row => row[number].in_flight.is_empty())
   }
 
   var outcome = Outcome.new(network, :histories)
@@ -235,7 +234,7 @@ test "a wait is charged to the truck that has yet to leave, of two that arrive t
   west.send_messages((_, take message) => east.receive(message))
 
   near = network.links.find_where(link => link.from == 1)
-  expect east.advance(1000) == :held_back(Promise { minute: 100, link: near })
+  expect east.advance(1000) == :wait_for(Promise { minute: 100, link: near })
 }
 
 test "groups stop soon after the last parcel, and not before, whatever the timing" (seed: Int) {

@@ -16,7 +16,7 @@ pub fn run(
   is_own = List.filled(network.depots.size, true)
   var depots = Depots.new(network, routes, is_own, detail)
   var agenda = Agenda.new(network, is_own, depots.lanes.arrival_times)
-  while agenda.next_minute() <= depots.busy_until() {
+  while agenda.next_minute() <= depots.last_parcel_minute() {
     _ = depots.handle_minute(edit agenda)
     depots.hand_over_pages(hand_over)
   }

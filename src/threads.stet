@@ -1,13 +1,13 @@
 // Runs each group on a thread of its own, and carries the messages between them.
 import cores
 import tasks
-import ./finish_line { FinishLine, Verdict }
 import ./group { Group }
 import ./grouping { Grouping, max_groups }
 import ./journal { Page }
 import ./network { Network }
 import ./outbox { Message, Promise }
 import ./outcome { Detail, Outcome }
+import ./pacing { Referee, SharedLine }
 import ./routes { Routes }
 
 // How many events a busy thread handles before it stops to exchange messages. Fewer would
@@ -22,6 +22,13 @@ pub data ThreadStats {
   messages: Int = 0,
   null_messages: Int = 0,
   holds_by_link: Map<Size, Hold> = Map(),
+}
+
+fn ThreadStats.add_hold(edit self, promise: Promise, time: Duration) {
+  link = promise.link else panic("the final promise holds nobody back")
+  edit hold = @holds_by_link.get_or_insert(link, Hold {})
+  hold.count += 1
+  hold.time += time
 }
 
 pub data Run { outcome: Outcome, threads: List<ThreadStats> }
@@ -53,27 +60,6 @@ Mailbox is Mail {
   }
 
   fn take_result(edit self, _group: Int) -> (Outcome, ThreadStats)? { @result.take() }
-}
-
-// All of the groups share one finish line.
-port Finish {
-  check_in(group: Size, clock: Int, busy_until: Int)
-  verdict(group: Size) -> Verdict
-}
-
-// A thread waits on the same notice here as at its mailbox.
-locked type SharedLine { line: FinishLine, notices: List<tasks.Notify> }
-
-SharedLine is Finish {
-  fn check_in(edit self, group: Size, clock: Int, busy_until: Int) {
-    for number in @line.check_in(group, clock, busy_until) { @notices[number].wake_all() }
-  }
-
-  fn verdict(self, group: Size) -> Verdict { @line.verdict(group) }
-}
-
-fn SharedLine.new(notices: [tasks.Notify]) -> SharedLine {
-  SharedLine { line: FinishLine.new(notices.size), notices }
 }
 
 pub fn run(network: Network, routes: Routes, grouping: Grouping, detail: Detail) -> Run {
@@ -115,7 +101,7 @@ fn run_groups(
 
   notices = grouping.names.map(_ => tasks.Notify.new())
   var mailboxes = notices.map(posted => Mailbox { posted })
-  with Mail = edit mailboxes, Finish = SharedLine.new(notices) {
+  with Mail = edit mailboxes, Referee = SharedLine.new(notices) {
     cores.each(thread_count, number => {
       if number == thread_count - 1 { job() }
       if number == notices.size { return }
@@ -135,11 +121,12 @@ fn run_groups(
   whole
 }
 
+// pacing.stet says when a group makes each move, and why that's safe.
 fn drive(edit group: Group, number: Int, posted: tasks.Notify, show_page: fn(Page)) -> ThreadStats {
   var stats = ThreadStats {}
   loop {
     for message in Mail.collect(number) { group.receive(message) }
-    progress = group.advance(effort_between_messages)
+    move = group.advance(effort_between_messages)
 
     // The promises have to go out before any wait, or two threads could wait for each other.
     group.send_messages((receiver, take message) => {
@@ -149,33 +136,20 @@ fn drive(edit group: Group, number: Int, posted: tasks.Notify, show_page: fn(Pag
     })
 
     group.show_pages(show_page)
-    if group.is_past_finish_line() {
-      Finish.check_in(number, group.clock(), group.busy_until())
-      if progress is :finished { return stats }
-      :go_on_to(minute) = rest(number, posted) else return stats
-      group.move_finish_line(minute)
-    } else if progress is :held_back(promise) {
-      start = Clock.monotonic()
-      if wait_past(promise, edit group, number, posted) {
-        link = promise.link else panic("the final promise holds nobody back")
-        edit hold = stats.holds_by_link.get_or_insert(link, Hold {})
-        hold.count += 1
-        hold.time += Clock.monotonic() - start
+    match move {
+      :go_on => {}
+      :wait_for(promise) => {
+        start = Clock.monotonic()
+        if wait_past(promise, edit group, number, posted) {
+          stats.add_hold(promise, Clock.monotonic() - start)
+        }
+      }
+      :check_in => {
+        finish_line = pacing.check_in(number, group.clock(), group.last_parcel_minute(), posted)
+        group.go_on_to(finish_line else return stats)
       }
     }
   }
-}
-
-// Waits until the finish line has caught up with the group's clock, or the run is over.
-fn rest(number: Int, posted: tasks.Notify) -> Verdict {
-  var verdict = Verdict.rest
-  has_ended = posted.wait_until(forever, () => {
-    verdict = Finish.verdict(number)
-    verdict is not :rest
-  })
-
-  if not has_ended { panic("nothing cancels a run") }
-  verdict
 }
 
 // Receives messages until the group's horizon has moved. Returns whether that took a wait.

@@ -1,4 +1,5 @@
 import ./model { World }
+import ./network { end_of_time }
 import ./network_file
 import ./outbox { final_promise }
 import ./samples
@@ -47,7 +48,7 @@ test "a thread counts its messages, and charges each wait to its link" {
 
   notices = List.filled_by(2, _ => tasks.Notify.new())
   var mailboxes = notices.map(posted => Mailbox { posted })
-  with Mail = edit mailboxes, Finish = SharedLine.new(notices) {
+  with Mail = edit mailboxes, Referee = SharedLine.new(notices) {
     (stats, _) = tasks.all(
       () => drive(edit east, 1, notices[1], _ => {}),
       () => {
@@ -55,6 +56,8 @@ test "a thread counts its messages, and charges each wait to its link" {
           expect tasks.sleep(delay) == :woke
           Mail.post(1, Message.new(0, [], [], promise))
         }
+
+        Referee.check_in(0, end_of_time, 0)
       },
     )
 
@@ -85,12 +88,12 @@ test "a thread with no parcels left doesn't run on while another works" {
   var west = Group.new(network, Routes.plan(network), Grouping.from_names(network), 0, :histories)
   notices = List.filled_by(2, _ => tasks.Notify.new())
   var mailboxes = notices.map(posted => Mailbox { posted })
-  with Mail = edit mailboxes, Finish = SharedLine.new(notices) {
+  with Mail = edit mailboxes, Referee = SharedLine.new(notices) {
     (stats, _) = tasks.all(
       () => drive(edit west, 0, notices[0], _ => {}),
       () => {
         expect tasks.sleep(1h) == :woke
-        Finish.check_in(1, 7, 6)
+        Referee.check_in(1, 7, 6)
       },
     )
 
