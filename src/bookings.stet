@@ -3,7 +3,7 @@
 // Room goes to parcels in the order that they were sorted, and one that's left behind keeps its
 // turn. So nothing that comes later can change a parcel's truck, and as at a dock, it can be given
 // one as soon as it reaches the depot.
-import ./choices { Cursor }
+import ./choices { ChoiceCursor }
 import ./journeys { Journeys }
 import ./network { Network }
 
@@ -16,7 +16,10 @@ pub data Answer { offer: Offer? = none, full_link: Size? = none }
 
 // How far the parcels for one destination have got through a depot's choices. Neither cursor goes
 // back, so a long run of full trucks is passed only once.
-data Progress { first_to_leave: Cursor = Cursor.new(), first_with_room: Cursor = Cursor.new() }
+data Bookmarks {
+  first_to_leave: ChoiceCursor = ChoiceCursor.new(),
+  first_with_room: ChoiceCursor = ChoiceCursor.new(),
+}
 
 pub type Bookings {
   network: read Network,
@@ -24,7 +27,7 @@ pub type Bookings {
   // How many parcels each of a depot's departures has been given.
   loads: List<List<u32>>,
   // By depot and destination.
-  progress: Map<(u32, u32), Progress> = Map(),
+  bookmarks: Map<(u32, u32), Bookmarks> = Map(),
 }
   // No truck is given more than it holds.
   claim every depot, counts in @loads {
@@ -72,14 +75,14 @@ pub fn Bookings.choose(edit self, depot: u32, destination: u32, sorted: Int) -> 
   claim @loads == old @loads
 
   choices = @journeys.choices_at(depot, destination) else return Answer {}
-  var progress = @progress.get((depot, destination)) else Progress {}
-  first = choices.seek(edit progress.first_to_leave, at => @offer(depot, at).departs >= sorted)
-  found = choices.seek(edit progress.first_with_room, at => {
+  var bookmarks = @bookmarks.get((depot, destination)) else Bookmarks {}
+  first = choices.seek(edit bookmarks.first_to_leave, at => @offer(depot, at).departs >= sorted)
+  found = choices.seek(edit bookmarks.first_with_room, at => {
     offer = @offer(depot, at)
     offer.departs >= sorted and offer.room > 0
   })
 
-  @progress[(depot, destination)] = progress
+  @bookmarks[(depot, destination)] = bookmarks
   var answer = Answer { offer: found.map(at => @offer(depot, at)) }
   if first is some(at) and first != found {
     answer.full_link = @network.services[@offer(depot, at).service].link

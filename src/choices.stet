@@ -24,16 +24,16 @@ pub inline fn Choices.add(edit self, position: u32) {
 }
 
 // A place in a list of choices. `passed` has the bits of its stretch that are behind it.
-pub type Cursor { stretch: u32 = 0, passed: u32 = 0 }
+pub type ChoiceCursor { stretch: u32 = 0, passed: u32 = 0 }
 
-pub fn Cursor.new() -> Cursor { Cursor {} }
+pub fn ChoiceCursor.new() -> ChoiceCursor { ChoiceCursor {} }
 
 // Moves the cursor on to the first choice that will do, and returns that.
-pub inline fn Choices.seek(self, edit cursor: Cursor, will_do: fn(u32) -> Bool) -> u32? {
+pub inline fn Choices.seek(self, edit cursor: ChoiceCursor, will_do: fn(u32) -> Bool) -> u32? {
   while @stretches.get(cursor.stretch) is some(stretch) {
     left = stretch.bits & ~cursor.passed
     if left == 0 {
-      cursor = Cursor { stretch: cursor.stretch + 1 }
+      cursor = ChoiceCursor { stretch: cursor.stretch + 1 }
       continue
     }
 

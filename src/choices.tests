@@ -3,7 +3,7 @@ test "choices come back in the order that they were added" (positions: List<u8>,
   var choices = Choices.new()
   for position in added { choices.add(position) }
 
-  var cursor = Cursor.new(), seen = List<u8>()
+  var cursor = ChoiceCursor.new(), seen = List<u8>()
   expect choices.seek(edit cursor, _ => true) == added.first().map(first => u32(first))
   end = choices.seek(edit cursor, position => {
     seen.push(u8(position))

@@ -15,7 +15,7 @@ pub type Crossings {
   pub readonly services: ProofOnly<List<Service>>,
   // The sender's clock, as of the last trucks that were sent off.
   pub readonly clock: ProofOnly<Int> = proof_only(before_start),
-  pub readonly sent: ProofOnly<List<Trip>> = proof_only([]),
+  pub readonly sent: ProofOnly<List<SentTruck>> = proof_only([]),
 }
   claim @is_sound()
   claim is_earliest(@services, @clock, @arrivals.next_at())
@@ -23,7 +23,7 @@ pub type Crossings {
 pub const before_start = -1
 
 // One truck of one of the services.
-pub data Trip { id: Size, arrives: u32 }
+pub data SentTruck { id: Size, arrives: u32 }
 
 // Whether the service has a truck that leaves after `clock` and arrives in that minute.
 pub spec fn is_to_come(service: Service, clock: Int, minute: Int) -> Bool {
@@ -79,9 +79,9 @@ spec fn are_quickest_first(services: [Service]) -> Bool {
 }
 
 // Whether they're different trucks, which are on the timetable and have been sent.
-spec fn have_gone(trips: [Trip], arrivals: Repeats) -> Bool {
-  trips.all_distinct(trip => trip) and every trip in trips {
-    occurs(arrivals.all, trip.id, trip.arrives) and not arrivals.awaits(trip.id, trip.arrives)
+spec fn have_gone(trucks: [SentTruck], arrivals: Repeats) -> Bool {
+  trucks.all_distinct(truck => truck) and every truck in trucks {
+    occurs(arrivals.all, truck.id, truck.arrives) and not arrivals.awaits(truck.id, truck.arrives)
   }
 }
 
@@ -181,7 +181,7 @@ pub fn Crossings.send_off(edit self, clock: Int, edit lanes: Lanes, edit outbox:
       outbox.depart(crossing.service, arrives, edit lanes.all[crossing.lane])
     }
 
-    @sent = proof_only(@sent + due.map(event => Trip { id: event.id, arrives }))
+    @sent = proof_only(@sent + due.map(event => SentTruck { id: event.id, arrives }))
     count = due.size
     @arrivals.remove_first(count)
   }

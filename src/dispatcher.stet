@@ -15,31 +15,31 @@ pub data Space { truck: Truck, room: u32, good_until: u32 }
 // For a depot's next parcels, call `choose`, and then either `load` or `strand`.
 pub trait Dispatcher {
   // What it needs to know of some parcels at a depot, to choose their truck.
-  type Way: Plain
+  type Course: Plain
 
   // Whether it can take parcels that reach their depots in that minute, and keep the lanes in
   // order.
   spec is_ready(self, lanes: Lanes, minute: Int) -> Bool
 
-  // Returns the `step` of a lot at its origin, and its way from there.
-  start(self, origin: u32, destination: u32) -> (u32, Self.Way)
+  // Returns the `step` of a lot at its origin, and its course from there.
+  start(self, origin: u32, destination: u32) -> (u32, Self.Course)
 
-  // The way of a lot that has come by truck to a depot that isn't its destination.
-  way_on(self, depot: u32, lot: Lot) -> Self.Way
+  // The course of a lot that has come by truck to a depot that isn't its destination.
+  course_at(self, depot: u32, lot: Lot) -> Self.Course
 
   // The `depth` of a Stop, for a lot at that step.
   depth(self, step: u32) -> u32
 
   // Chooses for a parcel that's sorted in that minute. Returns none if it's stranded.
-  choose(edit self, way: Self.Way, sorted: Int, lanes: Lanes) -> Space?
+  choose(edit self, course: Self.Course, sorted: Int, lanes: Lanes) -> Space?
 
   // Whether the lot may go on that truck now.
-  spec can_load(self, way: Self.Way, truck: Truck, lot: Lot, lanes: Lanes) -> Bool
+  spec can_load(self, course: Self.Course, truck: Truck, lot: Lot, lanes: Lanes) -> Bool
 
   // Puts a lot on the truck that was just chosen.
-  load(edit self, way: Self.Way, truck: Truck, lot: Lot, edit lanes: Lanes) {
+  load(edit self, course: Self.Course, truck: Truck, lot: Lot, edit lanes: Lanes) {
     proved require lot.is_sound(), lot.arrives == truck.departs + truck.travel
-    proved require @can_load(way, truck, lot, lanes)
+    proved require @can_load(course, truck, lot, lanes)
   }
 
   // Takes note that the last choice, which found no truck, was for that many parcels.

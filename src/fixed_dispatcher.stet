@@ -48,9 +48,10 @@ pub inline fn FixedDispatcher.fills(self, lanes: Lanes, number: Size) -> Bool {
   not @docks[lanes.all[number].link].is_spent()
 }
 
-// A way is a link. A lot starts at its route's place in Routes, so its step leads to its next link.
+// A course is a link. A lot starts at its route's place in Routes, so its step leads to its next
+// link.
 pub FixedDispatcher is Dispatcher {
-  Way = u32
+  Course = u32
 
   spec fn is_ready(self, lanes: Lanes, _minute: Int) -> Bool { @feeds(lanes) }
 
@@ -58,7 +59,7 @@ pub FixedDispatcher is Dispatcher {
     @routes.start(origin, destination)
   }
 
-  inline fn way_on(self, _depot: u32, lot: Lot) -> u32 {
+  inline fn course_at(self, _depot: u32, lot: Lot) -> u32 {
     @routes.link_at(lot.step, lot.destination)
   }
 

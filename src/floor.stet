@@ -16,18 +16,18 @@ import ./sorter { Sorter }
 import ./warmth { Stay, has_ended, has_left }
 
 // `warm_waits` is 1 at an unchilled depot, and otherwise 0.
-data Site { warm_waits: u32 where it <= 1, page: u32, warm_minutes: i128 = 0 }
+data DepotState { warm_waits: u32 where it <= 1, page: u32, warm_minutes: i128 = 0 }
 
-spec fn Site.stay(self, sorter: Sorter, arrived: Int, ahead: Int, leaves: Int) -> Stay {
+spec fn DepotState.stay(self, sorter: Sorter, arrived: Int, ahead: Int, leaves: Int) -> Stay {
   Stay { sorter, is_chilled: @warm_waits == 0, arrived, ahead, leaves }
 }
 
-spec fn Site.stands_for(self, depot: Depot) -> Bool { (@warm_waits == 0) == depot.is_chilled }
+spec fn DepotState.stands_for(self, depot: Depot) -> Bool { (@warm_waits == 0) == depot.is_chilled }
 
 // How the first of some parcels waits for its truck. All but `warm` are as in a Stop.
 data Wait { truck: Truck, queued: Int, phase: u16, docked: u32, warm: Int }
 
-inline fn Site.wait(self, arrived: u32, queued: Int, phase: u16, truck: Truck) -> Wait {
+inline fn DepotState.wait(self, arrived: u32, queued: Int, phase: u16, truck: Truck) -> Wait {
   docked = truck.departs - u32(arrived + queued)
   Wait { truck, queued, phase, docked, warm: queued + docked * @warm_waits }
 }
@@ -55,15 +55,15 @@ pub type Floor {
   pub readonly last_arrival: Int = 0,
   pub readonly sorters: List<Sorter>,
   shares_sorters: Bool,
-  sites: List<Site>,
+  states: List<DepotState>,
   pub readonly recorder: Recorder,
 }
   // The rules for warm minutes are applied to what the planners supplied.
-  claim @sorters.size == @network.sorters.size and @sites.size == @network.depots.size
+  claim @sorters.size == @network.sorters.size and @states.size == @network.depots.size
   claim every number, sorter in @sorters {
     sorter.parcels_per_hour == @network.sorters[number].parcels_per_hour
   }
-  claim every number, site in @sites { site.stands_for(@network.depots[number]) }
+  claim every number, state in @states { state.stands_for(@network.depots[number]) }
   claim @shares_sorters or every number, depot in @network.depots { depot.sorter == number }
   claim @recorder.outcome.summary.warm_limit == @network.warm_limit
   // No sorter ever goes back, or saves time on a parcel. proofs/sorter.stet has what follows.
@@ -82,9 +82,9 @@ pub fn Floor.new(network: Network, detail: Detail) -> Floor {
   Floor {
     network,
     end_of_schedule: network.end_of_schedule(),
-    sorters: network.sorters.map(machine => Sorter.new(machine.parcels_per_hour)),
+    sorters: network.sorters.map(setup => Sorter.new(setup.parcels_per_hour)),
     shares_sorters: network.shares_sorters(),
-    sites: List.filled_by(network.depots.size, depot => Site {
+    states: List.filled_by(network.depots.size, depot => DepotState {
       warm_waits: u32(Int(not network.depots[depot].is_chilled)),
       page: recorder.page_of(depot),
     }),
@@ -195,7 +195,7 @@ inline fn Floor.hand_in<D: Dispatcher>(
   claim dispatcher.is_ready(lanes, minute) and lanes.are_loaded_from(old lanes, minute)
 
   HandIn { first_parcel, count, origin, destination, .. } = hand_in
-  (step, way) = dispatcher.start(origin, destination)
+  (step, course) = dispatcher.start(origin, destination)
   var first = first_parcel
   end = first_parcel + count
   while first < end {
@@ -204,7 +204,7 @@ inline fn Floor.hand_in<D: Dispatcher>(
     first += if origin == destination {
       @deliver_at_origin(dispatcher, lot, wanted)
     } else {
-      @leave_origin(edit dispatcher, edit lanes, origin, way, lot, wanted)
+      @leave_origin(edit dispatcher, edit lanes, origin, course, lot, wanted)
     }
   }
 }
@@ -215,7 +215,7 @@ inline fn Floor.leave_origin<D: Dispatcher>(
   edit dispatcher: D,
   edit lanes: Lanes,
   depot: u32,
-  way: D.Way,
+  course: D.Course,
   lot: Lot,
   wanted: Wanted,
 ) -> u32 {
@@ -233,11 +233,11 @@ inline fn Floor.leave_origin<D: Dispatcher>(
   turn = @sorters[number].next_turn(lot.arrives)
   spec sorter = @sorters[number]
   sorted = lot.arrives + turn.queued
-  space = dispatcher.choose(way, sorted, lanes) else {
+  space = dispatcher.choose(course, sorted, lanes) else {
     count = min(lot.count, turn.in_first_minute())
     @sorters[number].sort(lot.arrives, count)
-    site = @sites[depot]
-    spec stay = site.stay(sorter, lot.arrives, 0, @end_of_schedule)
+    state = @states[depot]
+    spec stay = state.stay(sorter, lot.arrives, 0, @end_of_schedule)
     @strand(edit dispatcher, depot, Lot { ..lot, count }, turn.queued, wanted, proof_only(stay))
     return count
   }
@@ -246,23 +246,23 @@ inline fn Floor.leave_origin<D: Dispatcher>(
   @sorters[number].sort(lot.arrives, count)
 
   // At an unchilled depot, they're all warm for just as long.
-  edit site = @sites[depot]
-  spec before = site
-  wait = site.wait(lot.arrives, turn.queued, turn.stairs().phase, space.truck)
-  stairs = turn.stairs().flat_if(site.warm_waits)
+  edit state = @states[depot]
+  spec before = state
+  wait = state.wait(lot.arrives, turn.queued, turn.stairs().phase, space.truck)
+  stairs = turn.stairs().flat_if(state.warm_waits)
   spec stay = before.stay(sorter, lot.arrives, 0, space.truck.departs)
   prove every index in 0..count {
     stay.sorted(index) <= stay.leaves and stay.warm(index) == wait.warm + stairs.exact_rise(index)
   }
 
   if wanted.totals {
-    site.warm_minutes += count * wait.warm + stairs.total(count)
+    state.warm_minutes += count * wait.warm + stairs.total(count)
     proof stay.total_by_stairs(wait.warm, stairs, count)
-    holds(proof_only(site.warm_minutes == before.warm_minutes + stay.total(count)))
+    holds(proof_only(state.warm_minutes == before.warm_minutes + stay.total(count)))
   }
 
   loaded = wait.put_on_truck(Lot { ..lot, count, stairs })
-  @depart(edit dispatcher, edit lanes, depot, way, lot, loaded, wait, wanted, proof_only(stay))
+  @depart(edit dispatcher, edit lanes, depot, course, lot, loaded, wait, wanted, proof_only(stay))
   count
 }
 
@@ -283,7 +283,7 @@ inline fn Floor.pass_on<D: Dispatcher>(
   claim lane.is_drained_from(old lane)
 
   depot = lane.to
-  site = @sites[depot]
+  state = @states[depot]
   number = @sorter_of(depot)
   sorter = @sorters[number]
   turn = sorter.next_turn(minute)
@@ -295,30 +295,40 @@ inline fn Floor.pass_on<D: Dispatcher>(
     invariant dispatcher.is_ready(lanes, minute) and lanes.are_loaded_from(old lanes, minute)
     invariant lane.is_drained_from(old lane) and lane.first_arrival() == minute and left > 0
     invariant ahead >= 0 and ahead + left == turn.in_first_minute()
-    invariant @sites.size == old @sites.size
+    invariant @states.size == old @states.size
       and @sorters == old @sorters
-      and @sites[depot].warm_waits == site.warm_waits
+      and @states[depot].warm_waits == state.warm_waits
     invariant if wanted.totals {
-      @sites[depot].warm_minutes + warm_minutes == site.warm_minutes + total
+      @states[depot].warm_minutes + warm_minutes == state.warm_minutes + total
     }
 
     lot = lane.front()
     holds(proof_only(lot.arrives == minute))
-    way = dispatcher.way_on(depot, lot)
+    course = dispatcher.course_at(depot, lot)
     var count = min(lot.count, left)
     prove every index in 0..count { sorter.sorts_at(minute, ahead + index) == sorted }
-    if dispatcher.choose(way, sorted, lanes) is some(space) {
+    if dispatcher.choose(course, sorted, lanes) is some(space) {
       count = min(count, space.room)
-      wait = site.wait(minute, turn.queued, 0, space.truck)
-      spec stay = site.stay(sorter, minute, ahead, space.truck.departs)
+      wait = state.wait(minute, turn.queued, 0, space.truck)
+      spec stay = state.stay(sorter, minute, ahead, space.truck.departs)
       loaded = wait.put_on_truck(Lot { ..lot, count })
-      @depart(edit dispatcher, edit lanes, depot, way, lot, loaded, wait, wanted, proof_only(stay))
+      @depart(
+        edit dispatcher,
+        edit lanes,
+        depot,
+        course,
+        lot,
+        loaded,
+        wait,
+        wanted,
+        proof_only(stay),
+      )
 
       if wanted.totals { warm_minutes += count * wait.warm }
       proof stay.total_if_equal(wait.warm, count)
       spec total += stay.total(count)
     } else {
-      spec stay = site.stay(sorter, minute, ahead, @end_of_schedule)
+      spec stay = state.stay(sorter, minute, ahead, @end_of_schedule)
       @strand(edit dispatcher, depot, Lot { ..lot, count }, turn.queued, wanted, proof_only(stay))
       spec total += stay.total(count)
     }
@@ -330,10 +340,10 @@ inline fn Floor.pass_on<D: Dispatcher>(
   }
 
   @sorters[number].sort(minute, turn.in_first_minute() - left)
-  if wanted.totals { @sites[depot].warm_minutes += warm_minutes }
+  if wanted.totals { @states[depot].warm_minutes += warm_minutes }
   holds(proof_only(number == @network.depots[depot].sorter))
   holds(proof_only(@sorters[number].has_sorted(sorter, minute, ahead)))
-  holds(proof_only(not wanted.totals or @sites[depot].warm_minutes == site.warm_minutes + total))
+  holds(proof_only(not wanted.totals or @states[depot].warm_minutes == state.warm_minutes + total))
 }
 
 // Loads and records the first of a lot's parcels, which are `loaded` once they're on their truck.
@@ -342,7 +352,7 @@ inline fn Floor.depart<D: Dispatcher>(
   edit dispatcher: D,
   edit lanes: Lanes,
   depot: u32,
-  way: D.Way,
+  course: D.Course,
   lot: Lot,
   loaded: Lot,
   wait: Wait,
@@ -350,10 +360,10 @@ inline fn Floor.depart<D: Dispatcher>(
   stay: ProofOnly<Stay>,
 ) {
   proved require loaded.is_sound(), has_left(loaded, lot, stay, wait.truck)
-  proved require dispatcher.can_load(way, wait.truck, loaded, lanes)
+  proved require dispatcher.can_load(course, wait.truck, loaded, lanes)
   proved require stay.is_told_by(wait.stop(loaded, 0)), is_packable_stop(wait.stop(loaded, 0))
 
-  dispatcher.load(way, wait.truck, loaded, edit lanes)
+  dispatcher.load(course, wait.truck, loaded, edit lanes)
   @last_arrival = max(@last_arrival, loaded.arrives)
   if wanted.totals {
     @recorder.add_rides(Int(loaded.count) * wait.truck.warm_ride)
@@ -361,7 +371,7 @@ inline fn Floor.depart<D: Dispatcher>(
 
   if not wanted.stops { return }
 
-  page = @sites[depot].page
+  page = @states[depot].page
   @recorder.add_stop(page, wait.stop(loaded, dispatcher.depth(lot.step)), stay)
   if wanted.visits {
     visit = Visit { depot, arrived: lot.arrives, warm: loaded.warm, stairs: loaded.stairs }
@@ -392,12 +402,12 @@ inline fn Floor.deliver(
   depot = lane.to
   number = @sorter_of(depot)
   var sorter = @sorters[number]
-  page = @sites[depot].page
+  page = @states[depot].page
   first_turn = sorter.next_turn(minute)
   var count: u32 = 0
-  spec (before, earlier) = (@sites[depot], sorter)
+  spec (before, earlier) = (@states[depot], sorter)
   loop {
-    invariant sorter.has_sorted(earlier, minute, count) and @sites == old @sites
+    invariant sorter.has_sorted(earlier, minute, count) and @states == old @states
 
     lot = lane.front()
     holds(proof_only(lot.arrives == minute))
@@ -433,14 +443,17 @@ inline fn Floor.deliver(
   }
 
   @sorters[number] = sorter
-  if wanted.totals { @sites[depot].warm_minutes += first_turn.total_queued(count) }
+  if wanted.totals {
+    @states[depot].warm_minutes += first_turn.total_queued(count)
+  }
+
   spec all = before.stay(earlier, minute, 0, 0)
   proof all.total_by_turn(first_turn, count)
   holds(proof_only(number == @network.depots[depot].sorter))
   holds(proof_only(@sorters[number].has_sorted(earlier, minute, count)))
   holds(
     proof_only(
-      not wanted.totals or @sites[depot].warm_minutes == before.warm_minutes + all.total(count)
+      not wanted.totals or @states[depot].warm_minutes == before.warm_minutes + all.total(count)
     )
   )
 }
@@ -456,23 +469,24 @@ fn Floor.strand(
   stay: ProofOnly<Stay>,
 ) {
   proved require lot.is_sound(),
-    depot < @sites.size,
+    depot < @states.size,
     60 * (lot.count - 1) < stay.sorter.parcels_per_hour
-  proved require stay.is_chilled == (@sites[depot].warm_waits == 0), stay.leaves == @end_of_schedule
+  proved require stay.is_chilled == (@states[depot].warm_waits == 0),
+    stay.leaves == @end_of_schedule
   proved require stay.arrived == lot.arrives,
     every index in 0..lot.count { stay.sorted(index) == lot.arrives + queued }
-  claim @sites.size == old @sites.size
-  claim @sorters == old @sorters and @sites[depot].warm_waits == (old @sites)[depot].warm_waits
+  claim @states.size == old @states.size
+  claim @sorters == old @sorters and @states[depot].warm_waits == (old @states)[depot].warm_waits
   claim if wanted.totals {
-    @sites[depot].warm_minutes == (old @sites)[depot].warm_minutes + stay.total(lot.count)
+    @states[depot].warm_minutes == (old @states)[depot].warm_minutes + stay.total(lot.count)
   }
 
   dispatcher.strand(lot.count)
-  Site { warm_waits, page, .. } = @sites[depot]
+  DepotState { warm_waits, page, .. } = @states[depot]
   minute = max(@end_of_schedule, lot.arrives + queued)
   warm_here = if warm_waits == 0 { queued } else { minute - lot.arrives }
   proof stay.total_if_equal(warm_here, lot.count)
-  if wanted.totals { @sites[depot].warm_minutes += lot.count * warm_here }
+  if wanted.totals { @states[depot].warm_minutes += lot.count * warm_here }
   if wanted.stops {
     @recorder.add_stop(page, stop_of(dispatcher, lot, queued, :stranded), stay)
   }
@@ -504,6 +518,6 @@ pub inline fn Floor.hand_over_pages(edit self, hand_over: fn(Size, take Page)) {
 }
 
 pub fn Floor.close(take self, hand_over: fn(Size, take Page)) -> Outcome {
-  warm_at_depot = @sites.map(site => site.warm_minutes)
+  warm_at_depot = @states.map(state => state.warm_minutes)
   Outcome { ..(take @recorder).close(hand_over), warm_at_depot }
 }

@@ -63,14 +63,14 @@ pub simd fn write_shelf(kit: Kit, number: Size, first_parcel: Size, edit desk: D
         arrived: batch.order.minute_of(stop.first),
       }
 
-      site = kit.sites[batch.order.origin]
-      stairs = Stairs { phase: stop.phase, pace: site.pace }
+      facts = kit.depot_facts[batch.order.origin]
+      stairs = Stairs { phase: stop.phase, pace: facts.pace }
       origin = Origin {
         first: stop.first,
         end: stop.first + stop.count,
         depth: stop.depth,
         stairs,
-        is_chilled: site.is_chilled,
+        is_chilled: facts.is_chilled,
       }
     }
 
@@ -89,7 +89,7 @@ pub simd fn write_shelf(kit: Kit, number: Size, first_parcel: Size, edit desk: D
       count: stop.count,
       place,
       sorted: place.arrived + stop.queued,
-      stairs: Stairs { phase: stop.phase, pace: kit.sites[place.depot].pace },
+      stairs: Stairs { phase: stop.phase, pace: kit.depot_facts[place.depot].pace },
       is_stranded: stop.ending is :stranded,
     }
 
@@ -112,19 +112,20 @@ inline fn depart(kit: Kit, stop: Stop, is_origin: Bool, edit leg: Leg) -> Place 
   // A parcel that's sorted `rise` minutes after the first is that much warmer, if it then waits in
   // the cold.
   claim every rise in 0..=stop.docked {
-    leg.warm + (if kit.sites[depot].is_chilled { rise } else { 0 })
-      == warm + warm_minutes(kit.sites[depot].is_chilled, arrived, leg.sorted + rise, leg.departs)
+    leg.warm + (if kit.depot_facts[depot].is_chilled { rise } else { 0 })
+      == warm
+        + warm_minutes(kit.depot_facts[depot].is_chilled, arrived, leg.sorted + rise, leg.departs)
   }
 
-  claim result.warm == leg.warm + kit.exits[kit.sites[depot].first_exit + stop.exit].warm_ride
+  claim result.warm == leg.warm + kit.exits[kit.depot_facts[depot].first_exit + stop.exit].warm_ride
 
-  site = kit.sites[leg.place.depot]
+  facts = kit.depot_facts[leg.place.depot]
   leg.sorted = leg.place.arrived + u32(stop.queued)
   leg.departs = leg.sorted + stop.docked
-  leg.warm = leg.place.warm + u32(stop.queued) + if site.is_chilled { 0 } else { stop.docked }
+  leg.warm = leg.place.warm + u32(stop.queued) + if facts.is_chilled { 0 } else { stop.docked }
 
   var is_short = false
-  if site.label is some(label) and kit.cells.get(leg.departs) is some(departs) {
+  if facts.label is some(label) and kit.cells.get(leg.departs) is some(departs) {
     edit text = leg.phrase.bytes
     head_size = kit.cells[leg.place.arrived].put(edit text, label.put(edit text, 0))
     size = departs.put(
@@ -135,7 +136,7 @@ inline fn depart(kit: Kit, stop: Stop, is_origin: Bool, edit leg: Leg) -> Place 
     is_short = leg.place.is_short
   }
 
-  exit = kit.exits[site.first_exit + stop.exit]
+  exit = kit.exits[facts.first_exit + stop.exit]
   Place {
     depot: exit.to,
     arrived: leg.departs + exit.travel,
@@ -159,7 +160,7 @@ inline fn write_quickly(
   if last.is_stranded or not last.place.is_short { return false }
   first_leg = trail.first() else return false
   name = batch.name() else return false
-  label = kit.sites[last.place.depot].label else return false
+  label = kit.depot_facts[last.place.depot].label else return false
   (numbers, cells, last_cells) = (kit.parcel_numbers[..], kit.cells[..], kit.last_cells[..])
   arrived = cells.get(last.place.arrived) else return false
   departs = cells[first_leg.departs]

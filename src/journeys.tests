@@ -1,4 +1,4 @@
-import ./choices { Cursor }
+import ./choices { ChoiceCursor }
 import ./network_file
 
 fn network_of(trucks: Str) -> Network {
@@ -10,7 +10,7 @@ fn network_of(trucks: Str) -> Network {
 fn choices_from(depot: Size, trucks: Str) -> List<(u32, u32)> {
   journeys = Journeys.plan(network_of(trucks))
   choices = journeys.choices_at(depot, 2) else return []
-  var cursor = Cursor.new(), listed = List<(u32, u32)>()
+  var cursor = ChoiceCursor.new(), listed = List<(u32, u32)>()
   _ = choices.seek(edit cursor, position => {
     trip = journeys.departure(depot, position)
     listed.push((trip.service, trip.departs))

@@ -21,8 +21,9 @@ pub type Transfer = Int where 1 <= it <= max_minutes
 // Whether parcels take the links with the least travel time, or the trucks that arrive earliest.
 pub type Routing = fixed | timetable
 
-// A sorter. `depot` is the one whose line gives its rate, and later ones may share it.
-pub data Machine { depot: Size, parcels_per_hour: Count }
+// What the file says of a sorter. `depot` is the one whose line gives its rate, and later ones may
+// share it. sorter.stet has a Sorter at work.
+pub data SorterSetup { depot: Size, parcels_per_hour: Count }
 
 // `transfer` is what a journey allows there between one truck's arrival and the next's departure.
 pub data Depot { name: Text, sorter: Size, transfer: Transfer, is_chilled: Bool, group: Text? }
@@ -126,7 +127,7 @@ pub data Batch { name: Str, order: Order }
 pub data Network {
   warm_limit: Minutes,
   routing: Routing,
-  sorters: List<Machine>,
+  sorters: List<SorterSetup>,
   depots: List<Depot>,
   links: List<Link>,
   services: List<Service>,

@@ -8,7 +8,7 @@ import ./fields { Fields, parse_minutes, parse_name }
 import ./fingerprints { Fingerprints }
 import ./loops
 import ./network {
-  Count, Depot, Link, Machine, Minutes, Network, Refusal, Routing, Service, Times, Transfer,
+  Count, Depot, Link, SorterSetup, Minutes, Network, Refusal, Routing, Service, Times, Transfer,
   max_count, max_trucks,
 }
 import ./orders { Draft, Orders }
@@ -18,7 +18,7 @@ import ./quick_lines { ShortNames }
 type Reader {
   warm_limit: Minutes? = none,
   routing: Routing? = none,
-  sorters: List<Machine> = [],
+  sorters: List<SorterSetup> = [],
   depots: List<Depot> = [],
   links: List<Link> = [],
   services: List<Service> = [],
@@ -260,7 +260,7 @@ fn Reader.take_sorter(edit self, edit fields: Fields) -> Size {
   }
 
   parcels_per_hour = rate else fail missing("rate")
-  @sorters.push(Machine { depot: @depots.size, parcels_per_hour })
+  @sorters.push(SorterSetup { depot: @depots.size, parcels_per_hour })
   @sorters.size - 1
 }
 

@@ -18,8 +18,10 @@ const sample = """
 test "every part of the format is read" {
   network = parse(sample)
   expect network.warm_limit == 30 and network.routing == :timetable
-  expect network.sorters
-    == [Machine { depot: 0, parcels_per_hour: 600 }, Machine { depot: 1, parcels_per_hour: 60 }]
+  expect network.sorters == [
+    SorterSetup { depot: 0, parcels_per_hour: 600 },
+    SorterSetup { depot: 1, parcels_per_hour: 60 },
+  ]
   expect network.depots == [
     Depot { name: "leeds", sorter: 0, transfer: 20, is_chilled: true, group: "north" },
     Depot { name: "zürich", sorter: 1, transfer: 1, is_chilled: false, group: none },

@@ -38,7 +38,7 @@ pub inline fn Visit.fingerprint(self) -> u64 {
 }
 
 // Where and when a parcel was delivered or stranded.
-pub data Finish { parcel: u32, depot: u32, is_stranded: Bool, minute: Int, warm: Int }
+pub data FinishedParcel { parcel: u32, depot: u32, is_stranded: Bool, minute: Int, warm: Int }
 
 // The last stairs add to `minute`, and both add to `warm`.
 pub data FinishedLot {
@@ -63,11 +63,11 @@ pub inline fn FinishedLot.warm_of(self, index: Int) -> Int {
   @warm + @first_stairs.rise(index) + @last_stairs.rise(index)
 }
 
-pub fn FinishedLot.parcel(self, index: Int) -> Finish {
+pub fn FinishedLot.parcel(self, index: Int) -> FinishedParcel {
   claim result.warm == @warmth(index) and result.minute == @minute + @last_stairs.exact_rise(index)
 
   minute = @minute + @last_stairs.rise(index)
-  Finish {
+  FinishedParcel {
     parcel: @first + u32(index),
     depot: @depot,
     is_stranded: @is_stranded,

@@ -37,9 +37,9 @@ inline fn write_quickly(
   require lot.count <= max_lot
 
   name = batch.name() else return false
-  from = kit.sites[batch.order.origin].label else return false
-  to = kit.sites[batch.order.destination].label else return false
-  last = kit.sites[depot].label else return false
+  from = kit.depot_facts[batch.order.origin].label else return false
+  to = kit.depot_facts[batch.order.destination].label else return false
+  last = kit.depot_facts[depot].label else return false
 
   // The middle of the row is the same for the whole lot.
   var middle = [u8(0); 4 * block_size]

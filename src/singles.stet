@@ -6,10 +6,10 @@ import ./sorting { sort_into }
 import ./window { Width, leading }
 
 // `left` has the orders that have yet to be listed, including those at other depots.
-data Cursor { left: [Single], first_parcel: u32 }
+data PieceCursor { left: [Single], first_parcel: u32 }
 
 pub type Singles {
-  cursors: List<Cursor>,
+  cursors: List<PieceCursor>,
   is_own: List<Bool>,
   width: Width = Width.new(),
   // The window, whose hand-ins before `taken` are over.
@@ -22,7 +22,8 @@ pub type Singles {
 pub fn Singles.new(pieces: [Orders], is_own: [Bool]) -> Singles {
   from pieces
 
-  cursors = pieces.map(piece => Cursor { left: piece.singles, first_parcel: piece.first_parcel })
+  cursors =
+    pieces.map(piece => PieceCursor { left: piece.singles, first_parcel: piece.first_parcel })
   var singles = Singles { cursors, is_own }
   singles.move_window()
   singles
@@ -79,7 +80,7 @@ fn copy_own(due: [Single], is_own: [Bool], edit own: [Single]) -> Size {
   size
 }
 
-fn Cursor.count_before(self, end: Int) -> Size {
+fn PieceCursor.count_before(self, end: Int) -> Size {
   // The answer is usually near the front, so don't search the whole piece.
   var reach = 64
   while @left.get(reach) is some(single) and single.minute() < end { reach *= 2 }

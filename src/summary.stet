@@ -1,5 +1,5 @@
 // What a report shows of the parcels. It's kept as they finish, so a report needs no list of them.
-import ./outcome { Finish, FinishedLot }
+import ./outcome { FinishedParcel, FinishedLot }
 
 pub type Summary {
   pub readonly warm_limit: Int,
@@ -8,7 +8,7 @@ pub type Summary {
   pub readonly flagged: Int = 0,
   top: Size,
   // These include the `top` warmest parcels so far. Once there are `top`, that many are in order.
-  candidates: List<Finish> = [],
+  candidates: List<FinishedParcel> = [],
   // A parcel with fewer warm minutes than this can't be among the warmest.
   cutoff: Int,
 }
@@ -67,7 +67,7 @@ pub fn Summary.merge(edit self, other: Summary) {
 }
 
 // Warmest first. A tie goes to the earlier parcel.
-pub fn Summary.warmest(self) -> List<Finish> {
+pub fn Summary.warmest(self) -> List<FinishedParcel> {
   var ranked = @candidates.sorted_by(rank_key)
   ranked.truncate(@top)
   ranked
@@ -80,7 +80,7 @@ fn Summary.rank_lot(edit self, lot: FinishedLot) {
   }
 }
 
-fn Summary.rank(edit self, finish: Finish) {
+fn Summary.rank(edit self, finish: FinishedParcel) {
   if @candidates.get(@top - 1) is some(last) and rank_key(last) < rank_key(finish) { return }
   @candidates.push(finish)
   if @candidates.size % @top == 0 {
@@ -89,4 +89,4 @@ fn Summary.rank(edit self, finish: Finish) {
   }
 }
 
-inline fn rank_key(finish: Finish) -> (Int, u32) { (-finish.warm, finish.parcel) }
+inline fn rank_key(finish: FinishedParcel) -> (Int, u32) { (-finish.warm, finish.parcel) }

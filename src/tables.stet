@@ -13,7 +13,7 @@ import ./sheet { Block, Sheet, Word, no_word, numerals }
 pub type Table = parcels | history
 
 // `label` is a comma and the depot's name. Its services are in `Kit.exits`, from `first_exit` on.
-pub data Site { label: Block?, first_exit: u32, pace: u16, is_chilled: Bool }
+pub data DepotFacts { label: Block?, first_exit: u32, pace: u16, is_chilled: Bool }
 
 pub data Exit { to: u32, travel: u32, warm_ride: u32 }
 
@@ -22,7 +22,7 @@ pub data Kit {
   network: read Network,
   pages: [FiledPage],
   end_of_schedule: Int,
-  sites: List<Site>,
+  depot_facts: List<DepotFacts>,
   exits: List<Exit>,
   // These have "/5", ",5" and ",5\n" for each small number. A parcel that's alone is number 0.
   parcel_numbers: List<Word>,
@@ -33,10 +33,10 @@ pub data Kit {
 pub fn Kit.new(network: Network, pages: [FiledPage]) -> Kit {
   // The history applies the rule for warm minutes to what the planners supplied.
   claim result.end_of_schedule == network.end_of_schedule()
-  claim result.sites.size == network.depots.size
-  claim every number, site in result.sites {
-    site.is_chilled == network.depots[number].is_chilled
-      and site.pace == pace_of(network.sorters[network.depots[number].sorter].parcels_per_hour)
+  claim result.depot_facts.size == network.depots.size
+  claim every number, facts in result.depot_facts {
+    facts.is_chilled == network.depots[number].is_chilled
+      and facts.pace == pace_of(network.sorters[network.depots[number].sorter].parcels_per_hour)
   }
 
   var exits_by_depot = List.filled(network.depots.size, List<Exit>())
@@ -46,9 +46,9 @@ pub fn Kit.new(network: Network, pages: [FiledPage]) -> Kit {
     exits_by_depot[link.from].push(exit)
   }
 
-  var sites = List<Site>(), exits = List<Exit>()
+  var depot_facts = List<DepotFacts>(), exits = List<Exit>()
   for number, Depot { name, sorter, is_chilled, .. } in network.depots {
-    sites.push(Site {
+    depot_facts.push(DepotFacts {
       label: Block.of(",{name}"),
       first_exit: u32(exits.size),
       pace: pace_of(network.sorters[sorter].parcels_per_hour),
@@ -68,7 +68,7 @@ pub fn Kit.new(network: Network, pages: [FiledPage]) -> Kit {
     network,
     pages,
     end_of_schedule,
-    sites,
+    depot_facts,
     exits,
     parcel_numbers,
     cells: numerals(",", "", minutes),

@@ -46,7 +46,7 @@ pub data Errand { depot: u32, destination: u32 }
 
 // A lot's steps count from 0, since there's no route to find by them.
 pub TimetableDispatcher is Dispatcher {
-  Way = Errand
+  Course = Errand
 
   spec fn is_ready(self, lanes: Lanes, minute: Int) -> Bool {
     @yard.feeds(lanes) and @yard.clock == minute
@@ -56,7 +56,7 @@ pub TimetableDispatcher is Dispatcher {
     (0, Errand { depot: origin, destination })
   }
 
-  inline fn way_on(self, depot: u32, lot: Lot) -> Errand {
+  inline fn course_at(self, depot: u32, lot: Lot) -> Errand {
     Errand { depot, destination: lot.destination }
   }
 
