@@ -5,9 +5,10 @@ import ./singles { Singles }
 
 pub type Agenda {
   pub readonly trucks: Repeats,
-  // The next hand-in of each standing order, which has a series in `standing_times`.
-  standing: List<HandIn>,
-  standing_times: Repeats,
+  // The next hand-in of each wide order, which is any that isn't a Single. It has a series in
+  // `wide_times`.
+  wide: List<HandIn>,
+  wide_times: Repeats,
   singles: Singles,
   scratch: List<HandIn> = [],
   // The last minute that was taken.
@@ -15,7 +16,7 @@ pub type Agenda {
 }
 
 pub spec fn Agenda.is_sound(self) -> Bool {
-  @trucks.is_sound() and @standing_times.is_sound() and every id in 0..@trucks.all.size {
+  @trucks.is_sound() and @wide_times.is_sound() and every id in 0..@trucks.all.size {
     every minute: Int {
       @trucks.awaits(id, minute) == (@trucks.all[id].has(minute) and minute > @done)
     }
@@ -29,24 +30,24 @@ pub fn Agenda.new(network: Network, is_own: [Bool], arrival_times: [Times]) -> A
   claim result.is_sound() and result.trucks.all == arrival_times and result.done == -1
 
   orders =
-    network.orders.flat_map(piece => piece.standing_orders().filter(order => is_own[order.origin]))
+    network.orders.flat_map(piece => piece.wide_orders().filter(order => is_own[order.origin]))
   Agenda {
     trucks: Repeats.new(arrival_times),
-    standing: orders.map(order => order.first_hand_in()),
-    standing_times: Repeats.new(orders.map(order => order.times)),
+    wide: orders.map(order => order.first_hand_in()),
+    wide_times: Repeats.new(orders.map(order => order.times)),
     singles: Singles.new(network.orders, is_own),
   }
 }
 
 pub spec fn Agenda.next_at(self) -> Int {
-  min(min(@trucks.next_at(), @standing_times.next_at()), @singles.next_minute())
+  min(min(@trucks.next_at(), @wide_times.next_at()), @singles.next_minute())
 }
 
 // Returns `end_of_time` if nothing is left.
 pub inline fn Agenda.next_minute(self) -> Int {
   claim result == @next_at()
 
-  min(min(@trucks.next_minute(), @standing_times.next_minute()), @singles.next_minute())
+  min(min(@trucks.next_minute(), @wide_times.next_minute()), @singles.next_minute())
 }
 
 // Passes the next minute's arrivals and hand-ins to `handle`, and then forgets them.
@@ -55,13 +56,13 @@ pub inline fn Agenda.take_minute(edit self, handle: fn(u32, [Event], [HandIn])) 
   if now <= @done { panic("a hand-in is out of order") }
   @done = now
   @scratch.clear()
-  for event in @standing_times.due(now) {
-    edit next = @standing[event.id]
+  for event in @wide_times.due(now) {
+    edit next = @wide[event.id]
     @scratch.push(HandIn { ..next, minute: now })
     next.first_parcel += next.count
   }
 
-  @standing_times.remove_first(@scratch.size)
+  @wide_times.remove_first(@scratch.size)
   arrivals = @trucks.due(now)
   singles = @singles.due(now)
 

@@ -37,6 +37,8 @@ inline fn Field.holding(self, number: Int) -> u64 { u64.wrap(number) <<% @at }
 // This is 0 if the number fits.
 inline fn Field.excess(self, number: Int) -> Int { number >> @bits }
 
+spec fn Field.fits(self, number: Int) -> Bool { number < 1 << @bits }
+
 // Every record's first word begins with these. A wide one has only a position besides.
 const offset = Field { at: 0, bits: 12 }
 const count_less_one = Field { at: 12, bits: 6 }
@@ -135,13 +137,13 @@ inline fn second_word(lot: FinishedLot) -> u64 {
 
 // These two say what a page takes for granted, since it tests only the other numbers' sizes.
 pub spec fn is_packable_stop(stop: Stop) -> Bool {
-  1 <= stop.count <= max_lot and stop.phase < 4096
+  1 <= stop.count <= max_lot and phase.fits(stop.phase)
 }
 
 pub spec fn is_packable_finish(lot: FinishedLot) -> Bool {
   1 <= lot.count <= max_lot
     and lot.first_stairs.phase < max_phase
-    and lot.first_stairs.pace < 4096
+    and first_pace.fits(lot.first_stairs.pace)
     and lot.last_stairs.is_fresh()
 }
 

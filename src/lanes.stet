@@ -3,7 +3,7 @@
 // Each service has a lane. Its trucks all take the same time, so a lane is a queue.
 part proofs/lanes
 
-import ./counts { Counts }
+import ./number_table { NumberTable }
 import ./lot { Lot, flat }
 import ./network { Network, Service, Times, end_of_time }
 import ./repeats { Event }
@@ -61,7 +61,7 @@ pub type Lanes {
   pub all: List<Lane>,
   pub readonly services: List<Size>,
   pub readonly arrival_times: List<Times>,
-  lane_by_service: Counts,
+  lane_by_service: NumberTable,
   // Each lane's service.
   pub readonly timetable: ProofOnly<List<Service>>,
 }
@@ -198,8 +198,8 @@ pub fn Lanes.new(network: Network, routes: Routes, is_own: [Bool]) -> Lanes {
   })
 
   services = inward + outward
-  var lane_by_service = Counts.new(network.services.size)
-  for lane, number in services { lane_by_service.add(number, lane) }
+  var lane_by_service = NumberTable.new(network.services.size)
+  for lane, number in services { lane_by_service.put(number, lane) }
 
   all = services.map(number => Lane.of(network, network.services[number]))
   arrival_times = inward.map(number => network.services[number].arrivals())

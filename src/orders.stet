@@ -7,8 +7,14 @@ import ./sorting { sort_into }
 // A piece's lines are numbered in 16 bits.
 pub const max_lines = 1 << 16
 
+// A Single's minute and count share 32 bits.
+const count_bits = 8
+const minute_bits = 32 - count_bits
+const max_single_count = (1 << count_bits) - 1
+
 // An order with one hand-in, whose numbers are small enough for 12 bytes. Its parcels are numbered
-// from the start of its piece.
+// from the start of its piece. Any other order is wide: it repeats, or has a number that's too
+// large.
 pub type Single {
   minute_and_count: u32,
   first_parcel: u32,
@@ -16,9 +22,9 @@ pub type Single {
   pub readonly destination: u16,
 }
 
-pub inline fn Single.minute(self) -> u32 { @minute_and_count >> 8 }
+pub inline fn Single.minute(self) -> u32 { @minute_and_count >> count_bits }
 
-pub inline fn Single.count(self) -> u32 { @minute_and_count & 255 }
+pub inline fn Single.count(self) -> u32 { @minute_and_count & max_single_count }
 
 pub inline fn Single.hand_in(self, piece_start: u32) -> HandIn {
   HandIn {
@@ -32,9 +38,9 @@ pub inline fn Single.hand_in(self, piece_start: u32) -> HandIn {
 
 // Collects the lines in the order of the file.
 pub type Draft {
-  // There's one for each line. If that's in `standing`, its count is 0.
+  // There's one for each line. If that's in `wide`, its count is 0.
   singles: List<Single> = [],
-  standing: List<Order> = [],
+  wide: List<Order> = [],
   names: List<u8> = [],
   name_ends: List<u32> = [],
   pub readonly parcel_count: Int = 0,
@@ -58,9 +64,12 @@ pub inline fn Draft.add(
   count: u32,
 ) {
   first_parcel = u32(@parcel_count)
-  if ((times.count >> 1) | (times.first >> 24) | (count >> 8) | ((origin | destination) >> 16))
-      == 0 {
-    minute_and_count = (times.first << 8) | count
+  excess = (times.count >> 1)
+    | (times.first >> minute_bits)
+    | (count >> count_bits)
+    | ((origin | destination) >> 16)
+  if excess == 0 {
+    minute_and_count = (times.first << count_bits) | count
     @singles.push(Single {
       minute_and_count,
       first_parcel,
@@ -69,7 +78,7 @@ pub inline fn Draft.add(
     })
   } else {
     @singles.push(Single { minute_and_count: 0, first_parcel, origin: 0, destination: 0 })
-    @standing.push(Order { times, first_parcel, count, origin, destination })
+    @wide.push(Order { times, first_parcel, count, origin, destination })
   }
 
   @parcel_count += Int(count) * times.count
@@ -84,15 +93,15 @@ pub type Orders {
   // In order of time, and then in the order of the file.
   pub readonly singles: List<Single>,
   // All of the other orders, in the order of the file.
-  standing: List<Order>,
-  // Where each line is in `singles`, or in `standing` as if that came after it.
+  wide: List<Order>,
+  // Where each line is in `singles`, or in `wide` as if that came after it.
   places: List<u16>,
   // These lie end to end, with padding so that a whole block can be read from each.
   pub readonly names: List<u8>,
   name_ends: List<u32>,
 }
 
-// `offset` counts from the piece's first minute. The standing orders are put after its last.
+// `offset` counts from the piece's first minute. The wide orders are put after its last.
 data Line { number: u16, offset: u32 }
 
 pub fn Draft.finish(self) -> Orders {
@@ -120,8 +129,8 @@ pub fn Draft.finish(self) -> Orders {
   names.grow_by(block_size, 0)
   Orders {
     parcel_count: @parcel_count,
-    singles: by_time[..lines.size - @standing.size].map(line => @singles[line.number]),
-    standing: @standing,
+    singles: by_time[..lines.size - @wide.size].map(line => @singles[line.number]),
+    wide: @wide,
     places,
     names,
     name_ends: @name_ends,
@@ -130,11 +139,10 @@ pub fn Draft.finish(self) -> Orders {
 
 pub fn Orders.line_count(self) -> Size { @places.size }
 
-pub fn Orders.standing_orders(self) -> List<Order> { @standing.map(order => @renumber(order)) }
+pub fn Orders.wide_orders(self) -> List<Order> { @wide.map(order => @renumber(order)) }
 
 pub inline fn Orders.order(self, line: Size) -> Order {
-  single =
-    @singles.get(@places[line]) else return @renumber(@standing[@places[line] - @singles.size])
+  single = @singles.get(@places[line]) else return @renumber(@wide[@places[line] - @singles.size])
   HandIn { minute, first_parcel, count, origin, destination } = single.hand_in(@first_parcel)
   Order {
     times: Times { first: minute, interval: 1, count: 1 },
@@ -175,11 +183,11 @@ pub fn Orders.line_of(self, parcel: Int) -> Size {
 
 pub fn Orders.last_minute(self) -> Int {
   var last: Int = @singles.last()?.minute() else 0
-  for order in @standing { last = max(last, order.times.last()) }
+  for order in @wide { last = max(last, order.times.last()) }
   last
 }
 
 // No line has more parcels than this.
 pub fn Orders.largest_total(self) -> Int {
-  max(255, @standing.map(order => order.total()).max() else 0)
+  max(max_single_count, @wide.map(order => order.total()).max() else 0)
 }

@@ -6,7 +6,7 @@
 // Timetable routes have `journeys` to go by. There the fixed ones only show which parcels have no
 // route at all, and give an estimate of each depot's work.
 import parallel
-import ./counts { Counts }
+import ./number_table { NumberTable }
 import ./journeys { Journeys }
 import ./network { Network, Refusal }
 
@@ -28,7 +28,7 @@ data Step { link: u32, depth: u32 }
 pub type Routes {
   hubs: Hubs,
   steps: List<Step>,
-  first_step_by_trunk: Counts,
+  first_step_by_trunk: NumberTable,
   // How many parcels are routed over each link, whether or not they get that far.
   pub readonly parcels_per_link: List<Int>,
   pub readonly parcels_per_origin: List<Int>,
@@ -97,7 +97,7 @@ pub fn Routes.plan(network: Network) -> Routes {
 
   var routes = Routes {
     steps: [],
-    first_step_by_trunk: Counts.new(hubs.trunk_count()),
+    first_step_by_trunk: NumberTable.new(hubs.trunk_count()),
     parcels_per_link: demand.per_spur(network, hubs),
     parcels_per_origin: demand.per_depot.map(flow => flow.sent + flow.sent_without_trunk),
     used_links: [],
@@ -108,7 +108,7 @@ pub fn Routes.plan(network: Network) -> Routes {
   routes.add_steps([])
   for index, (trunk, parcels) in entries {
     links = paths[index] else panic("every trunk has a path")
-    routes.first_step_by_trunk.add(trunk, routes.steps.size)
+    routes.first_step_by_trunk.put(trunk, routes.steps.size)
     routes.add_steps(links)
     for link in links { routes.parcels_per_link[link] += parcels }
   }
@@ -175,11 +175,11 @@ fn Hubs.ends_of(self, trunk: Size) -> (Size, Size) {
 
 // Counts of parcels. `received` leaves out those that start where they end.
 data Flow { sent: Int = 0, sent_without_trunk: Int = 0, received: Int = 0 }
-data Demand { per_trunk: Counts, per_depot: List<Flow> }
+data Demand { per_trunk: NumberTable, per_depot: List<Flow> }
 
 fn Demand.count(network: Network, hubs: Hubs) -> Demand {
   nothing = Demand {
-    per_trunk: Counts.new(hubs.trunk_count()),
+    per_trunk: NumberTable.new(hubs.trunk_count()),
     per_depot: List.filled(network.depots.size, Flow {}),
   }
 
@@ -193,7 +193,7 @@ fn Demand.count(network: Network, hubs: Hubs) -> Demand {
         demand.add(hubs, single.origin, single.destination, single.count())
       }
 
-      for order in piece.standing_orders() {
+      for order in piece.wide_orders() {
         demand.add(hubs, order.origin, order.destination, order.total())
       }
     },
