@@ -14,6 +14,7 @@ import ./network {
 import ./orders { Draft, Orders }
 import ./pieces { Pieces }
 import ./quick_lines { ShortNames }
+import ./words { as_text, take_line, words_of }
 
 type Reader {
   warm_limit: Minutes? = none,
@@ -126,48 +127,6 @@ fn read_carefully(pieces: Pieces) -> Reader {
   }
 
   reader
-}
-
-fn as_text(bytes: [u8]) -> Str {
-  bytes.utf8() else fail Refusal { message: "the file isn't UTF-8" }
-}
-
-fn take_line(lines: [u8], edit at: Size) -> [u8] {
-  line = lines[at..].cut('\n').0
-  at += line.size + 1
-  line
-}
-
-fn words_of(line: Str) -> List<Str> {
-  (content, comment) = line.cut('#')
-
-  // An editor shows what follows a CR as a line of its own, so a comment mustn't hide it.
-  if comment is some(text) and text.trim_end().has('\r') {
-    fail Refusal { message: "a line has to end with LF or CR LF, and not with CR alone" }
-  }
-
-  if not content.is_ascii() { refuse_other_spaces(content) }
-  if comment is not none and content.bytes.last() is some(last) and last is not ' ' | '\t' {
-    fail Refusal {
-      message: "a `#` starts a comment, so it has to begin its line or follow a space or a tab",
-    }
-  }
-
-  content.words().list()
-}
-
-// Only ASCII's spaces separate words, so any other would join two that look separate.
-fn refuse_other_spaces(content: Str) {
-  var position = 0
-  for char in content.chars {
-    position += 1
-    if Int(char) > 127 and char.is_space() {
-      fail Refusal {
-        message: "character {position} is U+{Int(char).hex(4).upper_ascii()}, a space that isn't "
-          + "ASCII, so type a plain space there",
-      }
-    }
-  }
 }
 
 fn Reader.read_lines(edit self, lines: [u8]) -> Orders {
