@@ -1,4 +1,6 @@
 // The words of one line of a network file: names, and then settings such as `travel 45`.
+//
+// On `parcels` lines, the short cut in quick_lines.stet has to keep these rules too.
 import ./network { Count, Minutes, Refusal, max_count, max_minutes }
 
 // Each setting is removed as it's read, so any that are left at the end don't belong on the line.

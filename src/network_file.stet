@@ -1,296 +1,138 @@
-// Reads a network file. README.md describes the format.
+// Reads a network file, in one of two ways. README.md describes the format.
 //
-// Nearly all of a large file is `parcels` lines, so its pieces are read on all cores, in the hope
-// that they have nothing else. If anything is wrong, the file is read again in order, to find the
-// first mistake.
+// The QUICK READING is tried first. Nearly all of a large file is `parcels` lines, so it reads the
+// pieces on all cores, in the hope that they have nothing else, and takes the short cut in
+// quick_lines.stet. It can tell that something is wrong, but not where.
+//
+// Then the CAREFUL READING goes through the file again, a line at a time and with no short cut, to
+// find the first mistake. Every refusal that names a line comes from there.
 import cores
-import ./fields { Fields, parse_minutes, parse_name }
+import ./fields { Fields }
 import ./fingerprints { Fingerprints }
-import ./loops
-import ./network {
-  Count, Depot, Link, SorterSetup, Minutes, Network, Refusal, Routing, Service, Times, Transfer,
-  max_count, max_trucks,
-}
+import ./network { Network, Refusal }
 import ./orders { Draft, Orders }
 import ./pieces { Pieces }
-import ./quick_lines { ShortNames }
+import ./quick_lines
+import ./reader { Reader }
 import ./words { as_text, take_line, words_of }
-
-type Reader {
-  warm_limit: Minutes? = none,
-  routing: Routing? = none,
-  sorters: List<SorterSetup> = [],
-  depots: List<Depot> = [],
-  links: List<Link> = [],
-  services: List<Service> = [],
-  exit_counts: List<Size> = [],
-  orders: List<Orders> = [],
-  parcel_count: Size = 0,
-  depot_by_name: Map<Text, Size> = Map(),
-  short_names: ShortNames = ShortNames.new(),
-  link_by_ends: Map<(Size, Size), Size> = Map(),
-  // Only a careful reading keeps these up to date.
-  batch_names: Set<Text>? = none,
-  line_count: Size = 0,
-}
 
 pub fn parse(text: Str) -> Network { read(Pieces.of(text.bytes)) }
 
 pub fn read(pieces: Pieces) -> Network {
   quick = read_quickly(pieces) catch _ { none }
   reader = quick else read_carefully(pieces)
-  warm_limit = reader.warm_limit else fail Refusal { message: "there's no `limit` line" }
-  if loops.find_instant_loop(reader.depots.size, reader.links) is some(stops) {
-    names = stops.map(depot => reader.depots[depot].name).join(" -> ")
-    fail Refusal { message: "the loop {names} has no travel time" }
-  }
-
-  Reader { routing, sorters, depots, links, services, orders, .. } = take reader
-  network = Network {
-    warm_limit,
-    routing: routing else :fixed,
-    sorters,
-    depots,
-    links,
-    services,
-    orders,
-  }
-
-  if network.routing is :timetable and network.truck_count() > max_trucks {
-    fail Refusal {
-      message: "there are too many trucks: timetable routes allow {max_trucks}, counting repeats",
-    }
-  }
-
-  network
+  reader.finish()
 }
 
-// Returns none if a name has been used twice.
+// A piece's `parcels` lines, as the quick reading has them. It looks for a repeated name at the
+// end.
+data QuickPiece { orders: Orders, prints: Fingerprints }
+
+fn QuickPiece.of(draft: Draft) -> QuickPiece {
+  orders = draft.finish()
+  prints = Fingerprints.of(orders)
+  QuickPiece { orders, prints }
+}
+
+// Returns none if a name has been used twice, and fails for any other mistake.
 fn read_quickly(pieces: Pieces) -> Reader? {
-  var reader = Reader {}, prints = List<Fingerprints>(), next_try = 0
-  var ahead = List<(Orders, Fingerprints)?>.filled(pieces.count(), none)
+  var reader = Reader.new(), all_prints = List<Fingerprints>(), next_try = 0
+  var ahead = List<QuickPiece?>.filled(pieces.count(), none)
   for index in 0..pieces.count() {
-    (orders, fingerprints) = ahead[index].take() else {
-      orders = pieces.read(index, lines => reader.read_lines(lines))
-      if orders.line_count() > 0 { prints.push(Fingerprints.of(orders)) }
-      reader.add_orders(orders)
+    if ahead[index] is none {
+      ahead[index] = pieces.read(index, lines => read_in_turn(edit reader, lines))
 
       // More depots may be known now, but don't try the same pieces over and over.
       if index >= next_try {
         read_ahead(pieces, reader, index + 1, edit ahead)
         next_try = 2 * index + 1
       }
-
-      continue
     }
 
-    if orders.line_count() > 0 { prints.push(fingerprints) }
+    QuickPiece { orders, prints } = ahead[index].take() else panic("the piece has been read")
+    if orders.line_count() > 0 { all_prints.push(prints) }
     reader.add_orders(orders)
   }
 
-  if fingerprints.has_repeat(reader.orders, prints) { none } else { reader }
+  if fingerprints.has_repeat(reader.orders, all_prints) { none } else { reader }
+}
+
+// Every earlier piece has been read, so this one may have lines of any kind. A `parcels` line that
+// can't be added now is wrong, and fails as a setup line.
+fn read_in_turn(edit reader: Reader, lines: [u8]) -> QuickPiece {
+  var draft = Draft.new(lines.size), at: Size = 0
+  while read_orders(reader, lines, edit at, edit draft) is some(words) {
+    reader.read_setup_line(words)
+  }
+
+  QuickPiece.of(draft)
 }
 
 // Fills in the pieces from `first` on that have only `parcels` lines, between depots that are
 // known.
-fn read_ahead(pieces: Pieces, reader: Reader, first: Size, edit ahead: [(Orders, Fingerprints)?]) {
+fn read_ahead(pieces: Pieces, reader: Reader, first: Size, edit ahead: [QuickPiece?]) {
   wanted = List.filled_by(ahead.size - first, i => first + i).filter(index => ahead[index] is none)
   if wanted.is_empty() { return }
-  results = cores.map(wanted, index => pieces.read(index, lines => reader.read_only_orders(lines)))
+  results = cores.map(wanted, index => pieces.read(index, lines => read_out_of_turn(reader, lines)))
   for at, result in take results { ahead[wanted[at]] = result }
 }
 
-fn Reader.read_only_orders(self, lines: [u8]) -> (Orders, Fingerprints)? {
+fn read_out_of_turn(reader: Reader, lines: [u8]) -> QuickPiece? {
   var draft = Draft.new(lines.size), at: Size = 0
+  if read_orders(reader, lines, edit at, edit draft) is none { QuickPiece.of(draft) } else { none }
+}
+
+// Adds `parcels` lines to the draft, from `at` on. Returns the words of the first line that it
+// can't add, or none at the end. Out of turn, that may be a good one whose depot isn't known yet.
+fn read_orders(reader: Reader, lines: [u8], edit at: Size, edit draft: Draft) -> List<Str>? {
+  from lines
+
   while at < lines.size {
-    at = quick_lines.read(lines, at, @short_names, @depot_by_name, edit draft)
-    words = words_of(try take_line(lines, edit at).utf8())
+    at = quick_lines.read(lines, at, reader.short_names, reader.depot_by_name, edit draft)
+    words = words_of(as_text(take_line(lines, edit at)))
     if words.is_empty() { continue }
-    ["parcels", name, from, to, ..] = words else return none
-    @add_batch(edit draft, name, from, to, Fields.parse(words[4..])) catch _ { return none }
+    ["parcels", name, from, to, ..] = words else return words
+    reader.add_batch(edit draft, name, from, to, Fields.parse(words[4..])) catch _ { return words }
   }
 
-  orders = draft.finish()
-  prints = Fingerprints.of(orders)
-  (orders, prints)
+  none
 }
 
 fn read_carefully(pieces: Pieces) -> Reader {
+  // A file that isn't text is refused for that, whatever its lines say.
   for index in 0..pieces.count() {
     pieces.read(index, lines => { _ = as_text(lines) })
   }
 
-  var reader = Reader { batch_names: Set() }
+  var reader = Reader.new(), names = Set<Text>(), line_number = 0
   for index in 0..pieces.count() {
-    orders = pieces.read(index, lines => reader.read_lines(lines))
+    orders = pieces.read(index, lines => {
+      var draft = Draft.new(lines.size), at: Size = 0
+      while at < lines.size {
+        line_number += 1
+        line = take_line(lines, edit at)
+        read_line_carefully(edit reader, line, edit names, edit draft) catch refusal {
+          fail Refusal { message: "line {line_number}: {refusal.message}" }
+        }
+      }
+
+      draft.finish()
+    })
+
     reader.add_orders(orders)
   }
 
   reader
 }
 
-fn Reader.read_lines(edit self, lines: [u8]) -> Orders {
-  var draft = Draft.new(lines.size), at: Size = 0
-  while at < lines.size {
-    if @batch_names is none {
-      at = quick_lines.read(lines, at, @short_names, @depot_by_name, edit draft)
-    }
-
-    @line_count += 1
-    @read_line(words_of(as_text(take_line(lines, edit at))), edit draft) catch refusal {
-      fail Refusal { message: "line {@line_count}: {refusal.message}" }
-    }
+// `names` has those of the `parcels` lines so far.
+fn read_line_carefully(edit reader: Reader, line: [u8], edit names: Set<Text>, edit draft: Draft) {
+  words = words_of(as_text(line))
+  ["parcels", name, from, to, ..] = words else return reader.read_setup_line(words)
+  fields = Fields.parse(words[4..])
+  if not names.add(name) {
+    fail Refusal { message: "there are already parcels `{name}`" }
   }
 
-  draft.finish()
+  reader.add_batch(edit draft, name, from, to, fields)
 }
-
-fn Reader.add_orders(edit self, take orders: Orders) {
-  if orders.parcel_count > max_count - @parcel_count { fail too_many_parcels() }
-  orders.first_parcel = u32(@parcel_count)
-  @parcel_count += orders.parcel_count
-  if orders.line_count() > 0 { @orders.push(orders) }
-}
-
-fn Reader.read_line(edit self, words: [Str], edit draft: Draft) {
-  match words {
-    [] => {}
-    ["limit", minutes] => @set_limit(minutes)
-    ["routes", ..] => @set_routing(words[1..])
-    ["depot", name, ..] => @add_depot(name, Fields.parse(words[2..]))
-    ["truck", from, to, ..] => @add_trucks(from, to, Fields.parse(words[3..]))
-    ["parcels", name, from, to, ..] => {
-      fields = Fields.parse(words[4..])
-      if edit @batch_names is some(names) and not names.add(name) {
-        fail Refusal { message: "there are already parcels `{name}`" }
-      }
-
-      @add_batch(edit draft, name, from, to, fields)
-    }
-    else => fail Refusal {
-      message: "expected `limit MINUTES`, `routes KIND`, `depot NAME ...`, `truck FROM TO ...` "
-        + "or `parcels NAME FROM TO ...`",
-    }
-  }
-}
-
-fn Reader.set_limit(edit self, minutes: Str) {
-  if @warm_limit is not none { fail Refusal { message: "the limit is given twice" } }
-  @warm_limit = parse_minutes(minutes)
-}
-
-fn Reader.set_routing(edit self, words: [Str]) {
-  if @routing is not none { fail Refusal { message: "`routes` is given twice" } }
-  @routing = match words {
-    ["fixed"] => :fixed
-    ["timetable"] => :timetable
-    else => fail Refusal { message: "expected `routes timetable` or `routes fixed`" }
-  }
-}
-
-fn Reader.add_depot(edit self, name: Str, take fields: Fields) {
-  if @depot_by_name.has(name) { fail Refusal { message: "there's already a depot `{name}`" } }
-  checked_name = parse_name(name)
-  sorter = @take_sorter(edit fields)
-  depot = Depot {
-    name: checked_name,
-    sorter,
-    transfer: take_transfer(edit fields, @sorters[sorter].parcels_per_hour),
-    is_chilled: fields.take_is_chilled(),
-    group: take_group(edit fields),
-  }
-
-  fields.refuse_leftovers()
-  @depot_by_name[name] = @depots.size
-  @short_names.add(name, u32(@depots.size))
-  @depots.push(depot)
-  @exit_counts.push(0)
-}
-
-// Returns the sorter of the depot that's being added.
-fn Reader.take_sorter(edit self, edit fields: Fields) -> Size {
-  rate = fields.take_count("rate")
-  if fields.take_name("shares") is some(other) {
-    if rate is not none {
-      fail Refusal { message: "a depot has `rate` or `shares`, but not both" }
-    }
-
-    return @depots[@depot_named(other)].sorter
-  }
-
-  parcels_per_hour = rate else fail missing("rate")
-  @sorters.push(SorterSetup { depot: @depots.size, parcels_per_hour })
-  @sorters.size - 1
-}
-
-fn Reader.add_trucks(edit self, from_name: Str, to_name: Str, take fields: Fields) {
-  from = @depot_named(from_name)
-  to = @depot_named(to_name)
-  times = take_times(edit fields)
-  travel = fields.take_minutes("travel") else fail missing("travel")
-  capacity = fields.take_count("holds") else max_count
-  is_chilled = fields.take_is_chilled()
-  fields.refuse_leftovers()
-
-  link = @link_by_ends.get_or_insert((from, to), @links.size)
-  if link == @links.size { @links.push(Link { from, to, travel }) }
-  @links[link].travel = min(@links[link].travel, travel)
-  exit = @exit_counts[from]
-  @exit_counts[from] += 1
-  @services.push(Service { link, exit, departures: times, travel, capacity, is_chilled })
-}
-
-fn Reader.add_batch(self, edit draft: Draft, name: Str, from: Str, to: Str, take fields: Fields) {
-  origin = @depot_named(from)
-  destination = @depot_named(to)
-  times = take_times(edit fields)
-  count = fields.take_count("count") else 1
-  fields.refuse_leftovers()
-
-  if count * times.count > max_count - @parcel_count - draft.parcel_count {
-    fail too_many_parcels()
-  }
-
-  draft.add(parse_name(name), u32(origin), u32(destination), times, u32(count))
-}
-
-fn too_many_parcels() -> Refusal {
-  Refusal { message: "there are more than {max_count} parcels" }
-}
-
-fn Reader.depot_named(self, name: Str) -> Size {
-  @depot_by_name.get(name) else fail Refusal { message: "no earlier line has a depot `{name}`" }
-}
-
-fn take_group(edit fields: Fields) -> Text? {
-  name = try fields.take_name("group")
-  if name == "unchilled" {
-    fail Refusal { message: "`group` needs a name, and that can't be `unchilled`" }
-  }
-
-  name
-}
-
-fn take_transfer(edit fields: Fields, parcels_per_hour: Count) -> Transfer {
-  minutes = fields.take_minutes("transfer") else return 60.ceil_div(parcels_per_hour)
-  Transfer.of(minutes) else fail Refusal { message: "`transfer` needs at least a minute" }
-}
-
-fn take_times(edit fields: Fields) -> Times {
-  first = fields.take_minutes("at") else fail missing("at")
-  match (fields.take_minutes("every"), fields.take_minutes("until")) {
-    (none, none) => Times { first: u32(first), interval: 1, count: 1 }
-    (some(interval), some(last)) => {
-      if interval == 0 { fail Refusal { message: "`every` needs at least a minute" } }
-      if last < first { fail Refusal { message: "`until` is earlier than `at`" } }
-      Times {
-        first: u32(first),
-        interval: u32(interval),
-        count: u32((last - first) / interval + 1),
-      }
-    }
-    else => fail Refusal { message: "`every` and `until` go together" }
-  }
-}
-
-fn missing(key: Str) -> Refusal { Refusal { message: "`{key}` is missing" } }

@@ -1,5 +1,5 @@
 import random
-import ./network { Batch, Order }
+import ./network { Batch, Depot, Link, Order, Service, SorterSetup, Times, max_count }
 import ./plain/network_file as plain_file
 import ./samples
 

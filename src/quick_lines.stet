@@ -1,6 +1,19 @@
-// Reads `parcels` lines that are written in the usual way: an ASCII name, one space between words,
-// short numbers and no comment. It refuses nothing, but stops at any other line, and leaves that to
-// the general reader.
+// The quick reading's short cut, for `parcels` lines that are written in the usual way: an ASCII
+// name, one space between words, short numbers and no comment. It refuses nothing, but stops at any
+// other line, and leaves that to the general rules.
+//
+// A line that it reads never meets those rules, so it has to stop at every line that they refuse:
+// - words.stet's are about `#`, CR and characters outside ASCII. Here each byte is part of a known
+//   word, a name, a number, a single space or the line's ending.
+// - `parse_name` in fields.stet allows all that `is_in_name` does.
+// - `Reader.add_batch` needs both depots to be known, as `read_depot` does, and no more than
+//   `max_count` parcels. `read_line` keeps a piece to that, and `Reader.add_orders` the whole file.
+// - Fields and `take_times` need `at`, no other settings but `count`, `every` and `until`, and none
+//   twice. `count` and `every` are at least 1, and `every` goes with an `until` that's no earlier
+//   than `at`. `read_settings` keeps those.
+// - `parse_minutes` needs H:MM, or minutes with no leading zero, up to `max_minutes`, as
+//   `read_minutes` does.
+// A name that's used twice is found afterwards, by fingerprints.stet.
 import masks
 import ./network { Times, max_count }
 import ./orders { Draft }
@@ -184,7 +197,7 @@ inline fn read_minutes(line: [u8], at: Offset) -> (Int, Int)? {
 
   (number, end) = try read_number(line, at)
   if line[end] != ':' {
-    // The general reader refuses a leading zero.
+    // `parse_minutes` refuses a leading zero.
     return if (line[at] == '0') & (end > at + 1) { none } else { (number, end) }
   }
 
