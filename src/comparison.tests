@@ -58,7 +58,7 @@ test "a difference in either group is reported" {
     == "the runs have the same histories, but different totals"
 }
 
-test "so is a difference that leaves every stop as it was" {
+test "a difference that leaves every stop as it was is reported" {
   later = sample.replace("at 9", "at 10").replace("at 0 every 1 until 2", "at 1 every 1 until 3")
   expect verdict_against(later) == "the runs differ in the history of p/1"
 

@@ -2,11 +2,9 @@
 import random
 import sim
 import tasks
-import ./lot { Lot, flat }
-import ./model { World }
 import ./network_file
 import ./pacing { FinishLine }
-import ./samples
+import ./samples { cheese }
 import ./single_thread
 import ./unpacked
 
@@ -102,26 +100,12 @@ fn expect_any_grouping_works(network: Network, seed: Int) {
 }
 
 test "any grouping and any timing give a single thread's histories, with few messages" (seed: Int) {
-  // Only the samples have trucks that repeat, and lots that are split.
-  network = network_file.parse(
-    each(
-      World.random(seed).file(),
-      samples.random_file(seed),
-      World.random_by_timetable(seed).file(),
-      samples.random_file_by_timetable(seed),
-    )
-  )
-  expect_any_grouping_works(network, seed)
+  expect_any_grouping_works(network_file.parse(samples.each_kind_of_file(seed)), seed)
 }
 
-test "so they do with shared sorters" (seed: Int) {
-  file = each(
-    World.random(seed).file(),
-    samples.random_file(seed),
-    World.random_by_timetable(seed).file(),
-    samples.random_file_by_timetable(seed),
-  )
-  expect_any_grouping_works(network_file.parse(samples.with_sharing(file, seed)), seed)
+test "with shared sorters, any grouping and timing give a single thread's histories" (seed: Int) {
+  file = samples.with_sharing(samples.each_kind_of_file(seed), seed)
+  expect_any_grouping_works(network_file.parse(file), seed)
 }
 
 fn run_named(text: Str, seed: Int) -> List<List<Int>> {
@@ -200,17 +184,13 @@ test "a load that the receiver's timetable doesn't have stops the run" {
   }) fails tasks.StopReport(_)
 }
 
-test "so does a grouping that splits a sorter" {
+test "a grouping that splits a sorter stops the run" {
   network = network_file.parse("limit 5\ndepot a rate 60\ndepot b shares a")
   (routes, split) = (Routes.plan(network), Grouping { names: ["1", "2"], group_of: [0, 1] })
   sim.allow_panics(1)
   expect tasks.isolated(() => {
     _ = Group.new(network, routes, split, 0, :histories)
   }) fails tasks.StopReport(_)
-}
-
-fn cheese(arrives: u32) -> Lot {
-  Lot { first: 0, count: 1, step: 0, destination: 2, arrives, stairs: flat, warm: 0 }
 }
 
 // The slow truck leaves at once, so it's the quick one that the east has to wait for.
@@ -238,5 +218,8 @@ test "a wait is charged to the truck that has yet to leave, of two that arrive t
 }
 
 test "groups stop soon after the last parcel, and not before, whatever the timing" (seed: Int) {
-  expect_any_grouping_works(network_file.parse(samples.random_line(seed, 999_999_999)), seed)
+  expect_any_grouping_works(
+    network_file.parse(samples.random_row_of_depots(seed, 999_999_999)),
+    seed,
+  )
 }

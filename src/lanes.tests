@@ -1,6 +1,7 @@
 import sim
 import tasks
 import ./network_file
+import ./samples { cheese }
 
 test "trucks of one minute are unloaded in the order that they left, whoever sent them" {
   network = network_file.parse("""
@@ -23,8 +24,7 @@ test "a lot that's added after its truck was unloaded stops the run" {
   sim.allow_panics(1)
   expect tasks.isolated(() => {
     var lane = Lane { to: 0, last_minute: 6 }
-    lane.add(Lot { first: 0, count: 1, step: 0, destination: 0, arrives: 5, stairs: flat, warm: 0 })
-
+    lane.add(cheese(5))
     lane.end_minute(6)
   }) fails tasks.StopReport(_)
 }
@@ -39,16 +39,7 @@ test "a lane is a queue, even as its counters wrap" (steps: List<Step>, headroom
   for number, step in steps {
     match step {
       :add => {
-        lot = Lot {
-          first: u32(number),
-          count: 1,
-          step: 0,
-          destination: 0,
-          arrives: 5,
-          stairs: flat,
-          warm: 0,
-        }
-
+        lot = cheese(5, u32(number))
         lane.add(lot)
         model.push_back(lot)
       }

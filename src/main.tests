@@ -675,8 +675,8 @@ test "a stranded parcel still waits for the last of them" with scenarios {
 
 // A run that goes on through those trucks, on any of its threads, doesn't end in the time allowed.
 test "trucks after the last parcel change nothing, and take no time" (seed: Int) with scenarios {
-  expected = plain.output(samples.random_line(seed, samples.long_enough), 7)
-  file = samples.random_line(seed, 999_999_999)
+  expected = plain.output(samples.random_row_of_depots(seed, samples.long_enough), 7)
+  file = samples.random_row_of_depots(seed, 999_999_999)
   input = "- {each("", "-j 1", "-j 6")}"
   with_tool(() => {
     expect run_command("parcels {input}", input: file).stdout == expected.parcels

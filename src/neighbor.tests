@@ -1,8 +1,8 @@
-import ./lot { Lot, flat }
 import ./network { end_of_time }
 import ./network_file
 import ./outbox { Load, Promise, final_promise }
 import ./routes { Routes }
+import ./samples { cheese }
 
 data Sender { lanes: Lanes, neighbor: Neighbor }
 
@@ -22,10 +22,6 @@ fn Sender.new(trucks: [(Int, Int)]) -> Sender {
 }
 
 fn Sender.message_at(edit self, clock: Int) -> Message? { @neighbor.message_at(clock, edit @lanes) }
-
-fn cheese(arrives: u32) -> Lot {
-  Lot { first: 0, count: 1, step: 0, destination: 1, arrives, stairs: flat, warm: 0 }
-}
 
 test "a promise reaches to the next truck's arrival, and the last to the end of time" {
   var sender = Sender([(10, 100), (20, 900)])
@@ -67,7 +63,7 @@ test "a promise goes exactly as far as the trucks that haven't left allow" (
 }
 
 // Long runs of trucks fill several windows, and are played again as periods.
-test "so does a promise about trucks that repeat" (
+test "a promise goes exactly as far as it may when trucks repeat" (
   services: List<(u8, u8, u8, u8)>,
   steps: List<u8>,
 ) {

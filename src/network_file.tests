@@ -294,8 +294,7 @@ fn Insertion.anywhere(file: Str, edit rng: random.Rng) -> Insertion {
     above: lines[..at].map(line => "{line}\n").join(""),
     before: chars[..cut].join(""),
     after: chars[cut..].join(""),
-    // The comment keeps the last lines away from the end, where only the general reader goes.
-    below: "\n" + lines[at + 1..].join("\n") + "\n#" + " ".repeat(300),
+    below: "\n" + lines[at + 1..].join("\n") + "\n{samples.padding}",
   }
 }
 
@@ -343,10 +342,9 @@ test "a depot is unchilled if its line looks that way, whichever word is left ou
   expect not network.depots[1].is_chilled
 }
 
-// A line of parcels is far enough from the end for the quick reader.
 test "a zero before any number changes nothing, unless it's a time with no colon" (seed: Int) {
   var rng = random.new(seed)
-  original = samples.random_file_by_timetable(seed) + "#" + " ".repeat(300)
+  original = samples.random_file_by_timetable(seed) + samples.padding
   expected = contents(original, 300)
   lines = original.lines().map(line => copy line)
   for key in ["limit", "transfer", "at", "travel", "every", "until", "rate", "holds", "count"] {

@@ -30,7 +30,7 @@ const stats: List<ThreadStats> = [
   },
 ]
 
-test "the whole report" {
+test "the report has all of its sections, laid out in columns" {
   expect report_on(sample, stats, 10) == """
     Parcels: 4 (3 delivered, 1 stranded)
     Flagged: 1 (warm for more than 33 minutes)
@@ -68,7 +68,7 @@ test "each ranking is cut to its top rows" {
   expect not ["brie/2", "\n  leeds  ", "york -> leeds"].any(row => text.contains(row))
 }
 
-test "a network with nothing in it" {
+test "a network with nothing in it still gets a report" {
   expect report_on("limit 1", [], 10) == """
     Parcels: 0 (0 delivered, 0 stranded)
     Flagged: 0 (warm for more than 1 minute)

@@ -1,7 +1,29 @@
-// Random network files with what the model's worlds lack: repeats, large orders, towns that hang
-// off a hub, long names, and very large times and rates.
+// Inputs that several modules' tests share. Most are random network files.
 import random
+import ./lot { Lot, flat }
+import ./model { World }
 
+// A lot of one parcel, for tests that only carry it about.
+pub fn cheese(arrives: u32, first: u32 = 0) -> Lot {
+  Lot { first, count: 1, step: 0, destination: 1, arrives, stairs: flat, warm: 0 }
+}
+
+// The short cut in quick_lines.stet stops well before the end of a file. After this comment, it can
+// reach the last lines too.
+pub const padding = "#" + " ".repeat(300)
+
+// Tries the model's worlds and the files below, each on both kinds of routes.
+pub fn each_kind_of_file(seed: Int) -> Text {
+  each(
+    World.random(seed).file(),
+    random_file(seed),
+    World.random_by_timetable(seed).file(),
+    random_file_by_timetable(seed),
+  )
+}
+
+// This has what the model's worlds lack: repeats, large orders, towns that hang off a hub, long
+// names, and very large times and rates.
 pub fn random_file(seed: Int) -> Text {
   var rng = random.new(seed)
   unit = pick(edit rng, [1, 1, 1, 7, 300, 2_000_000])
@@ -74,12 +96,12 @@ pub fn with_sharing(file: Str, seed: Int) -> Text {
   text
 }
 
-// No parcel of `random_line` reaches a depot after this minute.
+// No parcel of `random_row_of_depots` reaches a depot after this minute.
 pub const long_enough = 2500
 
 // A few depots in a row, in random groups, whose trucks mostly run until that minute. A group may
 // only send, only receive or be cut off from the others, and there are lulls between the parcels.
-pub fn random_line(seed: Int, until: Int) -> Text {
+pub fn random_row_of_depots(seed: Int, until: Int) -> Text {
   var rng = random.new(seed), text = "limit 20\n"
   count = 2 + rng.below(5)
   for i in 0..count {
@@ -178,8 +200,7 @@ pub fn damage(file: Str, edit rng: random.Rng) -> Text {
     lines[at] = chars[..cut].join("") + scraps[rng.below(scraps.size)] + rest.join("")
   }
 
-  // The comment keeps the last lines away from the end, where only the general reader goes.
-  lines.join("\n") + if rng.chance(0.8) { "\n#" + " ".repeat(300) } else { "" }
+  lines.join("\n") + if rng.chance(0.8) { "\n{padding}" } else { "" }
 }
 
 fn pick(edit rng: random.Rng, choices: [Int]) -> Int { choices[rng.below(choices.size)] }

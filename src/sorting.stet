@@ -68,7 +68,11 @@ pub spec fn has_all<T: Exact>(list: [T], items: [T]) -> Bool {
   }
 }
 
-test "it's a stable sort" (items: List<(u8, Int)>, stale: List<(u8, Int)>, is_dense: Bool) {
+test "`sort_into` is a stable sort" (
+  items: List<(u8, Int)>,
+  stale: List<(u8, Int)>,
+  is_dense: Bool,
+) {
   var sorted = copy stale
   key_count = if is_dense { 4 } else { 256 }
   sort_into(items, key_count, edit sorted, item => Int(item.0) % key_count)

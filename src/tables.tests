@@ -52,7 +52,7 @@ test "a table with a parcel missing or repeated stops the run" {
   expect tasks.isolated(() => count_rows(table, lots)) fails tasks.StopReport(_)
 }
 
-test "so does a run that ends too few parcels or too many" {
+test "ending too few parcels or too many stops the run" {
   network = network_file.parse(three_parcels)
   outcome = Outcome { ..Outcome.new(network, :finishes), ended: each(2, 4) }
   sim.allow_panics(1)

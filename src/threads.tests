@@ -24,6 +24,31 @@ test "a network with no depots needs no threads" {
     == Run { outcome: Outcome.new(network, :histories), threads: [] }
 }
 
+type Act = sleep(Duration) | promise(Promise) | check_in(clock: Int, last_parcel: Int)
+
+// Drives one of two groups, and plays the other one's thread by `acts`.
+fn drive_beside(edit group: Group, number: Size, acts: [Act]) -> ThreadStats {
+  other = 1 - number
+  notices = List.filled_by(2, _ => tasks.Notify.new())
+  var mailboxes = notices.map(posted => Mailbox { posted })
+  with Mail = edit mailboxes, Referee = SharedLine.new(notices) {
+    (stats, _) = tasks.all(
+      () => drive(edit group, number, notices[number], _ => {}),
+      () => {
+        for act in acts {
+          match act {
+            :sleep(time) => { expect tasks.sleep(time) == :woke }
+            :promise(promise) => Mail.post(number, Message.new(other, [], [], promise))
+            :check_in(clock, last_parcel) => Referee.check_in(other, clock, last_parcel)
+          }
+        }
+      },
+    )
+
+    stats
+  }
+}
+
 // The test plays the west, which makes the east wait a known time for each promise.
 test "a thread counts its messages, and charges each wait to its link" {
   network = network_file.parse("""
@@ -40,35 +65,23 @@ test "a thread counts its messages, and charges each wait to its link" {
     """)
   routes = Routes.plan(network)
   var east = Group.new(network, routes, Grouping.from_names(network), 1, :histories)
-  promises: List<(Duration, Promise)> = [
-    (2s, Promise { minute: 25, link: 0 }),
-    (3s, Promise { minute: 35, link: 1 }),
-    (7s, final_promise),
-  ]
+  stats = drive_beside(edit east, 1, [
+    :sleep(2s),
+    :promise(Promise { minute: 25, link: 0 }),
+    :sleep(3s),
+    :promise(Promise { minute: 35, link: 1 }),
+    :sleep(7s),
+    :promise(final_promise),
+    :check_in(end_of_time, 0),
+  ])
 
-  notices = List.filled_by(2, _ => tasks.Notify.new())
-  var mailboxes = notices.map(posted => Mailbox { posted })
-  with Mail = edit mailboxes, Referee = SharedLine.new(notices) {
-    (stats, _) = tasks.all(
-      () => drive(edit east, 1, notices[1], _ => {}),
-      () => {
-        for (delay, promise) in promises {
-          expect tasks.sleep(delay) == :woke
-          Mail.post(1, Message.new(0, [], [], promise))
-        }
-
-        Referee.check_in(0, end_of_time, 0)
-      },
-    )
-
-    holds_by_link =
-      Map.of_pairs([(Size(0), Hold { count: 2, time: 5s }), (Size(1), Hold { count: 1, time: 7s })])
-    expect stats == ThreadStats { messages: 2, null_messages: 1, holds_by_link }
-  }
+  holds_by_link =
+    Map.of_pairs([(Size(0), Hold { count: 2, time: 5s }), (Size(1), Hold { count: 1, time: 7s })])
+  expect stats == ThreadStats { messages: 2, null_messages: 1, holds_by_link }
 }
 
 test "however the threads take turns, each that rests is woken for a later parcel or the end" {
-  network = network_file.parse(samples.random_line(each(0..12), 999_999_999))
+  network = network_file.parse(samples.random_row_of_depots(each(0..12), 999_999_999))
   routes = Routes.plan(network)
   grouping = Grouping.from_names(network)
   threaded = simulate(only: [], () => run(network, routes, grouping, :histories).outcome)
@@ -86,17 +99,6 @@ test "a thread with no parcels left doesn't run on while another works" {
     parcels p a b at 0
     """)
   var west = Group.new(network, Routes.plan(network), Grouping.from_names(network), 0, :histories)
-  notices = List.filled_by(2, _ => tasks.Notify.new())
-  var mailboxes = notices.map(posted => Mailbox { posted })
-  with Mail = edit mailboxes, Referee = SharedLine.new(notices) {
-    (stats, _) = tasks.all(
-      () => drive(edit west, 0, notices[0], _ => {}),
-      () => {
-        expect tasks.sleep(1h) == :woke
-        Referee.check_in(1, 7, 6)
-      },
-    )
-
-    expect stats.messages == 1 and west.clock() < 100
-  }
+  stats = drive_beside(edit west, 0, [:sleep(1h), :check_in(7, 6)])
+  expect stats.messages == 1 and west.clock() < 100
 }

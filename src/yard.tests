@@ -1,6 +1,6 @@
-import ./lot { flat }
 import ./network_file
 import ./routes { Routes }
+import ./samples { cheese }
 
 test "lots join their lane by truck, and then in the order that they came" {
   network = network_file.parse("""
@@ -15,16 +15,7 @@ test "lots join their lane by truck, and then in the order that they came" {
   expect yard.truck(0, each(0, 15, 40)) is none
   for number, departs in [u32(30), 20, 10, 20] {
     truck = yard.truck(0, departs) else panic("it's on the timetable")
-    (first, arrives) = (u32(number), truck.arrives())
-    yard.add(truck, Lot {
-      first,
-      count: 1,
-      step: 1,
-      destination: 1,
-      arrives,
-      stairs: flat,
-      warm: 0,
-    })
+    yard.add(truck, cheese(truck.arrives(), u32(number)))
   }
 
   var released = List<(Int, u32)>()

@@ -1,5 +1,5 @@
-// The program as it was before it was tuned: one thread, one list of every event, and one parcel at
-// a time. The tests compare the real program with it.
+// A plain simulator that only the tests use, to check the real one: one thread, one list of every
+// event, and one parcel at a time. It keeps all of today's rules, so a new rule goes here too.
 import unicode
 import ./journeys { Journeys }
 import ./network_file
