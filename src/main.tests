@@ -54,15 +54,32 @@ fn refused(message: Str) -> CommandResult {
   CommandResult { exit_code: 2, stderr: "depots: {message}\n" }
 }
 
-test "bad input is refused with a reason" with scenarios {
+// Every command has to refuse the file, whether it's named or piped.
+fn expect_refusal(file: [u8], message: Str) {
+  with_tool(() => {
+    scenarios.write_file("refused", file)
+    for command in ["report", "parcels", "history", "verify"] {
+      expect run_command("{command} refused") == refused(message)
+      if file.utf8() is some(input) {
+        expect run_command("{command} -", input: input) == refused(message)
+      }
+    }
+  })
+}
+
+test "a file that's missing is refused by its name" with scenarios {
   with_tool(() => {
     expect run_command("parcels x") == refused("\"x\": no such file or folder")
-    expect run_command("parcels -", input: "\ndepot a") == refused("line 2: `rate` is missing")
-    expect run_command("parcels -", input: "{sample}\ntruck york york at 0 travel 0")
-      == refused("the loop york -> york has no travel time")
-    scenarios.write_file("binary", [u8(255)])
-    expect run_command("parcels binary") == refused("the file isn't UTF-8")
   })
+}
+
+test "bad input is refused with a reason" with scenarios {
+  expect_refusal("\ndepot a", "line 2: `rate` is missing")
+  expect_refusal(
+    "{sample}\ntruck york york at 0 travel 0",
+    "the loop york -> york has no travel time",
+  )
+  expect_refusal([u8(255)], "the file isn't UTF-8")
 }
 
 type FewThreads = Int where 1 <= it <= 6
@@ -90,34 +107,38 @@ test "the output matches a minute-by-minute model" (seed: Int, threads: FewThrea
   expect_model_output(each(World.random(seed), World.random_by_timetable(seed)), threads)
 }
 
-test "it matches the model with shared sorters" (seed: Int, threads: FewThreads) with scenarios {
+test "the output with shared sorters matches the model" (seed: Int, threads: FewThreads)
+    with scenarios {
   world = each(World.random(seed), World.random_by_timetable(seed))
   expect_model_output(world.with_sharing(seed), threads)
 }
 
-fn expect_plain_output(file: Str, threads: Int) {
-  expected = plain.output(file, 7)
+// The plain version is given the same file, or else `plain_file`.
+fn expect_plain_output(file: Str, options: Str, plain_file: Str? = none) {
+  expected = plain.output(plain_file else file, 7)
   with_tool(() => {
-    expect run_command("parcels - -j {threads}", input: file).stdout == expected.parcels
-    expect run_command("history - -j {threads}", input: file).stdout == expected.history
+    expect run_command("parcels - {options}", input: file).stdout == expected.parcels
+    expect run_command("history - {options}", input: file).stdout == expected.history
 
-    report = run_command("report - -j {threads} --top 7", input: file).stdout
+    report = run_command("report - {options} --top 7", input: file).stdout
     expect report.cut_text("\nPromise traffic").0 == expected.report
-    expect run_command("verify - -j {threads}", input: file).exit_code == 0
+    expect run_command("verify - {options}", input: file).exit_code == 0
   })
 }
 
 test "the output matches the plain version's" (seed: Int, threads: FewThreads) with scenarios {
-  expect_plain_output(samples.random_file(seed), threads)
+  expect_plain_output(samples.random_file(seed), "-j {threads}")
 }
 
-test "so does the output on timetable routes" (seed: Int, threads: FewThreads) with scenarios {
-  expect_plain_output(samples.random_file_by_timetable(seed), threads)
+test "the output on timetable routes matches the plain version's" (seed: Int, threads: FewThreads)
+    with scenarios {
+  expect_plain_output(samples.random_file_by_timetable(seed), "-j {threads}")
 }
 
-test "and the output with shared sorters" (seed: Int, threads: FewThreads) with scenarios {
+test "the output with shared sorters matches the plain version's" (seed: Int, threads: FewThreads)
+    with scenarios {
   file = each(samples.random_file(seed), samples.random_file_by_timetable(seed))
-  expect_plain_output(samples.with_sharing(file, seed), threads)
+  expect_plain_output(samples.with_sharing(file, seed), "-j {threads}")
 }
 
 test "the file's groups get a thread each, unless --threads is given" with scenarios {
@@ -154,12 +175,12 @@ test "the example runs on its three groups' threads" with scenarios {
 test "orders that span shelves give the plain version's output" with scenarios {
   expect_plain_output(
     sample.replace("count 3", "count 4100") + "\nparcels ham leeds york at 0 count 99",
-    2,
+    "-j 2",
   )
 }
 
 test "the example gives the plain version's output" with scenarios {
-  expect_plain_output(each("", "routes timetable\n") + britain.utf8_lossy(), 3)
+  expect_plain_output(each("", "routes timetable\n") + britain.utf8_lossy(), "-j 3")
 }
 
 // Runs a command on the file's own groups and on one thread, which have to print the same.
@@ -168,6 +189,14 @@ fn expect_output(command: Str, file: Str, expected: Str) {
     expect run_command("{command} -", input: file) == CommandResult { stdout: expected }
     expect run_command("{command} - -j 1", input: file) == CommandResult { stdout: expected }
     expect run_command("verify -", input: file).exit_code == 0
+  })
+}
+
+// The whole report is the same from run to run only on one thread.
+fn expect_report(file: Str, top: Int, expected: Str) {
+  with_tool(() => {
+    expect run_command("report - --threads 1 --top {top}", input: file)
+      == CommandResult { stdout: expected }
   })
 }
 
@@ -196,7 +225,8 @@ test "on timetable routes, parcels take the shuttle once the direct truck has go
   expect_output("parcels", dairy, expected)
 }
 
-test "on fixed routes they don't, and a transfer changes nothing" with scenarios {
+test "on fixed routes, parcels keep to the direct link, and a transfer changes nothing"
+    with scenarios {
   file = dairy.replace("timetable", "fixed").replace("hub rate 60", "hub rate 60 transfer 10")
   expected = """
     parcel,from,to,status,depot,minute,warm_minutes,flagged
@@ -209,7 +239,7 @@ test "on fixed routes they don't, and a transfer changes nothing" with scenarios
   expect_output("parcels", file, expected)
 }
 
-test "ties go to the fewest trucks, then the earliest and then the first in the file"
+test "tied journeys go by fewest trucks, then earliest truck and then first in the file"
     with scenarios {
   file = """
     limit 30
@@ -341,24 +371,19 @@ test "the report counts each first choice that was full" with scenarios {
     Links that held threads back: none
 
     """
-  with_tool(() => {
-    expect run_command("report - --threads 1 --top 2", input: full_trucks)
-      == CommandResult { stdout: expected }
-  })
+  expect_report(full_trucks, 2, expected)
 }
 
 test "timetable routes have their own refusals, and the usual ones" with scenarios {
   start = "limit 30\nroutes timetable\n"
   pair = start + "depot a rate 60\ndepot b rate 60\nparcels p a b at 0\n"
-  with_tool(() => {
-    expect run_command("report -", input: start + "depot a rate 60 transfer 0")
-      == refused("line 3: `transfer` needs at least a minute")
-    expect run_command("report -", input: pair + "truck a b at 0 travel 5 every 1 until 10000000")
-      == refused("there are too many trucks: timetable routes allow 10000000, counting repeats")
-    expect run_command("report -", input: pair) == refused("parcels `p` have no route from a to b")
-    expect run_command("report -", input: pair + "truck a a at 0 travel 0")
-      == refused("the loop a -> a has no travel time")
-  })
+  expect_refusal(start + "depot a rate 60 transfer 0", "line 3: `transfer` needs at least a minute")
+  expect_refusal(
+    pair + "truck a b at 0 travel 5 every 1 until 10000000",
+    "there are too many trucks: timetable routes allow 10000000, counting repeats",
+  )
+  expect_refusal(pair, "parcels `p` have no route from a to b")
+  expect_refusal(pair + "truck a a at 0 travel 0", "the loop a -> a has no travel time")
 }
 
 test "depots that share a sorter have one queue" with scenarios {
@@ -499,10 +524,7 @@ test "the report puts warm minutes under the depot that a parcel came to" with s
     Links that held threads back: none
 
     """
-  with_tool(() => {
-    expect run_command("report - --threads 1 --top 2", input: file)
-      == CommandResult { stdout: expected }
-  })
+  expect_report(file, 2, expected)
 }
 
 // The yard has a choice of links both in and out, and the hall doesn't.
@@ -532,32 +554,27 @@ test "one queue holds even if its depots are unlike, and name different groups" 
 
 test "a depot can only share an earlier one's sorter, and that gives no route" with scenarios {
   hall = "depot hall rate 600\n"
-  with_tool(() => {
-    expect run_command("parcels -", input: "limit 45\n{hall}depot yard rate 300 shares hall\n")
-      == refused("line 3: a depot has `rate` or `shares`, but not both")
-    expect run_command("parcels -", input: "limit 45\ndepot yard shares hall\n{hall}")
-      == refused("line 2: no earlier line has a depot `hall`")
-    expect run_command(
-      "parcels -",
-      input: "limit 45\n{hall}depot shop rate 60\ndepot yard shares yard\n",
-    ) == refused("line 4: no earlier line has a depot `yard`")
-    expect run_command(
-      "parcels -",
-      input: "limit 45\n{hall}depot yard shares hall\nparcels p hall yard at 0",
-    ) == refused("parcels `p` have no route from hall to yard")
-  })
+  expect_refusal(
+    "limit 45\n{hall}depot yard rate 300 shares hall\n",
+    "line 3: a depot has `rate` or `shares`, but not both",
+  )
+  expect_refusal(
+    "limit 45\ndepot yard shares hall\n{hall}",
+    "line 2: no earlier line has a depot `hall`",
+  )
+  expect_refusal(
+    "limit 45\n{hall}depot shop rate 60\ndepot yard shares yard\n",
+    "line 4: no earlier line has a depot `yard`",
+  )
+  expect_refusal(
+    "limit 45\n{hall}depot yard shares hall\nparcels p hall yard at 0",
+    "parcels `p` have no route from hall to yard",
+  )
 }
 
 // The parcel waits 99 minutes for its truck, and is warm for those only if the line is read whole.
 fn with_first_depot(line: Str) -> Text {
   "limit 10\n{line}\ndepot b rate 60\ntruck a b at 100 travel 5\nparcels p a b at 0\n"
-}
-
-fn expect_refusal(file: Str, message: Str) {
-  command = each("report", "parcels", "history", "verify")
-  with_tool(() => {
-    expect run_command("{command} -", input: file) == refused(message)
-  })
 }
 
 test "a `#` that's joined to a word is refused" with scenarios {
@@ -575,7 +592,7 @@ test "a group's name can't swallow `unchilled` by a pasted space" with scenarios
   )
 }
 
-test "or by being left out" with scenarios {
+test "a group's name can't swallow `unchilled` by being left out" with scenarios {
   expect_refusal(
     with_first_depot("depot a rate 60 group unchilled"),
     "line 2: `group` needs a name, and that can't be `unchilled`",
@@ -591,15 +608,11 @@ test "a time such as 0530 is refused, and not taken as 8:50" with scenarios {
     parcels p a b at 5:30
     """
   advice = "begins with a zero, so write it as H:MM, or as minutes without the zero"
-  if each(true, false) {
-    expect_refusal(file.replace("5:30", "0530"), "line 5: `0530` {advice}")
-  } else {
-    expect_refusal(file.replace("travel 5", "travel 0130"), "line 4: `0130` {advice}")
-  }
+  expect_refusal(file.replace("5:30", "0530"), "line 5: `0530` {advice}")
+  expect_refusal(file.replace("travel 5", "travel 0130"), "line 4: `0130` {advice}")
 }
 
-test "comments, names, counts and other times that only look like those mistakes are read"
-    with scenarios {
+test "a `#`, a leading zero or `unchilled` is read wherever it's harmless" with scenarios {
   file = """
     #bay#2, from\u{a0}0530
     limit 0:31\t#tab
@@ -651,7 +664,7 @@ test "trucks that run for good end with the last parcel, even after a lull" with
   expect_output("history", file, expected)
 }
 
-test "a stranded parcel still waits for the last of them" with scenarios {
+test "a stranded parcel waits for the last of the trucks that run for good" with scenarios {
   file = """
     limit 10
     depot a rate 60 group west
@@ -675,17 +688,9 @@ test "a stranded parcel still waits for the last of them" with scenarios {
 
 // A run that goes on through those trucks, on any of its threads, doesn't end in the time allowed.
 test "trucks after the last parcel change nothing, and take no time" (seed: Int) with scenarios {
-  expected = plain.output(samples.random_row_of_depots(seed, samples.long_enough), 7)
-  file = samples.random_row_of_depots(seed, 999_999_999)
-  input = "- {each("", "-j 1", "-j 6")}"
-  with_tool(() => {
-    expect run_command("parcels {input}", input: file).stdout == expected.parcels
-    expect run_command("history {input}", input: file).stdout == expected.history
-
-    report = run_command("report {input} --top 7", input: file).stdout
-    expect report.cut_text("\nPromise traffic").0 == expected.report
-    expect run_command("verify {input}", input: file).exit_code == 0
-  })
+  for_good = samples.random_row_of_depots(seed, 999_999_999)
+  short = samples.random_row_of_depots(seed, samples.long_enough)
+  expect_plain_output(for_good, each("", "-j 1", "-j 6"), plain_file: short)
 }
 
 test "a fixed route goes by its links' quickest trucks, and a parcel takes the first that leaves"
@@ -751,10 +756,7 @@ test "the report counts the warm minutes of unchilled depots and trucks" with sc
     Links that held threads back: none
 
     """
-  with_tool(() => {
-    expect run_command("report - --threads 1 --top 3", input: file)
-      == CommandResult { stdout: expected }
-  })
+  expect_report(file, 3, expected)
 }
 
 test "a group whose depots all share other groups' sorters gets no thread" with scenarios {
