@@ -3,6 +3,9 @@
 // Room goes to parcels in the order that they were sorted, and one that's left behind keeps its
 // turn. So nothing that comes later can change a parcel's truck, and as at a dock, it can be given
 // one as soon as it reaches the depot.
+//
+// Proved: no truck is booked for more parcels than it holds.
+// Only tested: that a lot rides the truck that was booked for it.
 import ./choices { ChoiceCursor }
 import ./journeys { Journeys }
 import ./network { Network }

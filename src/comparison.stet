@@ -4,6 +4,11 @@
 // in the same order. So that thread keeps a page for each group, and hands it over when it's full.
 // The group waits for it, and compares it with its own. The single thread never waits, so this
 // can't deadlock.
+//
+// Proved: two pages pass exactly when they're equal. They have every stop exactly, but only a
+// 64-bit fingerprint of its depot, time of arrival and warm minutes.
+// Only tested: pairing the pages. `verify` prints no tables, and has its own copy of the floor's
+// loops, which single_thread.tests compares with those of the other commands.
 import tasks
 import ./grouping { Grouping }
 import ./journal { Page }

@@ -2,6 +2,12 @@
 //
 // There's no clock here. The caller says when to handle each minute, and carries the loads that go
 // to other groups. floor.stet has what happens to each lot, and dispatcher.stet gives it its truck.
+//
+// Proved: a lot is unloaded only in the minute when its truck arrives, and none is left over from
+// that minute. That truck is on the timetable, and a lane gives its lots back in the order that
+// they went in. This relies on the checks that group.stet lists. The lots of a truck that's
+// received join one lane just as they were sent.
+// Only tested: that they join the right lane.
 import ./agenda { Agenda }
 import ./dispatcher { Dispatch }
 import ./fixed_dispatcher { FixedDispatcher }

@@ -3,6 +3,8 @@
 // One sorter feeds a dock, so parcels reach it in order of time, and none goes ahead of an earlier
 // one. So a parcel can be given its truck as soon as it reaches the depot, and departures needn't
 // be events. A truck that takes nothing costs nothing.
+//
+// Only tested: that a truck is given no more parcels than it holds.
 import ./network { Service }
 
 // One of a service's trucks, with what's needed to find the later ones.

@@ -2,6 +2,14 @@
 //
 // A lot is sorted, and then departs, is delivered or is stranded. To depart, it has a Dispatcher
 // choose its truck, is given the warm minutes of its Wait, and is loaded and recorded by `depart`.
+//
+// Proved: a parcel is sorted by its depot's sorter, whether or not that's shared, and takes a full
+// parcel's share of its time. It leaves the sorter in a later minute than it arrived, and no later
+// than its truck leaves. That's the minute in which the sorter would finish it, however its lot is
+// split. This starts once it has reached a depot, and relies on the checks that group.stet lists.
+// warmth.stet says what's proved of its warm minutes.
+// Only tested: that it's handed in when and where the file says, which parcel goes first, that it
+// gets the right truck, and that the truck brings it to the right depot.
 import ./claims { holds }
 import ./dispatcher { Dispatcher }
 import ./dock { Truck }

@@ -1,5 +1,15 @@
 // A group of depots with a clock of its own. It goes only as far as its neighbors' promises make
 // safe. Nothing here waits: the caller carries the messages, and makes the moves of pacing.stet.
+//
+// Proved: the clock never passes a promise that the group holds, or a lot that's on its way to one
+// of its depots, and a minute is handled only when every promise is past it. No lot is still in the
+// yard once the clock has reached its truck's departure.
+// Those rely on checks at run time. Each message has to keep its sender's last promise. Each of its
+// trucks, and each that's chosen on timetable routes, has to be on the timetable, and one that's
+// received can't be earlier than those in its lane. Hand-ins have to come in order of time, and a
+// clock can't go back. No lot may go back into the lane that it came by, or be left in a lane at
+// the end.
+// Only tested: that every truck of a message is received.
 part proofs/group
 
 import ./agenda { Agenda }

@@ -3,6 +3,11 @@
 // A shelf's stops come in such an order that those which led to one are still on a stack, the
 // trail. What a stop's parcels have in common is written there once, and copied into each of their
 // rows.
+//
+// Proved: a stop's record gives each parcel's time of sorting and of departure, and the rule in
+// warmth.stet is applied to those.
+// Only tested: chaining a parcel's stops together, looking up the truck that it took, carrying its
+// count from one row to the next, and writing the rows.
 import ./batch_cursor { BatchCursor }
 import ./claims { holds }
 import ./lot { Stairs, flat, max_lot }

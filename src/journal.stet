@@ -3,6 +3,10 @@
 //
 // They're written to a page in order of time. A full page is filed by shelf, which is a range of
 // parcels, and a shelf is later gathered from all of the pages. Both fit in a core's cache.
+//
+// Proved: a stop or a finish that's packed into a page reads back exactly, except for a delivery's
+// depot, which its order gives.
+// Only tested: filing the pages, and gathering a shelf from them.
 import ./lot { Stairs, max_lot, max_phase, shelf_size }
 import ./outcome { Ending, FinishedLot, Stop, Visit }
 

@@ -1,4 +1,7 @@
 // Finds a loop of links that takes no travel time.
+//
+// Proved: an answer which passes its check is right. The search gives evidence for either answer,
+// and that's checked on every run.
 import ./network { Link }
 
 // Returns the depots of one such loop, with the first repeated at the end.

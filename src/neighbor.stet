@@ -1,4 +1,11 @@
 // A group that this one sends trucks to, and what it has been promised.
+//
+// Proved: a promise is exactly the earliest arrival of the trucks that have yet to leave, including
+// those with `every`, and leaving out links that the routes say no parcel takes. It names the link
+// of the last to leave, of those that arrive in its minute. No lot in a message arrives before the
+// last promise, each message promises more than the last, and there are never more messages than
+// trucks that have left.
+// Only tested: timing the waits for a promise, and adding them up by link.
 import ./crossings { Crossings, before_start, is_earliest, names_last_to_leave }
 import ./lanes { Lanes }
 import ./network { Network, Service }

@@ -18,6 +18,13 @@
 // - It STOPS once every clock is past the line, which is the only way that a thread ends. A group
 //   knows of a parcel's next arrival from the moment that it loads it, and has reported that before
 //   it rests. So no parcel is left to move the line again.
+//
+// Proved: a group that reports a parcel at or ahead of its clock is told to go on. One is told to
+// rest only while another's last reported clock is at or before the line, and each resting group is
+// named for waking as soon as it should go on or stop.
+// Only tested: that a group reports its latest parcel, that the threads do wake, and that later
+// trucks cost next to nothing. A run that ends too soon fails a check, in `Depots.close` or
+// `Outcome.check_all_ended`.
 import tasks
 import ./network { Times, end_of_time }
 import ./outbox { Promise }

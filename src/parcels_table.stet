@@ -1,4 +1,7 @@
 // The rows of the `parcels` command.
+//
+// Proved: each flag is chosen by whether that parcel's warm minutes exceed the limit.
+// Only tested: writing the rows.
 import ./batch_cursor { BatchCursor }
 import ./claims { holds }
 import ./lot { max_lot }

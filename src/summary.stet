@@ -1,4 +1,7 @@
 // What a report shows of the parcels. It's kept as they finish, so a report needs no list of them.
+//
+// Proved: the count of flagged parcels goes by whether each one's warm minutes exceed the limit.
+// Only tested: that every parcel is counted, and the flags in the report's ranking.
 import ./outcome { FinishedParcel, FinishedLot }
 
 pub type Summary {

@@ -2,6 +2,16 @@
 //
 // A transfer takes at least a minute, so a journey's trucks leave one after another. One pass from
 // the last truck to the first can then score them all, for one destination.
+//
+// Proved: the arrival and the count of trucks that are worked out for a truck are those of a real
+// journey that it starts, with the network's transfers, and no journey that it starts is better. A
+// truck counts as worth taking exactly when it starts a journey, and no truck that leaves its depot
+// later starts a better one. If a parcel is sorted within the transfer at each change, and then
+// takes a best truck, it always has a journey, and arrives no later than any that its first truck
+// starts.
+// Only tested: listing the trucks from the file's lines, that parcels board only trucks that are
+// worth taking and try them in the right order, and that a parcel which isn't left behind does take
+// a best truck.
 part proofs/timetable
 
 import ./network { Depot, Network, max_trucks }

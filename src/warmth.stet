@@ -1,5 +1,13 @@
 // The one rule for warm minutes. The report's totals, a lot's own count and the history each work
 // them out in a quicker way, and each is proved to follow this.
+//
+// Proved: warm minutes and flags are worked out with the network's own rates, limit and `unchilled`
+// depots. At each stop, a parcel's warm minutes go up by just what the rule says for its stay, plus
+// those of its ride. The report's total for a depot goes up by the warm minutes of each stay there.
+// Only tested: that a ride counts as warm just when its truck is `unchilled`, and working out when
+// the schedule ends, which sets a stranded parcel's wait. That a parcel keeps its warm minutes when
+// it's loaded, and so that its final count is right. The total for the trucks, and adding up the
+// threads' totals.
 import ./dock { Truck }
 import ./lot { Lot, Stairs, pace_of }
 import ./outcome { FinishedLot, Stop }

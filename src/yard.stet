@@ -3,6 +3,8 @@
 // A lane is a queue. But a lot that was left behind may get a later truck of a service than a lot
 // that's sorted after it. So lots wait here until no other can be given their truck or an earlier
 // one.
+//
+// Only tested: that one truck's lots stay in order.
 import ./dock { Truck }
 import ./lanes { Lanes }
 import ./lot { Lot }

@@ -1,4 +1,10 @@
 // What follows for several groups together.
+//
+// Proved: a sender and a receiver start from the same promise, if they're given the same network.
+// The groups can't all be waiting for each other, once each has sent its promises and they've all
+// been received.
+// Only tested: that the threads do send them before they wait, and that the mail gets there in
+// order.
 part of group
 
 // Two groups start from the same promise, though each works it out by itself. If the sender has

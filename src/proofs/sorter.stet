@@ -1,4 +1,11 @@
 // What a sorter's rule means for any two parcels in its queue, whichever depots they came to.
+//
+// Proved: a sorter never works faster than its rate, counting all of its depots together. Parcels
+// that follow each other in its queue take at least as long as the rate says, counting from when
+// the first arrived. In any stretch of minutes, it finishes no more parcels than the rate allows,
+// rounded up to a whole one. No parcel is sorted in an earlier minute than one that joined the
+// queue before it.
+// Only tested: the order in which one minute's parcels join.
 part of sorter
 
 // Whether a sorter can do that. One parcel arrives and is sorted in the minute `first`. Another is
