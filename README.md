@@ -1,9 +1,50 @@
 # depots
 
-Simulates a chilled parcel network, to find how long parcels sit outside refrigeration. Groups of depots run on separate threads with separate clocks, by the Chandy-Misra-Bryant method.
+`depots` tells the planners of a chilled delivery service how long their parcels sit outside refrigeration. You give it a file of depots, sorting rates, truck schedules and parcels. It follows every parcel to its destination, and flags those that were warm for too long.
+
+A **warm minute** is a minute that one parcel spends outside refrigeration. At each depot, including its first and last, a parcel queues for the depot's sorter, and is warm until the end of the minute in which it's sorted. Then it waits for a truck. That wait is warm only at an `unchilled` depot, and the ride only in an `unchilled` truck. A parcel with no truck left is **stranded**, and its wait is counted up to the last scheduled arrival or hand-in.
+
+## A first run
+
+This network is in examples/dairy.txt. Three parcels of milk are handed in at an unchilled dairy, whose hourly truck holds two.
+
+    limit 30
+    depot dairy rate 60 unchilled
+    depot city rate 600
+    truck dairy city at 6:00 travel 1:30 every 1:00 until 8:00 holds 2
+    parcels milk dairy city at 5:45 count 3
+
+Build the program, and ask for a report:
 
     stet build
-    tmp/main report examples/britain.txt --top 3
+    tmp/main report examples/dairy.txt --threads 1
+
+It prints this:
+
+    Parcels: 3 (3 delivered, 0 stranded)
+    Flagged: 1 (warm for more than 30 minutes)
+    Warm minutes: 108 (36.0 for each parcel)
+
+    Warmest parcels
+      parcel  warm minutes  flagged  from   to    status
+      milk/3            76  yes      dairy  city  delivered at 8:31
+      milk/1            16  no       dairy  city  delivered at 7:31
+      milk/2            16  no       dairy  city  delivered at 7:31
+
+    Where parcels were warm
+      place  warm minutes
+      dairy           105
+      city              3
+
+    Promise traffic
+      thread  depots  trucks to others  messages  promise only
+      1            2                 0         0             0
+
+    Links that held threads back: none
+
+The first two parcels are warm for 15 minutes at the dairy, and for one more while they're sorted in the city. The third has to wait an hour for the next truck, which takes it over the limit of 30. The last two sections are about the program's own threads. To see those at work, try `tmp/main report examples/britain.txt`.
+
+## The commands
 
 | Command | What it prints |
 |-|-|
@@ -12,9 +53,7 @@ Simulates a chilled parcel network, to find how long parcels sit outside refrige
 | `history FILE` | Every parcel's stops, as CSV |
 | `verify FILE` | Whether every history matches a single-threaded run |
 
-FILE may be `-`, for standard input. Each group in the file gets a thread. With `--threads N`, or if the file names no groups, the depots are divided by their work among at most N threads, or one for each core. Depots that share a sorter always run on one thread. They may name different groups, and run in the first that any of them names. The file is read, and the CSV is written, on as many cores, and `verify` has one more thread for its single-threaded run. Only the report's last two sections depend on the threads, and they vary from run to run.
-
-The exit code is 1 if `verify` finds a difference, 2 for input that's refused, and 3 if output was lost. If the reader stops early, as `head` does, it's 141, with no message. Flagged parcels don't change it.
+FILE may be `-`, for standard input. The exit code is 1 if `verify` finds a difference, 2 for input that's refused, and 3 if output was lost. If the reader stops early, as `head` does, it's 141, with no message. Flagged parcels don't change it.
 
 ## The file
 
@@ -37,8 +76,6 @@ A time is a number of minutes, or H:MM, and the second day begins at 24:00. **`1
 
 A comment starts with a `#` that begins its line or follows a space or a tab. A line whose first `#` is anywhere else, as in `bay#2` or `unchilled# yard`, is refused. Only LF and CR LF end a line, so a comment goes on past U+2028, and one that goes on past a CR is refused. Outside comments, white space that isn't ASCII, such as a pasted no-break space, is refused with its place and its code. A group can't be called `unchilled`. **A name may have invisible characters that Unicode doesn't count as white space,** such as U+200B and U+3164, so one of those can still hide `unchilled`.
 
-At each depot, including its first and last, a parcel queues for the depot's sorter, and is **warm** until the end of the minute in which it's sorted. Then it waits for a truck. The wait is warm only at an `unchilled` depot, and the ride only in an `unchilled` truck. A parcel with no truck left is **stranded**, and its wait is counted up to the last scheduled arrival or hand-in.
-
 A depot that **shares** uses an earlier depot's sorter, which that one may share too. All of a sorter's depots have one queue. Each keeps its own trucks, `unchilled` mark and `transfer`, and a parcel's stop and warm minutes go under the depot that it came to. A parcel that goes from one of them to another still needs a truck, and is sorted at both.
 
 On **fixed routes**, a parcel takes the first truck with room along the route with the least travel time, whenever that leaves.
@@ -47,94 +84,46 @@ On **timetable routes**, it chooses the truck that starts the journey which arri
 
 A link may have no travel time, but a loop of such links is refused. So are parcels with no route. NOTES.md has the rules for ties.
 
-## How the threads stay in step
+## The threads
 
-Parcels only move on scheduled trucks. So a thread promises each neighbor that nothing will arrive before the earliest arrival of the trucks it has yet to send there, however far off that is. A thread handles events up to the earliest promise that it holds, and then waits. That wait is charged to the link of the truck that set the promise. If several arrive together, that's the last to leave.
+Groups of depots run on separate threads with separate clocks, by the Chandy-Misra-Bryant method. Only the report's last two sections depend on the threads, and they vary from run to run.
 
-Promises travel with the loads, and a message is sent only when it promises more than the last. The report's "promise only" column counts the messages that carried no parcels. src/crossings.stet works out the promises, src/outbox.stet keeps them, and src/neighbor.stet ties the two together. src/inbox.stet holds the clock to them, and src/group.stet drives it all.
+Each group in the file gets a thread. With `--threads N`, or if the file names no groups, the depots are divided by their work among at most N threads, or one for each core. Depots that share a sorter always run on one thread. They may name different groups, and run in the first that any of them names. The file is read, and the CSV is written, on as many cores, and `verify` has one more thread for its single-threaded run.
 
-A run ends soon after its last parcel has reached its last depot, however long the trucks go on, so trucks that run for good can have `until 999999999`. A thread rests once its clock has passed every hand-in and every arrival of a parcel that's known so far, and goes on if another thread finds a later one (src/finish_line.stet). A rest isn't charged to a link. A stranded parcel's wait still runs to the end of the schedule, and the report's "trucks to others" still counts all of it.
+Parcels only move on scheduled trucks. So a thread **promises** each neighbor that nothing will arrive before the earliest arrival of the trucks it has yet to send there, however far off that is. A thread handles events up to the earliest promise that it holds, and then waits. The report charges that wait to the link of the truck that set the promise. If several arrive together, that's the last to leave. Promises travel with the loads, and the report's "promise only" column counts the messages that carried no parcels.
 
-## Where the speed comes from
+A run ends soon after its last parcel has reached its last depot, however long the trucks go on, so trucks that run for good can have `until 999999999`. A thread that's past every parcel known so far rests, and a rest isn't charged to a link. A stranded parcel's wait still runs to the end of the schedule, and the report's "trucks to others" still counts all of it.
 
-- Parcels move in lots of up to 64, which are split only where their parcels part (src/lot.stet).
-- A lot is given its truck when it reaches a depot, so a departure isn't an event (src/dock.stet). It then waits in that service's queue until it's unloaded (src/lanes.stet).
-- On timetable routes, one pass over the trucks finds every best journey to a destination (src/timetable.stet). That leaves each depot with one list of choices for it (src/journeys.stet), which its parcels go through just once (src/bookings.stet). Lots may then get a service's trucks out of order, so they wait in src/yard.stet first.
-- The repeats of an `every` are worked out as they come due (src/repeats.stet).
-- The file is read in pieces, side by side (src/pieces.stet), with a short cut for lines that are written in the usual way (src/quick_lines.stet).
-- A lot's stop is kept in one word (src/journal.stet), and the cores turn those into rows a few thousand parcels at a time (src/tables.stet).
-- `verify` compares its two runs as they go, and keeps only the stops that its single thread is ahead by (src/comparison.stet).
+## What's proved
 
-src/plain/ has a plain version, which does none of this. Only the tests use it.
+The compiler proves these for every network. The proofs are about calls that return, so they don't show that a run never stops on a failed check. Each file that's named here begins by saying just what its claims cover, and what they leave to the tests.
 
-## What's proved, checked and tested
+- **A thread keeps its promises,** and each is as far ahead as the trucks allow. It never sends a neighbor more messages than trucks (src/neighbor.stet).
+- **No depot gets an event from its past.** This relies on checks that every run makes on its messages, trucks and hand-ins (src/group.stet, src/depots.stet).
+- **The threads can't all be waiting for each other,** once their promises have been sent and received. A thread is told to rest only while another's last reported clock leaves it free to go on (src/proofs/group.stet, src/pacing.stet).
+- **A sorter never works faster than its rate,** even if it's shared, and never sorts a parcel in an earlier minute than one that's ahead of it (src/proofs/sorter.stet, src/floor.stet). Both ways of choosing threads keep its depots together.
+- **At each stop, a parcel's warm minutes go up by just what the rule says,** and so does the report's total for that depot (src/warmth.stet, src/history_table.stet).
+- **A flag goes by whether the parcel's warm minutes exceed the limit,** in `parcels` and in the report's count (src/parcels_table.stet, src/summary.stet).
+- **On timetable routes, the best journey that each truck starts is found,** and no truck is booked for more parcels than it holds (src/timetable.stet, src/bookings.stet).
 
-The proofs are about calls that return, so they don't show that a run never stops on a failed check. Longer arguments are in src/proofs/.
+Some more rules are checked on every run, which stops if one fails. As many parcels have to end as were handed in, and `parcels` and `history` have to end each one once, in order. No sorter may be split between two threads. The search for loops with no travel time has to give evidence for its answer.
 
-The rules for sorting and warm minutes start once a parcel has reached a depot. That it's handed in when and where the file says, and that a truck brings it to the right depot, are only tested. So is reading the file, including `shares`.
+## What's only tested
 
-**Proved, of promises** (src/neighbor.stet, src/group.stet):
-- A promise is exactly the earliest arrival of the trucks that have yet to leave, including those with `every`. It leaves out links that the routes say no parcel takes.
-- A promise names the link of the last truck to leave, of those that arrive in its minute. Timing the waits, and adding them up by link, are only tested.
-- No lot in a message arrives before the sender's last promise. Each message promises more than the last, and there are never more messages than trucks that have left.
-- The lots of a truck that's received join one lane just as they were sent. That it's the right lane, and that every truck of a message is received, are only tested.
-- A sender and a receiver that are given the same network start from the same promise.
-- The groups can't all be waiting for each other's promises, once each has sent its promises and they've all been received. That the threads do send them before they wait, and that the mail gets there in order, are only tested.
+- **Every history matches a single-threaded run, and every run ends,** soon after its last parcel. The tests use random groups, delays and orders of threads, and real threads with a million parcels, or 100,000 if sorters are shared.
+- **The file is read correctly,** including `shares`, or is refused for the right reason. The tests use random and damaged files.
+- **A parcel is handed in when and where the file says, and takes the right trucks to the right depots.** That includes the choice of routes, the order of one minute's parcels in a queue, and the room on fixed routes' trucks.
+- **A parcel's final count of warm minutes is right.** The proofs cover one stop at a time. They don't cover carrying the count between stops, which rides are warm, or when a stranded parcel's wait ends.
+- **The rows and the rest of the report are right,** including the totals over trucks and threads, the rankings and their flags, the counts of parcels left behind, and the times of the threads' waits (src/journal.stet, src/report.stet).
+- **The depots are divided sensibly among the threads.**
 
-**Proved, of the end of a run** (src/finish_line.stet):
-- A group that reports a parcel at or ahead of its clock is told to go on. That it reports its latest parcel is only tested, and the checks below stop a run that ends too soon.
-- A group is told to rest only while another's last reported clock is still at or before the last known parcel, and each resting group is named for waking as soon as it should go on or stop. That the threads do wake, and that later trucks cost next to nothing, are only tested.
+The tests cover both kinds of routes, with and without shared sorters. On small random networks, they compare the output with a minute-by-minute model, and with a plain version of the program. On two networks of over 100,000 parcels each, test/audit.sh checks every row of the history with none of the program's code, and holds `parcels` and the report's totals to that. It tries one of the two with shared sorters, and on timetable routes, where it checks all but the choice of trucks.
 
-**Proved, of time** (src/group.stet, src/depots.stet). These rely on the first three checks below:
-- A group's clock never passes a promise that it holds, or a lot that's on its way to one of its depots. It handles a minute only when every promise is past it.
-- On timetable routes, no lot is still in the yard once the clock has reached its truck's departure. That the yard keeps one truck's lots in order is only tested.
-- A lot is unloaded only in the minute when its truck arrives, and none is left over from that minute. That truck is on the timetable, and a lane gives its lots back in the order that they went in.
-- Every parcel leaves the sorter in a later minute than it arrived, and no later than its truck leaves. That's the minute in which the sorter would finish it, however its lot is split. Which parcel goes first, and that it gets the right truck, are only tested.
+**`verify` can only find a difference that the threads make,** since its two runs share their code for depots and routes. It compares every stop exactly, along with a 64-bit fingerprint of the stop's depot, time of arrival and warm minutes, and then the totals (src/comparison.stet).
 
-**Proved, of sorters** (src/proofs/sorter.stet, src/depots.stet, src/grouping.stet):
-- A parcel is sorted by its depot's sorter, whether or not that's shared, and takes a full parcel's share of its time.
-- A sorter never works faster than its rate, counting all of its depots together. Parcels that follow each other in its queue take at least as long as the rate says, counting from when the first arrived. In any stretch of minutes, it finishes no more parcels than the rate allows, rounded up to a whole one.
-- No parcel is sorted in an earlier minute than one that joined the sorter's queue before it. The order in which one minute's parcels join is only tested.
-- Both ways of choosing threads keep a sorter's depots together.
+## Size and limits
 
-**Proved, of timetable routes** (src/timetable.stet, src/bookings.stet):
-- The arrival and the count of trucks that are worked out for a truck are those of a real journey that it starts, with the network's transfers, and no journey that it starts is better. Listing the trucks from the file's lines is only tested.
-- A truck counts as worth taking exactly when it starts a journey, and no truck that leaves its depot later starts a better one. That parcels board only those trucks, and try them in the right order, is only tested.
-- If a parcel is sorted within the transfer at each change, and then takes a best truck, it always has a journey, and arrives no later than any that its first truck starts. That a parcel which isn't left behind does take a best truck is only tested.
-- No truck is booked for more parcels than it holds. That a lot rides the truck that was booked for it is only tested, and so is the room on fixed routes' trucks.
-
-**Proved, of warm minutes** (src/warmth.stet):
-- Warm minutes and flags are worked out with the network's own rates, limit and `unchilled` depots. That a ride counts as warm just when its truck is `unchilled` is only tested. So is working out when the schedule ends, which sets a stranded parcel's wait.
-- At each stop, a parcel's warm minutes go up by just what the rule says for its stay, plus those of its ride. That it keeps them when it's loaded, and so that its final count is right, is only tested.
-- The report's total for a depot goes up by the warm minutes of each stay there. The total for the trucks, and adding up the threads' totals, are only tested.
-- A stop's record gives each parcel's time of sorting and of departure, and `history` applies the same rule to those. Chaining a parcel's stops together, looking up the truck that it took, and carrying its count from one row to the next, are only tested.
-- The report's count of flagged parcels, and each flag that `parcels` chooses, go by whether that parcel's warm minutes exceed the limit. That the report counts every parcel is only tested, and so are the flags in its ranking and the writing of the rows.
-- A stop or a finish that's packed into a page reads back exactly, except for a delivery's depot, which its order gives. Filing the pages, and gathering a shelf from them, are only tested.
-
-**Checked on every run,** which stops if a check fails:
-- Each message that's received keeps its sender's last promise. Each of its trucks is on the receiver's timetable, and is no earlier than those that are waiting in its lane. On timetable routes, each truck that's chosen is on the timetable too.
-- Hand-ins come in order of time, and a clock never goes back.
-- No lot goes back into the lane that it came by, and none is left in a lane at the end.
-- As many parcels end as were handed in. `parcels` and `history` also check that they end each parcel once, in order.
-- No sorter is split between two threads.
-- The search for loops with no travel time gives evidence for either answer. It's proved that an answer which passes the check is right.
-
-**What `verify` shows:**
-- It compares every stop exactly, along with a 64-bit fingerprint of the stop's depot, time of arrival and warm minutes, and then the totals. It's proved that two pages of those pass exactly when they're equal. Pairing the pages is only tested.
-- Its two runs share their code for depots and routes, so it can only find a difference that the threads make. It prints no tables, and has its own copy of the depots' loops. A test compares that copy with those of the other commands.
-
-**Only tested,** on both kinds of routes, with and without shared sorters:
-- Histories match a single-threaded run, and every run ends, with random groups, delays and orders of threads, and on real threads with a million parcels, or 100,000 if sorters are shared.
-- Histories, warm minutes, flags and the counts of parcels left behind match a separate minute-by-minute model, on small random networks.
-- The CSV files, the report's totals and rankings, and the refusals match the plain version's, on random and damaged files and on the example.
-- On two networks of over 100,000 parcels each, test/audit.sh checks every row of the history against the timetable, the routes, the sorters' rates, the order of their queues from minute to minute and the rule for warm minutes, with none of the program's code. It then holds `parcels` and the report's totals to that. It audits one of them with shared sorters too, and on timetable routes, all but the choice of trucks.
-- On random networks whose trucks run for good, with lulls and stranded parcels, every command ends, and prints what the plain version does with a short timetable.
-- A `#` or a space outside ASCII at random places in a file, and a zero before each kind of number, are either refused by their line or read as they look.
-- Reading the file, routes, grouping and the rest of the report.
-
-## Size
-
-These are for 1,000 depots on fixed routes and four threads, with the output thrown away. The times vary by about 30%. Through a pipe or to a disk, writing it takes longer than the rest: the history of the standing orders is 3.2 GB.
+The figures below are for 1,000 depots on fixed routes and four threads, with the output thrown away. The times vary by about 30%. Through a pipe or to a disk, writing it takes longer than the rest: the history of the standing orders is 3.2 GB.
 
     awk -v regions=40 -v days=14 -f test/country.awk                   # standing orders, 16 million parcels
     awk -v regions=40 -v days=7 -v orders=2000000 -f test/country.awk  # single orders, 6 million parcels
@@ -154,3 +143,21 @@ On timetable routes, nearly all of the time is planning, which goes by the numbe
 If every third depot shares a sorter, these take up to about twice as long, and `parcels` on the standing orders takes 140 MB. A sorter is never split between threads, so a network with only one sorter runs on one thread.
 
 Nothing holds back a thread that's ahead. If a group sends parcels to a busier one and never waits for it, its lots pile up there: 20 million took 1.6 GB, against 3 MB with `--threads 1`. In the same way, `verify` keeps about 30 bytes for each stop that its single thread is ahead by. Empty trucks before the last parcel still take time, so a lull costs as much as its trucks.
+
+## A map of src/
+
+Start at main.stet, which takes a file through the rows of this table in order.
+
+| Job | Where it's done |
+|-|-|
+| Reading the file | network_file.stet has a quick and a careful reading, of the file's pieces (pieces.stet). The rules are in words.stet, fields.stet and reader.stet, and the short cut in quick_lines.stet has to keep them too. The result is in network.stet and orders.stet. |
+| Planning routes | routes.stet plans fixed routes. On timetable routes, timetable.stet finds the best journeys, and journeys.stet lists each depot's choices. |
+| Running threads | grouping.stet divides the depots, and threads.stet drives each group (group.stet). pacing.stet says when a group goes on, waits, rests and stops. single_thread.stet runs without any of that. |
+| Making promises | borders.stet finds a group's neighbors and first promises. neighbor.stet ties the trucks to come (crossings.stet) to the messages (outbox.stet), and inbox.stet holds the clock back. |
+| Moving parcels | Parcels move in lots of up to 64 (lot.stet). depots.stet takes a minute's events from agenda.stet, and floor.stet sorts each lot (sorter.stet), counts its warm minutes (warmth.stet) and loads it (lanes.stet). |
+| Choosing trucks | dispatcher.stet is all that a run knows of the two kinds of routes. fixed_dispatcher.stet uses dock.stet, and timetable_dispatcher.stet uses bookings.stet and yard.stet. |
+| Recording and printing | recorder.stet keeps what the command needs, in journal.stet's pages or summary.stet's totals. report.stet, tables.stet and comparison.stet turn that into output. |
+
+Longer proofs are in proofs/. A module's tests are beside it, and those that run the whole program are in end_to_end/, by subject. The scripts in test/ run the built program on large networks. The plain version in plain/, the model in model.tests, the spec functions and test/audit.awk are there to check the program, so **never merge them with the code that they check.** NOTES.md has the rules that must always hold.
+
+To check a change, run `stet prove --thorough` and `stet test --thorough --scripts`.

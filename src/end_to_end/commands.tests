@@ -115,3 +115,21 @@ test "verify compares the threads with a single-threaded run" with scenarios {
     expect run_command("verify sample -j 2") == CommandResult { stdout: expected }
   })
 }
+
+const readme: [u8] = embed "../../README.md"
+const dairy: [u8] = embed "../../examples/dairy.txt"
+
+// Whether README.md has those lines as an indented block.
+fn is_shown(text: Str) -> Bool {
+  block = text.lines().map(line => if line.is_empty() { "\n" } else { "    {line}\n" }).join("")
+  readme.contains("\n\n{block}\n")
+}
+
+test "README.md's first run prints what it shows" with scenarios {
+  file = dairy.utf8_lossy()
+  expect is_shown(file)
+  with_tool(() => {
+    result = run_command("report - --threads 1", input: file)
+    expect result.stdout.starts_with("Parcels: ") and is_shown(result.stdout)
+  })
+}
