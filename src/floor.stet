@@ -32,12 +32,13 @@ spec fn DepotState.stay(self, sorter: Sorter, arrived: Int, ahead: Int, leaves: 
 
 spec fn DepotState.stands_for(self, depot: Depot) -> Bool { (@warm_waits == 0) == depot.is_chilled }
 
-// How the first of some parcels waits for its truck. All but `warm` are as in a Stop.
-data Wait { truck: Truck, queued: Int, phase: u16, docked: u32, warm: Int }
+// How the first of some parcels waits for its truck. `page` is its depot's, and the next three are
+// as in a Stop.
+data Wait { truck: Truck, warm: Int, page: u32, queued: Int, phase: u16, docked: u32 }
 
 inline fn DepotState.wait(self, arrived: u32, queued: Int, phase: u16, truck: Truck) -> Wait {
   docked = truck.departs - u32(arrived + queued)
-  Wait { truck, queued, phase, docked, warm: queued + docked * @warm_waits }
+  Wait { truck, warm: queued + docked * @warm_waits, page: @page, queued, phase, docked }
 }
 
 // The lot as it will be when the truck arrives.
@@ -246,7 +247,15 @@ inline fn Floor.leave_origin<D: Dispatcher>(
     @sorters[number].sort(lot.arrives, count)
     state = @states[depot]
     spec stay = state.stay(sorter, lot.arrives, 0, @end_of_schedule)
-    @strand(edit dispatcher, depot, Lot { ..lot, count }, turn.queued, wanted, proof_only(stay))
+    dispatcher.strand(count)
+    @strand(
+      depot,
+      Lot { ..lot, count },
+      dispatcher.depth(lot.step),
+      turn.queued,
+      wanted,
+      proof_only(stay),
+    )
     return count
   }
 
@@ -337,7 +346,15 @@ inline fn Floor.pass_on<D: Dispatcher>(
       spec total += stay.total(count)
     } else {
       spec stay = state.stay(sorter, minute, ahead, @end_of_schedule)
-      @strand(edit dispatcher, depot, Lot { ..lot, count }, turn.queued, wanted, proof_only(stay))
+      dispatcher.strand(count)
+      @strand(
+        depot,
+        Lot { ..lot, count },
+        dispatcher.depth(lot.step),
+        turn.queued,
+        wanted,
+        proof_only(stay),
+      )
       spec total += stay.total(count)
     }
 
@@ -372,18 +389,17 @@ inline fn Floor.depart<D: Dispatcher>(
   proved require stay.is_told_by(wait.stop(loaded, 0)), is_packable_stop(wait.stop(loaded, 0))
 
   dispatcher.load(course, wait.truck, loaded, edit lanes)
-  @last_arrival = max(@last_arrival, loaded.arrives)
+  if loaded.arrives > @last_arrival { @last_arrival = loaded.arrives }
   if wanted.totals {
     @recorder.add_rides(Int(loaded.count) * wait.truck.warm_ride)
   }
 
   if not wanted.stops { return }
 
-  page = @states[depot].page
-  @recorder.add_stop(page, wait.stop(loaded, dispatcher.depth(lot.step)), stay)
+  @recorder.add_stop(wait.page, wait.stop(loaded, dispatcher.depth(lot.step)), stay)
   if wanted.visits {
     visit = Visit { depot, arrived: lot.arrives, warm: loaded.warm, stairs: loaded.stairs }
-    @recorder.add_visit(page, visit)
+    @recorder.add_visit(wait.page, visit)
   }
 }
 
@@ -439,7 +455,7 @@ inline fn Floor.deliver(
     @recorder.add_finish(page, finished, minute, wanted)
     if wanted.stops {
       stop = Stop {
-        ..stop_of(dispatcher, lot, turn.queued, :delivered),
+        ..stop_of(lot, dispatcher.depth(lot.step), turn.queued, :delivered),
         phase: turn.stairs().phase,
       }
 
@@ -469,9 +485,9 @@ inline fn Floor.deliver(
 // A lot that has no truck left waits for the end of the schedule. It was all sorted in one minute.
 fn Floor.strand(
   edit self,
-  edit dispatcher: any Dispatcher,
   depot: u32,
   lot: Lot,
+  depth: u32,
   queued: Int,
   wanted: Wanted,
   stay: ProofOnly<Stay>,
@@ -489,14 +505,13 @@ fn Floor.strand(
     @states[depot].warm_minutes == (old @states)[depot].warm_minutes + stay.total(lot.count)
   }
 
-  dispatcher.strand(lot.count)
   DepotState { warm_waits, page, .. } = @states[depot]
   minute = max(@end_of_schedule, lot.arrives + queued)
   warm_here = if warm_waits == 0 { queued } else { minute - lot.arrives }
   proof stay.total_if_equal(warm_here, lot.count)
   if wanted.totals { @states[depot].warm_minutes += lot.count * warm_here }
   if wanted.stops {
-    @recorder.add_stop(page, stop_of(dispatcher, lot, queued, :stranded), stay)
+    @recorder.add_stop(page, stop_of(lot, depth, queued, :stranded), stay)
   }
 
   finished = FinishedLot {
@@ -514,8 +529,7 @@ fn Floor.strand(
   @recorder.add_finish(page, finished, lot.arrives, wanted)
 }
 
-inline fn stop_of(dispatcher: any Dispatcher, lot: Lot, queued: Int, ending: Ending) -> Stop {
-  depth = dispatcher.depth(lot.step)
+inline fn stop_of(lot: Lot, depth: u32, queued: Int, ending: Ending) -> Stop {
   Stop { first: lot.first, count: lot.count, depth, phase: 0, ending, queued, docked: 0, exit: 0 }
 }
 
